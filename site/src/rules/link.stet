@@ -1,0 +1,47 @@
+// What holds what, across the whole machine.
+import ./address { Address, Id, is_inside, is_within, overlap, parent_of }
+import ./design { Bond }
+
+// The part at `from` fastens, blocks or seals a neighbor, or something inside a neighbor.
+pub data Link { from: Address, bond: Bond, to: Address }
+  where not overlap(from, to) and is_inside(to, parent_of(from))
+
+// Whether taking `unit` away would pull this link apart. A link to a subassembly is a link to all
+// that's in it, and a link that has both ends in the unit just goes along with it.
+pub fn Link.is_parted_by(self, unit: [Id]) -> Bool {
+  overlap(unit, @to) and not is_within(@from, unit)
+}
+
+pub fn Link.holds(self, unit: [Id]) -> Bool { @bond != :seals and @is_parted_by(unit) }
+
+// Whether this link is a reason for `earlier` to come off before `unit`. That's what holds the
+// unit, or a subassembly round it that's held as a whole, and so is lifted out before it's opened.
+pub fn Link.puts_first(self, earlier: [Id], unit: [Id]) -> Bool {
+  @holds(unit) and (earlier == @from or (earlier == @to and is_inside(unit, @to)))
+}
+
+pub spec fn waits_for(links: [Link], unit: Address, earlier: Address) -> Bool {
+  any link in links { link.puts_first(earlier, unit) }
+}
+
+// Whether each assembly that's opened to get at `unit` has to be opened for `target` anyway.
+pub spec fn opens_only_for(unit: Address, target: Address) -> Bool {
+  every assembly: Address {
+    if is_inside(unit, assembly) { is_inside(target, assembly) }
+  }
+}
+
+// Returns all that has to be off just before `unit` can come off.
+pub fn obstacles(links: [Link], unit: Address) -> List<Address> {
+  claim every earlier: Address { result.has(earlier) == waits_for(links, unit, earlier) }
+  claim every earlier in result { opens_only_for(earlier, unit) }
+
+  var found = List<Address>()
+  for link in links {
+    if not link.holds(unit) { continue }
+    found.push(copy link.from)
+    if is_inside(unit, link.to) { found.push(copy link.to) }
+  }
+
+  found
+}

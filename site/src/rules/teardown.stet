@@ -1,0 +1,143 @@
+// Works out what has to come off to reach a part, and in what order.
+import ./address { Address, is_inside, is_within, overlap }
+import ./link { Link, obstacles, opens_only_for, waits_for }
+
+// Each of these waits for the next to come off, and the last waits for the first.
+pub data Jam { units: List<Address> }
+
+// An order in which the whole machine can be stripped. Each job follows a part of it.
+pub type Teardown { pub readonly links: List<Link>, pub readonly order: List<Address> }
+  claim is_workable(@links, @order)
+
+spec fn is_workable(links: [Link], steps: [Address]) -> Bool {
+  has_no_repeats(steps) and every at in 0..steps.size {
+    every earlier: Address {
+      if waits_for(links, steps[at], earlier) { steps[..at].has(earlier) }
+    }
+  }
+}
+
+spec fn has_no_repeats(steps: [Address]) -> Bool {
+  every later in 0..steps.size {
+    every earlier in 0..later { steps[earlier] != steps[later] }
+  }
+}
+
+pub fn Teardown.new(units: [Address], take links: List<Link>) -> Teardown fails Jam {
+  claim if succeeds {
+    result.links == links and every unit in units { result.order.has(unit) }
+  }
+
+  var order = List<Address>()
+  for unit in units { free(links, unit, [], edit order) }
+  Teardown { links, order }
+}
+
+// Adds `unit` to the order, after all that it waits for. `waiting` is the chain that led to it.
+fn free(links: [Link], unit: Address, waiting: [Address], edit order: List<Address>) fails Jam {
+  proved require is_workable(links, order)
+  claim is_workable(links, order)
+  claim every done in old order { order.has(done) }
+  claim if succeeds { order.has(unit) }
+
+  if order.has(unit) { return }
+  if waiting.find(unit) is some(start) { fail Jam { units: waiting[start..] } }
+
+  chain = waiting + [unit]
+  in_the_way = obstacles(links, unit)
+  for at, obstacle in in_the_way {
+    invariant is_workable(links, order) and every done in old order { order.has(done) }
+    invariant every done in in_the_way[..at] { order.has(done) }
+
+    free(links, obstacle, chain, edit order)
+  }
+
+  order.push_unique(unit)
+}
+
+// Returns what to take off, one unit at a time, ending with the target itself.
+pub fn Teardown.steps_to(self, target: Address) -> List<Address> {
+  require @order.has(target)
+  claim result.last() == target
+
+  // No step removes a part while something outside it still blocks or fastens it, any part of it,
+  // or an assembly round it.
+  claim every at in 0..result.size {
+    every link in @links {
+      if link.bond != :seals and overlap(result[at], link.to) {
+        is_within(link.from, result[at]) or result[..at].has(link.from)
+      }
+    }
+  }
+
+  // A subassembly stays whole unless the target is inside it.
+  claim every step in result {
+    every assembly: Address {
+      if is_inside(step, assembly) { is_inside(target, assembly) }
+    }
+  }
+
+  // A fastener comes out once, however many parts it holds.
+  claim has_no_repeats(result)
+
+  // Nothing else comes off unless another step is waiting for it.
+  claim every step in result {
+    step == target or any later in result { waits_for(@links, later, step) }
+  }
+
+  needed = @needed_for(target)
+  var steps = List<Address>()
+  for at, unit in @order {
+    invariant is_workable(@links, steps)
+    invariant every other: Address {
+      steps.has(other) == (needed.has(other) and @order[..at].has(other))
+    }
+
+    invariant if @order[..at].has(target) { steps.last() == target }
+
+    if needed.has(unit) { steps.push(copy unit) }
+  }
+
+  prove every unit: Address { steps.has(unit) == needed.has(unit) }
+  steps
+}
+
+spec fn has_obstacles_of(units: [Address], links: [Link], unit: Address) -> Bool {
+  every earlier: Address {
+    if waits_for(links, unit, earlier) { units.has(earlier) }
+  }
+}
+
+spec fn Teardown.is_due_by(self, unit: Address, target: Address) -> Bool {
+  @order.find(unit) is some(at) and @order.find(target) is some(end) and at <= end
+}
+
+// Obstacles come earlier in the order than what they hold up, so one pass backward finds them all.
+fn Teardown.needed_for(self, target: Address) -> List<Address> {
+  proved require @order.has(target)
+  claim result.has(target)
+  claim every unit in result { has_obstacles_of(result, @links, unit) }
+  claim every unit in result { @is_due_by(unit, target) and opens_only_for(unit, target) }
+  claim every unit in result {
+    unit == target or any later in result { waits_for(@links, later, unit) }
+  }
+
+  var needed: List<Address> = [target]
+  var left = @order.size
+  while left > 0 {
+    invariant 0 <= left <= @order.size and needed.has(target)
+    invariant every at in left..@order.size {
+      if needed.has(@order[at]) { has_obstacles_of(needed, @links, @order[at]) }
+    }
+
+    invariant every unit in needed { @is_due_by(unit, target) and opens_only_for(unit, target) }
+    invariant every unit in needed {
+      unit == target or any later in needed { waits_for(@links, later, unit) }
+    }
+
+    left -= 1
+    if needed.has(@order[left]) { needed.append(obstacles(@links, @order[left])) }
+  }
+
+  needed
+}
