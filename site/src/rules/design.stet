@@ -81,6 +81,3 @@ pub Seat is Json
 pub Slot is Json
 pub Bond is Json
 pub Tie is Json
-
-// Why a design can't be built. Each case holds the names of the parts that are at fault.
-pub type Flaw = unknown_item(Text) | nested_too_deep(Text) | too_many_pieces

@@ -1,6 +1,7 @@
 // Unfolds a design's nested lists into every place in the machine, and counts what's there.
 import ./address { Address, Id }
-import ./design { Design, Flaw, Slot, whole_machine }
+import ./design { Design, Item, Slot, whole_machine }
+import ./flaw { Flaw }
 
 // These limits keep the drawing quick, and stop an assembly that contains itself.
 pub const max_depth_of_nesting = 8
@@ -10,7 +11,13 @@ pub type Count = Int where 1 <= it <= max_pieces
 
 // A slot, as it occurs in the whole machine. `count` takes in every copy of the assemblies round
 // it.
-pub data Place { address: Address, slot: Slot, count: Count }
+pub data Place { address: Address, slot: Slot, item: Item, count: Count }
+
+pub fn Place.name(self) -> Text {
+  if @slot.label.is_blank() { @item.name } else { @slot.label }
+}
+
+pub fn Place.is_assembly(self) -> Bool { @item.role == :assembly }
 
 const outermost = Slot { id: whole_machine, item: whole_machine }
 
@@ -55,7 +62,7 @@ fn unfold_slot(
   if levels <= 0 { fail Flaw.nested_too_deep(item.name) }
   count = Count.of(copies * slot.quantity) else fail Flaw.too_many_pieces
 
-  var places: List<Place> = [Place { address, slot, count }]
+  var places: List<Place> = [Place { address, slot, item, count }]
   for at, inner in item.slots {
     invariant every wanted: Id {
       own = if slot.item == wanted { 1 } else { 0 }

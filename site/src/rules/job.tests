@@ -1,0 +1,51 @@
+import ./address { read_address, write_address }
+import ./fixtures { engine }
+
+fn job_for(target: Str, scope: Scope) -> Job {
+  plan_job(Machine(engine()), read_address(target), scope)
+}
+
+fn Job.listed_steps(self) -> Text {
+  @steps.map(step => "{step.count} {write_address(step.place.address)}").join(", ")
+}
+
+fn Job.listed_purchases(self) -> Text {
+  @purchases.map((item, count) => "{count} {item}").join(", ")
+}
+
+test "to reach one copy, only one of each subassembly is opened" {
+  job = job_for("head/valve/stem", :one_copy)
+  expect job.listed_steps()
+    == "4 bolt, 1 cover, 1 head, 5 head/bolt, 1 head/valve, 2 head/valve/ring, 1 head/valve/stem"
+  expect job.listed_purchases() == "1 gasket, 2 ring, 1 stem"
+  expect job.tools == ["Wrench", "Hoist", "Pick"]
+}
+
+test "to reach every copy, the quantities multiply" {
+  job = job_for("head/valve/stem", :all_copies)
+  expect job.listed_steps()
+    == "4 bolt, 1 cover, 2 head, 10 head/bolt, 6 head/valve, 12 head/valve/ring, 6 head/valve/stem"
+  expect job.listed_purchases() == "1 gasket, 12 ring, 6 stem"
+}
+
+test "a subassembly that's lifted whole keeps its seals, and needs none of their tools" {
+  job = job_for("piston", :one_copy)
+  expect job.listed_steps() == "4 bolt, 1 cover, 2 head, 1 piston"
+  expect job.listed_purchases() == "1 gasket, 1 piston"
+  expect job.tools == ["Wrench", "Hoist"]
+}
+
+test "a seal is bought if its joint is opened, though it isn't in the way" {
+  expect job_for("cover", :one_copy).listed_purchases() == "1 gasket, 1 cover"
+  expect job_for("bolt", :all_copies).listed_purchases() == "4 bolt"
+}
+
+test "a seal that's the target isn't bought twice" {
+  expect job_for("gasket", :one_copy).listed_purchases() == "1 gasket"
+}
+
+test "a seal that can be used again isn't bought" {
+  var design = engine()
+  design.items["gasket"].is_single_use = false
+  expect plan_job(Machine(design), ["cover"], :one_copy).listed_purchases() == "1 cover"
+}
