@@ -7,17 +7,18 @@ pub type Distance = F64 where 0.0 <= it <= 2000.0, "must be from 0 to 2000 mm"
 pub type Repeats = Int where 1 <= it <= 60, "must be from 1 to 60"
 
 // The last two columns say what a form makes of a Shape's `second` and `count`, if it uses them.
-pub table Form | label: Str | has_bore: Bool | second: Str? | count: Str? {
-  tube         | "Tube"     | true           | none         | none
-  cone         | "Cone"     | true           | "End width"  | none
-  hex          | "Hexagon"  | true           | none         | none
-  gear         | "Gear"     | true           | none         | "Teeth"
-  ball         | "Ball"     | false          | none         | none
-  ring         | "Ring"     | false          | none         | none
-  box          | "Box"      | false          | "Depth"      | none
-  spring       | "Spring"   | false          | none         | "Turns"
-  blades       | "Blades"   | true           | none         | "Blades"
-  cage         | "Cage"     | true           | none         | "Wires"
+pub table Form | label: Str      | has_bore: Bool | second: Str? | count: Str? {
+  tube         | "Tube"          | true           | none         | none
+  cone         | "Cone"          | true           | "End width"  | none
+  hex          | "Hexagon"       | true           | none         | none
+  gear         | "Gear"          | true           | none         | "Teeth"
+  ball         | "Ball"          | false          | none         | none
+  balls        | "Ring of balls" | false          | none         | "Balls"
+  ring         | "Ring"          | false          | none         | none
+  box          | "Box"           | false          | "Depth"      | none
+  spring       | "Spring"        | false          | none         | "Turns"
+  blades       | "Blades"        | true           | none         | "Blades"
+  cage         | "Cage"          | true           | none         | "Wires"
 }
 
 pub Form is Json

@@ -1,0 +1,13 @@
+import ../rules/design { Design }
+import ./pump { pump }
+
+// `first_job` is the address of the part that's chosen when the machine is opened.
+pub table Sample | label: Str | first_job: Str {
+  pump           | "Pump"     | "motor/rotor/front-bearing"
+}
+
+pub fn Sample.design(self) -> Design {
+  match self {
+    :pump => pump()
+  }
+}

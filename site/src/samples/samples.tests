@@ -1,0 +1,42 @@
+import ../rules/address { Address, is_inside, is_within, overlap, parent_of, read_address }
+import ../rules/job { plan_job }
+import ../rules/machine { Machine }
+
+fn first_steps(sample: Sample) -> Text {
+  job = plan_job(Machine(sample.design()), read_address(sample.first_job), :one_copy)
+  job.steps.map(step => step.place.name()).join(", ")
+}
+
+// This reads the design's own ties, so it shares nothing with the planner.
+fn is_still_held(machine: Machine, unit: Address, gone: [Address]) -> Bool {
+  machine.places.any(holder => {
+    if gone.has(holder.address) or is_within(holder.address, unit) { return false }
+    holder.slot.ties.any(
+      tie => tie.bond != :seals and overlap(parent_of(holder.address) + tie.to, unit)
+    )
+  })
+}
+
+test "every job on every sample can be carried out" {
+  machine = Machine(each(Sample.all).design())
+  for target in machine.places[1..] {
+    units = plan_job(machine, target.address, :one_copy).steps.map(step => step.place.address)
+    expect units.last() == target.address
+    for at, unit in units {
+      expect not is_still_held(machine, unit, units[..at])
+      expect is_inside(target.address, parent_of(unit))
+      expect not units[..at].any(earlier => is_within(earlier, unit))
+    }
+  }
+}
+
+test "the pump's casing comes off whole on the way to its front bearing" {
+  expect first_steps(:pump)
+    == "Casing bolt, Casing, Impeller locknut, Impeller, Shaft key, "
+      + "Mechanical seal, Motor bolt, Motor, Cowl screw, Fan cowl, Fan circlip, Cooling fan, "
+      + "Tie bolt, Rear shield, Rotor, Bearing circlip, Front bearing"
+}
+
+test "the pump has 3 screws in its cowl, 4 in its lid, and 1 in each of 4 feet" {
+  expect Machine(Sample.pump.design()).total("screw") == 11
+}
