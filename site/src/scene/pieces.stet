@@ -1,0 +1,99 @@
+// Puts every copy of every part where it sits in the assembled machine.
+import ../geometry/solids { bounds_of }
+import ../geometry/space { Bounds, Frame, Vector, round_axis, vector }
+import ../rules/address { Address, Id }
+import ../rules/design { Slot }
+import ../rules/machine { Machine }
+import ../rules/places { Place }
+import ../rules/shape { Material }
+
+// One copy of a place's part. For each id in the address, `copies` says which of that slot's
+// copies it's in.
+pub data Instance { address: Address, copies: List<Int> }
+
+pub fn Instance.first_at(address: Address) -> Instance {
+  Instance { address, copies: List.filled(address.size, 0) }
+}
+
+// The two ways that a slot's copy can slide: along its assembly's axis, and away from that axis.
+pub data Rail { along: Vector, outward: Vector }
+
+// A part that's drawn. It has a rail for each id in its address.
+pub data Piece {
+  instance: Instance,
+  item: Id,
+  material: Material,
+  frame: Frame,
+  bounds: Bounds,
+  rails: List<Rail>,
+}
+
+pub fn pieces_of(machine: Machine) -> List<Piece> {
+  pieces_in(machine, Instance.first_at([]), Frame {}, [])
+}
+
+fn pieces_in(machine: Machine, instance: Instance, frame: Frame, rails: [Rail]) -> List<Piece> {
+  place = machine.place(instance.address)
+  if not place.is_assembly() {
+    bounds = bounds_of(place.item.shapes).carried_by(frame)
+    return [
+      Piece {
+        instance,
+        item: place.slot.item,
+        material: place.item.material,
+        frame,
+        bounds,
+        rails,
+      },
+    ]
+  }
+
+  var pieces = List<Piece>()
+  for slot in place.item.slots {
+    for number in 0..slot.quantity {
+      inner = Instance {
+        address: (copy instance.address) + [slot.id],
+        copies: (copy instance.copies) + [number],
+      }
+
+      rail = Rail { along: frame.x, outward: frame.direction(outward_at(slot, number)) }
+      pieces.append(
+        pieces_in(machine, inner, frame.carry(seat_frame(slot, number)), rails + [rail])
+      )
+    }
+  }
+
+  pieces
+}
+
+fn outward_at(slot: Slot, number: Int) -> Vector {
+  turn = if slot.seat.pitch == 0.0 { 360.0 * F64(number) / F64(slot.quantity) } else { 0.0 }
+  round_axis(0, 1, (slot.seat.angle + turn).to_radians())
+}
+
+fn seat_frame(slot: Slot, number: Int) -> Frame {
+  (seat, out, left) = (slot.seat, outward_at(slot, number), vector(-1, 0, 0))
+  (x, y) = match seat.exit {
+    :right => (left.times(-1), out)
+    :left => (left, out)
+    :outward => (out, left)
+  }
+
+  origin = vector(seat.along + seat.pitch * F64(number), 0, 0).plus(out.times(seat.radius))
+  Frame { origin, x, y, z: x.cross(y) }
+}
+
+// The room that one copy of a place's item takes up, by the item's own axes.
+pub fn item_bounds(machine: Machine, place: Place) -> Bounds {
+  if not place.is_assembly() { return bounds_of(place.item.shapes) }
+  Bounds.of_all(machine.members(place.address).map(member => slot_bounds(machine, member)))
+}
+
+// The room that all of a slot's copies take up in their assembly.
+pub fn slot_bounds(machine: Machine, place: Place) -> Bounds {
+  all_copies(place.slot, item_bounds(machine, place))
+}
+
+pub fn all_copies(slot: Slot, one: Bounds) -> Bounds {
+  Bounds.of_all(List.filled_by(slot.quantity, number => one.carried_by(seat_frame(slot, number))))
+}

@@ -1,0 +1,124 @@
+// What the picture should show: where each piece goes, how it's colored, and what's in the middle.
+import ../geometry/space { Bounds, Vector }
+import ../rules/address { is_inside, is_within, parent_of }
+import ../rules/job { Scope, Step }
+import ../rules/machine { Machine }
+import ./pieces { Instance, Piece, Rail }
+import ./spread { Slide, explode, pull }
+
+// A `twin` is another use of the chosen part, and `current` is what a step is taking off.
+pub type Tone = plain | untouched | chosen | twin | current
+
+pub data Pose { offset: Vector, tone: Tone, is_shown: Bool = true }
+
+// There's a pose for each piece. The camera looks at `center`, and takes in `radius` round it.
+pub data Scene { poses: List<Pose>, center: Vector, radius: F64 }
+
+pub data Choice { instance: Instance, scope: Scope = :one_copy }
+
+// Whether a piece is in the copies that the job is about, as far as `depth` levels down.
+fn Choice.reaches(self, piece: Piece, depth: Int) -> Bool {
+  @scope == :all_copies or piece.instance.copies.starts_with(@instance.copies.first_items(depth))
+}
+
+// Whether a piece is in the chosen part's assembly at `depth`, or at full depth, in the part
+// itself.
+fn Choice.is_with(self, piece: Piece, depth: Int) -> Bool {
+  is_within(piece.instance.address, @instance.address[..depth]) and @reaches(piece, depth)
+}
+
+pub fn Choice.moves(self, step: Step, piece: Piece) -> Bool {
+  unit = step.place.address
+  depth = if is_within(@instance.address, unit) { unit.size } else { unit.size - 1 }
+  is_within(piece.instance.address, unit) and @reaches(piece, depth)
+}
+
+// Whether a step lifts out a subassembly that has the chosen part in it.
+pub fn Choice.is_carried_by(self, step: Step) -> Bool {
+  is_inside(@instance.address, step.place.address)
+}
+
+fn offset_along(rail: Rail, slide: Slide) -> Vector {
+  rail.along.times(slide.along).plus(rail.outward.times(slide.outward))
+}
+
+// Spreads out the assemblies that the chosen part is in, and leaves the others whole. If the whole
+// machine is chosen, they're all spread out. `spread` runs from 0, which is assembled, to 1.
+pub fn overview(
+  machine: Machine,
+  pieces: [Piece],
+  choice: Choice,
+  steps: [Step],
+  spread: F64,
+) -> Scene {
+  target = choice.instance.address
+  open = machine.places.filter(
+    place => place.is_assembly() and (target.is_empty() or is_inside(target, place.address))
+  )
+
+  slides = explode(machine, Set.of(open.map(place => place.address)))
+  uses = machine.uses_of(machine.place(target).slot.item).map(place => place.address)
+  poses = pieces.map(piece => {
+    var offset = Vector {}
+    for depth, rail in piece.rails {
+      slide = slides.get(piece.instance.address[..depth + 1]) else break
+      if choice.reaches(piece, depth) { offset = offset.plus(offset_along(rail, slide)) }
+    }
+
+    Pose { offset: offset.times(spread), tone: overview_tone(piece, choice, steps, uses) }
+  })
+
+  chosen = bounds_where(pieces, poses, piece => choice.is_with(piece, target.size))
+  around = bounds_where(pieces, poses, piece => choice.is_with(piece, parent_of(target).size))
+  assembled = Bounds.of_all(pieces.map(piece => piece.bounds)).span().length()
+  context = if target.is_empty() { 0.0 } else { min(around.span().length(), assembled * 0.8) }
+  Scene { poses, center: chosen.center(), radius: max(chosen.span().length() / 2, context) }
+}
+
+fn overview_tone(piece: Piece, choice: Choice, steps: [Step], uses: [address.Address]) -> Tone {
+  depth = choice.instance.address.size
+  if depth == 0 { return :plain }
+  if choice.is_with(piece, depth) { return :chosen }
+  if uses.any(use => is_within(piece.instance.address, use)) { return :twin }
+  is_in_the_way = steps.any(step => choice.moves(step, piece) and not choice.is_carried_by(step))
+  if is_in_the_way { :plain } else { :untouched }
+}
+
+// Shows the machine just after the step at `current`. What earlier steps set aside has gone, and so
+// has whatever a subassembly was lifted out of.
+pub fn at_step(
+  machine: Machine,
+  pieces: [Piece],
+  choice: Choice,
+  steps: [Step],
+  current: Int,
+) -> Scene {
+  var poses = pieces.map(piece => {
+    is_chosen = choice.is_with(piece, choice.instance.address.size)
+    Pose { offset: Vector {}, tone: if is_chosen { :chosen } else { :plain } }
+  })
+
+  units = steps.map(step => step.place.address)
+  for at, step in steps[..current + 1] {
+    slide = pull(machine, step.place, units[..at])
+    for index, edit pose in poses {
+      is_moved = choice.moves(step, pieces[index])
+      if at < current and is_moved != choice.is_carried_by(step) { pose.is_shown = false }
+      if not is_moved { continue }
+      pose.offset = pose.offset.plus(offset_along(pieces[index].rails[units[at].size - 1], slide))
+      if at == current and pose.tone != :chosen { pose.tone = :current }
+    }
+  }
+
+  shown = bounds_where(pieces, poses, _ => true)
+  Scene { poses, center: shown.center(), radius: shown.span().length() / 2 }
+}
+
+fn bounds_where(pieces: [Piece], poses: [Pose], is_wanted: fn(Piece) -> Bool) -> Bounds {
+  var boxes = List<Bounds>()
+  for at, piece in pieces {
+    if poses[at].is_shown and is_wanted(piece) { boxes.push(piece.bounds.moved(poses[at].offset)) }
+  }
+
+  Bounds.of_all(boxes)
+}

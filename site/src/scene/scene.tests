@@ -1,0 +1,88 @@
+import ../rules/address { read_address, write_address }
+import ../rules/job { plan_job }
+import ../samples/samples { Sample }
+import ./pieces { pieces_of }
+
+data Bench { machine: Machine, pieces: List<Piece>, choice: Choice, steps: List<Step> }
+
+fn pump_bench(target: Str, copies: List<Int>, scope: Scope = :one_copy) -> Bench {
+  machine = Machine(Sample.pump.design())
+  choice = Choice { instance: Instance { address: read_address(target), copies }, scope }
+  steps = plan_job(machine, choice.instance.address, scope).steps
+  Bench { pieces: pieces_of(machine), machine, choice, steps }
+}
+
+fn Bench.exploded(self) -> Scene { overview(@machine, @pieces, @choice, @steps, 1.0) }
+
+fn Bench.bounds(self, scene: Scene, unit: Str) -> Bounds {
+  bounds_where(@pieces, scene.poses, piece => is_within(piece.instance.address, read_address(unit)))
+}
+
+fn Bench.names(self, scene: Scene, is_wanted: fn(Pose) -> Bool) -> List<Text> {
+  var names = List<Text>()
+  for at, piece in @pieces {
+    if is_wanted(scene.poses[at]) { names.push(@machine.place(piece.instance.address).name()) }
+  }
+
+  names
+}
+
+test "as many of each part are drawn as are counted" {
+  machine = Machine(each(Sample.all).design())
+  pieces = pieces_of(machine)
+  for id, item in machine.design.items {
+    if item.role != :assembly {
+      expect pieces.count(piece => piece.item == id) == machine.total(id)
+    }
+  }
+}
+
+test "the chosen part is centered, and its neighbors are spread apart" {
+  bench = pump_bench("motor/rotor/front-bearing", [0, 0, 0])
+  scene = bench.exploded()
+  expect scene.center == bench.bounds(scene, "motor/rotor/front-bearing").center()
+  row = [
+    "casing", "impeller", "bracket", "motor/stator", "motor/rotor/circlip",
+    "motor/rotor/front-bearing", "motor/rotor/shaft", "motor/rotor/rear-bearing",
+    "motor/rear-shield",
+  ]
+  for at in 1..row.size {
+    expect bench.bounds(scene, row[at - 1]).high.x < bench.bounds(scene, row[at]).low.x
+  }
+
+  expect bench.names(scene, pose => pose.tone == :chosen) == ["Front bearing"]
+  expect bench.names(scene, pose => pose.tone == :twin) == ["Rear bearing"]
+}
+
+test "a subassembly that the job doesn't open is drawn whole" {
+  bench = pump_bench("base/foot/pad", [0, 2, 0])
+  scene = bench.exploded()
+  var offsets = Map<Text, List<Vector>>()
+  for at, piece in bench.pieces {
+    copy_of =
+      "{write_address(parent_of(piece.instance.address))} {piece.instance.copies.get(1) else 0}"
+    offsets.get_or_insert(copy_of, []).push_unique(scene.poses[at].offset)
+  }
+
+  expect ["casing 0", "base/foot 0", "base/foot 2"].map(name => offsets[name].size) == [1, 1, 3]
+}
+
+test "a step moves as many pieces as it says" {
+  bench = pump_bench("base/foot/pad", [0, 2, 0], each(Scope.all))
+  for step in bench.steps.filter(step => not step.place.is_assembly()) {
+    expect bench.pieces.count(piece => bench.choice.moves(step, piece)) == step.count
+  }
+}
+
+test "a walk through the job ends with only the rotor on the bench" {
+  bench = pump_bench("motor/rotor/front-bearing", [0, 0, 0])
+  second = at_step(bench.machine, bench.pieces, bench.choice, bench.steps, 1)
+  expect bench.names(second, pose => not pose.is_shown) == List.filled(6, "Casing bolt")
+  expect bench.names(second, pose => pose.tone == :current)
+    == ["Volute", "Outlet", "Crush washer", "Drain plug"]
+  expect bench.bounds(second, "casing").high.x < bench.bounds(second, "locknut").low.x
+
+  last = at_step(bench.machine, bench.pieces, bench.choice, bench.steps, bench.steps.size - 1)
+  expect bench.names(last, pose => pose.is_shown)
+    == ["Front bearing", "Shaft and core", "Rear bearing"]
+}
