@@ -1,13 +1,13 @@
 // What the picture should show: where each piece goes, how it's colored, and what's in the middle.
 import ../geometry/space { Bounds, Vector }
-import ../rules/address { is_inside, is_within, parent_of }
+import ../rules/address { Address, is_inside, is_within, parent_of }
 import ../rules/job { Scope, Step }
 import ../rules/machine { Machine }
 import ./pieces { Instance, Piece, Rail }
 import ./spread { Slide, explode, pull }
 
 // A `twin` is another use of the chosen part, and `current` is what a step is taking off.
-pub type Tone = plain | untouched | chosen | twin | current
+pub type Tone = plain | chosen | twin | current
 
 pub data Pose { offset: Vector, tone: Tone, is_shown: Bool = true }
 
@@ -42,21 +42,10 @@ fn offset_along(rail: Rail, slide: Slide) -> Vector {
   rail.along.times(slide.along).plus(rail.outward.times(slide.outward))
 }
 
-// Spreads out the assemblies that the chosen part is in, and leaves the others whole. If the whole
-// machine is chosen, they're all spread out. `spread` runs from 0, which is assembled, to 1.
-pub fn overview(
-  machine: Machine,
-  pieces: [Piece],
-  choice: Choice,
-  steps: [Step],
-  spread: F64,
-) -> Scene {
+// The exploded view. `spread` runs from 0, which is assembled, to 1.
+pub fn overview(machine: Machine, pieces: [Piece], choice: Choice, spread: F64) -> Scene {
   target = choice.instance.address
-  open = machine.places.filter(
-    place => place.is_assembly() and (target.is_empty() or is_inside(target, place.address))
-  )
-
-  slides = explode(machine, Set.of(open.map(place => place.address)))
+  slides = explode(machine, target)
   uses = machine.uses_of(machine.place(target).slot.item).map(place => place.address)
   poses = pieces.map(piece => {
     var offset = Vector {}
@@ -65,23 +54,21 @@ pub fn overview(
       if choice.reaches(piece, depth) { offset = offset.plus(offset_along(rail, slide)) }
     }
 
-    Pose { offset: offset.times(spread), tone: overview_tone(piece, choice, steps, uses) }
+    Pose { offset: offset.times(spread), tone: overview_tone(piece, choice, uses) }
   })
 
   chosen = bounds_where(pieces, poses, piece => choice.is_with(piece, target.size))
   around = bounds_where(pieces, poses, piece => choice.is_with(piece, parent_of(target).size))
   assembled = Bounds.of_all(pieces.map(piece => piece.bounds)).span().length()
-  context = if target.is_empty() { 0.0 } else { min(around.span().length(), assembled * 0.8) }
+  context = if target.is_empty() { 0.0 } else { min(around.span().length(), assembled * 0.7) }
   Scene { poses, center: chosen.center(), radius: max(chosen.span().length() / 2, context) }
 }
 
-fn overview_tone(piece: Piece, choice: Choice, steps: [Step], uses: [address.Address]) -> Tone {
+fn overview_tone(piece: Piece, choice: Choice, uses: [Address]) -> Tone {
   depth = choice.instance.address.size
   if depth == 0 { return :plain }
   if choice.is_with(piece, depth) { return :chosen }
-  if uses.any(use => is_within(piece.instance.address, use)) { return :twin }
-  is_in_the_way = steps.any(step => choice.moves(step, piece) and not choice.is_carried_by(step))
-  if is_in_the_way { :plain } else { :untouched }
+  if uses.any(use => is_within(piece.instance.address, use)) { :twin } else { :plain }
 }
 
 // Shows the machine just after the step at `current`. What earlier steps set aside has gone, and so

@@ -12,7 +12,7 @@ fn pump_bench(target: Str, copies: List<Int>, scope: Scope = :one_copy) -> Bench
   Bench { pieces: pieces_of(machine), machine, choice, steps }
 }
 
-fn Bench.exploded(self) -> Scene { overview(@machine, @pieces, @choice, @steps, 1.0) }
+fn Bench.exploded(self) -> Scene { overview(@machine, @pieces, @choice, 1.0) }
 
 fn Bench.bounds(self, scene: Scene, unit: Str) -> Bounds {
   bounds_where(@pieces, scene.poses, piece => is_within(piece.instance.address, read_address(unit)))

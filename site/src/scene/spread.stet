@@ -1,6 +1,6 @@
 // How far parts slide, to explode an assembly or to pull one part off it.
 import ../geometry/space { Bounds, vector }
-import ../rules/address { Address, parent_of }
+import ../rules/address { Address, is_inside, is_within, parent_of }
 import ../rules/machine { Machine }
 import ../rules/places { Place }
 import ./pieces { all_copies, item_bounds, slot_bounds }
@@ -8,40 +8,42 @@ import ./pieces { all_copies, item_bounds, slot_bounds }
 // Distances along a slot's rail.
 pub data Slide { along: F64 = 0.0, outward: F64 = 0.0 }
 
-fn gap_within(bounds: Bounds) -> F64 { bounds.span().length() * 0.04 }
+fn gap_within(bounds: Bounds) -> F64 { bounds.span().length() * 0.05 }
 
-// Returns the slides that explode the whole machine, and those of its subassemblies that are
-// `open`.
-pub fn explode(machine: Machine, open: Set<Address>) -> Map<Address, Slide> {
-  var slides = Map<Address, Slide>()
-  _ = lay_out(machine, machine.place([]), open, edit slides)
-  slides
+// `margin` is the extra room on each side of the target and its assemblies, so that nothing hides
+// it.
+type Explosion { target: Address, margin: F64, slides: Map<Address, Slide> = Map() }
+
+// Spreads out the assemblies that the target is in, and leaves the others whole. If the target is
+// the whole machine, they're all spread out.
+pub fn explode(machine: Machine, target: Address) -> Map<Address, Slide> {
+  whole = machine.place([])
+  var explosion = Explosion { target, margin: 2 * gap_within(item_bounds(machine, whole)) }
+  _ = explosion.lay_out(machine, whole)
+  explosion.slides
 }
 
-// Lays an open assembly's members along its axis in the order of its list, with a gap between each
-// two. One that comes off outward stays beside the member before it, and rises away from that.
-// Returns the room that the assembly then takes up.
-fn lay_out(
-  machine: Machine,
-  place: Place,
-  open: Set<Address>,
-  edit slides: Map<Address, Slide>,
-) -> Bounds {
+// Lays an assembly's members along its axis in the order of its list, with a gap between each two.
+// One that comes off outward stays beside the member before it, and rises away from that. Returns
+// the room that the assembly then takes up.
+fn Explosion.lay_out(edit self, machine: Machine, place: Place) -> Bounds {
   whole = item_bounds(machine, place)
-  if not open.has(place.address) { return whole }
+  is_open = @target.is_empty() or is_inside(@target, place.address)
+  if not is_open or not place.is_assembly() { return whole }
 
   gap = gap_within(whole)
   var taken = List<Bounds>(), end = whole.low.x, slide = Slide {}
   for member in machine.members(place.address) {
-    bounds = all_copies(member.slot, lay_out(machine, member, open, edit slides))
+    bounds = all_copies(member.slot, @lay_out(machine, member))
+    margin = if is_within(@target, member.address) { @margin } else { 0.0 }
     if member.slot.seat.exit == :outward {
-      slide.outward = max(slide.outward, gap) + gap
+      slide.outward = max(slide.outward, gap) + gap + margin / 2
     } else {
-      slide = Slide { along: end - bounds.low.x }
-      end += bounds.span().x + gap
+      slide = Slide { along: end + margin - bounds.low.x }
+      end += bounds.span().x + gap + 2 * margin
     }
 
-    slides[member.address] = slide
+    @slides[member.address] = slide
     taken.push(bounds.moved(vector(slide.along, 0, 0)))
   }
 

@@ -1,0 +1,49 @@
+// Where the machine is seen from, and where each point of it lands on the screen.
+import ../geometry/space { Frame, Ray, Vector, vector }
+
+// How far the eye is from the center of the picture, as a multiple of the picture's radius.
+const eye_distance = 6.0
+
+// The part of the camera that a person moves. Its angles are in radians.
+pub data Orbit { yaw: F64 = -0.62, pitch: F64 = 0.36, zoom: F64 = 1.0 }
+
+pub fn Orbit.follow(edit self, right: F64, down: F64, scale: F64) {
+  @yaw -= right * 0.008
+  @pitch = (@pitch + down * 0.008).clamp(-1.4, 1.4)
+  @zoom = (@zoom * scale).clamp(0.25, 8.0)
+}
+
+// `eye` looks down its own negative z axis. `focal_length`, `width` and `height` are in pixels.
+pub data Camera { eye: Frame, distance: F64, focal_length: F64, width: F64, height: F64 }
+
+pub fn Orbit.camera(self, center: Vector, radius: F64, width: F64, height: F64) -> Camera {
+  back = vector(@yaw.sin() * @pitch.cos(), @pitch.sin(), @yaw.cos() * @pitch.cos())
+  right = vector(@yaw.cos(), 0, -@yaw.sin())
+  distance = max(radius, 1.0) * eye_distance
+  Camera {
+    eye: Frame {
+      origin: center.plus(back.times(distance)),
+      x: right,
+      y: back.cross(right),
+      z: back,
+    },
+    distance,
+    focal_length: min(width, height) / 2 * eye_distance * @zoom,
+    width,
+    height,
+  }
+}
+
+// Returns a point's pixels from the top left corner, or none if it's out of the picture.
+pub fn Camera.project(self, point: Vector) -> (F64, F64)? {
+  seen = @eye.local_direction(point.minus(@eye.origin))
+  if seen.z >= 0.0 { return none }
+  scale = @focal_length / -seen.z
+  (x, y) = (@width / 2 + seen.x * scale, @height / 2 - seen.y * scale)
+  if 0.0 <= x <= @width and 0.0 <= y <= @height { (x, y) } else { none }
+}
+
+pub fn Camera.ray_through(self, x: F64, y: F64) -> Ray {
+  direction = @eye.direction(vector(x - @width / 2, @height / 2 - y, -@focal_length))
+  Ray { origin: @eye.origin, direction: direction.unit() }
+}

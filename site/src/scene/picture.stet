@@ -1,0 +1,61 @@
+// A scene as numbers that can be blended, so that the screen glides from one scene to the next.
+import ../geometry/space { Vector, vector }
+import ./pieces { Piece }
+import ./scene { Scene, Tone }
+
+// `glow` is how strongly a piece shows through whatever is in front of it.
+pub data Look { offset: Vector, color: Vector, opacity: F64, glow: F64 }
+
+// There's a look for each piece.
+pub data Picture { looks: List<Look>, center: Vector, radius: F64 }
+
+fn rgb(hex: Int) -> Vector {
+  vector(F64(hex >> 16), F64((hex >> 8) & 0xff), F64(hex & 0xff)).times(1.0 / 255)
+}
+
+// The legend in stage.css has the same colors.
+table color_of(tone: Tone, natural: Vector) -> Vector {
+  :plain   | _ => natural
+  :chosen  | _ => rgb(0xff5a1f)
+  :twin    | _ => rgb(0xb264f0)
+  :current | _ => rgb(0xffc629)
+}
+
+pub fn picture_of(pieces: [Piece], scene: Scene) -> Picture {
+  looks = List.filled_by(pieces.size, at => {
+    pose = scene.poses[at]
+    Look {
+      offset: pose.offset,
+      color: color_of(pose.tone, rgb(pieces[at].material.color)),
+      opacity: if pose.is_shown { 1.0 } else { 0.0 },
+      glow: if pose.is_shown and pose.tone is :chosen | :twin { 1.0 } else { 0.0 },
+    }
+  })
+
+  Picture { looks, center: scene.center, radius: scene.radius }
+}
+
+fn blend(from: F64, to: F64, share: F64) -> F64 { from + (to - from) * share }
+
+// If a piece has been added or removed, the looks no longer pair up, so they change at once.
+pub fn Picture.toward(self, goal: Picture, share: F64) -> Picture {
+  var looks = goal.looks
+  if looks.size == @looks.size {
+    for at, edit look in looks { look = @looks[at].toward(look, share) }
+  }
+
+  Picture {
+    looks,
+    center: @center.toward(goal.center, share),
+    radius: blend(@radius, goal.radius, share),
+  }
+}
+
+fn Look.toward(self, goal: Look, share: F64) -> Look {
+  Look {
+    offset: @offset.toward(goal.offset, share),
+    color: @color.toward(goal.color, share),
+    opacity: blend(@opacity, goal.opacity, share),
+    glow: blend(@glow, goal.glow, share),
+  }
+}

@@ -1,0 +1,22 @@
+#version 300 es
+
+layout(location = 0) in vec3 position;
+layout(location = 1) in vec3 normal;
+
+uniform mat4 piece;
+uniform mat4 eye;
+uniform vec2 lens;
+uniform float eye_distance;
+
+out vec3 seen_at;
+out vec3 seen_normal;
+
+void main() {
+  vec3 world = (piece * vec4(position, 1.0)).xyz;
+  seen_at = (world - eye[3].xyz) * mat3(eye);
+  seen_normal = (mat3(piece) * normal) * mat3(eye);
+
+  float near = eye_distance * 0.05, far = eye_distance * 20.0;
+  float depth = ((far + near) * -seen_at.z - 2.0 * far * near) / (far - near);
+  gl_Position = vec4(seen_at.xy * lens, depth, -seen_at.z);
+}

@@ -1,0 +1,95 @@
+// The picture that's on the screen, and the camera that sees it.
+import browser
+import ../geometry/solids { mesh_of }
+import ../scene/camera { Orbit }
+import ../scene/picture { picture_of }
+import ../scene/pieces { pieces_of }
+import ../scene/scene { overview }
+import ../state/workshop
+import ./painter { Graphics, Painter }
+
+const glide_ms = 750.0
+
+pub var orbit = Orbit {}
+pub var has_graphics = true
+var size = (800.0, 600.0)
+var painter: Painter? = none
+
+pub live pieces = pieces_of(workshop.machine)
+
+live meshes =
+  Map.of_pairs(workshop.machine.design.items.map((id, item) => (id, mesh_of(item.shapes))))
+
+live goal = picture_of(@pieces, overview(workshop.machine, @pieces, workshop.choice, 1.0))
+
+// The page opens on the assembled machine, which then comes apart.
+var glided = picture_of(@pieces, overview(workshop.machine, @pieces, workshop.choice, 0.0))
+
+// `glided` is a frame behind a change of machine, and its looks have to match the pieces.
+pub live picture = if @glided.looks.size == @pieces.size { @glided } else { @goal }
+pub live camera = @orbit.camera(@picture.center, @picture.radius, @size.0, @size.1)
+
+task glide {
+  restart on @goal
+
+  if @has_graphics and not Window.matches_media("(prefers-reduced-motion: reduce)") {
+    from = copy @glided
+
+    // Counting the first frame keeps the picture moving while a slider restarts this at every one.
+    var now = await Window.next_frame()
+    start = now - 16.0
+    while now < start + glide_ms {
+      @glided = from.toward(@goal, 1.0 - (1.0 - (now - start) / glide_ms).powi(3))
+      now = await Window.next_frame()
+    }
+  }
+
+  @glided = @goal
+}
+
+task load_meshes {
+  restart on @meshes
+
+  if edit @painter is some(painter) { painter.load(@meshes) }
+  paint()
+}
+
+task repaint {
+  restart on @picture, @camera
+
+  paint()
+}
+
+fn paint() {
+  if @painter is some(painter) { painter.paint(@pieces, @picture.looks, @camera) }
+}
+
+pub fn attach(canvas: HTMLCanvasElement) {
+  gl = Graphics.context(canvas) else {
+    @has_graphics = false
+    return
+  }
+
+  fit(canvas)
+  start_painting(gl)
+  ResizeObserver(_ => fit(canvas)).observe(canvas)
+
+  // A browser only gives a lost context back if the event's default is prevented.
+  canvas.on_webglcontextlost(event => event.prevent_default())
+  canvas.on_webglcontextrestored(_ => start_painting(gl))
+}
+
+fn start_painting(gl: WebGL2RenderingContext) {
+  var fresh = Painter(gl)
+  fresh.load(@meshes)
+  @painter = fresh
+  paint()
+}
+
+fn fit(canvas: HTMLCanvasElement) {
+  @size = (F64(max(canvas.client_width, 1)), F64(max(canvas.client_height, 1)))
+  sharpness = (window.device_pixel_ratio * 1.5).clamp(2.0, 3.0)
+  canvas.width = @size.0 * sharpness
+  canvas.height = @size.1 * sharpness
+  paint()
+}

@@ -1,0 +1,22 @@
+// Which machine is on the bench, and what's being done to it.
+import ../rules/address { Address, read_address }
+import ../rules/job { Job, plan_job }
+import ../rules/machine { Machine }
+import ../samples/samples { Sample }
+import ../scene/pieces { Instance }
+import ../scene/scene { Choice }
+
+pub var sample = Sample.pump
+pub var choice = Choice { instance: Instance.first_at(read_address(Sample.pump.first_job)) }
+
+pub live machine = Machine(@sample.design()) catch _ { panic("the samples are tested") }
+pub live target = @machine.place(@choice.instance.address)
+
+// There's no job while the whole machine is chosen.
+pub live job: Job? = if not @target.address.is_empty() {
+  plan_job(@machine, @target.address, @choice.scope)
+} else {
+  none
+}
+
+pub live steps = @job?.steps else []
