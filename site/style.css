@@ -1,11 +1,47 @@
 @import "stet/look";
 
-@palette { color: #e04a12; gray: cool }
+@palette { color: #d9430d; gray: cool }
 
 :root {
-  --stage-middle: light-dark(#ffffff, #273241);
-  --stage-edge: light-dark(#dfe5ec, #111720);
+  --stage-middle: light-dark(#ffffff, #313e50);
+  --stage-edge: light-dark(#dfe5ec, #151c27);
   --stage-dot: light-dark(#23364d22, #ffffff16);
+
+  /* scene/picture.stet paints parts in these three colors. */
+  --chosen: #ff5a1f;
+  --twin: #b264f0;
+  --current: #ffc629;
+  --twin-text: light-dark(#8334c4, #cf9bfa);
 }
 
-.app { height: 100dvh }
+h3 {
+  margin: 0 0 0.4rem;
+  color: var(--muted-foreground);
+  font-size: 0.75rem;
+  font-weight: 650;
+  letter-spacing: 0.06em;
+  text-transform: uppercase;
+}
+
+/* A step's number, in the list and in the picture. */
+.balloon {
+  display: grid;
+  flex: none;
+  place-items: center;
+  width: 1.55rem;
+  height: 1.55rem;
+  border: 1.5px solid var(--foreground);
+  border-radius: 50%;
+  background: var(--background);
+  color: var(--foreground);
+  font-size: 0.72rem;
+  font-weight: 700;
+}
+
+.stacked-stage { height: min(62dvh, 115vw) }
+.stacked-outline { margin: 0; padding: 0.5rem 1.1rem; border-block: 1px solid var(--border) }
+.stacked-outline > div { height: 18rem; margin-inline: -0.6rem }
+
+@media screen {
+  .in-columns { display: grid; grid-template: auto minmax(0, 1fr) / minmax(0, 1fr); height: 100dvh }
+}

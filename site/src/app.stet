@@ -1,8 +1,50 @@
+import extra/panes { Pane, Panes }
+import ./panels/details { Details }
+import ./panels/outline { Outline }
+import ./panels/top_bar { TopBar }
 import ./stage/painter { BrowserGraphics, Graphics }
 import ./stage/stage { Stage }
 
 with Graphics = BrowserGraphics {}
 
+const columns = [
+  Pane { label: "List of parts", size: 250, least: 170, collapses: true },
+  Pane { label: "Picture", least: 340 },
+  Pane { label: "Details", size: 410, least: 340 },
+]
+
+fn has_room_for_columns() -> Bool { Window.size().0 >= 1020 }
+
+var is_wide = has_room_for_columns()
+
+task follow_window {
+  loop {
+    await Window.wait_for(["resize"])
+    @is_wide = has_room_for_columns()
+  }
+}
+
 view Page() {
-  <main class="app"><Stage/></main>
+  <div class="app" class.in-columns={@is_wide}>
+    <TopBar/>
+    <main>
+      if @is_wide {
+        <Panes panes={columns}>
+          view pane(index) {
+            match index {
+              0 => <Outline/>
+              1 => <Stage/>
+              else => <Details/>
+            }
+          }
+        </Panes>
+      } else {
+        <div class="stacked-stage"><Stage/></div>
+        <details class="stacked-outline">
+          <summary>"Choose from the list of parts"</summary><div><Outline/></div>
+        </details>
+        <Details/>
+      }
+    </main>
+  </div>
 }

@@ -5,7 +5,7 @@ import ../geometry/space { Frame, Ray, Vector, vector }
 const eye_distance = 6.0
 
 // The part of the camera that a person moves. Its angles are in radians.
-pub data Orbit { yaw: F64 = -0.62, pitch: F64 = 0.36, zoom: F64 = 1.0 }
+pub data Orbit { yaw: F64 = -0.78, pitch: F64 = 0.46, zoom: F64 = 1.0 }
 
 pub fn Orbit.follow(edit self, right: F64, down: F64, scale: F64) {
   @yaw -= right * 0.008

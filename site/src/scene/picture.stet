@@ -13,7 +13,7 @@ fn rgb(hex: Int) -> Vector {
   vector(F64(hex >> 16), F64((hex >> 8) & 0xff), F64(hex & 0xff)).times(1.0 / 255)
 }
 
-// The legend in stage.css has the same colors.
+// style.css has the same colors, for the legend.
 table color_of(tone: Tone, natural: Vector) -> Vector {
   :plain   | _ => natural
   :chosen  | _ => rgb(0xff5a1f)

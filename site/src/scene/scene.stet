@@ -60,7 +60,7 @@ pub fn overview(machine: Machine, pieces: [Piece], choice: Choice, spread: F64) 
   chosen = bounds_where(pieces, poses, piece => choice.is_with(piece, target.size))
   around = bounds_where(pieces, poses, piece => choice.is_with(piece, parent_of(target).size))
   assembled = Bounds.of_all(pieces.map(piece => piece.bounds)).span().length()
-  context = if target.is_empty() { 0.0 } else { min(around.span().length(), assembled * 0.7) }
+  context = if target.is_empty() { 0.0 } else { min(around.span().length() * 1.2, assembled) }
   Scene { poses, center: chosen.center(), radius: max(chosen.span().length() / 2, context) }
 }
 

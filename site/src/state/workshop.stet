@@ -1,6 +1,6 @@
 // Which machine is on the bench, and what's being done to it.
 import ../rules/address { Address, read_address }
-import ../rules/job { Job, plan_job }
+import ../rules/job { Job, Scope, plan_job }
 import ../rules/machine { Machine }
 import ../samples/samples { Sample }
 import ../scene/pieces { Instance }
@@ -13,10 +13,16 @@ pub live machine = Machine(@sample.design()) catch _ { panic("the samples are te
 pub live target = @machine.place(@choice.instance.address)
 
 // There's no job while the whole machine is chosen.
-pub live job: Job? = if not @target.address.is_empty() {
-  plan_job(@machine, @target.address, @choice.scope)
-} else {
+pub live job: Job? = if @target.address.is_empty() {
   none
+} else {
+  plan_job(@machine, @target.address, @choice.scope)
 }
 
 pub live steps = @job?.steps else []
+
+pub fn choose(address: Address) { choose_copy(Instance.first_at(address)) }
+
+pub fn choose_copy(instance: Instance) { @choice = Choice { instance } }
+
+pub fn set_scope(scope: Scope) { @choice.scope = scope }

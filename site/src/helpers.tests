@@ -1,0 +1,19 @@
+import browser
+import test_tabs { BrowserTab, css }
+import ./stage/painter { Graphics }
+
+pub data NoGraphics {}
+
+pub NoGraphics is Graphics {
+  fn context(self, _canvas: HTMLCanvasElement) -> WebGL2RenderingContext? { none }
+}
+
+pub fn find(tab: BrowserTab, name: Str) {
+  tab.type("Find a part", name)
+  tab.press("enter")
+}
+
+pub fn chosen(tab: BrowserTab) -> Text { tab.texts(css(".details h2")).join("") }
+pub fn instructions(tab: BrowserTab) -> List<Text> { tab.texts(css(".steps .instruction")) }
+pub fn tools(tab: BrowserTab) -> List<Text> { tab.texts(css(".tools li")) }
+pub fn purchases(tab: BrowserTab) -> List<Text> { tab.texts(css(".purchases li")) }

@@ -1,0 +1,7 @@
+.details { display: flex; flex-direction: column; height: 100%; font-size: 0.9rem; overflow-wrap: anywhere }
+header { padding: 0.8rem 1.1rem 0.4rem }
+nav { min-height: 1.3rem; font-size: 0.8rem; color: var(--muted-foreground) }
+nav button { font-size: inherit }
+h2 { margin: 0; font-size: 1.5rem; letter-spacing: -0.02em }
+.about { margin: 0 }
+.body { flex: 1; min-height: 0; padding: 0.9rem 1.1rem 1.5rem; overflow: auto }

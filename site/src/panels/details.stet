@@ -1,0 +1,45 @@
+// The panel beside the picture, which is about the chosen part.
+import ../state/workshop
+import ./job_sheet { JobSheet }
+
+pub view Details() {
+  <section class="details" aria-label="The chosen part">
+    <Heading/>
+    <div class="body">
+      if workshop.job is some(job) { <JobSheet job={job}/> } else { <Welcome/> }
+    </div>
+  </section>
+}
+
+view Heading() {
+  live target = workshop.target
+
+  <header>
+    <nav aria-label="Assemblies that it's in">
+      for depth in 0..@target.address.size {
+        assembly = workshop.machine.place(@target.address[..depth])
+        <button class="link" on.click={workshop.choose(assembly.address)}>{assembly.name()}</button>
+        <span aria-hidden="true">" › "</span>
+      }
+    </nav>
+    <h2>{@target.name()}</h2>
+    <p class="muted about">
+      if @target.is_assembly() {
+        "An assembly of {workshop.machine.parts_inside(@target.address).with_noun("part", "parts")}"
+      } else {
+        if @target.name() != @target.item.name { "{@target.item.name} · " }
+        if @target.item.size.is_blank() {
+          {@target.item.material.label}
+        } else {
+          {@target.item.size}
+        }
+      }
+    </p>
+  </header>
+}
+
+view Welcome() {
+  <p class="empty">
+    "Choose a part, in the picture or the list, to see what has to come off to reach it."
+  </p>
+}

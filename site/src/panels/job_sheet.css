@@ -1,0 +1,24 @@
+.sheet { display: grid; gap: 1.1rem }
+.segmented { justify-self: start }
+ul, ol { margin: 0; padding: 0; list-style: none }
+p { margin: 0 }
+small { color: var(--muted-foreground) }
+
+h3 span { font-weight: 400 }
+h3 small { float: inline-end; font: inherit; font-weight: 400; letter-spacing: 0; text-transform: none }
+
+.tools { display: flex; flex-wrap: wrap; gap: 0.3rem }
+
+.line { display: flex; justify-content: start; align-items: baseline; gap: 0.4rem; width: 100%; padding: 0.12rem 0; text-align: start }
+.line b { min-width: 1.6rem; font-variant-numeric: tabular-nums; white-space: nowrap }
+.line .badge { margin-inline-start: auto }
+.uses b { color: var(--twin-text) }
+.uses button:hover span { text-decoration: underline }
+
+.step { display: flex; align-items: start; gap: 0.65rem; width: 100%; padding: 0.4rem; border-radius: var(--radius); text-align: start }
+.steps { margin-inline: -0.4rem }
+.steps li:last-child .balloon { border-color: var(--primary); background: var(--primary); color: var(--primary-foreground) }
+.words { display: grid; min-width: 0 }
+.instruction { font-weight: 550 }
+.tool { margin-inline-end: 0.3rem; color: var(--foreground) }
+.tool :global(svg) { display: inline; width: 0.9em; height: 0.9em; margin-inline-end: 0.25em; vertical-align: -0.1em }

@@ -1,0 +1,104 @@
+// What to gather, and what to take off, to replace the chosen part.
+import icons { Icon }
+import ../rules/job { Job, Step }
+import ../rules/wording { instruction, purpose, shopping_list, whereabouts }
+import ../state/workshop
+
+pub view JobSheet(job: Job) {
+  <div class="sheet">
+    if workshop.target.count > 1 { <ScopePicker/> }
+    <Uses/>
+    <section>
+      <h3>"Tools " <span>"{job.tools.size}"</span></h3>
+      if job.tools.is_empty() { <p class="muted">"It all comes off by hand."</p> }
+      <ul class="tools">
+        for tool in job.tools { <li class="badge">{tool}</li> }
+      </ul>
+    </section>
+    <Shopping job={job}/>
+    <section>
+      <h3>"Removal order " <span>"{job.steps.size}"</span></h3>
+      <ol class="steps">
+        for at, step in job.steps key at { <StepRow at={at} step={step}/> }
+      </ol>
+    </section>
+  </div>
+}
+
+view ScopePicker() {
+  live is_all = workshop.choice.scope == :all_copies
+
+  <div class="segmented" role="group" aria-label="How many to replace">
+    <button aria-pressed={not @is_all} on.click={workshop.set_scope(:one_copy)}>
+      "Replace one"
+    </button>
+    <button aria-pressed={@is_all} on.click={workshop.set_scope(:all_copies)}>
+      "Replace all {workshop.target.count}"
+    </button>
+  </div>
+}
+
+view Uses() {
+  live item = workshop.target.slot.item
+  live others =
+    workshop.machine.uses_of(@item).filter(use => use.address != workshop.target.address)
+
+  <section>
+    <h3>
+      "Also used as " <small class="total">"{workshop.machine.total(@item)} in the machine"</small>
+    </h3>
+    if @others.is_empty() { <p class="muted">"It isn't used anywhere else."</p> }
+    <ul class="uses">
+      for at, use in @others key at {
+        <li>
+          <button class="plain line" on.click={workshop.choose(use.address)}>
+            <b>"{use.count} × "</b>
+            <span>"{use.name()} " <small>{whereabouts(workshop.machine, use.address)}</small></span>
+          </button>
+        </li>
+      }
+    </ul>
+  </section>
+}
+
+view Shopping(job: Job) {
+  <section>
+    <h3>"To buy"</h3>
+    <ul class="purchases">
+      for purchase in shopping_list(workshop.machine, job) {
+        <li class="line">
+          <b>"{purchase.count} × "</b>
+          <span>"{purchase.name} " <small>"{purchase.size} "</small></span>
+          if purchase.is_single_use { <span class="badge warning">"single use"</span> }
+        </li>
+      }
+    </ul>
+  </section>
+}
+
+view StepRow(at: Int, step: Step) {
+  <li>
+    <div class="step">
+      <span class="balloon">"{at + 1}"</span>
+      <span class="words">
+        <span class="instruction">{instruction(step, workshop.target.address)}</span>
+        <StepNotes at={at} step={step}/>
+      </span>
+    </div>
+  </li>
+}
+
+pub view StepNotes(at: Int, step: Step) {
+  live tools = step.place.item.tools.map(tool => "{tool}").join(", ")
+
+  <small class="notes">
+    if not @tools.is_empty() {
+      <span class="tool"><Icon name={icons.wrench}/> "{@tools} "</span>
+    }
+    {purpose(workshop.machine, workshop.steps, at)}
+    if step.place.item.is_single_use { <span class="warning">" Don't reuse it."</span> }
+    for index, seal in step.breaks key index {
+      <span class="warning">" Spoils {seal.name()}."</span>
+    }
+  </small>
+}

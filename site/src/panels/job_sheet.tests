@@ -1,0 +1,80 @@
+import test_tabs { css, open_tab, role }
+import ../helpers { NoGraphics, chosen, find, instructions, purchases, tools }
+import ../stage/painter { Graphics }
+
+with test_tabs, Graphics = NoGraphics {}
+
+test "the page opens on the job of replacing the pump's front bearing" {
+  tab = open_tab("/")
+  expect chosen(tab) == "Front bearing"
+  expect instructions(tab) == [
+    "Undo 6 × Casing bolt", "Lift off Casing whole", "Undo Impeller locknut", "Remove Impeller",
+    "Remove Shaft key", "Remove Mechanical seal", "Undo 4 × Motor bolt", "Lift out Motor to open",
+    "Undo 3 × Cowl screw", "Remove Fan cowl", "Undo Fan circlip", "Remove Cooling fan",
+    "Undo 4 × Tie bolt", "Remove Rear shield", "Lift out Rotor to open", "Undo Bearing circlip",
+    "Remove Front bearing",
+  ]
+  expect tools(tab) == [
+    "13 mm wrench", "Soft mallet", "24 mm socket", "Two-jaw puller", "Pliers", "Seal pick",
+    "PH2 screwdriver", "Circlip pliers", "8 mm wrench", "Bearing puller",
+  ]
+
+  // The crush washer and the lid gasket stay in subassemblies that aren't opened.
+  expect purchases(tab) == [
+    "1 × Ball bearing 6203, 17 × 40 × 12 mm",
+    "1 × Casing gasket 128 × 146 mm single use",
+    "1 × Impeller locknut M16 nylon insert single use",
+    "1 × Mechanical seal 17 mm single use",
+  ]
+}
+
+test "each step gives its tool, its reason and what it spoils" {
+  notes = open_tab("/").texts(css(".steps .notes"))
+  expect notes[..3] == [
+    "13 mm wrench Fastens Casing.",
+    "Soft mallet Blocks Impeller locknut. Spoils Casing gasket.",
+    "24 mm socket Fastens Impeller. Don't reuse it.",
+  ]
+  expect notes[7] == "Carry on with it at the bench."
+  expect notes[16] == "Bearing puller This is the one to replace."
+}
+
+test "a part's other uses are counted, and lead to them" {
+  tab = open_tab("/")
+  find(tab, "cowl screw")
+  expect tab.texts(css(".uses li")) == [
+    "4 × Foot screw Water pump › Base › Foot",
+    "4 × Lid screw Water pump › Motor › Terminal box",
+  ]
+  expect tab.texts(css(".total")) == ["11 in the machine"]
+  tab.click(css(".uses li:first-child button"))
+  expect chosen(tab) == "Foot screw"
+}
+
+test "replacing every copy multiplies the job" {
+  tab = open_tab("/")
+  find(tab, "washer m4")
+  expect instructions(tab)[2..] == ["Undo Foot screw", "Remove Washer"]
+  expect purchases(tab) == ["1 × Washer M4"]
+  tab.click("Replace all 8")
+  expect instructions(tab)
+    == ["Undo 2 × Base bolt", "Lift out Base to open", "Undo 4 × Foot screw", "Remove 8 × Washer"]
+  expect purchases(tab) == ["8 × Washer M4"]
+}
+
+test "the tree chooses a subassembly, or the whole machine, which has no job" {
+  tab = open_tab("/")
+  tab.click(role(:treeitem, "Casing"))
+  expect instructions(tab) == ["Undo 6 × Casing bolt", "Lift off Casing whole"]
+  expect tab.texts(css(".about")) == ["An assembly of 4 parts"]
+  tab.click(role(:treeitem, "Water pump"))
+  expect instructions(tab).is_empty() and tab.has_text(css(".details"), "Choose a part")
+}
+
+test "a search that finds nothing says so, and leaves the choice alone" {
+  tab = open_tab("/")
+  tab.type("Find a part", "carburetor")
+  expect tab.has_text(css("body"), "No part has that name or size.")
+  tab.press("enter")
+  expect chosen(tab) == "Front bearing"
+}

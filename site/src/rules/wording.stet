@@ -1,0 +1,47 @@
+// How a job is put into words.
+import ./address { Address, is_inside }
+import ./job { Job, Step }
+import ./machine { Machine }
+
+// The assemblies that a place is in, as in "Water pump › Motor".
+pub fn whereabouts(machine: Machine, address: Address) -> Text {
+  List.filled_by(address.size, depth => machine.place(address[..depth]).name()).join(" › ")
+}
+
+pub fn instruction(step: Step, target: Address) -> Text {
+  what = if step.count > 1 { "{step.count} × {step.place.name()}" } else { step.place.name() }
+  match step.place.item.role {
+    :assembly if is_inside(target, step.place.address) => "Lift out {what} to open"
+    :assembly => "Lift off {what} whole"
+    :fastener => "Undo {what}"
+    :part | :seal => "Remove {what}"
+  }
+}
+
+// Says why the step at `at` is in the job.
+pub fn purpose(machine: Machine, steps: [Step], at: Int) -> Text {
+  if at == steps.size - 1 { return "This is the one to replace." }
+  links = machine.teardown.links.filter(link => link.from == steps[at].place.address)
+  freed = steps[at + 1..].first_where(later => links.any(link => link.holds(later.place.address)))
+  next = freed else return "Carry on with it at the bench."
+  is_fastened = links.any(link => link.bond == :fastens and link.holds(next.place.address))
+  "{if is_fastened { "Fastens" } else { "Blocks" }} {next.place.name()}."
+}
+
+pub data Purchase { key item: Text, count: Int, name: Text, size: Text, is_single_use: Bool }
+
+// The part that's replaced comes first.
+pub fn shopping_list(machine: Machine, job: Job) -> List<Purchase> {
+  purchases = job.purchases.map((id, count) => {
+    item = machine.design.items[id]
+    Purchase {
+      item: id,
+      count,
+      name: item.name,
+      size: item.size,
+      is_single_use: item.is_single_use,
+    }
+  })
+
+  purchases.sorted_by(purchase => job.steps.last()?.place.slot.item != purchase.item)
+}
