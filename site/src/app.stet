@@ -1,4 +1,5 @@
 import extra/panes { Pane, Panes }
+import widgets/tooltips
 import ./panels/details { Details }
 import ./panels/outline { Outline }
 import ./panels/top_bar { TopBar }
@@ -46,5 +47,6 @@ view Page() {
         <Details/>
       }
     </main>
+    <tooltips.Tooltips/>
   </div>
 }

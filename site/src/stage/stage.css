@@ -7,6 +7,32 @@
     radial-gradient(ellipse at center, var(--stage-middle), var(--stage-edge));
 }
 
-canvas { position: absolute; inset: 0; width: 100%; height: 100% }
+canvas { position: absolute; inset: 0; width: 100%; height: 100%; outline-offset: -3px; cursor: grab; touch-action: none }
+canvas.over-part { cursor: pointer }
 
 .no-graphics { position: absolute; inset: 22% 15% auto; text-align: center; color: var(--muted-foreground) }
+
+.balloons, .legend, .name-tag { pointer-events: none }
+
+.leader { position: absolute; width: 1px; background: var(--foreground) }
+.leader .balloon { translate: -50% -50% }
+.leader.last .balloon { border-color: var(--primary); background: var(--primary); color: var(--primary-foreground) }
+
+.name-tag {
+  position: absolute;
+  padding: 0.15rem 0.5rem;
+  border-radius: 0.4rem;
+  background: var(--foreground);
+  color: var(--background);
+  font-size: 0.8rem;
+  white-space: nowrap;
+  translate: -50% 1.4rem;
+}
+
+.legend { position: absolute; inset: 0.8rem 4rem auto 1rem; font-size: 0.82rem }
+.legend ul { display: flex; flex-wrap: wrap; gap: 0 1rem; margin: 0; padding: 0; list-style: none; font-weight: 550 }
+.legend p { margin: 0; color: var(--muted-foreground) }
+.legend li::before { content: ""; display: inline-block; width: 0.7rem; height: 0.7rem; margin-inline-end: 0.4rem; border-radius: 50% }
+.chosen::before { background: var(--chosen) }
+.twin::before { background: var(--twin) }
+.current::before { background: var(--current) }

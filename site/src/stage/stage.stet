@@ -1,18 +1,93 @@
+// The picture of the machine, and what's laid over it.
 import browser
+import extra/gestures
 import ../state/workshop
+import ./controls { Dock, ViewButtons }
 import ./viewer
 
 pub view Stage() {
   <section class="stage" aria-label="Exploded view">
-    <canvas
-      role="img"
-      aria-label="{workshop.target.name()}, in the middle of the picture"
-      on.mount={viewer.attach(element)}
-    ></canvas>
-    if not viewer.has_graphics {
+    <Drawing/>
+    if viewer.has_graphics {
+      <Balloons/>
+      <Legend/>
+      <ViewButtons/>
+    } else {
       <p class="no-graphics">
         "This browser can't draw the machine, because WebGL is off. The lists still work."
       </p>
     }
+    <Dock/>
   </section>
+}
+
+view Drawing() {
+  var pointers = gestures.Pointers.new()
+  var resting_at: (F64, F64)? = none
+  live hovered = if @resting_at is some((x, y)) { viewer.part_at(x, y) } else { none }
+
+  fn move(event: PointerEvent) {
+    motion = @pointers.move(event)
+    if motion is some(drag) { viewer.follow(drag) }
+    @resting_at = if motion is none and not event.touch { (event.x, event.y) } else { none }
+  }
+
+  fn lift(event: PointerEvent) {
+    is_tap = @pointers.lift(event)
+    if is_tap and viewer.part_at(event.x, event.y) is some(part) { workshop.choose_copy(part) }
+  }
+
+  fn press(event: KeyEvent) {
+    viewer.follow(gestures.key(event, 200, 200) else return)
+    event.prevent_default()
+  }
+
+  <canvas
+    role="img"
+    tabindex="0"
+    aria-label="{workshop.target.name()}, in the middle of the picture. The arrow keys turn it."
+    class.over-part={@hovered is not none}
+    on.mount={viewer.attach(element)}
+    on.pointerdown={@pointers.press(event)}
+    on.pointermove={move(event)}
+    on.pointerup={lift(event)}
+    on.pointercancel={@pointers.cancel(event)}
+    on.pointerleave={@resting_at = none}
+    on.wheel.prevent={viewer.zoom_by(gestures.wheel(event, always_zooms: true).scale)}
+    on.keydown={press(event)}
+  ></canvas>
+  if @hovered is some(part) and @resting_at is some((x, y)) {
+    <span class="name-tag" style.left="{x}px" style.top="{y}px">
+      {workshop.machine.place(part.address).name()}
+    </span>
+  }
+}
+
+view Balloons() {
+  <div class="balloons" aria-hidden="true">
+    for callout in viewer.balloons {
+      <div
+        class="leader"
+        class.last={callout.step == workshop.steps.size - 1}
+        style.left="{callout.x}px"
+        style.top="{callout.y - callout.rise}px"
+        style.height="{callout.rise}px"
+      >
+        <span class="balloon">"{callout.step + 1}"</span>
+      </div>
+    }
+  </div>
+}
+
+view Legend() {
+  <div class="legend">
+    if workshop.job is not none {
+      <ul>
+        <li class="chosen">{workshop.target.name()}</li>
+        if viewer.shows(:twin) { <li class="twin">"The same part elsewhere"</li> }
+        if viewer.shows(:current) { <li class="current">"Coming off now"</li> }
+      </ul>
+    }
+    <p>"Click a part to choose it. Drag to turn."</p>
+  </div>
 }

@@ -1,10 +1,13 @@
 // The picture that's on the screen, and the camera that sees it.
 import browser
+import extra/gestures { Motion }
 import ../geometry/solids { mesh_of }
+import ../scene/callouts { callouts, marked_pieces }
+import ../scene/picking { first_hit }
 import ../scene/camera { Orbit }
 import ../scene/picture { picture_of }
-import ../scene/pieces { pieces_of }
-import ../scene/scene { overview }
+import ../scene/pieces { Instance, pieces_of }
+import ../scene/scene { Tone, overview }
 import ../state/workshop
 import ./painter { Graphics, Painter }
 
@@ -20,7 +23,8 @@ pub live pieces = pieces_of(workshop.machine)
 live meshes =
   Map.of_pairs(workshop.machine.design.items.map((id, item) => (id, mesh_of(item.shapes))))
 
-live goal = picture_of(@pieces, overview(workshop.machine, @pieces, workshop.choice, 1.0))
+live scene = overview(workshop.machine, @pieces, workshop.choice, F64(workshop.spread) / 100)
+live goal = picture_of(@pieces, @scene)
 
 // The page opens on the assembled machine, which then comes apart.
 var glided = picture_of(@pieces, overview(workshop.machine, @pieces, workshop.choice, 0.0))
@@ -28,6 +32,20 @@ var glided = picture_of(@pieces, overview(workshop.machine, @pieces, workshop.ch
 // `glided` is a frame behind a change of machine, and its looks have to match the pieces.
 pub live picture = if @glided.looks.size == @pieces.size { @glided } else { @goal }
 pub live camera = @orbit.camera(@picture.center, @picture.radius, @size.0, @size.1)
+
+live marked = workshop.steps.map(step => marked_pieces(@pieces, workshop.choice, step))
+pub live balloons = callouts(@pieces, @picture.looks, @marked, @camera)
+
+pub fn shows(tone: Tone) -> Bool { @scene.poses.any(pose => pose.tone == tone) }
+
+pub fn follow(motion: Motion) { @orbit.follow(motion.dx, motion.dy, motion.scale) }
+pub fn zoom_by(scale: F64) { @orbit.follow(0, 0, scale) }
+pub fn reset_view() { @orbit = Orbit {} }
+
+pub fn part_at(x: F64, y: F64) -> Instance? {
+  if not @has_graphics { return none }
+  first_hit(@pieces, @picture.looks, @meshes, @camera.ray_through(x, y))
+}
 
 task glide {
   restart on @goal

@@ -9,6 +9,9 @@ import ../scene/scene { Choice }
 pub var sample = Sample.pump
 pub var choice = Choice { instance: Instance.first_at(read_address(Sample.pump.first_job)) }
 
+// How far apart the picture's parts are, in percent.
+pub var spread = 100
+
 pub live machine = Machine(@sample.design()) catch _ { panic("the samples are tested") }
 pub live target = @machine.place(@choice.instance.address)
 
@@ -23,6 +26,11 @@ pub live steps = @job?.steps else []
 
 pub fn choose(address: Address) { choose_copy(Instance.first_at(address)) }
 
-pub fn choose_copy(instance: Instance) { @choice = Choice { instance } }
+pub fn choose_copy(instance: Instance) {
+  @choice = Choice { instance }
+  @spread = if instance.address.is_empty() { 0 } else { 100 }
+}
+
+pub fn set_spread(percent: Int) { @spread = percent }
 
 pub fn set_scope(scope: Scope) { @choice.scope = scope }

@@ -1,0 +1,29 @@
+// Finds what's under the pointer.
+import ../geometry/mesh { Mesh }
+import ../geometry/space { Bounds, Ray }
+import ../rules/address { Id }
+import ./picture { Look }
+import ./pieces { Instance, Piece }
+
+pub fn first_hit(pieces: [Piece], looks: [Look], meshes: Map<Id, Mesh>, ray: Ray) -> Instance? {
+  var nearest = F64.infinity(), found: Instance? = none
+  for at, piece in pieces {
+    look = looks[at]
+    if look.opacity < 0.5 or not passes_near(ray, piece.bounds.moved(look.offset)) { continue }
+    frame = piece.frame.moved(look.offset)
+    local = Ray {
+      origin: frame.local_direction(ray.origin.minus(frame.origin)),
+      direction: frame.local_direction(ray.direction),
+    }
+
+    distance = meshes[piece.item].crossings(local).min() else continue
+    if distance < nearest { (nearest, found) = (distance, copy piece.instance) }
+  }
+
+  found
+}
+
+// This cheap test spares most pieces from having each of their triangles tried.
+fn passes_near(ray: Ray, bounds: Bounds) -> Bool {
+  bounds.center().minus(ray.origin).cross(ray.direction).length() <= bounds.span().length() / 2
+}

@@ -1,0 +1,23 @@
+.floating {
+  position: absolute;
+  display: flex;
+  border: 1px solid var(--border);
+  border-radius: 0.8rem;
+  background: var(--card);
+  box-shadow: 0 4px 18px #10203022;
+}
+
+.view-buttons { inset: 0.75rem 0.75rem auto auto; flex-direction: column; padding: 0.2rem }
+
+.dock {
+  inset: auto 0.75rem 0.9rem;
+  align-items: center;
+  gap: 0.8rem;
+  max-width: 34rem;
+  min-height: 3.3rem;
+  margin-inline: auto;
+  padding: 0.5rem 0.6rem 0.5rem 1rem;
+}
+
+.spread { display: flex; flex: 1; align-items: center; gap: 0.7rem; min-width: 0 }
+.spread input { flex: 1; min-width: 0 }

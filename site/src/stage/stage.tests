@@ -1,0 +1,70 @@
+// These tests run in Chromium, and read the canvas's own pixels.
+import test_tabs { BrowserTab, TestColor, css, open_blank_tab }
+import ../helpers { chosen }
+
+with test_tabs
+
+fn open_painted() -> BrowserTab {
+  tab = open_blank_tab()
+  tab.set_reduced_motion(true)
+  tab.visit("/")
+  tab
+}
+
+// The colors along a short line through the middle of the picture.
+fn middle_colors(tab: BrowserTab) -> List<TestColor> {
+  box = tab.bounding_box(css("canvas"))
+  [-12.0, -6.0, 0.0, 6.0, 12.0].map(
+    right => tab.color_at(css("canvas"), box.width / 2 + right, box.height / 2)
+  )
+}
+
+fn is_orange(color: TestColor) -> Bool {
+  color.r > 150 and color.r > 2 * color.b and color.r > color.g + 60
+}
+
+test "the chosen part is painted orange, in the middle of the canvas" {
+  set_time_limit(120s)
+  tab = open_painted()
+  expect middle_colors(tab).any(is_orange)
+  expect tab.color_at(css("canvas"), 2.0, 2.0).a == 0
+}
+
+// Rests the pointer a little below the point that a step's balloon marks.
+fn point_at_step(tab: BrowserTab, number: Int) {
+  canvas = tab.bounding_box(css("canvas"))
+  leader = tab.bounding_box(css(".leader", text: "{number}"))
+  tab.point_at(css("canvas"), leader.x - canvas.x, leader.y + leader.height + 4.0 - canvas.y)
+}
+
+test "a balloon points at its step's part, and a click there centers that part" {
+  set_time_limit(120s)
+  tab = open_painted()
+  point_at_step(tab, 14)
+  expect tab.texts(css(".name-tag")) == ["Rear shield"]
+  tab.pointer_down()
+  tab.pointer_up()
+  expect chosen(tab) == "Rear shield"
+  expect middle_colors(tab).any(is_orange)
+}
+
+test "a drag turns the machine and chooses nothing, and the view can be reset" {
+  set_time_limit(120s)
+  tab = open_painted()
+  before = tab.bounding_boxes(css(".leader"))
+  point_at_step(tab, 14)
+  tab.pointer_down()
+  tab.point_at(css("canvas"), 300.0, 300.0)
+  tab.pointer_up()
+  expect chosen(tab) == "Front bearing"
+  expect tab.bounding_boxes(css(".leader")) != before
+  tab.click("Reset the view")
+  expect tab.bounding_boxes(css(".leader")) == before
+}
+
+test "with no spread, the chosen part is back inside the machine" {
+  set_time_limit(120s)
+  tab = open_painted()
+  tab.type("Spread", "0")
+  expect middle_colors(tab).all(color => color.a == 255 and not is_orange(color))
+}
