@@ -5,6 +5,8 @@ import ./panels/outline { Outline }
 import ./panels/top_bar { TopBar }
 import ./stage/painter { BrowserGraphics, Graphics }
 import ./stage/stage { Stage }
+import ./state/keys
+import ./state/workshop
 
 with Graphics = BrowserGraphics {}
 
@@ -25,8 +27,16 @@ task follow_window {
   }
 }
 
+// On a phone the list is under the picture, so following it would scroll the picture away.
+task reveal_step {
+  restart on workshop.current_step
+
+  at = workshop.current_step else return
+  Window.scroll_into_view(if @is_wide { "step-{at}" } else { "picture" })
+}
+
 view Page() {
-  <div class="app" class.in-columns={@is_wide}>
+  <div class="app" class.in-columns={@is_wide} on.keydown={keys.press(event)}>
     <TopBar/>
     <main>
       if @is_wide {
@@ -40,7 +50,7 @@ view Page() {
           }
         </Panes>
       } else {
-        <div class="stacked-stage"><Stage/></div>
+        <div id="picture" class="stacked-stage"><Stage/></div>
         <details class="stacked-outline">
           <summary>"Choose from the list of parts"</summary><div><Outline/></div>
         </details>

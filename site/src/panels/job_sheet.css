@@ -15,7 +15,9 @@ h3 small { float: inline-end; font: inherit; font-weight: 400; letter-spacing: 0
 .uses b { color: var(--twin-text) }
 .uses button:hover span { text-decoration: underline }
 
-.step { display: flex; align-items: start; gap: 0.65rem; width: 100%; padding: 0.4rem; border-radius: var(--radius); text-align: start }
+.step { display: flex; justify-content: start; align-items: start; gap: 0.65rem; width: 100%; padding: 0.4rem; border-radius: var(--radius); text-align: start }
+.step:hover { background: var(--muted) }
+.step[aria-current] { background: color-mix(in srgb, var(--current) 24%, transparent) }
 .steps { margin-inline: -0.4rem }
 .steps li:last-child .balloon { border-color: var(--primary); background: var(--primary); color: var(--primary-foreground) }
 .words { display: grid; min-width: 0 }

@@ -78,13 +78,18 @@ view Shopping(job: Job) {
 
 view StepRow(at: Int, step: Step) {
   <li>
-    <div class="step">
+    <button
+      id="step-{at}"
+      class="plain step"
+      aria-current={if workshop.current_step == at { "step" }}
+      on.click={workshop.go_to_step(at)}
+    >
       <span class="balloon">"{at + 1}"</span>
       <span class="words">
         <span class="instruction">{instruction(step, workshop.target.address)}</span>
         <StepNotes at={at} step={step}/>
       </span>
-    </div>
+    </button>
   </li>
 }
 

@@ -13,7 +13,7 @@
   inset: auto 0.75rem 0.9rem;
   align-items: center;
   gap: 0.8rem;
-  max-width: 34rem;
+  max-width: 38rem;
   min-height: 3.3rem;
   margin-inline: auto;
   padding: 0.5rem 0.6rem 0.5rem 1rem;
@@ -21,3 +21,6 @@
 
 .spread { display: flex; flex: 1; align-items: center; gap: 0.7rem; min-width: 0 }
 .spread input { flex: 1; min-width: 0 }
+
+.caption { display: grid; flex: 1; min-width: 0; line-height: 1.35; overflow-wrap: anywhere }
+.walk-buttons { display: flex; align-self: end; gap: 0.15rem; margin-bottom: 0.6rem }

@@ -1,6 +1,8 @@
 // The controls that float over the picture.
-import icons
+import icons { Icon }
 import ../panels/icon_button { IconButton }
+import ../panels/job_sheet { StepNotes }
+import ../rules/wording { instruction }
 import ../state/workshop
 import ./viewer
 
@@ -13,16 +15,74 @@ pub view ViewButtons() {
 }
 
 pub view Dock() {
-  <div class="dock floating">
-    <label class="spread">
-      "Spread"
-      <input
-        type="range"
-        min="0"
-        max="100"
-        value={workshop.spread}
-        on.input={workshop.set_spread(value)}
-      />
-    </label>
+  <div class="dock floating" tabindex="-1">
+    if workshop.current_step is some(at) { <Walk at={at}/> } else { <Spread/> }
+  </div>
+}
+
+view Spread() {
+  <label class="spread">
+    "Spread"
+    <input
+      type="range"
+      min="0"
+      max="100"
+      value={workshop.spread}
+      on.input={workshop.set_spread(value)}
+    />
+  </label>
+  if workshop.job is not none {
+    <button
+      class="primary"
+      on.click={
+        workshop.go_to_step(0)
+        Window.focus("next-step")
+      }
+    >
+      <Icon name={icons.footprints}/>"Walk me through it"
+    </button>
+  }
+}
+
+view Walk(at: Int) {
+  live count = workshop.steps.size
+
+  step = workshop.steps.get(at) else return
+
+  <div class="caption" role="status">
+    <small class="muted">"Step {at + 1} of {@count}"</small>
+    <strong>{instruction(step, workshop.target.address)}</strong>
+    <StepNotes at={at} step={step}/>
+  </div>
+  <div class="walk-buttons">
+    <IconButton
+      label="Previous step"
+      icon={icons.chevron_left}
+      data-tip-keys="P"
+      disabled={at == 0}
+      on.click={workshop.step_by(-1)}
+    />
+    <IconButton
+      label={if workshop.is_playing { "Pause" } else { "Play" }}
+      icon={if workshop.is_playing { icons.pause } else { icons.play }}
+      disabled={@count == 1}
+      on.click={workshop.play_or_pause()}
+    />
+    <button
+      id="next-step"
+      class="primary"
+      data-tip="Next step"
+      data-tip-keys="N"
+      disabled={at == @count - 1}
+      on.click={workshop.step_by(1)}
+    >
+      "Next"
+    </button>
+    <IconButton
+      label="Back to the exploded view"
+      icon={icons.x}
+      data-tip-keys="Esc"
+      on.click={workshop.end_walk()}
+    />
   </div>
 }

@@ -9,7 +9,7 @@ pub view Stage() {
   <section class="stage" aria-label="Exploded view">
     <Drawing/>
     if viewer.has_graphics {
-      <Balloons/>
+      if workshop.current_step is none and workshop.spread > 30 { <Balloons/> }
       <Legend/>
       <ViewButtons/>
     } else {

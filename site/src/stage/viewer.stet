@@ -7,7 +7,7 @@ import ../scene/picking { first_hit }
 import ../scene/camera { Orbit }
 import ../scene/picture { picture_of }
 import ../scene/pieces { Instance, pieces_of }
-import ../scene/scene { Tone, overview }
+import ../scene/scene { Tone, at_step, overview }
 import ../state/workshop
 import ./painter { Graphics, Painter }
 
@@ -23,7 +23,11 @@ pub live pieces = pieces_of(workshop.machine)
 live meshes =
   Map.of_pairs(workshop.machine.design.items.map((id, item) => (id, mesh_of(item.shapes))))
 
-live scene = overview(workshop.machine, @pieces, workshop.choice, F64(workshop.spread) / 100)
+live scene = match workshop.current_step {
+  some(at) => at_step(workshop.machine, @pieces, workshop.choice, workshop.steps, at)
+  none => overview(workshop.machine, @pieces, workshop.choice, F64(workshop.spread) / 100)
+}
+
 live goal = picture_of(@pieces, @scene)
 
 // The page opens on the assembled machine, which then comes apart.

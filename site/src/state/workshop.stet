@@ -12,6 +12,10 @@ pub var choice = Choice { instance: Instance.first_at(read_address(Sample.pump.f
 // How far apart the picture's parts are, in percent.
 pub var spread = 100
 
+// The step that the picture shows, while someone is walking through the job.
+pub var current_step: Int? = none
+pub var is_playing = false
+
 pub live machine = Machine(@sample.design()) catch _ { panic("the samples are tested") }
 pub live target = @machine.place(@choice.instance.address)
 
@@ -27,6 +31,7 @@ pub live steps = @job?.steps else []
 pub fn choose(address: Address) { choose_copy(Instance.first_at(address)) }
 
 pub fn choose_copy(instance: Instance) {
+  end_walk()
   @choice = Choice { instance }
   @spread = if instance.address.is_empty() { 0 } else { 100 }
 }
@@ -34,3 +39,29 @@ pub fn choose_copy(instance: Instance) {
 pub fn set_spread(percent: Int) { @spread = percent }
 
 pub fn set_scope(scope: Scope) { @choice.scope = scope }
+
+// This does nothing if the job has no such step.
+pub fn go_to_step(at: Int) {
+  @is_playing = false
+  if 0 <= at < @steps.size { @current_step = at }
+}
+
+pub fn step_by(count: Int) { go_to_step((@current_step else -1) + count) }
+
+pub fn end_walk() { (@current_step, @is_playing) = (none, false) }
+
+pub fn play_or_pause() {
+  if @current_step is none or @current_step == @steps.size - 1 { go_to_step(0) }
+  @is_playing = not @is_playing and @steps.size > 1
+}
+
+task play {
+  run while @is_playing
+
+  loop {
+    await sleep(1.8s)
+    next = (@current_step else return) + 1
+    @current_step = next
+    @is_playing = next < @steps.size - 1
+  }
+}

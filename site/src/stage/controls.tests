@@ -1,0 +1,49 @@
+import test_tabs { BrowserTab, css, open_tab, role, wait }
+import ../helpers { NoGraphics }
+import ./painter { Graphics }
+
+with test_tabs, Graphics = NoGraphics {}
+
+fn caption(tab: BrowserTab) -> Text { tab.texts(css(".caption > :not(.notes)")).join(": ") }
+
+test "the buttons, the keys and the list all move through the steps" {
+  tab = open_tab("/")
+  tab.click("Walk me through it")
+  expect caption(tab) == "Step 1 of 17: Undo 6 × Casing bolt" and tab.is_disabled("Previous step")
+  tab.click("Next")
+  tab.press("n")
+  tab.press("p")
+  expect caption(tab) == "Step 2 of 17: Lift off Casing whole"
+  expect tab.texts(css("[aria-current=step] .instruction")) == ["Lift off Casing whole"]
+
+  tab.click(css("#step-16"))
+  tab.press("n")
+  expect caption(tab) == "Step 17 of 17: Remove Front bearing" and tab.is_disabled("Next")
+  tab.press("escape")
+  expect caption(tab) == "" and tab.is_visible("Walk me through it")
+}
+
+test "playing can be paused, stops at the last step, and starts over from there" {
+  tab = open_tab("/")
+  tab.click("Walk me through it")
+  tab.click("Play")
+  wait(4s)
+  tab.click("Pause")
+  wait(10s)
+  expect caption(tab).starts_with("Step 3 of")
+  tab.click("Play")
+  wait(1m)
+  expect caption(tab).starts_with("Step 17 of")
+  tab.click("Play")
+  wait(2s)
+  expect caption(tab).starts_with("Step 2 of")
+}
+
+test "choosing another part ends the walk" {
+  tab = open_tab("/")
+  tab.click(css("#step-9"))
+  tab.click("Play")
+  tab.click(role(:treeitem, each("Casing", "Water pump")))
+  wait(5s)
+  expect caption(tab) == ""
+}
