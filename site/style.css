@@ -10,7 +10,7 @@
   /* scene/picture.stet paints parts in these three colors. */
   --chosen: #ff5a1f;
   --twin: #b264f0;
-  --current: #ffc629;
+  --current: #ffd91f;
   --twin-text: light-dark(#8334c4, #cf9bfa);
 }
 

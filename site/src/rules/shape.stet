@@ -40,7 +40,7 @@ pub table Material | label: Str    | color: Int | shine: F64 {
   steel            | "Steel"       | 0xaab4bf   | 1.0
   black_steel      | "Black steel" | 0x59616c   | 0.7
   aluminum         | "Aluminum"    | 0xd3d8dc   | 0.6
-  brass            | "Brass"       | 0xcfae55   | 1.0
+  brass            | "Brass"       | 0xbb9c62   | 1.0
   copper           | "Copper"      | 0xa8624a   | 0.8
   rubber           | "Rubber"      | 0x34373c   | 0.1
   fiber            | "Fiber"       | 0x7fa36b   | 0.0

@@ -71,7 +71,7 @@ fn add_wet_end(edit items: Map<Id, Item>) {
   items["impeller"] = part(
     "Impeller",
     :brass,
-    [tube(0, 4, 118, 17), cone(4, 18, 38, 28), repeated(:blades, 9, tube(4, 16, 116, 30))],
+    [tube(0, 4, 118, 17), tube(4, 18, 30, 17), repeated(:blades, 9, tube(4, 16, 116, 30))],
     ["Two-jaw puller"],
   )
   items["key"] = part("Shaft key", :steel, [box(0, 5, 16, 5)], ["Pliers"], "5 × 5 × 16 mm")

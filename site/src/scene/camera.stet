@@ -5,7 +5,7 @@ import ../geometry/space { Frame, Ray, Vector, vector }
 const eye_distance = 6.0
 
 // The part of the camera that a person moves. Its angles are in radians.
-pub data Orbit { yaw: F64 = -0.78, pitch: F64 = 0.46, zoom: F64 = 1.0 }
+pub data Orbit { yaw: F64 = -0.78, pitch: F64 = 0.46, zoom: F64 = 1.0, is_cutaway: Bool = false }
 
 pub fn Orbit.follow(edit self, right: F64, down: F64, scale: F64) {
   @yaw -= right * 0.008
@@ -14,7 +14,15 @@ pub fn Orbit.follow(edit self, right: F64, down: F64, scale: F64) {
 }
 
 // `eye` looks down its own negative z axis. `focal_length`, `width` and `height` are in pixels.
-pub data Camera { eye: Frame, distance: F64, focal_length: F64, width: F64, height: F64 }
+// `cut_side` is the sign of z in the half of the machine that's cut away, or 0 if it's whole.
+pub data Camera {
+  eye: Frame,
+  distance: F64,
+  focal_length: F64,
+  width: F64,
+  height: F64,
+  cut_side: F64,
+}
 
 pub fn Orbit.camera(self, center: Vector, radius: F64, width: F64, height: F64) -> Camera {
   back = vector(@yaw.sin() * @pitch.cos(), @pitch.sin(), @yaw.cos() * @pitch.cos())
@@ -31,6 +39,7 @@ pub fn Orbit.camera(self, center: Vector, radius: F64, width: F64, height: F64) 
     focal_length: min(width, height) / 2 * eye_distance * @zoom,
     width,
     height,
+    cut_side: if @is_cutaway { 1.0.copysign(back.z) } else { 0.0 },
   }
 }
 

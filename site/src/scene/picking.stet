@@ -5,7 +5,13 @@ import ../rules/address { Id }
 import ./picture { Look }
 import ./pieces { Instance, Piece }
 
-pub fn first_hit(pieces: [Piece], looks: [Look], meshes: Map<Id, Mesh>, ray: Ray) -> Instance? {
+pub fn first_hit(
+  pieces: [Piece],
+  looks: [Look],
+  meshes: Map<Id, Mesh>,
+  ray: Ray,
+  cut_side: F64,
+) -> Instance? {
   var nearest = F64.infinity(), found: Instance? = none
   for at, piece in pieces {
     look = looks[at]
@@ -16,7 +22,9 @@ pub fn first_hit(pieces: [Piece], looks: [Look], meshes: Map<Id, Mesh>, ray: Ray
       direction: frame.local_direction(ray.direction),
     }
 
-    distance = meshes[piece.item].crossings(local).min() else continue
+    var crossings = meshes[piece.item].crossings(local)
+    crossings.retain(along => (ray.origin.z + ray.direction.z * along) * look.cut(cut_side) <= 0.0)
+    distance = crossings.min() else continue
     if distance < nearest { (nearest, found) = (distance, copy piece.instance) }
   }
 

@@ -6,6 +6,11 @@ import ./scene { Scene, Tone }
 // `glow` is how strongly a piece shows through whatever is in front of it.
 pub data Look { offset: Vector, color: Vector, opacity: F64, glow: F64 }
 
+// A cutaway spares whatever is highlighted.
+pub fn Look.cut(self, side: F64) -> F64 {
+  if @glow > 0.5 { 0.0 } else { side }
+}
+
 // There's a look for each piece.
 pub data Picture { looks: List<Look>, center: Vector, radius: F64 }
 
@@ -18,7 +23,7 @@ table color_of(tone: Tone, natural: Vector) -> Vector {
   :plain   | _ => natural
   :chosen  | _ => rgb(0xff5a1f)
   :twin    | _ => rgb(0xb264f0)
-  :current | _ => rgb(0xffc629)
+  :current | _ => rgb(0xffd91f)
 }
 
 pub fn picture_of(pieces: [Piece], scene: Scene) -> Picture {
@@ -28,7 +33,7 @@ pub fn picture_of(pieces: [Piece], scene: Scene) -> Picture {
       offset: pose.offset,
       color: color_of(pose.tone, rgb(pieces[at].material.color)),
       opacity: if pose.is_shown { 1.0 } else { 0.0 },
-      glow: if pose.is_shown and pose.tone is :chosen | :twin { 1.0 } else { 0.0 },
+      glow: if pose.is_shown and pose.tone != :plain { 1.0 } else { 0.0 },
     }
   })
 

@@ -10,6 +10,12 @@ pub view ViewButtons() {
   <div class="view-buttons floating">
     <IconButton label="Zoom in" icon={icons.zoom_in} on.click={viewer.zoom_by(1.4)}/>
     <IconButton label="Zoom out" icon={icons.zoom_out} on.click={viewer.zoom_by(1.0 / 1.4)}/>
+    <IconButton
+      label="Cut it in half"
+      icon={icons.slice}
+      aria-pressed={viewer.orbit.is_cutaway}
+      on.click={viewer.toggle_cutaway()}
+    />
     <IconButton label="Reset the view" icon={icons.focus} on.click={viewer.reset_view()}/>
   </div>
 }

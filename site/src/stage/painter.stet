@@ -21,7 +21,7 @@ pub BrowserGraphics is Graphics {
   fn context(self, canvas: HTMLCanvasElement) -> WebGL2RenderingContext? {
     // The picture is preserved so that it can be printed. It's smoothed by being drawn large, since
     // with antialiasing, some drivers let hidden creases show through.
-    canvas.get_context("webgl2", antialias: false, preserve_drawing_buffer: true)
+    canvas.get_context("webgl2", antialias: false, preserve_drawing_buffer: true, stencil: true)
   }
 }
 
@@ -54,7 +54,9 @@ pub fn Painter.new(gl: WebGL2RenderingContext) -> Painter {
 
   // Faces are pushed back a little, so that their own creases show.
   gl.polygon_offset(1, 1)
-  names: List<Text> = ["piece", "eye", "lens", "eye_distance", "color", "shine"]
+  names: List<Text> = [
+    "piece", "eye", "lens", "eye_distance", "color", "shine", "cut_side", "is_section",
+  ]
   Painter { gl, uniforms: Map.of(names, name => (name, gl.get_uniform_location(program, name))) }
 }
 
@@ -83,17 +85,17 @@ pub fn Painter.paint(self, pieces: [Piece], looks: [Look], camera: Camera) {
 
   // What's fading has to be blended over what's solid.
   for at, look in looks {
-    if look.opacity >= 0.99 { @draw(pieces[at], look) }
+    if look.opacity >= 0.99 { @draw(pieces[at], look, look.cut(camera.cut_side)) }
   }
 
   for at, look in looks {
-    if 0.02 < look.opacity < 0.99 { @draw(pieces[at], look) }
+    if 0.02 < look.opacity < 0.99 { @draw(pieces[at], look, look.cut(camera.cut_side)) }
   }
 
   @gl.disable(@gl.depth_test)
   for at, look in looks {
     if look.glow > 0.02 {
-      @draw(pieces[at], Look { ..look, opacity: look.glow * 0.16 })
+      @draw(pieces[at], Look { ..look, opacity: look.glow * 0.22 }, 0)
     }
   }
 
@@ -102,14 +104,14 @@ pub fn Painter.paint(self, pieces: [Piece], looks: [Look], camera: Camera) {
 
 fn Painter.begin(self, camera: Camera) {
   @gl.viewport(0, 0, @gl.drawing_buffer_width, @gl.drawing_buffer_height)
-  @gl.clear(@gl.color_buffer_bit | @gl.depth_buffer_bit)
+  @gl.clear(@gl.color_buffer_bit | @gl.depth_buffer_bit | @gl.stencil_buffer_bit)
   @set_frame("eye", camera.eye)
   reach = 2 * camera.focal_length
   @gl.uniform2f(@uniforms["lens"], reach / camera.width, reach / camera.height)
   @gl.uniform1f(@uniforms["eye_distance"], camera.distance)
 }
 
-fn Painter.draw(self, piece: Piece, look: Look) {
+fn Painter.draw(self, piece: Piece, look: Look, cut_side: F64) {
   model = @models.get(piece.item) else return
   @gl.bind_buffer(@gl.array_buffer, model.buffer)
   for attribute in 0..2 {
@@ -119,8 +121,36 @@ fn Painter.draw(self, piece: Piece, look: Look) {
   @set_frame("piece", piece.frame.moved(look.offset))
   @gl.uniform4f(@uniforms["color"], look.color.x, look.color.y, look.color.z, look.opacity)
   @gl.uniform1f(@uniforms["shine"], piece.material.shine)
+  @gl.uniform1f(@uniforms["cut_side"], cut_side)
   @gl.draw_arrays(@gl.triangles, 0, model.corners)
   @gl.draw_arrays(@gl.lines, model.corners, model.creases)
+  bounds = piece.bounds.moved(look.offset)
+  if cut_side != 0.0 and bounds.low.z < 0.0 < bounds.high.z { @draw_section(model) }
+}
+
+// Fills in the face where a piece was cut. That's wherever more of its back faces are left than its
+// front faces, so the stencil counts those, and then masks a flattened copy of the piece.
+fn Painter.draw_section(self, model: Model) {
+  gl = @gl
+  gl.enable(gl.stencil_test)
+  gl.disable(gl.cull_face)
+  gl.disable(gl.depth_test)
+  gl.color_mask(false, false, false, false)
+  gl.stencil_func(gl.always, 0, 0xff)
+  gl.stencil_op_separate(gl.back, gl.keep, gl.keep, gl.incr_wrap)
+  gl.stencil_op_separate(gl.front, gl.keep, gl.keep, gl.decr_wrap)
+  gl.draw_arrays(gl.triangles, 0, model.corners)
+
+  gl.enable(gl.depth_test)
+  gl.color_mask(true, true, true, true)
+  gl.stencil_func(gl.notequal, 0, 0xff)
+  gl.stencil_op(gl.zero, gl.zero, gl.zero)
+  gl.uniform1i(@uniforms["is_section"], 1)
+  gl.draw_arrays(gl.triangles, 0, model.corners)
+
+  gl.uniform1i(@uniforms["is_section"], 0)
+  gl.enable(gl.cull_face)
+  gl.disable(gl.stencil_test)
 }
 
 fn Painter.set_frame(self, uniform: Str, frame: Frame) {

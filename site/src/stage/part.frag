@@ -1,11 +1,14 @@
 #version 300 es
 precision highp float;
 
+in vec3 world;
 in vec3 seen_at;
 in vec3 seen_normal;
 
 uniform vec4 color;
 uniform float shine;
+uniform float cut_side;
+uniform bool is_section;
 
 out vec4 pixel;
 
@@ -22,8 +25,15 @@ vec3 lit(vec3 normal) {
   return min(color.rgb * diffuse * bands * outline + highlight, 1.0);
 }
 
+vec3 hatched() {
+  return color.rgb * (mod(gl_FragCoord.x + gl_FragCoord.y, 14.0) < 3.0 ? 0.8 : 1.12);
+}
+
 void main() {
+  if (world.z * cut_side > 0.0) discard;
+
   // A crease has no normal.
   vec3 shade = length(seen_normal) < 0.01 ? color.rgb * 0.36 : lit(normalize(seen_normal));
+  if (is_section) shade = hatched();
   pixel = vec4(shade * color.a, color.a);
 }

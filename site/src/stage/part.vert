@@ -7,12 +7,15 @@ uniform mat4 piece;
 uniform mat4 eye;
 uniform vec2 lens;
 uniform float eye_distance;
+uniform bool is_section;
 
+out vec3 world;
 out vec3 seen_at;
 out vec3 seen_normal;
 
 void main() {
-  vec3 world = (piece * vec4(position, 1.0)).xyz;
+  world = (piece * vec4(position, 1.0)).xyz;
+  if (is_section) world.z = 0.0;
   seen_at = (world - eye[3].xyz) * mat3(eye);
   seen_normal = (mat3(piece) * normal) * mat3(eye);
 

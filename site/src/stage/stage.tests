@@ -62,9 +62,11 @@ test "a drag turns the machine and chooses nothing, and the view can be reset" {
   expect tab.bounding_boxes(css(".leader")) == before
 }
 
-test "with no spread, the chosen part is back inside the machine" {
+test "with no spread, the chosen part is back inside the machine until that's cut open" {
   set_time_limit(120s)
   tab = open_painted()
   tab.type("Spread", "0")
   expect middle_colors(tab).all(color => color.a == 255 and not is_orange(color))
+  tab.click("Cut it in half")
+  expect middle_colors(tab).any(is_orange)
 }

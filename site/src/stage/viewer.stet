@@ -44,11 +44,12 @@ pub fn shows(tone: Tone) -> Bool { @scene.poses.any(pose => pose.tone == tone) }
 
 pub fn follow(motion: Motion) { @orbit.follow(motion.dx, motion.dy, motion.scale) }
 pub fn zoom_by(scale: F64) { @orbit.follow(0, 0, scale) }
+pub fn toggle_cutaway() { @orbit.is_cutaway = not @orbit.is_cutaway }
 pub fn reset_view() { @orbit = Orbit {} }
 
 pub fn part_at(x: F64, y: F64) -> Instance? {
   if not @has_graphics { return none }
-  first_hit(@pieces, @picture.looks, @meshes, @camera.ray_through(x, y))
+  first_hit(@pieces, @picture.looks, @meshes, @camera.ray_through(x, y), @camera.cut_side)
 }
 
 task glide {
