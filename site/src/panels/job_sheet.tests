@@ -78,3 +78,13 @@ test "a search that finds nothing says so, and leaves the choice alone" {
   tab.press("enter")
   expect chosen(tab) == "Front bearing"
 }
+
+test "another machine opens on a job of its own, even in the middle of a walk" {
+  tab = open_tab("/")
+  tab.click(css("#step-15"))
+  tab.click("Bicycle hub")
+  expect chosen(tab) == "Inner bearing" and tab.is_visible("Walk me through it")
+  expect tab.texts(css(".total")) == ["4 in the machine"]
+  expect purchases(tab)
+    == ["1 × Ball bearing 6902, 15 × 28 × 7 mm", "1 × Freehub seal 38 × 46 mm single use"]
+}

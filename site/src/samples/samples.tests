@@ -40,3 +40,15 @@ test "the pump's casing comes off whole on the way to its front bearing" {
 test "the pump has 3 screws in its cowl, 4 in its lid, and 1 in each of 4 feet" {
   expect Machine(Sample.pump.design()).total("screw") == 11
 }
+
+test "the hub's cassette and end cap stay whole on the way into its freehub" {
+  expect first_steps(:hub)
+    == "Lockring, Cassette, Right end cap, Freehub, Circlip, Outer bearing, Spacer sleeve, Inner bearing"
+}
+
+test "the fan's gearbox stays on its motor on the way to the front bearing" {
+  expect first_steps(:fan)
+    == "Guard clip, Front guard, Spinner, Blades, Guard nut, Rear guard, "
+      + "Nose screw, Swing knob, Cowl screw, Cowl, Motor, Through screw, Front end, Felt seal, "
+      + "Ball bearing"
+}

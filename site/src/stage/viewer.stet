@@ -2,10 +2,12 @@
 import browser
 import extra/gestures { Motion }
 import ../geometry/solids { mesh_of }
+import ../geometry/space { Vector }
+import ../samples/samples { Sample }
 import ../scene/callouts { callouts, marked_pieces }
 import ../scene/picking { first_hit }
 import ../scene/camera { Orbit }
-import ../scene/picture { picture_of }
+import ../scene/picture { Picture, picture_of }
 import ../scene/pieces { Instance, pieces_of }
 import ../scene/scene { Tone, at_step, overview }
 import ../state/workshop
@@ -30,8 +32,8 @@ live scene = match workshop.current_step {
 
 live goal = picture_of(@pieces, @scene)
 
-// The page opens on the assembled machine, which then comes apart.
-var glided = picture_of(@pieces, overview(workshop.machine, @pieces, workshop.choice, 0.0))
+var glided = Picture { looks: [], center: Vector {}, radius: 0.0 }
+var glided_sample: Sample? = none
 
 // `glided` is a frame behind a change of machine, and its looks have to match the pieces.
 pub live picture = if @glided.looks.size == @pieces.size { @glided } else { @goal }
@@ -54,6 +56,12 @@ pub fn part_at(x: F64, y: F64) -> Instance? {
 
 task glide {
   restart on @goal
+
+  // A machine that has just been opened starts out assembled, and then comes apart.
+  if @glided_sample != workshop.sample {
+    @glided_sample = workshop.sample
+    @glided = picture_of(@pieces, overview(workshop.machine, @pieces, workshop.choice, 0.0))
+  }
 
   if @has_graphics and not Window.matches_media("(prefers-reduced-motion: reduce)") {
     from = copy @glided

@@ -28,6 +28,11 @@ pub live job: Job? = if @target.address.is_empty() {
 
 pub live steps = @job?.steps else []
 
+pub fn open(next: Sample) {
+  @sample = next
+  choose(read_address(next.first_job))
+}
+
 pub fn choose(address: Address) { choose_copy(Instance.first_at(address)) }
 
 pub fn choose_copy(instance: Instance) {
