@@ -7,18 +7,21 @@ import ./places { Place }
 // A place may have several copies of its part, as when it's in a subassembly that's repeated.
 pub type Scope = one_copy | all_copies
 
-// `breaks` has the single-use seals that are spoiled when the part is pulled away from them.
+// `breaks` has the single-use seals that were sound until this step pulled the part away.
 pub data Step { place: Place, count: Int, breaks: List<Place> }
 
 // `purchases` has how many to buy of each single-use item, and of the part that's replaced.
 pub data Job { steps: List<Step>, tools: List<Name>, purchases: Map<Id, Int> }
 
 pub fn plan_job(machine: Machine, target: Address, scope: Scope) -> Job {
-  steps = machine.teardown.steps_to(target).map(unit => {
+  var steps = List<Step>(), spent = Set<Address>()
+  for unit in machine.teardown.steps_to(target) {
     place = machine.place(unit)
     count = if scope == :one_copy and is_within(target, unit) { 1 } else { exposed(place, scope) }
-    Step { place, count, breaks: seals_broken_by(machine, unit) }
-  })
+    breaks = seals_broken_by(machine, unit).filter(seal => not spent.has(seal.address))
+    for used in breaks + [place] { spent.add(used.address) }
+    steps.push(Step { place, count, breaks })
+  }
 
   Job { tools: tools_for(steps), purchases: purchases_for(steps, target, scope), steps }
 }

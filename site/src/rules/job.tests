@@ -49,3 +49,9 @@ test "a seal that can be used again isn't bought" {
   design.items["gasket"].is_single_use = false
   expect plan_job(Machine(design), ["cover"], :one_copy).listed_purchases() == "1 cover"
 }
+
+test "a seal is spoiled by one step at most, and not after it has been removed" {
+  steps = job_for("head/valve/stem", :one_copy).steps
+  expect steps.flat_map(step => step.breaks.map(seal => "{step.place.name()}: {seal.name()}"))
+    == ["Cover: Gasket"]
+}
