@@ -47,9 +47,17 @@ view Uses() {
     <h3>
       "Also used as " <small class="total">"{workshop.machine.total(@item)} in the machine"</small>
     </h3>
-    if @others.is_empty() { <p class="muted">"It isn't used anywhere else."</p> }
+    if workshop.other_uses.is_empty() {
+      <p class="muted">
+        if workshop.target.count > 1 {
+          "All {workshop.target.count} do this same job."
+        } else {
+          "It isn't used anywhere else."
+        }
+      </p>
+    }
     <ul class="uses">
-      for at, use in @others key at {
+      for at, use in workshop.other_uses key at {
         <li>
           <button class="plain line" on.click={workshop.choose(use.address)}>
             <b>"{use.count} × "</b>

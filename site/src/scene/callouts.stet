@@ -1,6 +1,8 @@
-// The numbered balloons that tie the picture to the list of steps.
+// The balloons and tags that tie the picture to the lists beside it.
 import ../geometry/space { Bounds, vector }
+import ../rules/address { is_within }
 import ../rules/job { Step }
+import ../rules/places { Place }
 import ./camera { Camera }
 import ./picture { Look }
 import ./pieces { Piece }
@@ -45,4 +47,49 @@ pub fn callouts(
   }
 
   placed
+}
+
+// In pixels, the room that's kept for a tag, and for the controls along the top and the bottom.
+const tag_width = 150.0
+const controls_height = 100.0
+
+// Names another use of the chosen part. If that's out of the picture, the tag waits at the edge,
+// and `heading` is the way to it, in degrees clockwise from the right.
+pub data Tag { use: Place, x: F64, y: F64, heading: F64? }
+
+pub fn tags(pieces: [Piece], looks: [Look], uses: [Place], camera: Camera) -> List<Tag> {
+  var placed = List<Tag>()
+  for use in uses {
+    at = pieces.find_where(piece => is_within(piece.instance.address, use.address)) else continue
+    bounds = pieces[at].bounds.moved(looks[at].offset)
+    (x, y) =
+      camera.project(vector(bounds.center().x, bounds.low.y, bounds.center().z)) else continue
+    var tag = keep_in_sight(Tag { use, x, y: y + spacing / 2, heading: none }, camera)
+    shift = if tag.y > camera.height * 0.7 { -2.0 } else { 2.0 }
+    while placed.any(
+      other => (other.x - tag.x).abs() < tag_width and (other.y - tag.y).abs() < spacing
+    ) {
+      tag.y += shift
+    }
+
+    placed.push(tag)
+  }
+
+  placed
+}
+
+fn keep_in_sight(tag: Tag, camera: Camera) -> Tag {
+  (middle_x, middle_y) = (camera.width / 2, camera.height / 2)
+  (right, down) = (tag.x - middle_x, tag.y - middle_y)
+  overshoot = max(
+    right.abs() / max(middle_x - tag_width / 2, 1.0),
+    down.abs() / max(middle_y - controls_height, 1.0),
+  )
+  if overshoot <= 1.0 { return tag }
+  Tag {
+    ..tag,
+    x: middle_x + right / overshoot,
+    y: middle_y + down / overshoot,
+    heading: down.atan2(right).to_degrees(),
+  }
 }

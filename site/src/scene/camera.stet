@@ -43,13 +43,12 @@ pub fn Orbit.camera(self, center: Vector, radius: F64, width: F64, height: F64) 
   }
 }
 
-// Returns a point's pixels from the top left corner, or none if it's out of the picture.
+// Returns a point's pixels from the top left corner, or none if it's behind the eye.
 pub fn Camera.project(self, point: Vector) -> (F64, F64)? {
   seen = @eye.local_direction(point.minus(@eye.origin))
   if seen.z >= 0.0 { return none }
   scale = @focal_length / -seen.z
-  (x, y) = (@width / 2 + seen.x * scale, @height / 2 - seen.y * scale)
-  if 0.0 <= x <= @width and 0.0 <= y <= @height { (x, y) } else { none }
+  (@width / 2 + seen.x * scale, @height / 2 - seen.y * scale)
 }
 
 pub fn Camera.ray_through(self, x: F64, y: F64) -> Ray {

@@ -1,6 +1,6 @@
 // What the picture should show: where each piece goes, how it's colored, and what's in the middle.
 import ../geometry/space { Bounds, Vector }
-import ../rules/address { Address, is_inside, is_within, parent_of }
+import ../rules/address { Address, is_inside, is_within }
 import ../rules/job { Scope, Step }
 import ../rules/machine { Machine }
 import ./pieces { Instance, Piece, Rail }
@@ -58,10 +58,12 @@ pub fn overview(machine: Machine, pieces: [Piece], choice: Choice, spread: F64) 
   })
 
   chosen = bounds_where(pieces, poses, piece => choice.is_with(piece, target.size))
-  around = bounds_where(pieces, poses, piece => choice.is_with(piece, parent_of(target).size))
+  size = chosen.span().length()
+
+  // The camera comes closer to a small part, but always takes in some of its neighbors.
   assembled = Bounds.of_all(pieces.map(piece => piece.bounds)).span().length()
-  context = if target.is_empty() { 0.0 } else { min(around.span().length() * 1.2, assembled) }
-  Scene { poses, center: chosen.center(), radius: max(chosen.span().length() / 2, context) }
+  context = if target.is_empty() { 0.0 } else { (8 * size).clamp(assembled / 3, assembled) }
+  Scene { poses, center: chosen.center(), radius: max(size / 2, context) }
 }
 
 fn overview_tone(piece: Piece, choice: Choice, uses: [Address]) -> Tone {

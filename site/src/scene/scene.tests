@@ -1,4 +1,4 @@
-import ../rules/address { read_address, write_address }
+import ../rules/address { parent_of, read_address, write_address }
 import ../rules/job { plan_job }
 import ../samples/samples { Sample }
 import ./pieces { pieces_of }

@@ -10,15 +10,13 @@ pub data Slide { along: F64 = 0.0, outward: F64 = 0.0 }
 
 fn gap_within(bounds: Bounds) -> F64 { bounds.span().length() * 0.05 }
 
-// `margin` is the extra room on each side of the target and its assemblies, so that nothing hides
-// it.
-type Explosion { target: Address, margin: F64, slides: Map<Address, Slide> = Map() }
+type Explosion { target: Address, gap: F64, slides: Map<Address, Slide> = Map() }
 
 // Spreads out the assemblies that the target is in, and leaves the others whole. If the target is
 // the whole machine, they're all spread out.
 pub fn explode(machine: Machine, target: Address) -> Map<Address, Slide> {
   whole = machine.place([])
-  var explosion = Explosion { target, margin: 2 * gap_within(item_bounds(machine, whole)) }
+  var explosion = Explosion { target, gap: gap_within(item_bounds(machine, whole)) }
   _ = explosion.lay_out(machine, whole)
   explosion.slides
 }
@@ -31,16 +29,17 @@ fn Explosion.lay_out(edit self, machine: Machine, place: Place) -> Bounds {
   is_open = @target.is_empty() or is_inside(@target, place.address)
   if not is_open or not place.is_assembly() { return whole }
 
-  gap = gap_within(whole)
   var taken = List<Bounds>(), end = whole.low.x, slide = Slide {}
   for member in machine.members(place.address) {
     bounds = all_copies(member.slot, @lay_out(machine, member))
-    margin = if is_within(@target, member.address) { @margin } else { 0.0 }
+
+    // The target and its assemblies get extra room on each side, so that nothing hides it.
+    margin = if is_within(@target, member.address) { 1.5 * @gap } else { 0.0 }
     if member.slot.seat.exit == :outward {
-      slide.outward = max(slide.outward, gap) + gap + margin / 2
+      slide.outward = max(slide.outward, @gap / 2) + @gap + margin / 2
     } else {
       slide = Slide { along: end + margin - bounds.low.x }
-      end += bounds.span().x + gap + 2 * margin
+      end += bounds.span().x + @gap + 2 * margin
     }
 
     @slides[member.address] = slide

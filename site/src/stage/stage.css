@@ -18,6 +18,26 @@ canvas.over-part { cursor: pointer }
 .leader .balloon { translate: -50% -50% }
 .leader.last .balloon { border-color: var(--primary); background: var(--primary); color: var(--primary-foreground) }
 
+.twin-tag {
+  position: absolute;
+  display: flex;
+  align-items: center;
+  gap: 0.25rem;
+  width: max-content;
+  max-width: 144px;
+  min-height: 0;
+  padding: 0.15rem 0.55rem;
+  border: 1px solid var(--twin);
+  border-radius: 1rem;
+  background: var(--card);
+  color: var(--twin-text);
+  font-size: 0.75rem;
+  translate: -50% -25%;
+}
+
+.twin-tag :global(svg) { display: block; width: 0.8rem; height: 0.8rem }
+.twin-tag .words { overflow: hidden; text-overflow: ellipsis; white-space: nowrap }
+
 .name-tag {
   position: absolute;
   padding: 0.15rem 0.5rem;

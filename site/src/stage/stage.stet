@@ -1,5 +1,6 @@
 // The picture of the machine, and what's laid over it.
 import browser
+import icons { Icon }
 import extra/gestures
 import ../state/workshop
 import ./controls { Dock, ViewButtons }
@@ -9,7 +10,10 @@ pub view Stage() {
   <section class="stage" aria-label="Exploded view">
     <Drawing/>
     if viewer.has_graphics {
-      if workshop.current_step is none and workshop.spread > 30 { <Balloons/> }
+      if workshop.current_step is none and workshop.spread > 30 {
+        <Balloons/>
+        <TwinTags/>
+      }
       <Legend/>
       <ViewButtons/>
     } else {
@@ -77,6 +81,22 @@ view Balloons() {
       </div>
     }
   </div>
+}
+
+view TwinTags() {
+  for at, tag in viewer.twin_tags key at {
+    <button
+      class="plain twin-tag"
+      style.left="{tag.x}px"
+      style.top="{tag.y}px"
+      on.click={workshop.choose(tag.use.address)}
+    >
+      if tag.heading is some(degrees) {
+        <span style.rotate="{degrees}deg"><Icon name={icons.arrow_right}/></span>
+      }
+      <span class="words">{tag.use.name()}</span>
+    </button>
+  }
 }
 
 view Legend() {

@@ -70,3 +70,18 @@ test "with no spread, the chosen part is back inside the machine until that's cu
   tab.click("Cut it in half")
   expect middle_colors(tab).any(is_orange)
 }
+
+test "each other use of the part has a tag in sight, which leads to it" {
+  set_time_limit(120s)
+  tab = open_painted()
+  tab.click("Bicycle hub")
+  expect tab.texts(css(".twin-tag")) == ["Left bearing", "Right bearing", "Outer bearing"]
+  boxes = tab.bounding_boxes(css(".twin-tag"))
+  for box in boxes {
+    expect box.overlaps(tab.bounding_box(css("canvas")))
+    expect boxes.count(other => other.overlaps(box)) == 1
+  }
+
+  tab.click(css(".twin-tag", text: "Left bearing"))
+  expect chosen(tab) == "Left bearing"
+}

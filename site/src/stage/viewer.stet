@@ -4,7 +4,7 @@ import extra/gestures { Motion }
 import ../geometry/solids { mesh_of }
 import ../geometry/space { Vector }
 import ../samples/samples { Sample }
-import ../scene/callouts { callouts, marked_pieces }
+import ../scene/callouts { callouts, marked_pieces, tags }
 import ../scene/picking { first_hit }
 import ../scene/camera { Orbit }
 import ../scene/picture { Picture, picture_of }
@@ -41,6 +41,7 @@ pub live camera = @orbit.camera(@picture.center, @picture.radius, @size.0, @size
 
 live marked = workshop.steps.map(step => marked_pieces(@pieces, workshop.choice, step))
 pub live balloons = callouts(@pieces, @picture.looks, @marked, @camera)
+pub live twin_tags = tags(@pieces, @picture.looks, workshop.other_uses, @camera)
 
 pub fn shows(tone: Tone) -> Bool { @scene.poses.any(pose => pose.tone == tone) }
 

@@ -19,6 +19,9 @@ pub var is_playing = false
 pub live machine = Machine(@sample.design()) catch _ { panic("the samples are tested") }
 pub live target = @machine.place(@choice.instance.address)
 
+pub live other_uses =
+  @machine.uses_of(@target.slot.item).filter(use => use.address != @target.address)
+
 // There's no job while the whole machine is chosen.
 pub live job: Job? = if @target.address.is_empty() {
   none
