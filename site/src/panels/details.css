@@ -4,4 +4,5 @@ nav { min-height: 1.3rem; font-size: 0.8rem; color: var(--muted-foreground) }
 nav button { font-size: inherit }
 h2 { margin: 0; font-size: 1.5rem; letter-spacing: -0.02em }
 .about { margin: 0 }
-.body { flex: 1; min-height: 0; padding: 0.9rem 1.1rem 1.5rem; overflow: auto }
+.tab-row { flex: none; margin: 0; padding-inline: 1.1rem }
+.body { flex: 1; margin: 0; min-height: 0; padding: 0.9rem 1.1rem 1.5rem; overflow: auto }

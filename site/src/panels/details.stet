@@ -1,13 +1,36 @@
 // The panel beside the picture, which is about the chosen part.
+import icons { Icon }
+import widgets/tabs
 import ../state/workshop
 import ./job_sheet { JobSheet }
+import ./parts_table { PartsTable }
+
+table Tab | label: Str {
+  job     | "The job"
+  parts   | "All parts"
+}
+
+var tab = Tab.job
 
 pub view Details() {
   <section class="details" aria-label="The chosen part">
     <Heading/>
-    <div class="body">
-      if workshop.job is some(job) { <JobSheet job={job}/> } else { <Welcome/> }
-    </div>
+    <tabs.Tabs
+      id="details"
+      class="tab-row"
+      aria-label="Details"
+      items={Tab.all}
+      selected={@tab}
+      on.select={@tab = value}
+    >
+      view label(choice) { {choice.label} }
+    </tabs.Tabs>
+    <tabs.Panel id="details" class="body" key={@tab.name}>
+      match @tab {
+        :job => if workshop.job is some(job) { <JobSheet job={job}/> } else { <Welcome/> }
+        :parts => <PartsTable/>
+      }
+    </tabs.Panel>
   </section>
 }
 
@@ -40,6 +63,7 @@ view Heading() {
 
 view Welcome() {
   <p class="empty">
+    <Icon name={icons.mouse_pointer_click}/>
     "Choose a part, in the picture or the list, to see what has to come off to reach it."
   </p>
 }

@@ -2,6 +2,7 @@
 import ./address { Address, is_inside }
 import ./job { Job, Step }
 import ./machine { Machine }
+import ./places { Place }
 
 // The assemblies that a place is in, as in "Water pump › Motor".
 pub fn whereabouts(machine: Machine, address: Address) -> Text {
@@ -44,4 +45,16 @@ pub fn shopping_list(machine: Machine, job: Job) -> List<Purchase> {
   })
 
   purchases.sorted_by(purchase => job.steps.last()?.place.slot.item != purchase.item)
+}
+
+// Shows how a total comes about, as in "4 × 2 + 3".
+pub fn arithmetic(machine: Machine, uses: [Place]) -> Text {
+  products = uses.map(use => {
+    outer =
+      List.filled_by(use.address.size, depth => machine.place(use.address[..depth]).slot.quantity)
+    factors = outer.filter(quantity => quantity > 1) + [use.slot.quantity]
+    factors.map(factor => "{factor}").join(" × ")
+  })
+
+  products.join(" + ")
 }

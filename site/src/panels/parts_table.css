@@ -1,0 +1,3 @@
+.parts-table { max-height: calc(100dvh - 14.5rem); overflow-wrap: normal }
+.parts-table :global(td.wrap) { min-width: 0 }
+button { text-align: start; white-space: normal }
