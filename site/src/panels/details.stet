@@ -39,8 +39,7 @@ view Heading() {
 
   <header>
     <nav aria-label="Assemblies that it's in">
-      for depth in 0..@target.address.size {
-        assembly = workshop.machine.place(@target.address[..depth])
+      for depth, assembly in workshop.machine.enclosing(@target.address) key depth {
         <button class="link" on.click={workshop.choose(assembly.address)}>{assembly.name()}</button>
         <span aria-hidden="true">" › "</span>
       }

@@ -40,8 +40,6 @@ view ScopePicker() {
 
 view Uses() {
   live item = workshop.target.slot.item
-  live others =
-    workshop.machine.uses_of(@item).filter(use => use.address != workshop.target.address)
 
   <section>
     <h3>

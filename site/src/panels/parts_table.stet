@@ -44,7 +44,7 @@ pub view PartsTable() {
           <button class="link" on.click={workshop.choose(read_address(row.first_use))}>
             {row.name}
           </button>
-          <small class="muted">" {row.size}"</small>
+          <small class="muted">{row.size}</small>
         }
         "total" => {
           if row.arithmetic != "{row.total}" { <small class="muted">"{row.arithmetic} = "</small> }

@@ -76,6 +76,11 @@ pub fn Machine.members(self, assembly: Address) -> List<Place> {
   @place(assembly).item.slots.map(slot => @place((copy assembly) + [slot.id]))
 }
 
+// The assemblies that a place is in, from the whole machine inward.
+pub fn Machine.enclosing(self, address: Address) -> List<Place> {
+  List.filled_by(address.size, depth => @place(copy address[..depth]))
+}
+
 pub fn Machine.uses_of(self, item: Id) -> List<Place> {
   @places.filter(place => place.slot.item == item)
 }

@@ -6,7 +6,7 @@ import ./places { Place }
 
 // The assemblies that a place is in, as in "Water pump › Motor".
 pub fn whereabouts(machine: Machine, address: Address) -> Text {
-  List.filled_by(address.size, depth => machine.place(address[..depth]).name()).join(" › ")
+  machine.enclosing(address).map(assembly => assembly.name()).join(" › ")
 }
 
 pub fn instruction(step: Step, target: Address) -> Text {
@@ -23,7 +23,8 @@ pub fn instruction(step: Step, target: Address) -> Text {
 pub fn purpose(machine: Machine, steps: [Step], at: Int) -> Text {
   if at == steps.size - 1 { return "This is the one to replace." }
   links = machine.teardown.links.filter(link => link.from == steps[at].place.address)
-  freed = steps[at + 1..].first_where(later => links.any(link => link.holds(later.place.address)))
+  freed: read Step? =
+    steps[at + 1..].first_where(later => links.any(link => link.holds(later.place.address)))
   next = freed else return "Carry on with it at the bench."
   is_fastened = links.any(link => link.bond == :fastens and link.holds(next.place.address))
   "{if is_fastened { "Fastens" } else { "Blocks" }} {next.place.name()}."
@@ -50,8 +51,7 @@ pub fn shopping_list(machine: Machine, job: Job) -> List<Purchase> {
 // Shows how a total comes about, as in "4 × 2 + 3".
 pub fn arithmetic(machine: Machine, uses: [Place]) -> Text {
   products = uses.map(use => {
-    outer =
-      List.filled_by(use.address.size, depth => machine.place(use.address[..depth]).slot.quantity)
+    outer = machine.enclosing(use.address).map(assembly => assembly.slot.quantity)
     factors = outer.filter(quantity => quantity > 1) + [use.slot.quantity]
     factors.map(factor => "{factor}").join(" × ")
   })
