@@ -1,4 +1,5 @@
 import extra/panes { Pane, Panes }
+import widgets/toasts
 import widgets/tooltips
 import ./panels/details { Details }
 import ./panels/outline { Outline }
@@ -57,6 +58,7 @@ view Page() {
         <Details/>
       }
     </main>
+    <toasts.ToastList/>
     <tooltips.Tooltips/>
   </div>
 }

@@ -1,6 +1,8 @@
 // The panel beside the picture, which is about the chosen part.
 import icons { Icon }
 import widgets/tabs
+import ../editor/editor { Editor }
+import ../rules/address { write_address }
 import ../state/workshop
 import ./job_sheet { JobSheet }
 import ./parts_table { PartsTable }
@@ -8,6 +10,7 @@ import ./parts_table { PartsTable }
 table Tab | label: Str {
   job     | "The job"
   parts   | "All parts"
+  editor  | "Edit"
 }
 
 var tab = Tab.job
@@ -29,6 +32,7 @@ pub view Details() {
       match @tab {
         :job => if workshop.job is some(job) { <JobSheet job={job}/> } else { <Welcome/> }
         :parts => <PartsTable/>
+        :editor => <Editor key="{workshop.sample.name}/{write_address(workshop.target.address)}"/>
       }
     </tabs.Panel>
   </section>

@@ -1,6 +1,9 @@
 import icons { Icon }
 import ../samples/samples { Sample }
+import ../state/edits
+import ../state/library
 import ../state/workshop
+import ./icon_button { IconButton }
 
 pub view TopBar() {
   <header class="top-bar">
@@ -12,5 +15,24 @@ pub view TopBar() {
         </button>
       }
     </div>
+    <div class="actions">
+      <IconButton
+        label="Undo"
+        icon={icons.undo_2}
+        disabled={not library.can_undo(workshop.sample)}
+        on.click={edits.undo()}
+      />
+      <IconButton
+        label="Redo"
+        icon={icons.redo_2}
+        disabled={not library.can_redo(workshop.sample)}
+        on.click={edits.redo()}
+      />
+    </div>
+    if library.is_unreadable {
+      <p class="alert warning" role="alert">
+        "Your saved changes couldn't be read, so these are the original machines."
+      </p>
+    }
   </header>
 }

@@ -54,7 +54,7 @@ pub fn with_member(
 }
 
 fn unused_id(stem: Id, taken: [Id]) -> Id {
-  var id = stem, number = 1
+  var id: Id = stem, number = 1
   while taken.has(id) {
     number += 1
     id = "{stem}-{number}"

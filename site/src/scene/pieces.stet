@@ -15,6 +15,19 @@ pub fn Instance.first_at(address: Address) -> Instance {
   Instance { address, copies: List.filled(address.size, 0) }
 }
 
+// Returns this instance if the machine has it, or else another copy, or the assembly that it was
+// in.
+pub fn Instance.nearest_in(self, machine: Machine) -> Instance {
+  var found = Instance.first_at([])
+  for depth, id in @address {
+    if not machine.has(copy @address[..depth + 1]) { break }
+    found.address.push(id)
+    found.copies.push(min(@copies[depth], machine.place(found.address).slot.quantity - 1))
+  }
+
+  found
+}
+
 // The two ways that a slot's copy can slide: along its assembly's axis, and away from that axis.
 pub data Rail { along: Vector, outward: Vector }
 

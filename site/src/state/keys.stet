@@ -1,13 +1,16 @@
 // The page's keyboard shortcuts.
 import widgets/shortcuts { Command }
+import ./edits
 import ./workshop
 
-type Action = next_step | previous_step | end_walk
+type Action = next_step | previous_step | end_walk | undo | redo
 
 const commands = [
   Command { id: Action.next_step, label: "Next step", keys: "n" },
   Command { id: Action.previous_step, label: "Previous step", keys: "p" },
   Command { id: Action.end_walk, label: "Back to the exploded view", keys: "escape" },
+  Command { id: Action.undo, label: "Undo", keys: "mod+z" },
+  Command { id: Action.redo, label: "Redo", keys: "mod+shift+z" },
 ]
 
 var listener = shortcuts.Listener()
@@ -17,5 +20,7 @@ pub fn press(event: KeyEvent) {
     :next_step => workshop.step_by(1)
     :previous_step => workshop.step_by(-1)
     :end_walk => workshop.end_walk()
+    :undo => edits.undo()
+    :redo => edits.redo()
   }
 }

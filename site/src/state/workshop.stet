@@ -5,18 +5,26 @@ import ../rules/machine { Machine }
 import ../samples/samples { Sample }
 import ../scene/pieces { Instance }
 import ../scene/scene { Choice }
+import ./library
 
 pub var sample = Sample.pump
-pub var choice = Choice { instance: Instance.first_at(read_address(Sample.pump.first_job)) }
+var wanted = Choice { instance: Instance.first_at(read_address(Sample.pump.first_job)) }
 
 // How far apart the picture's parts are, in percent.
 pub var spread = 100
 
 // The step that the picture shows, while someone is walking through the job.
-pub var current_step: Int? = none
+var wanted_step: Int? = none
 pub var is_playing = false
 
-pub live machine = Machine(@sample.design()) catch _ { panic("the samples are tested") }
+pub live machine = Machine(library.design_of(@sample)) catch _ {
+  panic("the library only has designs that were checked")
+}
+
+// An undo or another tab may have taken away the part or the step that was wanted.
+pub live choice = Choice { ..@wanted, instance: @wanted.instance.nearest_in(@machine) }
+pub live current_step: Int? = if @wanted_step is some(at) and at < @steps.size { at } else { none }
+
 pub live target = @machine.place(@choice.instance.address)
 
 pub live other_uses =
@@ -40,23 +48,23 @@ pub fn choose(address: Address) { choose_copy(Instance.first_at(address)) }
 
 pub fn choose_copy(instance: Instance) {
   end_walk()
-  @choice = Choice { instance }
+  @wanted = Choice { instance }
   @spread = if instance.address.is_empty() { 0 } else { 100 }
 }
 
 pub fn set_spread(percent: Int) { @spread = percent }
 
-pub fn set_scope(scope: Scope) { @choice.scope = scope }
+pub fn set_scope(scope: Scope) { @wanted.scope = scope }
 
 // This does nothing if the job has no such step.
 pub fn go_to_step(at: Int) {
   @is_playing = false
-  if 0 <= at < @steps.size { @current_step = at }
+  if 0 <= at < @steps.size { @wanted_step = at }
 }
 
 pub fn step_by(count: Int) { go_to_step((@current_step else -1) + count) }
 
-pub fn end_walk() { (@current_step, @is_playing) = (none, false) }
+pub fn end_walk() { (@wanted_step, @is_playing) = (none, false) }
 
 pub fn play_or_pause() {
   if @current_step is none or @current_step == @steps.size - 1 { go_to_step(0) }
@@ -69,7 +77,7 @@ task play {
   loop {
     await sleep(1.8s)
     next = (@current_step else return) + 1
-    @current_step = next
+    @wanted_step = next
     @is_playing = next < @steps.size - 1
   }
 }

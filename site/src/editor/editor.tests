@@ -1,0 +1,83 @@
+import test_tabs { BrowserTab, css, open_tab, role }
+import ../helpers { NoGraphics, chosen, find, instructions, purchases, tools }
+import ../stage/painter { Graphics }
+
+with test_tabs, Graphics = NoGraphics {}
+
+fn edit_part(tab: BrowserTab, name: Str) {
+  find(tab, name)
+  tab.click(role(:tab, "Edit"))
+}
+
+fn show_job(tab: BrowserTab, name: Str) {
+  find(tab, name)
+  tab.click(role(:tab, "The job"))
+}
+
+fn enter(tab: BrowserTab, field: Str, text: Str) {
+  tab.type(field, text)
+  tab.press("enter")
+}
+
+test "a new quantity multiplies through the machine, and outlasts a reload" {
+  tab = open_tab("/")
+  edit_part(tab, "foot")
+  enter(tab, "Quantity", "7")
+  tab.reload()
+  show_job(tab, "washer m4")
+  expect tab.texts(css(".total")) == ["14 in the machine"]
+}
+
+test "a quantity that's out of range isn't saved" {
+  tab = open_tab("/")
+  edit_part(tab, "foot")
+  for text in ["0", "100", "", "2.5"] { enter(tab, "Quantity", text) }
+  expect tab.stored(:local, "machines") is none
+}
+
+test "a change that's too large is refused, and its field goes back" {
+  tab = open_tab("/")
+  edit_part(tab, "base")
+  enter(tab, "Quantity", "99")
+  expect tab.has_text(css(".toast"), "A machine can have 1500 parts and assemblies at most.")
+  expect tab.value("Quantity") == "1" and tab.is_disabled("Undo")
+}
+
+test "what's typed goes to the part that it was typed for" {
+  tab = open_tab("/")
+  edit_part(tab, "backplate")
+  tab.type("Name in this place", "Wear plate")
+  tab.click(role(:treeitem, "Bracket"))
+  expect chosen(tab) == "Bracket" and tab.is_visible(role(:treeitem, "Wear plate"))
+}
+
+test "each machine has its own undo and redo" {
+  tab = open_tab("/")
+  edit_part(tab, "front bearing")
+  enter(tab, "Quantity", "2")
+  tab.click("Fan")
+  expect tab.is_disabled("Undo")
+  tab.click("Pump")
+  tab.press("ctrl+z")
+  expect tab.value("Quantity") == "1"
+  tab.click("Redo")
+  expect tab.value("Quantity") == "2"
+}
+
+test "two tabs keep each other's edits" {
+  (first, second) = (open_tab("/"), open_tab("/"))
+  edit_part(first, "foot")
+  edit_part(second, "washer m4")
+  enter(first, "Quantity", "5")
+  enter(second, "Quantity", "3")
+  expect first.is_disabled("Undo")
+  show_job(first, "washer m4")
+  expect first.texts(css(".total")) == ["15 in the machine"]
+}
+
+test "saved lists that make no sense are set aside, and the page says so" {
+  tab = open_tab("/")
+  tab.store(:local, "machines", each("nonsense", `{"designs": {"pump": {"items": {}}}}`))
+  tab.reload()
+  expect chosen(tab) == "Front bearing" and tab.has_text(css(".top-bar"), "couldn't be read")
+}

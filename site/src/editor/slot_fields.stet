@@ -1,0 +1,74 @@
+import ../rules/design { Exit, Slot }
+import ../state/edits { change_slot }
+import ../state/workshop
+
+pub view SlotFields(slot: Slot) {
+  <section>
+    <h3>"Where it sits"</h3>
+    <div class="fields">
+      <label class="double">
+        "Name in this place"
+        <input
+          placeholder={workshop.target.item.name}
+          value={slot.label}
+          on.change={change_slot(it => it.label = value.trim())}
+        />
+      </label>
+      <label>
+        "Quantity"
+        <input
+          type="number"
+          min="1"
+          max="99"
+          value={slot.quantity}
+          on.change={change_slot(it => it.quantity = value)}
+        />
+      </label>
+      <label>
+        "Along the axis"
+        <input
+          type="number"
+          step="any"
+          value={slot.seat.along}
+          on.change={change_slot(it => it.seat.along = value)}
+        />
+      </label>
+      <label>
+        "Off the axis"
+        <input
+          type="number"
+          step="any"
+          value={slot.seat.radius}
+          on.change={change_slot(it => it.seat.radius = value)}
+        />
+      </label>
+      <label>
+        "Angle"
+        <input
+          type="number"
+          step="any"
+          value={slot.seat.angle}
+          on.change={change_slot(it => it.seat.angle = value)}
+        />
+      </label>
+      <label class="double">
+        "Faces and comes off"
+        <select value={slot.seat.exit} on.change={change_slot(it => it.seat.exit = value)}>
+          for exit in Exit.all { <option value={exit.name}>{exit.label}</option> }
+        </select>
+      </label>
+      <label>
+        "Spacing"
+        <input
+          type="number"
+          step="any"
+          value={slot.seat.pitch}
+          on.change={change_slot(it => it.seat.pitch = value)}
+        />
+      </label>
+    </div>
+    <small class="muted">
+      "Lengths are in mm. Copies go round the axis, or along it if they have a spacing."
+    </small>
+  </section>
+}

@@ -1,0 +1,64 @@
+// The machines as a person has edited them, which are kept in the browser.
+import json { Json }
+import storage
+import extra/undo
+import ../rules/design { Design }
+import ../rules/machine { Machine }
+import ../samples/samples { Sample }
+
+// The designs are keyed by their sample's name. One that hasn't been changed is left out.
+data Saved { designs: Map<Text, Design> = Map() }
+Saved is Json
+
+fn read_saved(text: Str) -> Saved? {
+  found = try json.try_decode<Saved>(text)
+  for _, design in found.designs {
+    _ = Machine(design) catch _ { return none }
+  }
+
+  found
+}
+
+var histories = Map<Sample, undo.History<Design>>()
+
+// If another tab has saved, an undo here would erase its work.
+live saved =
+  storage.slot("machines", Saved {}, from_text: read_saved, on.outside_change: @histories.clear())
+
+pub live is_unreadable = @saved.is_unreadable
+
+pub fn design_of(sample: Sample) -> Design {
+  @saved.value.designs.get(sample.name) else sample.design()
+}
+
+pub fn can_undo(sample: Sample) -> Bool { @histories.get(sample)?.can_undo() else false }
+pub fn can_redo(sample: Sample) -> Bool { @histories.get(sample)?.can_redo() else false }
+
+// This takes a Machine so that only a design that has been checked can be saved.
+pub fn save(sample: Sample, machine: Machine) {
+  with_history(sample, (history, design) => history.change(edit design, it => it = machine.design))
+}
+
+pub fn step_back(sample: Sample) {
+  with_history(sample, (history, design) => _ = history.undo(edit design))
+}
+
+pub fn step_forward(sample: Sample) {
+  with_history(sample, (history, design) => _ = history.redo(edit design))
+}
+
+fn with_history(sample: Sample, change: fn(edit undo.History<Design>, edit Design)) {
+  var design = design_of(sample)
+  var history = @histories.swap_remove(sample) else undo.History<Design>.new(max_steps: 100)
+  change(edit history, edit design)
+  @histories[sample] = history
+
+  is_original = design == sample.design()
+  @saved.change(it => {
+    if is_original {
+      _ = it.designs.swap_remove(sample.name)
+    } else {
+      it.designs[sample.name] = copy design
+    }
+  })
+}
