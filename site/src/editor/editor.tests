@@ -81,3 +81,39 @@ test "saved lists that make no sense are set aside, and the page says so" {
   tab.reload()
   expect chosen(tab) == "Front bearing" and tab.has_text(css(".top-bar"), "couldn't be read")
 }
+
+fn tie(tab: BrowserTab, bond: Str, name: Str) {
+  tab.type(bond, name)
+  tab.click(role(:option, name))
+}
+
+test "a part that's made to block another joins its job" {
+  tab = open_tab("/")
+  edit_part(tab, "terminal box")
+  tie(tab, "Blocks", "Rotor › Rear bearing")
+  show_job(tab, "front bearing")
+  expect instructions(tab).size == 18 and instructions(tab).has("Lift off Terminal box whole")
+  edit_part(tab, "rear bearing")
+  expect tab.texts(css(".holders")) == ["It's held by Motor bolt, Terminal box, Rear shield"]
+}
+
+test "a tie that would jam the machine is refused, and the loop is named" {
+  tab = open_tab("/")
+  edit_part(tab, "shaft key")
+  tie(tab, "Fastens", "Impeller")
+  expect tab.has_text(css(".toast"), "Impeller waits for Shaft key, which waits for Impeller.")
+  expect tab.stored(:local, "machines") is none
+  expect not tab.texts(css(".chip")).any(chip => chip.contains("Impeller"))
+}
+
+test "a part's tools and its single use reach the job sheet" {
+  tab = open_tab("/")
+  edit_part(tab, "fan circlip")
+  expect tab.texts(css(".shared")) == ["It's also used in 1 other place, which will change too."]
+  tab.click("It can only be used once")
+  enter(tab, "Tools", "Safety glasses")
+  enter(tab, "Name", " ")
+  show_job(tab, "front bearing")
+  expect purchases(tab).last() == "2 × Circlip 17 mm single use"
+  expect tools(tab).count(tool => tool == "Safety glasses") == 1
+}

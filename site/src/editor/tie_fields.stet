@@ -1,0 +1,61 @@
+// What a part fastens, blocks and seals.
+import widgets/combobox { Option }
+import ../rules/address { Address, is_inside, overlap, parent_of, read_address, write_address }
+import ../rules/design { Bond, Tie }
+import ../rules/places { Place }
+import ../state/edits { change_slot }
+import ../state/workshop
+import ./picker { Picker }
+
+pub view TieFields(place: Place) {
+  live parent = parent_of(place.address)
+  live reachable = workshop.machine.places.filter(
+    other => is_inside(other.address, @parent) and not overlap(other.address, place.address)
+  )
+
+  // Something inside a neighbor is named as in "Motor › Rotor".
+  fn option_for(address: Address) -> Option {
+    path =
+      workshop.machine.enclosing(address)[place.address.size..] + [workshop.machine.place(address)]
+    Option {
+      value: write_address(address[@parent.size..]),
+      label: path.map(step => step.name()).join(" › "),
+    }
+  }
+
+  <section>
+    <h3>"What it holds"</h3>
+    for bond in Bond.all {
+      <Picker
+        label={bond.label}
+        chosen={place.slot.ties
+          .filter(tie => tie.bond == bond)
+          .map(tie => option_for((copy @parent) + tie.to))}
+        options={@reachable.map(other => option_for(other.address))}
+        on.change={set_ties(bond, value)}
+      />
+    }
+    <Holders address={place.address}/>
+  </section>
+}
+
+fn set_ties(bond: Bond, chosen: [Option]) {
+  change_slot(slot => {
+    slot.ties.retain(tie => tie.bond != bond)
+    slot.ties.append(chosen.map(option => Tie { bond, to: read_address(option.value) }))
+  })
+}
+
+view Holders(address: Address) {
+  live links = workshop.machine.teardown.links.filter(link => link.holds(address))
+
+  <p class="holders muted">
+    if @links.is_empty() { "Nothing holds it." } else { "It's held by " }
+    for at, holder in Set.of(@links.map(link => link.from)).keys() key at {
+      if at > 0 { ", " }
+      <button class="link" on.click={workshop.choose(holder)}>
+        {workshop.machine.place(holder).name()}
+      </button>
+    }
+  </p>
+}
