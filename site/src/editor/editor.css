@@ -1,7 +1,7 @@
 .editor { display: grid; gap: 1.5rem }
 .editor :global(section) { display: grid; grid-template-columns: minmax(0, 1fr); gap: 0.55rem }
 .editor :global(:is(h3, p)) { margin: 0 }
-.editor :global(label) { gap: 0.15rem; min-width: 0; font-size: 0.8rem }
+.editor :global(label) { gap: 0.15rem 0.45rem; min-width: 0; font-size: 0.8rem }
 .editor :global(input:invalid) { border-color: var(--destructive) }
 
 .editor :global(.fields) {

@@ -1,6 +1,9 @@
 // The fields that change the chosen part. Each is saved as soon as it's left.
+import ../state/edits
 import ../state/workshop
 import ./item_fields { ItemFields }
+import ./member_list { MemberList }
+import ./shape_list { ShapeList }
 import ./slot_fields { SlotFields }
 import ./tie_fields { TieFields }
 
@@ -9,9 +12,18 @@ pub view Editor() {
 
   <div class="editor">
     <ItemFields place={@place}/>
+    if @place.is_assembly() { <MemberList assembly={@place}/> }
     if not @place.address.is_empty() {
       <TieFields place={@place}/>
       <SlotFields slot={@place.slot}/>
+    }
+    if not @place.is_assembly() { <ShapeList shapes={@place.item.shapes}/> }
+    if workshop.machine.enclosing(@place.address).last() is some(parent) {
+      <div>
+        <button class="danger" on.click={edits.delete_chosen()}>
+          "Delete from {parent.name()}"
+        </button>
+      </div>
     }
   </div>
 }

@@ -117,3 +117,46 @@ test "a part's tools and its single use reach the job sheet" {
   expect purchases(tab).last() == "2 × Circlip 17 mm single use"
   expect tools(tab).count(tool => tool == "Safety glasses") == 1
 }
+
+test "a machine can be built up from new and reused parts" {
+  tab = open_tab("/")
+  tab.click("Your own")
+  edit_part(tab, "my machine")
+  tab.click("Add a subassembly")
+  expect chosen(tab) == "New subassembly" and tab.is_visible("It's empty so far.")
+  enter(tab, "Quantity", "3")
+  tie(tab, "Blocks", "Nut")
+  tab.type("Add a part that's already used", "Nut M16")
+  enter(tab, "Quantity", "2")
+  tab.click(role(:tab, "The job"))
+  expect tab.texts(css(".total")) == ["7 in the machine"]
+  show_job(tab, "wheel")
+  expect instructions(tab) == ["Lift off 3 × New subassembly whole", "Undo Nut", "Remove Wheel"]
+}
+
+test "undoing the part that's chosen leaves its assembly chosen" {
+  tab = open_tab("/")
+  edit_part(tab, "rotor")
+  tab.click("Add a seal")
+  expect chosen(tab) == "New seal"
+  tab.click("Undo")
+  expect chosen(tab) == "Rotor"
+}
+
+test "a deleted part leaves the jobs that it was in" {
+  tab = open_tab("/")
+  edit_part(tab, "cowl screw")
+  tab.click("Delete from Motor")
+  expect chosen(tab) == "Motor"
+  show_job(tab, "fan cowl")
+  expect instructions(tab).last_items(2) == ["Lift out Motor to open", "Remove Fan cowl"]
+}
+
+test "an assembly's members can be put in another order" {
+  tab = open_tab("/")
+  edit_part(tab, "rotor")
+  tab.focus(css(".members li:first-child button:not(.link)"))
+  for key in ["space", "down", "space"] { tab.press(key) }
+  expect tab.texts(css(".members .link"))[..2] == ["Front bearing", "Bearing circlip"]
+  expect tab.is_enabled("Undo")
+}

@@ -21,7 +21,10 @@ pub view ItemFields(place: Place) {
         "It's also used in {workshop.other_uses.size.with_noun("other place", "other places")}, which will change too."
       </small>
     }
-    <label>"Name" <input value={@item.name} on.change={change_item(it => it.name = value)}/></label>
+    <label>
+      "Name"
+      <input id="item-name" value={@item.name} on.change={change_item(it => it.name = value)}/>
+    </label>
     if not place.is_assembly() {
       <div class="fields">
         <label class="double">

@@ -28,11 +28,16 @@ pub view Details() {
     >
       view label(choice) { {choice.label} }
     </tabs.Tabs>
-    <tabs.Panel id="details" class="body" key={@tab.name}>
+    // A new key clears any half-typed field, and scrolls the panel back to its top.
+    <tabs.Panel
+      id="details"
+      class="body"
+      key="{@tab.name} {workshop.sample.name} {write_address(workshop.target.address)}"
+    >
       match @tab {
         :job => if workshop.job is some(job) { <JobSheet job={job}/> } else { <Welcome/> }
         :parts => <PartsTable/>
-        :editor => <Editor key="{workshop.sample.name}/{write_address(workshop.target.address)}"/>
+        :editor => <Editor/>
       }
     </tabs.Panel>
   </section>

@@ -1,6 +1,7 @@
 import ../rules/design { Design }
 import ./fan { fan }
 import ./hub { hub }
+import ./own { own }
 import ./pump { pump }
 
 // `first_job` is the address of the part that's chosen when the machine is opened.
@@ -8,6 +9,7 @@ pub table Sample | label: Str    | first_job: Str {
   pump           | "Pump"        | "motor/rotor/front-bearing"
   hub            | "Bicycle hub" | "freehub/inner-bearing"
   fan            | "Fan"         | "motor/front-end/bearing"
+  own            | "Your own"    | "wheel"
 }
 
 pub fn Sample.design(self) -> Design {
@@ -15,5 +17,6 @@ pub fn Sample.design(self) -> Design {
     :pump => pump()
     :hub => hub()
     :fan => fan()
+    :own => own()
   }
 }

@@ -1,5 +1,5 @@
 // These tests run in Chromium, and read the canvas's own pixels.
-import test_tabs { BrowserTab, TestColor, css, open_blank_tab }
+import test_tabs { BrowserTab, TestColor, css, open_blank_tab, role }
 import ../helpers { chosen }
 
 with test_tabs
@@ -19,9 +19,8 @@ fn middle_colors(tab: BrowserTab) -> List<TestColor> {
   )
 }
 
-fn is_orange(color: TestColor) -> Bool {
-  color.r > 150 and color.r > 2 * color.b and color.r > color.g + 60
-}
+// This goes by hue, since a part's edges are drawn in a darker shade of its color.
+fn is_orange(color: TestColor) -> Bool { color.r > 2 * color.b and color.r > color.g + 60 }
 
 test "the chosen part is painted orange, in the middle of the canvas" {
   set_time_limit(120s)
@@ -84,4 +83,17 @@ test "each other use of the part has a tag in sight, which leads to it" {
 
   tab.click(css(".twin-tag", text: "Left bearing"))
   expect chosen(tab) == "Left bearing"
+}
+
+test "the picture follows a part's list of shapes" {
+  set_time_limit(120s)
+  tab = open_painted()
+  tab.click(role(:tab, "Edit"))
+  for _ in 0..3 { tab.click("Delete shape 1") }
+  expect not middle_colors(tab).any(is_orange)
+  tab.click("Add a shape")
+  tab.type("Form", "Box")
+  tab.type("Depth", "30")
+  tab.press("enter")
+  expect middle_colors(tab).all(is_orange)
 }

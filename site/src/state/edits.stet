@@ -1,8 +1,11 @@
 // Makes changes to the machine that's on the bench, unless they'd leave it making no sense.
 import widgets/toasts
+import ../rules/address { parent_of }
 import ../rules/design { Design, Item, Slot }
-import ../rules/editing { with_item, with_slot }
+import ../rules/editing { Addition, with_item, with_member, with_slot, without }
 import ../rules/machine { Machine }
+import ../rules/shape { Offset }
+import ../scene/pieces { item_bounds }
 import ./library
 import ./workshop
 
@@ -24,6 +27,22 @@ pub fn change_item(change: fn(edit Item)) {
 
 pub fn change_slot(change: fn(edit Slot)) {
   adopt(with_slot(workshop.machine, workshop.target, change))
+}
+
+// The new member goes on the end of the chosen assembly, and is then chosen itself.
+pub fn add_member(addition: Addition) {
+  end = Offset.of(item_bounds(workshop.machine, workshop.target).high.x.round()) else 0
+  (design, address) = with_member(workshop.machine, workshop.target, addition, end)
+  if not adopt(design) { return }
+  workshop.choose(address)
+  Window.focus("item-name")
+}
+
+pub fn delete_chosen() {
+  place = copy workshop.target
+  if not adopt(without(workshop.machine, place)) { return }
+  workshop.choose(parent_of(place.address))
+  toasts.show("{place.name()} was deleted. Undo brings it back.")
 }
 
 pub fn undo() {

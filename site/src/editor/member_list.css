@@ -1,0 +1,1 @@
+.additions { display: flex; flex-wrap: wrap; gap: 0.3rem }
