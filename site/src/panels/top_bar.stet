@@ -3,6 +3,7 @@ import ../samples/samples { Sample }
 import ../state/edits
 import ../state/library
 import ../state/workshop
+import ./file_menu { FileMenu }
 import ./icon_button { IconButton }
 
 pub view TopBar() {
@@ -28,6 +29,7 @@ pub view TopBar() {
         disabled={not library.can_redo(workshop.sample)}
         on.click={edits.redo()}
       />
+      <FileMenu/>
     </div>
     if library.is_unreadable {
       <p class="alert warning" role="alert">

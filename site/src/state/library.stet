@@ -31,6 +31,7 @@ pub fn design_of(sample: Sample) -> Design {
   @saved.value.designs.get(sample.name) else sample.design()
 }
 
+pub fn is_edited(sample: Sample) -> Bool { @saved.value.designs.has(sample.name) }
 pub fn can_undo(sample: Sample) -> Bool { @histories.get(sample)?.can_undo() else false }
 pub fn can_redo(sample: Sample) -> Bool { @histories.get(sample)?.can_redo() else false }
 
