@@ -1,5 +1,6 @@
 // Which machine is on the bench, and what's being done to it.
-import ../rules/address { Address, read_address }
+import router
+import ../rules/address { Address, read_address, write_address }
 import ../rules/job { Job, Scope, plan_job }
 import ../rules/machine { Machine }
 import ../samples/samples { Sample }
@@ -7,8 +8,11 @@ import ../scene/pieces { Instance }
 import ../scene/scene { Choice }
 import ./library
 
-pub var sample = Sample.pump
-var wanted = Choice { instance: Instance.first_at(read_address(Sample.pump.first_job)) }
+pub var sample = Sample.from_name(router.query("machine") else "") else Sample.pump
+
+var wanted = Choice {
+  instance: Instance.first_at(read_address(router.query("part") else @sample.first_job)),
+}
 
 // How far apart the picture's parts are, in percent.
 pub var spread = 100
@@ -39,6 +43,13 @@ pub live job: Job? = if @target.address.is_empty() {
 
 pub live steps = @job?.steps else []
 
+// The page's address names the job, for a reload or for a link to a friend.
+task update_address {
+  restart on @sample, @target.address
+
+  router.replace("?machine={@sample.name}&part={write_address(@target.address)}")
+}
+
 pub fn open(next: Sample) {
   @sample = next
   choose(read_address(next.first_job))
@@ -49,7 +60,7 @@ pub fn choose(address: Address) { choose_copy(Instance.first_at(address)) }
 pub fn choose_copy(instance: Instance) {
   end_walk()
   @wanted = Choice { instance }
-  @spread = if instance.address.is_empty() { 0 } else { 100 }
+  @spread = if @target.address.is_empty() { 0 } else { 100 }
 }
 
 pub fn set_spread(percent: Int) { @spread = percent }
