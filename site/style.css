@@ -45,3 +45,9 @@ h3 {
 @media screen {
   .in-columns { display: grid; grid-template: auto minmax(0, 1fr) / minmax(0, 1fr); height: 100dvh }
 }
+
+/* On paper the picture goes above the lists, which run on over as many sheets as they need. */
+@media print {
+  main :has(.stage, .details) { display: block !important; width: auto !important; height: auto; overflow: visible }
+  main > *:has(> * > .stage) > :not(:has(.stage, .details)), .stacked-outline { display: none }
+}

@@ -38,6 +38,7 @@ task reveal_step {
 }
 
 view Page() {
+  <title>"{workshop.target.name()} · Take It Apart"</title>
   <div class="app" class.in-columns={@is_wide} on.keydown={keys.press(event)}>
     <TopBar/>
     <main>

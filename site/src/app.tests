@@ -1,4 +1,4 @@
-import test_tabs { open_tab }
+import test_tabs { css, open_tab, role }
 import ./helpers { NoGraphics, chosen, find }
 import ./stage/painter { Graphics }
 
@@ -14,4 +14,26 @@ test "the address leads a friend to the same job" {
 test "an address that names something missing gets as near as it can" {
   expect chosen(open_tab("/?machine=hub&part=freehub/flux/capacitor")) == "Freehub"
   expect chosen(open_tab("/?machine=toaster")) == "Front bearing"
+}
+
+test "every tab fits a phone" {
+  tab = open_tab("/")
+  tab.resize(360, 740)
+  for name in ["All parts", "Edit", "The job"] {
+    tab.click(role(:tab, name))
+    expect not tab.overflows_horizontally(css("html"))
+  }
+
+  tab.click("Choose from the list of parts")
+  find(tab, "impeller locknut")
+  expect chosen(tab) == "Impeller locknut"
+}
+
+test "a printout has the job, and none of the controls" {
+  tab = open_tab("/")
+  controls = ["Find a part", "Print", "Walk me through it"]
+  expect controls.all(control => tab.is_visible(control))
+  tab.set_printing(true)
+  expect tab.is_visible("Remove Front bearing")
+    and not controls.any(control => tab.is_visible(control))
 }

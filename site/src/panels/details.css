@@ -6,3 +6,9 @@ h2 { margin: 0; font-size: 1.5rem; letter-spacing: -0.02em }
 .about { margin: 0 }
 .tab-row { flex: none; margin: 0; padding-inline: 1.1rem }
 .body { flex: 1; margin: 0; min-height: 0; padding: 0.9rem 1.1rem 1.5rem; overflow: auto }
+
+@media print {
+  .details { display: block; height: auto }
+  .tab-row { display: none }
+  .body { overflow: visible }
+}

@@ -24,3 +24,10 @@ h3 small { float: inline-end; font: inherit; font-weight: 400; letter-spacing: 0
 .instruction { font-weight: 550 }
 .tool { margin-inline-end: 0.3rem; color: var(--foreground) }
 .tool :global(svg) { display: inline; width: 0.9em; height: 0.9em; margin-inline-end: 0.25em; vertical-align: -0.1em }
+
+@media print {
+  .steps { columns: 2 }
+  .steps li { break-inside: avoid }
+  .step { display: flex }
+  .steps li:last-child .balloon { print-color-adjust: exact }
+}

@@ -3,3 +3,14 @@ h1 { display: flex; align-items: center; gap: 0.55rem; margin: 0; font-size: 1.1
 h1 :global(svg) { width: 1.9rem; height: 1.9rem; padding: 0.38rem; border-radius: 0.5rem; background: var(--chosen); color: white }
 .actions { display: flex; gap: 0.15rem; margin-inline-start: auto }
 .alert { flex-basis: 100%; margin: 0 }
+
+@media (max-width: 46rem) {
+  .top-bar { column-gap: 0 }
+  .segmented { order: 1; width: 100% }
+  .segmented button { flex: auto }
+  .actions { gap: 0 }
+}
+
+@media print {
+  .top-bar { display: none }
+}

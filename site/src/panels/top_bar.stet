@@ -29,6 +29,7 @@ pub view TopBar() {
         disabled={not library.can_redo(workshop.sample)}
         on.click={edits.redo()}
       />
+      <IconButton label="Print" icon={icons.printer} on.click={Window.print()}/>
       <FileMenu/>
     </div>
     if library.is_unreadable {

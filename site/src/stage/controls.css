@@ -24,3 +24,12 @@
 
 .caption { display: grid; flex: 1; min-width: 0; line-height: 1.35; overflow-wrap: anywhere }
 .walk-buttons { display: flex; align-self: end; gap: 0.15rem; margin-bottom: 0.6rem }
+
+@media (max-width: 30rem) {
+  .dock { gap: 0.5rem; bottom: 0.5rem; padding-inline-start: 0.7rem; font-size: 0.85rem }
+  .walk-buttons { gap: 0 }
+}
+
+@media print {
+  .floating { display: none }
+}

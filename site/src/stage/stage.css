@@ -56,3 +56,9 @@ canvas.over-part { cursor: pointer }
 .chosen::before { background: var(--chosen) }
 .twin::before { background: var(--twin) }
 .current::before { background: var(--current) }
+
+@media print {
+  .stage { height: 9cm; background: none }
+  canvas { object-fit: contain }
+  .balloons, .twin-tag, .legend p { display: none }
+}
