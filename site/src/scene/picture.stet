@@ -1,4 +1,5 @@
 // A scene as numbers that can be blended, so that the screen glides from one scene to the next.
+import math { pi }
 import ../geometry/space { Vector, vector }
 import ./pieces { Piece }
 import ./scene { Scene, Tone }
@@ -11,8 +12,8 @@ pub fn Look.cut(self, side: F64) -> F64 {
   if @glow > 0.5 { 0.0 } else { side }
 }
 
-// There's a look for each piece.
-pub data Picture { looks: List<Look>, center: Vector, radius: F64 }
+// There's a look for each piece. `swing` is how far the camera has gone round, in radians.
+pub data Picture { looks: List<Look>, center: Vector, radius: F64, swing: F64 = 0.0 }
 
 fn rgb(hex: Int) -> Vector {
   vector(F64(hex >> 16), F64((hex >> 8) & 0xff), F64(hex & 0xff)).times(1.0 / 255)
@@ -37,7 +38,12 @@ pub fn picture_of(pieces: [Piece], scene: Scene) -> Picture {
     }
   })
 
-  Picture { looks, center: scene.center, radius: scene.radius }
+  Picture {
+    looks,
+    center: scene.center,
+    radius: scene.radius,
+    swing: if scene.is_seen_from_right { pi / 2 } else { 0.0 },
+  }
 }
 
 fn blend(from: F64, to: F64, share: F64) -> F64 { from + (to - from) * share }
@@ -53,6 +59,7 @@ pub fn Picture.toward(self, goal: Picture, share: F64) -> Picture {
     looks,
     center: @center.toward(goal.center, share),
     radius: blend(@radius, goal.radius, share),
+    swing: blend(@swing, goal.swing, share),
   }
 }
 

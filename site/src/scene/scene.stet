@@ -11,8 +11,9 @@ pub type Tone = plain | chosen | twin | current
 
 pub data Pose { offset: Vector, tone: Tone, is_shown: Bool = true }
 
-// There's a pose for each piece. The camera looks at `center`, and takes in `radius` round it.
-pub data Scene { poses: List<Pose>, center: Vector, radius: F64 }
+// There's a pose for each piece. The camera looks at `center`, and takes in `radius` round it. It
+// usually stands to the left, and goes round to watch a part that comes off to the right.
+pub data Scene { poses: List<Pose>, center: Vector, radius: F64, is_seen_from_right: Bool = false }
 
 pub data Choice { instance: Instance, scope: Scope = :one_copy }
 
@@ -87,6 +88,7 @@ pub fn at_step(
     Pose { offset: Vector {}, tone: if is_chosen { :chosen } else { :plain } }
   })
 
+  var is_seen_from_right = false
   units = steps.map(step => step.place.address)
   for at, step in steps[..current + 1] {
     slide = pull(machine, step.place, units[..at])
@@ -94,13 +96,15 @@ pub fn at_step(
       is_moved = choice.moves(step, pieces[index])
       if at < current and is_moved != choice.is_carried_by(step) { pose.is_shown = false }
       if not is_moved { continue }
-      pose.offset = pose.offset.plus(offset_along(pieces[index].rails[units[at].size - 1], slide))
+      travel = offset_along(pieces[index].rails[units[at].size - 1], slide)
+      pose.offset = pose.offset.plus(travel)
+      if travel.x.abs() > 1.0 { is_seen_from_right = travel.x > 0.0 }
       if at == current and pose.tone != :chosen { pose.tone = :current }
     }
   }
 
   shown = bounds_where(pieces, poses, _ => true)
-  Scene { poses, center: shown.center(), radius: shown.span().length() / 2 }
+  Scene { poses, center: shown.center(), radius: shown.span().length() / 2, is_seen_from_right }
 }
 
 fn bounds_where(pieces: [Piece], poses: [Pose], is_wanted: fn(Piece) -> Bool) -> Bounds {

@@ -82,6 +82,9 @@ test "a walk through the job ends with only the rotor on the bench" {
     == ["Volute", "Outlet", "Crush washer", "Drain plug"]
   expect bench.bounds(second, "casing").high.x < bench.bounds(second, "locknut").low.x
 
+  expect not second.is_seen_from_right
+  expect at_step(bench.machine, bench.pieces, bench.choice, bench.steps, 9).is_seen_from_right
+
   last = at_step(bench.machine, bench.pieces, bench.choice, bench.steps, bench.steps.size - 1)
   expect bench.names(last, pose => pose.is_shown)
     == ["Front bearing", "Shaft and core", "Rear bearing"]

@@ -37,7 +37,10 @@ var glided_sample: Sample? = none
 
 // `glided` is a frame behind a change of machine, and its looks have to match the pieces.
 pub live picture = if @glided.looks.size == @pieces.size { @glided } else { @goal }
-pub live camera = @orbit.camera(@picture.center, @picture.radius, @size.0, @size.1)
+
+pub live camera = Orbit { ..@orbit, yaw: @orbit.yaw + @picture.swing }.camera(
+  @picture.center, @picture.radius, @size.0, @size.1,
+)
 
 live marked = workshop.steps.map(step => marked_pieces(@pieces, workshop.choice, step))
 pub live balloons = callouts(@pieces, @picture.looks, @marked, @camera)
