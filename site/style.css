@@ -3,8 +3,8 @@
 @palette { color: #d9430d; gray: cool }
 
 :root {
-  --stage-middle: light-dark(#ffffff, #313e50);
-  --stage-edge: light-dark(#dfe5ec, #151c27);
+  --stage-middle: light-dark(#ffffff, #566477);
+  --stage-edge: light-dark(#dfe5ec, #222b39);
   --stage-dot: light-dark(#23364d22, #ffffff16);
 
   /* scene/picture.stet paints parts in these three colors. */

@@ -38,6 +38,7 @@ pub fn callouts(
     bounds = Bounds.of_all(positions.map(at => pieces[at].bounds.moved(looks[at].offset)))
     (x, y) =
       camera.project(vector(bounds.center().x, bounds.high.y, bounds.center().z)) else continue
+    if not (spacing / 2 < x < camera.width - spacing / 2 and 0.0 < y < camera.height) { continue }
     var rise = spacing
     while placed.any(other => (other.x - x).hypot(other.y - other.rise - (y - rise)) < spacing) {
       rise += spacing / 4

@@ -7,7 +7,7 @@
   box-shadow: 0 4px 18px #10203022;
 }
 
-.view-buttons { inset: 0.75rem 0.75rem auto auto; flex-direction: column; padding: 0.2rem }
+.view-buttons { inset: auto 0.75rem 7rem auto; flex-direction: column; padding: 0.2rem }
 
 .dock {
   inset: auto 0.75rem 0.9rem;
@@ -28,6 +28,7 @@
 @media (max-width: 30rem) {
   .dock { gap: 0.5rem; bottom: 0.5rem; padding-inline-start: 0.7rem; font-size: 0.85rem }
   .walk-buttons { gap: 0 }
+  .view-buttons { inset: 3.6rem auto auto 0.75rem; flex-direction: row; padding: 0 }
 }
 
 @media print {

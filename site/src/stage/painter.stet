@@ -83,15 +83,11 @@ pub fn Painter.load(edit self, meshes: Map<Id, Mesh>) {
 pub fn Painter.paint(self, pieces: [Piece], looks: [Look], camera: Camera) {
   @begin(camera)
 
-  // What's fading has to be blended over what's solid.
   for at, look in looks {
-    if look.opacity >= 0.99 { @draw(pieces[at], look, look.cut(camera.cut_side)) }
+    if look.opacity >= 0.99 and look.glow <= 0.02 { @draw(pieces[at], look, camera.cut_side) }
   }
 
-  for at, look in looks {
-    if 0.02 < look.opacity < 0.99 { @draw(pieces[at], look, look.cut(camera.cut_side)) }
-  }
-
+  // A highlighted piece is drawn faintly over everything, and then solidly where it's in sight.
   @gl.disable(@gl.depth_test)
   for at, look in looks {
     if look.glow > 0.02 {
@@ -100,6 +96,16 @@ pub fn Painter.paint(self, pieces: [Piece], looks: [Look], camera: Camera) {
   }
 
   @gl.enable(@gl.depth_test)
+  for at, look in looks {
+    if look.opacity >= 0.99 and look.glow > 0.02 {
+      @draw(pieces[at], look, look.cut(camera.cut_side))
+    }
+  }
+
+  // What's fading has to be blended over what's solid.
+  for at, look in looks {
+    if 0.02 < look.opacity < 0.99 { @draw(pieces[at], look, look.cut(camera.cut_side)) }
+  }
 }
 
 fn Painter.begin(self, camera: Camera) {
