@@ -39,7 +39,7 @@ test "a change that's too large is refused, and its field goes back" {
   tab = open_tab("/")
   edit_part(tab, "base")
   enter(tab, "Quantity", "99")
-  expect tab.has_text(css(".toast"), "A machine can have 1500 parts and assemblies at most.")
+  expect tab.has_text(css(".toast"), "A machine can have 500 parts and assemblies at most.")
   expect tab.value("Quantity") == "1" and tab.is_disabled("Undo")
 }
 

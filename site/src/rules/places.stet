@@ -5,7 +5,7 @@ import ./flaw { Flaw }
 
 // These limits keep the drawing quick, and stop an assembly that contains itself.
 pub const max_depth_of_nesting = 8
-pub const max_pieces = 1500
+pub const max_pieces = 500
 
 pub type Count = Int where 1 <= it <= max_pieces
 

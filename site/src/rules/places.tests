@@ -36,6 +36,6 @@ test "a slot has to hold an item that's in the design" {
 
 test "the limit on pieces is for the whole machine" {
   // Each axle comes to 16 pieces, and the cart and its own bolts to 8.
-  expect total_of(unfold(cart(93)), "rim") == 186
-  expect unfold(cart(94)) fails Flaw.too_many_pieces
+  expect total_of(unfold(cart(30)), "rim") == 60
+  expect unfold(cart(31)) fails Flaw.too_many_pieces
 }

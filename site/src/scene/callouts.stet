@@ -44,7 +44,8 @@ pub fn callouts(
       rise += spacing / 4
     }
 
-    placed.push(Callout { step, x, y, rise })
+    // In a crowd, a balloon that has been pushed out of the picture is left out.
+    if rise < y { placed.push(Callout { step, x, y, rise }) }
   }
 
   placed
@@ -54,13 +55,16 @@ pub fn callouts(
 const tag_width = 150.0
 const controls_height = 100.0
 
+// More tags than this would cover the picture. The job sheet lists every use.
+const max_tags = 8
+
 // Names another use of the chosen part. If that's out of the picture, the tag waits at the edge,
 // and `heading` is the way to it, in degrees clockwise from the right.
 pub data Tag { use: Place, x: F64, y: F64, heading: F64? }
 
 pub fn tags(pieces: [Piece], looks: [Look], uses: [Place], camera: Camera) -> List<Tag> {
   var placed = List<Tag>()
-  for use in uses {
+  for use in uses.first_items(max_tags) {
     at = pieces.find_where(piece => is_within(piece.instance.address, use.address)) else continue
     bounds = pieces[at].bounds.moved(looks[at].offset)
     (x, y) =

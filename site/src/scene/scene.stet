@@ -91,7 +91,7 @@ pub fn at_step(
   var is_seen_from_right = false
   units = steps.map(step => step.place.address)
   for at, step in steps[..current + 1] {
-    slide = pull(machine, step.place, units[..at])
+    slide = pull(machine, step.place, Set.of(units[..at]))
     for index, edit pose in poses {
       is_moved = choice.moves(step, pieces[index])
       if at < current and is_moved != choice.is_carried_by(step) { pose.is_shown = false }

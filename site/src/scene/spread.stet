@@ -50,7 +50,7 @@ fn Explosion.lay_out(edit self, machine: Machine, place: Place) -> Bounds {
 }
 
 // Takes a part just clear of its neighbors, apart from those that are `gone`.
-pub fn pull(machine: Machine, place: Place, gone: [Address]) -> Slide {
+pub fn pull(machine: Machine, place: Place, gone: Set<Address>) -> Slide {
   neighbors = machine.members(parent_of(place.address))
     .filter(other => other.address != place.address and not gone.has(other.address))
 

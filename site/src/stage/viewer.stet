@@ -22,8 +22,9 @@ var painter: Painter? = none
 
 pub live pieces = pieces_of(workshop.machine)
 
-live meshes =
-  Map.of_pairs(workshop.machine.design.items.map((id, item) => (id, mesh_of(item.shapes))))
+// The shapes are a value of their own, so that most edits don't rebuild the meshes.
+live shapes = Map.of(workshop.machine.places, place => (place.slot.item, place.item.shapes))
+live meshes = Map.of_pairs(@shapes.map((id, list) => (id, mesh_of(list))))
 
 live scene = match workshop.current_step {
   some(at) => at_step(workshop.machine, @pieces, workshop.choice, workshop.steps, at)
