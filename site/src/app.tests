@@ -37,3 +37,10 @@ test "a printout has the job, and none of the controls" {
   expect tab.is_visible("Remove Front bearing")
     and not controls.any(control => tab.is_visible(control))
 }
+
+test "clicking and typing at random breaks nothing" {
+  set_time_limit(180s)
+  tab = open_tab("/?machine={each("own", "fan")}")
+  tab.click(role(:tab, "Edit"))
+  tab.run_random_steps(80)
+}

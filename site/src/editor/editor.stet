@@ -1,4 +1,5 @@
 // The fields that change the chosen part. Each is saved as soon as it's left.
+import ../rules/address { parent_of }
 import ../state/edits
 import ../state/workshop
 import ./item_fields { ItemFields }
@@ -9,19 +10,25 @@ import ./tie_fields { TieFields }
 
 pub view Editor() {
   live place = workshop.target
+  live parent = workshop.machine.place(parent_of(@place.address))
 
   <div class="editor">
     <ItemFields place={@place}/>
     if @place.is_assembly() { <MemberList assembly={@place}/> }
     if not @place.address.is_empty() {
+      if workshop.machine.total(@parent.slot.item) > 1 {
+        <p class="alert">
+          "What it holds and where it sits are the same in every {@parent.item.name}."
+        </p>
+      }
       <TieFields place={@place}/>
       <SlotFields slot={@place.slot}/>
     }
     if not @place.is_assembly() { <ShapeList shapes={@place.item.shapes}/> }
-    if workshop.machine.enclosing(@place.address).last() is some(parent) {
+    if not @place.address.is_empty() {
       <div>
         <button class="danger" on.click={edits.delete_chosen()}>
-          "Delete from {parent.name()}"
+          "Delete from {@parent.name()}"
         </button>
       </div>
     }

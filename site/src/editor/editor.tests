@@ -160,3 +160,24 @@ test "an assembly's members can be put in another order" {
   expect tab.texts(css(".members .link"))[..2] == ["Front bearing", "Bearing circlip"]
   expect tab.is_enabled("Undo")
 }
+
+test "each of a part's numbers is saved in its own field, and a move closes up the picture" {
+  tab = open_tab("/?machine=own")
+  tab.click(role(:tab, "Edit"))
+  names = [
+    "Along the axis", "Off the axis", "Angle", "Spacing", "Start", "Length", "Width", "Bore",
+    "Teeth",
+  ]
+  for at, name in names { enter(tab, name, "{at + 1}") }
+  tab.type("Faces and comes off", "Outward")
+  saved = tab.stored(:local, "machines") else ""
+  expect saved.contains(`"along":1,"radius":2,"angle":3,"pitch":4,"exit":"outward"`)
+  expect saved.contains(`"start":5,"length":6,"width":7,"bore":8,"second":10,"count":9`)
+  expect tab.value("Spread") == "0"
+}
+
+test "the editor says when a change reaches other copies of a subassembly" {
+  tab = open_tab("/?machine=fan")
+  tab.click(role(:tab, "Edit"))
+  expect tab.is_visible("What it holds and where it sits are the same in every Motor end.")
+}

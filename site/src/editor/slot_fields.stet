@@ -1,5 +1,5 @@
 import ../rules/design { Exit, Slot }
-import ../state/edits { change_slot }
+import ../state/edits { change_seat, change_slot }
 import ../state/workshop
 
 pub view SlotFields(slot: Slot) {
@@ -30,7 +30,7 @@ pub view SlotFields(slot: Slot) {
           type="number"
           step="any"
           value={slot.seat.along}
-          on.change={change_slot(it => it.seat.along = value)}
+          on.change={change_seat(it => it.along = value)}
         />
       </label>
       <label>
@@ -39,7 +39,7 @@ pub view SlotFields(slot: Slot) {
           type="number"
           step="any"
           value={slot.seat.radius}
-          on.change={change_slot(it => it.seat.radius = value)}
+          on.change={change_seat(it => it.radius = value)}
         />
       </label>
       <label>
@@ -48,12 +48,12 @@ pub view SlotFields(slot: Slot) {
           type="number"
           step="any"
           value={slot.seat.angle}
-          on.change={change_slot(it => it.seat.angle = value)}
+          on.change={change_seat(it => it.angle = value)}
         />
       </label>
       <label class="double">
         "Faces and comes off"
-        <select value={slot.seat.exit} on.change={change_slot(it => it.seat.exit = value)}>
+        <select value={slot.seat.exit} on.change={change_seat(it => it.exit = value)}>
           for exit in Exit.all { <option value={exit.name}>{exit.label}</option> }
         </select>
       </label>
@@ -63,7 +63,7 @@ pub view SlotFields(slot: Slot) {
           type="number"
           step="any"
           value={slot.seat.pitch}
-          on.change={change_slot(it => it.seat.pitch = value)}
+          on.change={change_seat(it => it.pitch = value)}
         />
       </label>
     </div>

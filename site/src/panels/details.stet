@@ -15,6 +15,13 @@ table Tab | label: Str {
 
 var tab = Tab.job
 
+// A new key clears any half-typed field, and scrolls the panel back to its top. The table of all
+// parts stays as it is when one of them is chosen.
+live panel_key = match @tab {
+  :parts => "parts"
+  :job | :editor => "{@tab.name} {workshop.sample.name} {write_address(workshop.target.address)}"
+}
+
 pub view Details() {
   <section class="details" aria-label="The chosen part">
     <Heading/>
@@ -28,12 +35,7 @@ pub view Details() {
     >
       view label(choice) { {choice.label} }
     </tabs.Tabs>
-    // A new key clears any half-typed field, and scrolls the panel back to its top.
-    <tabs.Panel
-      id="details"
-      class="body"
-      key="{@tab.name} {workshop.sample.name} {write_address(workshop.target.address)}"
-    >
+    <tabs.Panel id="details" class="body" key={@panel_key}>
       match @tab {
         :job => if workshop.job is some(job) { <JobSheet job={job}/> } else { <Welcome/> }
         :parts => <PartsTable/>

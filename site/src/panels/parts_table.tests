@@ -16,3 +16,11 @@ test "the totals show their arithmetic, and a row chooses its part" {
   tab.click(css("td button", text: "Washer"))
   expect chosen(tab) == "Washer"
 }
+
+test "the table keeps its order when a part is chosen" {
+  tab = open_tab("/")
+  tab.click(role(:tab, "All parts"))
+  tab.click(css("th:first-child button"))
+  tab.click(css("td button", text: "Bracket"))
+  expect tab.texts(css("td:first-child button"))[..2] == ["Backplate", "Ball bearing"]
+}

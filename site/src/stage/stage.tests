@@ -1,5 +1,5 @@
 // These tests run in Chromium, and read the canvas's own pixels.
-import test_tabs { BrowserTab, TestColor, css, open_blank_tab, role }
+import test_tabs { BrowserTab, TestColor, css, open_blank_tab, role, wait }
 import ../helpers { chosen }
 
 with test_tabs
@@ -96,4 +96,14 @@ test "the picture follows a part's list of shapes" {
   tab.type("Depth", "30")
   tab.press("enter")
   expect middle_colors(tab).all(is_orange)
+}
+
+test "the machine starts out assembled, and glides to where it would have jumped" {
+  set_time_limit(120s)
+  tab = open_blank_tab()
+  tab.set_frame_rate(4)
+  tab.visit("/")
+  expect not middle_colors(tab).any(is_orange)
+  wait(2s)
+  expect middle_colors(tab) == middle_colors(open_painted())
 }

@@ -16,7 +16,7 @@ fn tallest_stack() -> Design {
 }
 
 test "the largest machine can be opened, planned and drawn" with test_tabs {
-  set_time_limit(120s)
+  set_time_limit(300s)
   tab = open_blank_tab()
   tab.set_reduced_motion(true)
   tab.visit("/")

@@ -1,7 +1,7 @@
 // Makes changes to the machine that's on the bench, unless they'd leave it making no sense.
 import widgets/toasts
 import ../rules/address { parent_of }
-import ../rules/design { Design, Item, Slot }
+import ../rules/design { Design, Item, Seat, Slot }
 import ../rules/editing { Addition, with_item, with_member, with_slot, without }
 import ../rules/machine { Machine }
 import ../rules/shape { Offset }
@@ -27,6 +27,12 @@ pub fn change_item(change: fn(edit Item)) {
 
 pub fn change_slot(change: fn(edit Slot)) {
   adopt(with_slot(workshop.machine, workshop.target, change))
+}
+
+// A move only shows in the assembled machine.
+pub fn change_seat(change: fn(edit Seat)) {
+  change_slot(slot => change(edit slot.seat))
+  workshop.set_spread(0)
 }
 
 // The new member goes on the end of the chosen assembly, and is then chosen itself.
