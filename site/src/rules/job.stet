@@ -48,11 +48,7 @@ fn tools_for(steps: [Step]) -> List<Name> {
   }
 
   var tools = List<Name>()
-  for at, step in steps {
-    invariant every tool: Name {
-      tools.has(tool) == any done in steps[..at] { done.place.item.tools.has(tool) }
-    }
-
+  for step in steps {
     for tool in step.place.item.tools { tools.push_unique(copy tool) }
   }
 

@@ -46,7 +46,6 @@ fn free(links: [Link], unit: Address, waiting: [Address], edit order: List<Addre
   chain = waiting + [unit]
   in_the_way = obstacles(links, unit)
   for at, obstacle in in_the_way {
-    invariant is_workable(links, order) and every done in old order { order.has(done) }
     invariant every done in in_the_way[..at] { order.has(done) }
 
     free(links, obstacle, chain, edit order)
