@@ -55,3 +55,13 @@ test "a seal is spoiled by one step at most, and not after it has been removed" 
   expect steps.flat_map(step => step.breaks.map(seal => "{step.place.name()}: {seal.name()}"))
     == ["Cover: Gasket"]
 }
+
+test "spoiled seals multiply as removed ones do" {
+  var design = engine()
+  design.items["valve"].slots[0].ties.retain(tie => tie.bond == :seals)
+  (scope, expected) =
+    each((Scope.one_copy, "2 ring, 1 stem"), (Scope.all_copies, "12 ring, 6 stem"))
+  job = plan_job(Machine(design), read_address("head/valve/stem"), scope)
+  expect not job.listed_steps().contains("ring")
+  expect job.listed_purchases() == "1 gasket, {expected}"
+}

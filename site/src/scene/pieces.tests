@@ -1,0 +1,25 @@
+import ../rules/address { read_address }
+import ../samples/samples { Sample }
+
+fn origins(address: Str) -> List<List<Int>> {
+  pieces = pieces_of(Machine(Sample.pump.design()))
+  points = pieces
+    .filter(piece => piece.instance.address == read_address(address))
+    .map(piece => piece.frame.origin)
+  points.map(point => [point.x, point.y, point.z].map(length => length.round().to_int_clamped()))
+}
+
+test "copies go evenly round the axis, or along it if they have a pitch" {
+  expect origins("motor/tie-bolt")
+    == [[158, 39, 39], [158, -39, 39], [158, -39, -39], [158, 39, -39]]
+  expect origins("base-bolt") == [[-32, -112, 0], [-17, -112, 0]]
+}
+
+test "a subassembly that faces outward takes its parts with it" {
+  expect origins("motor/terminal-box/lid-gasket") == [[70, 84, 0]]
+}
+
+test "if the chosen copy has gone, another is chosen" {
+  gone = Instance { address: read_address("base/foot/pad"), copies: [0, 6, 0] }
+  expect gone.nearest_in(Machine(Sample.pump.design())).copies == [0, 3, 0]
+}
