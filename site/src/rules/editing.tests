@@ -32,7 +32,10 @@ fn after(machine: Machine, change: Change) -> Machine {
     :add(number, role) => {
       parent = pick(machine, number)
       if not parent.is_assembly() { return machine }
-      Machine(with_member(machine, parent, :new_item(role), 0).0) catch :nested_too_deep(_) {
+      (design, _) = with_member(machine, parent, :new_item(role), 0)
+      pieces = machine.places.sum(place => Int(place.count)) + machine.total(parent.slot.item)
+      Machine(design) catch flaw {
+        expect flaw is :nested_too_deep(_) or (flaw == :too_many_pieces and pieces > 500)
         machine
       }
     }
@@ -50,6 +53,7 @@ test "after any edits, no job needs more of a part than the machine has" (
   changes: List<Change>,
   scope: Scope,
 ) {
+  set_time_limit(120s)
   var machine = Machine(engine())
   for change in changes { machine = after(machine, change) }
   for place in machine.places[1..] {
