@@ -129,9 +129,16 @@ fn Painter.draw(self, piece: Piece, look: Look, cut_side: F64) {
   @gl.uniform1f(@uniforms["shine"], piece.material.shine)
   @gl.uniform1f(@uniforms["cut_side"], cut_side)
   @gl.draw_arrays(@gl.triangles, 0, model.corners)
-  @gl.draw_arrays(@gl.lines, model.corners, model.creases)
+  @draw_creases(model)
   bounds = piece.bounds.moved(look.offset)
   if cut_side != 0.0 and bounds.low.z < 0.0 < bounds.high.z { @draw_section(model) }
+}
+
+// Software WebGL gives lines the faces' offset too, by an amount that varies from paint to paint.
+fn Painter.draw_creases(self, model: Model) {
+  @gl.disable(@gl.polygon_offset_fill)
+  @gl.draw_arrays(@gl.lines, model.corners, model.creases)
+  @gl.enable(@gl.polygon_offset_fill)
 }
 
 // Fills in the face where a piece was cut. That's wherever more of its back faces are left than its
