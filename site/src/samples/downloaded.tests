@@ -1,0 +1,40 @@
+// downloaded/ has the machines as the page's first version saved them, and the jobs that it gave
+// for them. People have such files, so these are never brought up to date.
+import json
+import ../rules/address { write_address }
+import ../rules/design { Design }
+import ../rules/machine { Machine }
+import ./samples { Sample }
+import ./sheets { sheet }
+
+const files = embed "downloaded/"
+
+fn file(name: Str) -> Text {
+  (_, bytes) = files.first_where(pair => pair.0 == name) else panic("no such file")
+  bytes.utf8_lossy()
+}
+
+fn downloaded(sample: Sample) -> Machine {
+  Machine(json.decode_strict<Design>(file("{sample.name}.json")))
+}
+
+fn jobs(machine: Machine) -> List<Text> {
+  machine.places[1..].map(place => {
+    job = sheet(machine, write_address(place.address))
+    "{job.steps} | {job.tools} | {job.buy}"
+  })
+}
+
+fn parts(machine: Machine) -> List<Text> {
+  machine.places.map(place => "{write_address(place.address)}: {place.count} {place.slot.item}")
+}
+
+test "a machine that was downloaded earlier keeps every job that it had" {
+  sample = each(Sample.pump, Sample.hub, Sample.fan)
+  expect jobs(downloaded(sample)).join("\n") == file("{sample.name}-jobs.txt").trim()
+}
+
+test "each sample has the parts that it had, and as many of each" {
+  sample = each(Sample.pump, Sample.hub, Sample.fan)
+  expect parts(Machine(sample.design())) == parts(downloaded(sample))
+}
