@@ -1,0 +1,20 @@
+import ../rules/machine { Machine }
+import ./sheets { Sheet, sheet }
+
+fn job(address: Str) -> Sheet { sheet(Machine(fan()), address) }
+
+const head = "4 × Guard clip, Front guard, Spinner, Blades, Guard nut, Rear guard"
+const back = "Swing knob, Cowl screw, Cowl"
+
+test "the gearbox is reached from the back, with the guards and the blades on" {
+  expect job("motor/gearbox").steps == "{back}, Gearbox"
+  expect job("motor/gearbox/planet/washer") == Sheet {
+    steps: "{back}, 3 × Cover screw, Gear cover, Thrust washer",
+    tools: "Pliers, PH2 screwdriver, Tweezers",
+    buy: "1 Thrust washer, 1 Gearbox gasket",
+  }
+}
+
+test "the through screws are behind the nose plate, so the motor is lifted out for them" {
+  expect job("motor/through-screw").steps == "{head}, 4 × Nose screw, {back}, Motor, Through screw"
+}
