@@ -1,4 +1,4 @@
-// What a part fastens, blocks and seals.
+// What a part fastens, blocks, seals and hides.
 import widgets/combobox { Option }
 import ../rules/address { Address, is_inside, overlap, parent_of, read_address, write_address }
 import ../rules/design { Bond, Tie }
@@ -12,6 +12,11 @@ pub view TieFields(place: Place) {
   live reachable = workshop.machine.places.filter(
     other => is_inside(other.address, @parent) and not overlap(other.address, place.address)
   )
+
+  // Only a part of a subassembly can be carried away from what hides it.
+  fn choices(bond: Bond) -> List<Place> {
+    @reachable.filter(other => bond != :hides or other.address.size > place.address.size)
+  }
 
   // Something inside a neighbor is named as in "Motor › Rotor".
   fn option_for(address: Address) -> Option {
@@ -31,7 +36,7 @@ pub view TieFields(place: Place) {
         chosen={place.slot.ties
           .filter(tie => tie.bond == bond)
           .map(tie => option_for((copy @parent) + tie.to))}
-        options={@reachable.map(other => option_for(other.address))}
+        options={choices(bond).map(other => option_for(other.address))}
         on.change={set_ties(bond, value)}
       />
     }

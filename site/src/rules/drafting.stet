@@ -31,8 +31,8 @@ pub fn seal(
   Item { name, role: :seal, size, material, shapes, tools, is_single_use: true }
 }
 
-// `fastens`, `blocks` and `seals` are addresses with spaces between them. A slot holds the item
-// that has the same id, unless `item` names another.
+// `fastens`, `blocks`, `seals` and `hides` are addresses with spaces between them. A slot holds the
+// item that has the same id, unless `item` names another.
 pub fn slot(
   id: Id,
   along: Offset = 0.0,
@@ -46,6 +46,7 @@ pub fn slot(
   fastens: Str = "",
   blocks: Str = "",
   seals: Str = "",
+  hides: Str = "",
 ) -> Slot {
   Slot {
     id,
@@ -53,7 +54,7 @@ pub fn slot(
     label,
     quantity,
     seat: Seat { along, radius, angle, pitch, exit },
-    ties: ties(:fastens, fastens) + ties(:blocks, blocks) + ties(:seals, seals),
+    ties: ties(:fastens, fastens) + ties(:blocks, blocks) + ties(:seals, seals) + ties(:hides, hides),
   }
 }
 

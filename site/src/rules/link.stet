@@ -2,7 +2,7 @@
 import ./address { Address, Id, is_inside, is_within, overlap, parent_of }
 import ./design { Bond }
 
-// The part at `from` fastens, blocks or seals a neighbor, or something inside a neighbor.
+// The part at `from` fastens, blocks, seals or hides a neighbor, or something inside a neighbor.
 pub data Link { from: Address, bond: Bond, to: Address }
   where not overlap(from, to) and is_inside(to, parent_of(from))
 
@@ -12,12 +12,22 @@ pub fn Link.is_parted_by(self, unit: [Id]) -> Bool {
   overlap(unit, @to) and not is_within(@from, unit)
 }
 
-pub fn Link.holds(self, unit: [Id]) -> Bool { @bond != :seals and @is_parted_by(unit) }
+pub fn Link.holds(self, unit: [Id]) -> Bool { @bond is :fastens | :blocks and @is_parted_by(unit) }
+
+// The neighbor that `to` is, or is inside.
+pub fn Link.neighbor(self) -> Address { @to[..@from.size] }
+
+// Whether `unit` is out of reach until the neighbor that it's in has been lifted out.
+pub fn Link.hides(self, unit: [Id]) -> Bool {
+  @bond == :hides and overlap(unit, @to) and is_inside(unit, @neighbor())
+}
 
 // Whether this link is a reason for `earlier` to come off before `unit`. That's what holds the
-// unit, or a subassembly round it that's held as a whole, and so is lifted out before it's opened.
+// unit, or a subassembly round it that's lifted out before it's opened, either because it's held as
+// a whole or because the unit is hidden.
 pub fn Link.puts_first(self, earlier: [Id], unit: [Id]) -> Bool {
-  @holds(unit) and (earlier == @from or (earlier == @to and is_inside(unit, @to)))
+  (@holds(unit) and (earlier == @from or (earlier == @to and is_inside(unit, @to))))
+    or (@hides(unit) and earlier == @neighbor())
 }
 
 pub spec fn waits_for(links: [Link], unit: Address, earlier: Address) -> Bool {
@@ -38,6 +48,7 @@ pub fn obstacles(links: [Link], unit: Address) -> List<Address> {
 
   var found = List<Address>()
   for link in links {
+    if link.hides(unit) { found.push(link.neighbor()) }
     if not link.holds(unit) { continue }
     found.push(copy link.from)
     if is_inside(unit, link.to) { found.push(copy link.to) }

@@ -63,8 +63,17 @@ pub fn Teardown.steps_to(self, target: Address) -> List<Address> {
   // or an assembly round it.
   claim every at in 0..result.size {
     every link in @links {
-      if link.bond != :seals and overlap(result[at], link.to) {
+      if link.bond is :fastens | :blocks and overlap(result[at], link.to) {
         is_within(link.from, result[at]) or result[..at].has(link.from)
+      }
+    }
+  }
+
+  // No step removes a hidden part until its subassembly has been lifted away from what hides it.
+  claim every at in 0..result.size {
+    every link in @links {
+      if link.bond == :hides and overlap(result[at], link.to) and result[at].size > link.from.size {
+        result[..at].has(link.neighbor())
       }
     }
   }

@@ -42,6 +42,20 @@ test "a subassembly that's held by another of its parts is opened where it is" {
   expect plan("motor/cowl", lines) == ["motor/clip", "motor/cowl"]
 }
 
+test "a subassembly is lifted out for a part that's hidden, and not for its others" {
+  lines = ["bolt fastens motor/frame", "wall hides motor/rotor/clip"]
+  expect plan("motor/rotor/clip", lines) == ["bolt", "motor", "motor/rotor/clip"]
+  expect plan("motor/rotor", lines) == ["bolt", "motor", "motor/rotor"]
+  expect plan("motor/rotor/fan", lines) == ["motor/rotor/fan"]
+  expect plan("motor", lines) == ["bolt", "motor"]
+}
+
+test "what hides a part can wait for that part's subassembly without a jam" {
+  lines = ["wall hides motor/clip", "motor blocks wall"]
+  expect plan("wall", lines) == ["motor", "wall"]
+  expect plan("motor/clip", lines) == ["motor", "motor/clip"]
+}
+
 test "a seal doesn't hold anything" {
   expect plan("lid", ["gasket seals lid", "lid blocks gasket"]) == ["lid"]
 }

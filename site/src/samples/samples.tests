@@ -12,7 +12,7 @@ fn is_still_held(machine: Machine, unit: Address, gone: [Address]) -> Bool {
   machine.places.any(holder => {
     if gone.has(holder.address) or is_within(holder.address, unit) { return false }
     holder.slot.ties.any(
-      tie => tie.bond != :seals and overlap(parent_of(holder.address) + tie.to, unit)
+      tie => tie.bond is :fastens | :blocks and overlap(parent_of(holder.address) + tie.to, unit)
     )
   })
 }
