@@ -92,9 +92,9 @@ test "a part that's made to block another joins its job" {
   edit_part(tab, "terminal box")
   tie(tab, "Blocks", "Rotor › Rear bearing")
   show_job(tab, "front bearing")
-  expect instructions(tab).size == 18 and instructions(tab).has("Lift off Terminal box whole")
+  expect instructions(tab).size == 16 and instructions(tab).has("Lift off Terminal box whole")
   edit_part(tab, "rear bearing")
-  expect tab.texts(css(".holders")) == ["It's held by Motor bolt, Terminal box, Rear shield"]
+  expect tab.texts(css(".holders")) == ["It's held by Terminal box, Rear shield"]
 }
 
 test "a tie that would jam the machine is refused, and the loop is named" {
@@ -149,7 +149,7 @@ test "a deleted part leaves the jobs that it was in" {
   tab.click("Delete from Motor")
   expect chosen(tab) == "Motor"
   show_job(tab, "fan cowl")
-  expect instructions(tab).last_items(2) == ["Lift out Motor to open", "Remove Fan cowl"]
+  expect instructions(tab) == ["Remove Fan cowl"]
 }
 
 test "an assembly's members can be put in another order" {

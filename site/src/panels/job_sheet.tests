@@ -9,7 +9,7 @@ test "the page opens on the job of replacing the pump's front bearing" {
   expect chosen(tab) == "Front bearing"
   expect instructions(tab) == [
     "Undo 6 × Casing bolt", "Lift off Casing whole", "Undo Impeller locknut", "Remove Impeller",
-    "Remove Shaft key", "Remove Mechanical seal", "Undo 4 × Motor bolt", "Lift out Motor to open",
+    "Remove Shaft key", "Remove Mechanical seal",
     "Undo 3 × Cowl screw", "Remove Fan cowl", "Undo Fan circlip", "Remove Cooling fan",
     "Undo 4 × Tie bolt", "Remove Rear shield", "Lift out Rotor to open", "Undo Bearing circlip",
     "Remove Front bearing",
@@ -35,8 +35,8 @@ test "each step gives its tool, its reason and what it spoils" {
     "Soft mallet Blocks Impeller locknut. Spoils Casing gasket.",
     "24 mm socket Fastens Impeller. Don't reuse it.",
   ]
-  expect notes[7] == "Carry on with it at the bench."
-  expect notes[16] == "Bearing puller This is the one to replace."
+  expect notes[12] == "Carry on with it at the bench."
+  expect notes[14] == "Bearing puller This is the one to replace."
 }
 
 test "a part's other uses are counted, and lead to them" {
@@ -54,11 +54,10 @@ test "a part's other uses are counted, and lead to them" {
 test "replacing every copy multiplies the job" {
   tab = open_tab("/")
   find(tab, "washer m4")
-  expect instructions(tab)[2..] == ["Undo Foot screw", "Remove Washer"]
+  expect instructions(tab) == ["Undo Foot screw", "Remove Washer"]
   expect purchases(tab) == ["1 × Washer M4"]
   tab.click("Replace all 8")
-  expect instructions(tab)
-    == ["Undo 2 × Base bolt", "Lift out Base to open", "Undo 4 × Foot screw", "Remove 8 × Washer"]
+  expect instructions(tab) == ["Undo 4 × Foot screw", "Remove 8 × Washer"]
   expect purchases(tab) == ["8 × Washer M4"]
 }
 
@@ -81,7 +80,7 @@ test "a search that finds nothing says so, and leaves the choice alone" {
 
 test "another machine opens on a job of its own, even in the middle of a walk" {
   tab = open_tab("/")
-  tab.click(css("#step-15"))
+  tab.click(css("#step-13"))
   tab.click("Bicycle hub")
   expect chosen(tab) == "Inner bearing" and tab.is_visible("Walk me through it")
   expect tab.texts(css(".total")) == ["4 in the machine"]

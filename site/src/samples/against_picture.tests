@@ -13,6 +13,7 @@ fn unseen_needs(sample: Sample) -> List<(Text, Text)> {
       // The nut would fit through the inlet, but the impeller has to be held.
       ("casing", "locknut"),
       ("motor/cowl", "motor/circlip"),  // Pliers don't fit through the grille.
+      ("motor/rotor", "motor/rotor/circlip"),  // Nor do they fit through the front shield.
       ("motor", "bracket"),  // It hangs from the bracket, though it's drawn 2 mm clear.
       ("motor/rotor", "motor/stator"),  // The rotor would be left hanging by one end.
       ("motor/stator", "motor/stator/windings"),  // The stator has to go in a press.

@@ -27,10 +27,10 @@ fn add_wet_end(edit items: Map<Id, Item>) {
       quantity: 6,
       radius: 80,
       angle: 30,
-      fastens: "casing backplate",
+      fastens: "casing/volute backplate",
     ),
     slot("casing", -57.5, :left, blocks: "casing-gasket locknut impeller"),
-    slot("casing-gasket", -56, :left, seals: "casing backplate"),
+    slot("casing-gasket", -56, :left, seals: "casing/volute backplate"),
     slot("locknut", -100, :left, fastens: "impeller"),
     slot("impeller", -78, :left, blocks: "key shaft-seal"),
     slot("key", -88, :outward, radius: 7, blocks: "shaft-seal"),
@@ -45,9 +45,9 @@ fn add_wet_end(edit items: Map<Id, Item>) {
       quantity: 4,
       radius: 50,
       angle: 45,
-      fastens: "motor bracket",
+      fastens: "motor/front-shield bracket",
     ),
-    slot("bracket", 0, :left),
+    slot("bracket", 0, :left, hides: "motor/front-shield"),
     slot("base", -25, :outward, radius: 34, angle: 180, blocks: "bracket"),
     slot(
       "base-bolt",
@@ -59,7 +59,7 @@ fn add_wet_end(edit items: Map<Id, Item>) {
       radius: 112,
       angle: 180,
       pitch: 15,
-      fastens: "base bracket",
+      fastens: "base/pedestal bracket",
     ),
     slot("motor", blocks: "bracket"),
   ])
@@ -98,10 +98,16 @@ fn add_casing(edit items: Map<Id, Item>) {
     ],
     ["Soft mallet"],
   )
-  items["volute"] = part("Volute", :blue_paint, [
-    tube(0, 10, 176, 128), tube(10, 34, 142, 128), cone(44, 22, 142, 62, 128), tube(66, 24, 62, 48),
-    tube(90, 9, 94, 48),
-  ])
+  items["volute"] = part(
+    "Volute",
+    :blue_paint,
+    [
+      tube(0, 10, 176, 128), tube(10, 34, 142, 128), cone(44, 22, 142, 62, 128),
+      tube(66, 24, 62, 48),
+      tube(90, 9, 94, 48),
+    ],
+    ["Soft mallet"],
+  )
   items["outlet"] =
     part("Outlet", :blue_paint, [tube(0, 42, 34, 24), tube(42, 8, 62, 24)], ["Pipe wrench"])
   items["crush-washer"] = seal("Crush washer", "10 mm", :copper, [tube(0, 1.5, 18, 10)])
@@ -110,11 +116,11 @@ fn add_casing(edit items: Map<Id, Item>) {
 
 fn add_motor(edit items: Map<Id, Item>) {
   items["motor"] = assembly("Motor", [
-    slot("front-shield", 14, :left, item: "shield", label: "Front shield", blocks: "stator"),
+    slot("front-shield", 14, :left, item: "shield", label: "Front shield", hides: "rotor/circlip"),
     slot("stator", 14),
     slot("terminal-box", 70, :outward, radius: 60, blocks: "stator"),
-    slot("rotor", blocks: "stator front-shield"),
-    slot("rear-shield", 146, item: "shield", label: "Rear shield", blocks: "rotor"),
+    slot("rotor", blocks: "stator"),
+    slot("rear-shield", 146, item: "shield", label: "Rear shield", blocks: "rotor/rear-bearing"),
     slot(
       "tie-bolt",
       158,

@@ -33,7 +33,7 @@ test "every job on every sample can be carried out" {
 test "the pump's casing comes off whole on the way to its front bearing" {
   expect first_steps(:pump)
     == "Casing bolt, Casing, Impeller locknut, Impeller, Shaft key, "
-      + "Mechanical seal, Motor bolt, Motor, Cowl screw, Fan cowl, Fan circlip, Cooling fan, "
+      + "Mechanical seal, Cowl screw, Fan cowl, Fan circlip, Cooling fan, "
       + "Tie bolt, Rear shield, Rotor, Bearing circlip, Front bearing"
 }
 

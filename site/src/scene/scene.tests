@@ -83,7 +83,7 @@ test "a walk through the job ends with only the rotor on the bench" {
   expect bench.bounds(second, "casing").high.x < bench.bounds(second, "locknut").low.x
 
   expect not second.is_seen_from_right
-  expect at_step(bench.machine, bench.pieces, bench.choice, bench.steps, 9).is_seen_from_right
+  expect at_step(bench.machine, bench.pieces, bench.choice, bench.steps, 7).is_seen_from_right
 
   last = at_step(bench.machine, bench.pieces, bench.choice, bench.steps, bench.steps.size - 1)
   expect bench.names(last, pose => pose.is_shown)

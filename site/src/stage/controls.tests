@@ -9,16 +9,16 @@ fn caption(tab: BrowserTab) -> Text { tab.texts(css(".caption > :not(.notes)")).
 test "the buttons, the keys and the list all move through the steps" {
   tab = open_tab("/")
   tab.click("Walk me through it")
-  expect caption(tab) == "Step 1 of 17: Undo 6 × Casing bolt" and tab.is_disabled("Previous step")
+  expect caption(tab) == "Step 1 of 15: Undo 6 × Casing bolt" and tab.is_disabled("Previous step")
   tab.click("Next")
   tab.press("n")
   tab.press("p")
-  expect caption(tab) == "Step 2 of 17: Lift off Casing whole"
+  expect caption(tab) == "Step 2 of 15: Lift off Casing whole"
   expect tab.texts(css("[aria-current=step] .instruction")) == ["Lift off Casing whole"]
 
-  tab.click(css("#step-16"))
+  tab.click(css("#step-14"))
   tab.press("n")
-  expect caption(tab) == "Step 17 of 17: Remove Front bearing" and tab.is_disabled("Next")
+  expect caption(tab) == "Step 15 of 15: Remove Front bearing" and tab.is_disabled("Next")
   tab.press("escape")
   expect caption(tab) == "" and tab.is_visible("Walk me through it")
 }
@@ -33,7 +33,7 @@ test "playing can be paused, stops at the last step, and starts over from there"
   expect caption(tab).starts_with("Step 3 of")
   tab.click("Play")
   wait(1m)
-  expect caption(tab).starts_with("Step 17 of")
+  expect caption(tab).starts_with("Step 15 of")
   tab.click("Play")
   wait(2s)
   expect caption(tab).starts_with("Step 2 of")

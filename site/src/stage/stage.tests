@@ -39,7 +39,7 @@ fn point_at_step(tab: BrowserTab, number: Int) {
 test "a balloon points at its step's part, and a click there centers that part" {
   set_time_limit(120s)
   tab = open_painted()
-  point_at_step(tab, 14)
+  point_at_step(tab, 12)
   expect tab.texts(css(".name-tag")) == ["Rear shield"]
   tab.pointer_down()
   tab.pointer_up()
@@ -51,7 +51,7 @@ test "a drag turns the machine and chooses nothing, and the view can be reset" {
   set_time_limit(120s)
   tab = open_painted()
   before = tab.bounding_boxes(css(".leader"))
-  point_at_step(tab, 14)
+  point_at_step(tab, 12)
   tab.pointer_down()
   tab.point_at(css("canvas"), 300.0, 300.0)
   tab.pointer_up()
