@@ -21,6 +21,7 @@ fn unseen_needs(sample: Sample) -> List<(Text, Text)> {
     :hub => [
       ("lockring", "right-cap"),  // It's a collar round the cap, with 1 mm to spare.
       ("lockring", "right-cap/cap"),
+      ("freehub-seal", "shell/ratchet"),         // The ring's teeth are as wide as the seal's hole.
       ("shell/ratchet", "shell/right-bearing"),  // It leaves no room for the puller.
       ("freehub", "freehub/outer-bearing"),      // The puller goes where the axle is.
     ]

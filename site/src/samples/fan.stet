@@ -13,11 +13,21 @@ pub fn fan() -> Design {
     slot("blades", -40, :left, blocks: "guard-nut motor/rotor"),
     slot("guard-nut", -16, :left, fastens: "rear-guard"),
     slot("rear-guard", -58, blocks: "nose-screw nose"),
-    slot("nose-screw", -4, :left, "screw", "Nose screw", 4, 42, 45, fastens: "nose motor"),
-    slot("nose", 0, :left),
+    slot(
+      "nose-screw",
+      -4,
+      :left,
+      "screw",
+      "Nose screw",
+      4,
+      42,
+      45,
+      fastens: "nose motor/front-end",
+    ),
+    slot("nose", 0, :left, hides: "motor/through-screw"),
     slot("stand", 30, :outward, radius: 50, angle: 180, blocks: "nose"),
     slot("motor", blocks: "nose"),
-    slot("cowl", 0, blocks: "motor"),
+    slot("cowl", 0, blocks: "motor/stator motor/gearbox/cover motor/gearbox/screw"),
     slot("knob", 80, :outward, radius: 50, blocks: "cowl"),
     slot("screw", 112, label: "Cowl screw", fastens: "cowl"),
   ])
@@ -82,7 +92,7 @@ fn add_gearbox(edit items: Map<Id, Item>) {
       slot("sun", 5, blocks: "case"),
       slot("planet", 3, quantity: 3, radius: 19, angle: 30, blocks: "sun"),
       slot("gasket", 18, blocks: "case", seals: "cover"),
-      slot("cover", 19, blocks: "planet gasket"),
+      slot("cover", 19, blocks: "planet/washer gasket"),
       slot("screw", 22, label: "Cover screw", quantity: 3, radius: 35, fastens: "cover case"),
     ],
     ["3 mm hex key"],
@@ -98,9 +108,10 @@ fn add_gearbox(edit items: Map<Id, Item>) {
     ],
     ["Tweezers"],
   )
-  items["pin"] = part("Pin", :steel, [tube(0, 2, 10), tube(2, 13, 5)])
-  items["planet-gear"] = part("Planet gear", :plastic, [repeated(:gear, 14, tube(0, 8, 24, 5))])
-  items["washer"] = part("Thrust washer", :copper, [tube(0, 1, 11, 5)], size: "5 mm")
+  items["pin"] = part("Pin", :steel, [tube(0, 2, 10), tube(2, 13, 5)], ["Tweezers"])
+  items["planet-gear"] =
+    part("Planet gear", :plastic, [repeated(:gear, 14, tube(0, 8, 24, 5))], ["Tweezers"])
+  items["washer"] = part("Thrust washer", :copper, [tube(0, 1, 11, 5)], ["Tweezers"], "5 mm")
   items["gasket"] = seal("Gearbox gasket", "63 × 78 mm", :fiber, [tube(0, 1, 78, 63)], ["Scraper"])
   items["cover"] = part("Gear cover", :aluminum, [tube(0, 3, 78)])
 }

@@ -10,16 +10,23 @@ pub fn hub() -> Design {
   var items = Map<Id, Item>()
   items["machine"] = assembly("Bicycle hub", [
     slot("left-cap", -50, :left, "end-cap", "Left end cap", fastens: "axle dust-seal"),
-    slot("disc-screw", -50, :left, quantity: 6, radius: 21, fastens: "disc shell"),
-    slot("disc", -48, :left, blocks: "dust-seal shell"),
+    slot("disc-screw", -50, :left, quantity: 6, radius: 21, fastens: "disc shell/barrel"),
+    slot("disc", -48, :left, blocks: "shell/barrel"),
     slot("dust-seal", -48, :left, blocks: "shell/left-bearing"),
-    slot("shell"),
-    slot("axle", blocks: "shell/left-bearing shell/right-bearing"),
-    slot("freehub-seal", 30, blocks: "shell/ratchet", seals: "freehub"),
-    slot("freehub", 19, blocks: "axle freehub-seal"),
-    slot("cassette", 34, blocks: "freehub"),
-    slot("lockring", 67, fastens: "cassette", blocks: "right-cap"),
-    slot("right-cap", 67, item: "end-cap", label: "Right end cap", fastens: "axle freehub"),
+    slot("shell", hides: "freehub/pawl-clip"),
+    slot("axle", blocks: "shell/left-bearing shell/right-bearing", hides: "freehub/outer-bearing"),
+    slot("freehub-seal", 30, blocks: "shell/ratchet", seals: "freehub/body"),
+    slot("freehub", 19, blocks: "axle freehub-seal", hides: "right-cap/o-ring"),
+    slot("cassette", 34, blocks: "freehub/body"),
+    slot("lockring", 67, fastens: "cassette/sprocket", blocks: "right-cap/cap"),
+    slot(
+      "right-cap",
+      67,
+      item: "end-cap",
+      label: "Right end cap",
+      fastens: "axle freehub/body",
+      blocks: "freehub/circlip",
+    ),
   ])
   add_outer_parts(edit items)
   add_shell(edit items)
@@ -31,7 +38,8 @@ pub fn hub() -> Design {
 fn add_outer_parts(edit items: Map<Id, Item>) {
   in_cap = [slot("o-ring", 1, :left, seals: "cap"), slot("cap")]
   items["end-cap"] = assembly("End cap", in_cap, ["17 mm cone wrench"])
-  items["cap"] = part("Cap", :aluminum, [tube(0, 5, 22, 18), hex(5, 7, 21, 15)])
+  items["cap"] =
+    part("Cap", :aluminum, [tube(0, 5, 22, 18), hex(5, 7, 21, 15)], ["17 mm cone wrench"])
   items["o-ring"] = seal("O-ring", "15 × 1.5 mm", :rubber, [ring(-1.5, 1.5, 18)], ["Seal pick"])
   items["disc-screw"] = screw("Disc screw", 4, 10, "T25 Torx key")
 
@@ -64,7 +72,7 @@ fn add_shell(edit items: Map<Id, Item>) {
 
 fn add_freehub(edit items: Map<Id, Item>) {
   items["freehub"] = assembly("Freehub", [
-    slot("pawl-clip", 5.5, :left, fastens: "pawl-set"),
+    slot("pawl-clip", 5.5, :left, fastens: "pawl-set/pawl"),
     slot("body"),
     slot("pawl-set", 5, :outward, quantity: 3, radius: 11, angle: 20, blocks: "body"),
     slot("inner-bearing", 14, item: "bearing", label: "Inner bearing", blocks: "body"),
