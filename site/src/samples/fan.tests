@@ -18,3 +18,9 @@ test "the gearbox is reached from the back, with the guards and the blades on" {
 test "the through screws are behind the nose plate, so the motor is lifted out for them" {
   expect job("motor/through-screw").steps == "{head}, 4 × Nose screw, {back}, Motor, Through screw"
 }
+
+test "the column and the gear case take the keys that their subassemblies do" {
+  expect job("stand/column").tools == "PH2 screwdriver, 5 mm hex key"
+  expect job("motor/gearbox/case").tools
+    == "Pliers, PH2 screwdriver, Tweezers, Scraper, 3 mm hex key"
+}

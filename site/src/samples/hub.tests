@@ -32,3 +32,21 @@ test "the outer sprockets and the freehub's circlip are reached with the freehub
 test "the pawls are inside the shell, so the freehub is lifted out for them" {
   expect job("freehub/pawl-set/pawl").steps == "{drive_side}, Pawl clip, Pawl"
 }
+
+test "the left O-ring comes off with its cap, and is then picked out" {
+  expect job("left-cap/o-ring") == Sheet {
+    steps: "Left end cap, O-ring",
+    tools: "17 mm cone wrench, Seal pick",
+    buy: "1 O-ring",
+  }
+}
+
+test "a cap takes the cone wrench on either side" {
+  expect job("left-cap/cap").tools == "17 mm cone wrench"
+  expect job("right-cap/cap").tools == "Lockring tool, Chain whip, 17 mm cone wrench"
+}
+
+test "the cassette has to be held while its lockring is undone" {
+  expect job("lockring")
+    == Sheet { steps: "Lockring", tools: "Lockring tool, Chain whip", buy: "1 Lockring" }
+}

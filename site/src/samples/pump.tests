@@ -62,3 +62,23 @@ test "the front shield faces the bracket, so the motor is lifted out for it" {
   expect job("motor/front-shield").steps
     == "{wet_end}, 4 × Motor bolt, Motor, {fan_end}, 4 × Tie bolt, Front shield"
 }
+
+test "the casing gasket is scraped off before the backplate that it's stuck to" {
+  expect job("backplate").steps
+    == "6 × Casing bolt, Casing, Casing gasket, Impeller locknut, "
+      + "Impeller, Shaft key, Mechanical seal, Backplate"
+  expect job("backplate").tools.contains("Scraper")
+}
+
+test "the volute is stripped where it is, and then knocked off" {
+  expect job("casing/volute") == Sheet {
+    steps: "6 × Casing bolt, Outlet, Drain plug, Crush washer, Volute",
+    tools: "13 mm wrench, Pipe wrench, 17 mm wrench, Soft mallet",
+    buy: "1 Volute, 1 Crush washer, 1 Casing gasket",
+  }
+}
+
+test "a foot is screwed on" {
+  expect job("base/foot").tools == "PH2 screwdriver"
+  expect job("base/pedestal").tools == "13 mm wrench, PH2 screwdriver"
+}
