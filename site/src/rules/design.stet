@@ -63,7 +63,8 @@ pub data Slot {
 }
 
 // What fastens or blocks a part has to come off before it. A seal doesn't, but it's broken when
-// the two are parted. What hides a part stays on, and the part's subassembly is lifted away from it.
+// the two are parted. What hides a part stays on, and the part's subassembly is lifted away from
+// it.
 pub table Bond | label: Str {
   fastens      | "Fastens"
   blocks       | "Blocks"

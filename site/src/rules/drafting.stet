@@ -54,7 +54,10 @@ pub fn slot(
     label,
     quantity,
     seat: Seat { along, radius, angle, pitch, exit },
-    ties: ties(:fastens, fastens) + ties(:blocks, blocks) + ties(:seals, seals) + ties(:hides, hides),
+    ties: ties(:fastens, fastens)
+      + ties(:blocks, blocks)
+      + ties(:seals, seals)
+      + ties(:hides, hides),
   }
 }
 

@@ -95,3 +95,48 @@ test "no job takes off or spoils a part that isn't in the way" {
   set_time_limit(120s)
   expect complaints(each(Sample.all), waste) == []
 }
+
+fn collisions(walk: Walk, at: Int) -> List<Text> {
+  lifted = walk.steps[..at].filter(step => is_inside(walk.unit(at), step.place.address))
+  walk.obstacles(at)
+    .filter(part => lifted.all(step => is_within(part, step.place.address)))
+    .map(part => "passes through {walk.machine.place(part).name()}")
+}
+
+test "no job takes a part out through one that's still on" {
+  set_time_limit(120s)
+  expect complaints(each(Sample.all), collisions) == []
+}
+
+// A subassembly's tools undo whatever mounts it. So a job that leaves none of it in place needs
+// them too, even if it goes a part at a time.
+test "no job gets round a subassembly's tools by taking it off in pieces" {
+  machine = Machine(each(Sample.all).design())
+  var missing = List<Text>()
+  for target in machine.places[1..] {
+    job = plan_job(machine, target.address, :one_copy)
+    gone = job.steps.flat_map(step => step.breaks + [step.place])
+    for assembly in machine.enclosing(target.address) {
+      if not machine.members(assembly.address).all(member => gone.has(member)) { continue }
+      for tool in assembly.item.tools {
+        is_listed = job.steps.any(step => {
+          is_within(target.address, step.place.address) and step.place.item.tools.has(tool)
+        })
+
+        if not is_listed { missing.push("{target.name()} needs the {tool}") }
+      }
+    }
+  }
+
+  expect missing == []
+}
+
+// Nothing else would keep it from falling off.
+test "whatever comes off first takes a tool" {
+  machine = Machine(each(Sample.all).design())
+  loose = machine.places[1..].filter(
+    place => plan_job(machine, place.address, :one_copy).steps[0].place.item.tools.is_empty()
+  )
+
+  expect loose.map(place => place.name()) == []
+}

@@ -126,8 +126,10 @@ fn Solid.runs_into(self, other: Solid, travel: Vector) -> Bool {
   swept = Bounds.of_all([@piece.bounds, @piece.bounds.moved(travel)])
   if are_apart(swept, other.piece.bounds) { return false }
 
+  // A screw can't be undone while its head is buried.
+  is_undone = @shank() is not none and travel.dot(@piece.frame.x) > 0.0
   head = Probe { from: @piece.frame.point(vector(skin, 0, 0)), travel }
-  if @shank() is not none and other.is_met_by(head, 0) { return true }
+  if is_undone and other.is_met_by(head, 0) { return true }
 
   // Holes aren't drawn, so a part that's sunk in another slides free, unless it's pinned there.
   if meet(self, other, 0) { return other.is_fastener and not @is_fastener }
