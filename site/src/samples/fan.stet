@@ -97,7 +97,8 @@ fn add_gearbox(edit items: Map<Id, Item>) {
     ],
     ["3 mm hex key"],
   )
-  items["case"] = part("Gear case", :aluminum, [tube(0, 3, 78, 10), tube(3, 15, 78, 63)])
+  items["case"] =
+    part("Gear case", :aluminum, [tube(0, 3, 78, 10), tube(3, 15, 78, 63)], ["3 mm hex key"])
   items["sun"] = part("Sun gear", :brass, [repeated(:gear, 10, tube(0, 8, 17, 6))])
   items["planet"] = assembly(
     "Planet",
@@ -126,8 +127,11 @@ fn add_stand(edit items: Map<Id, Item>) {
     ],
     ["5 mm hex key"],
   )
-  items["column"] = part("Column and base", :green_paint, [
-    cone(0, 105, 28, 42), cone(105, 22, 42, 160), tube(127, 8, 160),
-  ])
+  items["column"] = part(
+    "Column and base",
+    :green_paint,
+    [cone(0, 105, 28, 42), cone(105, 22, 42, 160), tube(127, 8, 160)],
+    ["5 mm hex key"],
+  )
   items["foot"] = part("Rubber foot", :rubber, [cone(0, 6, 22, 18)])
 }

@@ -12,7 +12,7 @@ pub fn hub() -> Design {
     slot("left-cap", -50, :left, "end-cap", "Left end cap", fastens: "axle dust-seal"),
     slot("disc-screw", -50, :left, quantity: 6, radius: 21, fastens: "disc shell/barrel"),
     slot("disc", -48, :left, blocks: "shell/barrel"),
-    slot("dust-seal", -48, :left, blocks: "shell/left-bearing"),
+    slot("dust-seal", -48, :left, blocks: "shell/left-bearing", hides: "left-cap/o-ring"),
     slot("shell", hides: "freehub/pawl-clip"),
     slot("axle", blocks: "shell/left-bearing shell/right-bearing", hides: "freehub/outer-bearing"),
     slot("freehub-seal", 30, blocks: "shell/ratchet", seals: "freehub/body"),
@@ -98,15 +98,11 @@ fn add_freehub(edit items: Map<Id, Item>) {
 }
 
 fn add_cassette(edit items: Map<Id, Item>) {
-  items["cassette"] = assembly(
-    "Cassette",
-    [
-      slot("cluster"),
-      slot("cluster-screw", 22, quantity: 3, radius: 22, fastens: "cluster"),
-      slot("sprocket", 24, quantity: 2, pitch: 4.5, blocks: "cluster-screw"),
-    ],
-    ["Chain whip"],
-  )
+  items["cassette"] = assembly("Cassette", [
+    slot("cluster"),
+    slot("cluster-screw", 22, quantity: 3, radius: 22, fastens: "cluster"),
+    slot("sprocket", 24, quantity: 2, pitch: 4.5, blocks: "cluster-screw"),
+  ])
 
   sprockets = List.filled_by(5, at => {
     teeth = 32 - 3 * at
@@ -117,6 +113,7 @@ fn add_cassette(edit items: Map<Id, Item>) {
   items["cluster-screw"] = screw("Cluster screw", 2, 22, "2 mm hex key")
   items["sprocket"] =
     part("Loose sprocket", :steel, [repeated(:gear, 17, tube(0, 2, 51, 35)), tube(2, 2.5, 40, 35)])
-  items["lockring"] =
-    fastener("Lockring", "", "Lockring tool", [repeated(:gear, 36, tube(0, 3, 41, 24))])
+
+  lockring = fastener("Lockring", "", "Lockring tool", [repeated(:gear, 36, tube(0, 3, 41, 24))])
+  items["lockring"] = Item { ..lockring, tools: lockring.tools + ["Chain whip"] }
 }

@@ -30,7 +30,7 @@ fn add_wet_end(edit items: Map<Id, Item>) {
       fastens: "casing/volute backplate",
     ),
     slot("casing", -57.5, :left, blocks: "casing-gasket locknut impeller"),
-    slot("casing-gasket", -56, :left, seals: "casing/volute backplate"),
+    slot("casing-gasket", -56, :left, blocks: "backplate", seals: "casing/volute backplate"),
     slot("locknut", -100, :left, fastens: "impeller"),
     slot("impeller", -78, :left, blocks: "key shaft-seal"),
     slot("key", -88, :outward, radius: 7, blocks: "shaft-seal"),
@@ -93,7 +93,15 @@ fn add_casing(edit items: Map<Id, Item>) {
     [
       slot("volute"),
       slot("outlet", 27, :outward, radius: 67, blocks: "volute"),
-      slot("crush-washer", 27, :outward, radius: 71, angle: 180, seals: "drain-plug"),
+      slot(
+        "crush-washer",
+        27,
+        :outward,
+        radius: 71,
+        angle: 180,
+        blocks: "volute",
+        seals: "drain-plug",
+      ),
       slot("drain-plug", 27, :outward, radius: 72.5, angle: 180, fastens: "crush-washer volute"),
     ],
     ["Soft mallet"],
@@ -199,7 +207,7 @@ fn add_terminal_box(edit items: Map<Id, Item>) {
     ],
     ["PH2 screwdriver"],
   )
-  items["box"] = part("Box", :blue_paint, [box(0, 24, 54, 54)])
+  items["box"] = part("Box", :blue_paint, [box(0, 24, 54, 54)], ["PH2 screwdriver"])
   items["lid-gasket"] = seal("Lid gasket", "54 × 54 mm", :rubber, [box(0, 1.5, 54, 54)])
   items["lid"] = part("Lid", :aluminum, [box(0, 5, 56, 56)])
 }
@@ -210,11 +218,15 @@ fn add_base(edit items: Map<Id, Item>) {
     slot("foot", 78, quantity: 4, radius: 90, angle: 45, blocks: "pedestal"),
   ])
   items["pedestal"] = part("Pedestal", :black_steel, [box(0, 70, 28, 44), box(70, 8, 160, 160)])
-  items["foot"] = assembly("Foot", [
-    slot("pad"),
-    slot("washer", 10, quantity: 2, pitch: 1.2, blocks: "pad"),
-    slot("screw", 12.4, label: "Foot screw", fastens: "washer pad"),
-  ])
+  items["foot"] = assembly(
+    "Foot",
+    [
+      slot("pad"),
+      slot("washer", 10, quantity: 2, pitch: 1.2, blocks: "pad"),
+      slot("screw", 12.4, label: "Foot screw", fastens: "washer pad"),
+    ],
+    ["PH2 screwdriver"],
+  )
   items["pad"] = part("Rubber pad", :rubber, [cone(0, 10, 26, 20)])
   items["washer"] = part("Washer", :steel, [tube(0, 1, 12, 4)], size: "M4")
 }
