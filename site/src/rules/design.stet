@@ -35,11 +35,12 @@ pub data Item {
   where if role == :assembly { shapes.is_empty() } else { slots.is_empty() },
     "only a subassembly has slots, and it has no shapes"
 
-// An item's own axis points the way that it comes off.
+// An item's own axis points the way that it comes off, unless it comes off backward.
 pub table Exit | label: Str {
   right        | "To the right"
   left         | "To the left"
   outward      | "Outward"
+  backward     | "Faces right, comes off left"
 }
 
 // Where a slot's first copy sits, by its assembly's axis. The others follow it along that axis,

@@ -12,7 +12,7 @@ pub fn fan() -> Design {
     slot("spinner", -80, :left, fastens: "blades"),
     slot("blades", -40, :left, blocks: "guard-nut motor/rotor"),
     slot("guard-nut", -16, :left, fastens: "rear-guard"),
-    slot("rear-guard", -58, blocks: "nose-screw nose"),
+    slot("rear-guard", -58, :backward, blocks: "nose-screw nose"),
     slot(
       "nose-screw",
       -4,

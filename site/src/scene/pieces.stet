@@ -87,7 +87,7 @@ fn outward_at(slot: Slot, number: Int) -> Vector {
 fn seat_frame(slot: Slot, number: Int) -> Frame {
   (seat, out, left) = (slot.seat, outward_at(slot, number), vector(-1, 0, 0))
   (x, y) = match seat.exit {
-    :right => (left.times(-1), out)
+    :right | :backward => (left.times(-1), out)
     :left => (left, out)
     :outward => (out, left)
   }

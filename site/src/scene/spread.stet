@@ -59,7 +59,7 @@ pub fn pull(machine: Machine, place: Place, gone: Set<Address>) -> Slide {
   gap = 2 * gap_within(Bounds.of_all([own, rest]))
   match place.slot.seat.exit {
     :right => Slide { along: max(rest.high.x - own.low.x, 0.0) + gap }
-    :left => Slide { along: min(rest.low.x - own.high.x, 0.0) - gap }
+    :left | :backward => Slide { along: min(rest.low.x - own.high.x, 0.0) - gap }
     :outward => Slide { outward: item_bounds(machine, place).span().x + gap }
   }
 }
