@@ -120,7 +120,7 @@ test "no job gets round a subassembly's tools by taking it off in pieces" {
       if not machine.members(assembly.address).all(member => gone.has(member)) { continue }
       for tool in assembly.item.tools {
         is_listed = job.steps.any(step => {
-          is_within(target.address, step.place.address) and step.place.item.tools.has(tool)
+          is_within(step.place.address, assembly.address) and step.place.item.tools.has(tool)
         })
 
         if not is_listed { missing.push("{target.name()} needs the {tool}") }

@@ -78,7 +78,8 @@ test "the volute is stripped where it is, and then knocked off" {
   }
 }
 
-test "a foot is screwed on" {
+test "the feet and the bare terminal box are screwed on" {
+  expect pump().items["box"].tools == ["PH2 screwdriver"]
   expect job("base/foot").tools == "PH2 screwdriver"
   expect job("base/pedestal").tools == "13 mm wrench, PH2 screwdriver"
 }
