@@ -97,6 +97,36 @@ test "a part that's made to block another joins its job" {
   expect tab.texts(css(".holders")) == ["It's held by Terminal box, Rear shield"]
 }
 
+test "a tie to a whole subassembly is explained, for as long as it's there" {
+  (bond, effect) = each(
+    ("Fastens", "this comes off and Motor is lifted out to reach any part inside"),
+    ("Blocks", "this comes off and Motor is lifted out to reach any part inside"),
+    ("Seals", "taking off any part inside breaks this seal"),
+  )
+  tab = open_tab("/")
+  edit_part(tab, "motor bolt")
+  expect tab.count(css(".caution")) == 0
+  tie(tab, bond, "Motor")
+  verb = bond.lower_ascii()
+  expect tab.texts(css(".caution")) == [
+    "This {verb} the whole of Motor, so {effect}; if some can be reached without lifting it out, "
+      + "choose just the parts that this {verb} instead, listed as “Motor › …”.",
+  ]
+  tab.click("Undo")
+  expect tab.count(css(".caution")) == 0
+}
+
+test "a part that's made hidden has its subassembly lifted out, even after a reload" {
+  tab = open_tab("/")
+  edit_part(tab, "bracket")
+  tie(tab, "Hides", "Base › Foot")
+  tab.reload()
+  show_job(tab, "foot screw")
+  expect instructions(tab) == ["Undo 2 × Base bolt", "Lift out Base to open", "Undo Foot screw"]
+  tab.click(role(:tab, "Edit"))
+  expect tab.texts(css(".hiders")) == ["It's hidden by Bracket until Base is lifted out."]
+}
+
 test "a tie that would jam the machine is refused, and the loop is named" {
   tab = open_tab("/")
   edit_part(tab, "shaft key")

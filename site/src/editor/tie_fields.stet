@@ -3,6 +3,7 @@ import widgets/combobox { Option }
 import ../rules/address { Address, is_inside, overlap, parent_of, read_address, write_address }
 import ../rules/design { Bond, Tie }
 import ../rules/places { Place }
+import ../rules/wording { caution }
 import ../state/edits { change_slot }
 import ../state/workshop
 import ./picker { Picker }
@@ -39,7 +40,16 @@ pub view TieFields(place: Place) {
         options={choices(bond).map(other => option_for(other.address))}
         on.change={set_ties(bond, value)}
       />
+      for at, tie in place.slot.ties key at {
+        held = workshop.machine.place((copy @parent) + tie.to)
+        if tie.bond == bond and held.is_assembly() {
+          <p class="alert caution" role="status">{caution(bond, held.name())}</p>
+        }
+      }
     }
+    <small class="muted">
+      "To reach a part that it hides, this stays on and that part's subassembly is lifted out."
+    </small>
     <Holders address={place.address}/>
   </section>
 }
@@ -63,4 +73,13 @@ view Holders(address: Address) {
       </button>
     }
   </p>
+  for at, link in workshop.machine.teardown.links.filter(link => link.hides(address)) key at {
+    <p class="hiders muted">
+      "It's hidden by "
+      <button class="link" on.click={workshop.choose(link.from)}>
+        {workshop.machine.place(link.from).name()}
+      </button>
+      " until {workshop.machine.place(link.neighbor()).name()} is lifted out."
+    </p>
+  }
 }

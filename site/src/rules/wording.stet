@@ -1,5 +1,6 @@
 // How a job is put into words.
 import ./address { Address, is_inside }
+import ./design { Bond }
 import ./job { Job, Step }
 import ./machine { Machine }
 import ./places { Place }
@@ -28,6 +29,18 @@ pub fn purpose(machine: Machine, steps: [Step], at: Int) -> Text {
   next = freed else return "Carry on with it at the bench."
   is_fastened = links.any(link => link.bond == :fastens and link.holds(next.place.address))
   "{if is_fastened { "Fastens" } else { "Blocks" }} {next.place.name()}."
+}
+
+// Says what a tie to a whole subassembly does to the jobs inside it, and how to avoid that.
+pub fn caution(bond: Bond, assembly: Str) -> Text {
+  effect = match bond {
+    :fastens | :blocks => "this comes off and {assembly} is lifted out to reach any part inside"
+    :seals => "taking off any part inside breaks this seal"
+    :hides => "every part inside is hidden"
+  }
+
+  "This {bond.name} the whole of {assembly}, so {effect}; if some can be reached without lifting "
+    + "it out, choose just the parts that this {bond.name} instead, listed as “{assembly} › …”."
 }
 
 pub data Purchase { key item: Text, count: Int, name: Text, size: Text, is_single_use: Bool }
