@@ -80,7 +80,7 @@ data Probe { from: Vector, travel: Vector }
 // A piece as blocks, with probes that run through each from end to end.
 data Solid { piece: Piece, is_fastener: Bool, blocks: List<Block>, probes: List<Probe> }
 
-// How far a bolt or a screw reaches below its head.
+// How far a bolt or a screw reaches below its head, and so has to move to be free.
 fn Solid.shank(self) -> F64? {
   if @is_fastener and @blocks[0].start < 0.0 { -@blocks[0].start } else { none }
 }
@@ -151,12 +151,9 @@ fn surroundings(machine: Machine, solids: [Solid], unit: Place) -> Surroundings 
   for own in solids {
     if not is_within(own.piece.instance.address, unit.address) { continue }
     rail = own.piece.rails[unit.address.size - 1]
-    var travel = rail.outward.times(slide.outward)
-    if slide.along != 0.0 {
-      travel = rail.along.times(past_the_end.copysign(slide.along))
-    }
-
-    if not unit.is_assembly() and own.shank() is some(shank) { travel = travel.unit().times(shank) }
+    reach = if unit.is_assembly() { past_the_end } else { own.shank() else past_the_end }
+    along = if slide.along == 0.0 { 0.0 } else { reach.copysign(slide.along) }
+    travel = rail.along.times(along).plus(rail.outward.times(slide.outward))
     for other in solids {
       address = other.piece.instance.address
       if is_within(address, unit.address) { continue }

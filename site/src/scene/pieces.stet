@@ -110,3 +110,9 @@ pub fn slot_bounds(machine: Machine, place: Place) -> Bounds {
 pub fn all_copies(slot: Slot, one: Bounds) -> Bounds {
   Bounds.of_all(List.filled_by(slot.quantity, number => one.carried_by(seat_frame(slot, number))))
 }
+
+// Measures a box in a slot's assembly by the axes of the slot's first copy.
+pub fn seen_from(slot: Slot, bounds: Bounds) -> Bounds {
+  frame = seat_frame(slot, 0)
+  Bounds.around(bounds.corners().map(corner => frame.local_direction(corner.minus(frame.origin))))
+}

@@ -89,3 +89,9 @@ test "a walk through the job ends with only the rotor on the bench" {
   expect bench.names(last, pose => pose.is_shown)
     == ["Front bearing", "Shaft and core", "Rear bearing"]
 }
+
+test "a part that's taken out in place ends up clear of the whole machine" {
+  bench = pump_bench("casing/volute", [0, 0])
+  last = at_step(bench.machine, bench.pieces, bench.choice, bench.steps, bench.steps.size - 1)
+  expect bench.bounds(last, "casing/volute").high.x < bench.bounds(last, "motor/rotor").low.x
+}

@@ -3,7 +3,7 @@ import ../geometry/space { Bounds, vector }
 import ../rules/address { Address, is_inside, is_within, parent_of }
 import ../rules/machine { Machine }
 import ../rules/places { Place }
-import ./pieces { all_copies, item_bounds, slot_bounds }
+import ./pieces { all_copies, item_bounds, seen_from, slot_bounds }
 
 // Distances along a slot's rail.
 pub data Slide { along: F64 = 0.0, outward: F64 = 0.0 }
@@ -49,17 +49,29 @@ fn Explosion.lay_out(edit self, machine: Machine, place: Place) -> Bounds {
   Bounds.of_all(taken)
 }
 
-// Takes a part just clear of its neighbors, apart from those that are `gone`.
-pub fn pull(machine: Machine, place: Place, gone: Set<Address>) -> Slide {
-  neighbors = machine.members(parent_of(place.address))
+// The room that a part's neighbors take up, and those of each assembly that's opened where it is.
+fn room_round(machine: Machine, place: Place, gone: Set<Address>) -> List<Bounds> {
+  parent = machine.place(parent_of(place.address))
+  neighbors = machine.members(parent.address)
     .filter(other => other.address != place.address and not gone.has(other.address))
+    .map(other => slot_bounds(machine, other))
 
+  if parent.address.is_empty() or gone.has(parent.address) { return neighbors }
+  neighbors + room_round(machine, parent, gone).map(bounds => seen_from(parent.slot, bounds))
+}
+
+// Takes a part just clear of what's round it, apart from what has `gone`.
+pub fn pull(machine: Machine, place: Place, gone: Set<Address>) -> Slide {
   own = slot_bounds(machine, place)
-  rest = Bounds.of_all(neighbors.map(other => slot_bounds(machine, other)))
+  rest = Bounds.of_all(room_round(machine, place, gone))
   gap = 2 * gap_within(Bounds.of_all([own, rest]))
   match place.slot.seat.exit {
     :right => Slide { along: max(rest.high.x - own.low.x, 0.0) + gap }
     :left | :backward => Slide { along: min(rest.low.x - own.high.x, 0.0) - gap }
-    :outward => Slide { outward: item_bounds(machine, place).span().x + gap }
+    :outward => {
+      // A small part stays close, since there may be something beyond it, such as a base plate.
+      size = item_bounds(machine, place).span()
+      Slide { outward: min(size.x + gap, 1.25 * max(size.x, size.y)) }
+    }
   }
 }
