@@ -1,9 +1,12 @@
 // downloaded/ has the machines as the page's first version saved them, and the jobs that it gave
 // for them. People have such files, so these are never brought up to date.
 import json
+import test_tabs { open_tab }
+import ../helpers { NoGraphics, instructions }
 import ../rules/address { write_address }
 import ../rules/design { Design }
 import ../rules/machine { Machine }
+import ../stage/painter { Graphics }
 import ./samples { Sample }
 import ./sheets { sheet }
 
@@ -32,6 +35,16 @@ fn parts(machine: Machine) -> List<Text> {
 test "a machine that was downloaded earlier keeps every job that it had" {
   sample = each(Sample.pump, Sample.hub, Sample.fan)
   expect jobs(downloaded(sample)).join("\n") == file("{sample.name}-jobs.txt").trim()
+}
+
+test "a pump that was saved earlier keeps its jobs until the original is restored"
+    with test_tabs, Graphics = NoGraphics {} {
+  tab = open_tab("/?part=motor/terminal-box/lid")
+  tab.store(:local, "machines", `{"designs": {"pump": ` + file("pump.json") + "}}")
+  tab.reload()
+  expect instructions(tab).size == 10
+  for button in ["More", "Restore the original", "Restore"] { tab.click(button) }
+  expect instructions(tab) == ["Undo 4 × Lid screw", "Remove Lid"]
 }
 
 test "each sample has the parts that it had, and as many of each" {
