@@ -18,10 +18,27 @@ Chromium. The picture needs WebGL 2, and the lists work without it.
 - **Look around.** Drag to turn, scroll or pinch to zoom, slide Spread, or cut the machine in half.
 - **Walk me through it** takes the parts off one at a time. N and P step, and Escape leaves.
 - **All parts** gives each total, with its arithmetic.
-- **Edit** changes the chosen part's shapes, quantity, position and tools, and what it fastens, blocks
-  or seals. Choose an assembly to add to it. Changes are saved in the browser, and can be undone.
+- **Edit** changes the chosen part's shapes, quantity, position and tools, and what it fastens, blocks,
+  seals or hides. Choose an assembly to add to it. Changes are saved in the browser, and can be undone.
 - **Share it.** Print the job, or send its address. An address doesn't carry your edits, so for those,
   download the machine. A file opens as Your own.
+
+## Describing a subassembly
+
+**A tie to a whole subassembly applies to every part inside it.** If a bolt fastens or blocks Motor,
+then the bolt comes off and the motor is lifted out for any job in it, even a lid on its outside. If a
+gasket seals Casing, then taking any part off the casing breaks the gasket. The editor says so under
+each such tie.
+
+- **If some parts can be reached without lifting it out,** name just those that are held, such as
+  Motor › Front shield. The bolt still comes off for that part, and for the motor as a whole.
+- **If others do need it lifted out,** say what hides them. The pump's Bracket hides Motor › Front
+  shield, so for that part the bracket stays on and the motor is lifted away from it.
+- **A subassembly's tools are listed only when it comes off in one piece.** So give them to the part
+  that mounts it as well, as the hub's Cap has the End cap's cone wrench.
+
+A machine that you've edited or downloaded keeps its own lists, and so its jobs, when the page's
+machines change. Restore the original gives you the page's lists.
 
 ## The rules that it keeps
 
@@ -30,6 +47,7 @@ These are proved for every machine that the page accepts. The claims are in site
 - **No step removes a part while something still blocks or fastens it.** That takes in whatever holds
   an assembly round the part, and whatever holds one of a subassembly's parts from outside. The
   planner is given every tie of every part, and has an order that ends with whichever part is chosen.
+- **A hidden part comes off only after its subassembly has been lifted out.**
 - **A subassembly stays whole unless the chosen part is inside it.** Nothing else comes off unless
   another step is waiting for it.
 - **Quantities multiply exactly.** A part's total is what its quantities come to, multiplied through
@@ -41,6 +59,12 @@ These are proved for every machine that the page accepts. The claims are in site
 
 These are only tested.
 
+- That on the machines that come with the page, no job takes off or spoils a part that isn't in the
+  way, or takes a part out through one that's still on. Every job is checked against a rough model of
+  the shapes, in which a part is in the way of one that it touches or that would hit it. The few
+  needs that shapes don't show, such as room for pliers, are in samples/against_picture.tests.
+- That those jobs list the tools that they need. No job gets round a subassembly's tools, or starts
+  without a tool. Which tool a part takes was judged by hand.
 - That a machine is refused only when it's at fault, as when two parts each wait for the other.
 - Giving each part its address in the machine, and telling from two addresses whether one is inside
   the other. The proofs above rely on both.
@@ -53,7 +77,10 @@ These are only tested.
 - The plan goes by the lists, and not by the shapes. If a part is in the way, its list has to say so.
 - A part can hold a neighbor, or anything inside a neighbor. So a bolt that joins two subassemblies
   belongs to the assembly round them both.
-- A subassembly that's held as a whole is lifted out before it's opened. Any other is opened where it is.
+- A subassembly is lifted out before it's opened if it's held as a whole, or if the job needs a part
+  of it that's hidden. Otherwise it's opened where it is.
+- In the pump and the fan, the rotor comes out before the stator, which would slide over it but leave
+  it hanging. The fan's stand carries its nose plate, though it's drawn under the cowl.
 - A single-use part is bought if it's removed, or if something that it seals is pulled away from it.
   Those inside a subassembly that stays whole aren't. The list to buy also has the chosen part.
 - A tie applies to all of a part's copies. To replace one copy, only one of each repeated subassembly
