@@ -73,7 +73,7 @@ pub fn Teardown.steps_to(self, target: Address) -> List<Address> {
   claim every at in 0..result.size {
     every link in @links {
       if link.bond == :hides and overlap(result[at], link.to) and result[at].size > link.from.size {
-        result[..at].has(link.neighbor())
+        result[..at].has(link.to[..link.from.size])
       }
     }
   }
