@@ -1,5 +1,5 @@
 // Works out what has to come off to reach a part, and in what order.
-import ./address { Address, is_inside, is_within, overlap }
+import ./address { Address, is_inside, is_within, overlap, parent_of }
 import ./link { Link, obstacles, opens_only_for, waits_for }
 
 // Each of these waits for the next to come off, and the last waits for the first.
@@ -78,6 +78,15 @@ pub fn Teardown.steps_to(self, target: Address) -> List<Address> {
     }
   }
 
+  // A subassembly that's held as a whole is lifted out before anything is taken from it.
+  claim every at in 0..result.size {
+    every link in @links {
+      if link.bond is :fastens | :blocks and is_inside(result[at], link.to) {
+        result[..at].has(link.to)
+      }
+    }
+  }
+
   // A subassembly stays whole unless the target is inside it.
   claim every step in result {
     every assembly: Address {
@@ -88,10 +97,8 @@ pub fn Teardown.steps_to(self, target: Address) -> List<Address> {
   // A fastener comes out once, however many parts it holds.
   claim has_no_repeats(result)
 
-  // Nothing else comes off unless another step is waiting for it.
-  claim every step in result {
-    step == target or any later in result { waits_for(@links, later, step) }
-  }
+  // Nothing else comes off unless a later step needs it off.
+  claim every at in 0..result.size - 1 { is_needed_later(@links, result, at) }
 
   needed = @needed_for(target)
   var steps = List<Address>()
@@ -107,7 +114,55 @@ pub fn Teardown.steps_to(self, target: Address) -> List<Address> {
   }
 
   prove every unit: Address { steps.has(unit) == needed.has(unit) }
+  prove every at in 0..steps.size - 1 { is_needed_later(@links, steps, at) } by {
+    prove needed.has(steps[at]) and steps[at] != target
+    prove every later in needed {
+      if waits_for(@links, later, steps[at]) { is_needed_later(@links, steps, at) }
+    } by {
+      awaited_is_needed(@links, steps, at, later)
+    }
+  }
+
   steps
+}
+
+spec fn is_needed_later(links: [Link], steps: [Address], at: Int) -> Bool {
+  require 0 <= at < steps.size
+
+  any later in at + 1..steps.size {
+    any link in links { is_reason_to_remove(link, steps[at], steps[later]) }
+  }
+}
+
+// The only reasons to take `step` off on the way to `later`. This judges the planner, so it must
+// not call Link's methods, as the planner does.
+spec fn is_reason_to_remove(link: Link, step: Address, later: Address) -> Bool {
+  match link.bond {
+    :fastens | :blocks => {
+      is_holder = step == link.from and overlap(later, link.to) and not is_within(step, later)
+      is_held_whole = step == link.to and is_inside(later, step)
+      is_holder or is_held_whole
+    }
+    :hides => {
+      is_beside_hider = parent_of(step) == parent_of(link.from) and step.size == link.from.size
+      is_beside_hider and is_inside(later, step) and overlap(later, link.to)
+    }
+    :seals => false
+  }
+}
+
+proof fn awaited_is_needed(links: [Link], steps: [Address], at: Int, waiter: Address) {
+  require is_workable(links, steps) and 0 <= at < steps.size
+  require steps.has(waiter) and waits_for(links, waiter, steps[at])
+  claim is_needed_later(links, steps, at)
+
+  if steps.find(waiter) is some(later) {
+    prove steps[..later].has(steps[at])
+    prove at < later
+    prove every link in links {
+      if link.puts_first(steps[at], waiter) { is_reason_to_remove(link, steps[at], steps[later]) }
+    }
+  }
 }
 
 spec fn has_obstacles_of(units: [Address], links: [Link], unit: Address) -> Bool {
