@@ -3,7 +3,7 @@ import ./address { Address, Id, is_inside, overlap, parent_of }
 import ./design { Design, whole_machine }
 import ./flaw { Flaw }
 import ./link { Link }
-import ./places { Place, total_of, unfold }
+import ./places { Place, are_places_of, quantity_in_machine, total_of, unfold }
 import ./teardown { Teardown }
 
 pub type Machine {
@@ -12,8 +12,21 @@ pub type Machine {
   pub readonly teardown: Teardown,
   positions: Map<Address, Int>,
 }
+  claim are_places_of(@design, @places)
+  claim every item: Id {
+    total_of(@places, item) == quantity_in_machine(@design, item)
+  }
+  // No two places have the same address.
+  claim is_index_of(@positions, @places)
+
+spec fn is_index_of(positions: Map<Address, Int>, places: [Place]) -> Bool {
+  (every at, place in places { positions.get(place.address) == at })
+    and every address, at in positions { places.get(at)?.address == address }
+}
 
 pub fn Machine.new(take design: Design) -> Machine fails Flaw {
+  claim if succeeds { identical(result.design, design) }
+
   // Every place can be reached, and the planner is given every tie.
   claim if succeeds {
     every place in result.places { result.teardown.order.has(place.address) }
@@ -28,6 +41,8 @@ pub fn Machine.new(take design: Design) -> Machine fails Flaw {
 
   var positions = Map<Address, Int>()
   for at, place in places {
+    invariant is_index_of(positions, places[..at])
+
     if positions.has(place.address) { fail Flaw.same_id(place.name()) }
     positions[place.address] = at
   }
@@ -67,9 +82,17 @@ fn links_from(place: Place, positions: Map<Address, Int>) -> List<Link> fails Fl
   })
 }
 
-pub fn Machine.has(self, address: Address) -> Bool { @positions.has(address) }
+pub fn Machine.has(self, address: Address) -> Bool {
+  claim result == any place in @places { place.address == address }
 
-pub fn Machine.place(self, address: Address) -> read Place { @places[@positions[address]] }
+  @positions.has(address)
+}
+
+pub fn Machine.place(self, address: Address) -> read Place {
+  claim result.address == address and any place in @places { identical(place, result) }
+
+  @places[@positions[address]]
+}
 
 // What's directly in an assembly, in the order of its list.
 pub fn Machine.members(self, assembly: Address) -> List<Place> {
@@ -85,7 +108,15 @@ pub fn Machine.uses_of(self, item: Id) -> List<Place> {
   @places.filter(place => place.slot.item == item)
 }
 
-pub fn Machine.total(self, item: Id) -> Int { total_of(@places, item) }
+pub fn Machine.total(self, item: Id) -> Int {
+  // Quantities multiply exactly, and what a fastener holds has no bearing on how many there are.
+  claim result == quantity_in_machine(@design, item)
+
+  // The uses that are shown beside a total add up to it.
+  claim result == @uses_of(item).sum(use => Int(use.count))
+
+  total_of(@places, item)
+}
 
 // How many separate parts one copy of an assembly would come apart into.
 pub fn Machine.parts_inside(self, assembly: Address) -> Int {

@@ -29,6 +29,10 @@ spec fn quantity_in(design: Design, slot: Slot, wanted: Id, levels: Int) -> Int 
   slot.quantity * ((if slot.item == wanted { 1 } else { 0 }) + inside)
 }
 
+pub spec fn quantity_in_machine(design: Design, wanted: Id) -> Int {
+  quantity_in(design, outermost, wanted, max_depth_of_nesting)
+}
+
 pub fn total_of(places: [Place], item: Id) -> Int {
   places.sum(place => if place.slot.item == item { Int(place.count) } else { 0 })
 }
@@ -85,9 +89,7 @@ pub fn unfold(design: Design) -> List<Place> fails Flaw {
 
   // Quantities multiply exactly, and what a fastener holds has no bearing on how many there are.
   claim if succeeds {
-    every item: Id {
-      total_of(result, item) == quantity_in(design, outermost, item, max_depth_of_nesting)
-    }
+    every item: Id { total_of(result, item) == quantity_in_machine(design, item) }
   }
 
   unfold_slot(design, outermost, [], 1, max_depth_of_nesting)
