@@ -1,6 +1,6 @@
 // A design that has been checked, so that every part of it can be reached.
 import ./address { Address, Id, is_inside, overlap, parent_of }
-import ./design { Design, whole_machine }
+import ./design { Design, Tie, whole_machine }
 import ./flaw { Flaw }
 import ./link { Link }
 import ./places { Place, are_places_of, quantity_in_machine, total_of, unfold }
@@ -18,6 +18,13 @@ pub type Machine {
   }
   // No two places have the same address.
   claim is_index_of(@positions, @places)
+  // Every place can be reached.
+  claim every place in @places { @teardown.order.has(place.address) }
+  // The planner is given every tie, and nothing else.
+  claim every place in @places { has_ties_of(@teardown.links, place) }
+  claim every link in @teardown.links {
+    @positions.has(link.to) and any place in @places { is_tie_of(link, place) }
+  }
 
 spec fn is_index_of(positions: Map<Address, Int>, places: [Place]) -> Bool {
   (every at, place in places { positions.get(place.address) == at })
@@ -26,15 +33,6 @@ spec fn is_index_of(positions: Map<Address, Int>, places: [Place]) -> Bool {
 
 pub fn Machine.new(take design: Design) -> Machine fails Flaw {
   claim if succeeds { identical(result.design, design) }
-
-  // Every place can be reached, and the planner is given every tie.
-  claim if succeeds {
-    every place in result.places { result.teardown.order.has(place.address) }
-  }
-
-  claim if succeeds {
-    every place in result.places { has_ties_of(result.teardown.links, place) }
-  }
 
   if design.items.get(whole_machine)?.role != :assembly { fail Flaw.no_machine }
   places = unfold(design)
@@ -50,6 +48,9 @@ pub fn Machine.new(take design: Design) -> Machine fails Flaw {
   var links = List<Link>()
   for at, place in places {
     invariant every done in places[..at] { has_ties_of(links, done) }
+    invariant every link in links {
+      positions.has(link.to) and any holder in places { is_tie_of(link, holder) }
+    }
 
     links.append(links_from(place, positions))
   }
@@ -61,18 +62,27 @@ pub fn Machine.new(take design: Design) -> Machine fails Flaw {
   Machine { design, places, teardown, positions }
 }
 
+spec fn stands_for(link: Link, place: Place, tie: Tie) -> Bool {
+  link.from == place.address
+    and link.bond == tie.bond
+    and link.to == parent_of(place.address) + tie.to
+}
+
 spec fn has_ties_of(links: [Link], place: Place) -> Bool {
   every tie in place.slot.ties {
-    any link in links {
-      link.from == place.address
-        and link.bond == tie.bond
-        and link.to == parent_of(place.address) + tie.to
-    }
+    any link in links { stands_for(link, place, tie) }
   }
+}
+
+spec fn is_tie_of(link: Link, place: Place) -> Bool {
+  any tie in place.slot.ties { stands_for(link, place, tie) }
 }
 
 fn links_from(place: Place, positions: Map<Address, Int>) -> List<Link> fails Flaw {
   claim if succeeds { has_ties_of(result, place) }
+  claim if succeeds {
+    every link in result { positions.has(link.to) and is_tie_of(link, place) }
+  }
 
   place.slot.ties.map(tie => {
     to = parent_of(place.address) + tie.to
