@@ -14,8 +14,23 @@ pub data Step { place: Place, count: Int, breaks: List<Place> }
 pub data Job { steps: List<Step>, tools: List<Name>, purchases: Map<Id, Int> }
 
 pub fn plan_job(machine: Machine, target: Address, scope: Scope) -> Job {
+  // The steps are the planner's, in its order, so all that `steps_to` claims is true of the job.
+  claim result.steps.map(step => step.place.address) == machine.teardown.steps_to(target)
+  claim every step in result.steps { machine.has_place(step.place) }
+
+  claim every step in result.steps { step.count == copies_removed(step.place, target, scope) }
+
+  // No step asks for more copies than there are, or for none.
+  claim every step in result.steps { 1 <= step.count <= step.place.count }
+
+  // Each tool that a step needs is listed once, and no other is.
+  claim are_tools_of(result.steps, result.tools)
+
+  units = machine.teardown.steps_to(target)
   var steps = List<Step>(), spent = Set<Address>()
-  for unit in machine.teardown.steps_to(target) {
+  for at, unit in units {
+    invariant steps.map(step => step.place.address) == units[..at]
+
     place = machine.place(unit)
     count = if scope == :one_copy and is_within(target, unit) { 1 } else { exposed(place, scope) }
     breaks = seals_broken_by(machine, unit).filter(seal => not spent.has(seal.address))
@@ -24,6 +39,22 @@ pub fn plan_job(machine: Machine, target: Address, scope: Scope) -> Job {
   }
 
   Job { tools: tools_for(steps), purchases: purchases_for(steps, target, scope), steps }
+}
+
+// For one copy of the target, just one comes off, and one of each subassembly round it. Whatever
+// else is in the way there has all its copies taken off.
+spec fn copies_removed(place: Place, target: Address, scope: Scope) -> Int {
+  match scope {
+    :all_copies => place.count
+    :one_copy if is_within(target, place.address) => 1
+    :one_copy => place.slot.quantity
+  }
+}
+
+spec fn are_tools_of(steps: [Step], tools: [Name]) -> Bool {
+  tools.all_distinct(tool => tool) and every tool: Name {
+    tools.has(tool) == any step in steps { step.place.item.tools.has(tool) }
+  }
 }
 
 // How many of a place's parts are in the assemblies that the job opens. To reach one copy of the
@@ -43,9 +74,7 @@ fn seals_broken_by(machine: Machine, unit: Address) -> List<Place> {
 
 // Returns the tools in the order that they're first picked up.
 fn tools_for(steps: [Step]) -> List<Name> {
-  claim every tool: Name {
-    result.has(tool) == any step in steps { step.place.item.tools.has(tool) }
-  }
+  claim are_tools_of(steps, result)
 
   var tools = List<Name>()
   for step in steps {

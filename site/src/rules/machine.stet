@@ -98,8 +98,12 @@ pub fn Machine.has(self, address: Address) -> Bool {
   @positions.has(address)
 }
 
+pub spec fn Machine.has_place(self, place: Place) -> Bool {
+  any own in @places { identical(own, place) }
+}
+
 pub fn Machine.place(self, address: Address) -> read Place {
-  claim result.address == address and any place in @places { identical(place, result) }
+  claim result.address == address and @has_place(result)
 
   @places[@positions[address]]
 }
