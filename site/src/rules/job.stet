@@ -1,5 +1,5 @@
 // What it takes to replace a part: the steps, the tools and the things to buy.
-import ./address { Address, Id, is_within }
+import ./address { Address, Id, is_within, overlap }
 import ./design { Name }
 import ./machine { Machine }
 import ./places { Place }
@@ -14,8 +14,10 @@ pub data Step { place: Place, count: Int, breaks: List<Place> }
 pub data Job { steps: List<Step>, tools: List<Name>, purchases: Map<Id, Int> }
 
 pub fn plan_job(machine: Machine, target: Address, scope: Scope) -> Job {
+  spec order = machine.teardown.steps_to(target)
+
   // The steps are the planner's, in its order, so all that `steps_to` claims is true of the job.
-  claim result.steps.map(step => step.place.address) == machine.teardown.steps_to(target)
+  claim result.steps.map(step => step.place.address) == order
   claim every step in result.steps { machine.has_place(step.place) }
 
   claim every step in result.steps { step.count == copies_removed(step.place, target, scope) }
@@ -26,15 +28,24 @@ pub fn plan_job(machine: Machine, target: Address, scope: Scope) -> Job {
   // Each tool that a step needs is listed once, and no other is.
   claim are_tools_of(result.steps, result.tools)
 
+  claim every at, step in result.steps { lists_its_breaks(machine, step, order[..at]) }
+
   units = machine.teardown.steps_to(target)
   var steps = List<Step>(), spent = Set<Address>()
   for at, unit in units {
     invariant steps.map(step => step.place.address) == units[..at]
+    invariant every done, step in steps { lists_its_breaks(machine, step, units[..done]) }
+    invariant every seal in machine.places {
+      if seal.item.is_single_use {
+        spent.has(seal.address) == is_spent(machine, units[..at], seal.address)
+      }
+    }
 
     place = machine.place(unit)
     count = if scope == :one_copy and is_within(target, unit) { 1 } else { exposed(place, scope) }
-    breaks = seals_broken_by(machine, unit).filter(seal => not spent.has(seal.address))
-    for used in breaks + [place] { spent.add(used.address) }
+    breaks = break_seals(machine, unit, edit spent)
+    prove lists_its_breaks(machine, Step { place, count, breaks }, units[..at])
+    spent.add(unit)
     steps.push(Step { place, count, breaks })
   }
 
@@ -57,6 +68,37 @@ spec fn are_tools_of(steps: [Step], tools: [Name]) -> Bool {
   }
 }
 
+// Whether `step` pulls something that `seal` seals away from it. This judges the planner, so it
+// must not call Link's methods, as the planner does.
+spec fn opens_joint(machine: Machine, step: Address, seal: Address) -> Bool {
+  not is_within(seal, step) and any link in machine.teardown.links {
+    link.from == seal and link.bond == :seals and overlap(step, link.to)
+  }
+}
+
+// Whether these steps remove a seal, or open a joint that it seals.
+spec fn is_spent(machine: Machine, steps: [Address], seal: Address) -> Bool {
+  any step in steps { step == seal or opens_joint(machine, step, seal) }
+}
+
+// A step breaks just the single-use seals whose joints it opens, unless they're spent already.
+spec fn lists_its_breaks(machine: Machine, step: Step, earlier: [Address]) -> Bool {
+  are_among(machine, step.breaks) and every seal in machine.places {
+    is_sound = seal.item.is_single_use and not is_spent(machine, earlier, seal.address)
+    includes(step.breaks, seal)
+      == (is_sound and opens_joint(machine, step.place.address, seal.address))
+  }
+}
+
+// Whether these are some of the machine's places, with none of them twice.
+spec fn are_among(machine: Machine, places: [Place]) -> Bool {
+  places.all_distinct(place => place.address) and every place in places { machine.has_place(place) }
+}
+
+spec fn includes(places: [Place], wanted: Place) -> Bool {
+  any place in places { place.address == wanted.address }
+}
+
 // How many of a place's parts are in the assemblies that the job opens. To reach one copy of the
 // target, only one copy of each is opened, and the others stay whole.
 fn exposed(place: Place, scope: Scope) -> Int {
@@ -66,10 +108,36 @@ fn exposed(place: Place, scope: Scope) -> Int {
   }
 }
 
-fn seals_broken_by(machine: Machine, unit: Address) -> List<Place> {
+// Returns the sound seals that taking `unit` off breaks, and adds them to `spent`.
+fn break_seals(machine: Machine, unit: Address, edit spent: Set<Address>) -> List<Place> {
+  claim are_among(machine, result)
+  claim every seal in machine.places {
+    is_sound = seal.item.is_single_use and not (old spent).has(seal.address)
+    includes(result, seal) == (is_sound and opens_joint(machine, unit, seal.address))
+  }
+
+  claim every seal in machine.places {
+    spent.has(seal.address) == ((old spent).has(seal.address) or includes(result, seal))
+  }
+
   parted = machine.teardown.links.filter(link => link.bond == :seals and link.is_parted_by(unit))
   seals = Set.of(parted.map(link => link.from))
-  machine.places.filter(place => place.item.is_single_use and seals.has(place.address))
+  prove every seal in machine.places {
+    seals.has(seal.address) == opens_joint(machine, unit, seal.address)
+  }
+
+  broken = machine.places.filter(
+    seal => seal.item.is_single_use and seals.has(seal.address) and not spent.has(seal.address)
+  )
+  for at, seal in broken {
+    invariant every other in machine.places {
+      spent.has(other.address) == ((old spent).has(other.address) or includes(broken[..at], other))
+    }
+
+    spent.add(seal.address)
+  }
+
+  broken
 }
 
 // Returns the tools in the order that they're first picked up.

@@ -16,7 +16,7 @@ pub type Machine {
   claim every item: Id {
     total_of(@places, item) == quantity_in_machine(@design, item)
   }
-  // No two places have the same address.
+  claim @places.all_distinct(place => place.address)
   claim is_index_of(@positions, @places)
   // Every place can be reached.
   claim every place in @places { @teardown.order.has(place.address) }
