@@ -2,7 +2,9 @@
 import ./address { Address, Id, is_within, overlap }
 import ./design { Name }
 import ./machine { Machine }
-import ./places { Place }
+import ./places { Place, quantity_in_machine }
+
+part proofs/job
 
 // A place may have several copies of its part, as when it's in a subassembly that's repeated.
 pub type Scope = one_copy | all_copies
@@ -30,6 +32,22 @@ pub fn plan_job(machine: Machine, target: Address, scope: Scope) -> Job {
 
   claim every at, step in result.steps { lists_its_breaks(machine, step, order[..at]) }
 
+  // The list to buy has just what the job uses up, with each place counted once.
+  claim every item: Id {
+    (result.purchases.get(item) else 0) == total_used(machine, order, item, target, scope)
+  }
+
+  // Nobody is left with a machine in pieces, and no part or seal to close it with.
+  claim every place in machine.places {
+    is_lost = place.item.is_single_use and is_spent(machine, order, place.address)
+    if is_lost or place.address == target { result.purchases.has(place.slot.item) }
+  }
+
+  // Nobody is sent for none of something, or for more than the machine has.
+  claim every item, count in result.purchases {
+    1 <= count <= quantity_in_machine(machine.design, item)
+  }
+
   units = machine.teardown.steps_to(target)
   var steps = List<Step>(), spent = Set<Address>()
   for at, unit in units {
@@ -49,6 +67,16 @@ pub fn plan_job(machine: Machine, target: Address, scope: Scope) -> Job {
     steps.push(Step { place, count, breaks })
   }
 
+  prove every item: Id {
+    tally(steps, item, target, scope) == total_used(machine, units, item, target, scope)
+  } by {
+    tally_is_what_is_used(machine, steps, units, item, target, scope)
+  }
+
+  prove every item: Id { is_enough_and_no_more(machine, units, item, target, scope) } by {
+    total_used_is_bounded(machine, units, item, target, scope)
+  }
+
   Job { tools: tools_for(steps), purchases: purchases_for(steps, target, scope), steps }
 }
 
@@ -60,6 +88,46 @@ spec fn copies_removed(place: Place, target: Address, scope: Scope) -> Int {
     :one_copy if is_within(target, place.address) => 1
     :one_copy => place.slot.quantity
   }
+}
+
+// Opening a joint spoils every copy of its seal, in each copy of the assembly that's opened.
+spec fn copies_spoiled(seal: Place, scope: Scope) -> Int {
+  if scope == :all_copies { seal.count } else { seal.slot.quantity }
+}
+
+spec fn total_used(
+  machine: Machine,
+  steps: [Address],
+  item: Id,
+  target: Address,
+  scope: Scope,
+) -> Int {
+  machine.places.sum(place => share(place, item, copies_used(machine, steps, place, target, scope)))
+}
+
+// How many of a place's parts these steps leave to be replaced.
+spec fn copies_used(
+  machine: Machine,
+  steps: [Address],
+  place: Place,
+  target: Address,
+  scope: Scope,
+) -> Int {
+  if is_spoiled(machine, steps, place) { return copies_spoiled(place, scope) }
+  is_replaced = place.item.is_single_use or place.address == target
+  if is_replaced and steps.has(place.address) { copies_removed(place, target, scope) } else { 0 }
+}
+
+// Whether a joint is opened while its single-use seal is still in place.
+spec fn is_spoiled(machine: Machine, steps: [Address], seal: Place) -> Bool {
+  seal.item.is_single_use and any at in 0..steps.size {
+    opens_joint(machine, steps[at], seal.address)
+      and not is_spent(machine, steps[..at], seal.address)
+  }
+}
+
+spec fn share(place: Place, item: Id, copies: Int) -> Int {
+  if place.slot.item == item { copies } else { 0 }
 }
 
 spec fn are_tools_of(steps: [Step], tools: [Name]) -> Bool {
@@ -154,27 +222,58 @@ fn tools_for(steps: [Step]) -> List<Name> {
 
 // A seal that's broken and then removed is only bought once.
 fn purchases_for(steps: [Step], target: Address, scope: Scope) -> Map<Id, Int> {
-  // Nobody is left with a machine in pieces, and no seal to close it with.
-  claim every step in steps {
-    if step.place.item.is_single_use { result.has(step.place.slot.item) }
+  claim every item: Id {
+    (result.get(item) else 0) == tally(steps, item, target, scope)
   }
 
-  broken = Map.of(steps.flat_map(step => step.breaks), seal => (seal.address, seal))
+  claim if every step in steps { step.count >= 1 } {
+    every _, count in result { count >= 1 }
+  }
+
+  broken = steps.flat_map(step => step.breaks)
   var purchases = Map<Id, Int>()
-  for _, seal in broken {
+  for at, seal in broken {
+    invariant every item: Id {
+      (purchases.get(item) else 0)
+        == broken[..at].sum(done => share(done, item, copies_spoiled(done, scope)))
+    }
+
     purchases.get_or_insert(seal.slot.item, 0) += exposed(seal, scope)
   }
 
+  bought = Set.of(broken.map(seal => seal.address))
   for at, step in steps {
-    invariant every done in steps[..at] {
-      if done.place.item.is_single_use { purchases.has(done.place.slot.item) }
+    invariant every item: Id {
+      (purchases.get(item) else 0)
+        == broken.sum(done => share(done, item, copies_spoiled(done, scope))) + steps[..at].sum(
+          done => share(
+            done.place,
+            item,
+            if is_bought_at_step(broken, done.place, target) { done.count } else { 0 },
+          )
+        )
     }
 
     place = step.place
+    prove bought.has(place.address) == includes(broken, place)
     if not place.item.is_single_use and place.address != target { continue }
-    more = if broken.has(place.address) { 0 } else { step.count }
-    purchases.get_or_insert(place.slot.item, 0) += more
+    if not bought.has(place.address) { purchases.get_or_insert(place.slot.item, 0) += step.count }
   }
 
   purchases
+}
+
+spec fn is_bought_at_step(broken: [Place], place: Place, target: Address) -> Bool {
+  (place.item.is_single_use or place.address == target) and not includes(broken, place)
+}
+
+spec fn tally(steps: [Step], item: Id, target: Address, scope: Scope) -> Int {
+  broken = steps.flat_map(step => step.breaks)
+  broken.sum(done => share(done, item, copies_spoiled(done, scope))) + steps.sum(
+    done => share(
+      done.place,
+      item,
+      if is_bought_at_step(broken, done.place, target) { done.count } else { 0 },
+    )
+  )
 }
