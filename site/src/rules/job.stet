@@ -3,6 +3,7 @@ import ./address { Address, Id, is_within, overlap }
 import ./design { Name }
 import ./machine { Machine }
 import ./places { Place, quantity_in_machine }
+import ./teardown { lifts_before_opening }
 
 part proofs/job
 
@@ -21,6 +22,7 @@ pub fn plan_job(machine: Machine, target: Address, scope: Scope) -> Job {
   // The steps are the planner's, in its order, so all that `steps_to` claims is true of the job.
   claim result.steps.map(step => step.place.address) == order
   claim every step in result.steps { machine.has_place(step.place) }
+  claim lifts_before_opening(order)
 
   claim every step in result.steps { step.count == copies_removed(step.place, target, scope) }
 

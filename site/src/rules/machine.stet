@@ -4,7 +4,7 @@ import ./design { Design, Tie, whole_machine }
 import ./flaw { Flaw }
 import ./link { Link }
 import ./places { Place, are_places_of, quantity_in_machine, total_of, unfold }
-import ./teardown { Teardown }
+import ./teardown { Teardown, goes_inward, lifts_before_opening }
 
 pub type Machine {
   pub readonly design: Design,
@@ -20,6 +20,7 @@ pub type Machine {
   claim is_index_of(@positions, @places)
   // Every place can be reached.
   claim every place in @places { @teardown.order.has(place.address) }
+  claim lifts_before_opening(@teardown.order)
   // The planner is given every tie, and nothing else.
   claim every place in @places { has_ties_of(@teardown.links, place) }
   claim every link in @teardown.links {
@@ -55,11 +56,28 @@ pub fn Machine.new(take design: Design) -> Machine fails Flaw {
     links.append(links_from(place, positions))
   }
 
+  proof places_go_inward(design, places, places.size)
   teardown = Teardown(places.map(place => place.address), links) catch jam {
     fail Flaw.jammed(jam.units.map(unit => places[positions[unit]].name()))
   }
 
   Machine { design, places, teardown, positions }
+}
+
+proof fn places_go_inward(design: Design, places: [Place], end: Int) {
+  require are_places_of(design, places) and 1 <= end <= places.size
+  claim goes_inward(places.map(place => place.address)[..end])
+
+  if end == 1 { return }
+  places_go_inward(design, places, end - 1)
+  addresses = places.map(place => place.address)
+  last = addresses[end - 1]
+  prove addresses[..end - 1].has(parent_of(last))
+  prove every assembly: Address {
+    if is_inside(last, assembly) {
+      assembly == parent_of(last) or is_inside(parent_of(last), assembly)
+    }
+  }
 }
 
 spec fn stands_for(link: Link, place: Place, tie: Tie) -> Bool {

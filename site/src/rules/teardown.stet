@@ -23,13 +23,39 @@ spec fn has_no_repeats(steps: [Address]) -> Bool {
   }
 }
 
+// Each unit comes after all the assemblies that it's in.
+pub spec fn goes_inward(units: [Address]) -> Bool {
+  every at in 0..units.size { has_assemblies_of(units[..at], units[at]) }
+}
+
+spec fn has_assemblies_of(units: [Address], unit: Address) -> Bool {
+  every assembly: Address {
+    if is_inside(unit, assembly) { units.has(assembly) }
+  }
+}
+
+// No subassembly is lifted out after something has been taken from it.
+pub spec fn lifts_before_opening(steps: [Address]) -> Bool {
+  every later in 0..steps.size {
+    every earlier in 0..later { not is_inside(steps[earlier], steps[later]) }
+  }
+}
+
 pub fn Teardown.new(units: [Address], take links: List<Link>) -> Teardown fails Jam {
   claim if succeeds {
     result.links == links and every unit in units { result.order.has(unit) }
   }
 
+  claim if succeeds and goes_inward(units) { lifts_before_opening(result.order) }
+
   var order = List<Address>()
-  for unit in units { free(links, unit, [], edit order) }
+  for at, unit in units {
+    invariant every done in units[..at] { order.has(done) }
+    invariant if goes_inward(units) { goes_inward(order) }
+
+    free(links, unit, [], edit order)
+  }
+
   Teardown { links, order }
 }
 
@@ -39,6 +65,7 @@ fn free(links: [Link], unit: Address, waiting: [Address], edit order: List<Addre
   claim is_workable(links, order)
   claim every done in old order { order.has(done) }
   claim if succeeds { order.has(unit) }
+  claim if goes_inward(old order) and has_assemblies_of(old order, unit) { goes_inward(order) }
 
   if order.has(unit) { return }
   if waiting.find(unit) is some(start) { fail Jam { units: waiting[start..] } }
@@ -47,6 +74,9 @@ fn free(links: [Link], unit: Address, waiting: [Address], edit order: List<Addre
   in_the_way = obstacles(links, unit)
   for at, obstacle in in_the_way {
     invariant every done in in_the_way[..at] { order.has(done) }
+    invariant if goes_inward(old order) and has_assemblies_of(old order, unit) {
+      goes_inward(order)
+    }
 
     free(links, obstacle, chain, edit order)
   }
@@ -94,6 +124,8 @@ pub fn Teardown.steps_to(self, target: Address) -> List<Address> {
     }
   }
 
+  claim if lifts_before_opening(@order) { lifts_before_opening(result) }
+
   // A fastener comes out once, however many parts it holds.
   claim has_no_repeats(result)
 
@@ -104,6 +136,7 @@ pub fn Teardown.steps_to(self, target: Address) -> List<Address> {
   var steps = List<Address>()
   for at, unit in @order {
     invariant is_workable(@links, steps)
+    invariant if lifts_before_opening(@order) { lifts_before_opening(steps) }
     invariant every other: Address {
       steps.has(other) == (needed.has(other) and @order[..at].has(other))
     }

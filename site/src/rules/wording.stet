@@ -48,10 +48,16 @@ pub data Purchase { key item: Text, count: Int, name: Text, size: Text, is_singl
 // The part that's replaced comes first.
 pub fn shopping_list(machine: Machine, job: Job) -> List<Purchase> {
   // The page shows each of the job's purchases once, with its count and its own name and size.
-  claim is_permutation(result.map(line => (line.item, line.count)), job.purchases.map((id, count) => (Text(id), count)))
+  claim is_permutation(
+    result.map(line => (line.item, line.count)),
+    job.purchases.map((id, count) => (Text(id), count)),
+  )
   claim every line in result {
     any id, item in machine.design.items {
-      line.item == id and line.name == item.name and line.size == item.size and line.is_single_use == item.is_single_use
+      line.item == id
+        and line.name == item.name
+        and line.size == item.size
+        and line.is_single_use == item.is_single_use
     }
   }
 
