@@ -2,7 +2,7 @@
 import ./address { Address, Id, is_within, overlap }
 import ./design { Name }
 import ./machine { Machine }
-import ./places { Place, quantity_in_machine }
+import ./places { Count, Place, max_pieces, quantity_in_machine }
 import ./teardown { lifts_before_opening }
 
 part proofs/job
@@ -11,18 +11,22 @@ part proofs/job
 pub type Scope = one_copy | all_copies
 
 // `breaks` has the single-use seals that were sound until this step pulled the part away.
-pub data Step { place: Place, count: Int, breaks: List<Place> }
+pub data Step { place: Place, count: Count, breaks: List<Place> }
 
 // `purchases` has how many to buy of each single-use item, and of the part that's replaced.
 pub data Job { steps: List<Step>, tools: List<Name>, purchases: Map<Id, Int> }
 
 pub fn plan_job(machine: Machine, target: Address, scope: Scope) -> Job {
+  require machine.has(target)
+  claim never panics
+  claim terminates
+
   spec order = machine.teardown.steps_to(target)
 
   // The steps are the planner's, in its order, so all that `steps_to` claims is true of the job.
   claim result.steps.map(step => step.place.address) == order
   claim every step in result.steps { machine.has_place(step.place) }
-  claim lifts_before_opening(order)
+  claim lifts_before_opening(result.steps.map(step => step.place.address))
 
   claim every step in result.steps { step.count == copies_removed(step.place, target, scope) }
 
@@ -69,6 +73,8 @@ pub fn plan_job(machine: Machine, target: Address, scope: Scope) -> Job {
     steps.push(Step { place, count, breaks })
   }
 
+  prove follows(machine, steps, units)
+  prove are_among(machine, steps.map(step => step.place))
   prove every item: Id {
     tally(steps, item, target, scope) == total_used(machine, units, item, target, scope)
   } by {
@@ -171,7 +177,7 @@ spec fn includes(places: [Place], wanted: Place) -> Bool {
 
 // How many of a place's parts are in the assemblies that the job opens. To reach one copy of the
 // target, only one copy of each is opened, and the others stay whole.
-fn exposed(place: Place, scope: Scope) -> Int {
+fn exposed(place: Place, scope: Scope) -> Count {
   match scope {
     :one_copy => place.slot.quantity
     :all_copies => place.count
@@ -223,18 +229,17 @@ fn tools_for(steps: [Step]) -> List<Name> {
 }
 
 // A seal that's broken and then removed is only bought once.
-fn purchases_for(steps: [Step], target: Address, scope: Scope) -> Map<Id, Int> {
+fn purchases_for(steps: List<Step>, target: Address, scope: Scope) -> Map<Id, Int> {
   claim every item: Id {
     (result.get(item) else 0) == tally(steps, item, target, scope)
   }
 
-  claim if every step in steps { step.count >= 1 } {
-    every _, count in result { count >= 1 }
-  }
+  claim every _, count in result { count >= 1 }
 
   broken = steps.flat_map(step => step.breaks)
   var purchases = Map<Id, Int>()
   for at, seal in broken {
+    invariant every _, count in purchases { 1 <= count <= max_pieces * at }
     invariant every item: Id {
       (purchases.get(item) else 0)
         == broken[..at].sum(done => share(done, item, copies_spoiled(done, scope)))
@@ -245,6 +250,7 @@ fn purchases_for(steps: [Step], target: Address, scope: Scope) -> Map<Id, Int> {
 
   bought = Set.of(broken.map(seal => seal.address))
   for at, step in steps {
+    invariant every _, count in purchases { 1 <= count <= max_pieces * (broken.size + at) }
     invariant every item: Id {
       (purchases.get(item) else 0)
         == broken.sum(done => share(done, item, copies_spoiled(done, scope))) + steps[..at].sum(

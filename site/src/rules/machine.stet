@@ -1,5 +1,5 @@
 // A design that has been checked, so that every part of it can be reached.
-import ./address { Address, Id, is_inside, overlap, parent_of }
+import ./address { Address, Id, is_inside, is_within, overlap, parent_of }
 import ./design { Design, Tie, whole_machine }
 import ./flaw { Flaw }
 import ./link { Link }
@@ -18,7 +18,8 @@ pub type Machine {
   }
   claim @places.all_distinct(place => place.address)
   claim is_index_of(@positions, @places)
-  // Every place can be reached.
+  // Every place can be reached, and only places come off.
+  claim every unit in @teardown.order { @positions.has(unit) }
   claim every place in @places { @teardown.order.has(place.address) }
   claim lifts_before_opening(@teardown.order)
   // The planner is given every tie, and nothing else.
@@ -61,6 +62,15 @@ pub fn Machine.new(take design: Design) -> Machine fails Flaw {
     fail Flaw.jammed(jam.units.map(unit => places[positions[unit]].name()))
   }
 
+  prove every link in teardown.links {
+    positions.has(link.from) and every assembly: Address {
+      if is_within(link.to, assembly) { positions.has(assembly) }
+    }
+  } by {
+    prove places.map(place => place.address)[positions[link.to]] == link.to
+  }
+
+  prove every unit in places.map(place => place.address) { positions.has(unit) }
   Machine { design, places, teardown, positions }
 }
 

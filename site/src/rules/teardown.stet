@@ -41,16 +41,25 @@ pub spec fn lifts_before_opening(steps: [Address]) -> Bool {
   }
 }
 
+// Whether `unit` is at one end of a link, or is an assembly round the part that's held.
+pub spec fn is_named_by(links: [Link], unit: Address) -> Bool {
+  any link in links { unit == link.from or is_within(link.to, unit) }
+}
+
 pub fn Teardown.new(units: [Address], take links: List<Link>) -> Teardown fails Jam {
   claim if succeeds {
     result.links == links and every unit in units { result.order.has(unit) }
   }
 
   claim if succeeds and goes_inward(units) { lifts_before_opening(result.order) }
+  claim if succeeds {
+    every unit in result.order { units.has(unit) or is_named_by(links, unit) }
+  }
 
   var order = List<Address>()
   for at, unit in units {
     invariant every done in units[..at] { order.has(done) }
+    invariant every done in order { units.has(done) or is_named_by(links, done) }
     invariant if goes_inward(units) { goes_inward(order) }
 
     free(links, unit, [], edit order)
@@ -65,6 +74,10 @@ fn free(links: [Link], unit: Address, waiting: [Address], edit order: List<Addre
   claim is_workable(links, order)
   claim every done in old order { order.has(done) }
   claim if succeeds { order.has(unit) }
+  claim every done in order {
+    (old order).has(done) or done == unit or is_named_by(links, done)
+  }
+
   claim if goes_inward(old order) and has_assemblies_of(old order, unit) { goes_inward(order) }
 
   if order.has(unit) { return }
@@ -74,6 +87,7 @@ fn free(links: [Link], unit: Address, waiting: [Address], edit order: List<Addre
   in_the_way = obstacles(links, unit)
   for at, obstacle in in_the_way {
     invariant every done in in_the_way[..at] { order.has(done) }
+    invariant every done in order { (old order).has(done) or is_named_by(links, done) }
     invariant if goes_inward(old order) and has_assemblies_of(old order, unit) {
       goes_inward(order)
     }
@@ -88,6 +102,7 @@ fn free(links: [Link], unit: Address, waiting: [Address], edit order: List<Addre
 pub fn Teardown.steps_to(self, target: Address) -> List<Address> {
   require @order.has(target)
   claim result.last() == target
+  claim every step in result { @order.has(step) }
 
   // No step removes a part while something outside it still blocks or fastens it, any part of it,
   // or an assembly round it.
