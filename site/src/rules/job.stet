@@ -1,6 +1,10 @@
 // What it takes to replace a part: the steps, the tools and the things to buy.
-import ./address { Address, Id, is_within, overlap }
+import ./address { Address, Id, is_within }
 import ./design { Name }
+import ./job_spec {
+  are_among, are_tools_of, copies_removed, copies_spoiled, copies_used, includes, is_spent,
+  is_spoiled, lists_its_breaks, opens_joint, share, total_used,
+}
 import ./machine { Machine }
 import ./places { Count, Place, max_pieces, quantity_in_machine }
 import ./teardown { lifts_before_opening }
@@ -88,93 +92,6 @@ pub fn plan_job(machine: Machine, target: Address, scope: Scope) -> Job {
   Job { tools: tools_for(steps), purchases: purchases_for(steps, target, scope), steps }
 }
 
-// For one copy of the target, just one comes off, and one of each subassembly round it. Whatever
-// else is in the way there has all its copies taken off.
-spec fn copies_removed(place: Place, target: Address, scope: Scope) -> Int {
-  match scope {
-    :all_copies => place.count
-    :one_copy if is_within(target, place.address) => 1
-    :one_copy => place.slot.quantity
-  }
-}
-
-// Opening a joint spoils every copy of its seal, in each copy of the assembly that's opened.
-spec fn copies_spoiled(seal: Place, scope: Scope) -> Int {
-  if scope == :all_copies { seal.count } else { seal.slot.quantity }
-}
-
-spec fn total_used(
-  machine: Machine,
-  steps: [Address],
-  item: Id,
-  target: Address,
-  scope: Scope,
-) -> Int {
-  machine.places.sum(place => share(place, item, copies_used(machine, steps, place, target, scope)))
-}
-
-// How many of a place's parts these steps leave to be replaced.
-spec fn copies_used(
-  machine: Machine,
-  steps: [Address],
-  place: Place,
-  target: Address,
-  scope: Scope,
-) -> Int {
-  if is_spoiled(machine, steps, place) { return copies_spoiled(place, scope) }
-  is_replaced = place.item.is_single_use or place.address == target
-  if is_replaced and steps.has(place.address) { copies_removed(place, target, scope) } else { 0 }
-}
-
-// Whether a joint is opened while its single-use seal is still in place.
-spec fn is_spoiled(machine: Machine, steps: [Address], seal: Place) -> Bool {
-  seal.item.is_single_use and any at in 0..steps.size {
-    opens_joint(machine, steps[at], seal.address)
-      and not is_spent(machine, steps[..at], seal.address)
-  }
-}
-
-spec fn share(place: Place, item: Id, copies: Int) -> Int {
-  if place.slot.item == item { copies } else { 0 }
-}
-
-spec fn are_tools_of(steps: [Step], tools: [Name]) -> Bool {
-  tools.all_distinct(tool => tool) and every tool: Name {
-    tools.has(tool) == any step in steps { step.place.item.tools.has(tool) }
-  }
-}
-
-// Whether `step` pulls something that `seal` seals away from it. This judges the planner, so it
-// must not call Link's methods, as the planner does.
-spec fn opens_joint(machine: Machine, step: Address, seal: Address) -> Bool {
-  not is_within(seal, step) and any link in machine.teardown.links {
-    link.from == seal and link.bond == :seals and overlap(step, link.to)
-  }
-}
-
-// Whether these steps remove a seal, or open a joint that it seals.
-spec fn is_spent(machine: Machine, steps: [Address], seal: Address) -> Bool {
-  any step in steps { step == seal or opens_joint(machine, step, seal) }
-}
-
-// A step breaks just the single-use seals whose joints it opens, unless they're spent already.
-spec fn lists_its_breaks(machine: Machine, step: Step, earlier: [Address]) -> Bool {
-  are_among(machine, step.breaks) and every seal in machine.places {
-    is_sound = seal.item.is_single_use and not is_spent(machine, earlier, seal.address)
-    includes(step.breaks, seal)
-      == (is_sound and opens_joint(machine, step.place.address, seal.address))
-  }
-}
-
-// Whether these are some of the machine's places, with none of them twice.
-spec fn are_among(machine: Machine, places: [Place]) -> Bool {
-  places.all_distinct(place => place.address) and every place in places { machine.has_place(place) }
-}
-
-spec fn includes(places: [Place], wanted: Place) -> Bool {
-  any place in places { place.address == wanted.address }
-}
-
 // How many of a place's parts are in the assemblies that the job opens. To reach one copy of the
 // target, only one copy of each is opened, and the others stay whole.
 fn exposed(place: Place, scope: Scope) -> Count {
@@ -241,8 +158,7 @@ fn purchases_for(steps: List<Step>, target: Address, scope: Scope) -> Map<Id, In
   for at, seal in broken {
     invariant every _, count in purchases { 1 <= count <= max_pieces * at }
     invariant every item: Id {
-      (purchases.get(item) else 0)
-        == broken[..at].sum(done => share(done, item, copies_spoiled(done, scope)))
+      (purchases.get(item) else 0) == tally_broken(broken[..at], item, scope)
     }
 
     purchases.get_or_insert(seal.slot.item, 0) += exposed(seal, scope)
@@ -253,13 +169,7 @@ fn purchases_for(steps: List<Step>, target: Address, scope: Scope) -> Map<Id, In
     invariant every _, count in purchases { 1 <= count <= max_pieces * (broken.size + at) }
     invariant every item: Id {
       (purchases.get(item) else 0)
-        == broken.sum(done => share(done, item, copies_spoiled(done, scope))) + steps[..at].sum(
-          done => share(
-            done.place,
-            item,
-            if is_bought_at_step(broken, done.place, target) { done.count } else { 0 },
-          )
-        )
+        == tally_broken(broken, item, scope) + tally_removed(steps[..at], broken, item, target)
     }
 
     place = step.place
@@ -271,17 +181,23 @@ fn purchases_for(steps: List<Step>, target: Address, scope: Scope) -> Map<Id, In
   purchases
 }
 
-spec fn is_bought_at_step(broken: [Place], place: Place, target: Address) -> Bool {
-  (place.item.is_single_use or place.address == target) and not includes(broken, place)
-}
-
+// How many of an item these steps break or remove.
 spec fn tally(steps: [Step], item: Id, target: Address, scope: Scope) -> Int {
   broken = steps.flat_map(step => step.breaks)
-  broken.sum(done => share(done, item, copies_spoiled(done, scope))) + steps.sum(
-    done => share(
-      done.place,
-      item,
-      if is_bought_at_step(broken, done.place, target) { done.count } else { 0 },
-    )
-  )
+  tally_broken(broken, item, scope) + tally_removed(steps, broken, item, target)
+}
+
+spec fn tally_broken(broken: [Place], item: Id, scope: Scope) -> Int {
+  broken.sum(seal => share(seal, item, copies_spoiled(seal, scope)))
+}
+
+spec fn tally_removed(steps: [Step], broken: [Place], item: Id, target: Address) -> Int {
+  steps.sum(step => {
+    is_bought = is_bought_at_step(broken, step.place, target)
+    share(step.place, item, if is_bought { step.count } else { 0 })
+  })
+}
+
+spec fn is_bought_at_step(broken: [Place], place: Place, target: Address) -> Bool {
+  (place.item.is_single_use or place.address == target) and not includes(broken, place)
 }

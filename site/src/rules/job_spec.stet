@@ -1,0 +1,94 @@
+// What a job should come to, in the terms that plan_job's claims use. These judge the planner, so
+// they must not call its helpers, or Link's methods.
+import ./address { Address, Id, is_within, overlap }
+import ./design { Name }
+import ./job { Scope, Step }
+import ./machine { Machine }
+import ./places { Place }
+
+// For one copy of the target, just one comes off, and one of each subassembly round it. Whatever
+// else is in the way there has all its copies taken off.
+pub spec fn copies_removed(place: Place, target: Address, scope: Scope) -> Int {
+  match scope {
+    :all_copies => place.count
+    :one_copy if is_within(target, place.address) => 1
+    :one_copy => place.slot.quantity
+  }
+}
+
+pub spec fn are_tools_of(steps: [Step], tools: [Name]) -> Bool {
+  tools.all_distinct(tool => tool) and every tool: Name {
+    tools.has(tool) == any step in steps { step.place.item.tools.has(tool) }
+  }
+}
+
+// Whether `step` pulls something that `seal` seals away from it.
+pub spec fn opens_joint(machine: Machine, step: Address, seal: Address) -> Bool {
+  not is_within(seal, step) and any link in machine.teardown.links {
+    link.from == seal and link.bond == :seals and overlap(step, link.to)
+  }
+}
+
+// Whether these steps remove a seal, or open a joint that it seals.
+pub spec fn is_spent(machine: Machine, steps: [Address], seal: Address) -> Bool {
+  any step in steps { step == seal or opens_joint(machine, step, seal) }
+}
+
+// A step breaks just the single-use seals whose joints it opens, unless they're spent already.
+pub spec fn lists_its_breaks(machine: Machine, step: Step, earlier: [Address]) -> Bool {
+  are_among(machine, step.breaks) and every seal in machine.places {
+    is_sound = seal.item.is_single_use and not is_spent(machine, earlier, seal.address)
+    includes(step.breaks, seal)
+      == (is_sound and opens_joint(machine, step.place.address, seal.address))
+  }
+}
+
+// Whether a joint is opened while its single-use seal is still in place.
+pub spec fn is_spoiled(machine: Machine, steps: [Address], seal: Place) -> Bool {
+  seal.item.is_single_use and any at in 0..steps.size {
+    opens_joint(machine, steps[at], seal.address)
+      and not is_spent(machine, steps[..at], seal.address)
+  }
+}
+
+// Opening a joint spoils every copy of its seal, in each copy of the assembly that's opened.
+pub spec fn copies_spoiled(seal: Place, scope: Scope) -> Int {
+  if scope == :all_copies { seal.count } else { seal.slot.quantity }
+}
+
+// How many of a place's parts these steps leave to be replaced.
+pub spec fn copies_used(
+  machine: Machine,
+  steps: [Address],
+  place: Place,
+  target: Address,
+  scope: Scope,
+) -> Int {
+  if is_spoiled(machine, steps, place) { return copies_spoiled(place, scope) }
+  is_replaced = place.item.is_single_use or place.address == target
+  if is_replaced and steps.has(place.address) { copies_removed(place, target, scope) } else { 0 }
+}
+
+pub spec fn total_used(
+  machine: Machine,
+  steps: [Address],
+  item: Id,
+  target: Address,
+  scope: Scope,
+) -> Int {
+  machine.places.sum(place => share(place, item, copies_used(machine, steps, place, target, scope)))
+}
+
+// What some copies of a place add to an item's total.
+pub spec fn share(place: Place, item: Id, copies: Int) -> Int {
+  if place.slot.item == item { copies } else { 0 }
+}
+
+// Whether these are some of the machine's places, with none of them twice.
+pub spec fn are_among(machine: Machine, places: [Place]) -> Bool {
+  places.all_distinct(place => place.address) and every place in places { machine.has_place(place) }
+}
+
+pub spec fn includes(places: [Place], wanted: Place) -> Bool {
+  any place in places { place.address == wanted.address }
+}
