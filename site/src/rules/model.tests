@@ -1,0 +1,208 @@
+// Compares generated machines with a slow model, which lays out every physical piece and counts
+// them. It's written from README.md, and shares nothing with the planner or its claims.
+import ./address { read_address }
+import ./design { Bond, Design, Item, Tie }
+import ./drafting { assembly, slot }
+import ./flaw { Flaw }
+import ./job { Scope, plan_job }
+import ./machine { Machine }
+import ./places { Place }
+import ./wording { arithmetic, instruction, purpose, shopping_list }
+
+// An assembly only holds the kinds that come after it.
+type Kind = machine | outer | inner | bolt | ring
+type Few = Int where 1 <= it <= 3
+data Member { parent: u8, kind: u8, quantity: Few }
+data Knot { holder: u8, bond: Bond, held: u8 }
+
+// A path is written as in "motor/rotor/", so whatever is in a unit starts with that unit's path.
+// `is_in_first` says that the piece is in the first copy of each assembly round it.
+data Piece { path: Text, item: Text, number: Int, is_in_first: Bool }
+data Hold { from: Text, bond: Bond, to: Text }
+data Model { pieces: List<Piece> = [], holds: List<Hold> = [] }
+
+fn model_of(design: Design) -> Model {
+  var model = Model {}
+  model.lay_out(design, Piece { path: "", item: "machine", number: 0, is_in_first: true })
+  model
+}
+
+fn Model.lay_out(edit self, design: Design, piece: Piece) {
+  @pieces.push(piece)
+  is_in_first = piece.is_in_first and piece.number == 0
+  for member in design.items[piece.item].slots {
+    path = "{piece.path}{member.id}/"
+    for tie in member.ties {
+      to = piece.path + tie.to.map(id => "{id}/").join("")
+      @holds.push_unique(Hold { from: path, bond: tie.bond, to })
+    }
+
+    for number in 0..member.quantity {
+      @lay_out(design, Piece { path, item: member.item, number, is_in_first })
+    }
+  }
+}
+
+// One piece from each place, apart from the whole machine.
+fn Model.firsts(self) -> List<Piece> {
+  @pieces[1..].filter(piece => piece.is_in_first and piece.number == 0)
+}
+
+fn Hold.is_pulled_by(self, unit: Str) -> Bool {
+  (unit.starts_with(@to) or @to.starts_with(unit)) and not @from.starts_with(unit)
+}
+
+fn Model.in_the_way(self, unit: Str) -> List<Text> {
+  var found = List<Text>()
+  for hold in @holds {
+    if not hold.is_pulled_by(unit) or hold.bond == :seals { continue }
+    if hold.bond != :hides { found.push(copy hold.from) }
+    depth = read_address(if hold.bond == :hides { hold.from } else { hold.to }).size
+    lifted = read_address(hold.to)[..depth].map(id => "{id}/").join("")
+    if unit.starts_with(lifted) and unit != lifted { found.push(lifted) }
+  }
+
+  found
+}
+
+// All that `unit` waits for, directly or not. In a jam, that has the unit itself.
+fn Model.all_before(self, unit: Str) -> List<Text> {
+  var found = List<Text>(), left = @in_the_way(unit)
+  while left.pop() is some(next) {
+    if found.has(next) { continue }
+    left.append(@in_the_way(next))
+    found.push(next)
+  }
+
+  found
+}
+
+fn design_from(members: [Member], knots: [Knot], is_inner_single_use: Bool) -> Design {
+  var design = Design {
+    items: Map.of_pairs([
+      ("machine", assembly("Machine", [slot("outer", quantity: 2), slot("ring")])),
+      ("outer", assembly("Outer", [slot("bolt"), slot("inner", quantity: 2)], tools: ["Hoist"])),
+      ("inner", assembly("Inner", [slot("ring", quantity: 2), slot("bolt")])),
+      ("bolt", Item { name: "Bolt", role: :fastener, tools: ["Wrench", "Pick"] }),
+      ("ring", Item { name: "Ring", role: :seal, is_single_use: true, tools: ["Pick"] }),
+    ]),
+  }
+
+  design.items["inner"].is_single_use = is_inner_single_use
+  for at, member in members.first_items(4) {
+    parent = Int(member.parent) % 3
+    kind = Kind.all[parent + 1 + member.kind % (4 - parent)]
+    added = slot("{at}", item: kind.name, label: "Extra {at}", quantity: member.quantity)
+    design.items[Kind.all[parent].name].slots.push(added)
+  }
+
+  firsts = model_of(design).firsts()
+  for knot in knots.first_items(10) {
+    from = firsts[knot.holder % firsts.size].path
+    id = read_address(from).last() else panic("only the whole machine has no id")
+    parent = from[..from.size - id.size - 1]
+    near = firsts.filter(
+      piece => piece.path.starts_with(parent)
+        and piece.path != parent
+        and not piece.path.starts_with(from)
+    )
+    to = read_address(near[knot.held % near.size].path[parent.size..])
+    owner = firsts.first_where(piece => piece.path == parent)?.item else "machine"
+    for edit holder in design.items[owner].slots {
+      if holder.id == id { holder.ties.push(Tie { bond: knot.bond, to }) }
+    }
+  }
+
+  design
+}
+
+fn path_of(place: Place) -> Text { place.address.map(id => "{id}/").join("") }
+
+fn check_job(machine: Machine, model: Model, target: Piece, scope: Scope) {
+  address = read_address(target.path)
+  job = plan_job(machine, address, scope)
+  units = job.steps.map(step => path_of(step.place))
+  expect units.sorted() == (model.all_before(target.path) + [target.path]).sorted()
+
+  reached = model.pieces.filter(piece => scope == :all_copies or piece.is_in_first)
+  removed = reached.filter(piece => {
+    is_spared = scope == :one_copy and target.path.starts_with(piece.path) and piece.number > 0
+    units.has(piece.path) and not is_spared
+  })
+
+  for at, step in job.steps {
+    unit = units[at]
+    expect model.in_the_way(unit).all(earlier => units[..at].has(earlier))
+    expect step.count == removed.count(piece => piece.path == unit)
+
+    is_opened = target.path.starts_with(unit) and unit != target.path
+    expect instruction(step, address).ends_with("to open") == is_opened
+    expect instruction(step, address).contains("{step.count} × ") == (step.count > 1)
+    expect purpose(machine, job.steps, at).contains("at the bench") == is_opened
+  }
+
+  used = reached.filter(piece => {
+    is_single_use = machine.design.items[piece.item].is_single_use
+    is_spoiled = model.holds.any(
+      hold => hold.bond == :seals
+        and hold.from == piece.path
+        and units.any(unit => hold.is_pulled_by(unit))
+    )
+    if is_single_use {
+      is_spoiled or removed.has(piece)
+    } else {
+      piece.path == target.path and removed.has(piece)
+    }
+  })
+
+  list = shopping_list(machine, job)
+  expect list[0].item == target.item
+  expect list.map(line => (line.item, line.count)).sorted()
+    == used.group_by(piece => piece.item).map((item, pieces) => (item, Int(pieces.size))).sorted()
+}
+
+test "a machine is refused only when it's at fault, and its jobs are the model's" (
+  members: List<Member>,
+  knots: List<Knot>,
+  is_inner_single_use: Bool,
+  scope: Scope,
+) {
+  set_time_limit(120s)
+  design = design_from(members, knots, is_inner_single_use)
+  model = model_of(design)
+  if model.firsts().any(piece => model.all_before(piece.path).has(piece.path)) {
+    expect Machine(design) fails Flaw.jammed(_)
+    return
+  }
+
+  machine = Machine(design)
+  for target in model.firsts() { check_job(machine, model, target, scope) }
+}
+
+test "totals, their arithmetic and an assembly's parts agree with a count of the pieces" (
+  members: List<Member>,
+) {
+  machine = Machine(design_from(members, [], false))
+  model = model_of(machine.design)
+  for first in model.firsts() {
+    count = model.pieces.count(piece => piece.item == first.item)
+    expect machine.total(first.item) == count
+    expect worked_out(arithmetic(machine, machine.uses_of(first.item))) == count
+
+    copies = model.pieces.count(piece => piece.path == first.path)
+    inside = model.pieces.count(
+      piece => piece.item is "bolt" | "ring"
+        and piece.path.starts_with(first.path)
+        and piece.path != first.path
+    )
+    expect machine.parts_inside(read_address(first.path)) * copies == inside
+  }
+}
+
+fn worked_out(sum: Str) -> Int {
+  sum.split_text(" + ").list().sum(term => {
+    var product = 1
+    for factor in term.split_text(" × ") { product *= factor.to_int() else panic("not a number") }
+    product
+  })
+}
