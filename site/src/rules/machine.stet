@@ -18,7 +18,7 @@ pub type Machine {
   }
   claim @places.all_distinct(place => place.address)
   claim is_index_of(@positions, @places)
-  // Every place can be reached, and only places come off.
+  // Only places come off, and every place can be reached.
   claim every unit in @teardown.order { @positions.has(unit) }
   claim every place in @places { @teardown.order.has(place.address) }
   claim lifts_before_opening(@teardown.order)
@@ -62,6 +62,7 @@ pub fn Machine.new(take design: Design) -> Machine fails Flaw {
     fail Flaw.jammed(jam.units.map(unit => places[positions[unit]].name()))
   }
 
+  // All that a link can bring into the order is a place.
   prove every link in teardown.links {
     positions.has(link.from) and every assembly: Address {
       if is_within(link.to, assembly) { positions.has(assembly) }
@@ -70,7 +71,6 @@ pub fn Machine.new(take design: Design) -> Machine fails Flaw {
     prove places.map(place => place.address)[positions[link.to]] == link.to
   }
 
-  prove every unit in places.map(place => place.address) { positions.has(unit) }
   Machine { design, places, teardown, positions }
 }
 
@@ -83,11 +83,6 @@ proof fn places_go_inward(design: Design, places: [Place], end: Int) {
   addresses = places.map(place => place.address)
   last = addresses[end - 1]
   prove addresses[..end - 1].has(parent_of(last))
-  prove every assembly: Address {
-    if is_inside(last, assembly) {
-      assembly == parent_of(last) or is_inside(parent_of(last), assembly)
-    }
-  }
 }
 
 spec fn stands_for(link: Link, place: Place, tie: Tie) -> Bool {

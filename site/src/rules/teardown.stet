@@ -59,7 +59,6 @@ pub fn Teardown.new(units: [Address], take links: List<Link>) -> Teardown fails 
   var order = List<Address>()
   for at, unit in units {
     invariant every done in units[..at] { order.has(done) }
-    invariant every done in order { units.has(done) or is_named_by(links, done) }
     invariant if goes_inward(units) { goes_inward(order) }
 
     free(links, unit, [], edit order)
@@ -161,9 +160,7 @@ pub fn Teardown.steps_to(self, target: Address) -> List<Address> {
     if needed.has(unit) { steps.push(copy unit) }
   }
 
-  prove every unit: Address { steps.has(unit) == needed.has(unit) }
   prove every at in 0..steps.size - 1 { is_needed_later(@links, steps, at) } by {
-    prove needed.has(steps[at]) and steps[at] != target
     prove every later in needed {
       if waits_for(@links, later, steps[at]) { is_needed_later(@links, steps, at) }
     } by {
@@ -205,8 +202,10 @@ proof fn awaited_is_needed(links: [Link], steps: [Address], at: Int, waiter: Add
   claim is_needed_later(links, steps, at)
 
   if steps.find(waiter) is some(later) {
-    prove steps[..later].has(steps[at])
-    prove at < later
+    // The step comes before what waits for it, and isn't there twice.
+    prove steps[..later].has(steps[at]) and at < later
+
+    // This is where the planner's idea of what's in the way is held to the claim's.
     prove every link in links {
       if link.puts_first(steps[at], waiter) { is_reason_to_remove(link, steps[at], steps[later]) }
     }
@@ -236,7 +235,6 @@ fn Teardown.needed_for(self, target: Address) -> List<Address> {
   var needed: List<Address> = [target]
   var left = @order.size
   while left > 0 {
-    invariant 0 <= left <= @order.size and needed.has(target)
     invariant every at in left..@order.size {
       if needed.has(@order[at]) { has_obstacles_of(needed, @links, @order[at]) }
     }

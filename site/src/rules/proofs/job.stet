@@ -12,7 +12,6 @@ proof fn sum_among(machine: Machine, chosen: [Place], copies: fn(Place) -> Int) 
   rest = chosen[..chosen.size - 1]
   sum_among(machine, rest, copies)
   if machine.places.find_where(place => place.address == last.address) is some(at) {
-    prove identical(machine.places[at], last)
     sum_differs_at(
       machine.places,
       at,
@@ -103,16 +102,10 @@ proof fn total_used_is_bounded(
   require order.has(target)
   claim is_enough_and_no_more(machine, order, item, target, scope)
 
-  prove every place in machine.places { place.slot.quantity <= place.count }
   prove every place in machine.places {
     0 <= copies_used(machine, order, place, target, scope) <= place.count
   }
 
-  sum_le(
-    machine.places,
-    place => share(place, item, copies_used(machine, order, place, target, scope)),
-    place => if place.slot.item == item { Int(place.count) } else { 0 },
-  )
   prove every place in machine.places {
     if place.item.is_single_use and is_spent(machine, order, place.address) {
       order.has(place.address) or is_spoiled(machine, order, place)
@@ -130,9 +123,4 @@ proof fn total_used_is_bounded(
 proof fn spent_is_removed_or_spoiled(machine: Machine, order: [Address], seal: Place) {
   require seal.item.is_single_use and is_spent(machine, order, seal.address)
   claim order.has(seal.address) or is_spoiled(machine, order, seal)
-
-  if order.find_where(step => step == seal.address or opens_joint(machine, step, seal.address))
-      is some(first) {
-    prove not is_spent(machine, order[..first], seal.address)
-  }
 }
