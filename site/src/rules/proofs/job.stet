@@ -123,4 +123,10 @@ proof fn total_used_is_bounded(
 proof fn spent_is_removed_or_spoiled(machine: Machine, order: [Address], seal: Place) {
   require seal.item.is_single_use and is_spent(machine, order, seal.address)
   claim order.has(seal.address) or is_spoiled(machine, order, seal)
+
+  if order.find_where(step => step == seal.address or opens_joint(machine, step, seal.address))
+      is some(first) {
+    // The first step that spends the seal finds it sound.
+    prove not is_spent(machine, order[..first], seal.address)
+  }
 }
