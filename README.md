@@ -42,20 +42,39 @@ machines change. Restore the original gives you the page's lists.
 
 ## The rules that it keeps
 
-These are proved for every machine that the page accepts. The claims are in site/src/rules.
+These are proved for every machine that the page accepts. The claims are in site/src/rules, on the
+names in parentheses.
 
+- **Every part gets a job,** which ends with that part. Planning it can't panic or run forever, and
+  its steps are those of the removal order below, in that order. (`plan_job`)
 - **No step removes a part while something still blocks or fastens it.** That takes in whatever holds
-  an assembly round the part, and whatever holds one of a subassembly's parts from outside. The
-  planner is given every tie of every part, and has an order that ends with whichever part is chosen.
-- **A hidden part comes off only after its subassembly has been lifted out.**
-- **A subassembly stays whole unless the chosen part is inside it.** Nothing else comes off unless
-  another step is waiting for it.
+  an assembly round the part, and whatever holds one of a subassembly's parts from outside. (`steps_to`)
+- **A subassembly stays whole unless the chosen part is inside it.** It's lifted out if it's held as a
+  whole, or if the job takes a hidden part from it, and never after it has been opened. (`steps_to`)
+- **Nothing else comes off.** Every other step fastens or blocks a later one, or is a subassembly that's
+  lifted out for one of those two reasons. (`steps_to`)
+- **The planner goes by your lists.** It has each of their parts once, at the right address, and has
+  every tie and no others. (`Machine`, and address.stet for what's inside what)
 - **Quantities multiply exactly.** A part's total is what its quantities come to, multiplied through
-  the assemblies round it and added over its uses.
+  the assemblies round it and added over its uses. (`Machine.total`)
 - **A shared fastener is counted once.** What it holds has no bearing on its total, and nothing is in
-  a removal order twice.
-- The tools that are listed are just those of the steps' parts, and each single-use part that a step
-  removes is on the list to buy.
+  a removal order twice. (`Machine.total`, `steps_to`)
+- **Each step has the right count.** To replace all copies, that's every copy in that place. To replace
+  one, it's 1 for the chosen part and each subassembly round it, and otherwise the quantity in one
+  assembly. (`plan_job`)
+- **The tools are just those of the steps' parts,** and each is listed once. (`plan_job`)
+- **A single-use seal is spoiled by the first step that opens its joint,** unless it's off already, and
+  by no other. (`plan_job`)
+- **The list to buy is exact.** It has the chosen part and each single-use part that's removed or
+  spoiled, counted once, and nothing else. No count is 0, or more than the machine has. (`plan_job`,
+  `shopping_list`)
+
+The proofs start from a machine's lists, and stop at the values that the views are given. They don't
+say that the lists match the shapes, or that the page asks for the right job and draws it.
+
+Whether a design makes sense is checked at run time, by `Machine.new`, for every edit, file and saved
+machine. It's proved that one which passes has no jam, no repeated address and no tie to nowhere. The
+limits on size are only checked there.
 
 These are only tested.
 
@@ -65,11 +84,12 @@ These are only tested.
   needs that shapes don't show, such as room for pliers, are in samples/against_picture.tests.
 - That those jobs list the tools that they need. No job gets round a subassembly's tools, or starts
   without a tool. Which tool a part takes was judged by hand.
-- That a machine is refused only when it's at fault, as when two parts each wait for the other.
-- Giving each part its address in the machine, and telling from two addresses whether one is inside
-  the other. The proofs above rely on both.
-- Turning a removal order into the job sheet: each step's count and words, which seals are spoiled,
-  and how many of each thing to buy.
+- That a machine is refused only when it's at fault, as when two parts each wait for the other, and
+  the reason that's given. rules/model.tests tries generated machines against a slow model that counts
+  every piece, and compares their jobs too.
+- Each step's words, the order of the tools and purchases, the arithmetic beside a total, and the
+  number of parts in an assembly.
+- Writing an address as text, and reading it back.
 - Editing, saving, undo, files, and all that's drawn. Tests read back the lists and the canvas's pixels.
 
 ## What was decided where the brief is silent
