@@ -1,4 +1,5 @@
 import ../rules/address { parent_of, read_address, write_address }
+import ../rules/design { Design }
 import ../rules/job { plan_job }
 import ../samples/samples { Sample }
 import ./pieces { pieces_of }
@@ -6,7 +7,11 @@ import ./pieces { pieces_of }
 data Bench { machine: Machine, pieces: List<Piece>, choice: Choice, steps: List<Step> }
 
 fn pump_bench(target: Str, copies: List<Int>, scope: Scope = :one_copy) -> Bench {
-  machine = Machine(Sample.pump.design())
+  bench_of(Sample.pump.design(), target, copies, scope)
+}
+
+fn bench_of(design: Design, target: Str, copies: List<Int>, scope: Scope = :one_copy) -> Bench {
+  machine = Machine(design)
   choice = Choice { instance: Instance { address: read_address(target), copies }, scope }
   steps = plan_job(machine, choice.instance.address, scope).steps
   Bench { pieces: pieces_of(machine), machine, choice, steps }
@@ -94,4 +99,16 @@ test "a part that's taken out in place ends up clear of the whole machine" {
   bench = pump_bench("casing/volute", [0, 0])
   last = at_step(bench.machine, bench.pieces, bench.choice, bench.steps, bench.steps.size - 1)
   expect bench.bounds(last, "casing/volute").high.x < bench.bounds(last, "motor/rotor").low.x
+}
+
+test "neither of the hub's loose sprockets is pulled through the other" {
+  bench = bench_of(Sample.hub.design(), "cassette/sprocket", [0, each(0, 1)])
+  last = at_step(bench.machine, bench.pieces, bench.choice, bench.steps, bench.steps.size - 1)
+  var moves = List<(F64, F64)>()
+  for at, piece in bench.pieces {
+    start = piece.frame.origin.x
+    if piece.item == "sprocket" { moves.push((start, start + last.poses[at].offset.x)) }
+  }
+
+  expect (moves[0].0 < moves[1].0) == (moves[0].1 < moves[1].1)
 }
