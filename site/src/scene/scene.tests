@@ -1,5 +1,6 @@
 import ../rules/address { parent_of, read_address, write_address }
-import ../rules/design { Design }
+import ../rules/design { Design, Exit }
+import ../rules/drafting { assembly, part, slot, tube }
 import ../rules/job { plan_job }
 import ../samples/samples { Sample }
 import ./pieces { pieces_of }
@@ -111,4 +112,31 @@ test "neither of the hub's loose sprockets is pulled through the other" {
   }
 
   expect (moves[0].0 < moves[1].0) == (moves[0].1 < moves[1].1)
+}
+
+// Three discs, or three carriers that have to be lifted out for their discs.
+fn three_of(item: Str, exit: Exit, pitch: F64, wanted: Int) -> Bench {
+  row = slot("row", 0, exit, item, quantity: 3, radius: 20, pitch: pitch)
+  design = Design {
+    items: Map.of_pairs([
+      ("machine", assembly("Rack", [row, slot("disc", fastens: "row")])),
+      ("carrier", assembly("Carrier", [slot("disc")])),
+      ("disc", part("Disc", :steel, [tube(0, 2, 10)])),
+    ]),
+  }
+
+  if item == "disc" { return bench_of(design, "row", [wanted]) }
+  bench_of(design, "row/disc", [wanted, 0])
+}
+
+test "one copy comes off with just the copies that are in its path" {
+  wanted = each(0..3)
+  bench = three_of(each("disc", "carrier"), each(Exit.all), each(0.0, 5.0), wanted)
+  scene = at_step(bench.machine, bench.pieces, bench.choice, bench.steps, 1)
+  heading = scene.poses[wanted].offset.unit()
+  for other in 0..3 {
+    toward = bench.pieces[other].frame.origin.minus(bench.pieces[wanted].frame.origin).unit()
+    is_moved = scene.poses[other].offset != Vector {}
+    expect is_moved == (other == wanted or toward.dot(heading) > 0.999)
+  }
 }
