@@ -62,6 +62,8 @@ names in parentheses.
 - **Each step has the right count.** To replace all copies, that's every copy in that place. To replace
   one, it's 1 for the chosen part and each subassembly round it, and otherwise the quantity in one
   assembly. (`plan_job`)
+- **No copy is taken from under others of its stack.** They come off first, in the same step, and are
+  bought only if they're single-use. (`plan_job`)
 - **The tools are just those of the steps' parts,** and each is listed once. (`plan_job`)
 - **A single-use seal is spoiled by the first step that opens its joint,** unless it's off already, and
   by no other. (`plan_job`)
@@ -105,6 +107,8 @@ These are only tested.
   Those inside a subassembly that stays whole aren't. The list to buy also has the chosen part.
 - A tie applies to all of a part's copies. To replace one copy, only one of each repeated subassembly
   round it is opened, but every copy of whatever holds it there comes off.
+- Copies are a stack if they have a spacing, and don't come off outward. They're numbered from the top.
+  If a stacked subassembly is opened where it is, the others stay on.
 - An edit or a file that would jam the machine is refused, and the loop is named.
 - A machine has at most 500 parts and assemblies, in 8 levels. A quantity runs from 1 to 99.
 

@@ -43,7 +43,7 @@ pub table Exit | label: Str {
   backward     | "Faces right, comes off left"
 }
 
-// Where a slot's first copy sits, by its assembly's axis. The others follow it along that axis,
+// Where one of a slot's copies sits, by its assembly's axis. The others follow it along that axis,
 // `pitch` apart, or are spread evenly round the axis if that's 0. An angle of 0 is straight up.
 pub data Seat {
   along: Offset = 0.0,

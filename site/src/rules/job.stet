@@ -2,8 +2,8 @@
 import ./address { Address, Id, is_within }
 import ./design { Name }
 import ./job_spec {
-  are_among, are_tools_of, copies_removed, copies_spoiled, copies_used, includes, is_spent,
-  is_spoiled, lists_its_breaks, opens_joint, share, total_used,
+  are_among, are_tools_of, copies_over, copies_removed, copies_spoiled, copies_used, includes,
+  is_spent, is_spoiled, lists_its_breaks, opens_joint, share, total_used,
 }
 import ./machine { Machine }
 import ./places { Count, Place, max_pieces, quantity_in_machine }
@@ -14,14 +14,20 @@ part proofs/job
 // A place may have several copies of its part, as when it's in a subassembly that's repeated.
 pub type Scope = one_copy | all_copies
 
-// `breaks` has the single-use seals that were sound until this step pulled the part away.
-pub data Step { place: Place, count: Count, breaks: List<Place> }
+pub type Covers = Int where 0 <= it < max_pieces
+
+// `covers` is how many more copies come off first, because they're stacked over the one that's
+// wanted. `breaks` has the single-use seals that were sound until this step pulled the part away.
+pub data Step { place: Place, count: Count, covers: Covers, breaks: List<Place> }
 
 // `purchases` has how many to buy of each single-use item, and of the part that's replaced.
 pub data Job { steps: List<Step>, tools: List<Name>, purchases: Map<Id, Int> }
 
-pub fn plan_job(machine: Machine, target: Address, scope: Scope) -> Job {
+// For each id in `target`, `copies` says which of that slot's copies is wanted, or else it's the
+// first. Those in a stack are numbered from 0, in the order that they come off.
+pub fn plan_job(machine: Machine, target: Address, scope: Scope, copies: [Int] = []) -> Job {
   require machine.has(target)
+  require machine.places.all(place => 0 <= copy_wanted(place, target, copies) < place.slot.quantity)
   claim never panics
   claim terminates
 
@@ -34,8 +40,13 @@ pub fn plan_job(machine: Machine, target: Address, scope: Scope) -> Job {
 
   claim every step in result.steps { step.count == copies_removed(step.place, target, scope) }
 
+  // No copy is taken from under others that stay on.
+  claim every step in result.steps {
+    step.covers == copies_over(step.place, target, scope, copies)
+  }
+
   // No step asks for more copies than there are, or for none.
-  claim every step in result.steps { 1 <= step.count <= step.place.count }
+  claim every step in result.steps { 1 <= step.count <= step.place.count - step.covers }
 
   // Each tool that a step needs is listed once, and no other is.
   claim are_tools_of(result.steps, result.tools)
@@ -44,7 +55,7 @@ pub fn plan_job(machine: Machine, target: Address, scope: Scope) -> Job {
 
   // The list to buy has just what the job uses up, with each place counted once.
   claim every item: Id {
-    (result.purchases.get(item) else 0) == total_used(machine, order, item, target, scope)
+    (result.purchases.get(item) else 0) == total_used(machine, order, item, target, scope, copies)
   }
 
   // Nobody is left with a machine in pieces, and no part or seal to close it with.
@@ -71,25 +82,41 @@ pub fn plan_job(machine: Machine, target: Address, scope: Scope) -> Job {
 
     place = machine.place(unit)
     count = if scope == :one_copy and is_within(target, unit) { 1 } else { exposed(place, scope) }
+    covers = if scope == :one_copy and is_stacked(place) {
+      copy_wanted(place, target, copies)
+    } else {
+      0
+    }
+
     breaks = break_seals(machine, unit, edit spent)
-    prove lists_its_breaks(machine, Step { place, count, breaks }, units[..at])
+    prove lists_its_breaks(machine, Step { place, count, covers, breaks }, units[..at])
     spent.add(unit)
-    steps.push(Step { place, count, breaks })
+    steps.push(Step { place, count, covers, breaks })
   }
 
   prove follows(machine, steps, units)
   prove are_among(machine, steps.map(step => step.place))
   prove every item: Id {
-    tally(steps, item, target, scope) == total_used(machine, units, item, target, scope)
+    tally(steps, item, target, scope) == total_used(machine, units, item, target, scope, copies)
   } by {
-    tally_is_what_is_used(machine, steps, units, item, target, scope)
+    tally_is_what_is_used(machine, steps, units, item, target, scope, copies)
   }
 
-  prove every item: Id { is_enough_and_no_more(machine, units, item, target, scope) } by {
-    total_used_is_bounded(machine, units, item, target, scope)
+  prove every item: Id {
+    is_enough_and_no_more(machine, units, item, target, scope, copies)
+  } by {
+    total_used_is_bounded(machine, units, item, target, scope, copies)
   }
 
   Job { tools: tools_for(steps), purchases: purchases_for(steps, target, scope), steps }
+}
+
+fn copy_wanted(place: Place, target: Address, copies: [Int]) -> Int {
+  if is_within(target, place.address) { copies.get(place.address.size - 1) else 0 } else { 0 }
+}
+
+fn is_stacked(place: Place) -> Bool {
+  place.slot.seat.pitch > 0.0 and place.slot.seat.exit != :outward
 }
 
 // How many of a place's parts are in the assemblies that the job opens. To reach one copy of the
@@ -166,7 +193,7 @@ fn purchases_for(steps: List<Step>, target: Address, scope: Scope) -> Map<Id, In
 
   bought = Set.of(broken.map(seal => seal.address))
   for at, step in steps {
-    invariant every _, count in purchases { 1 <= count <= max_pieces * (broken.size + at) }
+    invariant every _, count in purchases { 1 <= count <= max_pieces * (broken.size + 2 * at) }
     invariant every item: Id {
       (purchases.get(item) else 0)
         == tally_broken(broken, item, scope) + tally_removed(steps[..at], broken, item, target)
@@ -175,7 +202,8 @@ fn purchases_for(steps: List<Step>, target: Address, scope: Scope) -> Map<Id, In
     place = step.place
     prove bought.has(place.address) == includes(broken, place)
     if not place.item.is_single_use and place.address != target { continue }
-    if not bought.has(place.address) { purchases.get_or_insert(place.slot.item, 0) += step.count }
+    count = step.count + if place.item.is_single_use { step.covers } else { 0 }
+    if not bought.has(place.address) { purchases.get_or_insert(place.slot.item, 0) += count }
   }
 
   purchases
@@ -194,7 +222,8 @@ spec fn tally_broken(broken: [Place], item: Id, scope: Scope) -> Int {
 spec fn tally_removed(steps: [Step], broken: [Place], item: Id, target: Address) -> Int {
   steps.sum(step => {
     is_bought = is_bought_at_step(broken, step.place, target)
-    share(step.place, item, if is_bought { step.count } else { 0 })
+    count = step.count + if step.place.item.is_single_use { step.covers } else { 0 }
+    share(step.place, item, if is_bought { count } else { 0 })
   })
 }
 

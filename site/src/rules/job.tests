@@ -1,5 +1,6 @@
 import ./address { read_address, write_address }
 import ./fixtures { engine }
+import ./wording { instruction }
 
 fn job_for(target: Str, scope: Scope) -> Job {
   plan_job(Machine(engine()), read_address(target), scope)
@@ -64,4 +65,16 @@ test "spoiled seals multiply as removed ones do" {
   job = plan_job(Machine(design), read_address("head/valve/stem"), scope)
   expect not job.listed_steps().contains("ring")
   expect job.listed_purchases() == "1 gasket, {expected}"
+}
+
+test "a copy that's stacked over the chosen one is bought only if it's single-use" {
+  (is_single_use, expected) = each((true, "1 gasket, 2 ring"), (false, "1 gasket, 1 ring"))
+  var design = engine()
+  design.items["valve"].slots[0].seat.pitch = 1.0
+  design.items["ring"].is_single_use = is_single_use
+  target = read_address("head/valve/ring")
+  job = plan_job(Machine(design), target, :one_copy, [1, 2, 1])
+  expect job.listed_purchases() == expected
+  expect job.steps[4..].map(step => instruction(step, target))
+    == ["Lift out Valve to open", "Remove Ring, after the 1 stacked over it"]
 }

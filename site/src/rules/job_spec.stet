@@ -16,6 +16,13 @@ pub spec fn copies_removed(place: Place, target: Address, scope: Scope) -> Int {
   }
 }
 
+// Copies that are in a row along the axis, and slide off along it, can only leave in turn.
+pub spec fn copies_over(place: Place, target: Address, scope: Scope, copies: [Int]) -> Int {
+  is_stack = place.slot.seat.pitch > 0.0 and place.slot.seat.exit is :left | :right | :backward
+  is_singled_out = scope == :one_copy and is_within(target, place.address)
+  if is_stack and is_singled_out { copies.get(place.address.size - 1) else 0 } else { 0 }
+}
+
 pub spec fn are_tools_of(steps: [Step], tools: [Name]) -> Bool {
   tools.all_distinct(tool => tool) and every tool: Name {
     tools.has(tool) == any step in steps { step.place.item.tools.has(tool) }
@@ -63,10 +70,13 @@ pub spec fn copies_used(
   place: Place,
   target: Address,
   scope: Scope,
+  copies: [Int],
 ) -> Int {
   if is_spoiled(machine, steps, place) { return copies_spoiled(place, scope) }
-  is_replaced = place.item.is_single_use or place.address == target
-  if is_replaced and steps.has(place.address) { copies_removed(place, target, scope) } else { 0 }
+  if not steps.has(place.address) { return 0 }
+  removed = copies_removed(place, target, scope)
+  if place.item.is_single_use { return removed + copies_over(place, target, scope, copies) }
+  if place.address == target { removed } else { 0 }
 }
 
 pub spec fn total_used(
@@ -75,8 +85,11 @@ pub spec fn total_used(
   item: Id,
   target: Address,
   scope: Scope,
+  copies: [Int],
 ) -> Int {
-  machine.places.sum(place => share(place, item, copies_used(machine, steps, place, target, scope)))
+  machine.places.sum(
+    place => share(place, item, copies_used(machine, steps, place, target, scope, copies))
+  )
 }
 
 // What some copies of a place add to an item's total.

@@ -12,12 +12,14 @@ pub fn whereabouts(machine: Machine, address: Address) -> Text {
 
 pub fn instruction(step: Step, target: Address) -> Text {
   what = if step.count > 1 { "{step.count} × {step.place.name()}" } else { step.place.name() }
-  match step.place.item.role {
+  words = match step.place.item.role {
     :assembly if is_inside(target, step.place.address) => "Lift out {what} to open"
     :assembly => "Lift off {what} whole"
     :fastener => "Undo {what}"
     :part | :seal => "Remove {what}"
   }
+
+  if step.covers > 0 { "{words}, after the {step.covers} stacked over it" } else { words }
 }
 
 // Says why the step at `at` is in the job.

@@ -92,7 +92,9 @@ fn seat_frame(slot: Slot, number: Int) -> Frame {
     :outward => (out, left)
   }
 
-  origin = vector(seat.along + seat.pitch * F64(number), 0, 0).plus(out.times(seat.radius))
+  // The copies in a stack are numbered in the order that they come off.
+  position = if seat.exit == :right { slot.quantity - 1 - number } else { number }
+  origin = vector(seat.along + seat.pitch * F64(position), 0, 0).plus(out.times(seat.radius))
   Frame { origin, x, y, z: x.cross(y) }
 }
 

@@ -30,8 +30,11 @@ fn Choice.is_with(self, piece: Piece, depth: Int) -> Bool {
 
 pub fn Choice.moves(self, step: Step, piece: Piece) -> Bool {
   unit = step.place.address
-  depth = if is_within(@instance.address, unit) { unit.size } else { unit.size - 1 }
-  is_within(piece.instance.address, unit) and @reaches(piece, depth)
+  depth = unit.size - 1
+  if not is_within(piece.instance.address, unit) or not @reaches(piece, depth) { return false }
+  if @scope == :all_copies or not is_within(@instance.address, unit) { return true }
+  wanted = @instance.copies[depth]
+  wanted - step.covers <= piece.instance.copies[depth] <= wanted
 }
 
 // Whether a step lifts out a subassembly that has the chosen part in it.
@@ -94,7 +97,13 @@ pub fn at_step(
     slide = pull(machine, step.place, Set.of(units[..at]))
     for index, edit pose in poses {
       is_moved = choice.moves(step, pieces[index])
-      if at < current and is_moved != choice.is_carried_by(step) { pose.is_shown = false }
+      is_kept = if choice.is_carried_by(step) {
+        choice.is_with(pieces[index], units[at].size)
+      } else {
+        not is_moved
+      }
+
+      if at < current and not is_kept { pose.is_shown = false }
       if not is_moved { continue }
       travel = offset_along(pieces[index].rails[units[at].size - 1], slide)
       pose.offset = pose.offset.plus(travel)

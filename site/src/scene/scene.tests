@@ -14,7 +14,7 @@ fn pump_bench(target: Str, copies: List<Int>, scope: Scope = :one_copy) -> Bench
 fn bench_of(design: Design, target: Str, copies: List<Int>, scope: Scope = :one_copy) -> Bench {
   machine = Machine(design)
   choice = Choice { instance: Instance { address: read_address(target), copies }, scope }
-  steps = plan_job(machine, choice.instance.address, scope).steps
+  steps = plan_job(machine, choice.instance.address, scope, copies).steps
   Bench { pieces: pieces_of(machine), machine, choice, steps }
 }
 
@@ -139,4 +139,10 @@ test "one copy comes off with just the copies that are in its path" {
     is_moved = scene.poses[other].offset != Vector {}
     expect is_moved == (other == wanted or toward.dot(heading) > 0.999)
   }
+}
+
+test "of a stack of subassemblies, only the one that's opened goes to the bench" {
+  bench = three_of("carrier", :right, 5, 2)
+  last = at_step(bench.machine, bench.pieces, bench.choice, bench.steps, 2)
+  expect last.poses.map(pose => pose.is_shown) == [false, false, true, false]
 }

@@ -38,7 +38,7 @@ pub live other_uses =
 pub live job: Job? = if @target.address.is_empty() {
   none
 } else {
-  plan_job(@machine, @target.address, @choice.scope)
+  plan_job(@machine, @target.address, @choice.scope, @choice.instance.copies)
 }
 
 pub live steps = @job?.steps else []

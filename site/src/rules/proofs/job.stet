@@ -52,11 +52,16 @@ proof fn tally_is_what_is_used(
   item: Id,
   target: Address,
   scope: Scope,
+  copies: [Int],
 ) {
   require follows(machine, steps, order)
   require are_among(machine, steps.map(step => step.place))
   require every step in steps { step.count == copies_removed(step.place, target, scope) }
-  claim tally(steps, item, target, scope) == total_used(machine, order, item, target, scope)
+  require every step in steps {
+    step.covers == copies_over(step.place, target, scope, copies)
+  }
+
+  claim tally(steps, item, target, scope) == total_used(machine, order, item, target, scope, copies)
 
   broken = steps.flat_map(step => step.breaks)
   removed = steps.map(step => step.place)
@@ -70,6 +75,7 @@ proof fn tally_is_what_is_used(
       item,
       if is_bought_at_step(broken, place, target) {
         copies_removed(place, target, scope)
+          + if place.item.is_single_use { copies_over(place, target, scope, copies) } else { 0 }
       } else {
         0
       },
@@ -84,8 +90,9 @@ spec fn is_enough_and_no_more(
   item: Id,
   target: Address,
   scope: Scope,
+  copies: [Int],
 ) -> Bool {
-  total = total_used(machine, order, item, target, scope)
+  total = total_used(machine, order, item, target, scope, copies)
   total <= quantity_in_machine(machine.design, item) and every place in machine.places {
     is_lost = place.item.is_single_use and is_spent(machine, order, place.address)
     if place.slot.item == item and (is_lost or place.address == target) { total >= 1 }
@@ -98,12 +105,17 @@ proof fn total_used_is_bounded(
   item: Id,
   target: Address,
   scope: Scope,
+  copies: [Int],
 ) {
   require order.has(target)
-  claim is_enough_and_no_more(machine, order, item, target, scope)
+  require every place in machine.places {
+    0 <= copies_over(place, target, scope, copies) < place.slot.quantity
+  }
+
+  claim is_enough_and_no_more(machine, order, item, target, scope, copies)
 
   prove every place in machine.places {
-    0 <= copies_used(machine, order, place, target, scope) <= place.count
+    0 <= copies_used(machine, order, place, target, scope, copies) <= place.count
   }
 
   prove every place in machine.places {
@@ -115,8 +127,8 @@ proof fn total_used_is_bounded(
   }
 
   prove every place in machine.places {
-    share(place, item, copies_used(machine, order, place, target, scope))
-      <= total_used(machine, order, item, target, scope)
+    share(place, item, copies_used(machine, order, place, target, scope, copies))
+      <= total_used(machine, order, item, target, scope, copies)
   }
 }
 
