@@ -87,3 +87,13 @@ test "another machine opens on a job of its own, even in the middle of a walk" {
   expect purchases(tab)
     == ["1 × Ball bearing 6902, 15 × 28 × 7 mm", "1 × Freehub seal 38 × 46 mm single use"]
 }
+
+test "the keyboard can choose any copy of a part, as a click in the picture can" {
+  tab = open_tab("/")
+  find(tab, "washer m4")
+  tab.type("Which Foot", "3 of 4")
+  tab.type("Which Washer", "2 of 2")
+  expect tab.value("Which Foot") == "2"
+  expect instructions(tab) == ["Undo Foot screw", "Remove Washer, after the 1 stacked over it"]
+  expect purchases(tab) == ["1 × Washer M4"]
+}
