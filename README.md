@@ -14,7 +14,8 @@ Chromium. The picture needs WebGL 2, and the lists work without it.
 
 ## Using it
 
-- **Choose a part** by clicking it, or in the tree or the search. If it has several copies, replace one or all.
+- **Choose a part** by clicking it, or in the tree or the search. If it has several copies, replace
+  them all, or say which one.
 - **Look around.** Drag to turn, scroll or pinch to zoom, slide Spread, or cut the machine in half.
 - **Walk me through it** takes the parts off one at a time. N and P step, and Escape leaves.
 - **All parts** gives each total, with its arithmetic.

@@ -1,5 +1,7 @@
 .sheet { display: grid; gap: 1.1rem }
 .segmented { justify-self: start }
+.copies { display: flex; flex-wrap: wrap; gap: 0.4rem 1rem }
+.copies label { margin: 0 }
 ul, ol { margin: 0; padding: 0; list-style: none }
 p { margin: 0 }
 small { color: var(--muted-foreground) }

@@ -36,6 +36,26 @@ view ScopePicker() {
       "Replace all {workshop.target.count}"
     </button>
   </div>
+  if not @is_all { <CopyPicker/> }
+}
+
+view CopyPicker() {
+  live instance = workshop.choice.instance
+
+  <div class="copies">
+    for depth, wanted in @instance.copies key depth {
+      place = workshop.machine.place(copy @instance.address[..depth + 1])
+      if place.slot.quantity == 1 { continue }
+      <label>
+        "Which {place.name()}"
+        <select value={wanted} on.change={workshop.set_copy(depth, value)}>
+          for number in 0..place.slot.quantity {
+            <option value="{number}">"{number + 1} of {place.slot.quantity}"</option>
+          }
+        </select>
+      </label>
+    }
+  </div>
 }
 
 view Uses() {

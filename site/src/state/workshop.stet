@@ -67,6 +67,11 @@ pub fn set_spread(percent: Int) { @spread = percent }
 
 pub fn set_scope(scope: Scope) { @wanted.scope = scope }
 
+pub fn set_copy(depth: Int, number: Int) {
+  @wanted = @choice
+  @wanted.instance.copies[depth] = number
+}
+
 // This does nothing if the job has no such step.
 pub fn go_to_step(at: Int) {
   @is_playing = false
