@@ -1,5 +1,5 @@
 import test_tabs { css, open_tab, role }
-import ./helpers { NoGraphics, chosen, find }
+import ./helpers { NoGraphics, chosen, find, purchases }
 import ./stage/painter { Graphics }
 
 with test_tabs, Graphics = NoGraphics {}
@@ -9,6 +9,13 @@ test "the address leads a friend to the same job" {
   tab.click("Fan")
   find(tab, "planet gear")
   expect chosen(open_tab(tab.address(), browser: "friend")) == "Planet gear"
+}
+
+test "the address of a job on every copy has a friend buy them all" {
+  tab = open_tab("/")
+  find(tab, "washer m4")
+  tab.click("Replace all 8")
+  expect purchases(open_tab(tab.address(), browser: "friend")) == ["8 × Washer M4"]
 }
 
 test "an address that names something missing gets as near as it can" {
