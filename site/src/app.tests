@@ -18,6 +18,15 @@ test "the address of a job on every copy has a friend buy them all" {
   expect purchases(open_tab(tab.address(), browser: "friend")) == ["8 × Washer M4"]
 }
 
+test "whichever copies are chosen, the address gives the same job sheet" {
+  tab = open_tab("/?part=base/foot/washer")
+  tab.type("Which Foot", each("1 of 4", "4 of 4"))
+  tab.type("Which Washer", each("1 of 2", "2 of 2"))
+  tab.click(each("Replace one", "Replace all 8"))
+  friend = open_tab(tab.address(), browser: "friend")
+  expect friend.screen() == tab.screen()
+}
+
 test "an address that names something missing gets as near as it can" {
   expect chosen(open_tab("/?machine=hub&part=freehub/flux/capacitor")) == "Freehub"
   expect chosen(open_tab("/?machine=toaster")) == "Front bearing"
