@@ -30,6 +30,7 @@ test "whichever copies are chosen, the address gives the same job sheet" {
 test "an address that names something missing gets as near as it can" {
   expect chosen(open_tab("/?machine=hub&part=freehub/flux/capacitor")) == "Freehub"
   expect chosen(open_tab("/?machine=toaster")) == "Front bearing"
+  expect open_tab("/?part=base/foot/washer&copy=-1.99.x.7").value("Which Foot") == "3"
 }
 
 test "every tab fits a phone" {

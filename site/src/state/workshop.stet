@@ -10,9 +10,7 @@ import ./library
 
 pub var sample = Sample.from_name(router.query("machine") else "") else Sample.pump
 
-var wanted = Choice {
-  instance: Instance.first_at(read_address(router.query("part") else @sample.first_job)),
-}
+var wanted = read_choice(router.query("part") else @sample.first_job, router.query("copy") else "")
 
 // How far apart the picture's parts are, in percent.
 pub var spread = 100
@@ -45,9 +43,27 @@ pub live steps = @job?.steps else []
 
 // The page's address names the job, for a reload or for a link to a friend.
 task update_address {
-  restart on @sample, @target.address
+  restart on @sample, @choice
 
-  router.replace("?machine={@sample.name}&part={write_address(@target.address)}")
+  part = write_address(@target.address)
+  router.replace("?machine={@sample.name}&part={part}&copy={write_copies(@choice)}")
+}
+
+// This gives "all", or a number for each id in the part's address, as in "0.2.1".
+fn write_copies(choice: Choice) -> Text {
+  match choice.scope {
+    :all_copies => "all"
+    :one_copy => choice.instance.copies.map(number => "{number}").join(".")
+  }
+}
+
+fn read_choice(part: Str, copies: Str) -> Choice {
+  address = read_address(part)
+  numbers = copies.split('.').list().map(number => number.parse_digits(10) else 0)
+  Choice {
+    instance: Instance { address, copies: List.filled_by(address.size, at => numbers.get(at) else 0) },
+    scope: if copies == "all" { :all_copies } else { :one_copy },
+  }
 }
 
 pub fn open(next: Sample) {
