@@ -29,11 +29,16 @@ test "the chosen part is painted orange, in the middle of the canvas" {
   expect tab.color_at(css("canvas"), 2.0, 2.0).a == 0
 }
 
-// Rests the pointer a little below the point that a step's balloon marks.
-fn point_at_step(tab: BrowserTab, number: Int) {
+// A point of the canvas that's a little below the one that a step's balloon marks.
+fn under_balloon(tab: BrowserTab, number: Int) -> (F64, F64) {
   canvas = tab.bounding_box(css("canvas"))
   leader = tab.bounding_box(css(".leader", text: "{number}"))
-  tab.point_at(css("canvas"), leader.x - canvas.x, leader.y + leader.height + 4.0 - canvas.y)
+  (leader.x - canvas.x, leader.y + leader.height + 4.0 - canvas.y)
+}
+
+fn point_at_step(tab: BrowserTab, number: Int) {
+  (x, y) = under_balloon(tab, number)
+  tab.point_at(css("canvas"), x, y)
 }
 
 test "a balloon points at its step's part, and a click there centers that part" {
@@ -106,4 +111,15 @@ test "the machine starts out assembled, and glides to where it would have jumped
   expect not middle_colors(tab).any(is_orange)
   wait(2s)
   expect middle_colors(tab) == middle_colors(open_painted())
+}
+
+test "a name that's being typed is kept when a finger chooses another part" {
+  set_time_limit(120s)
+  tab = open_painted()
+  tab.click(role(:tab, "Edit"))
+  tab.type("Name in this place", "Noisy bearing")
+  (x, y) = under_balloon(tab, 12)
+  tab.finger_down(css("canvas"), x, y)
+  tab.finger_up()
+  expect chosen(tab) == "Rear shield" and tab.is_visible(role(:treeitem, "Noisy bearing"))
 }
