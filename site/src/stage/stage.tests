@@ -123,3 +123,27 @@ test "a name that's being typed is kept when a finger chooses another part" {
   tab.finger_up()
   expect chosen(tab) == "Rear shield" and tab.is_visible(role(:treeitem, "Noisy bearing"))
 }
+
+type Departure = finger | mouse | turned_tablet | reload
+
+test "what's being typed is saved, however its field goes away" {
+  set_time_limit(240s)
+  tab = open_painted()
+  tab.click(role(:tab, "Edit"))
+  (x, y) = under_balloon(tab, 12)
+  tab.type(each("Name", "Along the axis", "Tools"), "123.75")
+  match each(Departure.all) {
+    :finger => {
+      tab.finger_down(css("canvas"), x, y)
+      tab.finger_up()
+    }
+    :mouse => {
+      tab.point_at(css("canvas"), x, y)
+      tab.click(css("canvas"))
+    }
+    :turned_tablet => tab.resize(800, 1280)
+    :reload => tab.reload()
+  }
+
+  expect tab.stored(:local, "machines") is some(saved) and saved.contains("123.75")
+}
