@@ -1,7 +1,9 @@
+import browser
 import extra/panes { Pane, Panes }
 import widgets/dialog
 import widgets/toasts
 import widgets/tooltips
+import ./editor/typing { finish_typing }
 import ./panels/details { Details }
 import ./panels/outline { Outline }
 import ./panels/top_bar { TopBar }
@@ -25,6 +27,9 @@ var is_wide = has_room_for_columns()
 task follow_window {
   loop {
     await Window.wait_for(["resize"])
+    if @is_wide == has_room_for_columns() { continue }
+    finish_typing()
+    await next_draw()
     @is_wide = has_room_for_columns()
   }
 }
@@ -39,7 +44,7 @@ task reveal_step {
 
 view Page() {
   <title>"{workshop.target.name()} · Take It Apart"</title>
-  <div class="app" class.in-columns={@is_wide} on.keydown={keys.press(event)}>
+  <div class="app" class.in-columns={@is_wide} on.mount={window.on_beforeunload(_ => finish_typing())} on.keydown={keys.press(event)}>
     <TopBar/>
     <main>
       if @is_wide {

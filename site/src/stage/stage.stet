@@ -2,6 +2,7 @@
 import browser
 import icons { Icon }
 import extra/gestures
+import ../editor/typing { finish_typing }
 import ../state/workshop
 import ./controls { Dock, ViewButtons }
 import ./viewer
@@ -52,7 +53,10 @@ view Drawing() {
     aria-label="{workshop.target.name()}, in the middle of the picture. The arrow keys turn it."
     class.over-part={@hovered is not none}
     on.mount={viewer.attach(element)}
-    on.pointerdown={@pointers.press(event)}
+    on.pointerdown={
+      finish_typing()
+      @pointers.press(event)
+    }
     on.pointermove={move(event)}
     on.pointerup={lift(event)}
     on.pointercancel={@pointers.cancel(event)}
