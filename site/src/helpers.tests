@@ -8,10 +8,12 @@ pub NoGraphics is Graphics {
   fn context(self, _canvas: HTMLCanvasElement) -> WebGL2RenderingContext? { none }
 }
 
-pub fn find(tab: BrowserTab, name: Str) {
-  tab.type("Find a part", name)
+pub fn enter(tab: BrowserTab, field: Str, text: Str) {
+  tab.type(field, text)
   tab.press("enter")
 }
+
+pub fn find(tab: BrowserTab, name: Str) { enter(tab, "Find a part", name) }
 
 pub fn chosen(tab: BrowserTab) -> Text { tab.texts(css(".details h2")).join("") }
 pub fn instructions(tab: BrowserTab) -> List<Text> { tab.texts(css(".steps .instruction")) }

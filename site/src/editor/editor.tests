@@ -1,5 +1,5 @@
 import test_tabs { BrowserTab, css, open_tab, role }
-import ../helpers { NoGraphics, chosen, find, instructions, purchases, tools }
+import ../helpers { NoGraphics, chosen, enter, find, instructions, purchases, tools }
 import ../stage/painter { Graphics }
 
 with test_tabs, Graphics = NoGraphics {}
@@ -12,11 +12,6 @@ fn edit_part(tab: BrowserTab, name: Str) {
 fn show_job(tab: BrowserTab, name: Str) {
   find(tab, name)
   tab.click(role(:tab, "The job"))
-}
-
-fn enter(tab: BrowserTab, field: Str, text: Str) {
-  tab.type(field, text)
-  tab.press("enter")
 }
 
 test "a new quantity multiplies through the machine, and outlasts a reload" {
