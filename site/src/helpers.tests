@@ -15,6 +15,11 @@ pub fn enter(tab: BrowserTab, field: Str, text: Str) {
 
 pub fn find(tab: BrowserTab, name: Str) { enter(tab, "Find a part", name) }
 
+pub fn open_text(tab: BrowserTab, contents: [u8]) {
+  tab.add_file("machine.json", "application/json", contents)
+  tab.type(css("input[type=file]"), "machine.json")
+}
+
 pub fn chosen(tab: BrowserTab) -> Text { tab.texts(css(".details h2")).join("") }
 pub fn instructions(tab: BrowserTab) -> List<Text> { tab.texts(css(".steps .instruction")) }
 pub fn tools(tab: BrowserTab) -> List<Text> { tab.texts(css(".tools li")) }

@@ -1,13 +1,8 @@
 import test_tabs { BrowserTab, css, open_tab, role }
-import ../helpers { NoGraphics, chosen, find, instructions }
+import ../helpers { NoGraphics, chosen, find, instructions, open_text }
 import ../stage/painter { Graphics }
 
 with test_tabs, Graphics = NoGraphics {}
-
-fn open_text(tab: BrowserTab, contents: [u8]) {
-  tab.add_file("machine.json", "application/json", contents)
-  tab.type(css("input[type=file]"), "machine.json")
-}
 
 fn downloaded(tab: BrowserTab, machine: Str) -> List<u8> {
   for button in [machine, "More", "Download this machine"] { tab.click(button) }

@@ -1,5 +1,5 @@
 import test_tabs { BrowserTab, css, open_tab, role }
-import ../helpers { NoGraphics, enter }
+import ../helpers { NoGraphics, enter, open_text }
 import ../stage/painter { Graphics }
 
 with test_tabs, Graphics = NoGraphics {}
@@ -26,4 +26,32 @@ test "an edit in a tab that was asleep doesn't erase what another tab has built"
   save_unheard(tab, "Lathe")
   enter(tab, "Quantity", "2")
   expect has_saved(tab, "Lathe")
+}
+
+type Change = deletion | undo | redo | restore | file | undo_after_another_machine
+
+test "no change is saved over work that the tab hasn't shown" {
+  tab = editing_own()
+  for quantity in ["2", "3"] { enter(tab, "Quantity", quantity) }
+  tab.click("Undo")
+  save_unheard(tab, "Lathe")
+  match each(Change.all) {
+    :deletion => tab.click("Delete from My machine")
+    :undo => tab.click("Undo")
+    :redo => tab.click("Redo")
+    :restore => for button in ["More", "Restore the original", "Restore"] { tab.click(button) }
+    :file => {
+      open_text(tab, own_named("Mill"))
+      tab.click("Replace")
+    }
+    :undo_after_another_machine => {
+      tab.click("Fan")
+      enter(tab, "Quantity", "2")
+      tab.click("Your own")
+      tab.press("ctrl+z")
+    }
+  }
+
+  expect has_saved(tab, "Lathe") and tab.is_visible(role(:treeitem, "Lathe"))
+  expect tab.is_disabled("Undo") and tab.is_disabled("Redo")
 }
