@@ -55,7 +55,7 @@ action open_file(file: File) {
   machine = read_machine(await Files.read_text(file) else "") else return
   question = "Replace your own machine with {machine.place([]).name()}?"
   if library.is_edited(:own) and not await dialog.confirm(question, accept: "Replace") { return }
-  library.save(:own, machine)
+  _ = library.save(:own, machine)
   workshop.open(:own)
 }
 

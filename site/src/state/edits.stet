@@ -18,7 +18,6 @@ pub fn adopt(design: Design) -> ignorable Bool {
 
   workshop.end_walk()
   library.save(workshop.sample, machine)
-  true
 }
 
 pub fn change_item(change: fn(edit Item)) {

@@ -2,6 +2,7 @@
 import json { Json }
 import storage
 import extra/undo
+import widgets/toasts
 import ../rules/design { Design }
 import ../rules/machine { Machine }
 import ../samples/samples { Sample }
@@ -36,7 +37,7 @@ pub fn can_undo(sample: Sample) -> Bool { @histories.get(sample)?.can_undo() els
 pub fn can_redo(sample: Sample) -> Bool { @histories.get(sample)?.can_redo() else false }
 
 // This takes a Machine so that only a design that has been checked can be saved.
-pub fn save(sample: Sample, machine: Machine) {
+pub fn save(sample: Sample, machine: Machine) -> Bool {
   with_history(sample, (history, design) => history.change(edit design, it => it = machine.design))
 }
 
@@ -48,18 +49,37 @@ pub fn step_forward(sample: Sample) {
   with_history(sample, (history, design) => _ = history.redo(edit design))
 }
 
-fn with_history(sample: Sample, change: fn(edit undo.History<Design>, edit Design)) {
+// Returns false, and says why, if another tab has changed the machine without this one hearing.
+fn with_history(
+  sample: Sample,
+  change: fn(edit undo.History<Design>, edit Design),
+) -> ignorable Bool {
+  shown: Design? = copy @saved.value.designs.get(sample.name)
   var design = design_of(sample)
   var history = @histories.swap_remove(sample) else undo.History<Design>.new(max_steps: 100)
   change(edit history, edit design)
-  @histories[sample] = history
 
   is_original = design == sample.design()
-  @saved.change(it => {
+  is_made = @saved.change(it => {
+    if it.designs.get(sample.name) != shown { return false }
     if is_original {
       _ = it.designs.swap_remove(sample.name)
     } else {
       it.designs[sample.name] = copy design
     }
+
+    true
   })
+
+  if is_made {
+    @histories[sample] = history
+  } else {
+    toasts.show(
+      "Nothing was changed, since another tab had changed this machine. Check it, and try again.",
+      kind: :error,
+      duration: 12s,
+    )
+  }
+
+  is_made
 }

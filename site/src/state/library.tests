@@ -26,6 +26,19 @@ test "an edit in a tab that was asleep doesn't erase what another tab has built"
   save_unheard(tab, "Lathe")
   enter(tab, "Quantity", "2")
   expect has_saved(tab, "Lathe")
+  expect tab.has_text(css(".toast"), "another tab had changed") and tab.value("Quantity") == "1"
+  enter(tab, "Quantity", "2")
+  expect has_saved(tab, "Lathe") and has_saved(tab, `"quantity":2`)
+}
+
+test "edits that didn't fit in the storage are saved with the next one that does" {
+  tab = editing_own()
+  tab.set_storage_full(true)
+  enter(tab, "Name", "Pulley")
+  enter(tab, "Size to buy", "80 mm")
+  tab.set_storage_full(false)
+  enter(tab, "Quantity", "2")
+  expect ["Pulley", "80 mm", `"quantity":2`].all(words => has_saved(tab, words))
 }
 
 type Change = deletion | undo | redo | restore | file | undo_after_another_machine
