@@ -68,3 +68,14 @@ test "no change is saved over work that the tab hasn't shown" {
   expect has_saved(tab, "Lathe") and tab.is_visible(role(:treeitem, "Lathe"))
   expect tab.is_disabled("Undo") and tab.is_disabled("Redo")
 }
+
+test "a pump that can't be read doesn't take your own machine with it" {
+  tab = editing_own()
+  tab.store(
+    :local,
+    "machines",
+    `{"designs": {"pump": {"items": {}}, "own": ` + own_named("Lathe") + "}}",
+  )
+  tab.reload()
+  expect tab.is_visible(role(:treeitem, "Lathe"))
+}
