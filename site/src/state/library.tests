@@ -79,3 +79,27 @@ test "a pump that can't be read doesn't take your own machine with it" {
   tab.reload()
   expect tab.is_visible(role(:treeitem, "Lathe"))
 }
+
+test "whatever is wrong with one saved machine, the others are kept, and its text is too" {
+  (sound, damaged) = each(
+    (`"fastens"`, `"glues"`),
+    (`"quantity":1`, `"quantity":0`),
+    (`"item":"nut"`, `"item":"bolt"`),
+    (`["shaft"]`, `["nut"]`),
+  )
+  tab = editing_own()
+  fan = own_named("Mill").replace(sound, damaged)
+  tab.store(
+    :local,
+    "machines",
+    `{"designs": {"fan": ` + fan + `, "own": ` + own_named("Lathe") + "}}",
+  )
+  tab.reload()
+  expect tab.has_text(css(".top-bar"), "couldn't be read")
+  tab.click(role(:tab, "Edit"))
+  for quantity in ["2", "3"] { enter(tab, "Quantity", quantity) }
+  expect has_saved(tab, "Lathe") and has_saved(tab, `"quantity":3`)
+  expect tab.stored_keys(:local)
+    .any(key => tab.stored(:local, key) is some(text) and text.contains("Mill"))
+  expect not tab.has_text(css(".top-bar"), "couldn't be read")
+}
