@@ -34,7 +34,7 @@ pub view TopBar() {
     </div>
     if library.is_unreadable {
       <p class="alert warning" role="alert">
-        "Your saved changes couldn't be read, so these are the original machines."
+        "Some of your saved machines couldn't be read, so the originals are shown in their place."
       </p>
     }
   </header>

@@ -8,10 +8,28 @@ import ../rules/machine { Machine }
 import ../samples/samples { Sample }
 
 // The designs are keyed by their sample's name. One that hasn't been changed is left out.
-data Saved { designs: Map<Text, Design> = Map() }
-Saved is Json
+// `is_partial` says that some couldn't be read. The next save drops those, and the slot then keeps
+// the text that had them under "machines.replaced".
+data Saved { designs: Map<Text, Design> = Map(), is_partial: Bool = false }
+Saved is Json { skip is_partial }
 
+// Each machine is read as if it had been saved alone, so that a fault in one spares the others.
 fn read_saved(text: Str) -> Saved? {
+  var found = Saved {}
+  for name, written in (try json.try_decode<Unread>(text)).designs {
+    match read_whole(json.encode(Unread { designs: Map.of_pairs([(name, written)]) })) {
+      some(alone) => found.designs[name] = alone.designs[name]
+      none => found.is_partial = true
+    }
+  }
+
+  found
+}
+
+data Unread { designs: Map<Text, json.RawJson> = Map() }
+Unread is Json
+
+fn read_whole(text: Str) -> Saved? {
   found = try json.try_decode<Saved>(text)
   for _, design in found.designs {
     _ = Machine(design) catch _ { return none }
@@ -26,7 +44,7 @@ var histories = Map<Sample, undo.History<Design>>()
 live saved =
   storage.slot("machines", Saved {}, from_text: read_saved, on.outside_change: @histories.clear())
 
-pub live is_unreadable = @saved.is_unreadable
+pub live is_unreadable = @saved.is_unreadable or @saved.value.is_partial
 
 pub fn design_of(sample: Sample) -> Design {
   @saved.value.designs.get(sample.name) else sample.design()
@@ -62,6 +80,7 @@ fn with_history(
   is_original = design == sample.design()
   is_made = @saved.change(it => {
     if it.designs.get(sample.name) != shown { return false }
+    it.is_partial = false
     if is_original {
       _ = it.designs.swap_remove(sample.name)
     } else {

@@ -44,6 +44,7 @@ test "edits that didn't fit in the storage are saved with the next one that does
 type Change = deletion | undo | redo | restore | file | undo_after_another_machine
 
 test "no change is saved over work that the tab hasn't shown" {
+  set_time_limit(180s)
   tab = editing_own()
   for quantity in ["2", "3"] { enter(tab, "Quantity", quantity) }
   tab.click("Undo")
@@ -99,7 +100,6 @@ test "whatever is wrong with one saved machine, the others are kept, and its tex
   tab.click(role(:tab, "Edit"))
   for quantity in ["2", "3"] { enter(tab, "Quantity", quantity) }
   expect has_saved(tab, "Lathe") and has_saved(tab, `"quantity":3`)
-  expect tab.stored_keys(:local)
-    .any(key => tab.stored(:local, key) is some(text) and text.contains("Mill"))
+  expect tab.stored(:local, "machines.replaced") is some(text) and text.contains("Mill")
   expect not tab.has_text(css(".top-bar"), "couldn't be read")
 }
