@@ -143,6 +143,14 @@ test "a part's tools and its single use reach the job sheet" {
   expect tools(tab).count(tool => tool == "Safety glasses") == 1
 }
 
+test "a 3 mm wrench isn't taken for the 13 mm one" {
+  tab = open_tab("/")
+  edit_part(tab, "cowl screw")
+  enter(tab, "Tools", "3 mm wrench")
+  show_job(tab, "cowl screw")
+  expect tools(tab) == ["PH2 screwdriver", "3 mm wrench"]
+}
+
 test "a machine can be built up from new and reused parts" {
   tab = open_tab("/")
   tab.click("Your own")
