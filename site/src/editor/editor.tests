@@ -1,5 +1,7 @@
 import test_tabs { BrowserTab, css, open_tab, role }
 import ../helpers { NoGraphics, chosen, enter, find, instructions, purchases, tools }
+import ../rules/machine { Machine }
+import ../samples/samples { Sample }
 import ../stage/painter { Graphics }
 
 with test_tabs, Graphics = NoGraphics {}
@@ -149,6 +151,25 @@ test "a 3 mm wrench isn't taken for the 13 mm one" {
   enter(tab, "Tools", "3 mm wrench")
   show_job(tab, "cowl screw")
   expect tools(tab) == ["PH2 screwdriver", "3 mm wrench"]
+}
+
+// The pump's own members whose names are also part of a longer one.
+fn short_names() -> List<Text> {
+  names = Machine(Sample.pump.design()).members([]).map(member => member.name())
+  names.filter(name => names.count(other => other.contains(name)) > 1)
+}
+
+test "wherever a whole name is entered, it isn't taken for a longer one" {
+  name = each(short_names())
+  tab = open_tab("/?part=key")
+  tab.click(role(:tab, "Edit"))
+  for (field, text) in [("Tools", "{name} puller"), ("Tools", name), ("Seals", name)] {
+    enter(tab, field, text)
+  }
+
+  expect tab.count(css(".chip", text: "{name} ×")) == 2
+  find(tab, name.lower_ascii())
+  expect chosen(tab) == name
 }
 
 test "a machine can be built up from new and reused parts" {
