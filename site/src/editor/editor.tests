@@ -148,9 +148,9 @@ test "a part's tools and its single use reach the job sheet" {
 test "a 3 mm wrench isn't taken for the 13 mm one" {
   tab = open_tab("/")
   edit_part(tab, "cowl screw")
-  enter(tab, "Tools", "3 mm wrench")
+  for tool in ["3 mm wrench", "3 mm wrench", "pliers"] { enter(tab, "Tools", tool) }
   show_job(tab, "cowl screw")
-  expect tools(tab) == ["PH2 screwdriver", "3 mm wrench"]
+  expect tools(tab) == ["PH2 screwdriver", "3 mm wrench", "Pliers"]
 }
 
 // The pump's own members whose names are also part of a longer one.

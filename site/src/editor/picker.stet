@@ -10,13 +10,29 @@ pub view Picker(
   on.change: List<Option>,
 ) {
   var query = ""
+  live typed = Text(@query.trim())
+
+  fn is_typed(option: Option) -> Bool { text_search.equals_no_case(option.label, @typed) }
+
+  // Enter takes the first option, so that has to be what was typed, and not a longer name.
+  fn offered() -> List<Option> {
+    matches = options.filter(option => text_search.contains(option.label, @typed))
+    if allows_custom and not @typed.is_empty() {
+      if chosen.any(option => is_typed(option)) { return [] }
+      if not matches.any(option => is_typed(option)) {
+        return [Option { value: @typed, label: @typed }] + matches
+      }
+    }
+
+    matches.sorted_by(option => not is_typed(option))
+  }
 
   <div class="picker">
     <span aria-hidden="true">{label}</span>
     <MultiSelect
       aria-label={label}
       chosen={chosen}
-      options={options.filter(option => text_search.contains(option.label, @query))}
+      options={offered()}
       allows_custom={allows_custom}
       on.search={@query = value}
       on.change={on.change(value)}

@@ -46,7 +46,7 @@ view Finder() {
       "{place.slot.label} {place.item.name} {place.item.size}",
       @query.trim(),
     )
-  )
+  ).sorted_by(place => not text_search.equals_no_case(place.name(), @query.trim()))
 
   <combobox.Combobox
     aria-label="Find a part"
