@@ -23,6 +23,13 @@ test "deleting a subassembly drops its ties and its own items, and nothing else"
   expect smaller.place(["bolt"]).slot.ties == [Tie { bond: :fastens, to: ["cover"] }]
 }
 
+test "deleting a part keeps a spare that a file describes but doesn't use yet" {
+  var design = engine()
+  design.items["spare"] = part("Spare", :steel, [])
+  machine = Machine(design)
+  expect without(machine, machine.place(["cover"])).items.has("spare")
+}
+
 type Change = add(u8, Role) | delete(u8) | tie(u8, Bond, u8)
 
 fn pick(machine: Machine, number: u8) -> Place { machine.places[number % machine.places.size] }
