@@ -44,7 +44,12 @@ task reveal_step {
 
 view Page() {
   <title>"{workshop.target.name()} · Take It Apart"</title>
-  <div class="app" class.in-columns={@is_wide} on.mount={window.on_beforeunload(_ => finish_typing())} on.keydown={keys.press(event)}>
+  <div
+    class="app"
+    class.in-columns={@is_wide}
+    on.mount={window.on_beforeunload(_ => finish_typing())}
+    on.keydown={keys.press(event)}
+  >
     <TopBar/>
     <main>
       if @is_wide {

@@ -41,12 +41,14 @@ pub view Outline() {
 
 view Finder() {
   var query = ""
-  live matches = workshop.machine.places.filter(
-    place => text_search.contains(
-      "{place.slot.label} {place.item.name} {place.item.size}",
-      @query.trim(),
+  live matches = workshop.machine.places
+    .filter(
+      place => text_search.contains(
+        "{place.slot.label} {place.item.name} {place.item.size}",
+        @query.trim(),
+      )
     )
-  ).sorted_by(place => not text_search.equals_no_case(place.name(), @query.trim()))
+    .sorted_by(place => not text_search.equals_no_case(place.name(), @query.trim()))
 
   <combobox.Combobox
     aria-label="Find a part"

@@ -1,6 +1,6 @@
 // The changes that a person can make to a machine's lists. Each gives a design, which still has to
 // pass `Machine.new`.
-import ./address { Address, Id, parent_of }
+import ./address { Address, Id, is_within, parent_of }
 import ./design { Design, Item, Role, Seat, Slot, whole_machine }
 import ./drafting { assembly, fastener, hex, part, ring, seal, tube }
 import ./machine { Machine }
@@ -65,6 +65,13 @@ fn unused_id(stem: Id, taken: [Id]) -> Id {
 
 // Takes a slot out of its assembly, along with the ties to it and any items that only it used.
 pub fn without(machine: Machine, place: Place) -> Design {
+  // Nothing is forgotten unless it was in what's deleted.
+  claim every id, _ in machine.design.items {
+    result.items.has(id) or any inner in machine.places {
+      inner.slot.item == id and is_within(inner.address, place.address)
+    }
+  }
+
   parent = machine.place(parent_of(place.address))
   shorter = with_item(machine, parent, item => item.slots.retain(slot => slot.id != place.slot.id))
 

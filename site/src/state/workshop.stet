@@ -61,7 +61,10 @@ fn read_choice(part: Str, copies: Str) -> Choice {
   address = read_address(part)
   numbers = copies.split('.').list().map(number => number.parse_digits(10) else 0)
   Choice {
-    instance: Instance { address, copies: List.filled_by(address.size, at => numbers.get(at) else 0) },
+    instance: Instance {
+      address,
+      copies: List.filled_by(address.size, at => numbers.get(at) else 0),
+    },
     scope: if copies == "all" { :all_copies } else { :one_copy },
   }
 }
