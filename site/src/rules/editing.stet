@@ -75,9 +75,18 @@ pub fn without(machine: Machine, place: Place) -> Design {
   parent = machine.place(parent_of(place.address))
   shorter = with_item(machine, parent, item => item.slots.retain(slot => slot.id != place.slot.id))
 
-  var used = Set<Id>()
-  collect_used(shorter, whole_machine, edit used)
+  inside = machine.places.filter(inner => is_within(inner.address, place.address))
+  deleted = Set.of(inside.map(inner => inner.slot.item))
+  used =
+    used_by(shorter, shorter.items.keys().filter(id => id == whole_machine or not deleted.has(id)))
   var items = shorter.items.filter((id, _) => used.has(id))
+  prove every id, _ in machine.design.items { items.has(id) or deleted.has(id) }
+  prove every id in deleted {
+    any inner in machine.places {
+      inner.slot.item == id and is_within(inner.address, place.address)
+    }
+  }
+
   for id, edit item in items {
     for edit slot in item.slots {
       slot.ties.retain(tie => leads_somewhere(shorter, id, tie.to))
@@ -87,14 +96,25 @@ pub fn without(machine: Machine, place: Place) -> Design {
   Design { items }
 }
 
-fn collect_used(design: Design, item: Id, edit used: Set<Id>) {
-  used.add(item)
-  for slot in design.items[item].slots { collect_used(design, slot.item, edit used) }
+// Returns these items and all that they hold. One that isn't in the machine hasn't been checked, so
+// it may hold itself, or something that isn't described.
+fn used_by(design: Design, items: [Id]) -> Set<Id> {
+  claim every id in items { result.has(id) }
+
+  var used = Set.of(items), waiting = items.list()
+  while waiting.pop() is some(id) {
+    item = design.items.get(id) else continue
+    for slot in item.slots {
+      if not used.has(slot.item) { waiting.push(copy slot.item) }
+      used.add(slot.item)
+    }
+  }
+
+  used
 }
 
 fn leads_somewhere(design: Design, item: Id, address: [Id]) -> Bool {
   [first, ..] = address else return true
-  design.items[item].slots.any(
-    slot => slot.id == first and leads_somewhere(design, slot.item, address[1..])
-  )
+  holder = design.items.get(item) else return false
+  holder.slots.any(slot => slot.id == first and leads_somewhere(design, slot.item, address[1..]))
 }

@@ -1,5 +1,6 @@
 import ./address { is_inside, overlap }
 import ./design { Bond, Tie }
+import ./drafting { slot }
 import ./fixtures { engine }
 import ./job { Scope, plan_job }
 
@@ -28,6 +29,14 @@ test "deleting a part keeps a spare that a file describes but doesn't use yet" {
   design.items["spare"] = part("Spare", :steel, [])
   machine = Machine(design)
   expect without(machine, machine.place(["cover"])).items.has("spare")
+}
+
+test "a spare subassembly keeps the parts that it holds, even if it makes no sense yet" {
+  var design = engine()
+  design.items["spare"] =
+    assembly("Spare", [slot("cover", blocks: "gone/pin"), slot("gone"), slot("spare")])
+  machine = Machine(design)
+  expect without(machine, machine.place(["cover"])).items.keys() == design.items.keys()
 }
 
 type Change = add(u8, Role) | delete(u8) | tie(u8, Bond, u8)
