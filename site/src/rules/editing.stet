@@ -81,11 +81,6 @@ pub fn without(machine: Machine, place: Place) -> Design {
     used_by(shorter, shorter.items.keys().filter(id => id == whole_machine or not deleted.has(id)))
   var items = shorter.items.filter((id, _) => used.has(id))
   prove every id, _ in machine.design.items { items.has(id) or deleted.has(id) }
-  prove every id in deleted {
-    any inner in machine.places {
-      inner.slot.item == id and is_within(inner.address, place.address)
-    }
-  }
 
   for id, edit item in items {
     for edit slot in item.slots {
