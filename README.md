@@ -12,6 +12,19 @@ Chromium. The picture needs WebGL 2, and the lists work without it.
     stet prove          # proves the claims
     stet release        # writes the site to site/dist
 
+## Questions for the owner
+
+- **Should a deleted part hand on its ties?** Today they go with it. Delete the hub's Spacer sleeve,
+  and the Inner bearing's job is one step, with the hub still closed. Instead, whatever held the
+  deleted part could block what it held, which would sometimes strip too much.
+- **Should copies pair up?** One of the fan's rubber feet takes all four foot screws, since a tie
+  applies to every copy. It would need a new kind of tie, or a subassembly like the pump's Foot.
+- **Does a shaft spoil a seal that it's drawn through?** Today it doesn't, so the fan's Rotor buys no
+  felt seals, and the hub's Axle no dust seal or O-rings. Nor can a seal in a subassembly be tied to a
+  part outside it.
+- **Should a subassembly that's opened in place count as coming off?** Today its own tools aren't
+  listed, and copies that are stacked over it stay on. A tie to the whole of it gives both.
+
 ## Using it
 
 - **Choose a part** by clicking it, or in the tree or the search. If it has several copies, replace
@@ -21,8 +34,8 @@ Chromium. The picture needs WebGL 2, and the lists work without it.
 - **All parts** gives each total, with its arithmetic.
 - **Edit** changes the chosen part's shapes, quantity, position and tools, and what it fastens, blocks,
   seals or hides. Choose an assembly to add to it. Changes are saved in the browser, and can be undone.
-- **Share it.** Print the job, or send its address. An address doesn't carry your edits, so for those,
-  download the machine. A file opens as Your own.
+- **Share it.** Print the tab that's open, or send the job's address. An address doesn't carry your
+  edits, so for those, download the machine. A file opens as Your own.
 
 ## Describing a subassembly
 
@@ -63,7 +76,7 @@ names in parentheses.
 - **Each step has the right count.** To replace all copies, that's every copy in that place. To replace
   one, it's 1 for the chosen part and each subassembly round it, and otherwise the quantity in one
   assembly. (`plan_job`)
-- **No copy is taken from under others of its stack.** They come off first, in the same step, and are
+- **A copy that comes off a stack takes those numbered before it too,** in the same step. They're
   bought only if they're single-use. (`plan_job`)
 - **The tools are just those of the steps' parts,** and each is listed once. (`plan_job`)
 - **A single-use seal is spoiled by the first step that opens its joint,** unless it's off already, and
@@ -71,6 +84,7 @@ names in parentheses.
 - **The list to buy is exact.** It has the chosen part and each single-use part that's removed or
   spoiled, counted once, and nothing else. No count is 0, or more than the machine has. (`plan_job`,
   `shopping_list`)
+- **Deleting a part forgets no kind of part that wasn't in it.** (`without`)
 
 The proofs start from a machine's lists, and stop at the values that the views are given. They don't
 say that the lists match the shapes, or that the page asks for the right job and draws it.
@@ -84,7 +98,9 @@ These are only tested.
 - That on the machines that come with the page, no job takes off or spoils a part that isn't in the
   way, or takes a part out through one that's still on. Every job is checked against a rough model of
   the shapes, in which a part is in the way of one that it touches or that would hit it. The few
-  needs that shapes don't show, such as room for pliers, are in samples/against_picture.tests.
+  needs that shapes don't show, such as room for pliers, are in samples/against_picture.tests. That
+  check takes a part's copies together, so it passes the fan's four screws for one foot.
+- That the copies numbered before one in a stack are just those in its path in the picture.
 - That those jobs list the tools that they need. No job gets round a subassembly's tools, or starts
   without a tool. Which tool a part takes was judged by hand.
 - That a machine is refused only when it's at fault, as when two parts each wait for the other, and
@@ -92,6 +108,7 @@ These are only tested.
   every piece, and compares their jobs too.
 - Each step's words, the order of the tools and purchases, the arithmetic beside a total, and the
   number of parts in an assembly.
+- Which other uses of a part are shown.
 - Writing an address as text, and reading it back.
 - Editing, saving, undo, files, and all that's drawn. Tests read back the lists and the canvas's pixels.
 
@@ -111,6 +128,8 @@ These are only tested.
 - Copies are a stack if they have a spacing, and don't come off outward. They're numbered from the top.
   If a stacked subassembly is opened where it is, the others stay on.
 - An edit or a file that would jam the machine is refused, and the loop is named.
+- A change is refused if another tab has changed that machine, and this one hasn't shown it yet.
+- A saved machine that can't be read goes back to its original, and the others are kept.
 - A machine has at most 500 parts and assemblies, in 8 levels. A quantity runs from 1 to 99.
 
 ## The code
