@@ -1,5 +1,8 @@
-import test_tabs { css, open_tab, role }
-import ../helpers { NoGraphics, chosen, find, instructions, purchases, tools }
+import json
+import test_tabs { BrowserTab, css, open_tab, role }
+import ../helpers { NoGraphics, chosen, find, instructions, open_text, purchases, tools }
+import ../rules/design { Design }
+import ../rules/fixtures { stages, stages_with_nut }
 import ../stage/painter { Graphics }
 
 with test_tabs, Graphics = NoGraphics {}
@@ -96,4 +99,54 @@ test "the keyboard can choose any copy of a part, as a click in the picture can"
   expect tab.value("Which Foot") == "2"
   expect instructions(tab) == ["Undo Foot screw", "Remove Washer, after the 1 stacked over it"]
   expect purchases(tab) == ["1 × Washer M4"]
+}
+
+fn open_job(design: Design, part: Str) -> BrowserTab {
+  tab = open_tab("/")
+  open_text(tab, json.encode(design))
+  find(tab, part)
+  tab
+}
+
+test "a stage is lifted out of its stack, with those over it, before it's opened" {
+  (which, lift) = each(
+    ("3 of 3", "Lift out Stage to open, after the 2 stacked over it"),
+    ("1 of 3", "Lift out Stage to open"),
+  )
+  tab = open_job(stages(), "disc")
+  tab.type("Which Stage", which)
+  expect instructions(tab) == [lift, "Remove Ring", "Remove Disc"]
+  expect tools(tab) == ["Puller", "Pliers"]
+  expect purchases(tab) == ["1 × Disc", "1 × Ring single use"]
+}
+
+test "every stage is lifted out to replace every disc, in a machine that was saved too" {
+  tab = open_job(stages(), "disc")
+  tab.reload()
+  tab.click("Replace all 3")
+  expect instructions(tab) == ["Lift out 3 × Stage to open", "Remove 3 × Ring", "Remove 3 × Disc"]
+  expect purchases(tab) == ["3 × Disc", "3 × Ring single use"]
+}
+
+test "what holds any part of a stacked stage comes off before the stage does" {
+  tab = open_job(stages_with_nut(), "ring")
+  tab.type("Which Stage", "2 of 3")
+  expect instructions(tab)
+    == ["Undo Nut", "Lift out Stage to open, after the 1 stacked over it", "Remove Ring"]
+  expect tools(tab) == ["Wrench", "Puller", "Pliers"]
+  expect purchases(tab) == ["1 × Ring single use"]
+}
+
+test "stages that come off outward aren't a stack, and are opened where they are" {
+  var design = stages()
+  design.items["machine"].slots[0].seat.exit = :outward
+  tab = open_job(design, "disc")
+  tab.type("Which Stage", "3 of 3")
+  expect instructions(tab) == ["Remove Ring", "Remove Disc"] and tools(tab) == ["Pliers"]
+}
+
+test "one stage isn't a stack, though it has a spacing" {
+  var design = stages()
+  design.items["machine"].slots[0].quantity = 1
+  expect instructions(open_job(design, "disc")) == ["Remove Ring", "Remove Disc"]
 }

@@ -1,5 +1,5 @@
 import ./design { Design, Item }
-import ./drafting { assembly, slot }
+import ./drafting { assembly, fastener, hex, part, ring, seal, slot, tube }
 
 // An engine has two heads, and each head has three valves.
 pub fn engine() -> Design {
@@ -38,4 +38,23 @@ pub fn engine() -> Design {
       ("stem", Item { name: "Stem", role: :part }),
     ]),
   }
+}
+
+// Three stages are stacked along the axis, and nothing holds them.
+pub fn stages() -> Design {
+  Design {
+    items: Map.of_pairs([
+      ("machine", assembly("Booster", [slot("stage", 0, :left, quantity: 3, pitch: 20)])),
+      ("stage", assembly("Stage", [slot("ring", 8, blocks: "disc"), slot("disc")], ["Puller"])),
+      ("ring", seal("Ring", "", :rubber, [ring(0, 6, 40)], ["Pliers"])),
+      ("disc", part("Disc", :steel, [tube(0, 8, 60, 16)])),
+    ]),
+  }
+}
+
+pub fn stages_with_nut() -> Design {
+  var design = stages()
+  design.items["nut"] = fastener("Nut", "", "Wrench", [hex(0, 10, 27, 16)])
+  design.items["machine"].slots.push(slot("nut", -16, :left, fastens: "stage/disc"))
+  design
 }
