@@ -1,9 +1,9 @@
 // What it takes to replace a part: the steps, the tools and the things to buy.
-import ./address { Address, Id, is_within }
+import ./address { Address, Id, is_inside, is_within }
 import ./design { Name }
 import ./job_spec {
-  are_among, are_tools_of, copies_over, copies_removed, copies_spoiled, copies_used, includes,
-  is_spent, is_spoiled, lists_its_breaks, opens_joint, share, total_used,
+  are_among, are_tools_of, copies_at_hand, copies_over, copies_removed, copies_spoiled, copies_used, includes,
+  is_spent, is_spoiled, is_stack, lists_its_breaks, opens_joint, share, total_at_hand, total_used, unstacks,
 }
 import ./machine { Machine }
 import ./places { Count, Place, max_pieces, quantity_in_machine }
@@ -43,6 +43,24 @@ pub fn plan_job(machine: Machine, target: Address, scope: Scope, copies: [Int] =
   // No copy is taken from under others that stay on.
   claim every step in result.steps {
     step.covers == copies_over(step.place, target, scope, copies)
+  }
+
+  // No step takes a part out of a subassembly while other copies of it are stacked over that one.
+  claim every at, step in result.steps {
+    every stack in machine.places {
+      if is_stack(stack) and is_inside(step.place.address, stack.address) {
+        unstacks(result.steps[..at], stack, scope, copies)
+      }
+    }
+  }
+
+  // A copy that comes off only because it's in the way stays whole, and nothing in it is bought.
+  claim every step in result.steps {
+    step.count + step.covers <= copies_at_hand(step.place, target, scope)
+  }
+
+  claim every item, count in result.purchases {
+    count <= total_at_hand(machine, item, target, scope)
   }
 
   // No step asks for more copies than there are, or for none.

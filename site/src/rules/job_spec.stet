@@ -1,6 +1,6 @@
 // What a job should come to, in the terms that plan_job's claims use. These judge the planner, so
 // they must not call its helpers, or Link's methods.
-import ./address { Address, Id, is_within, overlap }
+import ./address { Address, Id, is_inside, is_within, overlap, parent_of }
 import ./design { Name }
 import ./job { Scope, Step }
 import ./machine { Machine }
@@ -17,10 +17,32 @@ pub spec fn copies_removed(place: Place, target: Address, scope: Scope) -> Int {
 }
 
 // Copies that are in a row along the axis, and slide off along it, can only leave in turn.
+pub spec fn is_stack(place: Place) -> Bool {
+  seat = place.slot.seat
+  place.slot.quantity >= 2 and seat.pitch > 0.0 and seat.exit is :left | :right | :backward
+}
+
 pub spec fn copies_over(place: Place, target: Address, scope: Scope, copies: [Int]) -> Int {
-  is_stack = place.slot.seat.pitch > 0.0 and place.slot.seat.exit is :left | :right | :backward
   is_singled_out = scope == :one_copy and is_within(target, place.address)
-  if is_stack and is_singled_out { copies.get(place.address.size - 1) else 0 } else { 0 }
+  if is_stack(place) and is_singled_out { copies.get(place.address.size - 1) else 0 } else { 0 }
+}
+
+// Whether these steps take a stack off, from its top down to the last copy that the job opens.
+pub spec fn unstacks(steps: [Step], stack: Place, scope: Scope, copies: [Int]) -> Bool {
+  wanted = copies.get(stack.address.size - 1) else 0
+  depth = if scope == :all_copies { stack.count } else { wanted + 1 }
+  any step in steps { step.place.address == stack.address and step.count + step.covers == depth }
+}
+
+// How many of a place's parts are directly in a copy of an assembly that has a chosen part in it.
+// The rest are in subassemblies that the job has no call to open.
+pub spec fn copies_at_hand(place: Place, target: Address, scope: Scope) -> Int {
+  if place.address != target and not is_inside(target, parent_of(place.address)) { return 0 }
+  if scope == :all_copies { place.count } else { place.slot.quantity }
+}
+
+pub spec fn total_at_hand(machine: Machine, item: Id, target: Address, scope: Scope) -> Int {
+  machine.places.sum(place => share(place, item, copies_at_hand(place, target, scope)))
 }
 
 pub spec fn are_tools_of(steps: [Step], tools: [Name]) -> Bool {

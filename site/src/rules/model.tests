@@ -1,7 +1,7 @@
 // Compares generated machines with a slow model, which lays out every physical piece and counts
 // them. It's written from README.md, and shares nothing with the planner or its claims.
 import ./address { read_address }
-import ./design { Bond, Design, Item, Tie }
+import ./design { Bond, Design, Exit, Item, Seat, Tie }
 import ./drafting { assembly, slot }
 import ./flaw { Flaw }
 import ./job { Scope, plan_job }
@@ -14,22 +14,36 @@ type Kind = machine | outer | inner | bolt | ring
 type Few = Int where 1 <= it <= 3
 data Member { parent: u8, kind: u8, quantity: Few }
 data Knot { holder: u8, bond: Bond, held: u8 }
+data Row { parent: u8, member: u8, exit: Exit }
 
 // A path is written as in "motor/rotor/", so whatever is in a unit starts with that unit's path.
-// `is_in_first` says that the piece is in the first copy of each assembly round it.
-data Piece { path: Text, item: Text, number: Int, is_in_first: Bool }
+// `chosen` has the copy that a job on one would choose, for each id in the path, and `is_in_chosen`
+// says that the piece is in that copy of each assembly round it.
+data Piece {
+  path: Text,
+  item: Text,
+  number: Int = 0,
+  chosen: List<Int> = [],
+  is_in_chosen: Bool = true,
+  is_stacked: Bool = false,
+}
+
 data Hold { from: Text, bond: Bond, to: Text }
 data Model { pieces: List<Piece> = [], holds: List<Hold> = [] }
 
-fn model_of(design: Design) -> Model {
+fn Piece.chosen_number(self) -> Int { @chosen.last() else 0 }
+fn Piece.is_chosen(self) -> Bool { @is_in_chosen and @number == @chosen_number() }
+
+// `picks` decides which copy is chosen at each level.
+fn model_of(design: Design, picks: [u8] = []) -> Model {
   var model = Model {}
-  model.lay_out(design, Piece { path: "", item: "machine", number: 0, is_in_first: true })
+  model.lay_out(design, picks, Piece { path: "", item: "machine" })
   model
 }
 
-fn Model.lay_out(edit self, design: Design, piece: Piece) {
+fn Model.lay_out(edit self, design: Design, picks: [u8], piece: Piece) {
   @pieces.push(piece)
-  is_in_first = piece.is_in_first and piece.number == 0
+  is_in_chosen = piece.is_chosen()
   for member in design.items[piece.item].slots {
     path = "{piece.path}{member.id}/"
     for tie in member.ties {
@@ -37,23 +51,25 @@ fn Model.lay_out(edit self, design: Design, piece: Piece) {
       @holds.push_unique(Hold { from: path, bond: tie.bond, to })
     }
 
+    chosen = piece.chosen + [Int(picks.get(piece.chosen.size) else 0) % member.quantity]
+    is_stacked = member.quantity > 1 and member.seat.pitch != 0.0 and member.seat.exit != :outward
     for number in 0..member.quantity {
-      @lay_out(design, Piece { path, item: member.item, number, is_in_first })
+      inner = Piece { path, item: member.item, number, chosen, is_in_chosen, is_stacked }
+      @lay_out(design, picks, inner)
     }
   }
 }
 
 // One piece from each place, apart from the whole machine.
-fn Model.firsts(self) -> List<Piece> {
-  @pieces[1..].filter(piece => piece.is_in_first and piece.number == 0)
-}
+fn Model.targets(self) -> List<Piece> { @pieces[1..].filter(piece => piece.is_chosen()) }
 
 fn Hold.is_pulled_by(self, unit: Str) -> Bool {
   (unit.starts_with(@to) or @to.starts_with(unit)) and not @from.starts_with(unit)
 }
 
 fn Model.in_the_way(self, unit: Str) -> List<Text> {
-  var found = List<Text>()
+  stacks = @pieces.filter(piece => piece.is_stacked and unit.starts_with(piece.path))
+  var found = stacks.map(stack => stack.path).filter(path => path != unit)
   for hold in @holds {
     if not hold.is_pulled_by(unit) or hold.bond == :seals { continue }
     if hold.bond != :hides { found.push(copy hold.from) }
@@ -77,7 +93,7 @@ fn Model.all_before(self, unit: Str) -> List<Text> {
   found
 }
 
-fn design_from(members: [Member], knots: [Knot], is_inner_single_use: Bool) -> Design {
+fn design_from(members: [Member], knots: [Knot], rows: [Row], is_inner_single_use: Bool) -> Design {
   var design = Design {
     items: Map.of_pairs([
       ("machine", assembly("Machine", [slot("outer", quantity: 2), slot("ring")])),
@@ -96,18 +112,23 @@ fn design_from(members: [Member], knots: [Knot], is_inner_single_use: Bool) -> D
     design.items[Kind.all[parent].name].slots.push(added)
   }
 
-  firsts = model_of(design).firsts()
+  for row in rows.first_items(5) {
+    edit slots = design.items[Kind.all[row.parent % 3].name].slots
+    slots[row.member % slots.size].seat = Seat { pitch: 5, exit: row.exit }
+  }
+
+  targets = model_of(design).targets()
   for knot in knots.first_items(10) {
-    from = firsts[knot.holder % firsts.size].path
+    from = targets[knot.holder % targets.size].path
     id = read_address(from).last() else panic("only the whole machine has no id")
     parent = from[..from.size - id.size - 1]
-    near = firsts.filter(
+    near = targets.filter(
       piece => piece.path.starts_with(parent)
         and piece.path != parent
         and not piece.path.starts_with(from)
     )
     to = read_address(near[knot.held % near.size].path[parent.size..])
-    owner = firsts.first_where(piece => piece.path == parent)?.item else "machine"
+    owner = targets.first_where(piece => piece.path == parent)?.item else "machine"
     for edit holder in design.items[owner].slots {
       if holder.id == id { holder.ties.push(Tie { bond: knot.bond, to }) }
     }
@@ -120,20 +141,26 @@ fn path_of(place: Place) -> Text { place.address.map(id => "{id}/").join("") }
 
 fn check_job(machine: Machine, model: Model, target: Piece, scope: Scope) {
   address = read_address(target.path)
-  job = plan_job(machine, address, scope)
+  job = plan_job(machine, address, scope, target.chosen)
   units = job.steps.map(step => path_of(step.place))
   expect units.sorted() == (model.all_before(target.path) + [target.path]).sorted()
 
-  reached = model.pieces.filter(piece => scope == :all_copies or piece.is_in_first)
+  reached = model.pieces.filter(piece => scope == :all_copies or piece.is_in_chosen)
   removed = reached.filter(piece => {
-    is_spared = scope == :one_copy and target.path.starts_with(piece.path) and piece.number > 0
+    is_spared = scope == :one_copy and target.path.starts_with(piece.path) and not piece.is_chosen()
     units.has(piece.path) and not is_spared
+  })
+
+  covers = reached.filter(piece => {
+    is_over = piece.is_stacked and piece.number < piece.chosen_number()
+    is_over and units.has(piece.path) and not removed.has(piece)
   })
 
   for at, step in job.steps {
     unit = units[at]
     expect model.in_the_way(unit).all(earlier => units[..at].has(earlier))
     expect step.count == removed.count(piece => piece.path == unit)
+    expect step.covers == covers.count(piece => piece.path == unit)
 
     is_opened = target.path.starts_with(unit) and unit != target.path
     expect instruction(step, address).ends_with("to open") == is_opened
@@ -149,7 +176,7 @@ fn check_job(machine: Machine, model: Model, target: Piece, scope: Scope) {
         and units.any(unit => hold.is_pulled_by(unit))
     )
     if is_single_use {
-      is_spoiled or removed.has(piece)
+      is_spoiled or removed.has(piece) or covers.has(piece)
     } else {
       piece.path == target.path and removed.has(piece)
     }
@@ -164,38 +191,40 @@ fn check_job(machine: Machine, model: Model, target: Piece, scope: Scope) {
 test "a machine is refused only when it's at fault, and its jobs are the model's" (
   members: List<Member>,
   knots: List<Knot>,
+  rows: List<Row>,
+  picks: List<u8>,
   is_inner_single_use: Bool,
   scope: Scope,
 ) {
   set_time_limit(120s)
-  design = design_from(members, knots, is_inner_single_use)
-  model = model_of(design)
-  if model.firsts().any(piece => model.all_before(piece.path).has(piece.path)) {
+  design = design_from(members, knots, rows, is_inner_single_use)
+  model = model_of(design, picks)
+  if model.targets().any(piece => model.all_before(piece.path).has(piece.path)) {
     expect Machine(design) fails Flaw.jammed(_)
     return
   }
 
   machine = Machine(design)
-  for target in model.firsts() { check_job(machine, model, target, scope) }
+  for target in model.targets() { check_job(machine, model, target, scope) }
 }
 
 test "totals, their arithmetic and an assembly's parts agree with a count of the pieces" (
   members: List<Member>,
 ) {
-  machine = Machine(design_from(members, [], false))
+  machine = Machine(design_from(members, [], [], false))
   model = model_of(machine.design)
-  for first in model.firsts() {
-    count = model.pieces.count(piece => piece.item == first.item)
-    expect machine.total(first.item) == count
-    expect worked_out(arithmetic(machine, machine.uses_of(first.item))) == count
+  for target in model.targets() {
+    count = model.pieces.count(piece => piece.item == target.item)
+    expect machine.total(target.item) == count
+    expect worked_out(arithmetic(machine, machine.uses_of(target.item))) == count
 
-    copies = model.pieces.count(piece => piece.path == first.path)
+    copies = model.pieces.count(piece => piece.path == target.path)
     inside = model.pieces.count(
       piece => piece.item is "bolt" | "ring"
-        and piece.path.starts_with(first.path)
-        and piece.path != first.path
+        and piece.path.starts_with(target.path)
+        and piece.path != target.path
     )
-    expect machine.parts_inside(read_address(first.path)) * copies == inside
+    expect machine.parts_inside(read_address(target.path)) * copies == inside
   }
 }
 
