@@ -22,8 +22,6 @@ Chromium. The picture needs WebGL 2, and the lists work without it.
 - **Does a shaft spoil a seal that it's drawn through?** Today it doesn't, so the fan's Rotor buys no
   felt seals, and the hub's Axle no dust seal or O-rings. Nor can a seal in a subassembly be tied to a
   part outside it.
-- **Should a subassembly that's opened in place count as coming off?** Today its own tools aren't
-  listed, and copies that are stacked over it stay on. A tie to the whole of it gives both.
 
 ## Using it
 
@@ -48,6 +46,9 @@ each such tie.
   Motor › Front shield. The bolt still comes off for that part, and for the motor as a whole.
 - **If others do need it lifted out,** say what hides them. The pump's Bracket hides Motor › Front
   shield, so for that part the bracket stays on and the motor is lifted away from it.
+- **A stacked subassembly is always lifted out,** as if it were held as a whole, even for its top copy
+  or to replace them all. Whatever holds any part of it comes off first. That goes for machines that
+  were saved or downloaded earlier too.
 - **A subassembly's tools are listed only when it comes off in one piece.** So give them to the part
   that mounts it as well, as the hub's Cap has the End cap's cone wrench.
 
@@ -64,11 +65,12 @@ names in parentheses.
 - **No step removes a part while something still blocks or fastens it.** That takes in whatever holds
   an assembly round the part, and whatever holds one of a subassembly's parts from outside. (`steps_to`)
 - **A subassembly stays whole unless the chosen part is inside it.** It's lifted out if it's held as a
-  whole, or if the job takes a hidden part from it, and never after it has been opened. (`steps_to`)
+  whole, if its copies are a stack, or if the job takes a hidden part from it, and never after it has
+  been opened. (`steps_to`)
 - **Nothing else comes off.** Every other step fastens or blocks a later one, or is a subassembly that's
-  lifted out for one of those two reasons. (`steps_to`)
+  lifted out for one of those three reasons. (`steps_to`)
 - **The planner goes by your lists.** It has each of their parts once, at the right address, and has
-  every tie and no others. (`Machine`, and address.stet for what's inside what)
+  every tie and stack, and no others. (`Machine`, and address.stet for what's inside what)
 - **Quantities multiply exactly.** A part's total is what its quantities come to, multiplied through
   the assemblies round it and added over its uses. (`Machine.total`)
 - **A shared fastener is counted once.** What it holds has no bearing on its total, and nothing is in
@@ -78,6 +80,10 @@ names in parentheses.
   assembly. (`plan_job`)
 - **A copy that comes off a stack takes those numbered before it too,** in the same step. They're
   bought only if they're single-use. (`plan_job`)
+- **No step takes a part out of a subassembly while other copies are stacked over that one.** An
+  earlier step has taken the stack off, from its top down to that copy. (`plan_job`)
+- **A copy that's only in the way stays whole, and nothing inside it is bought.** No step or purchase
+  is for more of a part than there are in the copies that have a chosen part in them. (`plan_job`)
 - **The tools are just those of the steps' parts,** and each is listed once. (`plan_job`)
 - **A single-use seal is spoiled by the first step that opens its joint,** unless it's off already, and
   by no other. (`plan_job`)
@@ -117,16 +123,17 @@ These are only tested.
 - The plan goes by the lists, and not by the shapes. If a part is in the way, its list has to say so.
 - A part can hold a neighbor, or anything inside a neighbor. So a bolt that joins two subassemblies
   belongs to the assembly round them both.
-- A subassembly is lifted out before it's opened if it's held as a whole, or if the job needs a part
-  of it that's hidden. Otherwise it's opened where it is.
+- A subassembly is lifted out before it's opened if it's held as a whole, if its copies are a stack,
+  or if the job needs a part of it that's hidden. Any other is opened where it is, which doesn't count
+  as coming off, so its tools aren't listed.
 - In the pump and the fan, the rotor comes out before the stator, which would slide over it but leave
   it hanging. The fan's stand carries its nose plate, though it's drawn under the cowl.
 - A single-use part is bought if it's removed, or if something that it seals is pulled away from it.
   Those inside a subassembly that stays whole aren't. The list to buy also has the chosen part.
 - A tie applies to all of a part's copies. To replace one copy, only one of each repeated subassembly
   round it is opened, but every copy of whatever holds it there comes off.
-- Copies are a stack if they have a spacing, and don't come off outward. They're numbered from the top.
-  If a stacked subassembly is opened where it is, the others stay on.
+- Two or more copies are a stack if they have a spacing, and don't come off outward. They're numbered
+  from the top.
 - An edit or a file that would jam the machine is refused, and the loop is named.
 - A change is refused if another tab has changed that machine, and this one hasn't shown it yet.
 - A saved machine that can't be read goes back to its original, and the others are kept.

@@ -135,6 +135,11 @@ test "what holds any part of a stacked stage comes off before the stage does" {
     == ["Undo Nut", "Lift out Stage to open, after the 1 stacked over it", "Remove Ring"]
   expect tools(tab) == ["Wrench", "Puller", "Pliers"]
   expect purchases(tab) == ["1 × Ring single use"]
+  expect tab.texts(css(".steps .notes"))[..2] == [
+    "Wrench Fastens Stage.",
+    "Puller It's in a stack, so it can't be opened where it is. Keep the 1 over it whole. "
+      + "Carry on with it at the bench.",
+  ]
 }
 
 test "stages that come off outward aren't a stack, and are opened where they are" {

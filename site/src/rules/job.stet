@@ -2,9 +2,11 @@
 import ./address { Address, Id, is_inside, is_within }
 import ./design { Name }
 import ./job_spec {
-  are_among, are_tools_of, copies_at_hand, copies_over, copies_removed, copies_spoiled, copies_used, includes,
-  is_spent, is_spoiled, is_stack, lists_its_breaks, opens_joint, share, total_at_hand, total_used, unstacks,
+  are_among, are_tools_of, copies_at_hand, copies_over, copies_removed, copies_spoiled, copies_used,
+  includes, is_spent, is_spoiled, is_stack, lists_its_breaks, opens_joint, share, total_at_hand,
+  total_used, unstacks,
 }
+import ./link { opens_only_for }
 import ./machine { Machine }
 import ./places { Count, Place, max_pieces, quantity_in_machine }
 import ./teardown { lifts_before_opening }
@@ -100,7 +102,7 @@ pub fn plan_job(machine: Machine, target: Address, scope: Scope, copies: [Int] =
 
     place = machine.place(unit)
     count = if scope == :one_copy and is_within(target, unit) { 1 } else { exposed(place, scope) }
-    covers = if scope == :one_copy and is_stacked(place) {
+    covers = if scope == :one_copy and place.is_stacked() {
       copy_wanted(place, target, copies)
     } else {
       0
@@ -126,15 +128,28 @@ pub fn plan_job(machine: Machine, target: Address, scope: Scope, copies: [Int] =
     total_used_is_bounded(machine, units, item, target, scope, copies)
   }
 
+  prove every item: Id {
+    total_used(machine, units, item, target, scope, copies)
+      <= total_at_hand(machine, item, target, scope)
+  } by {
+    total_used_is_at_hand(machine, units, item, target, scope, copies)
+  }
+
+  prove every at, step in steps {
+    every stack in machine.places {
+      if is_stack(stack) and is_inside(step.place.address, stack.address) {
+        unstacks(steps[..at], stack, scope, copies)
+      }
+    }
+  } by {
+    lifting_unstacks(machine, steps[..at], units[..at], stack, target, scope, copies)
+  }
+
   Job { tools: tools_for(steps), purchases: purchases_for(steps, target, scope), steps }
 }
 
 fn copy_wanted(place: Place, target: Address, copies: [Int]) -> Int {
   if is_within(target, place.address) { copies.get(place.address.size - 1) else 0 } else { 0 }
-}
-
-fn is_stacked(place: Place) -> Bool {
-  place.slot.seat.pitch > 0.0 and place.slot.seat.exit != :outward
 }
 
 // How many of a place's parts are in the assemblies that the job opens. To reach one copy of the

@@ -31,7 +31,9 @@ pub spec fn copies_over(place: Place, target: Address, scope: Scope, copies: [In
 pub spec fn unstacks(steps: [Step], stack: Place, scope: Scope, copies: [Int]) -> Bool {
   wanted = copies.get(stack.address.size - 1) else 0
   depth = if scope == :all_copies { stack.count } else { wanted + 1 }
-  any step in steps { step.place.address == stack.address and step.count + step.covers == depth }
+  any step in steps {
+    step.place.address == stack.address and step.count + step.covers == depth
+  }
 }
 
 // How many of a place's parts are directly in a copy of an assembly that has a chosen part in it.

@@ -30,8 +30,10 @@ pub fn Link.puts_first(self, earlier: [Id], unit: [Id]) -> Bool {
     or (@hides(unit) and earlier == @neighbor())
 }
 
-pub spec fn waits_for(links: [Link], unit: Address, earlier: Address) -> Bool {
-  any link in links { link.puts_first(earlier, unit) }
+// A subassembly that's one of the `stacks` is lifted out before it's opened, whatever its links.
+pub spec fn waits_for(links: [Link], stacks: [Address], unit: Address, earlier: Address) -> Bool {
+  (stacks.has(earlier) and is_inside(unit, earlier))
+    or any link in links { link.puts_first(earlier, unit) }
 }
 
 // Whether each assembly that's opened to get at `unit` has to be opened for `target` anyway.
@@ -42,11 +44,14 @@ pub spec fn opens_only_for(unit: Address, target: Address) -> Bool {
 }
 
 // Returns all that has to be off just before `unit` can come off.
-pub fn obstacles(links: [Link], unit: Address) -> List<Address> {
-  claim every earlier: Address { result.has(earlier) == waits_for(links, unit, earlier) }
+pub fn obstacles(links: [Link], stacks: [Address], unit: Address) -> List<Address> {
+  claim every earlier: Address {
+    result.has(earlier) == waits_for(links, stacks, unit, earlier)
+  }
+
   claim every earlier in result { opens_only_for(earlier, unit) }
 
-  var found = List<Address>()
+  var found = stacks.filter(stack => is_inside(unit, stack))
   for link in links {
     if link.hides(unit) { found.push(link.neighbor()) }
     if not link.holds(unit) { continue }

@@ -2,6 +2,7 @@
 import ./address { Address, Id, is_inside, is_within, overlap, parent_of }
 import ./design { Design, Tie, whole_machine }
 import ./flaw { Flaw }
+import ./job_spec { is_stack }
 import ./link { Link }
 import ./places { Place, are_places_of, quantity_in_machine, total_of, unfold }
 import ./teardown { Teardown, goes_inward, lifts_before_opening }
@@ -27,6 +28,8 @@ pub type Machine {
   claim every link in @teardown.links {
     @positions.has(link.to) and any place in @places { is_tie_of(link, place) }
   }
+  // It's told of every stack, and takes no other place for one.
+  claim every place in @places { @teardown.stacks.has(place.address) == is_stack(place) }
 
 spec fn is_index_of(positions: Map<Address, Int>, places: [Place]) -> Bool {
   (every at, place in places { positions.get(place.address) == at })
@@ -57,8 +60,9 @@ pub fn Machine.new(take design: Design) -> Machine fails Flaw {
     links.append(links_from(place, positions))
   }
 
+  stacks = places.filter(place => place.is_stacked()).map(place => place.address)
   proof places_go_inward(design, places, places.size)
-  teardown = Teardown(places.map(place => place.address), links) catch jam {
+  teardown = Teardown(places.map(place => place.address), links, stacks) catch jam {
     fail Flaw.jammed(jam.units.map(unit => places[positions[unit]].name()))
   }
 

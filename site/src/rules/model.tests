@@ -163,9 +163,13 @@ fn check_job(machine: Machine, model: Model, target: Piece, scope: Scope) {
     expect step.covers == covers.count(piece => piece.path == unit)
 
     is_opened = target.path.starts_with(unit) and unit != target.path
-    expect instruction(step, address).ends_with("to open") == is_opened
+    after = if step.covers == 0 { "" } else { ", after the {step.covers} stacked over it" }
+    expect instruction(step, address).ends_with("to open{after}") == is_opened
     expect instruction(step, address).contains("{step.count} × ") == (step.count > 1)
     expect purpose(machine, job.steps, at).contains("at the bench") == is_opened
+
+    is_stacked = model.pieces.any(piece => piece.path == unit and piece.is_stacked)
+    expect purpose(machine, job.steps, at).contains("in a stack") == (is_opened and is_stacked)
   }
 
   used = reached.filter(piece => {

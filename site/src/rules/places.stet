@@ -19,6 +19,11 @@ pub fn Place.name(self) -> Text {
 
 pub fn Place.is_assembly(self) -> Bool { @item.role == :assembly }
 
+// The copies in a stack can only come off in turn.
+pub fn Place.is_stacked(self) -> Bool {
+  @slot.quantity > 1 and @slot.seat.pitch > 0.0 and @slot.seat.exit != :outward
+}
+
 const outermost = Slot { id: whole_machine, item: whole_machine }
 
 // How many of an item a slot accounts for: its quantity, times what's in one of its copies.

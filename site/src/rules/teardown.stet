@@ -5,14 +5,19 @@ import ./link { Link, obstacles, opens_only_for, waits_for }
 // Each of these waits for the next to come off, and the last waits for the first.
 pub data Jam { units: List<Address> }
 
-// An order in which the whole machine can be stripped. Each job follows a part of it.
-pub type Teardown { pub readonly links: List<Link>, pub readonly order: List<Address> }
-  claim is_workable(@links, @order)
+// An order in which the whole machine can be stripped. Each job follows a part of it. `stacks` has
+// the places whose copies are stacked.
+pub type Teardown {
+  pub readonly links: List<Link>,
+  pub readonly stacks: List<Address>,
+  pub readonly order: List<Address>,
+}
+  claim is_workable(@links, @stacks, @order)
 
-spec fn is_workable(links: [Link], steps: [Address]) -> Bool {
+spec fn is_workable(links: [Link], stacks: [Address], steps: [Address]) -> Bool {
   has_no_repeats(steps) and every at in 0..steps.size {
     every earlier: Address {
-      if waits_for(links, steps[at], earlier) { steps[..at].has(earlier) }
+      if waits_for(links, stacks, steps[at], earlier) { steps[..at].has(earlier) }
     }
   }
 }
@@ -41,19 +46,24 @@ pub spec fn lifts_before_opening(steps: [Address]) -> Bool {
   }
 }
 
-// Whether `unit` is at one end of a link, or is an assembly round the part that's held.
-pub spec fn is_named_by(links: [Link], unit: Address) -> Bool {
-  any link in links { unit == link.from or is_within(link.to, unit) }
+// Whether `unit` is a stack, is at one end of a link, or is an assembly round the part that's held.
+pub spec fn is_named_by(links: [Link], stacks: [Address], unit: Address) -> Bool {
+  stacks.has(unit) or any link in links { unit == link.from or is_within(link.to, unit) }
 }
 
-pub fn Teardown.new(units: [Address], take links: List<Link>) -> Teardown fails Jam {
+pub fn Teardown.new(
+  units: [Address],
+  take links: List<Link>,
+  take stacks: List<Address>,
+) -> Teardown fails Jam {
+  claim if succeeds { result.links == links and result.stacks == stacks }
   claim if succeeds {
-    result.links == links and every unit in units { result.order.has(unit) }
+    every unit in units { result.order.has(unit) }
   }
 
   claim if succeeds and goes_inward(units) { lifts_before_opening(result.order) }
   claim if succeeds {
-    every unit in result.order { units.has(unit) or is_named_by(links, unit) }
+    every unit in result.order { units.has(unit) or is_named_by(links, stacks, unit) }
   }
 
   var order = List<Address>()
@@ -61,20 +71,26 @@ pub fn Teardown.new(units: [Address], take links: List<Link>) -> Teardown fails 
     invariant every done in units[..at] { order.has(done) }
     invariant if goes_inward(units) { goes_inward(order) }
 
-    free(links, unit, [], edit order)
+    free(links, stacks, unit, [], edit order)
   }
 
-  Teardown { links, order }
+  Teardown { links, stacks, order }
 }
 
 // Adds `unit` to the order, after all that it waits for. `waiting` is the chain that led to it.
-fn free(links: [Link], unit: Address, waiting: [Address], edit order: List<Address>) fails Jam {
-  proved require is_workable(links, order)
-  claim is_workable(links, order)
+fn free(
+  links: [Link],
+  stacks: [Address],
+  unit: Address,
+  waiting: [Address],
+  edit order: List<Address>,
+) fails Jam {
+  proved require is_workable(links, stacks, order)
+  claim is_workable(links, stacks, order)
   claim every done in old order { order.has(done) }
   claim if succeeds { order.has(unit) }
   claim every done in order {
-    (old order).has(done) or done == unit or is_named_by(links, done)
+    (old order).has(done) or done == unit or is_named_by(links, stacks, done)
   }
 
   claim if goes_inward(old order) and has_assemblies_of(old order, unit) { goes_inward(order) }
@@ -83,15 +99,15 @@ fn free(links: [Link], unit: Address, waiting: [Address], edit order: List<Addre
   if waiting.find(unit) is some(start) { fail Jam { units: waiting[start..] } }
 
   chain = waiting + [unit]
-  in_the_way = obstacles(links, unit)
+  in_the_way = obstacles(links, stacks, unit)
   for at, obstacle in in_the_way {
     invariant every done in in_the_way[..at] { order.has(done) }
-    invariant every done in order { (old order).has(done) or is_named_by(links, done) }
+    invariant every done in order { (old order).has(done) or is_named_by(links, stacks, done) }
     invariant if goes_inward(old order) and has_assemblies_of(old order, unit) {
       goes_inward(order)
     }
 
-    free(links, obstacle, chain, edit order)
+    free(links, stacks, obstacle, chain, edit order)
   }
 
   order.push_unique(unit)
@@ -131,6 +147,13 @@ pub fn Teardown.steps_to(self, target: Address) -> List<Address> {
     }
   }
 
+  // So is one whose copies are stacked.
+  claim every at in 0..result.size {
+    every stack in @stacks {
+      if is_inside(result[at], stack) { result[..at].has(stack) }
+    }
+  }
+
   // A subassembly stays whole unless the target is inside it.
   claim every step in result {
     every assembly: Address {
@@ -144,12 +167,12 @@ pub fn Teardown.steps_to(self, target: Address) -> List<Address> {
   claim has_no_repeats(result)
 
   // Nothing else comes off unless a later step needs it off.
-  claim every at in 0..result.size - 1 { is_needed_later(@links, result, at) }
+  claim every at in 0..result.size - 1 { is_needed_later(@links, @stacks, result, at) }
 
   needed = @needed_for(target)
   var steps = List<Address>()
   for at, unit in @order {
-    invariant is_workable(@links, steps)
+    invariant is_workable(@links, @stacks, steps)
     invariant if lifts_before_opening(@order) { lifts_before_opening(steps) }
     invariant every other: Address {
       steps.has(other) == (needed.has(other) and @order[..at].has(other))
@@ -160,27 +183,30 @@ pub fn Teardown.steps_to(self, target: Address) -> List<Address> {
     if needed.has(unit) { steps.push(copy unit) }
   }
 
-  prove every at in 0..steps.size - 1 { is_needed_later(@links, steps, at) } by {
+  prove every at in 0..steps.size - 1 { is_needed_later(@links, @stacks, steps, at) } by {
     prove every later in needed {
-      if waits_for(@links, later, steps[at]) { is_needed_later(@links, steps, at) }
+      if waits_for(@links, @stacks, later, steps[at]) {
+        is_needed_later(@links, @stacks, steps, at)
+      }
     } by {
-      awaited_is_needed(@links, steps, at, later)
+      awaited_is_needed(@links, @stacks, steps, at, later)
     }
   }
 
   steps
 }
 
-spec fn is_needed_later(links: [Link], steps: [Address], at: Int) -> Bool {
+spec fn is_needed_later(links: [Link], stacks: [Address], steps: [Address], at: Int) -> Bool {
   require 0 <= at < steps.size
 
   any later in at + 1..steps.size {
-    any link in links { is_reason_to_remove(link, steps[at], steps[later]) }
+    is_opened_stack = stacks.has(steps[at]) and is_inside(steps[later], steps[at])
+    is_opened_stack or any link in links { is_reason_to_remove(link, steps[at], steps[later]) }
   }
 }
 
-// The only reasons to take `step` off on the way to `later`. This judges the planner, so it must
-// not call Link's methods, as the planner does.
+// The only reasons that a link gives to take `step` off on the way to `later`. This judges the
+// planner, so it must not call Link's methods, as the planner does.
 spec fn is_reason_to_remove(link: Link, step: Address, later: Address) -> Bool {
   match link.bond {
     :fastens | :blocks => {
@@ -196,10 +222,16 @@ spec fn is_reason_to_remove(link: Link, step: Address, later: Address) -> Bool {
   }
 }
 
-proof fn awaited_is_needed(links: [Link], steps: [Address], at: Int, waiter: Address) {
-  require is_workable(links, steps) and 0 <= at < steps.size
-  require steps.has(waiter) and waits_for(links, waiter, steps[at])
-  claim is_needed_later(links, steps, at)
+proof fn awaited_is_needed(
+  links: [Link],
+  stacks: [Address],
+  steps: [Address],
+  at: Int,
+  waiter: Address,
+) {
+  require is_workable(links, stacks, steps) and 0 <= at < steps.size
+  require steps.has(waiter) and waits_for(links, stacks, waiter, steps[at])
+  claim is_needed_later(links, stacks, steps, at)
 
   if steps.find(waiter) is some(later) {
     // The step comes before what waits for it, and isn't there twice.
@@ -212,9 +244,14 @@ proof fn awaited_is_needed(links: [Link], steps: [Address], at: Int, waiter: Add
   }
 }
 
-spec fn has_obstacles_of(units: [Address], links: [Link], unit: Address) -> Bool {
+spec fn has_obstacles_of(
+  units: [Address],
+  links: [Link],
+  stacks: [Address],
+  unit: Address,
+) -> Bool {
   every earlier: Address {
-    if waits_for(links, unit, earlier) { units.has(earlier) }
+    if waits_for(links, stacks, unit, earlier) { units.has(earlier) }
   }
 }
 
@@ -226,26 +263,26 @@ spec fn Teardown.is_due_by(self, unit: Address, target: Address) -> Bool {
 fn Teardown.needed_for(self, target: Address) -> List<Address> {
   proved require @order.has(target)
   claim result.has(target)
-  claim every unit in result { has_obstacles_of(result, @links, unit) }
+  claim every unit in result { has_obstacles_of(result, @links, @stacks, unit) }
   claim every unit in result { @is_due_by(unit, target) and opens_only_for(unit, target) }
   claim every unit in result {
-    unit == target or any later in result { waits_for(@links, later, unit) }
+    unit == target or any later in result { waits_for(@links, @stacks, later, unit) }
   }
 
   var needed: List<Address> = [target]
   var left = @order.size
   while left > 0 {
     invariant every at in left..@order.size {
-      if needed.has(@order[at]) { has_obstacles_of(needed, @links, @order[at]) }
+      if needed.has(@order[at]) { has_obstacles_of(needed, @links, @stacks, @order[at]) }
     }
 
     invariant every unit in needed { @is_due_by(unit, target) and opens_only_for(unit, target) }
     invariant every unit in needed {
-      unit == target or any later in needed { waits_for(@links, later, unit) }
+      unit == target or any later in needed { waits_for(@links, @stacks, later, unit) }
     }
 
     left -= 1
-    if needed.has(@order[left]) { needed.append(obstacles(@links, @order[left])) }
+    if needed.has(@order[left]) { needed.append(obstacles(@links, @stacks, @order[left])) }
   }
 
   needed

@@ -13,7 +13,7 @@ fn plan(target: Str, lines: [Str]) -> List<Text> {
   })
 
   units = links.flat_map(link => [link.from, link.to]) + [read_address(target)]
-  Teardown(units, links).steps_to(read_address(target)).map(step => write_address(step))
+  Teardown(units, links, []).steps_to(read_address(target)).map(step => write_address(step))
 }
 
 test "only what's in the way comes off" {
@@ -95,10 +95,10 @@ test "a machine is refused only if it's really jammed" (ties: List<(Spot, Bond, 
   }
 
   units = links.flat_map(link => [link.from, link.to])
-  _ = Teardown(units, links) catch jam {
+  _ = Teardown(units, links, []) catch jam {
     expect not can_be_stripped(units, links)
     for at, unit in jam.units {
-      expect obstacles(links, unit).has(jam.units[(at + 1) % jam.units.size])
+      expect obstacles(links, [], unit).has(jam.units[(at + 1) % jam.units.size])
     }
 
     return

@@ -28,9 +28,19 @@ pub fn purpose(machine: Machine, steps: [Step], at: Int) -> Text {
   links = machine.teardown.links.filter(link => link.from == steps[at].place.address)
   freed: read Step? =
     steps[at + 1..].first_where(later => links.any(link => link.holds(later.place.address)))
-  next = freed else return "Carry on with it at the bench."
+  next = freed else return why_lifted_out(steps[at])
   is_fastened = links.any(link => link.bond == :fastens and link.holds(next.place.address))
   "{if is_fastened { "Fastens" } else { "Blocks" }} {next.place.name()}."
+}
+
+fn why_lifted_out(step: Step) -> Text {
+  var words = ""
+  if step.place.is_stacked() {
+    words.add("It's in a stack, so it can't be opened where it is. ")
+  }
+
+  if step.covers > 0 { words.add("Keep the {step.covers} over it whole. ") }
+  words + "Carry on with it at the bench."
 }
 
 // Says what a tie to a whole subassembly does to the jobs inside it, and how to avoid that.

@@ -1,6 +1,7 @@
 import ../rules/address { parent_of, read_address, write_address }
 import ../rules/design { Design, Exit }
 import ../rules/drafting { assembly, part, slot, tube }
+import ../rules/fixtures { stages }
 import ../rules/job { plan_job }
 import ../samples/samples { Sample }
 import ./pieces { pieces_of }
@@ -145,4 +146,12 @@ test "of a stack of subassemblies, only the one that's opened goes to the bench"
   bench = three_of("carrier", :right, 5, 2)
   last = at_step(bench.machine, bench.pieces, bench.choice, bench.steps, 2)
   expect last.poses.map(pose => pose.is_shown) == [false, false, true, false]
+}
+
+test "a stage that nothing holds moves off whole with those over it, and the one under it stays" {
+  bench = bench_of(stages(), "stage/disc", [1, 0])
+  offsets = at_step(bench.machine, bench.pieces, bench.choice, bench.steps, 0).poses
+    .map(pose => pose.offset)
+  expect offsets[0].x < 0.0
+  expect offsets == List.filled(4, offsets[0]) + List.filled(2, Vector {})
 }

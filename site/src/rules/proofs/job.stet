@@ -1,4 +1,5 @@
-// Why a list to buy that's added up step by step comes to what's used up place by place.
+// The lemmas for plan_job. Most show why a list to buy that's added up step by step comes to what's
+// used up place by place.
 part of job
 
 // A sum over some places is a sum over them all, in which the others count for nothing.
@@ -141,4 +142,49 @@ proof fn spent_is_removed_or_spoiled(machine: Machine, order: [Address], seal: P
     // The first step that spends the seal finds it sound.
     prove not is_spent(machine, order[..first], seal.address)
   }
+}
+
+// A seal can only be spoiled from inside its own assembly, so one that stays whole loses nothing.
+proof fn total_used_is_at_hand(
+  machine: Machine,
+  order: [Address],
+  item: Id,
+  target: Address,
+  scope: Scope,
+  copies: [Int],
+) {
+  require every step in order { opens_only_for(step, target) }
+  require every place in machine.places {
+    0 <= copies_over(place, target, scope, copies) < place.slot.quantity
+  }
+
+  claim total_used(machine, order, item, target, scope, copies)
+    <= total_at_hand(machine, item, target, scope)
+
+  prove every place in machine.places {
+    copies_used(machine, order, place, target, scope, copies)
+      <= copies_at_hand(place, target, scope)
+  }
+}
+
+proof fn lifting_unstacks(
+  machine: Machine,
+  steps: [Step],
+  order: [Address],
+  stack: Place,
+  target: Address,
+  scope: Scope,
+  copies: [Int],
+) {
+  require steps.map(step => step.place.address) == order and order.has(stack.address)
+  require machine.has_place(stack) and is_stack(stack) and is_inside(target, stack.address)
+  require every step in steps {
+    machine.has_place(step.place)
+      and step.count == copies_removed(step.place, target, scope)
+      and step.covers == copies_over(step.place, target, scope, copies)
+  }
+
+  claim unstacks(steps, stack, scope, copies)
+
+  if order.find(stack.address) is some(at) { prove identical(steps[at].place, stack) }
 }
