@@ -155,3 +155,12 @@ test "one stage isn't a stack, though it has a spacing" {
   design.items["machine"].slots[0].quantity = 1
   expect instructions(open_job(design, "disc")) == ["Remove Ring", "Remove Disc"]
 }
+
+test "each of the fan's feet takes just its own screw" {
+  tab = open_tab("/?machine=fan")
+  find(tab, "rubber foot")
+  expect instructions(tab) == ["Undo Foot screw", "Remove Rubber foot"]
+  expect tools(tab) == ["PH2 screwdriver"]
+  tab.click("Replace all 4")
+  expect instructions(tab) == ["Undo 4 × Foot screw", "Remove 4 × Rubber foot"]
+}

@@ -24,3 +24,11 @@ test "the table keeps its order when a part is chosen" {
   tab.click(css("td button", text: "Bracket"))
   expect tab.texts(css("td:first-child button"))[..2] == ["Backplate", "Ball bearing"]
 }
+
+test "the fan has 4 rubber feet and 12 pan screws" {
+  tab = open_tab("/?machine=fan")
+  tab.click(role(:tab, "All parts"))
+  (names, totals) = (tab.texts(css("td:first-child button")), tab.texts(css("td:nth-child(3) b")))
+  expect ["Rubber foot", "Pan screw"].filter_map(name => names.find(name)).map(at => totals[at])
+    == ["4", "12"]
+}
