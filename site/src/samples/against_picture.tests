@@ -1,9 +1,14 @@
 // The proofs take a machine's lists on trust. These tests hold each sample's jobs up to its
-// picture.
-import ../rules/address { Address, is_inside, is_within, read_address }
+// picture, one copy of a part at a time.
+import ../rules/address { Address, is_within, read_address }
+import ../rules/design { Bond, Design, Tie }
+import ../rules/drafting { slot }
+import ../rules/fixtures { stages }
 import ../rules/job { Step, plan_job }
 import ../rules/machine { Machine }
-import ./clearance { Surroundings, survey }
+import ../scene/pieces { Instance, Piece, pieces_of }
+import ../scene/scene { Choice }
+import ./clearance { Surroundings, belongs_to, survey, unit_of }
 import ./samples { Sample }
 
 // The first of each pair comes off for the second, for a reason that the shapes don't show.
@@ -32,36 +37,52 @@ fn unseen_needs(sample: Sample) -> List<(Text, Text)> {
   }
 }
 
+// One of the copies that a step takes off.
+data Move { step: Step, unit: Instance }
+
 data Walk {
   sample: Sample,
   machine: read Machine,
-  around: read Map<Address, Surroundings>,
-  steps: List<Step>,
+  around: read Map<Instance, Surroundings>,
+  choice: Choice,
+  moves: List<Move>,
 }
 
-fn Walk.unit(self, at: Int) -> Address { @steps[at].place.address }
-
-// What a step's part would hit, if no subassembly had been carried to the bench.
-fn Walk.obstacles(self, at: Int) -> List<Address> {
-  gone = @steps[..at].map(step => step.place.address).filter(unit => not is_inside(@unit(at), unit))
-  @around[@unit(at)].in_path.keys().filter(part => not gone.any(unit => is_within(part, unit)))
+fn moves_for(machine: Machine, pieces: [Piece], choice: Choice) -> List<Move> {
+  job = plan_job(machine, choice.instance.address, choice.scope, choice.instance.copies)
+  job.steps.flat_map(step => {
+    moved = pieces.filter(piece => choice.moves(step, piece))
+    units = Set.of(moved.map(piece => unit_of(piece, step.place.address.size)))
+    units.keys().map(unit => Move { step, unit })
+  })
 }
 
-// Returns what `check` finds wrong with any step of any job.
-fn complaints(sample: Sample, check: fn(Walk, Int) -> List<Text>) -> List<Text> {
-  machine = Machine(sample.design())
-  around = survey(machine)
+fn Walk.unit(self, at: Int) -> Instance { @moves[at].unit }
+
+// What a move's unit would hit, if no subassembly had been carried to the bench.
+fn Walk.obstacles(self, at: Int) -> List<Instance> {
+  gone = @moves[..at].map(move => move.unit).filter(unit => not belongs_to(@unit(at), unit))
+  @around[@unit(at)].in_path.filter(part => not gone.any(unit => belongs_to(part, unit)))
+}
+
+// Returns what `check` finds wrong with any move of any job, whichever copies are chosen.
+fn complaints(sample: Sample, design: Design, check: fn(Walk, Int) -> List<Text>) -> List<Text> {
+  machine = Machine(design)
+  (pieces, around) = (pieces_of(machine), survey(machine))
+  repeated = machine.places.filter(place => place.count > 1)
+  choices = around.keys().map(instance => Choice { instance }) + repeated.map(place => Choice {
+    instance: Instance.first_at(place.address),
+    scope: :all_copies,
+  })
+
   var found = List<Text>()
-  for target in machine.places[1..] {
-    walk = Walk {
-      sample,
-      machine,
-      around,
-      steps: plan_job(machine, target.address, :one_copy).steps,
-    }
-
-    for at, step in walk.steps {
-      found.append(check(walk, at).map(fault => "For {target.name()}, {step.place.name()} {fault}"))
+  for choice in choices {
+    target = machine.place(choice.instance.address)
+    walk = Walk { sample, machine, around, choice, moves: moves_for(machine, pieces, choice) }
+    for at, move in walk.moves {
+      for fault in check(walk, at) {
+        found.push_unique("For {target.name()}, {move.step.place.name()} {fault}")
+      }
     }
   }
 
@@ -71,41 +92,75 @@ fn complaints(sample: Sample, check: fn(Walk, Int) -> List<Text>) -> List<Text> 
 fn Walk.makes_way(self, at: Int, later: Int) -> Bool {
   (unit, next) = (@unit(at), @unit(later))
   for (first, second) in unseen_needs(@sample) {
-    if read_address(first) == unit and read_address(second) == next { return true }
+    if read_address(first) == unit.address and read_address(second) == next.address { return true }
   }
 
-  if is_inside(next, unit) {
-    return @obstacles(later).any(part => not is_within(part, unit))
+  if belongs_to(next, unit) {
+    return @obstacles(later).any(part => not belongs_to(part, unit))
   }
 
-  (@around[next].in_path.keys() + @around[next].touching.keys()).any(part => is_within(part, unit))
+  (@around[next].in_path + @around[next].touching).any(part => belongs_to(part, unit))
+}
+
+// The copies of a seal that are in the assemblies that the job opens.
+fn Walk.copies_of(self, seal: Address) -> List<Instance> {
+  opened = @choice.instance.copies[..seal.size - 1]
+  @around.keys().filter(
+    unit => unit.address == seal
+      and (@choice.scope == :all_copies or unit.copies.starts_with(opened))
+  )
 }
 
 fn waste(walk: Walk, at: Int) -> List<Text> {
-  var is_needed = at == walk.steps.size - 1
-  for later in at + 1..walk.steps.size { is_needed = is_needed or walk.makes_way(at, later) }
+  (step, chosen) = (walk.moves[at].step, walk.choice.instance)
+  var is_needed = walk.unit(at) == chosen
+    or (walk.choice.scope == :all_copies and step.place.address == chosen.address)
+  for later in at + 1..walk.moves.size { is_needed = is_needed or walk.makes_way(at, later) }
   if not is_needed { return ["isn't in the way"] }
-  touching = walk.around[walk.unit(at)].touching
-  walk.steps[at].breaks
-    .filter(seal => not touching.has(seal.address))
+  touching = walk.moves
+    .filter(move => move.unit.address == step.place.address)
+    .flat_map(move => walk.around[move.unit].touching)
+  step.breaks
+    .filter(seal => not walk.copies_of(seal.address).all(unit => touching.has(unit)))
     .map(seal => "spoils {seal.name()} without touching it")
 }
 
-test "no job takes off or spoils a part that isn't in the way" {
+test "no job takes off or spoils a copy of a part that isn't in the way" {
   set_time_limit(120s)
-  expect complaints(each(Sample.all), waste) == []
+  sample = each(Sample.all)
+  expect complaints(sample, sample.design(), waste) == []
+}
+
+test "copies that pair up are caught if they aren't grouped, be they nuts or seals" {
+  (bond, complaint) = each(
+    (Bond.fastens, "For Wheel, Nut isn't in the way"),
+    (Bond.seals, "For Wheel, Wheel spoils Nut without touching it"),
+  )
+  var design = Sample.own.design()
+  design.items["nut"].is_single_use = true
+  design.items["machine"].slots = [
+    slot("nut", -16, :left, quantity: 2, radius: 60),
+    slot("wheel", 0, :left, quantity: 2, radius: 60),
+  ]
+  design.items["machine"].slots[0].ties = [Tie { bond, to: ["wheel"] }]
+  expect complaints(:own, design, waste) == [complaint]
 }
 
 fn collisions(walk: Walk, at: Int) -> List<Text> {
-  lifted = walk.steps[..at].filter(step => is_inside(walk.unit(at), step.place.address))
+  lifted = walk.moves[..at].map(move => move.unit).filter(unit => belongs_to(walk.unit(at), unit))
   walk.obstacles(at)
-    .filter(part => lifted.all(step => is_within(part, step.place.address)))
-    .map(part => "passes through {walk.machine.place(part).name()}")
+    .filter(part => lifted.all(unit => belongs_to(part, unit)))
+    .map(part => "passes through {walk.machine.place(part.address).name()}")
 }
 
 test "no job takes a part out through one that's still on" {
   set_time_limit(120s)
-  expect complaints(each(Sample.all), collisions) == []
+  sample = each(Sample.all)
+  expect complaints(sample, sample.design(), collisions) == []
+}
+
+test "no job takes a part out through the other stages of a stack" {
+  expect complaints(:own, stages(), collisions) == []
 }
 
 // A subassembly's tools undo whatever mounts it. So a job that leaves none of it in place needs

@@ -1,11 +1,10 @@
 // A rough model of what's in whose way. It goes by the shapes in the picture, and reads no ties.
 import math { pi, tau }
 import ../geometry/space { Bounds, Vector, round_axis, vector }
-import ../rules/address { Address, is_within }
+import ../rules/address { is_within }
 import ../rules/machine { Machine }
-import ../rules/places { Place }
 import ../rules/shape { Shape }
-import ../scene/pieces { Piece, pieces_of }
+import ../scene/pieces { Instance, Piece, pieces_of }
 import ../scene/spread { pull }
 
 // Probes run this many mm under a surface, so that a sliding fit isn't a collision.
@@ -137,28 +136,48 @@ fn Solid.runs_into(self, other: Solid, travel: Vector) -> Bool {
     or other.probes.any(probe => @is_met_by(Probe { ..probe, travel: travel.times(-1) }, 0))
 }
 
-// The parts that a unit touches, and those that it would hit on its way off the whole machine.
-pub data Surroundings { touching: Set<Address> = Set(), in_path: Set<Address> = Set() }
-
-pub fn survey(machine: Machine) -> Map<Address, Surroundings> {
-  solids = pieces_of(machine).map(piece => solid_of(machine, piece))
-  Map.of(machine.places[1..], unit => (unit.address, surroundings(machine, solids, unit)))
+// Whether one copy of a part or a subassembly is, or is in, one copy of another.
+pub fn belongs_to(inner: Instance, outer: Instance) -> Bool {
+  is_within(inner.address, outer.address) and inner.copies.starts_with(outer.copies)
 }
 
-fn surroundings(machine: Machine, solids: [Solid], unit: Place) -> Surroundings {
-  slide = pull(machine, unit, Set())
+// The pieces that a unit touches, and those that it would hit on its way off the whole machine.
+pub data Surroundings { touching: List<Instance> = [], in_path: List<Instance> = [] }
+
+// Each copy of a part or a subassembly is a unit of its own.
+pub fn survey(machine: Machine) -> Map<Instance, Surroundings> {
+  solids = pieces_of(machine).map(piece => solid_of(machine, piece))
+  var around = Map<Instance, Surroundings>()
+  for solid in solids {
+    for depth in 1..=solid.piece.rails.size {
+      unit = unit_of(solid.piece, depth)
+      if not around.has(unit) { around[unit] = surroundings(machine, solids, unit) }
+    }
+  }
+
+  around
+}
+
+// The unit that a piece belongs to, `depth` levels down.
+pub fn unit_of(piece: Piece, depth: Int) -> Instance {
+  Instance { address: piece.instance.address[..depth], copies: piece.instance.copies[..depth] }
+}
+
+fn surroundings(machine: Machine, solids: [Solid], unit: Instance) -> Surroundings {
+  place = machine.place(unit.address)
+  slide = pull(machine, place, Set())
   var found = Surroundings {}
   for own in solids {
-    if not is_within(own.piece.instance.address, unit.address) { continue }
+    if not belongs_to(own.piece.instance, unit) { continue }
     rail = own.piece.rails[unit.address.size - 1]
-    reach = if unit.is_assembly() { past_the_end } else { own.shank() else past_the_end }
+    reach = if place.is_assembly() { past_the_end } else { own.shank() else past_the_end }
     along = if slide.along == 0.0 { 0.0 } else { reach.copysign(slide.along) }
     travel = rail.along.times(along).plus(rail.outward.times(slide.outward))
     for other in solids {
-      address = other.piece.instance.address
-      if is_within(address, unit.address) { continue }
-      if meet(own, other, least_stride) { found.touching.add(address) }
-      if own.runs_into(other, travel) { found.in_path.add(address) }
+      instance = other.piece.instance
+      if belongs_to(instance, unit) { continue }
+      if meet(own, other, least_stride) { found.touching.push_unique(copy instance) }
+      if own.runs_into(other, travel) { found.in_path.push_unique(copy instance) }
     }
   }
 
