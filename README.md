@@ -17,8 +17,6 @@ Chromium. The picture needs WebGL 2, and the lists work without it.
 - **Should a deleted part hand on its ties?** Today they go with it. Delete the hub's Spacer sleeve,
   and the Inner bearing's job is one step, with the hub still closed. Instead, whatever held the
   deleted part could block what it held, which would sometimes strip too much.
-- **Should copies pair up?** One of the fan's rubber feet takes all four foot screws, since a tie
-  applies to every copy. It would need a new kind of tie, or a subassembly like the pump's Foot.
 - **Does a shaft spoil a seal that it's drawn through?** Today it doesn't, so the fan's Rotor buys no
   felt seals, and the hub's Axle no dust seal or O-rings. Nor can a seal in a subassembly be tied to a
   part outside it.
@@ -51,6 +49,11 @@ each such tie.
   were saved or downloaded earlier too.
 - **A subassembly's tools are listed only when it comes off in one piece.** So give them to the part
   that mounts it as well, as the hub's Cap has the End cap's cone wrench.
+
+**Put copies that pair up in a subassembly.** A tie joins every copy to every copy, so if 4 screws
+fasten 4 feet, then one foot takes all four screws. Instead, describe one pair, and give the quantity
+to that. The fan's Stand has 4 × Foot, in which 1 Foot screw fastens 1 Rubber foot. Give the Foot the
+screwdriver too, for when it comes off whole.
 
 A machine that you've edited or downloaded keeps its own lists, and so its jobs, when the page's
 machines change. Restore the original gives you the page's lists.
@@ -104,8 +107,8 @@ These are only tested.
 - That on the machines that come with the page, no job takes off or spoils a part that isn't in the
   way, or takes a part out through one that's still on. Every job is checked against a rough model of
   the shapes, in which a part is in the way of one that it touches or that would hit it. The few
-  needs that shapes don't show, such as room for pliers, are in samples/against_picture.tests. That
-  check takes a part's copies together, so it passes the fan's four screws for one foot.
+  needs that shapes don't show, such as room for pliers, are in samples/against_picture.tests. Each
+  copy of a part is judged by itself, so it would catch a job that undid another foot's screw.
 - That the copies numbered before one in a stack are just those in its path in the picture.
 - That those jobs list the tools that they need. No job gets round a subassembly's tools, or starts
   without a tool. Which tool a part takes was judged by hand.

@@ -28,8 +28,16 @@ fn jobs(machine: Machine) -> List<Text> {
   })
 }
 
+// The fan's feet and their screws have been regrouped, so they're only in the totals.
 fn parts(machine: Machine) -> List<Text> {
-  machine.places.map(place => "{write_address(place.address)}: {place.count} {place.slot.item}")
+  machine.places
+    .map(place => "{write_address(place.address)}: {place.count} {place.slot.item}")
+    .filter(line => not line.starts_with("stand/foot") and not line.starts_with("stand/screw"))
+}
+
+fn totals(machine: Machine) -> List<Text> {
+  items = machine.design.items.filter((_, item) => item.role != :assembly)
+  items.map((id, item) => "{machine.total(id)} {item.name} {item.size}").sorted()
 }
 
 test "a machine that was downloaded earlier keeps every job that it had" {
@@ -50,4 +58,5 @@ test "a pump that was saved earlier keeps its jobs until the original is restore
 test "each sample has the parts that it had, and as many of each" {
   sample = each(Sample.pump, Sample.hub, Sample.fan)
   expect parts(Machine(sample.design())) == parts(downloaded(sample))
+  expect totals(Machine(sample.design())) == totals(downloaded(sample))
 }

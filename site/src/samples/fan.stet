@@ -120,11 +120,7 @@ fn add_gearbox(edit items: Map<Id, Item>) {
 fn add_stand(edit items: Map<Id, Item>) {
   items["stand"] = assembly(
     "Stand",
-    [
-      slot("column"),
-      slot("foot", 135, quantity: 4, radius: 62, blocks: "column"),
-      slot("screw", 141, label: "Foot screw", quantity: 4, radius: 62, fastens: "foot"),
-    ],
+    [slot("column"), slot("foot", 135, quantity: 4, radius: 62, blocks: "column")],
     ["5 mm hex key"],
   )
   items["column"] = part(
@@ -133,5 +129,10 @@ fn add_stand(edit items: Map<Id, Item>) {
     [cone(0, 105, 28, 42), cone(105, 22, 42, 160), tube(127, 8, 160)],
     ["5 mm hex key"],
   )
-  items["foot"] = part("Rubber foot", :rubber, [cone(0, 6, 22, 18)])
+  items["foot"] = assembly(
+    "Foot",
+    [slot("pad"), slot("screw", 6, label: "Foot screw", fastens: "pad")],
+    ["PH2 screwdriver"],
+  )
+  items["pad"] = part("Rubber foot", :rubber, [cone(0, 6, 22, 18)])
 }

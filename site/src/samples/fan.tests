@@ -24,3 +24,7 @@ test "the column and the gear case take the keys that their subassemblies do" {
   expect job("motor/gearbox/case").tools
     == "Pliers, PH2 screwdriver, Tweezers, Scraper, 3 mm hex key"
 }
+
+test "the feet come off the column whole, each with its screw" {
+  expect job("stand/column").steps == "4 × Foot, Column and base"
+}
