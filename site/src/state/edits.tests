@@ -1,5 +1,8 @@
+import json
 import test_tabs { BrowserTab, css, open_tab, role, wait }
-import ../helpers { NoGraphics, find, instructions }
+import ../helpers { NoGraphics, enter, find, instructions, open_text }
+import ../rules/address { write_address }
+import ../samples/samples { Sample }
 import ../stage/painter { Graphics }
 
 with test_tabs, Graphics = NoGraphics {}
@@ -47,4 +50,72 @@ test "a part that held nothing, or only sealed, gets a message that goes by itse
   tab.hover(css("h1"))
   wait(6s)
   expect messages(tab) == []
+}
+
+fn names_in(message: Str) -> List<Text> {
+  (_, some(rest)) = message.cut_text("in the way of ") else return []
+  names = rest.cut_text(", whose").0.replace(" and ", ", ")
+  names.split_text(", ").list().map(name => Text(name))
+}
+
+test "whichever part is deleted, all that it fastened, blocked or hid is named, once each" {
+  set_time_limit(240s)
+  hub = Machine(Sample.hub.design())
+  tab = open_tab("/")
+  for place in hub.places[1..] {
+    tab.visit("/?machine=hub&part={write_address(place.address)}")
+    delete(tab)
+    lost = hub.teardown.links.filter(link => link.from == place.address and link.bond != :seals)
+    expect messages(tab).map(message => names_in(message))
+      == [Set.of(lost.map(link => hub.place(link.to).name())).keys()]
+    tab.click("Undo")
+  }
+}
+
+fn is_warned(tab: BrowserTab) -> Bool { messages(tab).any(text => text.contains("too short")) }
+
+type Change = dismissal | edit_and_undo | undo_and_redo | deletion | restore | file | another_tab
+
+test "a warning goes for good when it's dismissed, or however the machine is changed" {
+  set_time_limit(180s)
+  tab = after_deleting("own", "nut")
+  find(tab, "shaft")
+  expect is_warned(tab)
+  match each(Change.all) {
+    :dismissal => tab.click("Dismiss")
+    :edit_and_undo => {
+      enter(tab, "Name", "Spindle")
+      tab.click("Undo")
+    }
+    :undo_and_redo => for button in ["Undo", "Redo"] { tab.click(button) }
+    :deletion => tab.press_in("Delete from My machine", "enter")
+    :restore => for button in ["More", "Restore the original", "Restore"] { tab.click(button) }
+    :file => {
+      open_text(tab, json.encode(Sample.hub.design()))
+      tab.click("Replace")
+    }
+    :another_tab => _ = after_deleting("own", "shaft")
+  }
+
+  expect not is_warned(tab)
+  for button in ["Fan", "Your own"] { tab.click(button) }
+  expect not is_warned(tab)
+}
+
+test "a warning outlasts a refused edit and work on another machine, which has its own Undo" {
+  tab = after_deleting("hub", "freehub/sleeve")
+  enter(tab, "Quantity", "99")
+  expect messages(tab).size == 2 and is_warned(tab)
+  tab.click("Fan")
+  enter(tab, "Name", "Bush")
+  expect not is_warned(tab)
+  tab.click("Bicycle hub")
+  wait(61s)
+  expect messages(tab) == [sleeve_warning]
+}
+
+test "a warning stops offering Undo once another tab's save has cleared it" {
+  tab = after_deleting("hub", "freehub/sleeve")
+  _ = after_deleting("own", "shaft")
+  expect messages(tab) == [sleeve_warning.replace(" Undo brings it back.", "")]
 }
