@@ -14,9 +14,6 @@ Chromium. The picture needs WebGL 2, and the lists work without it.
 
 ## Questions for the owner
 
-- **Should a deleted part hand on its ties?** Today they go with it. Delete the hub's Spacer sleeve,
-  and the Inner bearing's job is one step, with the hub still closed. Instead, whatever held the
-  deleted part could block what it held, which would sometimes strip too much.
 - **Does a shaft spoil a seal that it's drawn through?** Today it doesn't, so the fan's Rotor buys no
   felt seals, and the hub's Axle no dust seal or O-rings. Nor can a seal in a subassembly be tied to a
   part outside it.
@@ -58,6 +55,16 @@ screwdriver too, for when it comes off whole.
 A machine that you've edited or downloaded keeps its own lists, and so its jobs, when the page's
 machines change. Restore the original gives you the page's lists.
 
+## Deleting a part
+
+**A deleted part's ties go with it, so other jobs may become too short.** The page can't know what's
+in the way now. Delete the hub's Spacer sleeve, and the Inner bearing's job is one step, with the hub
+still closed, until you say what blocks it.
+
+A warning names the parts and subassemblies that the deleted one fastened, blocked or hid. It doesn't
+name those that waited for them in turn, or the subassembly that it was in, whose jobs may be shorter
+too. It shows whenever that machine is open, until you dismiss it, change that machine again, or reload.
+
 ## The rules that it keeps
 
 These are proved for every machine that the page accepts. The claims are in site/src/rules, on the
@@ -94,6 +101,8 @@ names in parentheses.
   spoiled, counted once, and nothing else. No count is 0, or more than the machine has. (`plan_job`,
   `shopping_list`)
 - **Deleting a part forgets no kind of part that wasn't in it.** (`without`)
+- **The parts to warn of are just those that the deleted one fastened, blocked or hid,** once each.
+  Naming them, and showing the warning, are only tested. (`Machine.held_by`)
 
 The proofs start from a machine's lists, and stop at the values that the views are given. They don't
 say that the lists match the shapes, or that the page asks for the right job and draws it.

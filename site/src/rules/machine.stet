@@ -145,6 +145,19 @@ pub fn Machine.enclosing(self, address: Address) -> List<Place> {
   List.filled_by(address.size, depth => @place(copy address[..depth]))
 }
 
+// What the part at `holder` fastens, blocks or hides.
+pub fn Machine.held_by(self, holder: Address) -> List<Address> {
+  claim result.all_distinct(held => held)
+  claim every held: Address {
+    result.has(held) == any link in @teardown.links {
+      link.from == holder and link.to == held and link.bond is :fastens | :blocks | :hides
+    }
+  }
+
+  links = @teardown.links.filter(link => link.from == holder and link.bond != :seals)
+  Set.of(links.map(link => link.to)).keys()
+}
+
 pub fn Machine.uses_of(self, item: Id) -> List<Place> {
   @places.filter(place => place.slot.item == item)
 }

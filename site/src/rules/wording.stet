@@ -1,5 +1,5 @@
 // How a job is put into words.
-import ./address { Address, is_inside }
+import ./address { Address, is_inside, parent_of }
 import ./design { Bond }
 import ./job { Job, Step }
 import ./machine { Machine }
@@ -53,6 +53,29 @@ pub fn caution(bond: Bond, assembly: Str) -> Text {
 
   "This {bond.name} the whole of {assembly}, so {effect}; if some can be reached without lifting "
     + "it out, choose just the parts that this {bond.name} instead, listed as “{assembly} › …”."
+}
+
+// Says whose jobs are left without a tie when a part is deleted, or returns none if it held
+// nothing.
+pub fn deletion_warning(machine: Machine, deleted: Address) -> Text? {
+  held = machine.held_by(deleted).map(address => machine.place(address))
+  names = held.map(place => {
+    is_ambiguous = held.any(other => {
+      other.name() == place.name() and parent_of(other.address) != parent_of(place.address)
+    })
+
+    if is_ambiguous {
+      "{whereabouts(machine, place.address)} › {place.name()}"
+    } else {
+      place.name()
+    }
+  })
+
+  var others = Set.of(names).keys()
+  last = try others.pop()
+  listed = if others.is_empty() { last } else { "{others.join(", ")} and {last}" }
+  jobs = if held.size == 1 and not held[0].is_assembly() { "job" } else { "jobs" }
+  "It was in the way of {listed}, whose {jobs} may now be too short."
 }
 
 pub data Purchase { key item: Text, count: Int, name: Text, size: Text, is_single_use: Bool }

@@ -5,6 +5,8 @@ import ../rules/design { Design, Item, Seat, Slot }
 import ../rules/editing { Addition, with_item, with_member, with_slot, without }
 import ../rules/machine { Machine }
 import ../rules/shape { Offset }
+import ../rules/wording { deletion_warning }
+import ../samples/samples { Sample }
 import ../scene/pieces { item_bounds }
 import ./library
 import ./workshop
@@ -43,11 +45,44 @@ pub fn add_member(addition: Addition) {
   Window.focus("item-name")
 }
 
+// `design` is the machine as the deletion left it.
+data Warning { text: Text, design: Design }
+
+// Each machine has its own, as it has its own Undo.
+var warnings = Map<Sample, Warning>()
+
 pub fn delete_chosen() {
   place = copy workshop.target
+  warning = deletion_warning(workshop.machine, place.address)
   if not adopt(without(workshop.machine, place)) { return }
   workshop.choose(parent_of(place.address))
-  toasts.show("{place.name()} was deleted. Undo brings it back.")
+  news = "{place.name()} was deleted."
+  if warning is some(words) {
+    @warnings[workshop.sample] = Warning { text: "{news} {words}", design: workshop.machine.design }
+  } else {
+    toasts.show(offering_undo(news))
+  }
+}
+
+fn offering_undo(text: Str) -> Text {
+  if library.can_undo(workshop.sample) { "{text} Undo brings it back." } else { text }
+}
+
+// Only a toast with a button can be taken back, which a restart does.
+task show_warning {
+  restart on workshop.sample, workshop.machine.design, library.can_undo(workshop.sample)
+
+  warning = @warnings.get(workshop.sample) else return
+  if warning.design == workshop.machine.design {
+    _ = await toasts.show_with_button(
+      offering_undo(warning.text),
+      "OK",
+      kind: :warning,
+      duration: 0s,
+    )
+  }
+
+  _ = @warnings.swap_remove(workshop.sample)
 }
 
 pub fn undo() {

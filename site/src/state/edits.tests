@@ -18,7 +18,7 @@ fn delete(tab: BrowserTab) {
   tab.click(css(".editor button.danger"))
 }
 
-fn messages(tab: BrowserTab) -> List<Text> { tab.texts(css(".toast > :not(button)")) }
+fn messages(tab: BrowserTab) -> List<Text> { tab.texts(css(".toast > :not(button, kbd)")) }
 
 const sleeve_warning = "Spacer sleeve was deleted. It was in the way of Inner bearing, whose job "
   + "may now be too short. Undo brings it back."
