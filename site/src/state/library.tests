@@ -103,3 +103,33 @@ test "whatever is wrong with one saved machine, the others are kept, and its tex
   expect tab.stored(:local, "machines.replaced") is some(text) and text.contains("Mill")
   expect not tab.has_text(css(".top-bar"), "couldn't be read")
 }
+
+fn reloaded_with(text: Str) -> BrowserTab {
+  tab = open_tab("/?machine=own")
+  tab.store(:local, "machines", text)
+  tab.reload()
+  tab
+}
+
+fn saved_as(designs: [(Text, Text)]) -> Text {
+  `{"designs": {` + designs.map(((name, lists)) => "\"{name}\": {lists}").join(", ") + "}}"
+}
+
+fn glued(name: Str) -> Text { own_named(name).replace("fastens", "glues") }
+
+fn download(tab: BrowserTab, button: Str) -> Text {
+  tab.click(button)
+  tab.downloads().last()?.body.utf8_lossy() else panic("nothing was downloaded")
+}
+
+test "a lathe that can't be read is offered as a file, which opens once it's put right" {
+  tab = reloaded_with(saved_as([("own", glued("Lathe"))]))
+  expect tab.has_text(css(".top-bar .alert"), "Your own")
+  file = download(tab, "Download the saved lists for Your own")
+  expect file.contains("Lathe") and file.contains("glues")
+  open_text(tab, file)
+  expect tab.has_text(css(".toast"), "ties[0].bond")
+  open_text(tab, file.replace("glues", "fastens"))
+  expect tab.texts(role(:treeitem)) == ["Lathe", "Nut", "Wheel", "Shaft"]
+  expect not tab.has_text(css(".top-bar"), "couldn't be read")
+}
