@@ -133,3 +133,56 @@ test "a lathe that can't be read is offered as a file, which opens once it's put
   expect tab.texts(role(:treeitem)) == ["Lathe", "Nut", "Wheel", "Shaft"]
   expect not tab.has_text(css(".top-bar"), "couldn't be read")
 }
+
+// Whether the file is the machine of this name, with all that it had, once it's put right.
+fn mends_into(file: Str, name: Str, damaged: Str = "glues", sound: Str = "fastens") -> Bool {
+  json.decode_strict<Design>(file.replace(damaged, sound)) == json.decode<Design>(own_named(name))
+}
+
+test "whatever their fault, just the machines that can't be read are named, each with its own file" {
+  (spared, sound, damaged) = each(
+    (Sample.pump, `"fastens"`, `"glues"`),
+    (Sample.hub, "-16", "-9000"),
+    (Sample.fan, `"machine"`, `"engine"`),
+    (Sample.own, `"items"`, `"things"`),
+  )
+  tab = reloaded_with(saved_as(Sample.all.map(sample => {
+    lists = own_named("Lathe, {sample.name}: 1")
+    (Text(sample.name), if sample == spared { lists } else { lists.replace(sound, damaged) })
+  })))
+
+  lost = Sample.all.filter(sample => sample != spared)
+  buttons = lost.map(sample => "Download the saved lists for {sample.label}")
+  expect tab.texts(css(".top-bar .alert button")) == buttons
+  for at, sample in lost {
+    expect mends_into(download(tab, buttons[at]), "Lathe, {sample.name}: 1", damaged, sound)
+  }
+}
+
+type Save = same_machine | other_machine | rescue
+
+test "a machine that can't be read can still be rescued after any save" {
+  tab = reloaded_with(saved_as([("fan", json.pretty(glued("Mill"))), ("own", glued("Lathe"))]))
+  tab.click(role(:tab, "Edit"))
+  match each(Save.all) {
+    :same_machine => tab.click("Fan")
+    :other_machine => tab.click("Pump")
+    :rescue => open_text(tab, own_named("Lathe"))
+  }
+
+  for quantity in ["2", "3"] { enter(tab, "Quantity", quantity) }
+  for (label, name) in [("Fan", "Mill"), ("Your own", "Lathe")] {
+    tab.click("More")
+    expect mends_into(download(tab, "Download the unreadable lists for {label}"), name)
+    tab.reload()
+  }
+}
+
+test "saved text that can't be split into machines is offered whole, before and after a save" {
+  text = saved_as([("own", own_named("Lathe"))]).first_bytes(300)
+  tab = reloaded_with(text)
+  expect download(tab, "Download the saved lists for all machines") == text
+  open_text(tab, own_named("Mill"))
+  tab.click("More")
+  expect download(tab, "Download the unreadable lists for all machines") == text
+}
