@@ -65,6 +65,17 @@ A warning names the parts and subassemblies that the deleted one fastened, block
 name those that waited for them in turn, or the subassembly that it was in, whose jobs may be shorter
 too. It shows whenever that machine is open, until you dismiss it, change that machine again, or reload.
 
+## Rescuing a machine that can't be read
+
+The page shows the original in its place, and keeps the other machines. A warning names its tab, and
+offers its saved lists as a file. Open that file as it is, and the page says what's wrong with it. Put
+that right by hand, and it opens as Your own, like any other file.
+
+- **Your next change ends the warning,** and the download moves to the More menu, if the browser has
+  room to keep it. Only the latest such save is kept, so download it soon.
+- **If the saved text is too broken to split into machines,** it's offered whole. Each machine's lists
+  follow its name there, as in `"own": {"items": …}`, and have to be copied to a file of their own.
+
 ## The rules that it keeps
 
 These are proved for every machine that the page accepts. The claims are in site/src/rules, on the
@@ -148,7 +159,6 @@ These are only tested.
   from the top.
 - An edit or a file that would jam the machine is refused, and the loop is named.
 - A change is refused if another tab has changed that machine, and this one hasn't shown it yet.
-- A saved machine that can't be read goes back to its original, and the others are kept.
 - A machine has at most 500 parts and assemblies, in 8 levels. A quantity runs from 1 to 99.
 
 ## The code

@@ -9,7 +9,7 @@ import widgets/toasts
 import ../rules/design { Design }
 import ../rules/machine { Machine }
 import ../state/edits
-import ../state/library
+import ../state/library { Unreadable }
 import ../state/workshop
 
 pub view FileMenu() {
@@ -29,7 +29,16 @@ pub view FileMenu() {
     <menus.MenuItem disabled={not library.is_edited(workshop.sample)} on.click={restore()}>
       "Restore the original"
     </menus.MenuItem>
+    for at, lists in library.set_aside key at {
+      <menus.MenuItem on.click={rescue(lists)}>
+        "Download the unreadable lists for {lists.label}"
+      </menus.MenuItem>
+    }
   </menus.Menu>
+}
+
+pub fn rescue(lists: Unreadable) {
+  Files.download(File([lists.contents], "Saved lists for {lists.label}.json"))
 }
 
 fn download() {

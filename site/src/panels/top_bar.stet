@@ -1,9 +1,10 @@
 import icons { Icon }
+import ../rules/wording { in_words }
 import ../samples/samples { Sample }
 import ../state/edits
 import ../state/library
 import ../state/workshop
-import ./file_menu { FileMenu }
+import ./file_menu { FileMenu, rescue }
 import ./icon_button { IconButton }
 
 pub view TopBar() {
@@ -32,10 +33,25 @@ pub view TopBar() {
       <IconButton label="Print" icon={icons.printer} on.click={Window.print()}/>
       <FileMenu/>
     </div>
-    if library.is_unreadable {
-      <p class="alert warning" role="alert">
-        "Some of your saved machines couldn't be read, so the originals are shown in their place."
-      </p>
-    }
+    if not library.unreadable.is_empty() { <UnreadableWarning/> }
   </header>
+}
+
+view UnreadableWarning() {
+  live labels = in_words(library.unreadable.map(lists => lists.label))
+
+  <div class="alert warning" role="alert">
+    <p>
+      "The saved lists for {@labels} couldn't be read, so the originals are shown in their place. "
+      "To rescue a machine, download its lists, put the fault right, and open the file. "
+      "Open it unchanged to see the fault. After your next change, the download moves to More."
+    </p>
+    <div class="row">
+      for at, lists in library.unreadable key at {
+        <button class="small" on.click={rescue(lists)}>
+          <Icon name={icons.download}/>"Download the saved lists for {lists.label}"
+        </button>
+      }
+    </div>
+  </div>
 }

@@ -10,6 +10,12 @@ pub fn whereabouts(machine: Machine, address: Address) -> Text {
   machine.enclosing(address).map(assembly => assembly.name()).join(" › ")
 }
 
+// Lists names as in "Lid, Pin and Nut".
+pub fn in_words(names: [Text]) -> Text {
+  if names.size < 2 { return names.join("") }
+  "{names[..names.size - 1].join(", ")} and {names[names.size - 1]}"
+}
+
 pub fn instruction(step: Step, target: Address) -> Text {
   what = if step.count > 1 { "{step.count} × {step.place.name()}" } else { step.place.name() }
   words = match step.place.item.role {
@@ -59,6 +65,7 @@ pub fn caution(bond: Bond, assembly: Str) -> Text {
 // nothing.
 pub fn deletion_warning(machine: Machine, deleted: Address) -> Text? {
   held = machine.held_by(deleted).map(address => machine.place(address))
+  if held.is_empty() { return none }
   names = held.map(place => {
     is_ambiguous = held.any(other => {
       other.name() == place.name() and parent_of(other.address) != parent_of(place.address)
@@ -71,11 +78,8 @@ pub fn deletion_warning(machine: Machine, deleted: Address) -> Text? {
     }
   })
 
-  var others = Set.of(names).keys()
-  last = try others.pop()
-  listed = if others.is_empty() { last } else { "{others.join(", ")} and {last}" }
   jobs = if held.size == 1 and not held[0].is_assembly() { "job" } else { "jobs" }
-  "It was in the way of {listed}, whose {jobs} may now be too short."
+  "It was in the way of {in_words(Set.of(names).keys())}, whose {jobs} may now be too short."
 }
 
 pub data Purchase { key item: Text, count: Int, name: Text, size: Text, is_single_use: Bool }

@@ -7,19 +7,28 @@ import ../rules/design { Design }
 import ../rules/machine { Machine }
 import ../samples/samples { Sample }
 
+// What was saved for a machine that can't be read, as a file. `label` is its tab's.
+pub data Unreadable { label: Text, contents: Text }
+
 // The designs are keyed by their sample's name. One that hasn't been changed is left out.
-// `is_partial` says that some couldn't be read. The next save drops those, and the slot then keeps
-// the text that had them under "machines.replaced".
-data Saved { designs: Map<Text, Design> = Map(), is_partial: Bool = false }
-Saved is Json { skip is_partial }
+// The next save drops those that are `unreadable`, and the slot then keeps the text that had them
+// under "machines.replaced".
+data Saved { designs: Map<Text, Design> = Map(), unreadable: List<Unreadable> = [] }
+Saved is Json { skip unreadable }
 
 // Each machine is read as if it had been saved alone, so that a fault in one spares the others.
 fn read_saved(text: Str) -> Saved? {
+  unread = json.try_decode<Unread>(text)
+    else return Saved { unreadable: [Unreadable { label: "all machines", contents: text }] }
+
   var found = Saved {}
-  for name, written in (try json.try_decode<Unread>(text)).designs {
+  for name, written in unread.designs {
     match read_whole(json.encode(Unread { designs: Map.of_pairs([(name, written)]) })) {
       some(alone) => found.designs[name] = alone.designs[name]
-      none => found.is_partial = true
+      none => found.unreadable.push(Unreadable {
+        label: Sample.from_name(name)?.label else name,
+        contents: json.pretty(written.text()),
+      })
     }
   }
 
@@ -44,7 +53,18 @@ var histories = Map<Sample, undo.History<Design>>()
 live saved =
   storage.slot("machines", Saved {}, from_text: read_saved, on.outside_change: @histories.clear())
 
-pub live is_unreadable = @saved.is_unreadable or @saved.value.is_partial
+pub live unreadable = @saved.value.unreadable
+
+// The unreadable machines that a save has dropped. Earlier versions of the page left text that they
+// couldn't read at all under "machines.unread".
+pub var set_aside = List<Unreadable>()
+
+task find_set_aside {
+  restart on @unreadable
+
+  texts = ["machines.replaced", "machines.unread"].filter_map(key => Storage.get(:local, key))
+  @set_aside = texts.filter_map(text => read_saved(text)).flat_map(found => found.unreadable)
+}
 
 pub fn design_of(sample: Sample) -> Design {
   @saved.value.designs.get(sample.name) else sample.design()
@@ -80,7 +100,7 @@ fn with_history(
   is_original = design == sample.design()
   is_made = @saved.change(it => {
     if it.designs.get(sample.name) != shown { return false }
-    it.is_partial = false
+    it.unreadable.clear()
     if is_original {
       _ = it.designs.swap_remove(sample.name)
     } else {

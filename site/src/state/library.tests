@@ -179,7 +179,8 @@ test "a machine that can't be read can still be rescued after any save" {
 }
 
 test "saved text that can't be split into machines is offered whole, before and after a save" {
-  text = saved_as([("own", own_named("Lathe"))]).first_bytes(300)
+  lathe = own_named("Lathe")
+  text = each(Text(saved_as([("own", lathe)]).first_bytes(300)), `{"designs": [` + lathe + "]}")
   tab = reloaded_with(text)
   expect download(tab, "Download the saved lists for all machines") == text
   open_text(tab, own_named("Mill"))
