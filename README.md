@@ -12,12 +12,6 @@ Chromium. The picture needs WebGL 2, and the lists work without it.
     stet prove          # proves the claims
     stet release        # writes the site to site/dist
 
-## Questions for the owner
-
-- **Does a shaft spoil a seal that it's drawn through?** Today it doesn't, so the fan's Rotor buys no
-  felt seals, and the hub's Axle no dust seal or O-rings. Nor can a seal in a subassembly be tied to a
-  part outside it.
-
 ## Using it
 
 - **Choose a part** by clicking it, or in the tree or the search. If it has several copies, replace
@@ -149,17 +143,23 @@ These are only tested.
 - A subassembly is lifted out before it's opened if it's held as a whole, if its copies are a stack,
   or if the job needs a part of it that's hidden. Any other is opened where it is, which doesn't count
   as coming off, so its tools aren't listed.
-- In the pump and the fan, the rotor comes out before the stator, which would slide over it but leave
-  it hanging. The fan's stand carries its nose plate, though it's drawn under the cowl.
+- The few steps that the shapes don't explain stay. In the pump and the fan, the rotor comes out before
+  the stator, which would slide over it but leave it hanging. The fan's stand carries its nose plate,
+  though it's drawn under the cowl.
 - A single-use part is bought if it's removed, or if something that it seals is pulled away from it.
   Those inside a subassembly that stays whole aren't. The list to buy also has the chosen part.
+- A shaft doesn't spoil a seal that it's drawn through, unless the lists say that the seal seals it.
+  So the fan's Rotor buys no felt seals, and the hub's Axle no dust seal or O-rings.
 - A tie applies to all of a part's copies. To replace one copy, only one of each repeated subassembly
   round it is opened, but every copy of whatever holds it there comes off.
 - Two or more copies are a stack if they have a spacing, and don't come off outward. They're numbered
   from the top.
 - An edit or a file that would jam the machine is refused, and the loop is named.
 - A change is refused if another tab has changed that machine, and this one hasn't shown it yet.
-- A machine has at most 500 parts and assemblies, in 8 levels. A quantity runs from 1 to 99.
+- An edited machine keeps its own lists until it's restored. So in a fan that was edited before its
+  feet were grouped, one foot still takes four screws.
+- A machine has at most 500 parts and assemblies, in 8 levels. A quantity runs from 1 to 99. Ties and
+  shapes need no limit.
 
 ## The code
 
