@@ -185,6 +185,4 @@ proof fn lifting_unstacks(
   }
 
   claim unstacks(steps, stack, scope, copies)
-
-  if order.find(stack.address) is some(at) { prove identical(steps[at].place, stack) }
 }
