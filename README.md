@@ -36,8 +36,8 @@ each such tie.
 - **If others do need it lifted out,** say what hides them. The pump's Bracket hides Motor › Front
   shield, so for that part the bracket stays on and the motor is lifted away from it.
 - **A stacked subassembly is always lifted out,** as if it were held as a whole, even for its top copy
-  or to replace them all. Whatever holds any part of it comes off first. That goes for machines that
-  were saved or downloaded earlier too.
+  or to replace them all. Whatever holds any part of it from outside comes off first. That goes for
+  machines that were saved or downloaded earlier too.
 - **A subassembly's tools are listed only when it comes off in one piece.** So give them to the part
   that mounts it as well, as the hub's Cap has the End cap's cone wrench.
 
@@ -131,9 +131,10 @@ These are only tested.
   every piece, and compares their jobs too.
 - Each step's words, the order of the tools and purchases, the arithmetic beside a total, and the
   number of parts in an assembly.
+- That stacking a machine's copies never gets it refused. The slow model's machines have stacks too.
 - Which other uses of a part are shown.
 - Writing an address as text, and reading it back.
-- Editing, saving, undo, files, and all that's drawn. Tests read back the lists and the canvas's pixels.
+- Editing, saving, undo, files, rescues, and all that's drawn. Tests read back the lists and the canvas's pixels.
 
 ## What was decided where the brief is silent
 
