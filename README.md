@@ -24,6 +24,26 @@ Chromium. The picture needs WebGL 2, and the lists work without it.
 - **Share it.** Print the tab that's open, or send the job's address. An address doesn't carry your
   edits, so for those, download the machine. A file opens as Your own.
 
+## A repair of several parts
+
+**Add to job** lists the chosen part or subassembly, as the one copy or all. **Add every use** lists
+all its copies throughout the machine. While the list is empty, the job is the chosen part's. Once it
+has an entry, choosing a part leaves the job alone.
+
+- **The job takes off just the pieces that its parts' own jobs would,** each once, in one order. A
+  place has one step. Only the copies with something to replace inside are opened, and where that's
+  just some of them, the steps say which.
+- **It buys the copies being replaced, and the single-use parts removed or spoiled,** each piece once.
+- **A part inside a copy that's replaced whole comes with it.** It stays listed, and adds nothing.
+- **The address carries the list.** Opening another machine or a file empties it. An entry whose part
+  or copy doesn't exist is dropped with a message, and never turns into another part.
+
+**Putting it back** is the removal order reversed, for any job. Each step says how many of its pieces
+are new. A spoiled seal with no step of its own is named in the step that closes its joint.
+
+**Show the whole job** fits every step's part in view, with a balloon for each step, and fades what
+stays on. A printed job has that picture, and all the lists.
+
 ## Describing a subassembly
 
 **A tie to a whole subassembly applies to every part inside it.** If a bolt fastens or blocks Motor,
