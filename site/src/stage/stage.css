@@ -49,7 +49,16 @@ canvas.over-part { cursor: pointer }
   translate: -50% 1.4rem;
 }
 
-.legend { position: absolute; inset: 0.8rem 4rem auto 1rem; font-size: 0.82rem }
+.legend {
+  position: absolute;
+  inset: 0.5rem auto auto 0.75rem;
+  max-width: calc(100% - 1.5rem);
+  padding: 0.2rem 0.6rem;
+  border-radius: 0.6rem;
+  background: var(--card);
+  font-size: 0.82rem;
+}
+
 .legend ul { display: flex; flex-wrap: wrap; gap: 0 1rem; margin: 0; padding: 0; list-style: none; font-weight: 550 }
 .legend p { margin: 0; color: var(--muted-foreground) }
 .legend li::before { content: ""; display: inline-block; width: 0.7rem; height: 0.7rem; margin-inline-end: 0.4rem; border-radius: 50% }
