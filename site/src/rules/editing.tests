@@ -2,7 +2,8 @@ import ./address { is_inside, overlap }
 import ./design { Bond, Tie }
 import ./drafting { slot }
 import ./fixtures { engine }
-import ./job { Scope, plan_job }
+import ./instance { Scope }
+import ./job { plan_job }
 
 test "a change inside a repeated subassembly reaches every copy" {
   machine = Machine(engine())

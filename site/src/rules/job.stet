@@ -1,6 +1,7 @@
 // What it takes to replace a part: the steps, the tools and the things to buy.
 import ./address { Address, Id, is_inside, is_within }
 import ./design { Name }
+import ./instance { Scope }
 import ./job_spec {
   are_among, are_tools_of, copies_at_hand, copies_over, copies_removed, copies_spoiled, copies_used,
   includes, is_spent, is_spoiled, is_stack, lists_its_breaks, opens_joint, share, total_at_hand,
@@ -12,9 +13,6 @@ import ./places { Count, Place, max_pieces, quantity_in_machine }
 import ./teardown { lifts_before_opening }
 
 part proofs/job
-
-// A place may have several copies of its part, as when it's in a subassembly that's repeated.
-pub type Scope = one_copy | all_copies
 
 pub type Covers = Int where 0 <= it < max_pieces
 

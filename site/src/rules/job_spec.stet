@@ -2,7 +2,8 @@
 // they must not call its helpers, or Link's methods.
 import ./address { Address, Id, is_inside, is_within, overlap, parent_of }
 import ./design { Name }
-import ./job { Scope, Step }
+import ./instance { Scope }
+import ./job { Step }
 import ./machine { Machine }
 import ./places { Place }
 

@@ -4,7 +4,8 @@ import ./address { read_address }
 import ./design { Bond, Design, Exit, Item, Seat, Tie }
 import ./drafting { assembly, slot }
 import ./flaw { Flaw }
-import ./job { Scope, plan_job }
+import ./instance { Scope }
+import ./job { plan_job }
 import ./machine { Machine }
 import ./places { Place }
 import ./wording { arithmetic, instruction, purpose, shopping_list }

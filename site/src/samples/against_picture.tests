@@ -4,10 +4,11 @@ import ../rules/address { Address, is_within, read_address }
 import ../rules/design { Bond, Design, Tie }
 import ../rules/drafting { slot }
 import ../rules/fixtures { stages }
+import ../rules/instance { Choice, Instance }
 import ../rules/job { Step, plan_job }
 import ../rules/machine { Machine }
-import ../scene/pieces { Instance, Piece, pieces_of }
-import ../scene/scene { Choice }
+import ../scene/pieces { Piece, pieces_of }
+import ../scene/scene
 import ./clearance { Surroundings, belongs_to, survey, unit_of }
 import ./samples { Sample }
 
@@ -51,7 +52,7 @@ data Walk {
 fn moves_for(machine: Machine, pieces: [Piece], choice: Choice) -> List<Move> {
   job = plan_job(machine, choice.instance.address, choice.scope, choice.instance.copies)
   job.steps.flat_map(step => {
-    moved = pieces.filter(piece => choice.moves(step, piece))
+    moved = pieces.filter(piece => scene.moves(choice, step, piece))
     units = Set.of(moved.map(piece => unit_of(piece, step.place.address.size)))
     units.keys().map(unit => Move { step, unit })
   })

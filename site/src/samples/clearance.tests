@@ -2,9 +2,10 @@
 import math { pi, tau }
 import ../geometry/space { Bounds, Vector, round_axis, vector }
 import ../rules/address { is_within }
+import ../rules/instance { Instance }
 import ../rules/machine { Machine }
 import ../rules/shape { Shape }
-import ../scene/pieces { Instance, Piece, pieces_of }
+import ../scene/pieces { Piece, pieces_of }
 import ../scene/spread { pull }
 
 // Probes run this many mm under a surface, so that a sliding fit isn't a collision.

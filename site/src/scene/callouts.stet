@@ -1,12 +1,13 @@
 // The balloons and tags that tie the picture to the lists beside it.
 import ../geometry/space { Bounds, vector }
 import ../rules/address { is_within }
+import ../rules/instance { Choice }
 import ../rules/job { Step }
 import ../rules/places { Place }
 import ./camera { Camera }
 import ./picture { Look }
 import ./pieces { Piece }
-import ./scene { Choice }
+import ./scene { is_carried_by, moves }
 
 // In pixels, the room that a balloon needs, and the length of its shortest leader.
 const spacing = 28.0
@@ -17,12 +18,14 @@ pub data Callout { key step: Int, x: F64, y: F64, rise: F64 }
 // Returns the positions of the pieces that a step's balloon points at, which are those of the first
 // copy that it takes off. A subassembly that's spread out has no one place, and so no balloon.
 pub fn marked_pieces(pieces: [Piece], choice: Choice, step: Step) -> List<Int> {
-  if choice.is_carried_by(step) { return [] }
-  first = pieces.first_where(piece => choice.moves(step, piece)) else return []
+  if is_carried_by(choice, step) { return [] }
+  first = pieces.first_where(piece => moves(choice, step, piece)) else return []
   copies = first.instance.copies[..step.place.address.size]
   List
     .filled_by(pieces.size, at => at)
-    .filter(at => choice.moves(step, pieces[at]) and pieces[at].instance.copies.starts_with(copies))
+    .filter(
+      at => moves(choice, step, pieces[at]) and pieces[at].instance.copies.starts_with(copies)
+    )
 }
 
 // `marked` has a list of pieces for each step.

@@ -2,8 +2,9 @@
 import ../geometry/mesh { Mesh }
 import ../geometry/space { Bounds, Ray }
 import ../rules/address { Id }
+import ../rules/instance { Instance }
 import ./picture { Look }
-import ./pieces { Instance, Piece }
+import ./pieces { Piece }
 
 pub fn first_hit(
   pieces: [Piece],

@@ -1,32 +1,12 @@
 // Puts every copy of every part where it sits in the assembled machine.
 import ../geometry/solids { bounds_of }
 import ../geometry/space { Bounds, Frame, Vector, round_axis, vector }
-import ../rules/address { Address, Id }
+import ../rules/address { Id }
 import ../rules/design { Slot }
+import ../rules/instance { Instance }
 import ../rules/machine { Machine }
 import ../rules/places { Place }
 import ../rules/shape { Material }
-
-// One copy of a place's part. For each id in the address, `copies` says which of that slot's
-// copies it's in.
-pub data Instance { address: Address, copies: List<Int> }
-
-pub fn Instance.first_at(address: Address) -> Instance {
-  Instance { address, copies: List.filled(address.size, 0) }
-}
-
-// Returns this instance if the machine has it, or else another copy, or the assembly that it was
-// in.
-pub fn Instance.nearest_in(self, machine: Machine) -> Instance {
-  var found = Instance.first_at([])
-  for depth, id in @address {
-    if not machine.has(copy @address[..depth + 1]) { break }
-    found.address.push(id)
-    found.copies.push(min(@copies[depth], machine.place(found.address).slot.quantity - 1))
-  }
-
-  found
-}
 
 // The two ways that a slot's copy can slide: along its assembly's axis, and away from that axis.
 pub data Rail { along: Vector, outward: Vector }
@@ -64,11 +44,7 @@ fn pieces_in(machine: Machine, instance: Instance, frame: Frame, rails: [Rail]) 
   var pieces = List<Piece>()
   for slot in place.item.slots {
     for number in 0..slot.quantity {
-      inner = Instance {
-        address: (copy instance.address) + [slot.id],
-        copies: (copy instance.copies) + [number],
-      }
-
+      inner = instance.member(slot.id, number)
       rail = Rail { along: frame.x, outward: frame.direction(outward_at(slot, number)) }
       pieces.append(
         pieces_in(machine, inner, frame.carry(seat_frame(slot, number)), rails + [rail])

@@ -1,9 +1,10 @@
 // What the picture should show: where each piece goes, how it's colored, and what's in the middle.
 import ../geometry/space { Bounds, Vector }
 import ../rules/address { Address, is_inside, is_within }
-import ../rules/job { Scope, Step }
+import ../rules/instance { Choice }
+import ../rules/job { Step }
 import ../rules/machine { Machine }
-import ./pieces { Instance, Piece, Rail }
+import ./pieces { Piece, Rail }
 import ./spread { Slide, explode, pull }
 
 // A `twin` is another use of the chosen part, and `current` is what a step is taking off.
@@ -15,31 +16,34 @@ pub data Pose { offset: Vector, tone: Tone, is_shown: Bool = true }
 // usually stands to the left, and goes round to watch a part that comes off to the right.
 pub data Scene { poses: List<Pose>, center: Vector, radius: F64, is_seen_from_right: Bool = false }
 
-pub data Choice { instance: Instance, scope: Scope = :one_copy }
-
 // Whether a piece is in the copies that the job is about, as far as `depth` levels down.
-fn Choice.reaches(self, piece: Piece, depth: Int) -> Bool {
-  @scope == :all_copies or piece.instance.copies.starts_with(@instance.copies.first_items(depth))
+fn reaches(choice: Choice, piece: Piece, depth: Int) -> Bool {
+  choice.scope == :all_copies
+    or piece.instance.copies.starts_with(choice.instance.copies.first_items(depth))
 }
 
 // Whether a piece is in the chosen part's assembly at `depth`, or at full depth, in the part
 // itself.
-fn Choice.is_with(self, piece: Piece, depth: Int) -> Bool {
-  is_within(piece.instance.address, @instance.address[..depth]) and @reaches(piece, depth)
+fn is_with(choice: Choice, piece: Piece, depth: Int) -> Bool {
+  is_within(piece.instance.address, choice.instance.address[..depth])
+    and reaches(choice, piece, depth)
 }
 
-pub fn Choice.moves(self, step: Step, piece: Piece) -> Bool {
+pub fn moves(choice: Choice, step: Step, piece: Piece) -> Bool {
   unit = step.place.address
   depth = unit.size - 1
-  if not is_within(piece.instance.address, unit) or not @reaches(piece, depth) { return false }
-  if @scope == :all_copies or not is_within(@instance.address, unit) { return true }
-  wanted = @instance.copies[depth]
+  if not is_within(piece.instance.address, unit) or not reaches(choice, piece, depth) {
+    return false
+  }
+
+  if choice.scope == :all_copies or not is_within(choice.instance.address, unit) { return true }
+  wanted = choice.instance.copies[depth]
   wanted - step.covers <= piece.instance.copies[depth] <= wanted
 }
 
 // Whether a step lifts out a subassembly that has the chosen part in it.
-pub fn Choice.is_carried_by(self, step: Step) -> Bool {
-  is_inside(@instance.address, step.place.address)
+pub fn is_carried_by(choice: Choice, step: Step) -> Bool {
+  is_inside(choice.instance.address, step.place.address)
 }
 
 fn offset_along(rail: Rail, slide: Slide) -> Vector {
@@ -55,13 +59,13 @@ pub fn overview(machine: Machine, pieces: [Piece], choice: Choice, spread: F64) 
     var offset = Vector {}
     for depth, rail in piece.rails {
       slide = slides.get(piece.instance.address[..depth + 1]) else break
-      if choice.reaches(piece, depth) { offset = offset.plus(offset_along(rail, slide)) }
+      if reaches(choice, piece, depth) { offset = offset.plus(offset_along(rail, slide)) }
     }
 
     Pose { offset: offset.times(spread), tone: overview_tone(piece, choice, uses) }
   })
 
-  chosen = bounds_where(pieces, poses, piece => choice.is_with(piece, target.size))
+  chosen = bounds_where(pieces, poses, piece => is_with(choice, piece, target.size))
   size = chosen.span().length()
 
   // The camera comes closer to a small part, but always takes in some of its neighbors.
@@ -73,7 +77,7 @@ pub fn overview(machine: Machine, pieces: [Piece], choice: Choice, spread: F64) 
 fn overview_tone(piece: Piece, choice: Choice, uses: [Address]) -> Tone {
   depth = choice.instance.address.size
   if depth == 0 { return :plain }
-  if choice.is_with(piece, depth) { return :chosen }
+  if is_with(choice, piece, depth) { return :chosen }
   if uses.any(use => is_within(piece.instance.address, use)) { :twin } else { :plain }
 }
 
@@ -87,7 +91,7 @@ pub fn at_step(
   current: Int,
 ) -> Scene {
   var poses = pieces.map(piece => {
-    is_chosen = choice.is_with(piece, choice.instance.address.size)
+    is_chosen = is_with(choice, piece, choice.instance.address.size)
     Pose { offset: Vector {}, tone: if is_chosen { :chosen } else { :plain } }
   })
 
@@ -96,9 +100,9 @@ pub fn at_step(
   for at, step in steps[..current + 1] {
     slide = pull(machine, step.place, Set.of(units[..at]))
     for index, edit pose in poses {
-      is_moved = choice.moves(step, pieces[index])
-      is_kept = if choice.is_carried_by(step) {
-        choice.is_with(pieces[index], units[at].size)
+      is_moved = moves(choice, step, pieces[index])
+      is_kept = if is_carried_by(choice, step) {
+        is_with(choice, pieces[index], units[at].size)
       } else {
         not is_moved
       }

@@ -2,6 +2,7 @@ import ../rules/address { parent_of, read_address, write_address }
 import ../rules/design { Design, Exit }
 import ../rules/drafting { assembly, part, slot, tube }
 import ../rules/fixtures { stages }
+import ../rules/instance { Instance, Scope }
 import ../rules/job { plan_job }
 import ../samples/samples { Sample }
 import ./pieces { pieces_of }
@@ -77,7 +78,7 @@ test "a subassembly that the job doesn't open is drawn whole" {
 test "a step moves as many pieces as it says" {
   bench = pump_bench("base/foot/pad", [0, 2, 0], each(Scope.all))
   for step in bench.steps.filter(step => not step.place.is_assembly()) {
-    expect bench.pieces.count(piece => bench.choice.moves(step, piece)) == step.count
+    expect bench.pieces.count(piece => moves(bench.choice, step, piece)) == step.count
   }
 }
 

@@ -3,12 +3,13 @@ import browser
 import extra/gestures { Motion }
 import ../geometry/solids { mesh_of }
 import ../geometry/space { Vector }
+import ../rules/instance { Instance }
 import ../samples/samples { Sample }
 import ../scene/callouts { callouts, marked_pieces, tags }
 import ../scene/picking { first_hit }
 import ../scene/camera { Orbit }
 import ../scene/picture { Picture, picture_of }
-import ../scene/pieces { Instance, pieces_of }
+import ../scene/pieces { pieces_of }
 import ../scene/scene { Tone, at_step, overview }
 import ../state/workshop
 import ./painter { Graphics, Painter }

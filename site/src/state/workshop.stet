@@ -1,11 +1,10 @@
 // Which machine is on the bench, and what's being done to it.
 import router
 import ../rules/address { Address, read_address, write_address }
-import ../rules/job { Job, Scope, plan_job }
+import ../rules/instance { Choice, Instance, Scope }
+import ../rules/job { Job, plan_job }
 import ../rules/machine { Machine }
 import ../samples/samples { Sample }
-import ../scene/pieces { Instance }
-import ../scene/scene { Choice }
 import ./library
 
 pub var sample = Sample.from_name(router.query("machine") else "") else Sample.pump
