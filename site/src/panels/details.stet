@@ -37,7 +37,7 @@ pub view Details() {
     </tabs.Tabs>
     <tabs.Panel id="details" class="body" key={@panel_key}>
       match @tab {
-        :job => if workshop.job is some(job) { <JobSheet job={job}/> } else { <Welcome/> }
+        :job => if workshop.has_job { <JobSheet job={workshop.job}/> } else { <Welcome/> }
         :parts => <PartsTable/>
         :editor => <Editor/>
       }

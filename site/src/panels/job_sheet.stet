@@ -1,7 +1,7 @@
 // What to gather, and what to take off, to replace the chosen part.
 import icons { Icon }
 import ../rules/job { Job, Step }
-import ../rules/wording { instruction, purpose, shopping_list, whereabouts }
+import ../rules/wording { instruction, purpose, shopping_list, spoiled_names, whereabouts }
 import ../state/workshop
 
 pub view JobSheet(job: Job) {
@@ -112,7 +112,7 @@ view StepRow(at: Int, step: Step) {
     >
       <span class="balloon">"{at + 1}"</span>
       <span class="words">
-        <span class="instruction">{instruction(step, workshop.target.address)}</span>
+        <span class="instruction">{instruction(workshop.job, step)}</span>
         <StepNotes at={at} step={step}/>
       </span>
     </button>
@@ -126,10 +126,10 @@ pub view StepNotes(at: Int, step: Step) {
     if not @tools.is_empty() {
       <span class="tool"><Icon name={icons.wrench}/> "{@tools} "</span>
     }
-    {purpose(workshop.machine, workshop.steps, at)}
+    {purpose(workshop.machine, workshop.job, at)}
     if step.place.item.is_single_use { <span class="warning">" Don't reuse it."</span> }
-    for index, seal in step.breaks key index {
-      <span class="warning">" Spoils {seal.name()}."</span>
+    for index, seal in spoiled_names(workshop.machine, step) key index {
+      <span class="warning">" Spoils {seal}."</span>
     }
   </small>
 }

@@ -1,9 +1,8 @@
 import ./address { is_inside, overlap }
 import ./design { Bond, Tie }
 import ./drafting { slot }
-import ./fixtures { engine }
+import ./fixtures { engine, job_at }
 import ./instance { Scope }
-import ./job { plan_job }
 
 test "a change inside a repeated subassembly reaches every copy" {
   machine = Machine(engine())
@@ -74,8 +73,8 @@ test "after any edits, no job needs more of a part than the machine has" (
   var machine = Machine(engine())
   for change in changes { machine = after(machine, change) }
   for place in machine.places[1..] {
-    job = plan_job(machine, place.address, scope)
-    expect job.steps.all(step => 1 <= step.count <= step.place.count)
+    job = job_at(machine, place.address, scope)
+    expect job.steps.all(step => 1 <= step.pieces.size <= step.place.count)
     expect job.purchases.all((item, count) => 1 <= count <= machine.total(item))
     expect job.purchases.has(place.slot.item)
   }

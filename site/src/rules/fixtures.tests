@@ -1,5 +1,9 @@
+import ./address { Address }
 import ./design { Design, Item }
 import ./drafting { assembly, fastener, hex, part, ring, seal, slot, tube }
+import ./instance { Choice, Instance, Scope }
+import ./job { Job, plan_job }
+import ./machine { Machine }
 
 // An engine has two heads, and each head has three valves.
 pub fn engine() -> Design {
@@ -57,4 +61,9 @@ pub fn stages_with_nut() -> Design {
   design.items["nut"] = fastener("Nut", "", "Wrench", [hex(0, 10, 27, 16)])
   design.items["machine"].slots.push(slot("nut", -16, :left, fastens: "stage/disc"))
   design
+}
+
+// The job of replacing the first copy of the part at `address`, or all of them.
+pub fn job_at(machine: Machine, address: Address, scope: Scope = :one_copy) -> Job {
+  plan_job(machine, Choice { instance: Instance.first_at(address), scope }.instances(machine))
 }

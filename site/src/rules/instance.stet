@@ -44,7 +44,7 @@ pub fn Instance.is_inside(self, outer: Instance) -> Bool {
 }
 
 // Whether the machine has this place, and this copy of it and of each assembly round it.
-pub spec fn Instance.exists_in(self, machine: Machine) -> Bool {
+pub fn Instance.exists_in(self, machine: Machine) -> Bool {
   decreases @address.size
 
   if @address.is_empty() { return true }

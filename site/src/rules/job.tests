@@ -1,13 +1,14 @@
 import ./address { read_address, write_address }
-import ./fixtures { engine }
+import ./fixtures { engine, job_at }
+import ./instance { Scope }
 import ./wording { instruction }
 
 fn job_for(target: Str, scope: Scope) -> Job {
-  plan_job(Machine(engine()), read_address(target), scope)
+  job_at(Machine(engine()), read_address(target), scope)
 }
 
 fn Job.listed_steps(self) -> Text {
-  @steps.map(step => "{step.count} {write_address(step.place.address)}").join(", ")
+  @steps.map(step => "{step.pieces.size} {write_address(step.place.address)}").join(", ")
 }
 
 fn Job.listed_purchases(self) -> Text {
@@ -37,7 +38,7 @@ test "a subassembly that's lifted whole keeps its seals, and needs none of their
 }
 
 test "a seal is bought if its joint is opened, though it isn't in the way" {
-  expect job_for("cover", :one_copy).listed_purchases() == "1 gasket, 1 cover"
+  expect job_for("cover", :one_copy).listed_purchases() == "1 cover, 1 gasket"
   expect job_for("bolt", :all_copies).listed_purchases() == "4 bolt"
 }
 
@@ -48,13 +49,13 @@ test "a seal that's the target isn't bought twice" {
 test "a seal that can be used again isn't bought" {
   var design = engine()
   design.items["gasket"].is_single_use = false
-  expect plan_job(Machine(design), ["cover"], :one_copy).listed_purchases() == "1 cover"
+  expect job_at(Machine(design), ["cover"], :one_copy).listed_purchases() == "1 cover"
 }
 
 test "a seal is spoiled by one step at most, and not after it has been removed" {
   steps = job_for("head/valve/stem", :one_copy).steps
-  expect steps.flat_map(step => step.breaks.map(seal => "{step.place.name()}: {seal.name()}"))
-    == ["Cover: Gasket"]
+  expect steps.flat_map(step => step.breaks.map(seal => (step.place.name(), seal.address)))
+    == [("Cover", read_address("gasket"))]
 }
 
 test "spoiled seals multiply as removed ones do" {
@@ -62,7 +63,7 @@ test "spoiled seals multiply as removed ones do" {
   design.items["valve"].slots[0].ties.retain(tie => tie.bond == :seals)
   (scope, expected) =
     each((Scope.one_copy, "2 ring, 1 stem"), (Scope.all_copies, "12 ring, 6 stem"))
-  job = plan_job(Machine(design), read_address("head/valve/stem"), scope)
+  job = job_at(Machine(design), read_address("head/valve/stem"), scope)
   expect not job.listed_steps().contains("ring")
   expect job.listed_purchases() == "1 gasket, {expected}"
 }
@@ -73,8 +74,8 @@ test "a copy that's stacked over the chosen one is bought only if it's single-us
   design.items["valve"].slots[0].seat.pitch = 1.0
   design.items["ring"].is_single_use = is_single_use
   target = read_address("head/valve/ring")
-  job = plan_job(Machine(design), target, :one_copy, [1, 2, 1])
+  job = plan_job(Machine(design), [Instance { address: target, copies: [1, 2, 1] }])
   expect job.listed_purchases() == expected
-  expect job.steps[4..].map(step => instruction(step, target))
+  expect job.steps[4..].map(step => instruction(job, step))
     == ["Lift out Valve to open", "Remove Ring, after the 1 stacked over it"]
 }

@@ -4,7 +4,7 @@ import ./address { read_address }
 import ./design { Bond, Design, Exit, Item, Seat, Tie }
 import ./drafting { assembly, slot }
 import ./flaw { Flaw }
-import ./instance { Scope }
+import ./instance { Choice, Instance, Scope }
 import ./job { plan_job }
 import ./machine { Machine }
 import ./places { Place }
@@ -142,7 +142,8 @@ fn path_of(place: Place) -> Text { place.address.map(id => "{id}/").join("") }
 
 fn check_job(machine: Machine, model: Model, target: Piece, scope: Scope) {
   address = read_address(target.path)
-  job = plan_job(machine, address, scope, target.chosen)
+  choice = Choice { instance: Instance { address, copies: target.chosen }, scope }
+  job = plan_job(machine, choice.instances(machine))
   units = job.steps.map(step => path_of(step.place))
   expect units.sorted() == (model.all_before(target.path) + [target.path]).sorted()
 
@@ -160,17 +161,20 @@ fn check_job(machine: Machine, model: Model, target: Piece, scope: Scope) {
   for at, step in job.steps {
     unit = units[at]
     expect model.in_the_way(unit).all(earlier => units[..at].has(earlier))
-    expect step.count == removed.count(piece => piece.path == unit)
-    expect step.covers == covers.count(piece => piece.path == unit)
+    count = removed.count(piece => piece.path == unit)
+    over = covers.count(piece => piece.path == unit)
+    expect step.pieces.size == count + over
 
     is_opened = target.path.starts_with(unit) and unit != target.path
-    after = if step.covers == 0 { "" } else { ", after the {step.covers} stacked over it" }
-    expect instruction(step, address).ends_with("to open{after}") == is_opened
-    expect instruction(step, address).contains("{step.count} × ") == (step.count > 1)
-    expect purpose(machine, job.steps, at).contains("at the bench") == is_opened
+    after = if over == 0 { "" } else { ", after the {over} stacked over it" }
+    expect instruction(job, step).contains("stacked") == (over > 0)
+    expect instruction(job, step).ends_with(after)
+    expect instruction(job, step).ends_with("to open{after}") == is_opened
+    expect instruction(job, step).contains("{count} × ") == (count > 1)
+    expect purpose(machine, job, at).contains("at the bench") == is_opened
 
     is_stacked = model.pieces.any(piece => piece.path == unit and piece.is_stacked)
-    expect purpose(machine, job.steps, at).contains("in a stack") == (is_opened and is_stacked)
+    expect purpose(machine, job, at).contains("in a stack") == (is_opened and is_stacked)
   }
 
   used = reached.filter(piece => {

@@ -1,5 +1,5 @@
 // How a job is put into words.
-import ./address { Address, is_inside, parent_of }
+import ./address { Address, is_within, parent_of }
 import ./design { Bond }
 import ./job { Job, Step }
 import ./machine { Machine }
@@ -16,37 +16,55 @@ pub fn in_words(names: [Text]) -> Text {
   "{names[..names.size - 1].join(", ")} and {names[names.size - 1]}"
 }
 
-pub fn instruction(step: Step, target: Address) -> Text {
-  what = if step.count > 1 { "{step.count} × {step.place.name()}" } else { step.place.name() }
+// A job on one copy counts those that are stacked over it apart. Any other just counts them all.
+fn covers(job: Job, step: Step) -> Int {
+  [only] = job.replaced else return 0
+  if is_within(only.address, step.place.address) { step.pieces.size - 1 } else { 0 }
+}
+
+fn counted(count: Int, name: Str) -> Text {
+  if count > 1 { "{count} × {name}" } else { name }
+}
+
+pub fn instruction(job: Job, step: Step) -> Text {
+  over = covers(job, step)
+  what = counted(step.pieces.size - over, step.place.name())
   words = match step.place.item.role {
-    :assembly if is_inside(target, step.place.address) => "Lift out {what} to open"
+    :assembly if not job.opened_at(step).is_empty() => "Lift out {what} to open"
     :assembly => "Lift off {what} whole"
     :fastener => "Undo {what}"
     :part | :seal => "Remove {what}"
   }
 
-  if step.covers > 0 { "{words}, after the {step.covers} stacked over it" } else { words }
+  if over > 0 { "{words}, after the {over} stacked over it" } else { words }
 }
 
 // Says why the step at `at` is in the job.
-pub fn purpose(machine: Machine, steps: [Step], at: Int) -> Text {
+pub fn purpose(machine: Machine, job: Job, at: Int) -> Text {
+  steps = job.steps
   if at == steps.size - 1 { return "This is the one to replace." }
   links = machine.teardown.links.filter(link => link.from == steps[at].place.address)
   freed: read Step? =
     steps[at + 1..].first_where(later => links.any(link => link.holds(later.place.address)))
-  next = freed else return why_lifted_out(steps[at])
+  next = freed else return why_lifted_out(job, steps[at])
   is_fastened = links.any(link => link.bond == :fastens and link.holds(next.place.address))
   "{if is_fastened { "Fastens" } else { "Blocks" }} {next.place.name()}."
 }
 
-fn why_lifted_out(step: Step) -> Text {
+fn why_lifted_out(job: Job, step: Step) -> Text {
   var words = ""
   if step.place.is_stacked() {
     words.add("It's in a stack, so it can't be opened where it is. ")
   }
 
-  if step.covers > 0 { words.add("Keep the {step.covers} over it whole. ") }
+  over = covers(job, step)
+  if over > 0 { words.add("Keep the {over} over it whole. ") }
   words + "Carry on with it at the bench."
+}
+
+// The seals that a step spoils, with one name for all the copies in a place.
+pub fn spoiled_names(machine: Machine, step: Step) -> List<Text> {
+  Set.of(step.breaks.map(seal => seal.address)).map(address => machine.place(address).name())
 }
 
 // Says what a tie to a whole subassembly does to the jobs inside it, and how to avoid that.
@@ -84,7 +102,7 @@ pub fn deletion_warning(machine: Machine, deleted: Address) -> Text? {
 
 pub data Purchase { key item: Text, count: Int, name: Text, size: Text, is_single_use: Bool }
 
-// The part that's replaced comes first.
+// The parts that are replaced come first, then the spoiled seals, and then the rest.
 pub fn shopping_list(machine: Machine, job: Job) -> List<Purchase> {
   // The page shows each of the job's purchases once, with its count and its own name and size.
   claim is_permutation(
@@ -111,7 +129,10 @@ pub fn shopping_list(machine: Machine, job: Job) -> List<Purchase> {
     }
   })
 
-  purchases.sorted_by(purchase => job.steps.last()?.place.slot.item != purchase.item)
+  removed = job.steps.flat_map(step => step.pieces).filter(piece => job.bought.has(piece))
+  in_order = job.replaced + job.steps.flat_map(step => step.breaks) + removed
+  items = in_order.map(piece => Text(machine.place(piece.address).slot.item))
+  purchases.sorted_by(purchase => items.find(purchase.item) else items.size)
 }
 
 // Shows how a total comes about, as in "4 × 2 + 3".

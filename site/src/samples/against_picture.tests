@@ -3,13 +3,11 @@
 import ../rules/address { Address, is_within, read_address }
 import ../rules/design { Bond, Design, Tie }
 import ../rules/drafting { slot }
-import ../rules/fixtures { stages }
+import ../rules/fixtures { job_at, stages }
 import ../rules/instance { Choice, Instance }
 import ../rules/job { Step, plan_job }
 import ../rules/machine { Machine }
-import ../scene/pieces { Piece, pieces_of }
-import ../scene/scene
-import ./clearance { Surroundings, belongs_to, survey, unit_of }
+import ./clearance { Surroundings, belongs_to, survey }
 import ./samples { Sample }
 
 // The first of each pair comes off for the second, for a reason that the shapes don't show.
@@ -49,13 +47,9 @@ data Walk {
   moves: List<Move>,
 }
 
-fn moves_for(machine: Machine, pieces: [Piece], choice: Choice) -> List<Move> {
-  job = plan_job(machine, choice.instance.address, choice.scope, choice.instance.copies)
-  job.steps.flat_map(step => {
-    moved = pieces.filter(piece => scene.moves(choice, step, piece))
-    units = Set.of(moved.map(piece => unit_of(piece, step.place.address.size)))
-    units.keys().map(unit => Move { step, unit })
-  })
+fn moves_for(machine: Machine, choice: Choice) -> List<Move> {
+  job = plan_job(machine, choice.instances(machine))
+  job.steps.flat_map(step => step.pieces.map(unit => Move { step, unit }))
 }
 
 fn Walk.unit(self, at: Int) -> Instance { @moves[at].unit }
@@ -69,7 +63,7 @@ fn Walk.obstacles(self, at: Int) -> List<Instance> {
 // Returns what `check` finds wrong with any move of any job, whichever copies are chosen.
 fn complaints(sample: Sample, design: Design, check: fn(Walk, Int) -> List<Text>) -> List<Text> {
   machine = Machine(design)
-  (pieces, around) = (pieces_of(machine), survey(machine))
+  around = survey(machine)
   repeated = machine.places.filter(place => place.count > 1)
   choices = around.keys().map(instance => Choice { instance }) + repeated.map(place => Choice {
     instance: Instance.first_at(place.address),
@@ -79,7 +73,7 @@ fn complaints(sample: Sample, design: Design, check: fn(Walk, Int) -> List<Text>
   var found = List<Text>()
   for choice in choices {
     target = machine.place(choice.instance.address)
-    walk = Walk { sample, machine, around, choice, moves: moves_for(machine, pieces, choice) }
+    walk = Walk { sample, machine, around, choice, moves: moves_for(machine, choice) }
     for at, move in walk.moves {
       for fault in check(walk, at) {
         found.push_unique("For {target.name()}, {move.step.place.name()} {fault}")
@@ -103,15 +97,6 @@ fn Walk.makes_way(self, at: Int, later: Int) -> Bool {
   (@around[next].in_path + @around[next].touching).any(part => belongs_to(part, unit))
 }
 
-// The copies of a seal that are in the assemblies that the job opens.
-fn Walk.copies_of(self, seal: Address) -> List<Instance> {
-  opened = @choice.instance.copies[..seal.size - 1]
-  @around.keys().filter(
-    unit => unit.address == seal
-      and (@choice.scope == :all_copies or unit.copies.starts_with(opened))
-  )
-}
-
 fn waste(walk: Walk, at: Int) -> List<Text> {
   (step, chosen) = (walk.moves[at].step, walk.choice.instance)
   var is_needed = walk.unit(at) == chosen
@@ -122,8 +107,8 @@ fn waste(walk: Walk, at: Int) -> List<Text> {
     .filter(move => move.unit.address == step.place.address)
     .flat_map(move => walk.around[move.unit].touching)
   step.breaks
-    .filter(seal => not walk.copies_of(seal.address).all(unit => touching.has(unit)))
-    .map(seal => "spoils {seal.name()} without touching it")
+    .filter(seal => not touching.has(seal))
+    .map(seal => "spoils {walk.machine.place(seal.address).name()} without touching it")
 }
 
 test "no job takes off or spoils a copy of a part that isn't in the way" {
@@ -170,10 +155,10 @@ test "no job gets round a subassembly's tools by taking it off in pieces" {
   machine = Machine(each(Sample.all).design())
   var missing = List<Text>()
   for target in machine.places[1..] {
-    job = plan_job(machine, target.address, :one_copy)
-    gone = job.steps.flat_map(step => step.breaks + [step.place])
+    job = job_at(machine, target.address)
+    gone = job.steps.flat_map(step => step.breaks + step.pieces).map(piece => piece.address)
     for assembly in machine.enclosing(target.address) {
-      if not machine.members(assembly.address).all(member => gone.has(member)) { continue }
+      if not machine.members(assembly.address).all(member => gone.has(member.address)) { continue }
       for tool in assembly.item.tools {
         is_listed = job.steps.any(step => {
           is_within(step.place.address, assembly.address) and step.place.item.tools.has(tool)
@@ -191,7 +176,7 @@ test "no job gets round a subassembly's tools by taking it off in pieces" {
 test "whatever comes off first takes a tool" {
   machine = Machine(each(Sample.all).design())
   loose = machine.places[1..].filter(
-    place => plan_job(machine, place.address, :one_copy).steps[0].place.item.tools.is_empty()
+    place => job_at(machine, place.address).steps[0].place.item.tools.is_empty()
   )
 
   expect loose.map(place => place.name()) == []

@@ -1,9 +1,9 @@
 import ../rules/address { Address, is_inside, is_within, overlap, parent_of, read_address }
-import ../rules/job { plan_job }
+import ../rules/fixtures { job_at }
 import ../rules/machine { Machine }
 
 fn first_steps(sample: Sample) -> Text {
-  job = plan_job(Machine(sample.design()), read_address(sample.first_job), :one_copy)
+  job = job_at(Machine(sample.design()), read_address(sample.first_job))
   job.steps.map(step => step.place.name()).join(", ")
 }
 
@@ -20,7 +20,7 @@ fn is_still_held(machine: Machine, unit: Address, gone: [Address]) -> Bool {
 test "every job on every sample can be carried out" {
   machine = Machine(each(Sample.all).design())
   for target in machine.places[1..] {
-    units = plan_job(machine, target.address, :one_copy).steps.map(step => step.place.address)
+    units = job_at(machine, target.address).steps.map(step => step.place.address)
     expect units.last() == target.address
     for at, unit in units {
       expect not is_still_held(machine, unit, units[..at])

@@ -1,5 +1,5 @@
 import ../rules/address { read_address }
-import ../rules/job { plan_job }
+import ../rules/fixtures { job_at }
 import ../rules/machine { Machine }
 import ../rules/wording { shopping_list }
 
@@ -7,9 +7,10 @@ pub data Sheet { steps: Text, tools: Text, buy: Text }
 
 // The job of replacing one copy of the part at `address`.
 pub fn sheet(machine: Machine, address: Str) -> Sheet {
-  job = plan_job(machine, read_address(address), :one_copy)
+  job = job_at(machine, read_address(address))
   steps = job.steps.map(step => {
-    if step.count > 1 { "{step.count} × {step.place.name()}" } else { step.place.name() }
+    count = step.pieces.size
+    if count > 1 { "{count} × {step.place.name()}" } else { step.place.name() }
   })
 
   Sheet {

@@ -1,13 +1,11 @@
 // The balloons and tags that tie the picture to the lists beside it.
 import ../geometry/space { Bounds, vector }
 import ../rules/address { is_within }
-import ../rules/instance { Choice }
-import ../rules/job { Step }
+import ../rules/job { Job, Step }
 import ../rules/places { Place }
 import ./camera { Camera }
 import ./picture { Look }
 import ./pieces { Piece }
-import ./scene { is_carried_by, moves }
 
 // In pixels, the room that a balloon needs, and the length of its shortest leader.
 const spacing = 28.0
@@ -17,15 +15,9 @@ pub data Callout { key step: Int, x: F64, y: F64, rise: F64 }
 
 // Returns the positions of the pieces that a step's balloon points at, which are those of the first
 // copy that it takes off. A subassembly that's spread out has no one place, and so no balloon.
-pub fn marked_pieces(pieces: [Piece], choice: Choice, step: Step) -> List<Int> {
-  if is_carried_by(choice, step) { return [] }
-  first = pieces.first_where(piece => moves(choice, step, piece)) else return []
-  copies = first.instance.copies[..step.place.address.size]
-  List
-    .filled_by(pieces.size, at => at)
-    .filter(
-      at => moves(choice, step, pieces[at]) and pieces[at].instance.copies.starts_with(copies)
-    )
+pub fn marked_pieces(pieces: [Piece], job: Job, step: Step) -> List<Int> {
+  if not job.opened_at(step).is_empty() { return [] }
+  List.filled_by(pieces.size, at => at).filter(at => pieces[at].instance.is_within(step.pieces[0]))
 }
 
 // `marked` has a list of pieces for each step.

@@ -21,6 +21,10 @@ pub data Piece {
   rails: List<Rail>,
 }
 
+pub fn Piece.is_in_any(self, units: [Instance]) -> Bool {
+  units.any(unit => @instance.is_within(unit))
+}
+
 pub fn pieces_of(machine: Machine) -> List<Piece> {
   pieces_in(machine, Instance.first_at([]), Frame {}, [])
 }

@@ -2,12 +2,12 @@ import ../rules/address { parent_of, read_address, write_address }
 import ../rules/design { Design, Exit }
 import ../rules/drafting { assembly, part, slot, tube }
 import ../rules/fixtures { stages }
-import ../rules/instance { Instance, Scope }
+import ../rules/instance { Scope }
 import ../rules/job { plan_job }
 import ../samples/samples { Sample }
 import ./pieces { pieces_of }
 
-data Bench { machine: Machine, pieces: List<Piece>, choice: Choice, steps: List<Step> }
+data Bench { machine: Machine, pieces: List<Piece>, choice: Choice, job: Job }
 
 fn pump_bench(target: Str, copies: List<Int>, scope: Scope = :one_copy) -> Bench {
   bench_of(Sample.pump.design(), target, copies, scope)
@@ -16,11 +16,13 @@ fn pump_bench(target: Str, copies: List<Int>, scope: Scope = :one_copy) -> Bench
 fn bench_of(design: Design, target: Str, copies: List<Int>, scope: Scope = :one_copy) -> Bench {
   machine = Machine(design)
   choice = Choice { instance: Instance { address: read_address(target), copies }, scope }
-  steps = plan_job(machine, choice.instance.address, scope, copies).steps
-  Bench { pieces: pieces_of(machine), machine, choice, steps }
+  job = plan_job(machine, choice.instances(machine))
+  Bench { pieces: pieces_of(machine), machine, choice, job }
 }
 
 fn Bench.exploded(self) -> Scene { overview(@machine, @pieces, @choice, 1.0) }
+
+fn Bench.at(self, step: Int) -> Scene { at_step(@machine, @pieces, @job, step) }
 
 fn Bench.bounds(self, scene: Scene, unit: Str) -> Bounds {
   bounds_where(@pieces, scene.poses, piece => is_within(piece.instance.address, read_address(unit)))
@@ -77,36 +79,36 @@ test "a subassembly that the job doesn't open is drawn whole" {
 
 test "a step moves as many pieces as it says" {
   bench = pump_bench("base/foot/pad", [0, 2, 0], each(Scope.all))
-  for step in bench.steps.filter(step => not step.place.is_assembly()) {
-    expect bench.pieces.count(piece => moves(bench.choice, step, piece)) == step.count
+  for step in bench.job.steps.filter(step => not step.place.is_assembly()) {
+    expect bench.pieces.count(piece => piece.is_in_any(step.pieces)) == step.pieces.size
   }
 }
 
 test "a walk through the job ends with only the rotor on the bench" {
   bench = pump_bench("motor/rotor/front-bearing", [0, 0, 0])
-  second = at_step(bench.machine, bench.pieces, bench.choice, bench.steps, 1)
+  second = bench.at(1)
   expect bench.names(second, pose => not pose.is_shown) == List.filled(6, "Casing bolt")
   expect bench.names(second, pose => pose.tone == :current)
     == ["Volute", "Outlet", "Crush washer", "Drain plug"]
   expect bench.bounds(second, "casing").high.x < bench.bounds(second, "locknut").low.x
 
   expect not second.is_seen_from_right
-  expect at_step(bench.machine, bench.pieces, bench.choice, bench.steps, 7).is_seen_from_right
+  expect bench.at(7).is_seen_from_right
 
-  last = at_step(bench.machine, bench.pieces, bench.choice, bench.steps, bench.steps.size - 1)
+  last = bench.at(bench.job.steps.size - 1)
   expect bench.names(last, pose => pose.is_shown)
     == ["Front bearing", "Shaft and core", "Rear bearing"]
 }
 
 test "a part that's taken out in place ends up clear of the whole machine" {
   bench = pump_bench("casing/volute", [0, 0])
-  last = at_step(bench.machine, bench.pieces, bench.choice, bench.steps, bench.steps.size - 1)
+  last = bench.at(bench.job.steps.size - 1)
   expect bench.bounds(last, "casing/volute").high.x < bench.bounds(last, "motor/rotor").low.x
 }
 
 test "neither of the hub's loose sprockets is pulled through the other" {
   bench = bench_of(Sample.hub.design(), "cassette/sprocket", [0, each(0, 1)])
-  last = at_step(bench.machine, bench.pieces, bench.choice, bench.steps, bench.steps.size - 1)
+  last = bench.at(bench.job.steps.size - 1)
   var moves = List<(F64, F64)>()
   for at, piece in bench.pieces {
     start = piece.frame.origin.x
@@ -134,7 +136,7 @@ fn three_of(item: Str, exit: Exit, pitch: F64, wanted: Int) -> Bench {
 test "one copy comes off with just the copies that are in its path" {
   wanted = each(0..3)
   bench = three_of(each("disc", "carrier"), each(Exit.all), each(0.0, 5.0), wanted)
-  scene = at_step(bench.machine, bench.pieces, bench.choice, bench.steps, 1)
+  scene = bench.at(1)
   heading = scene.poses[wanted].offset.unit()
   for other in 0..3 {
     toward = bench.pieces[other].frame.origin.minus(bench.pieces[wanted].frame.origin).unit()
@@ -145,14 +147,13 @@ test "one copy comes off with just the copies that are in its path" {
 
 test "of a stack of subassemblies, only the one that's opened goes to the bench" {
   bench = three_of("carrier", :right, 5, 2)
-  last = at_step(bench.machine, bench.pieces, bench.choice, bench.steps, 2)
+  last = bench.at(2)
   expect last.poses.map(pose => pose.is_shown) == [false, false, true, false]
 }
 
 test "a stage that nothing holds moves off whole with those over it, and the one under it stays" {
   bench = bench_of(stages(), "stage/disc", [1, 0])
-  offsets = at_step(bench.machine, bench.pieces, bench.choice, bench.steps, 0).poses
-    .map(pose => pose.offset)
+  offsets = bench.at(0).poses.map(pose => pose.offset)
   expect offsets[0].x < 0.0
   expect offsets == List.filled(4, offsets[0]) + List.filled(2, Vector {})
 }

@@ -37,7 +37,7 @@ view Spread() {
       on.input={workshop.set_spread(value)}
     />
   </label>
-  if workshop.job is not none {
+  if workshop.has_job {
     <button
       class="primary"
       on.click={
@@ -57,7 +57,7 @@ view Walk(at: Int) {
 
   <div class="caption" role="status">
     <small class="muted">"Step {at + 1} of {@count}"</small>
-    <strong>{instruction(step, workshop.target.address)}</strong>
+    <strong>{instruction(workshop.job, step)}</strong>
     <StepNotes at={at} step={step}/>
   </div>
   <div class="walk-buttons">

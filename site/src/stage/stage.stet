@@ -105,7 +105,7 @@ view TwinTags() {
 
 view Legend() {
   <div class="legend">
-    if workshop.job is not none {
+    if workshop.has_job {
       <ul>
         <li class="chosen">{workshop.target.name()}</li>
         if viewer.shows(:twin) { <li class="twin">"The same part elsewhere"</li> }

@@ -28,7 +28,7 @@ live shapes = Map.of(workshop.machine.places, place => (place.slot.item, place.i
 live meshes = Map.of_pairs(@shapes.map((id, list) => (id, mesh_of(list))))
 
 live scene = match workshop.current_step {
-  some(at) => at_step(workshop.machine, @pieces, workshop.choice, workshop.steps, at)
+  some(at) => at_step(workshop.machine, @pieces, workshop.job, at)
   none => overview(workshop.machine, @pieces, workshop.choice, F64(workshop.spread) / 100)
 }
 
@@ -44,7 +44,7 @@ pub live camera = Orbit { ..@orbit, yaw: @orbit.yaw + @picture.swing }.camera(
   @picture.center, @picture.radius, @size.0, @size.1,
 )
 
-live marked = workshop.steps.map(step => marked_pieces(@pieces, workshop.choice, step))
+live marked = workshop.steps.map(step => marked_pieces(@pieces, workshop.job, step))
 pub live balloons = callouts(@pieces, @picture.looks, @marked, @camera)
 pub live twin_tags = tags(@pieces, @picture.looks, workshop.other_uses, @camera)
 

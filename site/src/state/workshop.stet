@@ -2,7 +2,7 @@
 import router
 import ../rules/address { Address, read_address, write_address }
 import ../rules/instance { Choice, Instance, Scope }
-import ../rules/job { Job, plan_job }
+import ../rules/job { plan_job }
 import ../rules/machine { Machine }
 import ../samples/samples { Sample }
 import ./library
@@ -31,14 +31,12 @@ pub live target = @machine.place(@choice.instance.address)
 pub live other_uses =
   @machine.uses_of(@target.slot.item).filter(use => use.address != @target.address)
 
-// There's no job while the whole machine is chosen.
-pub live job: Job? = if @target.address.is_empty() {
-  none
-} else {
-  plan_job(@machine, @target.address, @choice.scope, @choice.instance.copies)
-}
+// The job has no steps while the whole machine is chosen.
+pub live job =
+  plan_job(@machine, if @target.address.is_empty() { [] } else { @choice.instances(@machine) })
 
-pub live steps = @job?.steps else []
+pub live steps = @job.steps
+pub live has_job = not @steps.is_empty()
 
 // The page's address names the job, for a reload or for a link to a friend.
 task update_address {
