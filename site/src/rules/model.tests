@@ -19,11 +19,12 @@ data Row { parent: u8, member: u8, exit: Exit }
 
 // A path is written as in "motor/rotor/", so whatever is in a unit starts with that unit's path.
 // `chosen` has the copy that a job on one would choose, for each id in the path, and `is_in_chosen`
-// says that the piece is in that copy of each assembly round it.
+// says that the piece is in that copy of each assembly round it. `copies` has the piece's own.
 data Piece {
   path: Text,
   item: Text,
   number: Int = 0,
+  copies: List<Int> = [],
   chosen: List<Int> = [],
   is_in_chosen: Bool = true,
   is_stacked: Bool = false,
@@ -55,7 +56,8 @@ fn Model.lay_out(edit self, design: Design, picks: [u8], piece: Piece) {
     chosen = piece.chosen + [Int(picks.get(piece.chosen.size) else 0) % member.quantity]
     is_stacked = member.quantity > 1 and member.seat.pitch != 0.0 and member.seat.exit != :outward
     for number in 0..member.quantity {
-      inner = Piece { path, item: member.item, number, chosen, is_in_chosen, is_stacked }
+      copies = piece.copies + [number]
+      inner = Piece { path, item: member.item, number, copies, chosen, is_in_chosen, is_stacked }
       @lay_out(design, picks, inner)
     }
   }
@@ -215,6 +217,96 @@ test "a machine is refused only when it's at fault, and its jobs are the model's
 
   machine = Machine(design)
   for target in model.targets() { check_job(machine, model, target, scope) }
+}
+
+fn Piece.instance(self) -> Instance { Instance { address: read_address(@path), copies: @copies } }
+
+fn Piece.contains(self, other: Piece) -> Bool {
+  other.path.starts_with(@path) and other.copies.starts_with(@copies)
+}
+
+// Whether `other` is in the same copy of this piece's assembly, given that it's in that assembly.
+fn Piece.is_beside(self, other: Piece) -> Bool {
+  other.copies.starts_with(@copies[..@copies.size - 1])
+}
+
+// The pieces that have to be off just before this one can come off.
+fn Model.pieces_in_the_way(self, piece: Piece) -> List<Piece> {
+  units = @in_the_way(piece.path)
+  @pieces[1..].filter(other => {
+    if other.path == piece.path {
+      return other.is_stacked and other.is_beside(piece) and other.number < piece.number
+    }
+
+    is_round_it = piece.path.starts_with(other.path)
+    units.has(other.path)
+      and if is_round_it { other.contains(piece) } else { other.is_beside(piece) }
+  })
+}
+
+// A slow way to reach some pieces is to keep taking off whatever is in the way of those so far.
+fn Model.pieces_off_for(self, goals: [Piece]) -> List<Piece> {
+  var found = goals.list(), at = 0
+  while at < found.size {
+    for other in @pieces_in_the_way(found[at]) { found.push_unique(other) }
+    at += 1
+  }
+
+  found
+}
+
+fn Model.is_pulled_from(self, seal: Piece, piece: Piece) -> Bool {
+  seal.is_beside(piece)
+    and @holds.any(
+      hold => hold.bond == :seals and hold.from == seal.path and hold.is_pulled_by(piece.path)
+    )
+}
+
+fn are_same(pieces: [Instance], expected: [Piece]) -> Bool {
+  pieces.size == expected.size and expected.all(piece => pieces.has(piece.instance()))
+}
+
+test "a job on several parts is the model's, whichever is added first" (
+  members: List<Member>,
+  knots: List<Knot>,
+  rows: List<Row>,
+  picks: List<u8>,
+  is_inner_single_use: Bool,
+) {
+  set_time_limit(120s)
+  design = design_from(members, knots, rows, is_inner_single_use)
+  machine = Machine(design) catch :jammed(_) { return }
+  model = model_of(design)
+  wanted = picks.first_items(8).map(pick => model.pieces[1 + pick % (model.pieces.size - 1)])
+  job = plan_job(machine, wanted.map(piece => piece.instance()))
+  expect job == plan_job(machine, wanted.reversed().map(piece => piece.instance()))
+
+  goals = model.pieces.filter(
+    piece => wanted.has(piece) and wanted.all(other => other == piece or not other.contains(piece))
+  )
+  removed = model.pieces_off_for(goals)
+  expect are_same(job.steps.flat_map(step => step.pieces), removed)
+  expect job.steps.size == Set.of(removed.map(piece => piece.path)).size
+
+  var gone = List<Piece>()
+  for step in job.steps {
+    moved = removed.filter(piece => piece.path == path_of(step.place))
+    expect are_same(step.pieces, moved)
+    for piece in moved {
+      expect model.pieces_in_the_way(piece).all(other => gone.has(other) or moved.has(other))
+      expect not gone.any(earlier => piece.contains(earlier))
+    }
+
+    gone.append(moved)
+  }
+
+  bought = model.pieces[1..].filter(piece => {
+    is_spent = removed.any(other => other == piece or model.is_pulled_from(piece, other))
+    goals.has(piece) or (is_spent and design.items[piece.item].is_single_use)
+  })
+
+  expect shopping_list(machine, job).map(line => (line.item, line.count)).sorted()
+    == bought.group_by(piece => piece.item).map((item, pieces) => (item, Int(pieces.size))).sorted()
 }
 
 test "totals, their arithmetic and an assembly's parts agree with a count of the pieces" (
