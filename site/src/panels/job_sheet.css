@@ -24,6 +24,7 @@ h3 small { float: inline-end; font: inherit; font-weight: 400; letter-spacing: 0
 .steps li:last-child .balloon { border-color: var(--primary); background: var(--primary); color: var(--primary-foreground) }
 .words { display: grid; min-width: 0 }
 .instruction { font-weight: 550 }
+.which { color: var(--foreground) }
 .tool { margin-inline-end: 0.3rem; color: var(--foreground) }
 .tool :global(svg) { display: inline; width: 0.9em; height: 0.9em; margin-inline-end: 0.25em; vertical-align: -0.1em }
 

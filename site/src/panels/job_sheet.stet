@@ -1,7 +1,9 @@
 // What to gather, and what to take off, to replace the chosen part.
 import icons { Icon }
 import ../rules/job { Job, Step }
-import ../rules/wording { instruction, purpose, shopping_list, spoiled_names, whereabouts }
+import ../rules/wording {
+  instruction, purpose, shopping_list, spoiled_names, whereabouts, which_copies,
+}
 import ../state/workshop
 
 pub view JobSheet(job: Job) {
@@ -122,6 +124,7 @@ view StepRow(at: Int, step: Step) {
 pub view StepNotes(at: Int, step: Step) {
   live tools = step.place.item.tools.map(tool => "{tool}").join(", ")
 
+  if which_copies(workshop.machine, step) is some(words) { <small class="which">{words}</small> }
   <small class="notes">
     if not @tools.is_empty() {
       <span class="tool"><Icon name={icons.wrench}/> "{@tools} "</span>

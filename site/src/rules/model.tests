@@ -8,7 +8,7 @@ import ./instance { Choice, Instance, Scope }
 import ./job { plan_job }
 import ./machine { Machine }
 import ./places { Place }
-import ./wording { arithmetic, instruction, purpose, shopping_list }
+import ./wording { arithmetic, instruction, purpose, shopping_list, which_copies }
 
 // An assembly only holds the kinds that come after it.
 type Kind = machine | outer | inner | bolt | ring
@@ -289,7 +289,7 @@ test "a job on several parts is the model's, whichever is added first" (
   expect job.steps.size == Set.of(removed.map(piece => piece.path)).size
 
   var gone = List<Piece>()
-  for step in job.steps {
+  for at, step in job.steps {
     moved = removed.filter(piece => piece.path == path_of(step.place))
     expect are_same(step.pieces, moved)
     for piece in moved {
@@ -297,6 +297,13 @@ test "a job on several parts is the model's, whichever is added first" (
       expect not gone.any(earlier => piece.contains(earlier))
     }
 
+    opened = moved.count(piece => goals.any(goal => goal != piece and piece.contains(goal)))
+    reason = purpose(machine, job, at)
+    expect instruction(job, step).contains("to open") == (opened > 0)
+    expect reason.contains("Open just") == (0 < opened < moved.size and goals.size > 1)
+    expect reason.contains("eplace") == moved.any(piece => goals.has(piece))
+      and not reason.is_empty()
+    expect (which_copies(machine, step) is none) == (moved.size == step.place.count)
     gone.append(moved)
   }
 

@@ -1,6 +1,7 @@
 // How a job is put into words.
 import ./address { Address, is_within, parent_of }
 import ./design { Bond }
+import ./instance { Instance }
 import ./job { Job, Step }
 import ./machine { Machine }
 import ./places { Place }
@@ -29,8 +30,10 @@ fn counted(count: Int, name: Str) -> Text {
 pub fn instruction(job: Job, step: Step) -> Text {
   over = covers(job, step)
   what = counted(step.pieces.size - over, step.place.name())
+  opened = job.opened_at(step).size
   words = match step.place.item.role {
-    :assembly if not job.opened_at(step).is_empty() => "Lift out {what} to open"
+    :assembly if opened + over == step.pieces.size => "Lift out {what} to open"
+    :assembly if opened > 0 => "Lift out {what} to open {opened} of them"
     :assembly => "Lift off {what} whole"
     :fastener => "Undo {what}"
     :part | :seal => "Remove {what}"
@@ -39,26 +42,82 @@ pub fn instruction(job: Job, step: Step) -> Text {
   if over > 0 { "{words}, after the {over} stacked over it" } else { words }
 }
 
-// Says why the step at `at` is in the job.
+// Tells a copy from the others of its place, as in "Foot 3 › Washer 2".
+fn copy_name(machine: Machine, piece: Instance) -> Text {
+  levels = List.filled_by(piece.address.size, depth => piece.outer(depth + 1))
+  levels
+    .filter(level => machine.place(level.address).slot.quantity > 1)
+    .map(level => "{machine.place(level.address).name()} {level.number() + 1}")
+    .join(" › ")
+}
+
+// Names some of a place's copies, as in "Foot 2" or "those in Foot 1 and Foot 3". It returns none
+// if they're all that there are.
+fn some_copies(machine: Machine, pieces: [Instance]) -> Text? {
+  var units = pieces.list()
+  while not units[0].address.is_empty() {
+    parents = Set.of(units.map(unit => unit.parent())).keys()
+    if units.size < parents.size * machine.place(units[0].address).slot.quantity {
+      names = in_words(units.map(unit => copy_name(machine, unit)))
+      if units[0].address == pieces[0].address { return names }
+      return "{if pieces.size == 1 { "the one" } else { "those" }} in {names}"
+    }
+
+    units = parents
+  }
+
+  none
+}
+
+// Says which copies a step is about, unless it's all of them.
+pub fn which_copies(machine: Machine, step: Step) -> Text? {
+  some_copies(machine, step.pieces).map(names => "Just {names}.")
+}
+
+// Says why the step at `at` is in the job. With several parts, it may have several reasons.
 pub fn purpose(machine: Machine, job: Job, at: Int) -> Text {
-  steps = job.steps
-  if at == steps.size - 1 { return "This is the one to replace." }
-  links = machine.teardown.links.filter(link => link.from == steps[at].place.address)
-  freed: read Step? =
-    steps[at + 1..].first_where(later => links.any(link => link.holds(later.place.address)))
-  next = freed else return why_lifted_out(job, steps[at])
+  step = job.steps[at]
+  reasons = [
+    what_it_holds(machine, step, job.steps[at + 1..]),
+    what_is_replaced(machine, job, step),
+    why_lifted_out(machine, job, step),
+  ]
+  reasons.filter_map(reason => reason).join(" ")
+}
+
+fn what_it_holds(machine: Machine, step: Step, later: [Step]) -> Text? {
+  links = machine.teardown.links.filter(link => link.from == step.place.address)
+  next = try later.first_where(other => links.any(link => link.holds(other.place.address)))
   is_fastened = links.any(link => link.bond == :fastens and link.holds(next.place.address))
   "{if is_fastened { "Fastens" } else { "Blocks" }} {next.place.name()}."
 }
 
-fn why_lifted_out(job: Job, step: Step) -> Text {
+fn what_is_replaced(machine: Machine, job: Job, step: Step) -> Text? {
+  replaced = job.replaced_at(step)
+  if replaced.is_empty() { return none }
+  if replaced.size + covers(job, step) < step.pieces.size {
+    return "Replace just {try some_copies(machine, replaced)}."
+  }
+
+  if replaced.size == job.replaced.size { return "This is the one to replace." }
+  if replaced.size == 1 { "Replace it." } else { "Replace them." }
+}
+
+fn why_lifted_out(machine: Machine, job: Job, step: Step) -> Text? {
+  opened = job.opened_at(step)
+  if opened.is_empty() { return none }
   var words = ""
   if step.place.is_stacked() {
     words.add("It's in a stack, so it can't be opened where it is. ")
   }
 
   over = covers(job, step)
-  if over > 0 { words.add("Keep the {over} over it whole. ") }
+  if over > 0 {
+    words.add("Keep the {over} over it whole. ")
+  } else if opened.size < step.pieces.size and some_copies(machine, opened) is some(names) {
+    words.add("Open just {names}, and keep the rest whole. ")
+  }
+
   words + "Carry on with it at the bench."
 }
 

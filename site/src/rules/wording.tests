@@ -1,5 +1,8 @@
+import ./address { read_address }
+import ./design { Design }
 import ./drafting { slot }
-import ./fixtures { engine }
+import ./fixtures { engine, stages }
+import ./job { plan_job }
 
 fn warning_for(fastens: Str, blocks: Str) -> Text? {
   var design = engine()
@@ -20,4 +23,42 @@ test "two parts with one name are told apart by where they are" {
   expect warning_for("ring", "head/valve/ring")
     == "It was in the way of Engine › Ring and Engine › Head › Valve › Ring, "
       + "whose jobs may now be too short."
+}
+
+// Each step's words, for the copies that are given by their addresses and numbers.
+fn words_for(design: Design, wanted: [(Text, List<Int>)]) -> List<Text> {
+  machine = Machine(design)
+  job = plan_job(machine, wanted.map(((address, copies)) => Instance {
+    address: read_address(address),
+    copies,
+  }))
+
+  List.filled_by(job.steps.size, at => {
+    which = which_copies(machine, job.steps[at]) else ""
+    "{instruction(job, job.steps[at])} | {which} | {purpose(machine, job, at)}"
+  })
+}
+
+test "a stack's step says which copies are replaced, which are opened, and that the rest stay whole" {
+  expect words_for(stages(), [("stage/disc", [2, 0]), ("stage", [0])]) == [
+    "Lift out 3 × Stage to open 1 of them |  | Replace just Stage 1. It's in a stack, so it can't "
+      + "be opened where it is. Open just Stage 3, and keep the rest whole. "
+      + "Carry on with it at the bench.",
+    "Remove Ring | Just the one in Stage 3. | Blocks Disc.",
+    "Remove Disc | Just the one in Stage 3. | Replace it.",
+  ]
+}
+
+test "copies are named by the largest units that have them all" {
+  valves: List<(Text, List<Int>)> = [0, 1, 2].map(valve => ("head/valve/stem", [1, valve, 0]))
+  expect words_for(engine(), valves + [("head/valve/ring", [0, 2, 1])])[3..] == [
+    "Undo 10 × Valve bolt |  | Fastens Valve.",
+    "Lift out 4 × Valve to open | Just Head 1 › Valve 3, Head 2 › Valve 1, Head 2 › Valve 2 and "
+      + "Head 2 › Valve 3. | Carry on with it at the bench.",
+    "Remove 7 × Ring | Just Head 1 › Valve 3 › Ring 2, Head 2 › Valve 1 › Ring 1, "
+      + "Head 2 › Valve 1 › Ring 2, Head 2 › Valve 2 › Ring 1, Head 2 › Valve 2 › Ring 2, "
+      + "Head 2 › Valve 3 › Ring 1 and Head 2 › Valve 3 › Ring 2. | Blocks Stem. "
+      + "Replace just Head 1 › Valve 3 › Ring 2.",
+    "Remove 3 × Stem | Just those in Head 2. | Replace them.",
+  ]
 }
