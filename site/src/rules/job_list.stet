@@ -1,0 +1,84 @@
+// The list of what's being replaced, when a repair has several parts.
+import ./instance { Choice, Instance }
+import ./machine { Machine }
+import ./places { Place }
+
+// An entry for all of a place's copies has the first of them as its instance.
+pub type JobList { pub readonly machine: Machine, pub readonly entries: List<Choice> }
+  claim every entry in @entries { entry.instance.exists_in(@machine) }
+
+pub fn JobList.new(take machine: Machine) -> JobList { JobList { machine, entries: [] } }
+
+// Every copy that's listed.
+pub fn JobList.instances(self) -> List<Instance> {
+  claim every piece: Instance {
+    result.has(piece)
+      == (piece.exists_in(@machine) and any entry in @entries { names(entry, piece) })
+  }
+
+  @entries.flat_map(entry => entry.instances(@machine))
+}
+
+spec fn names(entry: Choice, piece: Instance) -> Bool {
+  piece == entry.instance
+    or (entry.scope == :all_copies and piece.address == entry.instance.address)
+}
+
+// An entry for all of a place's copies takes over from those for some of them.
+pub fn JobList.add(edit self, choice: Choice) {
+  require choice.instance.exists_in(@machine)
+  claim identical(@machine, old @machine)
+  claim every piece: Instance {
+    @instances().has(piece)
+      == ((old @instances()).has(piece) or (piece.exists_in(@machine) and names(choice, piece)))
+  }
+
+  // Adding a copy again changes nothing.
+  claim if choice.instances(@machine).all(piece => (old @instances()).has(piece)) {
+    @entries == old @entries
+  }
+
+  listed = Set.of(@instances())
+  if choice.instances(@machine).all(piece => listed.has(piece)) { return }
+  address = choice.instance.address
+  match choice.scope {
+    :one_copy => @entries.push(choice)
+    :all_copies => {
+      @entries.retain(entry => entry.instance.address != address)
+      @entries.push(Choice { instance: Instance.first_at(address), scope: :all_copies })
+    }
+  }
+}
+
+pub fn JobList.remove(edit self, entry: Choice) { @entries.retain(other => other != entry) }
+
+// The list as it stands once the machine has been changed.
+pub fn JobList.carried_to(self, machine: Machine) -> JobList {
+  claim identical(result.machine, machine)
+
+  // An entry is kept as it is, or dropped. It's never moved to another place or copy.
+  claim every entry: Choice {
+    address = entry.instance.address
+    result.entries.has(entry)
+      == (@entries.has(entry)
+        and entry.instance.exists_in(machine)
+        and is_same_part(@machine.place(address), machine.place(address)))
+  }
+
+  entries = @entries.filter(entry => {
+    address = entry.instance.address
+    entry.instance.exists_in(machine)
+      and is_same_part(@machine.place(address), machine.place(address))
+  })
+
+  JobList { machine, entries }
+}
+
+// Another part may come to have an entry's address, as when the opening of a file is undone. One
+// edit may change a part's name or what it's made up of, but never both.
+fn is_same_part(before: Place, after: Place) -> Bool {
+  is_alike = before.item.shapes == after.item.shapes and before.item.slots == after.item.slots
+  before.slot.item == after.slot.item
+    and before.is_assembly() == after.is_assembly()
+    and (before.name() == after.name() or is_alike)
+}
