@@ -1,5 +1,5 @@
 import browser
-import test_tabs { BrowserTab, css }
+import test_tabs { BrowserTab, css, role }
 import ./stage/painter { Graphics }
 
 pub data NoGraphics {}
@@ -24,3 +24,17 @@ pub fn chosen(tab: BrowserTab) -> Text { tab.texts(css(".details h2")).join("") 
 pub fn instructions(tab: BrowserTab) -> List<Text> { tab.texts(css(".steps .instruction")) }
 pub fn tools(tab: BrowserTab) -> List<Text> { tab.texts(css(".tools li")) }
 pub fn purchases(tab: BrowserTab) -> List<Text> { tab.texts(css(".purchases li")) }
+pub fn entries(tab: BrowserTab) -> List<Text> { tab.texts(css(".entries li")) }
+pub fn messages(tab: BrowserTab) -> List<Text> { tab.texts(css(".toast > :not(button, kbd)")) }
+
+pub fn add_to_job(tab: BrowserTab, names: [Str]) {
+  for name in names {
+    find(tab, name)
+    tab.click("Add to job")
+  }
+}
+
+pub fn delete(tab: BrowserTab) {
+  tab.click(role(:tab, "Edit"))
+  tab.click(css(".editor button.danger"))
+}

@@ -65,6 +65,7 @@ action open_file(file: File) {
   question = "Replace your own machine with {machine.place([]).name()}?"
   if library.is_edited(:own) and not await dialog.confirm(question, accept: "Replace") { return }
   _ = library.save(:own, machine)
+  workshop.clear_list()
   workshop.open(:own)
 }
 

@@ -17,11 +17,17 @@ h3 small { float: inline-end; font: inherit; font-weight: 400; letter-spacing: 0
 .uses b { color: var(--twin-text) }
 .uses button:hover span { text-decoration: underline }
 
+header { align-items: baseline; font-size: 0.8rem }
+.entries li { display: flex; align-items: center; gap: 0.5rem; padding-inline-start: 0.6rem; border-inline-start: 3px solid var(--chosen) }
+.entry { flex: 1; min-width: 0; padding-block: 0.15rem }
+.entry b { font-weight: 550 }
+.carried { display: block; color: var(--foreground); font-style: italic }
+
 .step { display: flex; justify-content: start; align-items: start; gap: 0.65rem; width: 100%; padding: 0.4rem; border-radius: var(--radius); text-align: start }
 .step:hover { background: var(--muted) }
 .step[aria-current] { background: color-mix(in srgb, var(--current) 24%, transparent) }
 .steps { margin-inline: -0.4rem }
-.steps li:last-child .balloon { border-color: var(--primary); background: var(--primary); color: var(--primary-foreground) }
+.replaces .balloon { border-color: var(--primary); background: var(--primary); color: var(--primary-foreground) }
 .words { display: grid; min-width: 0 }
 .instruction { font-weight: 550 }
 .which { color: var(--foreground) }
@@ -32,5 +38,5 @@ h3 small { float: inline-end; font: inherit; font-weight: 400; letter-spacing: 0
   .steps { columns: 2 }
   .steps li { break-inside: avoid }
   .step { display: flex }
-  .steps li:last-child .balloon { print-color-adjust: exact }
+  .replaces .balloon { print-color-adjust: exact }
 }

@@ -1,15 +1,21 @@
-// What to gather, and what to take off, to replace the chosen part.
+// What to gather, and what to take off, to replace the listed parts or else the chosen one.
 import icons { Icon }
+import ../rules/instance { Choice }
 import ../rules/job { Job, Step }
 import ../rules/wording {
-  instruction, purpose, shopping_list, spoiled_names, whereabouts, which_copies,
+  comes_with, entry_in_full, entry_name, entry_whereabouts, instruction, purpose, shopping_list, spoiled_names, whereabouts, which_copies,
 }
 import ../state/workshop
+import ./icon_button { IconButton }
 
 pub view JobSheet(job: Job) {
   <div class="sheet">
-    if workshop.target.count > 1 { <ScopePicker/> }
-    <Uses/>
+    if not workshop.target.address.is_empty() {
+      if workshop.target.count > 1 { <ScopePicker/> }
+      <AddButtons/>
+      <Uses/>
+    }
+    if workshop.is_listing { <Entries/> }
     <section>
       <h3>"Tools " <span>"{job.tools.size}"</span></h3>
       if job.tools.is_empty() { <p class="muted">"It all comes off by hand."</p> }
@@ -58,6 +64,42 @@ view CopyPicker() {
       </label>
     }
   </div>
+}
+
+view AddButtons() {
+  <div class="row adding">
+    <button on.click={workshop.add_chosen()}><Icon name={icons.plus}/>"Add to job"</button>
+    <button on.click={workshop.add_every_use()}>"Add every use"</button>
+  </div>
+}
+
+view Entries() {
+  <section>
+    <header class="row">
+      <h3>"Being replaced"</h3>
+      <button class="link end" on.click={workshop.clear_list()}>"Clear the list"</button>
+    </header>
+    <ul class="entries">
+      for entry in workshop.list.entries key entry { <EntryRow entry={entry}/> }
+    </ul>
+  </section>
+}
+
+view EntryRow(entry: Choice) {
+  <li>
+    <span class="entry">
+      <b>"{entry_name(workshop.machine, entry)} "</b>
+      <small>"{entry_whereabouts(workshop.machine, entry)} "</small>
+      if comes_with(workshop.machine, workshop.job, entry) is some(words) {
+        <small class="carried">{words}</small>
+      }
+    </span>
+    <IconButton
+      label="Take out {entry_in_full(workshop.machine, entry)}"
+      icon={icons.x}
+      on.click={workshop.take_out(entry)}
+    />
+  </li>
 }
 
 view Uses() {
@@ -109,6 +151,7 @@ view StepRow(at: Int, step: Step) {
     <button
       id="step-{at}"
       class="plain step"
+      class.replaces={not workshop.job.replaced_at(step).is_empty()}
       aria-current={if workshop.current_step == at { "step" }}
       on.click={workshop.go_to_step(at)}
     >

@@ -16,7 +16,7 @@ canvas.over-part { cursor: pointer }
 
 .leader { position: absolute; width: 1px; background: var(--foreground) }
 .leader .balloon { translate: -50% -50% }
-.leader.last .balloon { border-color: var(--primary); background: var(--primary); color: var(--primary-foreground) }
+.leader.replaces .balloon { border-color: var(--primary); background: var(--primary); color: var(--primary-foreground) }
 
 .twin-tag {
   position: absolute;

@@ -76,7 +76,7 @@ view Balloons() {
     for callout in viewer.balloons {
       <div
         class="leader"
-        class.last={callout.step == workshop.steps.size - 1}
+        class.replaces={not workshop.job.replaced_at(workshop.steps[callout.step]).is_empty()}
         style.left="{callout.x}px"
         style.top="{callout.y - callout.rise}px"
         style.height="{callout.rise}px"

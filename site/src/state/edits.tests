@@ -1,6 +1,6 @@
 import json
 import test_tabs { BrowserTab, css, open_tab, role, wait }
-import ../helpers { NoGraphics, enter, find, instructions, open_text }
+import ../helpers { NoGraphics, delete, enter, find, instructions, messages, open_text }
 import ../rules/address { write_address }
 import ../samples/samples { Sample }
 import ../stage/painter { Graphics }
@@ -12,13 +12,6 @@ fn after_deleting(machine: Str, part: Str) -> BrowserTab {
   delete(tab)
   tab
 }
-
-fn delete(tab: BrowserTab) {
-  tab.click(role(:tab, "Edit"))
-  tab.click(css(".editor button.danger"))
-}
-
-fn messages(tab: BrowserTab) -> List<Text> { tab.texts(css(".toast > :not(button, kbd)")) }
 
 const sleeve_warning = "Spacer sleeve was deleted. It was in the way of Inner bearing, whose job "
   + "may now be too short. Undo brings it back."

@@ -1,9 +1,12 @@
 // Which machine is on the bench, and what's being done to it.
 import router
+import widgets/toasts
 import ../rules/address { Address, read_address, write_address }
 import ../rules/instance { Choice, Instance, Scope }
 import ../rules/job { plan_job }
+import ../rules/job_list { JobList }
 import ../rules/machine { Machine }
+import ../rules/wording { dropped_entries }
 import ../samples/samples { Sample }
 import ./library
 
@@ -31,10 +34,33 @@ pub live target = @machine.place(@choice.instance.address)
 pub live other_uses =
   @machine.uses_of(@target.slot.item).filter(use => use.address != @target.address)
 
-// The job has no steps while the whole machine is chosen.
-pub live job =
-  plan_job(@machine, if @target.address.is_empty() { [] } else { @choice.instances(@machine) })
+// This is for the machine as it was before any change that `drop_lost_entries` has yet to see.
+var kept_list = JobList(@machine)
+pub live list = @kept_list.carried_to(@machine)
+pub live is_listing = not @list.entries.is_empty()
 
+// A dropped entry is forgotten, so that it can't come back as another part with the same address.
+task drop_lost_entries {
+  restart on @machine.design
+
+  lost = @kept_list.entries.filter(entry => not @list.entries.has(entry))
+  if not lost.is_empty() {
+    toasts.show(dropped_entries(@kept_list.machine, lost), kind: :warning, duration: 12s)
+  }
+
+  @kept_list = @list
+}
+
+// With an empty list, the job is the chosen part's, and the whole machine's has no steps.
+live to_replace = if @is_listing {
+  @list.instances()
+} else if @target.address.is_empty() {
+  []
+} else {
+  @choice.instances(@machine)
+}
+
+pub live job = plan_job(@machine, @to_replace)
 pub live steps = @job.steps
 pub live has_job = not @steps.is_empty()
 
@@ -67,9 +93,30 @@ fn read_choice(part: Str, copies: Str) -> Choice {
 }
 
 pub fn open(next: Sample) {
+  is_another = next != @sample
   @sample = next
+  if is_another { clear_list() }
   choose(read_address(next.first_job))
 }
+
+fn change_list(change: fn(edit JobList)) {
+  end_walk()
+  @kept_list = @list
+  change(edit @kept_list)
+}
+
+pub fn add_chosen() { change_list(it => it.add(@choice)) }
+
+pub fn add_every_use() {
+  change_list(it => {
+    for use in @machine.uses_of(@target.slot.item) {
+      it.add(Choice { instance: Instance.first_at(use.address), scope: :all_copies })
+    }
+  })
+}
+
+pub fn take_out(entry: Choice) { change_list(it => it.remove(entry)) }
+pub fn clear_list() { change_list(it => it = JobList(@machine)) }
 
 pub fn choose(address: Address) { choose_copy(Instance.first_at(address)) }
 
