@@ -5,8 +5,9 @@ import ../rules/address { Address, read_address, write_address }
 import ../rules/instance { Choice, Instance, Scope }
 import ../rules/job { plan_job }
 import ../rules/job_list { JobList }
+import ../rules/list_address { read_list, write_copies, write_list }
 import ../rules/machine { Machine }
-import ../rules/wording { dropped_entries }
+import ../rules/wording { dropped_entries, left_the_job }
 import ../samples/samples { Sample }
 import ./library
 
@@ -34,8 +35,18 @@ pub live target = @machine.place(@choice.instance.address)
 pub live other_uses =
   @machine.uses_of(@target.slot.item).filter(use => use.address != @target.address)
 
+live original = Machine(@sample.design()) catch _ { panic("the samples are tested") }
+var linked = read_list(router.query("job") else "", @machine, @original)
+
+task report_lost_links {
+  (_, lost) = @linked
+  if not lost.is_empty() { warn(left_the_job(lost)) }
+}
+
+fn warn(text: Str) { toasts.show(text, kind: :warning, duration: 12s) }
+
 // This is for the machine as it was before any change that `drop_lost_entries` has yet to see.
-var kept_list = JobList(@machine)
+var kept_list = @linked.0
 pub live list = @kept_list.carried_to(@machine)
 pub live is_listing = not @list.entries.is_empty()
 
@@ -44,10 +55,7 @@ task drop_lost_entries {
   restart on @machine.design
 
   lost = @kept_list.entries.filter(entry => not @list.entries.has(entry))
-  if not lost.is_empty() {
-    toasts.show(dropped_entries(@kept_list.machine, lost), kind: :warning, duration: 12s)
-  }
-
+  if not lost.is_empty() { warn(dropped_entries(@kept_list.machine, lost)) }
   @kept_list = @list
 }
 
@@ -64,19 +72,17 @@ pub live job = plan_job(@machine, @to_replace)
 pub live steps = @job.steps
 pub live has_job = not @steps.is_empty()
 
+live written_list = write_list(@list, @original)
+
 // The page's address names the job, for a reload or for a link to a friend.
 task update_address {
-  restart on @sample, @choice
+  restart on @sample, @choice, @written_list
 
-  part = write_address(@target.address)
-  router.replace("?machine={@sample.name}&part={part}&copy={write_copies(@choice)}")
-}
-
-// This gives "all", or a number for each id in the part's address, as in "0.2.1".
-fn write_copies(choice: Choice) -> Text {
-  match choice.scope {
-    :all_copies => "all"
-    :one_copy => choice.instance.copies.map(number => "{number}").join(".")
+  (part, copies) = (write_address(@target.address), write_copies(@choice))
+  if @is_listing {
+    router.replace("?machine={@sample.name}&part={part}&copy={copies}&job={@written_list}")
+  } else {
+    router.replace("?machine={@sample.name}&part={part}&copy={copies}")
   }
 }
 

@@ -41,6 +41,8 @@ test "both of the pump's bearings are one job, in either order, whatever is chos
   expect sheet(pump_job(["front bearing", "rear bearing", "front bearing"])) == before
   find(tab, "lid")
   expect chosen(tab) == "Lid" and sheet(tab) == before
+  friend = open_tab(tab.address(), browser: "friend")
+  expect chosen(friend) == "Lid" and sheet(friend) == before and entries(friend) == entries(tab)
   tab.click(role(:treeitem, "Water pump"))
   expect sheet(tab) == before and not tab.is_visible("Add to job")
 }
@@ -196,4 +198,38 @@ test "another tab's edits replan the job, and drop what they delete" {
   delete(open_tab("/?machine=own&part=nut"))
   expect instructions(tab) == ["Remove Wheel", "Remove Shaft"]
   expect messages(tab) == ["Nut in My machine has left the job, since the machine doesn't have it."]
+}
+
+test "an address keeps the entries that the machine has, and says which it dropped" {
+  tab = open_tab("/?machine=fan&job=0.4.0/stand/foot/pad//0.3.0/stand/foot/pad//0/flux")
+  expect entries(tab) == ["Rubber foot Desk fan › Stand › Foot 4 of 4"]
+  expect messages(tab) == [
+    "Rubber foot (the copy in the address) and “flux” have left the job, since the machine doesn't "
+      + "have them.",
+  ]
+  tab.reload()
+  expect entries(tab).size == 1 and messages(tab) == []
+  tab.click("Clear the list")
+  expect not tab.address().contains("job")
+}
+
+fn own_with_new_part(name: Str, browser: Str) -> BrowserTab {
+  tab = open_tab("/?machine=own&part=", browser: browser)
+  tab.click(role(:tab, "Edit"))
+  tab.click("Add a part")
+  tab.click(role(:tab, "The job"))
+  tab.click("Add to job")
+  tab.click(role(:tab, "Edit"))
+  enter(tab, "Name", name)
+  tab
+}
+
+test "a part of my own outlasts a new name and a reload, and isn't taken for a friend's" {
+  mine = own_with_new_part("Gear", "mine")
+  mine.reload()
+  expect entries(mine) == ["Gear My machine"]
+  friend = own_with_new_part("Lever", "friend")
+  friend.visit(mine.address())
+  expect entries(friend) == []
+  expect messages(friend) == ["Gear has left the job, since the machine doesn't have it."]
 }

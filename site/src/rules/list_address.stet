@@ -1,0 +1,80 @@
+// A list of what's being replaced, as the page's address carries it. An entry is written as in
+// "0.2.0/stand/foot/pad" or "all/casing-bolt", and "//" goes between two, since no id has a slash.
+import ./address { read_address, write_address }
+import ./instance { Choice, Instance }
+import ./job_list { JobList }
+import ./machine { Machine }
+import ./places { Place }
+
+// This gives "all", or a number for each id in the part's address, as in "0.2.1".
+pub fn write_copies(choice: Choice) -> Text {
+  match choice.scope {
+    :all_copies => "all"
+    :one_copy => choice.instance.copies.map(number => "{number}").join(".")
+  }
+}
+
+// The editor gives the same few ids to everyone's new parts. So a part that isn't in the `original`
+// machine is known by its name as well, as in "0:Gear/part".
+fn mark(place: Place, original: Machine) -> Text {
+  if original.has(place.address) {
+    first = original.place(place.address)
+    if first.slot.item == place.slot.item and first.is_assembly() == place.is_assembly() {
+      return ""
+    }
+  }
+
+  ":{place.name().replace("/", " ")}"
+}
+
+fn write_entry(entry: Choice, machine: Machine, original: Machine) -> Text {
+  address = entry.instance.address
+  "{write_copies(entry)}{mark(machine.place(address), original)}/{write_address(address)}"
+}
+
+pub fn write_list(list: JobList, original: Machine) -> Text {
+  list.entries.map(entry => write_entry(entry, list.machine, original)).join("//")
+}
+
+// It also returns a name for each entry that the machine doesn't have.
+pub fn read_list(text: Str, machine: Machine, original: Machine) -> (JobList, List<Text>) {
+  var list = JobList(machine), lost = List<Text>()
+  for written in text.split_text("//") {
+    if written.is_empty() { continue }
+    match read_entry(written, machine, original) {
+      some(entry) => list.add(entry)
+      none => lost.push_unique(name_of_lost(written, machine, original))
+    }
+  }
+
+  (list, lost)
+}
+
+fn read_entry(written: Str, machine: Machine, original: Machine) -> Choice? {
+  // Only what would be written just so is read, so no entry is taken for a nearby part or copy.
+  claim if result is some(entry) {
+    entry.instance.exists_in(machine) and write_entry(entry, machine, original) == written
+  }
+
+  (head, rest) = written.cut('/')
+  (address, copies) = (read_address(try rest), head.cut(':').0)
+  numbers = copies.split('.').list().filter_map(number => number.parse_digits(10))
+  entry = if copies == "all" {
+    Choice { instance: Instance.first_at(address), scope: :all_copies }
+  } else {
+    if numbers.size != address.size { return none }
+    Choice { instance: Instance { address, copies: numbers } }
+  }
+
+  if address.is_empty() or not entry.instance.exists_in(machine) { return none }
+  if write_entry(entry, machine, original) == written { entry } else { none }
+}
+
+fn name_of_lost(written: Str, machine: Machine, original: Machine) -> Text {
+  (head, rest) = written.cut('/')
+  if head.cut(':').1 is some(name) { return name }
+  address = read_address(rest else "")
+  if address.is_empty() or not original.has(address) { return "“{rest else written}”" }
+  name = original.place(address).name()
+  if machine.has(address) { "{name} (the copy in the address)" } else { name }
+}

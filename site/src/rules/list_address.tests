@@ -1,0 +1,58 @@
+import ./address { Id }
+import ./design { Design, Name }
+import ./drafting { assembly, part, slot }
+import ./fixtures { engine, stages }
+import ./instance { Scope, all_instances }
+
+test "a list reads back as it was written, whatever its ids and names" (
+  id: Id,
+  name: Name,
+  picks: List<(u8, Scope)>,
+) {
+  var design = engine()
+  design.items["new"] = part(name, :steel, [])
+  design.items["valve"].slots.push(slot("{id} ", item: "new", quantity: 2))
+  (machine, original) = (Machine(design), Machine(engine()))
+  pieces = all_instances(machine)[1..]
+  var list = JobList(machine)
+  for (pick, scope) in picks {
+    list.add(Choice { instance: pieces[pick % pieces.size], scope })
+  }
+
+  (read_back, lost) = read_list(write_list(list, original), machine, original)
+  expect read_back.entries == list.entries and lost == []
+}
+
+fn lost_from(text: Str, design: Design) -> List<Text> {
+  (list, lost) = read_list("1.0/stage/ring//{text}", Machine(design), Machine(stages()))
+  expect write_list(list, Machine(stages())) == "1.0/stage/ring"
+  lost
+}
+
+test "an entry that the machine doesn't have is dropped, and isn't taken for its nearest" {
+  (text, name) = each(
+    ("3.0/stage/disc", "Disc (the copy in the address)"),
+    ("0/stage/disc", "Disc (the copy in the address)"),
+    ("-1.0/stage/disc", "Disc (the copy in the address)"),
+    ("0.x.0/stage/disc", "Disc (the copy in the address)"),
+    ("99999999999999999999/stage", "Stage (the copy in the address)"),
+    ("all/stage/flux", "“stage/flux”"),
+    ("all/", "“”"),
+    ("stage", "“stage”"),
+    ("0:Gear/stage", "Gear"),
+  )
+  expect lost_from(text, stages()) == [name]
+}
+
+test "one of the original's parts is known under a new name, but not as another kind of part" {
+  var design = stages()
+  design.items["disc"].name = "Plate"
+  expect read_list("all/stage/disc", Machine(design), Machine(stages())).0.entries.size == 1
+  design.items["disc"] = assembly("Disc", [])
+  expect lost_from("all/stage/disc", design).size == 1
+}
+
+test "any text gives a list" (text: Text) {
+  machine = Machine(stages())
+  expect read_list(text, machine, machine).0.instances().all(piece => piece.exists_in(machine))
+}
