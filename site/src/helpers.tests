@@ -38,3 +38,5 @@ pub fn delete(tab: BrowserTab) {
   tab.click(role(:tab, "Edit"))
   tab.click(css(".editor button.danger"))
 }
+
+pub fn fittings(tab: BrowserTab) -> List<Text> { tab.texts(css(".fittings .words")) }

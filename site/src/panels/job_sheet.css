@@ -26,7 +26,7 @@ header { align-items: baseline; font-size: 0.8rem }
 .step { display: flex; justify-content: start; align-items: start; gap: 0.65rem; width: 100%; padding: 0.4rem; border-radius: var(--radius); text-align: start }
 .step:hover { background: var(--muted) }
 .step[aria-current] { background: color-mix(in srgb, var(--current) 24%, transparent) }
-.steps { margin-inline: -0.4rem }
+ol { margin-inline: -0.4rem }
 .replaces .balloon { border-color: var(--primary); background: var(--primary); color: var(--primary-foreground) }
 .words { display: grid; min-width: 0 }
 .instruction { font-weight: 550 }
@@ -35,8 +35,8 @@ header { align-items: baseline; font-size: 0.8rem }
 .tool :global(svg) { display: inline; width: 0.9em; height: 0.9em; margin-inline-end: 0.25em; vertical-align: -0.1em }
 
 @media print {
-  .steps { columns: 2 }
-  .steps li { break-inside: avoid }
+  ol { columns: 2 }
+  ol li { break-inside: avoid }
   .step { display: flex }
   .replaces .balloon { print-color-adjust: exact }
 }

@@ -2,8 +2,10 @@
 import icons { Icon }
 import ../rules/instance { Choice }
 import ../rules/job { Job, Step }
+import ../rules/refit { Fitting }
 import ../rules/wording {
-  comes_with, entry_in_full, entry_name, entry_whereabouts, instruction, purpose, shopping_list, spoiled_names, whereabouts, which_copies,
+  comes_with, entry_in_full, entry_name, entry_whereabouts, fitting_instruction, what_is_new,
+  instruction, purpose, shopping_list, spoiled_names, whereabouts, which_copies,
 }
 import ../state/workshop
 import ./icon_button { IconButton }
@@ -27,7 +29,23 @@ pub view JobSheet(job: Job) {
     <section>
       <h3>"Removal order " <span>"{job.steps.size}"</span></h3>
       <ol class="steps">
-        for at, step in job.steps key at { <StepRow at={at} step={step}/> }
+        for at, step in job.steps key at {
+          <StepRow at={at} step={step}>
+            <span class="instruction">{instruction(job, step)}</span>
+            <StepNotes at={at} step={step}/>
+          </StepRow>
+        }
+      </ol>
+    </section>
+    <section>
+      <h3>"Putting it back " <span>"{workshop.fittings.size}"</span></h3>
+      <ol class="fittings">
+        for at, fitting in workshop.fittings key at {
+          <StepRow at={job.steps.size + at} step={fitting.step}>
+            <span class="instruction">{fitting_instruction(job, fitting)}</span>
+            <FittingNotes fitting={fitting}/>
+          </StepRow>
+        }
       </ol>
     </section>
   </div>
@@ -146,7 +164,7 @@ view Shopping(job: Job) {
   </section>
 }
 
-view StepRow(at: Int, step: Step) {
+view StepRow(at: Int, step: Step, children: view()) {
   <li>
     <button
       id="step-{at}"
@@ -156,15 +174,31 @@ view StepRow(at: Int, step: Step) {
       on.click={workshop.go_to_step(at)}
     >
       <span class="balloon">"{at + 1}"</span>
-      <span class="words">
-        <span class="instruction">{instruction(workshop.job, step)}</span>
-        <StepNotes at={at} step={step}/>
-      </span>
+      <span class="words">children()</span>
     </button>
   </li>
 }
 
 pub view StepNotes(at: Int, step: Step) {
+  <Notes step={step}>
+    {purpose(workshop.machine, workshop.job, at)}
+    if step.place.item.is_single_use { <span class="warning">" Don't reuse it."</span> }
+    for index, seal in spoiled_names(workshop.machine, step) key index {
+      <span class="warning">" Spoils {seal}."</span>
+    }
+  </Notes>
+}
+
+pub view FittingNotes(fitting: Fitting) {
+  <Notes step={fitting.step}>
+    <span class.warning={not fitting.new.is_empty() or not fitting.seals.is_empty()}>
+      {what_is_new(workshop.machine, fitting)}
+    </span>
+  </Notes>
+}
+
+// A step is about the same copies, and takes the same tools, both ways.
+view Notes(step: Step, children: view()) {
   live tools = step.place.item.tools.map(tool => "{tool}").join(", ")
 
   if which_copies(workshop.machine, step) is some(words) { <small class="which">{words}</small> }
@@ -172,10 +206,6 @@ pub view StepNotes(at: Int, step: Step) {
     if not @tools.is_empty() {
       <span class="tool"><Icon name={icons.wrench}/> "{@tools} "</span>
     }
-    {purpose(workshop.machine, workshop.job, at)}
-    if step.place.item.is_single_use { <span class="warning">" Don't reuse it."</span> }
-    for index, seal in spoiled_names(workshop.machine, step) key index {
-      <span class="warning">" Spoils {seal}."</span>
-    }
+    children()
   </small>
 }

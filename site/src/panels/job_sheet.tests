@@ -1,6 +1,8 @@
 import json
 import test_tabs { BrowserTab, css, open_tab, role }
-import ../helpers { NoGraphics, chosen, find, instructions, open_text, purchases, tools }
+import ../helpers {
+  NoGraphics, add_to_job, chosen, find, fittings, instructions, open_text, purchases, tools,
+}
 import ../rules/design { Design }
 import ../rules/fixtures { stages, stages_with_nut }
 import ../stage/painter { Graphics }
@@ -163,4 +165,34 @@ test "each of the fan's feet takes just its own screw" {
   expect tools(tab) == ["PH2 screwdriver"]
   tab.click("Replace all 4")
   expect instructions(tab) == ["Undo 4 × Foot screw", "Remove 4 × Rubber foot"]
+}
+
+test "the impeller goes back new, and so does the gasket that its casing spoiled" {
+  tab = open_tab("/?part=impeller")
+  expect instructions(tab).size == 4 and tools(tab).size == 4 and purchases(tab).size == 3
+  expect fittings(tab) == [
+    "Fit Impeller Two-jaw puller It's new.",
+    "Fit Impeller locknut 24 mm socket It's new.",
+    "Fit Casing Soft mallet It isn't new. Fit a new Casing gasket with it.",
+    "Fit 6 × Casing bolt 13 mm wrench None of them is new.",
+  ]
+}
+
+test "a new seal with a step of its own isn't named again when its joint is closed" {
+  tab = open_tab("/")
+  add_to_job(tab, ["impeller", "casing bolt", "casing gasket", "drain plug"])
+  expect fittings(tab)[2..] == [
+    "Fit Casing gasket Scraper It's new.",
+    "Fit Drain plug 17 mm wrench It's new. Fit a new Crush washer with it.",
+    "Fit Casing Soft mallet It isn't new.",
+    "Fit 6 × Casing bolt 13 mm wrench 1 of them is new: Casing bolt 1.",
+  ]
+}
+
+test "a stack goes back with as many as came off" {
+  tab = open_tab("/?part=base/foot/washer&copy=0.2.1")
+  expect fittings(tab)[0]
+    == "Fit Washer, then the 1 stacked over it Just those in Foot 3. 1 of them is new: Foot 3 › Washer 2."
+  tab.click("Replace all 8")
+  expect fittings(tab)[0] == "Fit 8 × Washer All 8 are new."
 }

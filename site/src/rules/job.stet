@@ -16,12 +16,31 @@ pub data Step { place: Place, pieces: List<Instance>, breaks: List<Instance> }
 
 // `replaced` has the copies that the job is for, apart from those that come with another.
 // `purchases` has how many of each item are among the pieces that are `bought`.
-pub data Job {
-  replaced: List<Instance>,
-  steps: List<Step>,
-  tools: List<Name>,
-  bought: List<Instance>,
-  purchases: Map<Id, Int>,
+pub type Job {
+  pub readonly replaced: List<Instance>,
+  pub readonly steps: List<Step>,
+  pub readonly tools: List<Name>,
+  pub readonly bought: List<Instance>,
+  pub readonly purchases: Map<Id, Int>,
+}
+  // No piece comes off twice, or is spoiled twice.
+  claim every step in @steps {
+    step.pieces.all_distinct(piece => piece) and step.breaks.all_distinct(seal => seal)
+  }
+  claim every later in 0..@steps.size {
+    every earlier in 0..later { have_nothing_in_common(@steps[earlier], @steps[later]) }
+  }
+  // What's bought has come off or been spoiled, and whatever is spoiled is bought.
+  claim every piece in @bought {
+    any step in @steps { step.pieces.has(piece) or step.breaks.has(piece) }
+  }
+  claim every step in @steps {
+    every seal in step.breaks { @bought.has(seal) }
+  }
+
+spec fn have_nothing_in_common(a: Step, b: Step) -> Bool {
+  (every piece in a.pieces { not b.pieces.has(piece) })
+    and every seal in a.breaks { not b.breaks.has(seal) }
 }
 
 // The copies in a step that are being replaced.

@@ -8,6 +8,7 @@ import ./instance { Choice, Instance, Scope }
 import ./job { plan_job }
 import ./machine { Machine }
 import ./places { Place }
+import ./refit { put_back }
 import ./wording { arithmetic, instruction, purpose, shopping_list, which_copies }
 
 // An assembly only holds the kinds that come after it.
@@ -314,6 +315,24 @@ test "a job on several parts is the model's, whichever is added first" (
 
   expect shopping_list(machine, job).map(line => (line.item, line.count)).sorted()
     == bought.group_by(piece => piece.item).map((item, pieces) => (item, Int(pieces.size))).sorted()
+
+  fittings = put_back(job)
+  expect are_same(fittings.flat_map(fitting => fitting.new + fitting.seals), bought)
+  for fitting in fittings {
+    fitted = gone.filter(piece => fitting.step.pieces.has(piece.instance()))
+    gone.retain(piece => not fitted.has(piece))
+
+    // Nothing goes back in the way of a piece that's still off.
+    expect gone.all(piece => not model.pieces_in_the_way(piece).any(other => fitted.has(other)))
+    closed = bought.filter(seal => {
+      fitted.any(piece => model.is_pulled_from(seal, piece))
+        and not gone.any(piece => model.is_pulled_from(seal, piece))
+    })
+
+    expect are_same(fitting.seals, closed.filter(seal => not removed.has(seal)))
+  }
+
+  expect gone == []
 }
 
 test "totals, their arithmetic and an assembly's parts agree with a count of the pieces" (

@@ -5,6 +5,7 @@ import ./instance { Choice, Instance }
 import ./job { Job, Step }
 import ./machine { Machine }
 import ./places { Place }
+import ./refit { Fitting }
 
 // The assemblies that a place is in, as in "Water pump › Motor".
 pub fn whereabouts(machine: Machine, address: Address) -> Text {
@@ -60,7 +61,10 @@ pub fn dropped_entries(machine: Machine, entries: [Choice]) -> Text {
 }
 
 pub fn left_the_job(names: [Text]) -> Text {
-  if names.size == 1 { return "{names[0]} has left the job, since the machine doesn't have it." }
+  if names.size == 1 {
+    return "{names[0]} has left the job, since the machine doesn't have it."
+  }
+
   "{in_words(names)} have left the job, since the machine doesn't have them."
 }
 
@@ -171,6 +175,34 @@ fn why_lifted_out(machine: Machine, job: Job, step: Step) -> Text? {
 // The seals that a step spoils, with one name for all the copies in a place.
 pub fn spoiled_names(machine: Machine, step: Step) -> List<Text> {
   Set.of(step.breaks.map(seal => seal.address)).map(address => machine.place(address).name())
+}
+
+pub fn fitting_instruction(job: Job, fitting: Fitting) -> Text {
+  over = covers(job, fitting.step)
+  words = "Fit {counted(fitting.step.pieces.size - over, fitting.step.place.name())}"
+  if over > 0 { "{words}, then the {over} stacked over it" } else { words }
+}
+
+// Says how many of a step's pieces are new, and names any seals that go in with them.
+pub fn what_is_new(machine: Machine, fitting: Fitting) -> Text {
+  (new, all) = (fitting.new.size, fitting.step.pieces.size)
+  var words = if all == 1 {
+    if new == 1 { "It's new." } else { "It isn't new." }
+  } else if new == 0 {
+    "None of them is new."
+  } else if new < all and some_copies(machine, fitting.new) is some(names) {
+    "{new} of them {if new == 1 { "is" } else { "are" }} new: {names}."
+  } else {
+    "All {all} are new."
+  }
+
+  seals = fitting.seals.group_by(seal => seal.address).map((address, copies) => {
+    name = machine.place(address).name()
+    if copies.size == 1 { "a new {name}" } else { "{copies.size} × new {name}" }
+  })
+
+  if not seals.is_empty() { words.add(" Fit {in_words(seals)} with it.") }
+  words
 }
 
 // Says what a tie to a whole subassembly does to the jobs inside it, and how to avoid that.

@@ -3,6 +3,7 @@ import ./design { Design }
 import ./drafting { slot }
 import ./fixtures { engine, stages }
 import ./job { plan_job }
+import ./refit { put_back }
 
 fn warning_for(fastens: Str, blocks: Str) -> Text? {
   var design = engine()
@@ -61,4 +62,14 @@ test "copies are named by the largest units that have them all" {
       + "Replace just Head 1 › Valve 3 › Ring 2.",
     "Remove 3 × Stem | Just those in Head 2. | Replace them.",
   ]
+}
+
+test "of two spoiled seals, the one with no step of its own goes in as the joint is closed" {
+  var design = engine()
+  design.items["machine"].slots[2].quantity = each(2, 3)
+  machine = Machine(design)
+  job = plan_job(machine, [Instance { address: ["gasket"], copies: [1] }])
+  seals = if machine.total("gasket") == 2 { "a new Gasket" } else { "2 × new Gasket" }
+  expect put_back(job).map(fitting => what_is_new(machine, fitting))
+    == ["It's new.", "It isn't new. Fit {seals} with it.", "None of them is new."]
 }

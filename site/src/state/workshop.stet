@@ -7,6 +7,7 @@ import ../rules/job { plan_job }
 import ../rules/job_list { JobList }
 import ../rules/list_address { read_list, write_copies, write_list }
 import ../rules/machine { Machine }
+import ../rules/refit { put_back }
 import ../rules/wording { dropped_entries, left_the_job }
 import ../samples/samples { Sample }
 import ./library
@@ -70,6 +71,7 @@ live to_replace = if @is_listing {
 
 pub live job = plan_job(@machine, @to_replace)
 pub live steps = @job.steps
+pub live fittings = put_back(@job)
 pub live has_job = not @steps.is_empty()
 
 live written_list = write_list(@list, @original)
