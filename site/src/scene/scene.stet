@@ -7,7 +7,7 @@ import ../rules/machine { Machine }
 import ./pieces { Piece, Rail }
 import ./spread { Slide, explode, pull }
 
-// A `twin` is another use of the chosen part, and `current` is what a step is taking off.
+// A `twin` is another use of the chosen part, and `current` is what a step is moving.
 pub type Tone = plain | chosen | twin | current
 
 pub data Pose { offset: Vector, tone: Tone, is_shown: Bool = true }
@@ -52,9 +52,12 @@ fn overview_tone(piece: Piece, target: Address, chosen: [Instance], uses: [Addre
   if uses.any(use => is_within(piece.instance.address, use)) { :twin } else { :plain }
 }
 
-// Shows the machine just after the step at `current`. What earlier steps set aside has gone, and so
-// has whatever a subassembly was lifted out of, until the job comes back to it.
-pub fn at_step(machine: Machine, pieces: [Piece], job: Job, current: Int) -> Scene {
+// Shows the machine just after a step of the walk, which goes through the job's steps and then
+// back. What earlier steps set aside has gone, and so has whatever a subassembly was lifted out of,
+// until the job comes back to it.
+pub fn at_step(machine: Machine, pieces: [Piece], job: Job, walked: Int) -> Scene {
+  is_refitting = walked >= job.steps.size
+  current = if is_refitting { 2 * job.steps.size - 1 - walked } else { walked }
   gone = Set.of(job.steps[..current].flat_map(step => step.pieces))
   in_hand = job.steps[current].pieces.map(piece => lump_of(piece, gone))
   var poses = pieces.map(piece => Pose {
@@ -70,7 +73,7 @@ pub fn at_step(machine: Machine, pieces: [Piece], job: Job, current: Int) -> Sce
     for index, edit pose in poses {
       if not pieces[index].is_in_any(step.pieces) { continue }
       travel = offset_along(pieces[index].rails[units[at].size - 1], slide)
-      pose.offset = pose.offset.plus(travel)
+      if at < current or not is_refitting { pose.offset = pose.offset.plus(travel) }
       if travel.x.abs() > 1.0 { is_seen_from_right = travel.x > 0.0 }
       if at == current and pose.tone != :chosen { pose.tone = :current }
     }

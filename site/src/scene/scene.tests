@@ -157,3 +157,41 @@ test "a stage that nothing holds moves off whole with those over it, and the one
   expect offsets[0].x < 0.0
   expect offsets == List.filled(4, offsets[0]) + List.filled(2, Vector {})
 }
+
+fn repair(sample: Sample, addresses: [Str]) -> Bench {
+  machine = Machine(sample.design())
+  wanted = addresses.map(address => Instance.first_at(read_address(address)))
+  choice = Choice { instance: wanted[0] }
+  Bench { pieces: pieces_of(machine), job: plan_job(machine, wanted), machine, choice }
+}
+
+fn repairs() -> List<Bench> {
+  [
+    repair(:pump, ["impeller"]),
+    repair(:pump, ["impeller", "casing-bolt", "casing-gasket", "casing/drain-plug"]),
+    repair(:pump, ["motor/rotor/front-bearing", "motor/stator/windings", "base/foot/pad"]),
+    repair(:hub, ["shell/left-bearing", "shell/right-bearing", "freehub/inner-bearing"]),
+    repair(:fan, ["stand/foot/pad", "stand/column", "motor/front-end/bearing"]),
+  ]
+}
+
+test "each step of a walk shows its own pieces, and the last shows the machine whole" {
+  bench = repairs()[each(0..5)]
+  for at, step in bench.job.steps + bench.job.steps.reversed() {
+    for index, pose in bench.at(at).poses {
+      is_moved = bench.pieces[index].is_in_any(step.pieces)
+      expect if is_moved { pose.is_shown and pose.tone != :plain } else { pose.tone != :current }
+    }
+  }
+
+  last = bench.at(2 * bench.job.steps.size - 1)
+  expect last.poses.all(pose => pose.is_shown and pose.offset == Vector {})
+}
+
+test "a walk goes to the bench for a part of the casing, and comes back to the pump" {
+  bench = repairs()[1]
+  expect bench.names(bench.at(each(2, 9)), pose => pose.is_shown)
+    == ["Volute", "Outlet", "Crush washer", "Drain plug"]
+  expect bench.names(bench.at(each(3, 8)), pose => not pose.is_shown)
+    == List<Text>.filled(6, "Casing bolt") + ["Volute", "Outlet", "Crush washer", "Drain plug"]
+}

@@ -1,8 +1,8 @@
 // The controls that float over the picture.
 import icons { Icon }
 import ../panels/icon_button { IconButton }
-import ../panels/job_sheet { StepNotes }
-import ../rules/wording { instruction }
+import ../panels/job_sheet { FittingNotes, StepNotes }
+import ../rules/wording { fitting_instruction, instruction }
 import ../state/workshop
 import ./viewer
 
@@ -51,14 +51,18 @@ view Spread() {
 }
 
 view Walk(at: Int) {
-  live count = workshop.steps.size
-
-  step = workshop.steps.get(at) else return
+  live count = workshop.walk_size
 
   <div class="caption" role="status">
-    <small class="muted">"Step {at + 1} of {@count}"</small>
-    <strong>{instruction(workshop.job, step)}</strong>
-    <StepNotes at={at} step={step}/>
+    if workshop.steps.get(at) is some(step) {
+      <small class="muted">"Step {at + 1} of {@count}"</small>
+      <strong>{instruction(workshop.job, step)}</strong>
+      <StepNotes at={at} step={step}/>
+    } else if workshop.fittings.get(at - workshop.steps.size) is some(fitting) {
+      <small class="muted">"Step {at + 1} of {@count}, putting it back"</small>
+      <strong>{fitting_instruction(workshop.job, fitting)}</strong>
+      <FittingNotes fitting={fitting}/>
+    }
   </div>
   <div class="walk-buttons">
     <IconButton
@@ -71,7 +75,6 @@ view Walk(at: Int) {
     <IconButton
       label={if workshop.is_playing { "Pause" } else { "Play" }}
       icon={if workshop.is_playing { icons.pause } else { icons.play }}
-      disabled={@count == 1}
       on.click={workshop.play_or_pause()}
     />
     <button

@@ -9,16 +9,21 @@ fn caption(tab: BrowserTab) -> Text { tab.texts(css(".caption > :not(.notes)")).
 test "the buttons, the keys and the list all move through the steps" {
   tab = open_tab("/")
   tab.click("Walk me through it")
-  expect caption(tab) == "Step 1 of 15: Undo 6 × Casing bolt" and tab.is_disabled("Previous step")
+  expect caption(tab) == "Step 1 of 30: Undo 6 × Casing bolt" and tab.is_disabled("Previous step")
   tab.click("Next")
   tab.press("n")
   tab.press("p")
-  expect caption(tab) == "Step 2 of 15: Lift off Casing whole"
+  expect caption(tab) == "Step 2 of 30: Lift off Casing whole"
   expect tab.texts(css("[aria-current=step] .instruction")) == ["Lift off Casing whole"]
 
   tab.click(css("#step-14"))
+  expect caption(tab) == "Step 15 of 30: Remove Front bearing"
   tab.press("n")
-  expect caption(tab) == "Step 15 of 15: Remove Front bearing" and tab.is_disabled("Next")
+  expect caption(tab) == "Step 16 of 30, putting it back: Fit Front bearing"
+  tab.click(css("#step-29"))
+  tab.press("n")
+  expect caption(tab) == "Step 30 of 30, putting it back: Fit 6 × Casing bolt"
+  expect tab.is_disabled("Next")
   tab.press("escape")
   expect caption(tab) == "" and tab.is_visible("Walk me through it")
 }
@@ -33,7 +38,7 @@ test "playing can be paused, stops at the last step, and starts over from there"
   expect caption(tab).starts_with("Step 3 of")
   tab.click("Play")
   wait(1m)
-  expect caption(tab).starts_with("Step 15 of")
+  expect caption(tab).starts_with("Step 30 of")
   tab.click("Play")
   wait(2s)
   expect caption(tab).starts_with("Step 2 of")
@@ -45,5 +50,23 @@ test "choosing another part ends the walk" {
   tab.click("Play")
   tab.click(role(:treeitem, each("Casing", "Water pump")))
   wait(5s)
+  expect caption(tab) == ""
+}
+
+test "the impeller's walk has eight steps, and says what's new on the way back" {
+  tab = open_tab("/?part=impeller")
+  tab.click("Walk me through it")
+  for _ in 0..5 { tab.click("Next") }
+  tab.press("n")
+  expect caption(tab) == "Step 7 of 8, putting it back: Fit Casing"
+  expect tab.texts(css(".caption .notes"))
+    == ["Soft mallet It isn't new. Fit a new Casing gasket with it."]
+  expect tab.texts(css(".fittings [aria-current=step] .instruction")) == ["Fit Casing"]
+}
+
+test "changing the list ends the walk" {
+  tab = open_tab("/?part=impeller")
+  tab.click(css("#step-6"))
+  tab.click("Add to job")
   expect caption(tab) == ""
 }

@@ -104,12 +104,14 @@ view TwinTags() {
 }
 
 view Legend() {
+  live is_refitting = workshop.current_step is some(at) and at >= workshop.steps.size
+
   <div class="legend">
     if workshop.has_job {
       <ul>
         <li class="chosen">{workshop.target.name()}</li>
         if viewer.shows(:twin) { <li class="twin">"The same part elsewhere"</li> }
-        if viewer.shows(:current) { <li class="current">"Coming off now"</li> }
+        if viewer.shows(:current) { <li class="current">if @is_refitting { "Going back now" } else { "Coming off now" }</li> }
       </ul>
     }
     <p>"Click a part to choose it. Drag to turn."</p>

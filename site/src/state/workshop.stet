@@ -19,7 +19,7 @@ var wanted = read_choice(router.query("part") else @sample.first_job, router.que
 // How far apart the picture's parts are, in percent.
 pub var spread = 100
 
-// The step that the picture shows, while someone is walking through the job.
+// The step that the picture shows, while someone is walking through the job. Those for putting it back are numbered on from those for taking it apart.
 var wanted_step: Int? = none
 pub var is_playing = false
 
@@ -29,7 +29,7 @@ pub live machine = Machine(library.design_of(@sample)) catch _ {
 
 // An undo or another tab may have taken away the part or the step that was wanted.
 pub live choice = Choice { ..@wanted, instance: @wanted.instance.nearest_in(@machine) }
-pub live current_step: Int? = if @wanted_step is some(at) and at < @steps.size { at } else { none }
+pub live current_step: Int? = if @wanted_step is some(at) and at < @walk_size { at } else { none }
 
 pub live target = @machine.place(@choice.instance.address)
 
@@ -72,6 +72,7 @@ live to_replace = if @is_listing {
 pub live job = plan_job(@machine, @to_replace)
 pub live steps = @job.steps
 pub live fittings = put_back(@job)
+pub live walk_size = @steps.size + @fittings.size
 pub live has_job = not @steps.is_empty()
 
 live written_list = write_list(@list, @original)
@@ -146,7 +147,7 @@ pub fn set_copy(depth: Int, number: Int) {
 // This does nothing if the job has no such step.
 pub fn go_to_step(at: Int) {
   @is_playing = false
-  if 0 <= at < @steps.size { @wanted_step = at }
+  if 0 <= at < @walk_size { @wanted_step = at }
 }
 
 pub fn step_by(count: Int) { go_to_step((@current_step else -1) + count) }
@@ -154,8 +155,8 @@ pub fn step_by(count: Int) { go_to_step((@current_step else -1) + count) }
 pub fn end_walk() { (@wanted_step, @is_playing) = (none, false) }
 
 pub fn play_or_pause() {
-  if @current_step is none or @current_step == @steps.size - 1 { go_to_step(0) }
-  @is_playing = not @is_playing and @steps.size > 1
+  if @current_step is none or @current_step == @walk_size - 1 { go_to_step(0) }
+  @is_playing = not @is_playing and @has_job
 }
 
 task play {
@@ -165,6 +166,6 @@ task play {
     await sleep(1.8s)
     next = (@current_step else return) + 1
     @wanted_step = next
-    @is_playing = next < @steps.size - 1
+    @is_playing = next < @walk_size - 1
   }
 }
