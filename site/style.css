@@ -7,8 +7,9 @@
   --stage-edge: light-dark(#dfe5ec, #222b39);
   --stage-dot: light-dark(#23364d22, #ffffff16);
 
-  /* scene/picture.stet paints parts in these three colors. */
-  --chosen: #ff5a1f;
+  /* scene/picture.stet paints parts in these four colors. */
+  --replaced: #ff5a1f;
+  --chosen: #19c8f0;
   --twin: #b264f0;
   --current: #ffd91f;
   --twin-text: light-dark(#8334c4, #cf9bfa);

@@ -18,7 +18,7 @@ h3 small { float: inline-end; font: inherit; font-weight: 400; letter-spacing: 0
 .uses button:hover span { text-decoration: underline }
 
 header { align-items: baseline; font-size: 0.8rem }
-.entries li { display: flex; align-items: center; gap: 0.5rem; padding-inline-start: 0.6rem; border-inline-start: 3px solid var(--chosen) }
+.entries li { display: flex; align-items: center; gap: 0.5rem; padding-inline-start: 0.6rem; border-inline-start: 3px solid var(--replaced) }
 .entry { flex: 1; min-width: 0; padding-block: 0.15rem }
 .entry b { font-weight: 550 }
 .carried { display: block; color: var(--foreground); font-style: italic }

@@ -20,6 +20,11 @@ pub fn Instance.outer(self, depth: Int) -> Instance {
   Instance { address: @address[..depth], copies: @copies[..depth] }
 }
 
+// The copies that this one is in, from the whole machine inward.
+pub fn Instance.enclosing(self) -> List<Instance> {
+  List.filled_by(@address.size, depth => @outer(depth))
+}
+
 // The whole machine counts as its own parent.
 pub fn Instance.parent(self) -> Instance {
   claim result.address == parent_of(@address) and @is_within(result)

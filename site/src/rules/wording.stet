@@ -37,7 +37,7 @@ pub fn entry_name(machine: Machine, entry: Choice) -> Text {
 pub fn entry_whereabouts(machine: Machine, entry: Choice) -> Text {
   piece = entry.instance
   if entry.scope == :all_copies { return whereabouts(machine, piece.address) }
-  List.filled_by(piece.address.size, depth => numbered(machine, piece.outer(depth))).join(" › ")
+  piece.enclosing().map(outer => numbered(machine, outer)).join(" › ")
 }
 
 pub fn entry_in_full(machine: Machine, entry: Choice) -> Text {
@@ -95,8 +95,7 @@ pub fn instruction(job: Job, step: Step) -> Text {
 
 // Tells a copy from the others of its place, as in "Foot 3 › Washer 2".
 fn copy_name(machine: Machine, piece: Instance) -> Text {
-  levels = List.filled_by(piece.address.size, depth => piece.outer(depth + 1))
-  levels
+  (piece.enclosing() + [piece])
     .filter(level => machine.place(level.address).slot.quantity > 1)
     .map(level => "{machine.place(level.address).name()} {level.number() + 1}")
     .join(" › ")

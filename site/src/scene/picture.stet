@@ -22,7 +22,8 @@ fn rgb(hex: Int) -> Vector {
 // style.css has the same colors, for the legend.
 table color_of(tone: Tone, natural: Vector) -> Vector {
   :plain   | _ => natural
-  :chosen  | _ => rgb(0xff5a1f)
+  :replaced | _ => rgb(0xff5a1f)
+  :chosen  | _ => rgb(0x19c8f0)
   :twin    | _ => rgb(0xb264f0)
   :current | _ => rgb(0xffd91f)
 }

@@ -7,8 +7,9 @@ import ../rules/machine { Machine }
 import ./pieces { Piece, Rail }
 import ./spread { Slide, explode, pull }
 
-// A `twin` is another use of the chosen part, and `current` is what a step is moving.
-pub type Tone = plain | chosen | twin | current
+// The `chosen` part only has that tone if it isn't being `replaced`. A `twin` is another use of it,
+// and `current` is what a step is moving.
+pub type Tone = plain | replaced | chosen | twin | current
 
 pub data Pose { offset: Vector, tone: Tone, is_shown: Bool = true }
 
@@ -20,21 +21,38 @@ fn offset_along(rail: Rail, slide: Slide) -> Vector {
   rail.along.times(slide.along).plus(rail.outward.times(slide.outward))
 }
 
-// The exploded view. `spread` runs from 0, which is assembled, to 1.
-pub fn overview(machine: Machine, pieces: [Piece], choice: Choice, spread: F64) -> Scene {
-  target = choice.instance.address
-  chosen = choice.instances(machine)
-  slides = explode(machine, target)
-  uses = machine.uses_of(machine.place(target).slot.item).map(place => place.address)
-  poses = pieces.map(piece => {
+// How far each piece slides to open just the copies that have one of the `targets` inside, or all
+// of them for the whole machine. `spread` runs from 0, which is assembled, to 1.
+fn offsets_to_show(
+  machine: Machine,
+  pieces: [Piece],
+  targets: [Instance],
+  spread: F64,
+) -> List<Vector> {
+  addresses = Set.of(targets.map(target => target.address))
+  slides = explode(machine, addresses.keys())
+  opened = Set.of(targets.flat_map(target => target.enclosing()))
+  is_all_open = targets.any(target => target.address.is_empty())
+  pieces.map(piece => {
     var offset = Vector {}
     for depth, rail in piece.rails {
-      slide = slides.get(piece.instance.address[..depth + 1]) else break
-      is_open = target.is_empty() or chosen.any(own => own.is_inside(piece.instance.outer(depth)))
-      if is_open { offset = offset.plus(offset_along(rail, slide)) }
+      if not is_all_open and not opened.has(piece.instance.outer(depth)) { break }
+      offset = offset.plus(offset_along(rail, slides[copy piece.instance.address[..depth + 1]]))
     }
 
-    Pose { offset: offset.times(spread), tone: overview_tone(piece, target, chosen, uses) }
+    offset.times(spread)
+  })
+}
+
+// The exploded view, which is centered on the chosen part and opens the job's subassemblies too.
+pub fn overview(machine: Machine, pieces: [Piece], choice: Choice, job: Job, spread: F64) -> Scene {
+  target = choice.instance.address
+  chosen = choice.instances(machine)
+  offsets = offsets_to_show(machine, pieces, chosen + job.replaced, spread)
+  uses = machine.uses_of(machine.place(target).slot.item).map(place => place.address)
+  poses = List.filled_by(pieces.size, at => Pose {
+    offset: offsets[at],
+    tone: overview_tone(pieces[at], job, chosen, uses),
   })
 
   middle = bounds_where(pieces, poses, piece => piece.is_in_any(chosen))
@@ -46,8 +64,9 @@ pub fn overview(machine: Machine, pieces: [Piece], choice: Choice, spread: F64) 
   Scene { poses, center: middle.center(), radius: max(size / 2, context) }
 }
 
-fn overview_tone(piece: Piece, target: Address, chosen: [Instance], uses: [Address]) -> Tone {
-  if target.is_empty() { return :plain }
+fn overview_tone(piece: Piece, job: Job, chosen: [Instance], uses: [Address]) -> Tone {
+  if piece.is_in_any(job.replaced) { return :replaced }
+  if chosen[0].address.is_empty() { return :plain }
   if piece.is_in_any(chosen) { return :chosen }
   if uses.any(use => is_within(piece.instance.address, use)) { :twin } else { :plain }
 }
@@ -62,7 +81,7 @@ pub fn at_step(machine: Machine, pieces: [Piece], job: Job, walked: Int) -> Scen
   in_hand = job.steps[current].pieces.map(piece => lump_of(piece, gone))
   var poses = pieces.map(piece => Pose {
     offset: Vector {},
-    tone: if piece.is_in_any(job.replaced) { :chosen } else { :plain },
+    tone: if piece.is_in_any(job.replaced) { :replaced } else { :plain },
     is_shown: in_hand.has(lump_of(piece.instance, gone)),
   })
 
@@ -75,7 +94,7 @@ pub fn at_step(machine: Machine, pieces: [Piece], job: Job, walked: Int) -> Scen
       travel = offset_along(pieces[index].rails[units[at].size - 1], slide)
       if at < current or not is_refitting { pose.offset = pose.offset.plus(travel) }
       if travel.x.abs() > 1.0 { is_seen_from_right = travel.x > 0.0 }
-      if at == current and pose.tone != :chosen { pose.tone = :current }
+      if at == current and pose.tone != :replaced { pose.tone = :current }
     }
   }
 

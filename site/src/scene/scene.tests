@@ -20,7 +20,7 @@ fn bench_of(design: Design, target: Str, copies: List<Int>, scope: Scope = :one_
   Bench { pieces: pieces_of(machine), machine, choice, job }
 }
 
-fn Bench.exploded(self) -> Scene { overview(@machine, @pieces, @choice, 1.0) }
+fn Bench.exploded(self) -> Scene { overview(@machine, @pieces, @choice, @job, 1.0) }
 
 fn Bench.at(self, step: Int) -> Scene { at_step(@machine, @pieces, @job, step) }
 
@@ -60,7 +60,7 @@ test "the chosen part is centered, and its neighbors are spread apart" {
     expect bench.bounds(scene, row[at - 1]).high.x < bench.bounds(scene, row[at]).low.x
   }
 
-  expect bench.names(scene, pose => pose.tone == :chosen) == ["Front bearing"]
+  expect bench.names(scene, pose => pose.tone == :replaced) == ["Front bearing"]
   expect bench.names(scene, pose => pose.tone == :twin) == ["Rear bearing"]
 }
 
@@ -194,4 +194,38 @@ test "a walk goes to the bench for a part of the casing, and comes back to the p
     == ["Volute", "Outlet", "Crush washer", "Drain plug"]
   expect bench.names(bench.at(each(3, 8)), pose => not pose.is_shown)
     == List<Text>.filled(6, "Casing bolt") + ["Volute", "Outlet", "Crush washer", "Drain plug"]
+}
+
+test "every listed part is marked and its subassemblies opened, while another part is centered" {
+  listed = repair(:pump, ["casing/drain-plug", "motor/rotor/front-bearing"])
+  lid = Choice { instance: Instance.first_at(read_address("motor/terminal-box/lid")) }
+  bench = Bench { ..listed, choice: lid }
+  scene = bench.exploded()
+  expect scene.center == bench.bounds(scene, "motor/terminal-box/lid").center()
+  expect bench.names(scene, pose => pose.tone == :replaced) == ["Drain plug", "Front bearing"]
+  expect bench.names(scene, pose => pose.tone == :chosen) == ["Lid"]
+  expect ["casing", "motor/rotor", "motor/terminal-box", "motor/stator", "base"].map(
+    unit => bench.is_spread(scene, Instance.first_at(read_address(unit)))
+  ) == [true, true, true, false, false]
+}
+
+fn Bench.is_spread(self, scene: Scene, unit: Instance) -> Bool {
+  var offsets = List<Vector>()
+  for at, piece in @pieces {
+    if piece.instance.is_within(unit) { offsets.push_unique(scene.poses[at].offset) }
+  }
+
+  offsets.size > 1
+}
+
+test "just the feet that the job opens are drawn open" {
+  fan = repair(:fan, ["stand/column"])
+  feet = List.filled_by(4, number => Instance {
+    address: read_address("stand/foot"),
+    copies: [0, number],
+  })
+
+  wanted = [fan.choice.instance, feet[0].member("pad", 0), feet[2].member("pad", 0)]
+  bench = Bench { ..fan, job: plan_job(fan.machine, wanted) }
+  expect feet.map(foot => bench.is_spread(bench.exploded(), foot)) == [true, false, true, false]
 }

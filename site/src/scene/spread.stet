@@ -10,13 +10,13 @@ pub data Slide { along: F64 = 0.0, outward: F64 = 0.0 }
 
 fn gap_within(bounds: Bounds) -> F64 { bounds.span().length() * 0.05 }
 
-type Explosion { target: Address, gap: F64, slides: Map<Address, Slide> = Map() }
+type Explosion { targets: List<Address>, gap: F64, slides: Map<Address, Slide> = Map() }
 
-// Spreads out the assemblies that the target is in, and leaves the others whole. If the target is
+// Spreads out the assemblies that the targets are in, and leaves the others whole. If a target is
 // the whole machine, they're all spread out.
-pub fn explode(machine: Machine, target: Address) -> Map<Address, Slide> {
+pub fn explode(machine: Machine, targets: List<Address>) -> Map<Address, Slide> {
   whole = machine.place([])
-  var explosion = Explosion { target, gap: gap_within(item_bounds(machine, whole)) }
+  var explosion = Explosion { targets, gap: gap_within(item_bounds(machine, whole)) }
   _ = explosion.lay_out(machine, whole)
   explosion.slides
 }
@@ -26,15 +26,15 @@ pub fn explode(machine: Machine, target: Address) -> Map<Address, Slide> {
 // the room that the assembly then takes up.
 fn Explosion.lay_out(edit self, machine: Machine, place: Place) -> Bounds {
   whole = item_bounds(machine, place)
-  is_open = @target.is_empty() or is_inside(@target, place.address)
+  is_open = @targets.any(target => target.is_empty() or is_inside(target, place.address))
   if not is_open or not place.is_assembly() { return whole }
 
   var taken = List<Bounds>(), end = whole.low.x, slide = Slide {}
   for member in machine.members(place.address) {
     bounds = all_copies(member.slot, @lay_out(machine, member))
 
-    // The target and its assemblies get extra room on each side, so that nothing hides it.
-    margin = if is_within(@target, member.address) { 1.5 * @gap } else { 0.0 }
+    // A target and its assemblies get extra room on each side, so that nothing hides it.
+    margin = if @targets.any(target => is_within(target, member.address)) { 1.5 * @gap } else { 0.0 }
     if member.slot.seat.exit == :outward {
       slide.outward = max(slide.outward, @gap / 2) + @gap + margin / 2
     } else {

@@ -62,6 +62,7 @@ canvas.over-part { cursor: pointer }
 .legend ul { display: flex; flex-wrap: wrap; gap: 0 1rem; margin: 0; padding: 0; list-style: none; font-weight: 550 }
 .legend p { margin: 0; color: var(--muted-foreground) }
 .legend li::before { content: ""; display: inline-block; width: 0.7rem; height: 0.7rem; margin-inline-end: 0.4rem; border-radius: 50% }
+.replaced::before { background: var(--replaced) }
 .chosen::before { background: var(--chosen) }
 .twin::before { background: var(--twin) }
 .current::before { background: var(--current) }

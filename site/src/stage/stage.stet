@@ -109,7 +109,10 @@ view Legend() {
   <div class="legend">
     if workshop.has_job {
       <ul>
-        <li class="chosen">{workshop.target.name()}</li>
+        <li class="replaced">
+          if workshop.is_listing { "Being replaced" } else { {workshop.target.name()} }
+        </li>
+        if viewer.shows(:chosen) { <li class="chosen">{workshop.target.name()}</li> }
         if viewer.shows(:twin) { <li class="twin">"The same part elsewhere"</li> }
         if viewer.shows(:current) { <li class="current">if @is_refitting { "Going back now" } else { "Coming off now" }</li> }
       </ul>

@@ -29,7 +29,7 @@ live meshes = Map.of_pairs(@shapes.map((id, list) => (id, mesh_of(list))))
 
 live scene = match workshop.current_step {
   some(at) => at_step(workshop.machine, @pieces, workshop.job, at)
-  none => overview(workshop.machine, @pieces, workshop.choice, F64(workshop.spread) / 100)
+  none => overview(workshop.machine, @pieces, workshop.choice, workshop.job, F64(workshop.spread) / 100)
 }
 
 live goal = picture_of(@pieces, @scene)
@@ -66,7 +66,7 @@ task glide {
   // A machine that has just been opened starts out assembled, and then comes apart.
   if @glided_sample != workshop.sample {
     @glided_sample = workshop.sample
-    @glided = picture_of(@pieces, overview(workshop.machine, @pieces, workshop.choice, 0.0))
+    @glided = picture_of(@pieces, overview(workshop.machine, @pieces, workshop.choice, workshop.job, 0.0))
   }
 
   if @has_graphics and not Window.matches_media("(prefers-reduced-motion: reduce)") {

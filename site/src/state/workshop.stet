@@ -132,7 +132,7 @@ pub fn choose(address: Address) { choose_copy(Instance.first_at(address)) }
 pub fn choose_copy(instance: Instance) {
   end_walk()
   @wanted = Choice { instance }
-  @spread = if @target.address.is_empty() { 0 } else { 100 }
+  @spread = if @has_job { 100 } else { 0 }
 }
 
 pub fn set_spread(percent: Int) { @spread = percent }
