@@ -8,7 +8,7 @@ import ./picture { Look }
 import ./pieces { Piece }
 
 // In pixels, the room that a balloon needs, and the length of its shortest leader.
-const spacing = 28.0
+pub const spacing = 28.0
 
 // A step's balloon floats `rise` pixels above the point that it marks.
 pub data Callout { key step: Int, x: F64, y: F64, rise: F64 }

@@ -13,6 +13,8 @@ pub fn Orbit.follow(edit self, right: F64, down: F64, scale: F64) {
   @zoom = (@zoom * scale).clamp(0.25, 8.0)
 }
 
+pub fn Orbit.swung(self, radians: F64) -> Orbit { Orbit { ..self, yaw: @yaw + radians } }
+
 // `eye` looks down its own negative z axis. `focal_length`, `width` and `height` are in pixels.
 // `cut_side` is the sign of z in the half of the machine that's cut away, or 0 if it's whole.
 pub data Camera {
@@ -49,6 +51,13 @@ pub fn Camera.project(self, point: Vector) -> (F64, F64)? {
   if seen.z >= 0.0 { return none }
   scale = @focal_length / -seen.z
   (@width / 2 + seen.x * scale, @height / 2 - seen.y * scale)
+}
+
+// The least radius at which a point that's `offset` from the picture's center would land within so
+// many pixels of it, `across` and `down`.
+pub fn Camera.radius_to_show(self, offset: Vector, across: F64, down: F64) -> F64 {
+  seen = @eye.local_direction(offset)
+  (seen.z + @focal_length * max(seen.x.abs() / across, seen.y.abs() / down)) / eye_distance
 }
 
 pub fn Camera.ray_through(self, x: F64, y: F64) -> Ray {

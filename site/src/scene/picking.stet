@@ -1,4 +1,4 @@
-// Finds what's under the pointer.
+// Finds what's under the pointer. A faded part is only found where there's no solid one.
 import ../geometry/mesh { Mesh }
 import ../geometry/space { Bounds, Ray }
 import ../rules/address { Id }
@@ -13,10 +13,10 @@ pub fn first_hit(
   ray: Ray,
   cut_side: F64,
 ) -> Instance? {
-  var nearest = F64.infinity(), found: Instance? = none
+  var nearest = F64.infinity(), is_solid = false, found: Instance? = none
   for at, piece in pieces {
     look = looks[at]
-    if look.opacity < 0.5 or not passes_near(ray, piece.bounds.moved(look.offset)) { continue }
+    if look.is_gone() or not passes_near(ray, piece.bounds.moved(look.offset)) { continue }
     frame = piece.frame.moved(look.offset)
     local = Ray {
       origin: frame.local_direction(ray.origin.minus(frame.origin)),
@@ -26,7 +26,8 @@ pub fn first_hit(
     var crossings = meshes[piece.item].crossings(local)
     crossings.retain(along => (ray.origin.z + ray.direction.z * along) * look.cut(cut_side) <= 0.0)
     distance = crossings.min() else continue
-    if distance < nearest { (nearest, found) = (distance, copy piece.instance) }
+    is_better = if look.is_solid() == is_solid { distance < nearest } else { look.is_solid() }
+    if is_better { (nearest, is_solid, found) = (distance, look.is_solid(), copy piece.instance) }
   }
 
   found

@@ -1,11 +1,16 @@
 // A scene as numbers that can be blended, so that the screen glides from one scene to the next.
-import math { pi }
 import ../geometry/space { Vector, vector }
 import ./pieces { Piece }
 import ./scene { Scene, Tone }
 
 // `glow` is how strongly a piece shows through whatever is in front of it.
 pub data Look { offset: Vector, color: Vector, opacity: F64, glow: F64 }
+
+// The opacity of what stays on, in the picture of the whole job.
+const faded = 0.16
+
+pub fn Look.is_solid(self) -> Bool { @opacity >= 0.5 }
+pub fn Look.is_gone(self) -> Bool { @opacity < faded / 2 }
 
 // A cutaway spares whatever is highlighted.
 pub fn Look.cut(self, side: F64) -> F64 {
@@ -34,7 +39,7 @@ pub fn picture_of(pieces: [Piece], scene: Scene) -> Picture {
     Look {
       offset: pose.offset,
       color: color_of(pose.tone, rgb(pieces[at].material.color)),
-      opacity: if pose.is_shown { 1.0 } else { 0.0 },
+      opacity: if not pose.is_shown { 0.0 } else if pose.is_faded { faded } else { 1.0 },
       glow: if pose.is_shown and pose.tone != :plain { 1.0 } else { 0.0 },
     }
   })
@@ -43,7 +48,7 @@ pub fn picture_of(pieces: [Piece], scene: Scene) -> Picture {
     looks,
     center: scene.center,
     radius: scene.radius,
-    swing: if scene.is_seen_from_right { pi / 2 } else { 0.0 },
+    swing: scene.viewpoint.swing,
   }
 }
 

@@ -1,4 +1,5 @@
 // What the picture should show: where each piece goes, how it's colored, and what's in the middle.
+import math { pi }
 import ../geometry/space { Bounds, Vector }
 import ../rules/address { Address, is_within }
 import ../rules/instance { Choice, Instance }
@@ -11,11 +12,18 @@ import ./spread { Slide, explode, pull }
 // and `current` is what a step is moving.
 pub type Tone = plain | replaced | chosen | twin | current
 
-pub data Pose { offset: Vector, tone: Tone, is_shown: Bool = true }
+pub data Pose { offset: Vector, tone: Tone, is_shown: Bool = true, is_faded: Bool = false }
 
-// There's a pose for each piece. The camera looks at `center`, and takes in `radius` round it. It
-// usually stands to the left, and goes round to watch a part that comes off to the right.
-pub data Scene { poses: List<Pose>, center: Vector, radius: F64, is_seen_from_right: Bool = false }
+// The camera usually stands to the left, and goes round to watch a part that comes off to the
+// right. From the side, a long row of parts don't hide each other. `swing` is in radians.
+pub table Viewpoint | swing: F64 {
+  left              | 0.0
+  side              | pi / 7
+  right             | pi / 2
+}
+
+// There's a pose for each piece. The camera looks at `center`, and takes in `radius` round it.
+pub data Scene { poses: List<Pose>, center: Vector, radius: F64, viewpoint: Viewpoint = :left }
 
 fn offset_along(rail: Rail, slide: Slide) -> Vector {
   rail.along.times(slide.along).plus(rail.outward.times(slide.outward))
@@ -23,14 +31,15 @@ fn offset_along(rail: Rail, slide: Slide) -> Vector {
 
 // How far each piece slides to open just the copies that have one of the `targets` inside, or all
 // of them for the whole machine. `spread` runs from 0, which is assembled, to 1.
-fn offsets_to_show(
+pub fn offsets_to_show(
   machine: Machine,
   pieces: [Piece],
   targets: [Instance],
   spread: F64,
+  bared: [Address] = [],
 ) -> List<Vector> {
   addresses = Set.of(targets.map(target => target.address))
-  slides = explode(machine, addresses.keys())
+  slides = explode(machine, addresses.keys(), Set.of(bared))
   opened = Set.of(targets.flat_map(target => target.enclosing()))
   is_all_open = targets.any(target => target.address.is_empty())
   pieces.map(piece => {
@@ -85,7 +94,7 @@ pub fn at_step(machine: Machine, pieces: [Piece], job: Job, walked: Int) -> Scen
     is_shown: in_hand.has(lump_of(piece.instance, gone)),
   })
 
-  var is_seen_from_right = false
+  var viewpoint = Viewpoint.left
   units = job.steps.map(step => step.place.address)
   for at, step in job.steps[..current + 1] {
     slide = pull(machine, step.place, Set.of(units[..at]))
@@ -93,17 +102,20 @@ pub fn at_step(machine: Machine, pieces: [Piece], job: Job, walked: Int) -> Scen
       if not pieces[index].is_in_any(step.pieces) { continue }
       travel = offset_along(pieces[index].rails[units[at].size - 1], slide)
       if at < current or not is_refitting { pose.offset = pose.offset.plus(travel) }
-      if travel.x.abs() > 1.0 { is_seen_from_right = travel.x > 0.0 }
+      if travel.x.abs() > 1.0 {
+        viewpoint = if travel.x > 0.0 { :right } else { :left }
+      }
+
       if at == current and pose.tone != :replaced { pose.tone = :current }
     }
   }
 
   shown = bounds_where(pieces, poses, _ => true)
-  Scene { poses, center: shown.center(), radius: shown.span().length() / 2, is_seen_from_right }
+  Scene { poses, center: shown.center(), radius: shown.span().length() / 2, viewpoint }
 }
 
 // What a piece is still joined to: the smallest unit round it that has `gone`, or else the machine.
-fn lump_of(piece: Instance, gone: Set<Instance>) -> Instance {
+pub fn lump_of(piece: Instance, gone: Set<Instance>) -> Instance {
   if piece.address.is_empty() or gone.has(piece) { piece } else { lump_of(piece.parent(), gone) }
 }
 

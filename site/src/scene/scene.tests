@@ -92,8 +92,8 @@ test "a walk through the job ends with only the rotor on the bench" {
     == ["Volute", "Outlet", "Crush washer", "Drain plug"]
   expect bench.bounds(second, "casing").high.x < bench.bounds(second, "locknut").low.x
 
-  expect not second.is_seen_from_right
-  expect bench.at(7).is_seen_from_right
+  expect second.viewpoint == :left
+  expect bench.at(7).viewpoint == :right
 
   last = bench.at(bench.job.steps.size - 1)
   expect bench.names(last, pose => pose.is_shown)

@@ -10,13 +10,13 @@ pub data Slide { along: F64 = 0.0, outward: F64 = 0.0 }
 
 fn gap_within(bounds: Bounds) -> F64 { bounds.span().length() * 0.05 }
 
-type Explosion { targets: List<Address>, gap: F64, slides: Map<Address, Slide> = Map() }
+type Explosion { targets: List<Address>, bared: Set<Address>, gap: F64, slides: Map<Address, Slide> = Map() }
 
 // Spreads out the assemblies that the targets are in, and leaves the others whole. If a target is
-// the whole machine, they're all spread out.
-pub fn explode(machine: Machine, targets: List<Address>) -> Map<Address, Slide> {
+// the whole machine, they're all spread out. A part that's `bared` is never left inside its neighbor.
+pub fn explode(machine: Machine, targets: List<Address>, bared: Set<Address>) -> Map<Address, Slide> {
   whole = machine.place([])
-  var explosion = Explosion { targets, gap: gap_within(item_bounds(machine, whole)) }
+  var explosion = Explosion { targets, bared, gap: gap_within(item_bounds(machine, whole)) }
   _ = explosion.lay_out(machine, whole)
   explosion.slides
 }
@@ -29,7 +29,7 @@ fn Explosion.lay_out(edit self, machine: Machine, place: Place) -> Bounds {
   is_open = @targets.any(target => target.is_empty() or is_inside(target, place.address))
   if not is_open or not place.is_assembly() { return whole }
 
-  var taken = List<Bounds>(), end = whole.low.x, slide = Slide {}
+  var taken = List<Bounds>(), end = whole.low.x, slide = Slide {}, girth = 0.0
   for member in machine.members(place.address) {
     bounds = all_copies(member.slot, @lay_out(machine, member))
 
@@ -37,7 +37,11 @@ fn Explosion.lay_out(edit self, machine: Machine, place: Place) -> Bounds {
     margin = if @targets.any(target => is_within(target, member.address)) { 1.5 * @gap } else { 0.0 }
     if member.slot.seat.exit == :outward {
       slide.outward = max(slide.outward, @gap / 2) + @gap + margin / 2
+      if @bared.has(member.address) {
+        slide.outward = max(slide.outward, girth + 1.5 * @gap - member.slot.seat.radius)
+      }
     } else {
+      girth = max(max(bounds.high.y, -bounds.low.y), max(bounds.high.z, -bounds.low.z))
       slide = Slide { along: end + margin - bounds.low.x }
       end += bounds.span().x + @gap + 2 * margin
     }

@@ -25,6 +25,13 @@
 .caption { display: grid; flex: 1; min-width: 0; line-height: 1.35; overflow-wrap: anywhere }
 .walk-buttons { display: flex; align-self: end; gap: 0.15rem; margin-bottom: 0.6rem }
 
+@container (max-width: 36rem) {
+  .dock:has(.spread) { flex-wrap: wrap; gap: 0.25rem 0.5rem; padding-block: 0.35rem }
+  .spread { flex-basis: 100% }
+  .dock > button { flex: auto; padding-inline: 0.4rem }
+  .dock > button :global(svg) { display: none }
+}
+
 @media (max-width: 30rem) {
   .dock { gap: 0.5rem; bottom: 0.5rem; padding-inline-start: 0.7rem; font-size: 0.85rem }
   .walk-buttons { gap: 0 }

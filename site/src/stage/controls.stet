@@ -37,6 +37,9 @@ view Spread() {
       on.input={workshop.set_spread(value)}
     />
   </label>
+  if workshop.has_job and viewer.has_graphics {
+    <button on.click={viewer.show_whole_job()}><Icon name={icons.scan}/>"Show the whole job"</button>
+  }
   if workshop.has_job {
     <button
       class="primary"

@@ -2,6 +2,7 @@
   position: relative;
   height: 100%;
   overflow: hidden;
+  container-type: inline-size;
   background:
     radial-gradient(var(--stage-dot) 1px, transparent 1.2px) center / 24px 24px,
     radial-gradient(ellipse at center, var(--stage-middle), var(--stage-edge));
@@ -64,6 +65,7 @@ canvas.over-part { cursor: pointer }
 .legend li::before { content: ""; display: inline-block; width: 0.7rem; height: 0.7rem; margin-inline-end: 0.4rem; border-radius: 50% }
 .replaced::before { background: var(--replaced) }
 .chosen::before { background: var(--chosen) }
+.faded::before { background: var(--muted-foreground); opacity: 0.3 }
 .twin::before { background: var(--twin) }
 .current::before { background: var(--current) }
 

@@ -5,13 +5,16 @@ import extra/gestures
 import ../editor/typing { finish_typing }
 import ../state/workshop
 import ./controls { Dock, ViewButtons }
+import ./job_balloons { JobBalloons }
 import ./viewer
 
 pub view Stage() {
   <section class="stage" aria-label="Exploded view">
     <Drawing/>
     if viewer.has_graphics {
-      if workshop.current_step is none and workshop.spread > 30 {
+      if workshop.shows_whole_job {
+        <JobBalloons balloons={viewer.all_balloons} room={viewer.room}/>
+      } else if workshop.current_step is none and workshop.spread > 30 {
         <Balloons/>
         <TwinTags/>
       }
@@ -29,6 +32,7 @@ pub view Stage() {
 view Drawing() {
   var pointers = gestures.Pointers.new()
   var resting_at: (F64, F64)? = none
+  live subject = if workshop.shows_whole_job { "The whole job" } else { workshop.target.name() }
   live hovered = if @resting_at is some((x, y)) { viewer.part_at(x, y) } else { none }
 
   fn move(event: PointerEvent) {
@@ -50,7 +54,7 @@ view Drawing() {
   <canvas
     role="img"
     tabindex="0"
-    aria-label="{workshop.target.name()}, in the middle of the picture. The arrow keys turn it."
+    aria-label="{@subject}, in the middle of the picture. The arrow keys turn it."
     class.over-part={@hovered is not none}
     on.mount={viewer.attach(element)}
     on.pointerdown={
@@ -76,7 +80,7 @@ view Balloons() {
     for callout in viewer.balloons {
       <div
         class="leader"
-        class.replaces={not workshop.job.replaced_at(workshop.steps[callout.step]).is_empty()}
+        class.replaces={workshop.is_replaced_at(callout.step)}
         style.left="{callout.x}px"
         style.top="{callout.y - callout.rise}px"
         style.height="{callout.rise}px"
@@ -113,8 +117,13 @@ view Legend() {
           if workshop.is_listing { "Being replaced" } else { {workshop.target.name()} }
         </li>
         if viewer.shows(:chosen) { <li class="chosen">{workshop.target.name()}</li> }
+        if workshop.shows_whole_job { <li class="faded">"Stays on"</li> }
         if viewer.shows(:twin) { <li class="twin">"The same part elsewhere"</li> }
-        if viewer.shows(:current) { <li class="current">if @is_refitting { "Going back now" } else { "Coming off now" }</li> }
+        if viewer.shows(:current) {
+          <li class="current">
+            if @is_refitting { "Going back now" } else { "Coming off now" }
+          </li>
+        }
       </ul>
     }
     <p>"Click a part to choose it. Drag to turn."</p>

@@ -1,6 +1,6 @@
 // These tests run in Chromium, and read the canvas's own pixels.
 import test_tabs { BrowserTab, TestColor, css, open_blank_tab, role, wait }
-import ../helpers { chosen }
+import ../helpers { add_to_job, chosen, find }
 
 with test_tabs
 
@@ -146,4 +146,57 @@ test "what's being typed is saved, however its field goes away" {
   }
 
   expect tab.stored(:local, "machines") is some(saved) and saved.contains("123.75")
+}
+
+fn balloon_numbers(tab: BrowserTab) -> List<Text> { tab.texts(css(".stage .job-balloons text")) }
+
+test "the whole job has every balloon in view, whatever the zoom was, until a part is chosen" {
+  set_time_limit(240s)
+  tab = open_painted()
+  add_to_job(tab, ["rear bearing", "front bearing"])
+  find(tab, "lid")
+  expect tab.texts(css(".stage .legend li")) == ["Being replaced", "Lid"]
+  tab.click("Zoom in")
+  (width, height) = each((1400, 850), (1020, 600), (360, 740))
+  tab.resize(width, height)
+  tab.click("Show the whole job")
+  expect balloon_numbers(tab) == List.filled_by(16, at => "{at + 1}")
+  overlays = tab.bounding_boxes(css(".stage .legend, .floating"))
+  for box in tab.bounding_boxes(css(".stage .job-balloons circle")) {
+    expect box.overlaps(tab.bounding_box(css("canvas"))) and box.width >= 24.0
+    expect not overlays.any(overlay => overlay.overlaps(box))
+  }
+
+  expect not tab.overflows_horizontally(css(".dock"))
+  tab.resize(1400, 850)
+  find(tab, "front bearing")
+  expect balloon_numbers(tab) == [] and middle_colors(tab).any(is_orange)
+}
+
+test "what stays on is painted faintly, and a click there still chooses it" {
+  set_time_limit(120s)
+  tab = open_painted()
+  find(tab, "lid")
+  tab.click("Show the whole job")
+  expect balloon_numbers(tab) == ["1", "2"]
+  box = tab.bounding_box(css("canvas"))
+  column = List.filled_by(20, at => box.height * (0.5 + F64(at) / 50))
+  colors = column.map(y => tab.color_at(css("canvas"), box.width / 2, y))
+  expect colors.any(color => is_orange(color) and color.a == 255)
+  faint = colors.find_where(color => 0 < color.a < 128) else panic("nothing is faded")
+  tab.point_at(css("canvas"), box.width / 2, column[faint])
+  tab.pointer_down()
+  tab.pointer_up()
+  expect chosen(tab) == "Lid gasket" and balloon_numbers(tab) == []
+}
+
+test "a walk comes back to the whole job, and Escape then leaves that" {
+  set_time_limit(120s)
+  tab = open_painted()
+  for button in ["Show the whole job", "Walk me through it"] { tab.click(button) }
+  expect balloon_numbers(tab) == []
+  tab.press("escape")
+  expect balloon_numbers(tab).size == 15
+  tab.press("escape")
+  expect balloon_numbers(tab) == [] and middle_colors(tab).any(is_orange)
 }

@@ -11,6 +11,7 @@ import ../scene/camera { Orbit }
 import ../scene/picture { Picture, picture_of }
 import ../scene/pieces { pieces_of }
 import ../scene/scene { Tone, at_step, overview }
+import ../scene/whole_job { Viewport, job_balloons, step_anchors, whole_job }
 import ../state/workshop
 import ./painter { Graphics, Painter }
 
@@ -27,9 +28,15 @@ pub live pieces = pieces_of(workshop.machine)
 live shapes = Map.of(workshop.machine.places, place => (place.slot.item, place.item.shapes))
 live meshes = Map.of_pairs(@shapes.map((id, list) => (id, mesh_of(list))))
 
+// The margins are for the legend and the controls that float over the picture.
+pub live room = Viewport { width: @size.0, height: @size.1, side: 56, end: min(100.0, @size.1 * 0.3) }
+
+live spread = F64(workshop.spread) / 100
+
 live scene = match workshop.current_step {
   some(at) => at_step(workshop.machine, @pieces, workshop.job, at)
-  none => overview(workshop.machine, @pieces, workshop.choice, workshop.job, F64(workshop.spread) / 100)
+  none if workshop.shows_whole_job => whole_job(workshop.machine, @pieces, workshop.job, @spread, @room)
+  none => overview(workshop.machine, @pieces, workshop.choice, workshop.job, @spread)
 }
 
 live goal = picture_of(@pieces, @scene)
@@ -40,12 +47,13 @@ var glided_sample: Sample? = none
 // `glided` is a frame behind a change of machine, and its looks have to match the pieces.
 pub live picture = if @glided.looks.size == @pieces.size { @glided } else { @goal }
 
-pub live camera = Orbit { ..@orbit, yaw: @orbit.yaw + @picture.swing }.camera(
-  @picture.center, @picture.radius, @size.0, @size.1,
-)
+pub live camera =
+  @orbit.swung(@picture.swing).camera(@picture.center, @picture.radius, @size.0, @size.1)
 
 live marked = workshop.steps.map(step => marked_pieces(@pieces, workshop.job, step))
 pub live balloons = callouts(@pieces, @picture.looks, @marked, @camera)
+live anchors = step_anchors(@pieces, workshop.job)
+pub live all_balloons = job_balloons(@pieces, @picture.looks, @anchors, @camera, @room)
 pub live twin_tags = tags(@pieces, @picture.looks, workshop.other_uses, @camera)
 
 pub fn shows(tone: Tone) -> Bool { @scene.poses.any(pose => pose.tone == tone) }
@@ -54,6 +62,12 @@ pub fn follow(motion: Motion) { @orbit.follow(motion.dx, motion.dy, motion.scale
 pub fn zoom_by(scale: F64) { @orbit.follow(0, 0, scale) }
 pub fn toggle_cutaway() { @orbit.is_cutaway = not @orbit.is_cutaway }
 pub fn reset_view() { @orbit = Orbit {} }
+
+// The job is fitted to the view that the camera starts with.
+pub fn show_whole_job() {
+  @orbit = Orbit { is_cutaway: @orbit.is_cutaway }
+  workshop.show_whole_job()
+}
 
 pub fn part_at(x: F64, y: F64) -> Instance? {
   if not @has_graphics { return none }

@@ -23,6 +23,8 @@ pub var spread = 100
 var wanted_step: Int? = none
 pub var is_playing = false
 
+var wants_whole_job = false
+
 pub live machine = Machine(library.design_of(@sample)) catch _ {
   panic("the library only has designs that were checked")
 }
@@ -74,6 +76,12 @@ pub live steps = @job.steps
 pub live fittings = put_back(@job)
 pub live walk_size = @steps.size + @fittings.size
 pub live has_job = not @steps.is_empty()
+
+pub live shows_whole_job = @wants_whole_job and @has_job and @current_step is none
+
+pub fn is_replaced_at(at: Int) -> Bool {
+  @steps.get(at) is some(step) and not @job.replaced_at(step).is_empty()
+}
 
 live written_list = write_list(@list, @original)
 
@@ -131,15 +139,20 @@ pub fn choose(address: Address) { choose_copy(Instance.first_at(address)) }
 
 pub fn choose_copy(instance: Instance) {
   end_walk()
+  center_chosen()
   @wanted = Choice { instance }
   @spread = if @has_job { 100 } else { 0 }
 }
+
+pub fn show_whole_job() { (@wants_whole_job, @spread) = (true, 100) }
+pub fn center_chosen() { @wants_whole_job = false }
 
 pub fn set_spread(percent: Int) { @spread = percent }
 
 pub fn set_scope(scope: Scope) { @wanted.scope = scope }
 
 pub fn set_copy(depth: Int, number: Int) {
+  center_chosen()
   @wanted = @choice
   @wanted.instance.copies[depth] = number
 }
