@@ -49,6 +49,7 @@ h3 {
 
 /* On paper the picture goes above the lists, which run on over as many sheets as they need. */
 @media print {
+  .printout + main { display: none }
   main :has(.stage, .details) { display: block !important; width: auto !important; height: auto; overflow: visible }
   main > *:has(> * > .stage) > :not(:has(.stage, .details)), .stacked-outline { display: none }
 }

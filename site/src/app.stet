@@ -6,10 +6,12 @@ import widgets/tooltips
 import ./editor/typing { finish_typing }
 import ./panels/details { Details }
 import ./panels/outline { Outline }
+import ./panels/printout { Printout }
 import ./panels/top_bar { TopBar }
 import ./stage/painter { BrowserGraphics, Graphics }
 import ./stage/stage { Stage }
 import ./state/keys
+import ./state/printing
 import ./state/workshop
 
 with Graphics = BrowserGraphics {}
@@ -47,10 +49,14 @@ view Page() {
   <div
     class="app"
     class.in-columns={@is_wide}
-    on.mount={window.on_beforeunload(_ => finish_typing())}
+    on.mount={
+      window.on_beforeunload(_ => finish_typing())
+      printing.follow_browser()
+    }
     on.keydown={keys.press(event)}
   >
     <TopBar/>
+    if printing.is_printing and details.prints_job { <Printout/> }
     <main>
       if @is_wide {
         <Panes panes={columns}>

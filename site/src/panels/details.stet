@@ -15,6 +15,9 @@ table Tab | label: Str {
 
 var tab = Tab.job
 
+// All parts prints its table, and the other tabs print the job.
+pub live prints_job = @tab != :parts and workshop.has_job
+
 // A new key clears any half-typed field, and scrolls the panel back to its top. The table of all
 // parts stays as it is when one of them is chosen.
 live panel_key = match @tab {
@@ -45,7 +48,7 @@ pub view Details() {
   </section>
 }
 
-view Heading() {
+pub view Heading() {
   live target = workshop.target
 
   <header>

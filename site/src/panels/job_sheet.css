@@ -1,4 +1,4 @@
-.sheet { display: grid; gap: 1.1rem }
+.sheet, .chosen-part { display: grid; gap: 1.1rem }
 .segmented { justify-self: start }
 .copies { display: flex; flex-wrap: wrap; gap: 0.4rem 1rem }
 .copies label { margin: 0 }
@@ -35,6 +35,8 @@ ol { margin-inline: -0.4rem }
 .tool :global(svg) { display: inline; width: 0.9em; height: 0.9em; margin-inline-end: 0.25em; vertical-align: -0.1em }
 
 @media print {
+  .is-aside, .adding, header button, .entries :global(button) { display: none }
+  h3 { break-after: avoid }
   ol { columns: 2 }
   ol li { break-inside: avoid }
   .step { display: flex }

@@ -13,9 +13,11 @@ import ./icon_button { IconButton }
 pub view JobSheet(job: Job) {
   <div class="sheet">
     if not workshop.target.address.is_empty() {
-      if workshop.target.count > 1 { <ScopePicker/> }
-      <AddButtons/>
-      <Uses/>
+      <div class="chosen-part" class.is-aside={workshop.is_listing}>
+        if workshop.target.count > 1 { <ScopePicker/> }
+        <AddButtons/>
+        <Uses/>
+      </div>
     }
     if workshop.is_listing { <Entries/> }
     <section>

@@ -3,6 +3,7 @@ import ../rules/wording { in_words }
 import ../samples/samples { Sample }
 import ../state/edits
 import ../state/library
+import ../state/printing
 import ../state/workshop
 import ./file_menu { FileMenu, rescue }
 import ./icon_button { IconButton }
@@ -30,7 +31,7 @@ pub view TopBar() {
         disabled={not library.can_redo(workshop.sample)}
         on.click={edits.redo()}
       />
-      <IconButton label="Print" icon={icons.printer} on.click={Window.print()}/>
+      <IconButton label="Print" icon={icons.printer} on.click={printing.print()}/>
       <FileMenu/>
     </div>
     if not library.unreadable.is_empty() { <UnreadableWarning/> }

@@ -60,9 +60,9 @@ canvas.over-part { cursor: pointer }
   font-size: 0.82rem;
 }
 
-.legend ul { display: flex; flex-wrap: wrap; gap: 0 1rem; margin: 0; padding: 0; list-style: none; font-weight: 550 }
+.color-key { display: flex; flex-wrap: wrap; gap: 0 1rem; margin: 0; padding: 0; list-style: none; font-weight: 550 }
 .legend p { margin: 0; color: var(--muted-foreground) }
-.legend li::before { content: ""; display: inline-block; width: 0.7rem; height: 0.7rem; margin-inline-end: 0.4rem; border-radius: 50% }
+.color-key li::before { content: ""; display: inline-block; width: 0.7rem; height: 0.7rem; margin-inline-end: 0.4rem; border-radius: 50% }
 .replaced::before { background: var(--replaced) }
 .chosen::before { background: var(--chosen) }
 .faded::before { background: var(--muted-foreground); opacity: 0.3 }
@@ -72,5 +72,5 @@ canvas.over-part { cursor: pointer }
 @media print {
   .stage { height: 9cm; background: none }
   canvas { object-fit: contain }
-  .balloons, .twin-tag, .legend p { display: none }
+  .balloons, .stage :global(.job-balloons), .twin-tag, .legend p { display: none }
 }

@@ -4,8 +4,8 @@ import icons { Icon }
 import extra/gestures
 import ../editor/typing { finish_typing }
 import ../state/workshop
+import ./balloon_layer { JobBalloons }
 import ./controls { Dock, ViewButtons }
-import ./job_balloons { JobBalloons }
 import ./viewer
 
 pub view Stage() {
@@ -108,24 +108,27 @@ view TwinTags() {
 }
 
 view Legend() {
-  live is_refitting = workshop.current_step is some(at) and at >= workshop.steps.size
-
   <div class="legend">
-    if workshop.has_job {
-      <ul>
-        <li class="replaced">
-          if workshop.is_listing { "Being replaced" } else { {workshop.target.name()} }
-        </li>
-        if viewer.shows(:chosen) { <li class="chosen">{workshop.target.name()}</li> }
-        if workshop.shows_whole_job { <li class="faded">"Stays on"</li> }
-        if viewer.shows(:twin) { <li class="twin">"The same part elsewhere"</li> }
-        if viewer.shows(:current) {
-          <li class="current">
-            if @is_refitting { "Going back now" } else { "Coming off now" }
-          </li>
-        }
-      </ul>
-    }
+    if workshop.has_job { <ColorKey is_whole_job={workshop.shows_whole_job}/> }
     <p>"Click a part to choose it. Drag to turn."</p>
   </div>
+}
+
+pub view ColorKey(is_whole_job: Bool) {
+  live is_refitting = workshop.current_step is some(at) and at >= workshop.steps.size
+
+  <ul class="color-key">
+    <li class="replaced">
+      if workshop.is_listing { "Being replaced" } else { {workshop.target.name()} }
+    </li>
+    if is_whole_job {
+      <li class="faded">"Stays on"</li>
+    } else {
+      if viewer.shows(:chosen) { <li class="chosen">{workshop.target.name()}</li> }
+      if viewer.shows(:twin) { <li class="twin">"The same part elsewhere"</li> }
+      if viewer.shows(:current) {
+        <li class="current">if @is_refitting { "Going back now" } else { "Coming off now" }</li>
+      }
+    }
+  </ul>
 }

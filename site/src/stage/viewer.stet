@@ -7,8 +7,8 @@ import ../rules/instance { Instance }
 import ../samples/samples { Sample }
 import ../scene/callouts { callouts, marked_pieces, tags }
 import ../scene/picking { first_hit }
-import ../scene/camera { Orbit }
-import ../scene/picture { Picture, picture_of }
+import ../scene/camera { Camera, Orbit }
+import ../scene/picture { Look, Picture, picture_of }
 import ../scene/pieces { pieces_of }
 import ../scene/scene { Tone, at_step, overview }
 import ../scene/whole_job { Viewport, job_balloons, step_anchors, whole_job }
@@ -21,6 +21,7 @@ pub var orbit = Orbit {}
 pub var has_graphics = true
 var size = (800.0, 600.0)
 var painter: Painter? = none
+var screen: HTMLCanvasElement? = none
 
 pub live pieces = pieces_of(workshop.machine)
 
@@ -52,7 +53,7 @@ pub live camera =
 
 live marked = workshop.steps.map(step => marked_pieces(@pieces, workshop.job, step))
 pub live balloons = callouts(@pieces, @picture.looks, @marked, @camera)
-live anchors = step_anchors(@pieces, workshop.job)
+pub live anchors = step_anchors(@pieces, workshop.job)
 pub live all_balloons = job_balloons(@pieces, @picture.looks, @anchors, @camera, @room)
 pub live twin_tags = tags(@pieces, @picture.looks, workshop.other_uses, @camera)
 
@@ -115,12 +116,30 @@ fn paint() {
   if @painter is some(painter) { painter.paint(@pieces, @picture.looks, @camera) }
 }
 
+// This borrows the screen's canvas, which has the meshes, and leaves it as it was.
+pub fn paint_on_paper(paper: HTMLCanvasElement, looks: [Look], seen_by: Camera) {
+  canvas = @screen else return
+  pen = paper.get_context("2d") else return
+  (width, height) = (canvas.width, canvas.height)
+  for sheet in [paper, canvas] {
+    sheet.width = seen_by.width * 3
+    sheet.height = seen_by.height * 3
+  }
+
+  if @painter is some(painter) { painter.paint(@pieces, looks, seen_by) }
+  pen.draw_image(canvas, 0, 0)
+  canvas.width = width
+  canvas.height = height
+  paint()
+}
+
 pub fn attach(canvas: HTMLCanvasElement) {
   gl = Graphics.context(canvas) else {
     @has_graphics = false
     return
   }
 
+  @screen = canvas
   fit(canvas)
   start_painting(gl)
   ResizeObserver(_ => fit(canvas)).observe(canvas)

@@ -1,0 +1,70 @@
+// These tests run in Chromium, with the page's print styles.
+import test_tabs { BrowserTab, css, open_blank_tab, role }
+import ../helpers { entries, fittings, instructions, purchases, tools }
+
+with test_tabs
+
+const bearings =
+  "/?part=motor/terminal-box/lid&job=all/motor/rotor/front-bearing//all/motor/rotor/rear-bearing"
+
+fn open_at(address: Str) -> BrowserTab {
+  tab = open_blank_tab()
+  tab.set_reduced_motion(true)
+  tab.visit(address)
+  tab
+}
+
+// Whether the printed picture has solid orange close to the end of a step's line.
+fn points_at_orange(tab: BrowserTab, number: Int) -> Bool {
+  line = css(".printout line:nth-of-type({number})")
+  (x, y) = (tab.attribute(line, "x2")?.to_float(), tab.attribute(line, "y2")?.to_float())
+  [-4.0, -2.0, 2.0, 4.0].any(down => {
+    color = tab.color_at(css(".printout canvas"), x else 0.0, (y else 0.0) + down)
+    color.a == 255 and color.r > 2 * color.b and color.r > color.g + 60
+  })
+}
+
+type Screen = job | editor | walk | zoomed | phone
+
+test "a printed job has the whole job's picture and all the lists, whatever is on the screen" {
+  set_time_limit(240s)
+  tab = open_at(bearings)
+  match each(Screen.all) {
+    :job => {}
+    :editor => tab.click(role(:tab, "Edit"))
+    :walk => tab.click(css("#step-20"))
+    :zoomed => for button in ["Show the whole job", "Zoom in"] { tab.click(button) }
+    :phone => tab.resize(720, 900)
+  }
+
+  before = tab.screen()
+  tab.set_printing(true)
+  expect tab.texts(css(".job-balloons text")) == List.filled_by(16, at => "{at + 1}")
+  expect [12, 15, 16].map(number => points_at_orange(tab, number)) == [false, true, true]
+  expect [entries(tab), tools(tab), purchases(tab), instructions(tab), fittings(tab)].map(
+    list => list.size
+  ) == [2, 10, 4, 16, 16]
+  expect tab.texts(css("h2")) == ["Water pump"]
+  expect not ["Add to job", "Clear the list", "Delete from Terminal box"].any(
+    name => tab.is_visible(name)
+  )
+  tab.set_printing(false)
+  expect tab.screen() == before
+}
+
+test "what's being typed in Edit is in the printed job" {
+  set_time_limit(120s)
+  tab = open_at("/?part=impeller")
+  tab.click(role(:tab, "Edit"))
+  tab.type("Name", "Wheel")
+  tab.set_printing(true)
+  expect tab.texts(css("h2")) == ["Wheel"] and instructions(tab).last() == "Remove Wheel"
+}
+
+test "All parts still prints its table" {
+  set_time_limit(120s)
+  tab = open_at(bearings)
+  tab.click(role(:tab, "All parts"))
+  tab.set_printing(true)
+  expect tab.is_visible(css("table")) and instructions(tab) == []
+}
