@@ -5,7 +5,7 @@ import ../rules/address { Address, is_within }
 import ../rules/instance { Choice, Instance }
 import ../rules/job { Job, Step }
 import ../rules/machine { Machine }
-import ./pieces { Piece, Rail }
+import ./pieces { Piece }
 import ./spread { Slide, explode, pull }
 
 // The `chosen` part only has that tone if it isn't being `replaced`. A `twin` is another use of it,
@@ -25,8 +25,10 @@ pub table Viewpoint | swing: F64 {
 // There's a pose for each piece. The camera looks at `center`, and takes in `radius` round it.
 pub data Scene { poses: List<Pose>, center: Vector, radius: F64, viewpoint: Viewpoint = :left }
 
-fn offset_along(rail: Rail, slide: Slide) -> Vector {
-  rail.along.times(slide.along).plus(rail.outward.times(slide.outward))
+fn offset_along(piece: Piece, depth: Int, slide: Slide) -> Vector {
+  rail = piece.rails[depth]
+  along = slide.along + slide.apart * F64(piece.instance.copies[depth])
+  rail.along.times(along).plus(rail.outward.times(slide.outward))
 }
 
 // How far each piece slides to open just the copies that have one of the `targets` inside, or all
@@ -44,9 +46,10 @@ pub fn offsets_to_show(
   is_all_open = targets.any(target => target.address.is_empty())
   pieces.map(piece => {
     var offset = Vector {}
-    for depth, rail in piece.rails {
+    for depth in 0..piece.rails.size {
       if not is_all_open and not opened.has(piece.instance.outer(depth)) { break }
-      offset = offset.plus(offset_along(rail, slides[copy piece.instance.address[..depth + 1]]))
+      offset =
+        offset.plus(offset_along(piece, depth, slides[copy piece.instance.address[..depth + 1]]))
     }
 
     offset.times(spread)
@@ -100,7 +103,7 @@ pub fn at_step(machine: Machine, pieces: [Piece], job: Job, walked: Int) -> Scen
     slide = pull(machine, step.place, Set.of(units[..at]))
     for index, edit pose in poses {
       if not pieces[index].is_in_any(step.pieces) { continue }
-      travel = offset_along(pieces[index].rails[units[at].size - 1], slide)
+      travel = offset_along(pieces[index], units[at].size - 1, slide)
       if at < current or not is_refitting { pose.offset = pose.offset.plus(travel) }
       if travel.x.abs() > 1.0 {
         viewpoint = if travel.x > 0.0 { :right } else { :left }

@@ -229,3 +229,16 @@ test "just the feet that the job opens are drawn open" {
   bench = Bench { ..fan, job: plan_job(fan.machine, wanted) }
   expect feet.map(foot => bench.is_spread(bench.exploded(), foot)) == [true, false, true, false]
 }
+
+test "the open stages of a stack don't run into their neighbors" {
+  var design = stages()
+  design.items["machine"].slots[0].seat.exit = each(Exit.left, Exit.right, Exit.backward)
+  first = bench_of(design, "stage/disc", [0, 0])
+  third = Instance { address: read_address("stage/disc"), copies: [2, 0] }
+  bench = Bench { ..first, job: plan_job(first.machine, [first.choice.instance, third]) }
+  scene = bench.exploded()
+  boxes = List.filled_by(6, at => bench.pieces[at].bounds.moved(scene.poses[at].offset))
+  for box in boxes {
+    expect boxes.count(other => other.low.x < box.high.x and box.low.x < other.high.x) == 1
+  }
+}

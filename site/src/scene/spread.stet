@@ -5,8 +5,8 @@ import ../rules/machine { Machine }
 import ../rules/places { Place }
 import ./pieces { all_copies, item_bounds, seen_from, slot_bounds }
 
-// Distances along a slot's rail.
-pub data Slide { along: F64 = 0.0, outward: F64 = 0.0 }
+// Distances along a slot's rail. Each copy goes `apart` further along than the one before it.
+pub data Slide { along: F64 = 0.0, outward: F64 = 0.0, apart: F64 = 0.0 }
 
 fn gap_within(bounds: Bounds) -> F64 { bounds.span().length() * 0.05 }
 
@@ -31,7 +31,7 @@ fn Explosion.lay_out(edit self, machine: Machine, place: Place) -> Bounds {
 
   var taken = List<Bounds>(), end = whole.low.x, slide = Slide {}, girth = 0.0
   for member in machine.members(place.address) {
-    bounds = all_copies(member.slot, @lay_out(machine, member))
+    (bounds, row) = @lay_out_copies(machine, member)
 
     // A target and its assemblies get extra room on each side, so that nothing hides it.
     margin = if @targets.any(target => is_within(target, member.address)) { 1.5 * @gap } else { 0.0 }
@@ -46,11 +46,23 @@ fn Explosion.lay_out(edit self, machine: Machine, place: Place) -> Bounds {
       end += bounds.span().x + @gap + 2 * margin
     }
 
-    @slides[member.address] = slide
+    @slides[member.address] = Slide { ..slide, along: slide.along + row.along, apart: row.apart }
     taken.push(bounds.moved(vector(slide.along, 0, 0)))
   }
 
   Bounds.of_all(taken)
+}
+
+// A stack of subassemblies is drawn out, so that an open copy doesn't run into the next. Returns the
+// room that all the copies take up, and how they slide for that.
+fn Explosion.lay_out_copies(edit self, machine: Machine, place: Place) -> (Bounds, Slide) {
+  one = @lay_out(machine, place)
+  (all, whole) = (all_copies(place.slot, one), item_bounds(machine, place))
+  if not place.is_stacked() or one == whole { return (all, Slide {}) }
+  apart = max(Bounds.of_all([one, whole]).span().x + @gap - place.slot.seat.pitch, 0.0)
+  growth = apart * F64(place.slot.quantity - 1)
+  row = if place.slot.seat.exit == :right { Slide { along: growth, apart: -apart } } else { Slide { apart } }
+  (Bounds { ..all, high: all.high.plus(vector(growth, 0, 0)) }, row)
 }
 
 // The room that a part's neighbors take up, and those of each assembly that's opened where it is.
