@@ -1,4 +1,5 @@
 // The picture that has every step's part in view, with a balloon for each step.
+import ../geometry/solids { bounds_of }
 import ../geometry/space { Bounds, Vector, vector }
 import ../rules/job { Job }
 import ../rules/machine { Machine }
@@ -56,17 +57,24 @@ pub fn whole_job(
   Scene { poses, center, radius, viewpoint: :side }
 }
 
-// Returns the piece that each step's balloon points at, or none for an empty subassembly. That's a
-// prominent one, and if possible, not one that a later step takes out of it.
-pub fn step_anchors(pieces: [Piece], job: Job) -> List<Int?> {
+// What a balloon points at: a piece, by its position, and the box round its widest shape.
+pub data Anchor { piece: Int, bounds: Bounds }
+
+// Returns an anchor for each step, or none for an empty subassembly. It's on a prominent piece, and
+// if possible, not one that a later step takes out.
+pub fn step_anchors(machine: Machine, pieces: [Piece], job: Job) -> List<Anchor?> {
   removed = Set.of(job.steps.flat_map(step => step.pieces))
   job.steps.map(step => {
     own = List.filled_by(pieces.size, at => at).filter(at => pieces[at].is_in_any(step.pieces))
-    own.max_by(at => {
+    best = try own.max_by(at => {
       (piece, lump) = (pieces[at], lump_of(pieces[at].instance, removed))
       prominence = piece.bounds.high.y + piece.bounds.high.z
       (step.pieces.has(lump), job.replaced.has(lump), prominence.to_int_clamped())
     })
+
+    shapes = machine.place(pieces[best].instance.address).item.shapes
+    widest = shapes.map(shape => bounds_of([shape])).max_by(box => box.high.y.to_int_clamped())
+    Anchor { piece: best, bounds: widest?.carried_by(pieces[best].frame) else pieces[best].bounds }
   })
 }
 
@@ -94,15 +102,14 @@ data Cell { middle: Spot, covers: Bool }
 pub fn job_balloons(
   pieces: [Piece],
   looks: [Look],
-  anchors: [Int?],
+  anchors: [Anchor?],
   camera: Camera,
   room: Viewport,
 ) -> List<Balloon> {
-  boxes = List.filled_by(pieces.size, at => pieces[at].bounds.moved(looks[at].offset))
   outlines = List
     .filled_by(pieces.size, at => at)
     .filter(at => looks[at].is_solid())
-    .map(at => outline(boxes[at], camera))
+    .map(at => outline(pieces[at].bounds.moved(looks[at].offset), camera))
 
   // The balloons only shrink if there are too many for the picture.
   var pitch = spacing
@@ -110,7 +117,7 @@ pub fn job_balloons(
 
   var cells = grid(room, pitch, outlines), balloons = List<Balloon>()
   for step, anchor in anchors {
-    tips = if anchor is some(at) { tips_of(boxes[at], camera) } else { [] }
+    tips = anchor.map(on => tips_of(on.bounds.moved(looks[on.piece].offset), camera)) else []
     if anchor is not none and tips.is_empty() { continue }
     choices = best_cells(cells, tips).map(cell => Balloon {
       step,

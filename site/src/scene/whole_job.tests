@@ -17,7 +17,7 @@ fn shoot(machine: Machine, job: Job, room: Viewport) -> Shot {
   picture = picture_of(pieces, whole_job(machine, pieces, job, 1.0, room))
   camera =
     Orbit {}.swung(picture.swing).camera(picture.center, picture.radius, room.width, room.height)
-  balloons = job_balloons(pieces, picture.looks, step_anchors(pieces, job), camera, room)
+  balloons = job_balloons(pieces, picture.looks, step_anchors(machine, pieces, job), camera, room)
   Shot { pieces, looks: picture.looks, camera, balloons }
 }
 
@@ -76,7 +76,7 @@ test "the rotor's balloon is on its shaft, and the shaft key is lifted clear of 
   machine = Machine(Sample.pump.design())
   job = job_at(machine, read_address("motor/rotor/front-bearing"))
   shot = shoot(machine, job, desktop)
-  anchors = step_anchors(shot.pieces, job).filter_map(at => at)
+  anchors = step_anchors(machine, shot.pieces, job).filter_map(anchor => anchor?.piece)
   expect [3, 4, 12].map(step => shot.pieces[anchors[step]].item) == ["impeller", "key", "shaft"]
   tip = shot.balloons[4].tip
   expect not shot.outline_of(anchors[3]).has(tip.x, tip.y)

@@ -53,7 +53,7 @@ pub live camera =
 
 live marked = workshop.steps.map(step => marked_pieces(@pieces, workshop.job, step))
 pub live balloons = callouts(@pieces, @picture.looks, @marked, @camera)
-pub live anchors = step_anchors(@pieces, workshop.job)
+pub live anchors = step_anchors(workshop.machine, @pieces, workshop.job)
 pub live all_balloons = job_balloons(@pieces, @picture.looks, @anchors, @camera, @room)
 pub live twin_tags = tags(@pieces, @picture.looks, workshop.other_uses, @camera)
 
