@@ -6,13 +6,16 @@ import ./link { Link, obstacles, opens_only_for, waits_for }
 pub data Jam { units: List<Address> }
 
 // An order in which the whole machine can be stripped. Each job follows a part of it. `stacks` has
-// the places whose copies are stacked.
+// the places whose copies are stacked. `in_the_way` has the obstacles of each unit in the order, so
+// that a job on many parts doesn't work them out again for each.
 pub type Teardown {
   pub readonly links: List<Link>,
   pub readonly stacks: List<Address>,
   pub readonly order: List<Address>,
+  in_the_way: List<List<Address>>,
 }
   claim is_workable(@links, @stacks, @order)
+  claim @in_the_way == @order.map(unit => obstacles(@links, @stacks, unit))
 
 spec fn is_workable(links: [Link], stacks: [Address], steps: [Address]) -> Bool {
   has_no_repeats(steps) and every at in 0..steps.size {
@@ -74,7 +77,8 @@ pub fn Teardown.new(
     free(links, stacks, unit, [], edit order)
   }
 
-  Teardown { links, stacks, order }
+  in_the_way = order.map(unit => obstacles(links, stacks, unit))
+  Teardown { links, stacks, order, in_the_way }
 }
 
 // Adds `unit` to the order, after all that it waits for. `waiting` is the chain that led to it.
@@ -245,7 +249,7 @@ proof fn awaited_is_needed(
 }
 
 spec fn has_obstacles_of(
-  units: [Address],
+  units: Set<Address>,
   links: [Link],
   stacks: [Address],
   unit: Address,
@@ -260,7 +264,7 @@ spec fn Teardown.is_due_by(self, unit: Address, target: Address) -> Bool {
 }
 
 // Obstacles come earlier in the order than what they hold up, so one pass backward finds them all.
-fn Teardown.needed_for(self, target: Address) -> List<Address> {
+fn Teardown.needed_for(self, target: Address) -> Set<Address> {
   proved require @order.has(target)
   claim result.has(target)
   claim every unit in result { has_obstacles_of(result, @links, @stacks, unit) }
@@ -269,7 +273,7 @@ fn Teardown.needed_for(self, target: Address) -> List<Address> {
     unit == target or any later in result { waits_for(@links, @stacks, later, unit) }
   }
 
-  var needed: List<Address> = [target]
+  var needed = Set.of([target])
   var left = @order.size
   while left > 0 {
     invariant every at in left..@order.size {
@@ -282,7 +286,7 @@ fn Teardown.needed_for(self, target: Address) -> List<Address> {
     }
 
     left -= 1
-    if needed.has(@order[left]) { needed.append(obstacles(@links, @stacks, @order[left])) }
+    if needed.has(@order[left]) { needed.extend(@in_the_way[left]) }
   }
 
   needed

@@ -98,12 +98,13 @@ pub fn at_step(machine: Machine, pieces: [Piece], job: Job, walked: Int) -> Scen
   })
 
   var viewpoint = Viewpoint.left
-  units = job.steps.map(step => step.place.address)
+  var cleared = Set<Address>()
   for at, step in job.steps[..current + 1] {
-    slide = pull(machine, step.place, Set.of(units[..at]))
+    slide = pull(machine, step.place, cleared)
+    cleared.add(step.place.address)
     for index, edit pose in poses {
       if not pieces[index].is_in_any(step.pieces) { continue }
-      travel = offset_along(pieces[index], units[at].size - 1, slide)
+      travel = offset_along(pieces[index], step.place.address.size - 1, slide)
       if at < current or not is_refitting { pose.offset = pose.offset.plus(travel) }
       if travel.x.abs() > 1.0 {
         viewpoint = if travel.x > 0.0 { :right } else { :left }

@@ -30,13 +30,19 @@ live shapes = Map.of(workshop.machine.places, place => (place.slot.item, place.i
 live meshes = Map.of_pairs(@shapes.map((id, list) => (id, mesh_of(list))))
 
 // The margins are for the legend and the controls that float over the picture.
-pub live room = Viewport { width: @size.0, height: @size.1, side: 56, end: min(100.0, @size.1 * 0.3) }
+pub live room = Viewport {
+  width: @size.0,
+  height: @size.1,
+  side: 56,
+  end: min(100.0, @size.1 * 0.3),
+}
 
 live spread = F64(workshop.spread) / 100
 
 live scene = match workshop.current_step {
   some(at) => at_step(workshop.machine, @pieces, workshop.job, at)
-  none if workshop.shows_whole_job => whole_job(workshop.machine, @pieces, workshop.job, @spread, @room)
+  none if workshop.shows_whole_job =>
+    whole_job(workshop.machine, @pieces, workshop.job, @spread, @room)
   none => overview(workshop.machine, @pieces, workshop.choice, workshop.job, @spread)
 }
 
@@ -81,7 +87,8 @@ task glide {
   // A machine that has just been opened starts out assembled, and then comes apart.
   if @glided_sample != workshop.sample {
     @glided_sample = workshop.sample
-    @glided = picture_of(@pieces, overview(workshop.machine, @pieces, workshop.choice, workshop.job, 0.0))
+    @glided =
+      picture_of(@pieces, overview(workshop.machine, @pieces, workshop.choice, workshop.job, 0.0))
   }
 
   if @has_graphics and not Window.matches_media("(prefers-reduced-motion: reduce)") {

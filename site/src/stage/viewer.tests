@@ -1,6 +1,6 @@
 import json
 import test_tabs { css, open_blank_tab, role }
-import ../helpers { instructions }
+import ../helpers { entries, fittings, instructions, purchases }
 import ../rules/design { Design }
 import ../rules/drafting { assembly, box, part, slot }
 import ../rules/places { max_pieces }
@@ -25,4 +25,10 @@ test "the largest machine can be opened, planned and drawn" with test_tabs {
   tab.click(role(:treeitem, "Shim 0"))
   expect instructions(tab) == List.filled_by(499, at => "Remove Shim {498 - at}")
   expect tab.count(css(".uses li")) == 498 and tab.count(css(".twin-tag")) == 8
+
+  for button in ["Add every use", "Show the whole job"] { tab.click(button) }
+  expect entries(tab).size == 499 and purchases(tab) == ["499 × Shim"]
+  expect fittings(tab).size == 499 and tab.count(css(".job-balloons circle")) == 499
+  tab.reload()
+  expect entries(tab).size == 499
 }
