@@ -1,7 +1,10 @@
 // How one physical copy of a part or subassembly is named.
 import ./address { Address, Id, is_within, parent_of }
+import ./design { Quantity }
 import ./machine { Machine }
-import ./places { Place, quantity_in_machine }
+import ./places { Place, quantity_in_machine, total_of }
+
+part proofs/instance
 
 // One copy of a place's part. For each id in the address, `copies` says which of that slot's
 // copies it's in. Those in a stack are numbered from 0, in the order that they come off.
@@ -12,6 +15,12 @@ pub fn Instance.first_at(address: Address) -> Instance {
 }
 
 pub fn Instance.member(self, id: Id, number: Int) -> Instance {
+  claim result.address == @address + [id]
+  claim every piece: Instance {
+    (piece == result)
+      == (piece.address.last() == id and piece.parent() == self and piece.number() == number)
+  }
+
   Instance { address: (copy @address) + [id], copies: (copy @copies) + [number] }
 }
 
@@ -49,13 +58,31 @@ pub fn Instance.is_inside(self, outer: Instance) -> Bool {
 }
 
 // Whether the machine has this place, and this copy of it and of each assembly round it.
-pub fn Instance.exists_in(self, machine: Machine) -> Bool {
-  decreases @address.size
+pub spec fn is_in(machine: Machine, piece: Instance) -> Bool {
+  claim if result { machine.has(piece.address) }
+  decreases piece.address.size
 
-  if @address.is_empty() { return true }
-  machine.has(@address)
-    and 0 <= @number() < machine.place(@address).slot.quantity
-    and @parent().exists_in(machine)
+  if piece.address.is_empty() { return true }
+  machine.has(piece.address)
+    and 0 <= piece.number() < machine.place(piece.address).slot.quantity
+    and is_in(machine, piece.parent())
+}
+
+pub fn Instance.exists_in(self, machine: Machine) -> Bool {
+  claim result == is_in(machine, self)
+
+  for depth, number in @copies {
+    invariant is_in(machine, @outer(depth))
+
+    address: Address = copy @address[..depth + 1]
+    prove @outer(depth + 1).parent() == @outer(depth)
+    proof outer_is_in(machine, self, depth + 1)
+    if not machine.has(address) or not (0 <= number < machine.place(address).slot.quantity) {
+      return false
+    }
+  }
+
+  true
 }
 
 // Returns this instance if the machine has it, or else another copy, or the assembly that it was
@@ -71,31 +98,104 @@ pub fn Instance.nearest_in(self, machine: Machine) -> Instance {
   found
 }
 
+// Whether these are just the copies of a place, once each.
+pub spec fn are_copies_of(machine: Machine, address: Address, pieces: [Instance]) -> Bool {
+  machine.has(address)
+    and pieces.size == machine.place(address).count
+    and pieces.all_distinct(piece => piece)
+    and every piece: Instance {
+      pieces.has(piece) == (piece.address == address and is_in(machine, piece))
+    }
+}
+
 pub fn instances_at(machine: Machine, address: Address) -> List<Instance> {
   require machine.has(address)
-  claim every piece: Instance {
-    result.has(piece) == (piece.address == address and piece.exists_in(machine))
+  claim are_copies_of(machine, address, result)
+
+  var found: List<Instance> = [Instance.first_at([])]
+  for depth, id in address {
+    invariant are_copies_of(machine, address[..depth], found)
+
+    proof has_outer_place(machine, address, depth + 1)
+    place = machine.place(copy address[..depth + 1])
+    proof has_parent_place(machine, place.address)
+    prove parent_of(place.address) == address[..depth] and place.address.last() == id
+    found = members_of(found, id, place.slot.quantity)
   }
 
-  claim result.all_distinct(piece => piece) and result.size == machine.place(address).count
-  decreases address.size
+  found
+}
 
-  id = address.last() else return [Instance.first_at([])]
-  quantity = machine.place(address).slot.quantity
-  instances_at(machine, parent_of(address))
-    .flat_map(outer => List.filled_by(quantity, number => outer.member(id, number)))
+spec fn is_member(piece: Instance, outers: [Instance], id: Id, quantity: Int) -> Bool {
+  piece.address.last() == id and outers.has(piece.parent()) and 0 <= piece.number() < quantity
+}
+
+// Every copy of a slot, in each of some copies of its assembly.
+fn members_of(outers: [Instance], id: Id, quantity: Quantity) -> List<Instance> {
+  proved require outers.all_distinct(outer => outer)
+  claim every piece: Instance { result.has(piece) == is_member(piece, outers, id, quantity) }
+  claim result.all_distinct(piece => piece) and result.size == outers.size * quantity
+
+  var members = List<Instance>()
+  for at, outer in outers {
+    invariant members.all_distinct(piece => piece) and members.size == at * quantity
+    invariant every piece: Instance {
+      members.has(piece) == is_member(piece, outers[..at], id, quantity)
+    }
+
+    for number in 0..quantity {
+      invariant members.all_distinct(piece => piece) and members.size == at * quantity + number
+      invariant every piece: Instance {
+        members.has(piece)
+          == (is_member(piece, outers[..at], id, quantity) or is_member(piece, [outer], id, number))
+      }
+
+      members.push(outer.member(id, number))
+    }
+  }
+
+  members
+}
+
+pub spec fn count_of_item(machine: Machine, pieces: [Instance], item: Id) -> Int {
+  pieces.count(
+    piece => machine.has(piece.address) and machine.place(piece.address).slot.item == item
+  )
 }
 
 // Every copy of every part and assembly, in the order of the machine's lists.
 pub fn all_instances(machine: Machine) -> List<Instance> {
-  claim every piece: Instance { result.has(piece) == piece.exists_in(machine) }
+  claim every piece: Instance { result.has(piece) == is_in(machine, piece) }
   claim result.all_distinct(piece => piece)
   claim every item: Id {
-    result.count(piece => machine.place(piece.address).slot.item == item)
-      == quantity_in_machine(machine.design, item)
+    count_of_item(machine, result, item) == quantity_in_machine(machine.design, item)
   }
 
-  machine.places.flat_map(place => instances_at(machine, place.address))
+  var pieces = List<Instance>()
+  for at, place in machine.places {
+    invariant pieces.all_distinct(piece => piece)
+    invariant every piece: Instance {
+      pieces.has(piece)
+        == (is_in(machine, piece)
+          and machine.places[..at].any(done => done.address == piece.address))
+    }
+
+    invariant every item: Id {
+      count_of_item(machine, pieces, item) == total_of(machine.places[..at], item)
+    }
+
+    copies = instances_at(machine, place.address)
+    prove identical(machine.place(place.address), place)
+    prove every item: Id {
+      count_of_item(machine, copies, item) == total_of([place], item)
+    } by {
+      copies_are_counted(machine, place, copies, item)
+    }
+
+    pieces.append(copies)
+  }
+
+  pieces
 }
 
 // A place may have several copies of its part, as when it's in a subassembly that's repeated.
@@ -103,7 +203,16 @@ pub type Scope = one_copy | all_copies
 
 pub data Choice { instance: Instance, scope: Scope = :one_copy }
 
+pub spec fn Choice.names(self, piece: Instance) -> Bool {
+  piece == @instance or (@scope == :all_copies and piece.address == @instance.address)
+}
+
 pub fn Choice.instances(self, machine: Machine) -> List<Instance> {
+  require @instance.exists_in(machine)
+  claim every piece: Instance {
+    result.has(piece) == (is_in(machine, piece) and @names(piece))
+  }
+
   match @scope {
     :one_copy => [@instance]
     :all_copies => instances_at(machine, @instance.address)

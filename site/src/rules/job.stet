@@ -1,14 +1,18 @@
 // What it takes to replace some parts: the steps, the tools and the things to buy.
-import ./address { Address, Id, is_within }
+import ./address { Address, Id, is_inside, is_within, parent_of }
 import ./design { Name }
-import ./instance { Instance, all_instances, instances_at }
+import ./instance { Instance, all_instances, count_of_item, instances_at, is_in, outer_is_in }
 import ./job_spec {
-  are_tools_of, frees_first, is_at_hand, is_replaced, is_single_use, is_spent, lists_its_breaks,
+  are_tools_of, frees_first, is_at_hand, is_replaced, is_single_use, is_spent, is_holding,
+  is_stack_round, is_stacked_over, is_taken_for, is_well_formed, pulls_away, lists_its_breaks,
   opens_joint, own_job_takes, takes_off, unstacks_first,
 }
+import ./link { Link }
 import ./machine { Machine }
 import ./places { Place, quantity_in_machine }
-import ./teardown { lifts_before_opening }
+import ./teardown { lifts_before_opening, obstacle_comes_first }
+
+part proofs/job
 
 // `pieces` has each copy of the place that comes off. `breaks` has the single-use seals that were
 // sound until this step pulled them away.
@@ -38,7 +42,7 @@ pub type Job {
     every seal in step.breaks { @bought.has(seal) }
   }
 
-spec fn have_nothing_in_common(a: Step, b: Step) -> Bool {
+pub spec fn have_nothing_in_common(a: Step, b: Step) -> Bool {
   (every piece in a.pieces { not b.pieces.has(piece) })
     and every seal in a.breaks { not b.breaks.has(seal) }
 }
@@ -63,20 +67,12 @@ pub fn plan_job(machine: Machine, wanted: [Instance]) -> Job {
 
   // The job takes off just the pieces that its parts' own jobs would, and each of them once.
   claim every piece: Instance {
-    takes_off(result.steps, piece)
-      == any goal in result.replaced { own_job_takes(machine, goal, piece) }
+    takes_off(result.steps, piece) == is_taken_for(machine, result.replaced, piece)
   }
 
   claim every piece in result.replaced { takes_off(result.steps, piece) }
   claim result.steps.all_distinct(step => step.place.address)
-  claim every step in result.steps {
-    machine.has_place(step.place)
-      and step.pieces.all_distinct(piece => piece)
-      and every piece in step.pieces { piece.address == step.place.address }
-  }
-
-  // No step asks for more copies than there are, or for none.
-  claim every step in result.steps { 1 <= step.pieces.size <= step.place.count }
+  claim every step in result.steps { is_well_formed(machine, step) }
 
   // A job on one place follows `steps_to`, so all that it claims is true of the job.
   claim every goal in result.replaced {
@@ -118,8 +114,7 @@ pub fn plan_job(machine: Machine, wanted: [Instance]) -> Job {
 
   claim result.bought.all_distinct(piece => piece)
   claim every item: Id {
-    (result.purchases.get(item) else 0)
-      == result.bought.count(piece => machine.place(piece.address).slot.item == item)
+    (result.purchases.get(item) else 0) == count_of_item(machine, result.bought, item)
   }
 
   // Nobody is sent for none of something, or for more than the machine has.
@@ -128,28 +123,85 @@ pub fn plan_job(machine: Machine, wanted: [Instance]) -> Job {
   }
 
   pieces = all_instances(machine)
-  replaced =
-    pieces.filter(piece => wanted.has(piece) and not wanted.any(other => piece.is_inside(other)))
-  single_use = pieces.filter(piece => machine.place(piece.address).item.is_single_use)
-  (steps, spent) = steps_for(machine, pieces_to_take(machine, pieces, replaced), single_use)
-  bought =
-    pieces.filter(piece => replaced.has(piece) or (spent.has(piece) and single_use.has(piece)))
+  replaced = outermost(pieces, wanted)
+  taken = pieces_to_take(machine, pieces, replaced)
+  units = machine.teardown.in_order(addresses_of(taken))
+  proof takes_what_is_at_hand(machine, replaced, taken)
+  single_use = single_use_among(machine, pieces)
+  (steps, spent) = steps_for(machine, single_use, units, taken)
+  bought = pieces_to_buy(machine, pieces, replaced, single_use.filter(piece => spent.has(piece)))
+
+  proof keeps_the_order(machine, steps, units)
+  proof one_place_follows_its_route(machine, replaced, taken, units)
+  proof frees_each_piece(machine, replaced, steps)
+  proof spends_what_is_at_hand(machine, replaced, steps)
+  proof spends_each_piece_once(machine, steps)
   Job { tools: tools_for(steps), purchases: tally(machine, bought), replaced, steps, bought }
 }
 
-// Returns those of `pieces` that have to come off for any of the `goals`.
+// Returns the `wanted` pieces that aren't inside another, in the order of all the `pieces`.
+fn outermost(pieces: [Instance], wanted: [Instance]) -> List<Instance> {
+  claim every piece: Instance {
+    result.has(piece) == (pieces.has(piece) and is_replaced(wanted, piece))
+  }
+
+  pieces.filter(piece => wanted.has(piece) and not wanted.any(other => piece.is_inside(other)))
+}
+
+// Returns those of all the `pieces` that have to come off for any of the `goals`.
 fn pieces_to_take(machine: Machine, pieces: [Instance], goals: [Instance]) -> Set<Instance> {
+  proved require are_all(machine, pieces)
+  proved require every goal in goals { is_in(machine, goal) }
+  claim every piece: Instance { result.has(piece) == is_taken_for(machine, goals, piece) }
+  claim every goal in goals { has_route(machine, goal) }
+
   var taken = Set<Instance>()
-  for place in machine.places {
+  for at, place in machine.places {
+    invariant every goal in goals {
+      if machine.places[..at].any(done => done.address == goal.address) { has_route(machine, goal) }
+    }
+
+    invariant every piece: Instance {
+      taken.has(piece) == any goal in goals {
+        own_job_takes(machine, goal, piece)
+          and machine.places[..at].any(done => done.address == goal.address)
+      }
+    }
+
     here = goals.filter(goal => goal.address == place.address)
     if here.is_empty() { continue }
-    route = Set.of(machine.teardown.steps_to(place.address))
-    taken.extend(pieces.filter(piece => {
-      route.has(piece.address) and here.any(goal => is_on_the_way(machine, piece, goal))
-    }))
+    taken.extend(pieces_for_place(machine, pieces, place.address, here))
   }
 
   taken
+}
+
+// The copies of one place all have the same steps, which are only worked out once.
+fn pieces_for_place(
+  machine: Machine,
+  pieces: [Instance],
+  address: Address,
+  goals: [Instance],
+) -> List<Instance> {
+  proved require are_all(machine, pieces) and machine.has(address)
+  proved require every goal in goals { goal.address == address and is_in(machine, goal) }
+  claim every piece: Instance { result.has(piece) == is_taken_for(machine, goals, piece) }
+  claim every goal in goals { has_route(machine, goal) }
+
+  prove every piece in pieces { is_in(machine, piece) and machine.has(piece.address) }
+  route = Set.of(machine.teardown.steps_to(address))
+  prove every piece in pieces {
+    every goal in goals {
+      own_job_takes(machine, goal, piece)
+        == (route.has(piece.address) and is_on_the_way(machine, piece, goal))
+    }
+  } by {
+    on_the_way_is_taken(machine, goal, piece)
+  }
+
+  pieces.filter(piece => {
+    route.has(piece.address) and goals.any(goal => is_on_the_way(machine, piece, goal))
+  })
 }
 
 // Says which copies of a place come off for `goal`, if that place has a step. Only the goal's own
@@ -158,32 +210,96 @@ fn is_on_the_way(machine: Machine, piece: Instance, goal: Instance) -> Bool {
   if not goal.is_within(piece.parent()) { return false }
   if not is_within(goal.address, piece.address) { return true }
   own = goal.outer(piece.address.size).number()
-  piece.number() == own or (piece.number() < own and machine.place(piece.address).is_stacked())
+  piece.number() == own or (piece.number() < own and machine.teardown.stacks.has(piece.address))
 }
 
-// Puts the pieces to take in the machine's order. It also returns all that's removed or spoiled.
+fn addresses_of(pieces: Set<Instance>) -> Set<Address> {
+  claim every unit: Address {
+    result.has(unit) == any piece in pieces { piece.address == unit }
+  }
+
+  Set.of(pieces.keys().map(piece => piece.address))
+}
+
+fn single_use_among(machine: Machine, pieces: [Instance]) -> List<Instance> {
+  proved require are_all(machine, pieces)
+  claim are_all_single_use(machine, result)
+
+  var found = List<Instance>()
+  for at, piece in pieces {
+    invariant found.all_distinct(seal => seal)
+    invariant every seal: Instance {
+      found.has(seal) == (pieces[..at].has(seal) and is_single_use(machine, seal))
+    }
+
+    prove is_in(machine, piece)
+    if machine.place(piece.address).item.is_single_use { found.push(piece) }
+  }
+
+  found
+}
+
+// Returns a step for each of the `units`, and all that they remove or spoil.
 fn steps_for(
   machine: Machine,
-  taken: Set<Instance>,
   single_use: [Instance],
+  units: [Address],
+  taken: Set<Instance>,
 ) -> (List<Step>, Set<Instance>) {
-  var steps = List<Step>(), spent = Set<Instance>()
-  for unit in machine.teardown.order {
-    pieces = instances_at(machine, unit).filter(piece => taken.has(piece))
-    if pieces.is_empty() { continue }
-    seals = seals_parted_by(machine, unit)
-    breaks = single_use.filter(seal => {
-      seals.has(seal.address)
-        and not spent.has(seal)
-        and pieces.any(piece => piece.is_inside(seal.parent()))
-    })
+  proved require are_all_single_use(machine, single_use)
+  proved require every piece in taken { is_in(machine, piece) }
+  proved require every unit in units {
+    any piece in taken { piece.address == unit }
+  }
 
-    spent.extend(pieces)
-    spent.extend(breaks)
-    steps.push(Step { place: machine.place(unit), pieces, breaks })
+  claim are_steps_for(machine, result.0, units, taken) and are_spent_by(machine, result.0, result.1)
+
+  var steps = List<Step>(), spent = Set<Instance>()
+  for at, unit in units {
+    invariant are_steps_for(machine, steps, units[..at], taken)
+    invariant are_spent_by(machine, steps, spent)
+
+    step = step_for(machine, unit, taken, single_use, spent)
+    prove lists_its_breaks(machine, step, steps)
+    proof one_more_step(machine, steps, units[..at], taken, step)
+    spent.extend(step.pieces)
+    spent.extend(step.breaks)
+    steps.push(step)
   }
 
   (steps, spent)
+}
+
+fn step_for(
+  machine: Machine,
+  unit: Address,
+  taken: Set<Instance>,
+  single_use: [Instance],
+  spent: Set<Instance>,
+) -> Step {
+  proved require any piece in taken { piece.address == unit and is_in(machine, piece) }
+  proved require single_use.all_distinct(seal => seal)
+  claim result.place.address == unit and is_well_formed(machine, result)
+  claim every piece: Instance {
+    result.pieces.has(piece)
+      == (taken.has(piece) and piece.address == unit and is_in(machine, piece))
+  }
+
+  claim result.breaks.all_distinct(seal => seal)
+  claim every seal: Instance {
+    result.breaks.has(seal)
+      == (single_use.has(seal) and not spent.has(seal) and pulls_away(machine, result, seal))
+  }
+
+  pieces = instances_at(machine, unit).filter(piece => taken.has(piece))
+  seals = seals_parted_by(machine, unit)
+  breaks = single_use.filter(seal => {
+    seals.has(seal.address)
+      and not spent.has(seal)
+      and pieces.any(piece => piece.is_inside(seal.parent()))
+  })
+
+  Step { place: machine.place(unit), pieces, breaks }
 }
 
 fn seals_parted_by(machine: Machine, unit: Address) -> Set<Address> {
@@ -205,9 +321,41 @@ fn tools_for(steps: [Step]) -> List<Name> {
   tools
 }
 
+fn pieces_to_buy(
+  machine: Machine,
+  pieces: [Instance],
+  replaced: [Instance],
+  lost: [Instance],
+) -> List<Instance> {
+  proved require are_all(machine, pieces)
+  claim every piece: Instance {
+    result.has(piece) == (is_in(machine, piece) and (replaced.has(piece) or lost.has(piece)))
+  }
+
+  claim result.all_distinct(piece => piece)
+  claim every item: Id {
+    count_of_item(machine, result, item) <= count_of_item(machine, pieces, item)
+  }
+
+  pieces.filter(piece => replaced.has(piece) or lost.has(piece))
+}
+
 fn tally(machine: Machine, pieces: [Instance]) -> Map<Id, Int> {
+  proved require every piece in pieces { machine.has(piece.address) }
+  claim every item: Id {
+    (result.get(item) else 0) == count_of_item(machine, pieces, item)
+  }
+
+  claim every _, count in result { count >= 1 }
+
   var counts = Map<Id, Int>()
-  for piece in pieces {
+  for at, piece in pieces {
+    invariant every item: Id {
+      (counts.get(item) else 0) == count_of_item(machine, pieces[..at], item)
+    }
+
+    invariant every _, count in counts { 1 <= count <= at }
+
     counts.get_or_insert(machine.place(piece.address).slot.item, 0) += 1
   }
 

@@ -1,27 +1,21 @@
 // The list of what's being replaced, when a repair has several parts.
-import ./instance { Choice, Instance }
+import ./instance { Choice, Instance, first_is_in, is_in }
 import ./machine { Machine }
 import ./places { Place }
 
 // An entry for all of a place's copies has the first of them as its instance.
 pub type JobList { pub readonly machine: Machine, pub readonly entries: List<Choice> }
-  claim every entry in @entries { entry.instance.exists_in(@machine) }
+  claim every entry in @entries { is_in(@machine, entry.instance) }
 
 pub fn JobList.new(take machine: Machine) -> JobList { JobList { machine, entries: [] } }
 
 // Every copy that's listed.
 pub fn JobList.instances(self) -> List<Instance> {
   claim every piece: Instance {
-    result.has(piece)
-      == (piece.exists_in(@machine) and any entry in @entries { names(entry, piece) })
+    result.has(piece) == (is_in(@machine, piece) and any entry in @entries { entry.names(piece) })
   }
 
   @entries.flat_map(entry => entry.instances(@machine))
-}
-
-spec fn names(entry: Choice, piece: Instance) -> Bool {
-  piece == entry.instance
-    or (entry.scope == :all_copies and piece.address == entry.instance.address)
 }
 
 // An entry for all of a place's copies takes over from those for some of them.
@@ -30,7 +24,7 @@ pub fn JobList.add(edit self, choice: Choice) {
   claim identical(@machine, old @machine)
   claim every piece: Instance {
     @instances().has(piece)
-      == ((old @instances()).has(piece) or (piece.exists_in(@machine) and names(choice, piece)))
+      == ((old @instances()).has(piece) or (is_in(@machine, piece) and choice.names(piece)))
   }
 
   // Adding a copy again changes nothing.
@@ -44,6 +38,7 @@ pub fn JobList.add(edit self, choice: Choice) {
   match choice.scope {
     :one_copy => @entries.push(choice)
     :all_copies => {
+      proof first_is_in(@machine, address)
       @entries.retain(entry => entry.instance.address != address)
       @entries.push(Choice { instance: Instance.first_at(address), scope: :all_copies })
     }

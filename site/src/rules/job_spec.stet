@@ -2,8 +2,9 @@
 // they must not call its helpers, or Link's methods.
 import ./address { Address, is_within, overlap }
 import ./design { Name }
-import ./instance { Instance }
+import ./instance { Instance, is_in }
 import ./job { Step }
+import ./link { Link }
 import ./machine { Machine }
 import ./places { Place }
 
@@ -18,7 +19,7 @@ pub spec fn is_stack(place: Place) -> Bool {
 }
 
 pub spec fn is_stacked_over(machine: Machine, upper: Instance, lower: Instance) -> Bool {
-  upper.exists_in(machine)
+  is_in(machine, upper)
     and is_stack(machine.place(upper.address))
     and upper.address == lower.address
     and upper.parent() == lower.parent()
@@ -29,39 +30,63 @@ pub spec fn is_stacked_over(machine: Machine, upper: Instance, lower: Instance) 
 // each subassembly round it, with those stacked over them. Whatever else is in the way there has
 // all its copies taken off.
 pub spec fn own_job_takes(machine: Machine, goal: Instance, piece: Instance) -> Bool {
-  if not piece.exists_in(machine) or not machine.has(goal.address) { return false }
+  opaque
+
+  if not is_in(machine, piece) or not machine.has(goal.address) { return false }
   if not machine.teardown.steps_to(goal.address).has(piece.address) { return false }
   if not is_within(goal.address, piece.address) { return goal.is_inside(piece.parent()) }
   goal.is_within(piece) or is_stacked_over(machine, piece, goal.outer(piece.address.size))
+}
+
+pub spec fn is_taken_for(machine: Machine, goals: [Instance], piece: Instance) -> Bool {
+  any goal in goals { own_job_takes(machine, goal, piece) }
+}
+
+// A step takes off some copies of one place. It never asks for more than there are, or for none.
+pub spec fn is_well_formed(machine: Machine, step: Step) -> Bool {
+  machine.has_place(step.place)
+    and 1 <= step.pieces.size <= step.place.count
+    and step.pieces.all_distinct(piece => piece)
+    and every piece in step.pieces {
+      piece.address == step.place.address and is_in(machine, piece)
+    }
 }
 
 pub spec fn takes_off(steps: [Step], piece: Instance) -> Bool {
   any step in steps { step.pieces.has(piece) }
 }
 
-// Whether these steps take off every copy of whatever blocks or fastens a piece, any part of it, or
-// an assembly round it. A holder only holds what's in its own copy of its assembly.
+// Whether `link` has `holder` block or fasten a piece, any part of it, or an assembly round it. A
+// holder only holds what's in its own copy of its assembly.
+pub spec fn is_holding(machine: Machine, link: Link, holder: Instance, piece: Instance) -> Bool {
+  link.bond is :fastens | :blocks
+    and overlap(piece.address, link.to)
+    and not is_within(link.from, piece.address)
+    and holder.address == link.from
+    and is_in(machine, holder)
+    and piece.is_inside(holder.parent())
+}
+
+// Whether these steps take off every copy of whatever holds a piece.
 pub spec fn frees_first(machine: Machine, steps: [Step], piece: Instance) -> Bool {
   every link in machine.teardown.links {
     every holder: Instance {
-      is_holding = link.bond is :fastens | :blocks
-        and overlap(piece.address, link.to)
-        and not is_within(link.from, piece.address)
-        and holder.address == link.from
-        and holder.exists_in(machine)
-        and piece.is_inside(holder.parent())
-      if is_holding { takes_off(steps, holder) }
+      if is_holding(machine, link, holder, piece) { takes_off(steps, holder) }
     }
   }
+}
+
+// Whether `own` is a copy in a stack, and is the piece or has the piece in it.
+pub spec fn is_stack_round(machine: Machine, own: Instance, piece: Instance) -> Bool {
+  piece.is_within(own) and is_in(machine, own) and is_stack(machine.place(own.address))
 }
 
 // Whether these steps take off each stack that a piece is in, from its top down to that copy.
 pub spec fn unstacks_first(machine: Machine, steps: [Step], piece: Instance) -> Bool {
   every own: Instance {
-    if piece.is_within(own) and own.exists_in(machine) and is_stack(machine.place(own.address)) {
-      takes_off(steps, own) and every upper: Instance {
-        if is_stacked_over(machine, upper, own) { takes_off(steps, upper) }
-      }
+    every upper: Instance {
+      is_at_or_over = upper == own or is_stacked_over(machine, upper, own)
+      if is_stack_round(machine, own, piece) and is_at_or_over { takes_off(steps, upper) }
     }
   }
 }
@@ -79,7 +104,7 @@ pub spec fn are_tools_of(steps: [Step], tools: [Name]) -> Bool {
 }
 
 pub spec fn is_single_use(machine: Machine, piece: Instance) -> Bool {
-  piece.exists_in(machine) and machine.place(piece.address).item.is_single_use
+  is_in(machine, piece) and machine.place(piece.address).item.is_single_use
 }
 
 // Whether `step` pulls something that `seal` seals away from it.

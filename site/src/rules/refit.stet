@@ -1,6 +1,6 @@
 // Puts a machine back together after a job.
 import ./instance { Instance }
-import ./job { Job, Step }
+import ./job { Job, Step, have_nothing_in_common }
 import ./job_spec { takes_off }
 
 // The reverse of a `step`. `new` has those of its pieces that were bought. `seals` has the seals
@@ -21,27 +21,77 @@ pub fn put_back(job: Job) -> List<Fitting> {
     job.bought.has(piece) == any fitting in result { renews(fitting, piece) }
   }
 
-  claim every fitting in result { (fitting.new + fitting.seals).all_distinct(piece => piece) }
   claim every later in 0..result.size {
     every earlier in 0..later {
-      every piece: Instance { not (renews(result[earlier], piece) and renews(result[later], piece)) }
+      every piece: Instance {
+        not (renews(result[earlier], piece) and renews(result[later], piece))
+      }
     }
   }
 
-  // A new piece goes in at its own step if it has one, and otherwise where it was spoiled.
-  claim every fitting in result {
-    every piece in job.bought {
-      fitting.new.has(piece) == fitting.step.pieces.has(piece)
-        and fitting.seals.has(piece)
-          == (fitting.step.breaks.has(piece) and not takes_off(job.steps, piece))
-    }
-  }
+  claim every fitting in result { is_fitting(job, fitting) }
 
   bought = Set.of(job.bought)
-  removed = Set.of(job.steps.flat_map(step => step.pieces))
-  job.steps.reversed().map(step => Fitting {
+  removed = pieces_removed(job.steps)
+  last = job.steps.size - 1
+  fittings =
+    List.filled_by(job.steps.size, at => fitting_for(job.steps[last - at], bought, removed))
+  prove every at, fitting in fittings {
+    identical(fitting.step, job.steps[last - at]) and is_fitting(job, fitting)
+  }
+
+  prove every piece in job.bought {
+    any fitting in fittings { renews(fitting, piece) }
+  } by {
+    if job.steps.find_where(step => step.pieces.has(piece)) is some(at) {
+      prove renews(fittings[last - at], piece)
+    } else if job.steps.find_where(step => step.breaks.has(piece)) is some(at) {
+      prove renews(fittings[last - at], piece)
+    }
+  }
+
+  prove every later in 0..fittings.size {
+    every earlier in 0..later {
+      every piece: Instance {
+        not (renews(fittings[earlier], piece) and renews(fittings[later], piece))
+      }
+    }
+  } by {
+    prove have_nothing_in_common(job.steps[last - later], job.steps[last - earlier])
+  }
+
+  fittings
+}
+
+// A new piece goes in at its own step if it has one, and otherwise where it was spoiled.
+spec fn is_fitting(job: Job, fitting: Fitting) -> Bool {
+  (fitting.new + fitting.seals).all_distinct(piece => piece) and every piece: Instance {
+    fitting.new.has(piece) == (fitting.step.pieces.has(piece) and job.bought.has(piece))
+      and fitting.seals.has(piece)
+        == (fitting.step.breaks.has(piece) and not takes_off(job.steps, piece))
+  }
+}
+
+fn pieces_removed(steps: [Step]) -> Set<Instance> {
+  claim every piece: Instance { result.has(piece) == takes_off(steps, piece) }
+
+  var removed = Set<Instance>()
+  for step in steps { removed.extend(step.pieces) }
+  removed
+}
+
+fn fitting_for(step: Step, bought: Set<Instance>, removed: Set<Instance>) -> Fitting {
+  proved require step.pieces.all_distinct(piece => piece) and step.breaks.all_distinct(seal => seal)
+  proved require every piece in step.pieces { removed.has(piece) }
+  claim identical(result.step, step) and (result.new + result.seals).all_distinct(piece => piece)
+  claim every piece: Instance {
+    result.new.has(piece) == (step.pieces.has(piece) and bought.has(piece))
+      and result.seals.has(piece) == (step.breaks.has(piece) and not removed.has(piece))
+  }
+
+  Fitting {
     step,
     new: step.pieces.filter(piece => bought.has(piece)),
     seals: step.breaks.filter(seal => not removed.has(seal)),
-  })
+  }
 }

@@ -15,7 +15,19 @@ pub type Teardown {
   in_the_way: List<List<Address>>,
 }
   claim is_workable(@links, @stacks, @order)
-  claim @in_the_way == @order.map(unit => obstacles(@links, @stacks, unit))
+  claim @in_the_way.size == @order.size
+  claim every at, unit in @order { are_obstacles_of(@in_the_way[at], @links, @stacks, unit) }
+
+spec fn are_obstacles_of(
+  found: [Address],
+  links: [Link],
+  stacks: [Address],
+  unit: Address,
+) -> Bool {
+  (every earlier: Address {
+    found.has(earlier) == waits_for(links, stacks, unit, earlier)
+  }) and every earlier in found { opens_only_for(earlier, unit) }
+}
 
 spec fn is_workable(links: [Link], stacks: [Address], steps: [Address]) -> Bool {
   has_no_repeats(steps) and every at in 0..steps.size {
@@ -167,6 +179,18 @@ pub fn Teardown.steps_to(self, target: Address) -> List<Address> {
 
   claim if lifts_before_opening(@order) { lifts_before_opening(result) }
 
+  // Nothing is held by a subassembly that has the target in it, so each holder comes off entirely.
+  claim every step in result {
+    every link in @links {
+      if link.bond is :fastens | :blocks and overlap(step, link.to) {
+        is_within(link.from, step) or not is_within(target, link.from)
+      }
+    }
+  }
+
+  // The steps keep to the one order, so that jobs can be joined.
+  claim result == @order.filter(unit => result.has(unit))
+
   // A fastener comes out once, however many parts it holds.
   claim has_no_repeats(result)
 
@@ -182,9 +206,19 @@ pub fn Teardown.steps_to(self, target: Address) -> List<Address> {
       steps.has(other) == (needed.has(other) and @order[..at].has(other))
     }
 
+    invariant steps == @order[..at].filter(other => needed.has(other))
     invariant if @order[..at].has(target) { steps.last() == target }
 
     if needed.has(unit) { steps.push(copy unit) }
+  }
+
+  proof filter_same(@order, unit => needed.has(unit), unit => steps.has(unit))
+  prove every step in steps {
+    every link in @links {
+      if link.holds(step) { not is_within(target, link.from) }
+    }
+  } by {
+    holder_is_not_opened(self, target, step)
   }
 
   prove every at in 0..steps.size - 1 { is_needed_later(@links, @stacks, steps, at) } by {
@@ -198,6 +232,31 @@ pub fn Teardown.steps_to(self, target: Address) -> List<Address> {
   }
 
   steps
+}
+
+// Puts some units in the order that the whole machine is stripped in.
+pub fn Teardown.in_order(self, units: Set<Address>) -> List<Address> {
+  claim result == @order.filter(unit => units.has(unit))
+  claim every unit: Address { result.has(unit) == (units.has(unit) and @order.has(unit)) }
+  claim every later in 0..result.size {
+    every earlier in 0..later { @comes_before(result[earlier], result[later]) }
+  }
+
+  var found = List<Address>()
+  for at, unit in @order {
+    invariant found == @order[..at].filter(other => units.has(other))
+    invariant every other: Address {
+      found.has(other) == (units.has(other) and @order[..at].has(other))
+    }
+
+    invariant every later in 0..found.size {
+      every earlier in 0..later { @comes_before(found[earlier], found[later]) }
+    }
+
+    if units.has(unit) { found.push(copy unit) }
+  }
+
+  found
 }
 
 spec fn is_needed_later(links: [Link], stacks: [Address], steps: [Address], at: Int) -> Bool {
@@ -263,11 +322,57 @@ spec fn Teardown.is_due_by(self, unit: Address, target: Address) -> Bool {
   @order.find(unit) is some(at) and @order.find(target) is some(end) and at <= end
 }
 
+pub spec fn Teardown.comes_before(self, first: Address, second: Address) -> Bool {
+  @order.find(first) is some(early) and @order.find(second) is some(late) and early < late
+}
+
+pub proof fn obstacle_comes_first(teardown: Teardown, unit: Address, earlier: Address) {
+  require teardown.order.has(unit) and waits_for(teardown.links, teardown.stacks, unit, earlier)
+  claim teardown.comes_before(earlier, unit)
+}
+
+// Once a subassembly round the target is off, all that's left to do is inside it.
+spec fn Teardown.closes_in(self, unit: Address, target: Address) -> Bool {
+  every assembly in @order {
+    if is_within(target, assembly) { is_within(unit, assembly) or @comes_before(unit, assembly) }
+  }
+}
+
+proof fn obstacle_closes_in(teardown: Teardown, target: Address, unit: Address, earlier: Address) {
+  require teardown.order.has(unit) and teardown.closes_in(unit, target)
+  require waits_for(teardown.links, teardown.stacks, unit, earlier)
+  claim teardown.closes_in(earlier, target)
+
+  obstacle_comes_first(teardown, unit, earlier)
+  prove every assembly in teardown.order {
+    if is_within(unit, assembly) and not is_within(earlier, assembly) {
+      teardown.comes_before(earlier, assembly)
+    }
+  } by {
+    // What's in the way of a part from outside its subassembly is in the subassembly's way too.
+    prove every link in teardown.links {
+      if link.puts_first(earlier, unit) { link.puts_first(earlier, assembly) }
+    }
+
+    obstacle_comes_first(teardown, assembly, earlier)
+  }
+}
+
+proof fn holder_is_not_opened(teardown: Teardown, target: Address, unit: Address) {
+  require teardown.order.has(unit) and teardown.closes_in(unit, target)
+  claim every link in teardown.links {
+    if link.holds(unit) { not is_within(target, link.from) }
+  } by {
+    obstacle_comes_first(teardown, unit, link.from)
+  }
+}
+
 // Obstacles come earlier in the order than what they hold up, so one pass backward finds them all.
 fn Teardown.needed_for(self, target: Address) -> Set<Address> {
   proved require @order.has(target)
   claim result.has(target)
   claim every unit in result { has_obstacles_of(result, @links, @stacks, unit) }
+  claim every unit in result { @closes_in(unit, target) }
   claim every unit in result { @is_due_by(unit, target) and opens_only_for(unit, target) }
   claim every unit in result {
     unit == target or any later in result { waits_for(@links, @stacks, later, unit) }
@@ -280,13 +385,23 @@ fn Teardown.needed_for(self, target: Address) -> Set<Address> {
       if needed.has(@order[at]) { has_obstacles_of(needed, @links, @stacks, @order[at]) }
     }
 
+    invariant every unit in needed { @closes_in(unit, target) }
     invariant every unit in needed { @is_due_by(unit, target) and opens_only_for(unit, target) }
     invariant every unit in needed {
       unit == target or any later in needed { waits_for(@links, @stacks, later, unit) }
     }
 
     left -= 1
-    if needed.has(@order[left]) { needed.extend(@in_the_way[left]) }
+    if not needed.has(@order[left]) { continue }
+    prove are_obstacles_of(@in_the_way[left], @links, @stacks, @order[left])
+    prove every earlier in @in_the_way[left] {
+      @closes_in(earlier, target) and @is_due_by(earlier, target) and @order[..left].has(earlier)
+    } by {
+      obstacle_closes_in(self, target, @order[left], earlier)
+      obstacle_comes_first(self, @order[left], earlier)
+    }
+
+    needed.extend(@in_the_way[left])
   }
 
   needed

@@ -27,7 +27,9 @@ pub fn first_hit(
     crossings.retain(along => (ray.origin.z + ray.direction.z * along) * look.cut(cut_side) <= 0.0)
     distance = crossings.min() else continue
     is_better = if look.is_solid() == is_solid { distance < nearest } else { look.is_solid() }
-    if is_better { (nearest, is_solid, found) = (distance, look.is_solid(), copy piece.instance) }
+    if is_better {
+      (nearest, is_solid, found) = (distance, look.is_solid(), copy piece.instance)
+    }
   }
 
   found

@@ -26,11 +26,11 @@ fn rgb(hex: Int) -> Vector {
 
 // style.css has the same colors, for the legend.
 table color_of(tone: Tone, natural: Vector) -> Vector {
-  :plain   | _ => natural
+  :plain    | _ => natural
   :replaced | _ => rgb(0xff5a1f)
-  :chosen  | _ => rgb(0x19c8f0)
-  :twin    | _ => rgb(0xb264f0)
-  :current | _ => rgb(0xffd91f)
+  :chosen   | _ => rgb(0x19c8f0)
+  :twin     | _ => rgb(0xb264f0)
+  :current  | _ => rgb(0xffd91f)
 }
 
 pub fn picture_of(pieces: [Piece], scene: Scene) -> Picture {
@@ -44,12 +44,7 @@ pub fn picture_of(pieces: [Piece], scene: Scene) -> Picture {
     }
   })
 
-  Picture {
-    looks,
-    center: scene.center,
-    radius: scene.radius,
-    swing: scene.viewpoint.swing,
-  }
+  Picture { looks, center: scene.center, radius: scene.radius, swing: scene.viewpoint.swing }
 }
 
 fn blend(from: F64, to: F64, share: F64) -> F64 { from + (to - from) * share }

@@ -10,11 +10,21 @@ pub data Slide { along: F64 = 0.0, outward: F64 = 0.0, apart: F64 = 0.0 }
 
 fn gap_within(bounds: Bounds) -> F64 { bounds.span().length() * 0.05 }
 
-type Explosion { targets: List<Address>, bared: Set<Address>, gap: F64, slides: Map<Address, Slide> = Map() }
+type Explosion {
+  targets: List<Address>,
+  bared: Set<Address>,
+  gap: F64,
+  slides: Map<Address, Slide> = Map(),
+}
 
 // Spreads out the assemblies that the targets are in, and leaves the others whole. If a target is
-// the whole machine, they're all spread out. A part that's `bared` is never left inside its neighbor.
-pub fn explode(machine: Machine, targets: List<Address>, bared: Set<Address>) -> Map<Address, Slide> {
+// the whole machine, they're all spread out. A part that's `bared` is never left inside its
+// neighbor.
+pub fn explode(
+  machine: Machine,
+  targets: List<Address>,
+  bared: Set<Address>,
+) -> Map<Address, Slide> {
   whole = machine.place([])
   var explosion = Explosion { targets, bared, gap: gap_within(item_bounds(machine, whole)) }
   _ = explosion.lay_out(machine, whole)
@@ -34,7 +44,12 @@ fn Explosion.lay_out(edit self, machine: Machine, place: Place) -> Bounds {
     (bounds, row) = @lay_out_copies(machine, member)
 
     // A target and its assemblies get extra room on each side, so that nothing hides it.
-    margin = if @targets.any(target => is_within(target, member.address)) { 1.5 * @gap } else { 0.0 }
+    margin = if @targets.any(target => is_within(target, member.address)) {
+      1.5 * @gap
+    } else {
+      0.0
+    }
+
     if member.slot.seat.exit == :outward {
       slide.outward = max(slide.outward, @gap / 2) + @gap + margin / 2
       if @bared.has(member.address) {
@@ -53,15 +68,20 @@ fn Explosion.lay_out(edit self, machine: Machine, place: Place) -> Bounds {
   Bounds.of_all(taken)
 }
 
-// A stack of subassemblies is drawn out, so that an open copy doesn't run into the next. Returns the
-// room that all the copies take up, and how they slide for that.
+// A stack of subassemblies is drawn out, so that an open copy doesn't run into the next. Returns
+// the room that all the copies take up, and how they slide for that.
 fn Explosion.lay_out_copies(edit self, machine: Machine, place: Place) -> (Bounds, Slide) {
   one = @lay_out(machine, place)
   (all, whole) = (all_copies(place.slot, one), item_bounds(machine, place))
   if not place.is_stacked() or one == whole { return (all, Slide {}) }
   apart = max(Bounds.of_all([one, whole]).span().x + @gap - place.slot.seat.pitch, 0.0)
   growth = apart * F64(place.slot.quantity - 1)
-  row = if place.slot.seat.exit == :right { Slide { along: growth, apart: -apart } } else { Slide { apart } }
+  row = if place.slot.seat.exit == :right {
+    Slide { along: growth, apart: -apart }
+  } else {
+    Slide { apart }
+  }
+
   (Bounds { ..all, high: all.high.plus(vector(growth, 0, 0)) }, row)
 }
 

@@ -10,7 +10,9 @@ pub view JobBalloons(balloons: [Balloon], room: Viewport) {
     for balloon in balloons {
       <g class.replaces={workshop.is_replaced_at(balloon.step)}>
         <circle cx={balloon.middle.x} cy={balloon.middle.y} r={balloon.radius}/>
-        <text x={balloon.middle.x} y={balloon.middle.y} font-size={balloon.radius}>"{balloon.step + 1}"</text>
+        <text x={balloon.middle.x} y={balloon.middle.y} font-size={balloon.radius}>
+          "{balloon.step + 1}"
+        </text>
       </g>
     }
   </svg>

@@ -38,7 +38,9 @@ view Spread() {
     />
   </label>
   if workshop.has_job and viewer.has_graphics {
-    <button on.click={viewer.show_whole_job()}><Icon name={icons.scan}/>"Show the whole job"</button>
+    <button on.click={viewer.show_whole_job()}>
+      <Icon name={icons.scan}/>"Show the whole job"
+    </button>
   }
   if workshop.has_job {
     <button

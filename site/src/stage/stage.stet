@@ -127,7 +127,9 @@ pub view ColorKey(is_whole_job: Bool) {
       if viewer.shows(:chosen) { <li class="chosen">{workshop.target.name()}</li> }
       if viewer.shows(:twin) { <li class="twin">"The same part elsewhere"</li> }
       if viewer.shows(:current) {
-        <li class="current">if @is_refitting { "Going back now" } else { "Coming off now" }</li>
+        <li class="current">
+          if @is_refitting { "Going back now" } else { "Coming off now" }
+        </li>
       }
     }
   </ul>

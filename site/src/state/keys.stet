@@ -19,7 +19,11 @@ pub fn press(event: KeyEvent) {
   match @listener.press(event, commands) else return {
     :next_step => workshop.step_by(1)
     :previous_step => workshop.step_by(-1)
-    :end_walk => if workshop.shows_whole_job { workshop.center_chosen() } else { workshop.end_walk() }
+    :end_walk => if workshop.shows_whole_job {
+      workshop.center_chosen()
+    } else {
+      workshop.end_walk()
+    }
     :undo => edits.undo()
     :redo => edits.redo()
   }

@@ -19,7 +19,8 @@ var wanted = read_choice(router.query("part") else @sample.first_job, router.que
 // How far apart the picture's parts are, in percent.
 pub var spread = 100
 
-// The step that the picture shows, while someone is walking through the job. Those for putting it back are numbered on from those for taking it apart.
+// The step that the picture shows, while someone is walking through the job. Those for putting it
+// back are numbered on from those for taking it apart.
 var wanted_step: Int? = none
 pub var is_playing = false
 
