@@ -139,6 +139,18 @@ pub fn plan_job(machine: Machine, wanted: [Instance]) -> Job {
   Job { tools: tools_for(steps), purchases: tally(machine, bought), replaced, steps, bought }
 }
 
+// The order of adding makes no difference, and nor does adding a copy twice.
+pub proof fn only_the_copies_matter(machine: Machine, first: [Instance], second: [Instance]) {
+  require every piece: Instance { first.has(piece) == second.has(piece) }
+  require first.all(piece => piece.exists_in(machine))
+  require second.all(piece => piece.exists_in(machine))
+  claim if plan_job(machine, first) returns one {
+    if plan_job(machine, second) returns other { identical(one, other) }
+  }
+
+  if all_instances(machine) returns pieces { same_outermost(pieces, first, second) }
+}
+
 // Returns the `wanted` pieces that aren't inside another, in the order of all the `pieces`.
 fn outermost(pieces: [Instance], wanted: [Instance]) -> List<Instance> {
   claim every piece: Instance {

@@ -357,3 +357,14 @@ proof fn spends_each_piece_once(machine: Machine, steps: [Step]) {
     }
   }
 }
+
+proof fn same_outermost(pieces: [Instance], first: [Instance], second: [Instance]) {
+  require every piece: Instance { first.has(piece) == second.has(piece) }
+  claim identical(outermost(pieces, first), outermost(pieces, second))
+
+  filter_same(
+    pieces,
+    piece => first.has(piece) and not first.any(other => piece.is_inside(other)),
+    piece => second.has(piece) and not second.any(other => piece.is_inside(other)),
+  )
+}
