@@ -69,6 +69,11 @@ canvas.over-part { cursor: pointer }
 .twin::before { background: var(--twin) }
 .current::before { background: var(--current) }
 
+/* On a phone, the buttons are under the legend, which has room for two lines. */
+@media (max-width: 30rem) {
+  .legend:has(li:nth-child(3)) p { display: none }
+}
+
 @media print {
   .stage { height: 9cm; background: none }
   canvas { object-fit: contain }

@@ -3,26 +3,28 @@
 import browser
 import ../editor/typing { finish_typing }
 
-pub var is_printing = false
+var is_asked_to_print = false
+var has_print_styles = false
+pub live is_printing = @is_asked_to_print or @has_print_styles
 
-fn set_printing(is_on: Bool) {
-  if is_on { finish_typing() }
-  @is_printing = is_on
+fn begin() {
+  finish_typing()
+  @is_asked_to_print = true
 }
 
-// A preview of the print styles has no events of its own, so their media query is followed too.
+// The print styles can be previewed with no event, and they come and go during a print dialog.
 pub fn follow_browser() {
-  window.on_beforeprint(_ => set_printing(true))
-  window.on_afterprint(_ => set_printing(false))
+  window.on_beforeprint(_ => begin())
+  window.on_afterprint(_ => @is_asked_to_print = false)
   paper = window.match_media("print")
-  paper.on_change(_ => set_printing(paper.matches))
+  paper.on_change(_ => @has_print_styles = paper.matches)
 }
 
 // The page can't be redrawn from inside its own call to print, so that has to come first.
 pub action print() {
   skip if running
 
-  set_printing(true)
+  begin()
   await next_draw()
   _ = await Window.next_frame()
   Window.print()
