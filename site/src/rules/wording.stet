@@ -128,9 +128,9 @@ pub fn which_copies(machine: Machine, step: Step) -> Text? {
 pub fn purpose(machine: Machine, job: Job, at: Int) -> Text {
   step = job.steps[at]
   reasons = [
-    what_it_holds(machine, step, job.steps[at + 1..]),
     what_is_replaced(machine, job, step),
     why_lifted_out(machine, job, step),
+    what_it_holds(machine, step, job.steps[at + 1..]),
   ]
   reasons.filter_map(reason => reason).join(" ")
 }

@@ -58,8 +58,8 @@ test "copies are named by the largest units that have them all" {
       + "Head 2 › Valve 3. | Carry on with it at the bench.",
     "Remove 7 × Ring | Just Head 1 › Valve 3 › Ring 2, Head 2 › Valve 1 › Ring 1, "
       + "Head 2 › Valve 1 › Ring 2, Head 2 › Valve 2 › Ring 1, Head 2 › Valve 2 › Ring 2, "
-      + "Head 2 › Valve 3 › Ring 1 and Head 2 › Valve 3 › Ring 2. | Blocks Stem. "
-      + "Replace just Head 1 › Valve 3 › Ring 2.",
+      + "Head 2 › Valve 3 › Ring 1 and Head 2 › Valve 3 › Ring 2. | "
+      + "Replace just Head 1 › Valve 3 › Ring 2. Blocks Stem.",
     "Remove 3 × Stem | Just those in Head 2. | Replace them.",
   ]
 }

@@ -81,8 +81,8 @@ test "a part that's replaced and in the way, or replaced and spoiled, is bought 
     "Undo Impeller locknut", "Remove Impeller",
   ]
   expect tab.texts(css(".steps .notes"))[0]
-    == "13 mm wrench Fastens Casing. Replace just Casing bolt 1."
-  expect tab.texts(css(".replaces .balloon")) == ["1", "3", "4", "6"]
+    == "13 mm wrench Replace just Casing bolt 1. Fastens Casing."
+  expect tab.texts(css(".replaces .balloon")) == ["1", "3", "4", "6", "7", "9", "10", "12"]
   expect purchases(tab) == [
     "1 × Casing bolt M8 × 28",
     "1 × Drain plug M10 × 8",
