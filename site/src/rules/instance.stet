@@ -75,7 +75,6 @@ pub fn Instance.exists_in(self, machine: Machine) -> Bool {
     invariant is_in(machine, @outer(depth))
 
     address: Address = copy @address[..depth + 1]
-    prove @outer(depth + 1).parent() == @outer(depth)
     proof outer_is_in(machine, self, depth + 1)
     if not machine.has(address) or not (0 <= number < machine.place(address).slot.quantity) {
       return false
@@ -139,12 +138,8 @@ fn members_of(outers: [Instance], id: Id, quantity: Quantity) -> List<Instance> 
   var members = List<Instance>()
   for at, outer in outers {
     invariant members.all_distinct(piece => piece) and members.size == at * quantity
-    invariant every piece: Instance {
-      members.has(piece) == is_member(piece, outers[..at], id, quantity)
-    }
 
     for number in 0..quantity {
-      invariant members.all_distinct(piece => piece) and members.size == at * quantity + number
       invariant every piece: Instance {
         members.has(piece)
           == (is_member(piece, outers[..at], id, quantity) or is_member(piece, [outer], id, number))

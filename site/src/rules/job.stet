@@ -42,7 +42,7 @@ pub type Job {
     every seal in step.breaks { @bought.has(seal) }
   }
 
-pub spec fn have_nothing_in_common(a: Step, b: Step) -> Bool {
+spec fn have_nothing_in_common(a: Step, b: Step) -> Bool {
   (every piece in a.pieces { not b.pieces.has(piece) })
     and every seal in a.breaks { not b.breaks.has(seal) }
 }
@@ -131,6 +131,7 @@ pub fn plan_job(machine: Machine, wanted: [Instance]) -> Job {
   (steps, spent) = steps_for(machine, single_use, units, taken)
   bought = pieces_to_buy(machine, pieces, replaced, single_use.filter(piece => spent.has(piece)))
 
+  // These carry what's true of each part's own job over to the steps as they were joined.
   proof keeps_the_order(machine, steps, units)
   proof one_place_follows_its_route(machine, replaced, taken, units)
   proof frees_each_piece(machine, replaced, steps)
@@ -200,7 +201,6 @@ fn pieces_for_place(
   claim every piece: Instance { result.has(piece) == is_taken_for(machine, goals, piece) }
   claim every goal in goals { has_route(machine, goal) }
 
-  prove every piece in pieces { is_in(machine, piece) and machine.has(piece.address) }
   route = Set.of(machine.teardown.steps_to(address))
   prove every piece in pieces {
     every goal in goals {
@@ -239,7 +239,6 @@ fn single_use_among(machine: Machine, pieces: [Instance]) -> List<Instance> {
 
   var found = List<Instance>()
   for at, piece in pieces {
-    invariant found.all_distinct(seal => seal)
     invariant every seal: Instance {
       found.has(seal) == (pieces[..at].has(seal) and is_single_use(machine, seal))
     }
@@ -272,7 +271,6 @@ fn steps_for(
     invariant are_spent_by(machine, steps, spent)
 
     step = step_for(machine, unit, taken, single_use, spent)
-    prove lists_its_breaks(machine, step, steps)
     proof one_more_step(machine, steps, units[..at], taken, step)
     spent.extend(step.pieces)
     spent.extend(step.breaks)

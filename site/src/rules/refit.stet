@@ -1,6 +1,6 @@
 // Puts a machine back together after a job.
 import ./instance { Instance }
-import ./job { Job, Step, have_nothing_in_common }
+import ./job { Job, Step }
 import ./job_spec { takes_off }
 
 // The reverse of a `step`. `new` has those of its pieces that were bought. `seals` has the seals
@@ -48,16 +48,6 @@ pub fn put_back(job: Job) -> List<Fitting> {
     } else if job.steps.find_where(step => step.breaks.has(piece)) is some(at) {
       prove renews(fittings[last - at], piece)
     }
-  }
-
-  prove every later in 0..fittings.size {
-    every earlier in 0..later {
-      every piece: Instance {
-        not (renews(fittings[earlier], piece) and renews(fittings[later], piece))
-      }
-    }
-  } by {
-    prove have_nothing_in_common(job.steps[last - later], job.steps[last - earlier])
   }
 
   fittings

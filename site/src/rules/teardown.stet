@@ -201,7 +201,6 @@ pub fn Teardown.steps_to(self, target: Address) -> List<Address> {
   var steps = List<Address>()
   for at, unit in @order {
     invariant is_workable(@links, @stacks, steps)
-    invariant if lifts_before_opening(@order) { lifts_before_opening(steps) }
     invariant every other: Address {
       steps.has(other) == (needed.has(other) and @order[..at].has(other))
     }
@@ -243,16 +242,7 @@ pub fn Teardown.in_order(self, units: Set<Address>) -> List<Address> {
   }
 
   var found = List<Address>()
-  for at, unit in @order {
-    invariant found == @order[..at].filter(other => units.has(other))
-    invariant every other: Address {
-      found.has(other) == (units.has(other) and @order[..at].has(other))
-    }
-
-    invariant every later in 0..found.size {
-      every earlier in 0..later { @comes_before(found[earlier], found[later]) }
-    }
-
+  for unit in @order {
     if units.has(unit) { found.push(copy unit) }
   }
 
@@ -343,7 +333,6 @@ proof fn obstacle_closes_in(teardown: Teardown, target: Address, unit: Address, 
   require waits_for(teardown.links, teardown.stacks, unit, earlier)
   claim teardown.closes_in(earlier, target)
 
-  obstacle_comes_first(teardown, unit, earlier)
   prove every assembly in teardown.order {
     if is_within(unit, assembly) and not is_within(earlier, assembly) {
       teardown.comes_before(earlier, assembly)

@@ -14,7 +14,6 @@ proof fn has_outer_place(machine: Machine, address: Address, depth: Int) {
   decreases address.size
 
   if depth == address.size { return }
-  has_parent_place(machine, address)
   has_outer_place(machine, parent_of(address), depth)
 }
 
@@ -33,7 +32,6 @@ pub proof fn first_is_in(machine: Machine, address: Address) {
   decreases address.size
 
   if address.is_empty() { return }
-  has_parent_place(machine, address)
   first_is_in(machine, parent_of(address))
   prove Instance.first_at(address).parent() == Instance.first_at(parent_of(address))
 }

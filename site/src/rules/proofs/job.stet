@@ -65,13 +65,6 @@ proof fn on_the_way_is_taken(machine: Machine, goal: Instance, piece: Instance) 
   claim own_job_takes(machine, goal, piece)
     == (machine.teardown.steps_to(goal.address).has(piece.address)
       and is_on_the_way(machine, piece, goal))
-
-  if is_within(goal.address, piece.address) {
-    own = goal.outer(piece.address.size)
-    prove goal.is_within(piece) == (own == piece)
-    prove goal.is_within(piece.parent()) == (own.parent() == piece.parent())
-    prove (own == piece) == (own.parent() == piece.parent() and own.number() == piece.number())
-  }
 }
 
 // What's known of a piece that a goal's own job takes.
@@ -82,25 +75,14 @@ proof fn taken_is_beside_goal(machine: Machine, goal: Instance, piece: Instance)
   claim machine.teardown.order.has(piece.address)
   claim goal == piece or goal.is_inside(piece.parent())
   claim goal.is_within(piece.parent())
-
-  on_the_way_is_taken(machine, goal, piece)
-}
-
-proof fn goal_is_taken(machine: Machine, goal: Instance) {
-  require has_route(machine, goal)
-  claim own_job_takes(machine, goal, goal)
 }
 
 proof fn takes_what_is_at_hand(machine: Machine, goals: [Instance], taken: Set<Instance>) {
   require every goal in goals { has_route(machine, goal) }
   require every piece: Instance { taken.has(piece) == is_taken_for(machine, goals, piece) }
-  claim every goal in goals { taken.has(goal) } by { goal_is_taken(machine, goal) }
+  claim every goal in goals { taken.has(goal) }
   claim every piece in taken {
     is_in(machine, piece) and machine.teardown.order.has(piece.address) and is_at_hand(goals, piece)
-  } by {
-    if goals.first_where(goal => own_job_takes(machine, goal, piece)) is some(goal) {
-      taken_is_beside_goal(machine, goal, piece)
-    }
   }
 }
 
@@ -188,13 +170,6 @@ proof fn is_off_by(machine: Machine, steps: [Step], at: Int, piece: Instance) {
   }
 
   claim if piece.address == steps[at].place.address { takes_off(steps[..at + 1], piece) }
-
-  if steps.find_where(step => step.pieces.has(piece)) is some(own) {
-    prove steps[own].place.address == piece.address
-    prove if at < own {
-      machine.teardown.comes_before(steps[at].place.address, piece.address)
-    }
-  }
 }
 
 proof fn own_job_frees(
@@ -210,15 +185,11 @@ proof fn own_job_frees(
   claim machine.teardown.comes_before(holder.address, piece.address)
 
   taken_is_beside_goal(machine, goal, piece)
-  prove link.puts_first(holder.address, piece.address)
   obstacle_comes_first(machine.teardown, piece.address, holder.address)
   route = machine.teardown.steps_to(goal.address)
   prove not is_within(goal.address, holder.address)
   if route.find(piece.address) is some(at) { prove route[..at].has(link.from) }
-  prove route.has(holder.address)
   prove piece.parent().is_within(holder.parent())
-  prove goal.is_within(holder.parent())
-  prove goal.is_inside(holder.parent())
 }
 
 proof fn own_job_unstacks(
@@ -242,7 +213,6 @@ proof fn own_job_unstacks(
     if route.find(piece.address) is some(at) { prove route[..at].has(own.address) }
     prove route.has(own.address)
     prove piece.parent().is_within(own)
-    prove goal.is_within(own) and goal.outer(own.address.size) == own
   }
 }
 
@@ -325,9 +295,6 @@ proof fn spends_what_is_at_hand(machine: Machine, goals: [Instance], steps: [Ste
         if piece.is_inside(seal.parent()) { is_at_hand(goals, seal) }
       }
     }
-  } by {
-    prove takes_off(steps, piece)
-    prove piece.parent().is_within(seal.parent())
   }
 }
 
