@@ -2,7 +2,8 @@
 
 An exploded assembly viewer for repair volunteers. Choose any part of a made-up pump, bicycle hub or
 fan, and the page centers it, spreads its neighbors apart, and shows where else it's used. Beside the
-picture are the removal order, the tools, and the single-use seals to buy.
+picture are the removal order, the tools, the single-use seals to buy, and how to put it back. A job
+can be for one part, or for several.
 
 It's written in Stet, whose pages are experimental. It has no server, and has only been tried in
 Chromium. The picture needs WebGL 2, and the lists work without it.
@@ -17,12 +18,13 @@ Chromium. The picture needs WebGL 2, and the lists work without it.
 - **Choose a part** by clicking it, or in the tree or the search. If it has several copies, replace
   them all, or say which one.
 - **Look around.** Drag to turn, scroll or pinch to zoom, slide Spread, or cut the machine in half.
-- **Walk me through it** takes the parts off one at a time. N and P step, and Escape leaves.
+- **Walk me through it** takes the parts off one at a time, and puts them back. N and P step, and
+  Escape leaves.
 - **All parts** gives each total, with its arithmetic.
 - **Edit** changes the chosen part's shapes, quantity, position and tools, and what it fastens, blocks,
   seals or hides. Choose an assembly to add to it. Changes are saved in the browser, and can be undone.
-- **Share it.** Print the tab that's open, or send the job's address. An address doesn't carry your
-  edits, so for those, download the machine. A file opens as Your own.
+- **Share it.** Print the job, or All parts if that's open, or send the job's address. An address
+  doesn't carry your edits, so for those, download the machine. A file opens as Your own.
 
 ## A repair of several parts
 
@@ -42,7 +44,7 @@ has an entry, choosing a part leaves the job alone.
 are new. A spoiled seal with no step of its own is named in the step that closes its joint.
 
 **Show the whole job** fits every step's part in view, with a balloon for each step, and fades what
-stays on. A printed job has that picture, and all the lists.
+stays on. Choosing a part, or Escape, goes back. A printed job has that picture, and all the lists.
 
 ## Describing a subassembly
 
@@ -95,8 +97,9 @@ that right by hand, and it opens as Your own, like any other file.
 These are proved for every machine that the page accepts. The claims are in site/src/rules, on the
 names in parentheses.
 
-- **Every part gets a job,** which ends with that part. Planning it can't panic or run forever, and
-  its steps are those of the removal order below, in that order. (`plan_job`)
+- **Every part gets a job,** and so does any list of them. Planning it can't panic or run forever. A
+  job on one place ends with that part, and its steps are those of the removal order that the next
+  three rules are about. (`plan_job`)
 - **No step removes a part while something still blocks or fastens it.** That takes in whatever holds
   an assembly round the part, and whatever holds one of a subassembly's parts from outside. (`steps_to`)
 - **A subassembly stays whole unless the chosen part is inside it.** It's lifted out if it's held as a
@@ -110,21 +113,29 @@ names in parentheses.
   the assemblies round it and added over its uses. (`Machine.total`)
 - **A shared fastener is counted once.** What it holds has no bearing on its total, and nothing is in
   a removal order twice. (`Machine.total`, `steps_to`)
-- **Each step has the right count.** To replace all copies, that's every copy in that place. To replace
-  one, it's 1 for the chosen part and each subassembly round it, and otherwise the quantity in one
-  assembly. (`plan_job`)
+- **A job takes off just the pieces that its parts' own jobs would, each once,** and a place has one
+  step. A copy's own job takes that copy, one of each subassembly round it, and every copy there of
+  whatever else is in the way. A part inside a copy that's replaced whole adds nothing. (`plan_job`)
+- **The order of adding makes no difference** to the steps, the tools or what's bought.
+  (`only_the_copies_matter`)
+- **With several parts too, no piece comes off while any copy of a holder is on** in its own copy of
+  that assembly, and no subassembly comes off after it's been opened. (`plan_job`)
 - **A copy that comes off a stack takes those numbered before it too,** in the same step. They're
-  bought only if they're single-use. (`plan_job`)
+  bought only if they're single-use, or listed themselves. (`plan_job`)
 - **No step takes a part out of a subassembly while other copies are stacked over that one.** An
   earlier step has taken the stack off, from its top down to that copy. (`plan_job`)
-- **A copy that's only in the way stays whole, and nothing inside it is bought.** No step or purchase
-  is for more of a part than there are in the copies that have a chosen part in them. (`plan_job`)
+- **A copy with nothing to replace inside stays whole, and nothing inside it is bought.** (`plan_job`)
 - **The tools are just those of the steps' parts,** and each is listed once. (`plan_job`)
 - **A single-use seal is spoiled by the first step that opens its joint,** unless it's off already, and
   by no other. (`plan_job`)
-- **The list to buy is exact.** It has the chosen part and each single-use part that's removed or
-  spoiled, counted once, and nothing else. No count is 0, or more than the machine has. (`plan_job`,
-  `shopping_list`)
+- **The list to buy is exact.** It has the copies being replaced and each single-use piece that's
+  removed or spoiled, none twice, and nothing else. No count is 0, or more than the machine has.
+  (`plan_job`, `shopping_list`)
+- **Putting it back leaves nothing off, and fits each thing bought exactly once.** It's the same steps
+  reversed. A new piece goes in at its own step, or else at the one that spoiled it. (`put_back`)
+- **Adding lists just the copies asked for,** and adding a copy again changes nothing. (`JobList.add`)
+- **After an edit, an entry is kept as it is or dropped,** and never moved to another place or copy.
+  Telling that another part now has its place, and the message, are only tested. (`JobList.carried_to`)
 - **Deleting a part forgets no kind of part that wasn't in it.** (`without`)
 - **The parts to warn of are just those that the deleted one fastened, blocked or hid,** once each.
   Naming them, and showing the warning, are only tested. (`Machine.held_by`)
@@ -134,7 +145,8 @@ say that the lists match the shapes, or that the page asks for the right job and
 
 Whether a design makes sense is checked at run time, by `Machine.new`, for every edit, file and saved
 machine. It's proved that one which passes has no jam, no repeated address and no tie to nowhere. The
-limits on size are only checked there.
+limits on size are only checked there. An entry in an address is checked as it's read, too. It's kept
+only if the machine has that copy, and would write it just so.
 
 These are only tested.
 
@@ -148,13 +160,16 @@ These are only tested.
   without a tool. Which tool a part takes was judged by hand.
 - That a machine is refused only when it's at fault, as when two parts each wait for the other, and
   the reason that's given. rules/model.tests tries generated machines against a slow model that counts
-  every piece, and compares their jobs too.
-- Each step's words, the order of the tools and purchases, the arithmetic beside a total, and the
-  number of parts in an assembly.
+  every piece, and compares their jobs too, on one part and on several, apart and back together.
+- Each step's words, with the copies that they name, the order of the tools and purchases, the
+  arithmetic beside a total, and the number of parts in an assembly.
 - That stacking a machine's copies never gets it refused. The slow model's machines have stacks too.
 - Which other uses of a part are shown.
 - Writing an address as text, and reading it back.
-- Editing, saving, undo, files, rescues, and all that's drawn. Tests read back the lists and the canvas's pixels.
+- That the whole job is in view, with a clear balloon for each step. Every part's job on the page's
+  machines is tried, at a desktop's size and a phone's.
+- Editing, saving, undo, files, rescues, printing, and all that's drawn. Tests read back the lists and
+  the canvas's pixels. The legend's card was only checked by eye.
 
 ## What was decided where the brief is silent
 
@@ -179,6 +194,22 @@ These are only tested.
 - A change is refused if another tab has changed that machine, and this one hasn't shown it yet.
 - An edited machine keeps its own lists until it's restored. So in a fan that was edited before its
   feet were grouped, one foot still takes four screws.
+- An entry for all of a place's copies follows its quantity, and takes over from entries for some of
+  them. Add every use makes one such entry for each place.
+- A dropped entry stays out, even if the edit is undone. An entry is dropped too if its place comes to
+  hold another kind of part, or one with both another name and other shapes, as when the opening of a
+  file is undone.
+- In an address, a part that the page's own machine doesn't have there is known by its name as well, so
+  that it isn't taken for someone else's. Rename it, and an older address drops it.
+- An address grows by about 30 to 50 characters an entry, so a web host may refuse one with hundreds.
+- Only a listed subassembly brings its parts with it. If a file makes a subassembly single-use, and
+  it's lifted out to be opened, then it's bought as well as the part, as in a one-part job.
+- The steps for putting it back are numbered on from the others, and have no balloons of their own.
+- A step on just some copies names them, in a one-part job too. Copies that are only stacked over
+  another are counted apart when one copy is being replaced, and otherwise with the rest.
+- While there's a list, what's being replaced is orange, and a chosen part that isn't is blue.
+- The whole job's balloons shrink only if the picture can't hold them all. A subassembly that's lifted
+  out isn't faded, even where it stays in one piece.
 - A machine has at most 500 parts and assemblies, in 8 levels. A quantity runs from 1 to 99. Ties and
   shapes need no limit.
 
@@ -186,10 +217,10 @@ These are only tested.
 
 | In site/src | |
 |-|-|
-| rules/ | Designs, counting, planning and editing, with no vars or views |
+| rules/ | Designs, counting, lists of parts, planning and editing, with no vars or views |
 | geometry/, scene/ | Shapes as triangles, the exploded layout, the camera and the labels, also with none |
 | samples/ | The made-up machines |
-| state/ | What's chosen, what's saved, and the shortcuts |
+| state/ | What's chosen and listed, what's saved, printing, and the shortcuts |
 | stage/, panels/, editor/ | The views, and the WebGL painter |
 
 The page uses Stet's look, icons, panes, tree_view, data_table, sortable, gestures, undo and uploads,
@@ -198,4 +229,6 @@ and its dialog, toasts, tabs, menus, tooltips, shortcuts and combobox. It leaves
 - **zoomable** pans a flat picture, where a drag here turns a camera. extra/gestures does that.
 - **tree_view's movable** moves one row. A subassembly's list is shared by all its uses, and a part's
   ties and position are measured within it, so they wouldn't survive a move to another.
+- **data_table** and **sortable** aren't used for the list of what's being replaced. It has no
+  columns, and its order doesn't matter.
 - **graphics** needs WebGPU, which a workshop's old laptop may not have.
