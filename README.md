@@ -32,19 +32,34 @@ Chromium. The picture needs WebGL 2, and the lists work without it.
 all its copies throughout the machine. While the list is empty, the job is the chosen part's. Once it
 has an entry, choosing a part leaves the job alone.
 
-- **The job takes off just the pieces that its parts' own jobs would,** each once, in one order. A
-  place has one step. Only the copies with something to replace inside are opened, and where that's
-  just some of them, the steps say which.
+- **The job takes off just the pieces that its parts need off, and the seals that it spoils,** each
+  once, in one order. A place has one step. Only the copies with something to replace inside are
+  opened, and where that's just some of them, the steps say which.
 - **It buys the copies being replaced, and the single-use parts removed or spoiled,** each piece once.
 - **A part inside a copy that's replaced whole comes with it.** It stays listed, and adds nothing.
 - **The address carries the list.** Opening another machine or a file empties it. An entry whose part
   or copy doesn't exist is dropped with a message, and never turns into another part.
 
 **Putting it back** is the removal order reversed, for any job. Each step says how many of its pieces
-are new. A spoiled seal with no step of its own is named in the step that closes its joint.
+are new.
 
 **Show the whole job** fits every step's part in view, with a balloon for each step, and fades what
 stays on. Choosing a part, or Escape, goes back. A printed job has that picture, and all the lists.
+
+## A spoiled seal
+
+**A single-use seal that a job spoils comes off straight after the step that spoils it,** so a job may
+end with a seal. Its step counts the spoiled copies, and its tools join the job's. It isn't marked as
+being replaced, unless you chose or added it. The new seal goes in at that step's reverse.
+
+- **Seals that one step spoils** follow it in the order of the parts tree.
+- **A seal that has a step already** keeps it where it is, and that counts the spoiled copies too.
+- **Nothing else gains a step,** the other steps keep their order, and the list to buy is the same.
+
+**A seal that's still held waits, or stays on.** No step removes a part while it's blocked, fastened or
+hidden, and that comes first. So such a seal comes off straight after the step that frees it. If none
+does, it's still bought, and the new one is named in the step that closes its joint. Add the seal to
+the job to get the steps that free it. No job on the page's own machines leaves a spoiled seal on.
 
 ## Describing a subassembly
 
