@@ -89,7 +89,7 @@ test "a part that's made to block another joins its job" {
   edit_part(tab, "terminal box")
   tie(tab, "Blocks", "Rotor › Rear bearing")
   show_job(tab, "front bearing")
-  expect instructions(tab).size == 16 and instructions(tab).has("Lift off Terminal box whole")
+  expect instructions(tab).size == 17 and instructions(tab).has("Lift off Terminal box whole")
   edit_part(tab, "rear bearing")
   expect tab.texts(css(".holders")) == ["It's held by Terminal box, Rear shield"]
 }

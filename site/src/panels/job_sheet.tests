@@ -13,15 +13,15 @@ test "the page opens on the job of replacing the pump's front bearing" {
   tab = open_tab("/")
   expect chosen(tab) == "Front bearing"
   expect instructions(tab) == [
-    "Undo 6 × Casing bolt", "Lift off Casing whole", "Undo Impeller locknut", "Remove Impeller",
-    "Remove Shaft key", "Remove Mechanical seal",
+    "Undo 6 × Casing bolt", "Lift off Casing whole", "Remove Casing gasket",
+    "Undo Impeller locknut", "Remove Impeller", "Remove Shaft key", "Remove Mechanical seal",
     "Undo 3 × Cowl screw", "Remove Fan cowl", "Undo Fan circlip", "Remove Cooling fan",
     "Undo 4 × Tie bolt", "Remove Rear shield", "Lift out Rotor to open", "Undo Bearing circlip",
     "Remove Front bearing",
   ]
   expect tools(tab) == [
-    "13 mm wrench", "Soft mallet", "24 mm socket", "Two-jaw puller", "Pliers", "Seal pick",
-    "PH2 screwdriver", "Circlip pliers", "8 mm wrench", "Bearing puller",
+    "13 mm wrench", "Soft mallet", "Scraper", "24 mm socket", "Two-jaw puller", "Pliers",
+    "Seal pick", "PH2 screwdriver", "Circlip pliers", "8 mm wrench", "Bearing puller",
   ]
 
   // The crush washer and the lid gasket stay in subassemblies that aren't opened.
@@ -35,13 +35,14 @@ test "the page opens on the job of replacing the pump's front bearing" {
 
 test "each step gives its tool, its reason and what it spoils" {
   notes = open_tab("/").texts(css(".steps .notes"))
-  expect notes[..3] == [
+  expect notes[..4] == [
     "13 mm wrench Fastens Casing.",
     "Soft mallet Blocks Impeller locknut. Spoils Casing gasket.",
+    "Scraper It's spoiled. Don't reuse it.",
     "24 mm socket Fastens Impeller. Don't reuse it.",
   ]
-  expect notes[12] == "Carry on with it at the bench."
-  expect notes[14] == "Bearing puller This is the one to replace."
+  expect notes[13] == "Carry on with it at the bench."
+  expect notes[15] == "Bearing puller This is the one to replace."
 }
 
 test "a part's other uses are counted, and lead to them" {
@@ -69,7 +70,8 @@ test "replacing every copy multiplies the job" {
 test "the tree chooses a subassembly, or the whole machine, which has no job" {
   tab = open_tab("/")
   tab.click(role(:treeitem, "Casing"))
-  expect instructions(tab) == ["Undo 6 × Casing bolt", "Lift off Casing whole"]
+  expect instructions(tab)
+    == ["Undo 6 × Casing bolt", "Lift off Casing whole", "Remove Casing gasket"]
   expect tab.texts(css(".about")) == ["An assembly of 4 parts"]
   tab.click(role(:treeitem, "Water pump"))
   expect instructions(tab).is_empty() and tab.has_text(css(".details"), "Choose a part")
@@ -169,13 +171,35 @@ test "each of the fan's feet takes just its own screw" {
 
 test "the impeller goes back new, and so does the gasket that its casing spoiled" {
   tab = open_tab("/?part=impeller")
-  expect instructions(tab).size == 4 and tools(tab).size == 4 and purchases(tab).size == 3
+  expect instructions(tab) == [
+    "Undo 6 × Casing bolt", "Lift off Casing whole", "Remove Casing gasket",
+    "Undo Impeller locknut", "Remove Impeller",
+  ]
+  expect tools(tab) == ["13 mm wrench", "Soft mallet", "Scraper", "24 mm socket", "Two-jaw puller"]
+  expect purchases(tab) == [
+    "1 × Impeller",
+    "1 × Casing gasket 128 × 146 mm single use",
+    "1 × Impeller locknut M16 nylon insert single use",
+  ]
   expect fittings(tab) == [
     "Fit Impeller Two-jaw puller It's new.",
     "Fit Impeller locknut 24 mm socket It's new.",
-    "Fit Casing Soft mallet It isn't new. Fit a new Casing gasket with it.",
+    "Fit Casing gasket Scraper It's new.",
+    "Fit Casing Soft mallet It isn't new.",
     "Fit 6 × Casing bolt 13 mm wrench None of them is new.",
   ]
+}
+
+test "the lid's job ends with its gasket, which isn't marked as the one to replace" {
+  tab = open_tab("/?part=motor/terminal-box/lid")
+  expect tab.texts(css(".steps .words")) == [
+    "Undo 4 × Lid screw PH2 screwdriver Fastens Lid.",
+    "Remove Lid This is the one to replace. Spoils Lid gasket.",
+    "Remove Lid gasket It's spoiled. Don't reuse it.",
+  ]
+  expect tools(tab) == ["PH2 screwdriver"]
+  expect tab.texts(css(".replaces .instruction")) == ["Remove Lid", "Fit Lid"]
+  expect fittings(tab)[..2] == ["Fit Lid gasket It's new.", "Fit Lid It's new."]
 }
 
 test "a new seal with a step of its own isn't named again when its joint is closed" {
@@ -183,7 +207,8 @@ test "a new seal with a step of its own isn't named again when its joint is clos
   add_to_job(tab, ["impeller", "casing bolt", "casing gasket", "drain plug"])
   expect fittings(tab)[2..] == [
     "Fit Casing gasket Scraper It's new.",
-    "Fit Drain plug 17 mm wrench It's new. Fit a new Crush washer with it.",
+    "Fit Crush washer It's new.",
+    "Fit Drain plug 17 mm wrench It's new.",
     "Fit Casing Soft mallet It isn't new.",
     "Fit 6 × Casing bolt 13 mm wrench 1 of them is new: Casing bolt 1.",
   ]

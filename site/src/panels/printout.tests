@@ -39,17 +39,25 @@ test "a printed job has the whole job's picture and all the lists, whatever is o
 
   before = tab.screen()
   tab.set_printing(true)
-  expect tab.texts(css(".job-balloons text")) == List.filled_by(16, at => "{at + 1}")
-  expect [12, 15, 16].map(number => points_at_orange(tab, number)) == [false, true, true]
+  expect tab.texts(css(".job-balloons text")) == List.filled_by(17, at => "{at + 1}")
+  expect [13, 16, 17].map(number => points_at_orange(tab, number)) == [false, true, true]
   expect [entries(tab), tools(tab), purchases(tab), instructions(tab), fittings(tab)].map(
     list => list.size
-  ) == [2, 10, 4, 16, 16]
+  ) == [2, 11, 4, 17, 17]
   expect tab.texts(css("h2")) == ["Water pump"]
   expect not ["Add to job", "Clear the list", "Delete from Terminal box"].any(
     name => tab.is_visible(name)
   )
   tab.set_printing(false)
   expect tab.screen() == before
+}
+
+test "the lid's printed job has a balloon and a step for its gasket" {
+  set_time_limit(120s)
+  tab = open_at("/?part=motor/terminal-box/lid")
+  tab.set_printing(true)
+  expect tab.texts(css(".job-balloons text")) == ["1", "2", "3"]
+  expect instructions(tab) == ["Undo 4 × Lid screw", "Remove Lid", "Remove Lid gasket"]
 }
 
 test "what's being typed in Edit is in the printed job" {

@@ -10,13 +10,23 @@ import ./job_spec {
 import ./link { Link }
 import ./machine { Machine }
 import ./places { Place, quantity_in_machine }
+import ./spoiled_seals { with_spoiled_seals }
 import ./teardown { lifts_before_opening, obstacle_comes_first }
 
 part proofs/job
 
 // `pieces` has each copy of the place that comes off. `breaks` has the single-use seals that were
-// sound until this step pulled them away.
-pub data Step { place: Place, pieces: List<Instance>, breaks: List<Instance> }
+// sound until this step pulled them away. `spoiled` has those of the pieces that only come off
+// because the job spoils them.
+pub data Step {
+  place: Place,
+  pieces: List<Instance>,
+  breaks: List<Instance>,
+  spoiled: List<Instance> = [],
+}
+
+// Whether the job needs this step to reach its parts, and not just to take off a spoiled seal.
+pub fn Step.is_needed(self) -> Bool { @spoiled.size < @pieces.size }
 
 // `replaced` has the copies that the job is for, apart from those that come with another.
 // `purchases` has how many of each item are among the pieces that are `bought`.
@@ -128,7 +138,8 @@ pub fn plan_job(machine: Machine, wanted: [Instance]) -> Job {
   units = machine.teardown.in_order(addresses_of(taken))
   proof takes_what_is_at_hand(machine, replaced, taken)
   single_use = single_use_among(machine, pieces)
-  (steps, spent) = steps_for(machine, single_use, units, taken)
+  (needed, spent) = steps_for(machine, single_use, units, taken)
+  steps = with_spoiled_seals(machine, pieces, needed)
   bought = pieces_to_buy(machine, pieces, replaced, single_use.filter(piece => spent.has(piece)))
 
   // These carry what's true of each part's own job over to the steps as they were joined.
@@ -312,7 +323,7 @@ fn step_for(
   Step { place: machine.place(unit), pieces, breaks }
 }
 
-fn seals_parted_by(machine: Machine, unit: Address) -> Set<Address> {
+pub fn seals_parted_by(machine: Machine, unit: Address) -> Set<Address> {
   claim every seal: Address { result.has(seal) == opens_joint(machine, unit, seal) }
 
   parted = machine.teardown.links.filter(link => link.bond == :seals and link.is_parted_by(unit))

@@ -18,23 +18,25 @@ fn Job.listed_purchases(self) -> Text {
 test "to reach one copy, only one of each subassembly is opened" {
   job = job_for("head/valve/stem", :one_copy)
   expect job.listed_steps()
-    == "4 bolt, 1 cover, 1 head, 5 head/bolt, 1 head/valve, 2 head/valve/ring, 1 head/valve/stem"
+    == "4 bolt, 1 cover, 1 gasket, 1 head, 5 head/bolt, 1 head/valve, 2 head/valve/ring, "
+      + "1 head/valve/stem"
   expect job.listed_purchases() == "1 gasket, 2 ring, 1 stem"
-  expect job.tools == ["Wrench", "Hoist", "Pick"]
+  expect job.tools == ["Wrench", "Scraper", "Hoist", "Pick"]
 }
 
 test "to reach every copy, the quantities multiply" {
   job = job_for("head/valve/stem", :all_copies)
   expect job.listed_steps()
-    == "4 bolt, 1 cover, 2 head, 10 head/bolt, 6 head/valve, 12 head/valve/ring, 6 head/valve/stem"
+    == "4 bolt, 1 cover, 1 gasket, 2 head, 10 head/bolt, 6 head/valve, 12 head/valve/ring, "
+      + "6 head/valve/stem"
   expect job.listed_purchases() == "1 gasket, 12 ring, 6 stem"
 }
 
 test "a subassembly that's lifted whole keeps its seals, and needs none of their tools" {
   job = job_for("piston", :one_copy)
-  expect job.listed_steps() == "4 bolt, 1 cover, 2 head, 1 piston"
+  expect job.listed_steps() == "4 bolt, 1 cover, 1 gasket, 2 head, 1 piston"
   expect job.listed_purchases() == "1 gasket, 1 piston"
-  expect job.tools == ["Wrench", "Hoist"]
+  expect job.tools == ["Wrench", "Scraper", "Hoist"]
 }
 
 test "a seal is bought if its joint is opened, though it isn't in the way" {
@@ -61,11 +63,11 @@ test "a seal is spoiled by one step at most, and not after it has been removed" 
 test "spoiled seals multiply as removed ones do" {
   var design = engine()
   design.items["valve"].slots[0].ties.retain(tie => tie.bond == :seals)
-  (scope, expected) =
-    each((Scope.one_copy, "2 ring, 1 stem"), (Scope.all_copies, "12 ring, 6 stem"))
+  (scope, rings, stems) = each((Scope.one_copy, 2, 1), (Scope.all_copies, 12, 6))
   job = job_at(Machine(design), read_address("head/valve/stem"), scope)
-  expect not job.listed_steps().contains("ring")
-  expect job.listed_purchases() == "1 gasket, {expected}"
+  expect job.listed_steps()
+    .ends_with("head/valve, {stems} head/valve/stem, {rings} head/valve/ring")
+  expect job.listed_purchases() == "1 gasket, {rings} ring, {stems} stem"
 }
 
 test "a copy that's stacked over the chosen one is bought only if it's single-use" {
@@ -76,6 +78,6 @@ test "a copy that's stacked over the chosen one is bought only if it's single-us
   target = read_address("head/valve/ring")
   job = plan_job(Machine(design), [Instance { address: target, copies: [1, 2, 1] }])
   expect job.listed_purchases() == expected
-  expect job.steps[4..].map(step => instruction(job, step))
+  expect job.steps[5..].map(step => instruction(job, step))
     == ["Lift out Valve to open", "Remove Ring, after the 1 stacked over it"]
 }

@@ -5,7 +5,7 @@ import ./design { Bond, Design, Exit, Item, Seat, Tie }
 import ./drafting { assembly, slot }
 import ./flaw { Flaw }
 import ./instance { Choice, Instance, Scope }
-import ./job { plan_job }
+import ./job { Job, plan_job }
 import ./machine { Machine }
 import ./places { Place }
 import ./refit { put_back }
@@ -29,6 +29,8 @@ data Piece {
   chosen: List<Int> = [],
   is_in_chosen: Bool = true,
   is_stacked: Bool = false,
+  is_single_use: Bool = false,
+  has_members: Bool = true,
 }
 
 data Hold { from: Text, bond: Bond, to: Text }
@@ -58,7 +60,18 @@ fn Model.lay_out(edit self, design: Design, picks: [u8], piece: Piece) {
     is_stacked = member.quantity > 1 and member.seat.pitch != 0.0 and member.seat.exit != :outward
     for number in 0..member.quantity {
       copies = piece.copies + [number]
-      inner = Piece { path, item: member.item, number, copies, chosen, is_in_chosen, is_stacked }
+      inner = Piece {
+        path,
+        item: member.item,
+        number,
+        copies,
+        chosen,
+        is_in_chosen,
+        is_stacked,
+        is_single_use: design.items[member.item].is_single_use,
+        has_members: not design.items[member.item].slots.is_empty(),
+      }
+
       @lay_out(design, picks, inner)
     }
   }
@@ -97,7 +110,14 @@ fn Model.all_before(self, unit: Str) -> List<Text> {
   found
 }
 
-fn design_from(members: [Member], knots: [Knot], rows: [Row], is_inner_single_use: Bool) -> Design {
+// The `seals` are knots whose holders are picked from the single-use parts.
+fn design_from(
+  members: [Member],
+  knots: [Knot],
+  rows: [Row],
+  is_inner_single_use: Bool,
+  seals: [Knot] = [],
+) -> Design {
   var design = Design {
     items: Map.of_pairs([
       ("machine", assembly("Machine", [slot("outer", quantity: 2), slot("ring")])),
@@ -122,8 +142,10 @@ fn design_from(members: [Member], knots: [Knot], rows: [Row], is_inner_single_us
   }
 
   targets = model_of(design).targets()
-  for knot in knots.first_items(10) {
-    from = targets[knot.holder % targets.size].path
+  single_use = targets.filter(piece => piece.is_single_use)
+  ties = knots.first_items(10).map(knot => (targets[knot.holder % targets.size].path, knot))
+    + seals.first_items(10).map(knot => (single_use[knot.holder % single_use.size].path, knot))
+  for (from, knot) in ties {
     id = read_address(from).last() else panic("only the whole machine has no id")
     parent = from[..from.size - id.size - 1]
     near = targets.filter(
@@ -147,7 +169,7 @@ fn check_job(machine: Machine, model: Model, target: Piece, scope: Scope) {
   address = read_address(target.path)
   choice = Choice { instance: Instance { address, copies: target.chosen }, scope }
   job = plan_job(machine, choice.instances(machine))
-  units = job.steps.map(step => path_of(step.place))
+  units = job.steps.filter(step => step.is_needed()).map(step => path_of(step.place))
   expect units.sorted() == (model.all_before(target.path) + [target.path]).sorted()
 
   reached = model.pieces.filter(piece => scope == :all_copies or piece.is_in_chosen)
@@ -161,9 +183,11 @@ fn check_job(machine: Machine, model: Model, target: Piece, scope: Scope) {
     is_over and units.has(piece.path) and not removed.has(piece)
   })
 
+  _ = check_steps(model, job, removed + covers)
   for at, step in job.steps {
-    unit = units[at]
-    expect model.in_the_way(unit).all(earlier => units[..at].has(earlier))
+    unit = path_of(step.place)
+    position = units.find(unit) else continue
+    expect model.in_the_way(unit).all(earlier => units[..position].has(earlier))
     count = removed.count(piece => piece.path == unit)
     over = covers.count(piece => piece.path == unit)
     expect step.pieces.size == count + over
@@ -267,6 +291,79 @@ fn are_same(pieces: [Instance], expected: [Piece]) -> Bool {
   pieces.size == expected.size and expected.all(piece => pieces.has(piece.instance()))
 }
 
+// The single-use pieces that are removed or spoiled by taking some pieces `off`.
+fn Model.spent_by(self, off: [Piece]) -> List<Piece> {
+  @pieces[1..].filter(
+    seal => seal.is_single_use and off.any(piece => piece == seal or @is_pulled_from(seal, piece))
+  )
+}
+
+// The parts that are still in a spoiled seal's way, once some pieces have `gone`.
+fn Model.still_holding(self, seal: Piece, gone: [Piece]) -> List<Piece> {
+  @pieces_in_the_way(seal).flat_map(unit => @pieces.filter(part => {
+    unit.contains(part)
+      and not part.has_members
+      and not part.path.starts_with(seal.path)
+      and not gone.any(lump => unit.contains(lump) and lump.contains(part))
+  }))
+}
+
+fn Model.is_free(self, seal: Piece, gone: [Piece], spent: [Piece]) -> Bool {
+  @still_holding(seal, gone).is_empty()
+    and @spent_by([seal]).all(other => other == seal or spent.has(other))
+}
+
+// The pieces of each step, given those of the steps that are `needed` to reach the job's parts.
+fn Model.steps_with_seals(self, needed: [List<Piece>]) -> List<List<Piece>> {
+  removed = needed.flat_map(step => step)
+  spoiled = @spent_by(removed).filter(seal => not removed.has(seal))
+  paths = Set.of(@pieces.map(piece => piece.path)).keys()
+  var steps = List<List<Piece>>()
+  for at, step in needed {
+    spent = @spent_by(needed[..at + 1].flat_map(done => done))
+    steps.push(step)
+    loop {
+      gone = steps.flat_map(done => done)
+      ready = paths.map(path => {
+        copies = spoiled.filter(seal => seal.path == path)
+        is_barred = removed.any(piece => piece.path == path)
+          or gone.any(piece => piece.path.starts_with(path))
+          or copies.any(seal => not spent.has(seal))
+        copies.filter(seal => not is_barred and @is_free(seal, gone, spent))
+      })
+
+      steps.push(ready.first_where(seals => not seals.is_empty()) else break)
+    }
+  }
+
+  steps
+}
+
+// Checks each step, given the pieces that are `needed` off. Returns all that come off.
+fn check_steps(model: Model, job: Job, needed: [Piece]) -> List<Piece> {
+  by_step = job.steps.map(step => needed.filter(piece => piece.path == path_of(step.place)))
+  expected = model.steps_with_seals(by_step.filter(pieces => not pieces.is_empty()))
+  expect job.steps.size == expected.size
+  var gone = List<Piece>()
+  for at, step in job.steps {
+    moved = expected[at]
+    expect are_same(step.pieces, moved)
+    expect are_same(step.spoiled, moved.filter(piece => not needed.has(piece)))
+    for piece in moved {
+      over = model.pieces_in_the_way(piece).filter(other => other.path == piece.path)
+      expect over.all(other => moved.has(other))
+      expect not gone.any(earlier => piece.contains(earlier))
+    }
+
+    gone.append(moved)
+  }
+
+  expect needed.all(piece => gone.has(piece)) and model.spent_by(gone) == model.spent_by(needed)
+  expect job.steps.size == Set.of(gone.map(piece => piece.path)).size
+  expect Set.of(job.tools) == Set.of(job.steps.flat_map(step => step.place.item.tools))
+  gone
+}
+
 test "a job on several parts is the model's, whichever is added first" (
   members: List<Member>,
   knots: List<Knot>,
@@ -275,7 +372,26 @@ test "a job on several parts is the model's, whichever is added first" (
   is_inner_single_use: Bool,
 ) {
   set_time_limit(120s)
-  design = design_from(members, knots, rows, is_inner_single_use)
+  check_repair(design_from(members, knots, rows, is_inner_single_use), picks)
+}
+
+test "so is one on a machine that's full of seals" (
+  members: List<Member>,
+  knots: List<Knot>,
+  seals: List<Knot>,
+  rows: List<Row>,
+  picks: List<u8>,
+  is_inner_single_use: Bool,
+) {
+  set_time_limit(120s)
+  sealing = seals.map(knot => Knot { ..knot, bond: :seals })
+  check_repair(
+    design_from(members, knots.first_items(4), rows, is_inner_single_use, sealing),
+    picks,
+  )
+}
+
+fn check_repair(design: Design, picks: [u8]) {
   machine = Machine(design) catch :jammed(_) { return }
   model = model_of(design)
   wanted = picks.first_items(8).map(pick => model.pieces[1 + pick % (model.pieces.size - 1)])
@@ -285,17 +401,14 @@ test "a job on several parts is the model's, whichever is added first" (
   goals = model.pieces.filter(
     piece => wanted.has(piece) and wanted.all(other => other == piece or not other.contains(piece))
   )
-  removed = model.pieces_off_for(goals)
-  expect are_same(job.steps.flat_map(step => step.pieces), removed)
-  expect job.steps.size == Set.of(removed.map(piece => piece.path)).size
+  needed = model.pieces_off_for(goals)
+  removed = check_steps(model, job, needed)
 
   var gone = List<Piece>()
   for at, step in job.steps {
     moved = removed.filter(piece => piece.path == path_of(step.place))
-    expect are_same(step.pieces, moved)
-    for piece in moved {
+    for piece in moved.filter(piece => needed.has(piece)) {
       expect model.pieces_in_the_way(piece).all(other => gone.has(other) or moved.has(other))
-      expect not gone.any(earlier => piece.contains(earlier))
     }
 
     opened = moved.count(piece => goals.any(goal => goal != piece and piece.contains(goal)))
@@ -304,12 +417,13 @@ test "a job on several parts is the model's, whichever is added first" (
     expect reason.contains("Open just") == (0 < opened < moved.size and goals.size > 1)
     expect reason.contains("eplace") == moved.any(piece => goals.has(piece))
       and not reason.is_empty()
+    expect reason.contains("spoiled") == moved.any(piece => not needed.has(piece))
     expect (which_copies(machine, step) is none) == (moved.size == step.place.count)
     gone.append(moved)
   }
 
   bought = model.pieces[1..].filter(piece => {
-    is_spent = removed.any(other => other == piece or model.is_pulled_from(piece, other))
+    is_spent = needed.any(other => other == piece or model.is_pulled_from(piece, other))
     goals.has(piece) or (is_spent and design.items[piece.item].is_single_use)
   })
 
@@ -324,6 +438,7 @@ test "a job on several parts is the model's, whichever is added first" (
 
     // Nothing goes back in the way of a piece that's still off.
     expect gone.all(piece => not model.pieces_in_the_way(piece).any(other => fitted.has(other)))
+    expect gone.all(piece => model.still_holding(piece, gone).is_empty())
     closed = bought.filter(seal => {
       fitted.any(piece => model.is_pulled_from(seal, piece))
         and not gone.any(piece => model.is_pulled_from(seal, piece))

@@ -129,6 +129,7 @@ pub fn purpose(machine: Machine, job: Job, at: Int) -> Text {
   step = job.steps[at]
   reasons = [
     what_is_replaced(machine, job, step),
+    what_is_spoiled(step),
     why_lifted_out(machine, job, step),
     what_it_holds(machine, step, job.steps[at + 1..]),
   ]
@@ -137,7 +138,9 @@ pub fn purpose(machine: Machine, job: Job, at: Int) -> Text {
 
 fn what_it_holds(machine: Machine, step: Step, later: [Step]) -> Text? {
   links = machine.teardown.links.filter(link => link.from == step.place.address)
-  next = try later.first_where(other => links.any(link => link.holds(other.place.address)))
+  next = try later.first_where(
+    other => other.is_needed() and links.any(link => link.holds(other.place.address))
+  )
   is_fastened = links.any(link => link.bond == :fastens and link.holds(next.place.address))
   "{if is_fastened { "Fastens" } else { "Blocks" }} {next.place.name()}."
 }
@@ -151,6 +154,11 @@ fn what_is_replaced(machine: Machine, job: Job, step: Step) -> Text? {
 
   if replaced.size == job.replaced.size { return "This is the one to replace." }
   if replaced.size == 1 { "Replace it." } else { "Replace them." }
+}
+
+fn what_is_spoiled(step: Step) -> Text? {
+  if step.spoiled.is_empty() { return none }
+  if step.spoiled.size == 1 { "It's spoiled." } else { "They're spoiled." }
 }
 
 fn why_lifted_out(machine: Machine, job: Job, step: Step) -> Text? {

@@ -52,7 +52,7 @@ test "a stack's step says which copies are replaced, which are opened, and that 
 
 test "copies are named by the largest units that have them all" {
   valves: List<(Text, List<Int>)> = [0, 1, 2].map(valve => ("head/valve/stem", [1, valve, 0]))
-  expect words_for(engine(), valves + [("head/valve/ring", [0, 2, 1])])[3..] == [
+  expect words_for(engine(), valves + [("head/valve/ring", [0, 2, 1])])[4..] == [
     "Undo 10 × Valve bolt |  | Fastens Valve.",
     "Lift out 4 × Valve to open | Just Head 1 › Valve 3, Head 2 › Valve 1, Head 2 › Valve 2 and "
       + "Head 2 › Valve 3. | Carry on with it at the bench.",

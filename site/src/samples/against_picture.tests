@@ -7,6 +7,7 @@ import ../rules/fixtures { job_at, stages }
 import ../rules/instance { Choice, Instance }
 import ../rules/job { Step, plan_job }
 import ../rules/machine { Machine }
+import ../scene/scene { way_out }
 import ./clearance { Surroundings, belongs_to, survey }
 import ./samples { Sample }
 
@@ -36,8 +37,8 @@ fn unseen_needs(sample: Sample) -> List<(Text, Text)> {
   }
 }
 
-// One of the copies that a step takes off.
-data Move { step: Step, unit: Instance }
+// One of the copies that a step takes off. It takes the way out of the unit that's `leaving`.
+data Move { step: Step, unit: Instance, leaving: Instance }
 
 data Walk {
   sample: Sample,
@@ -49,7 +50,14 @@ data Walk {
 
 fn moves_for(machine: Machine, choice: Choice) -> List<Move> {
   job = plan_job(machine, choice.instances(machine))
-  job.steps.flat_map(step => step.pieces.map(unit => Move { step, unit }))
+  var moves = List<Move>(), gone = Set<Address>()
+  for step in job.steps {
+    depth = way_out(machine, step, gone).size
+    moves.append(step.pieces.map(unit => Move { step, unit, leaving: unit.outer(depth) }))
+    gone.add(step.place.address)
+  }
+
+  moves
 }
 
 fn Walk.unit(self, at: Int) -> Instance { @moves[at].unit }
@@ -57,7 +65,7 @@ fn Walk.unit(self, at: Int) -> Instance { @moves[at].unit }
 // What a move's unit would hit, if no subassembly had been carried to the bench.
 fn Walk.obstacles(self, at: Int) -> List<Instance> {
   gone = @moves[..at].map(move => move.unit).filter(unit => not belongs_to(@unit(at), unit))
-  @around[@unit(at)].in_path.filter(part => not gone.any(unit => belongs_to(part, unit)))
+  @around[@moves[at].leaving].in_path.filter(part => not gone.any(unit => belongs_to(part, unit)))
 }
 
 // Returns what `check` finds wrong with any move of any job, whichever copies are chosen.
@@ -84,7 +92,10 @@ fn complaints(sample: Sample, design: Design, check: fn(Walk, Int) -> List<Text>
   found
 }
 
+fn Walk.is_spoiled(self, at: Int) -> Bool { @moves.any(move => move.step.breaks.has(@unit(at))) }
+
 fn Walk.makes_way(self, at: Int, later: Int) -> Bool {
+  if @moves[later].step.spoiled.has(@unit(later)) { return false }
   (unit, next) = (@unit(at), @unit(later))
   for (first, second) in unseen_needs(@sample) {
     if read_address(first) == unit.address and read_address(second) == next.address { return true }
@@ -100,6 +111,7 @@ fn Walk.makes_way(self, at: Int, later: Int) -> Bool {
 fn waste(walk: Walk, at: Int) -> List<Text> {
   (step, chosen) = (walk.moves[at].step, walk.choice.instance)
   var is_needed = walk.unit(at) == chosen
+    or (step.spoiled.has(walk.unit(at)) and walk.is_spoiled(at))
     or (walk.choice.scope == :all_copies and step.place.address == chosen.address)
   for later in at + 1..walk.moves.size { is_needed = is_needed or walk.makes_way(at, later) }
   if not is_needed { return ["isn't in the way"] }

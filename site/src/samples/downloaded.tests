@@ -5,10 +5,11 @@ import test_tabs { open_tab }
 import ../helpers { NoGraphics, instructions }
 import ../rules/address { write_address }
 import ../rules/design { Design }
+import ../rules/fixtures { job_at }
 import ../rules/machine { Machine }
 import ../stage/painter { Graphics }
 import ./samples { Sample }
-import ./sheets { sheet }
+import ./sheets { counted_names, sheet_of }
 
 const files = embed "downloaded/"
 
@@ -21,10 +22,13 @@ fn downloaded(sample: Sample) -> Machine {
   Machine(json.decode_strict<Design>(file("{sample.name}.json")))
 }
 
+// The first version gave a spoiled seal no step, so those steps and their tools are left out.
 fn jobs(machine: Machine) -> List<Text> {
   machine.places[1..].map(place => {
-    job = sheet(machine, write_address(place.address))
-    "{job.steps} | {job.tools} | {job.buy}"
+    job = job_at(machine, place.address)
+    needed = job.steps.filter(step => step.is_needed())
+    tools = Set.of(needed.flat_map(step => step.place.item.tools)).map(tool => "{tool}")
+    "{counted_names(needed)} | {tools.join(", ")} | {sheet_of(machine, job).buy}"
   })
 }
 
@@ -45,14 +49,23 @@ test "a machine that was downloaded earlier keeps every job that it had" {
   expect jobs(downloaded(sample)).join("\n") == file("{sample.name}-jobs.txt").trim()
 }
 
+test "a machine that was downloaded earlier has every seal that it spoils taken off" {
+  machine = downloaded(each(Sample.pump, Sample.hub, Sample.fan))
+  for place in machine.places[1..] {
+    steps = job_at(machine, place.address).steps
+    removed = steps.flat_map(step => step.pieces)
+    expect steps.flat_map(step => step.breaks).all(seal => removed.has(seal))
+  }
+}
+
 test "a pump that was saved earlier keeps its jobs until the original is restored"
     with test_tabs, Graphics = NoGraphics {} {
   tab = open_tab("/?part=motor/terminal-box/lid")
   tab.store(:local, "machines", `{"designs": {"pump": ` + file("pump.json") + "}}")
   tab.reload()
-  expect instructions(tab).size == 10
+  expect instructions(tab).size == 12
   for button in ["More", "Restore the original", "Restore"] { tab.click(button) }
-  expect instructions(tab) == ["Undo 4 × Lid screw", "Remove Lid"]
+  expect instructions(tab) == ["Undo 4 × Lid screw", "Remove Lid", "Remove Lid gasket"]
 }
 
 test "each sample has the parts that it had, and as many of each" {

@@ -9,8 +9,8 @@ const back = "Swing knob, Cowl screw, Cowl"
 test "the gearbox is reached from the back, with the guards and the blades on" {
   expect job("motor/gearbox").steps == "{back}, Gearbox"
   expect job("motor/gearbox/planet/washer") == Sheet {
-    steps: "{back}, 3 × Cover screw, Gear cover, Thrust washer",
-    tools: "Pliers, PH2 screwdriver, Tweezers",
+    steps: "{back}, 3 × Cover screw, Gear cover, Gearbox gasket, Thrust washer",
+    tools: "Pliers, PH2 screwdriver, Scraper, Tweezers",
     buy: "1 Thrust washer, 1 Gearbox gasket",
   }
 }
@@ -27,4 +27,12 @@ test "the column and the gear case take the keys that their subassemblies do" {
 
 test "the feet come off the column whole, each with its screw" {
   expect job("stand/column").steps == "4 × Foot, Column and base"
+}
+
+test "the gearbox's gasket is scraped off on the way to the sun gear" {
+  expect job("motor/gearbox/sun") == Sheet {
+    steps: "{back}, 3 × Cover screw, Gear cover, Gearbox gasket, 3 × Planet, Sun gear",
+    tools: "Pliers, PH2 screwdriver, Scraper, Tweezers",
+    buy: "1 Sun gear, 1 Gearbox gasket",
+  }
 }

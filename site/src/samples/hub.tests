@@ -20,7 +20,7 @@ test "the right bearing needs the axle out, but not the disc or the dust seal" {
 test "the dust seal and the left bearing come out through the middle of the disc" {
   expect job("dust-seal").steps == "Left end cap, Dust seal"
   expect job("shell/left-bearing").steps
-    == "Left end cap, Dust seal, {drive_side}, Axle, Left bearing"
+    == "Left end cap, Dust seal, {drive_side}, Freehub seal, Axle, Left bearing"
 }
 
 test "the outer sprockets and the freehub's circlip are reached with the freehub on" {
@@ -30,7 +30,7 @@ test "the outer sprockets and the freehub's circlip are reached with the freehub
 }
 
 test "the pawls are inside the shell, so the freehub is lifted out for them" {
-  expect job("freehub/pawl-set/pawl").steps == "{drive_side}, Pawl clip, Pawl"
+  expect job("freehub/pawl-set/pawl").steps == "{drive_side}, Freehub seal, Pawl clip, Pawl"
 }
 
 test "the left O-ring comes off with its cap, and is then picked out" {
@@ -42,8 +42,8 @@ test "the left O-ring comes off with its cap, and is then picked out" {
 }
 
 test "a cap takes the cone wrench on either side" {
-  expect job("left-cap/cap").tools == "17 mm cone wrench"
-  expect job("right-cap/cap").tools == "Lockring tool, Chain whip, 17 mm cone wrench"
+  expect job("left-cap/cap").tools == "17 mm cone wrench, Seal pick"
+  expect job("right-cap/cap").tools == "Lockring tool, Chain whip, 17 mm cone wrench, Seal pick"
 }
 
 test "the cassette has to be held while its lockring is undone" {

@@ -3,12 +3,17 @@ import ./sheets { Sheet, sheet }
 
 fn job(address: Str) -> Sheet { sheet(Machine(pump()), address) }
 
-const wet_end = "6 × Casing bolt, Casing, Impeller locknut, Impeller, Shaft key, Mechanical seal"
+const wet_end =
+  "6 × Casing bolt, Casing, Casing gasket, Impeller locknut, Impeller, Shaft key, Mechanical seal"
+
 const fan_end = "3 × Cowl screw, Fan cowl, Fan circlip, Cooling fan"
 
 test "the lid is under four screws and nothing else" {
-  expect job("motor/terminal-box/lid")
-    == Sheet { steps: "4 × Lid screw, Lid", tools: "PH2 screwdriver", buy: "1 Lid, 1 Lid gasket" }
+  expect job("motor/terminal-box/lid") == Sheet {
+    steps: "4 × Lid screw, Lid, Lid gasket",
+    tools: "PH2 screwdriver",
+    buy: "1 Lid, 1 Lid gasket",
+  }
 }
 
 test "the cooling fan is reached from the back" {
@@ -30,7 +35,7 @@ test "what's on the outside is replaced with the motor, the casing and the base 
     ("motor/screw", "Cowl screw"),
     ("motor/cowl", "3 × Cowl screw, Fan cowl"),
     ("motor/circlip", "3 × Cowl screw, Fan cowl, Fan circlip"),
-    ("casing/drain-plug", "Drain plug"),
+    ("casing/drain-plug", "Drain plug, Crush washer"),
     ("casing/outlet", "Outlet"),
     ("base/foot", "Foot"),
     ("base/foot/pad", "Foot screw, 2 × Washer, Rubber pad"),
@@ -46,7 +51,7 @@ test "the motor comes off with its cowl and its terminal box on it" {
 test "the rotor is lifted out for its front bearing, with the motor on its bracket" {
   expect job("motor/rotor/front-bearing") == Sheet {
     steps: "{wet_end}, {fan_end}, 4 × Tie bolt, Rear shield, Rotor, Bearing circlip, Front bearing",
-    tools: "13 mm wrench, Soft mallet, 24 mm socket, Two-jaw puller, Pliers, Seal pick, "
+    tools: "13 mm wrench, Soft mallet, Scraper, 24 mm socket, Two-jaw puller, Pliers, Seal pick, "
       + "PH2 screwdriver, Circlip pliers, 8 mm wrench, Bearing puller",
     buy: "1 Ball bearing, 1 Casing gasket, 1 Impeller locknut, 1 Mechanical seal",
   }
@@ -72,8 +77,8 @@ test "the casing gasket is scraped off before the backplate that it's stuck to" 
 
 test "the volute is stripped where it is, and then knocked off" {
   expect job("casing/volute") == Sheet {
-    steps: "6 × Casing bolt, Outlet, Drain plug, Crush washer, Volute",
-    tools: "13 mm wrench, Pipe wrench, 17 mm wrench, Soft mallet",
+    steps: "6 × Casing bolt, Outlet, Drain plug, Crush washer, Volute, Casing gasket",
+    tools: "13 mm wrench, Pipe wrench, 17 mm wrench, Soft mallet, Scraper",
     buy: "1 Volute, 1 Crush washer, 1 Casing gasket",
   }
 }

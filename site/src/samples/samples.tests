@@ -7,6 +7,12 @@ fn first_steps(sample: Sample) -> Text {
   job.steps.map(step => step.place.name()).join(", ")
 }
 
+// A subassembly may have gone a part at a time, as the pump's casing does for its volute.
+fn emptied(machine: Machine, gone: [Address]) -> List<Address> {
+  parents = gone.map(unit => parent_of(unit))
+  parents.filter(unit => machine.members(unit).all(member => gone.has(member.address)))
+}
+
 // This reads the design's own ties, so it shares nothing with the planner.
 fn is_still_held(machine: Machine, unit: Address, gone: [Address]) -> Bool {
   machine.places.any(holder => {
@@ -20,19 +26,41 @@ fn is_still_held(machine: Machine, unit: Address, gone: [Address]) -> Bool {
 test "every job on every sample can be carried out" {
   machine = Machine(each(Sample.all).design())
   for target in machine.places[1..] {
-    units = job_at(machine, target.address).steps.map(step => step.place.address)
-    expect units.last() == target.address
+    steps = job_at(machine, target.address).steps
+    units = steps.map(step => step.place.address)
+    expect steps.last_where(step => step.is_needed())?.place.address == target.address
     for at, unit in units {
-      expect not is_still_held(machine, unit, units[..at])
+      in_pieces = if steps[at].is_needed() { [] } else { emptied(machine, units[..at]) }
+      expect not is_still_held(machine, unit, units[..at] + in_pieces)
       expect is_inside(target.address, parent_of(unit))
       expect not units[..at].any(earlier => is_within(earlier, unit))
     }
   }
 }
 
+test "36 of the 111 jobs gain a step for a seal, straight after the step that spoils it" {
+  var jobs = 0, longer = 0
+  for sample in [Sample.pump, Sample.hub, Sample.fan] {
+    machine = Machine(sample.design())
+    for target in machine.places[1..] {
+      steps = job_at(machine, target.address).steps
+      removed = steps.flat_map(step => step.pieces)
+      expect steps.flat_map(step => step.breaks).all(seal => removed.has(seal))
+      for at, step in steps {
+        if not step.is_needed() { expect step.pieces == steps[at - 1].breaks }
+      }
+
+      jobs += 1
+      if steps.any(step => not step.is_needed()) { longer += 1 }
+    }
+  }
+
+  expect (jobs, longer) == (111, 36)
+}
+
 test "the pump's casing comes off whole on the way to its front bearing" {
   expect first_steps(:pump)
-    == "Casing bolt, Casing, Impeller locknut, Impeller, Shaft key, "
+    == "Casing bolt, Casing, Casing gasket, Impeller locknut, Impeller, Shaft key, "
       + "Mechanical seal, Cowl screw, Fan cowl, Fan circlip, Cooling fan, "
       + "Tie bolt, Rear shield, Rotor, Bearing circlip, Front bearing"
 }
@@ -43,7 +71,8 @@ test "the pump has 3 screws in its cowl, 4 in its lid, and 1 in each of 4 feet" 
 
 test "the hub's cassette and end cap stay whole on the way into its freehub" {
   expect first_steps(:hub)
-    == "Lockring, Cassette, Right end cap, Freehub, Circlip, Outer bearing, Spacer sleeve, Inner bearing"
+    == "Lockring, Cassette, Right end cap, Freehub, Freehub seal, "
+      + "Circlip, Outer bearing, Spacer sleeve, Inner bearing"
 }
 
 test "the fan's gearbox stays on its motor on the way to the front bearing" {

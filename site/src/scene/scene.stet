@@ -100,11 +100,12 @@ pub fn at_step(machine: Machine, pieces: [Piece], job: Job, walked: Int) -> Scen
   var viewpoint = Viewpoint.left
   var cleared = Set<Address>()
   for at, step in job.steps[..current + 1] {
-    slide = pull(machine, step.place, cleared)
+    leaving = machine.place(way_out(machine, step, cleared))
+    slide = pull(machine, leaving, cleared)
     cleared.add(step.place.address)
     for index, edit pose in poses {
       if not pieces[index].is_in_any(step.pieces) { continue }
-      travel = offset_along(pieces[index], step.place.address.size - 1, slide)
+      travel = offset_along(pieces[index], leaving.address.size - 1, slide)
       if at < current or not is_refitting { pose.offset = pose.offset.plus(travel) }
       if travel.x.abs() > 1.0 {
         viewpoint = if travel.x > 0.0 { :right } else { :left }
@@ -116,6 +117,15 @@ pub fn at_step(machine: Machine, pieces: [Piece], job: Job, walked: Int) -> Scen
 
   shown = bounds_where(pieces, poses, _ => true)
   Scene { poses, center: shown.center(), radius: shown.span().length() / 2, viewpoint }
+}
+
+// The place whose way a step's pieces go. A hidden seal that's all that's left of its subassembly
+// goes the way that the subassembly would.
+pub fn way_out(machine: Machine, step: Step, gone: Set<Address>) -> Address {
+  own = step.place.address
+  if step.is_needed() { return own }
+  lifts = machine.teardown.links.filter(link => link.hides(own)).map(link => link.neighbor())
+  lifts.filter(unit => not gone.has(unit)).min_by(unit => unit.size) else own
 }
 
 // What a piece is still joined to: the smallest unit round it that has `gone`, or else the machine.

@@ -93,7 +93,7 @@ test "a walk through the job ends with only the rotor on the bench" {
   expect bench.bounds(second, "casing").high.x < bench.bounds(second, "locknut").low.x
 
   expect second.viewpoint == :left
-  expect bench.at(7).viewpoint == :right
+  expect bench.at(8).viewpoint == :right
 
   last = bench.at(bench.job.steps.size - 1)
   expect bench.names(last, pose => pose.is_shown)
@@ -102,8 +102,17 @@ test "a walk through the job ends with only the rotor on the bench" {
 
 test "a part that's taken out in place ends up clear of the whole machine" {
   bench = pump_bench("casing/volute", [0, 0])
+  scene = bench.at(4)
+  expect bench.bounds(scene, "casing/volute").high.x < bench.bounds(scene, "motor/rotor").low.x
+}
+
+test "an O-ring that's all that's left of its end cap follows the cap, clear of the hub" {
+  side = each("left-cap", "right-cap")
+  bench = bench_of(Sample.hub.design(), "{side}/cap", [0, 0])
   last = bench.at(bench.job.steps.size - 1)
-  expect bench.bounds(last, "casing/volute").high.x < bench.bounds(last, "motor/rotor").low.x
+  expect bench.names(last, pose => pose.tone == :current) == ["O-ring"]
+  (ring, axle) = (bench.bounds(last, "{side}/o-ring"), bench.bounds(last, "axle"))
+  expect if side == "left-cap" { ring.high.x < axle.low.x } else { ring.low.x > axle.high.x }
 }
 
 test "neither of the hub's loose sprockets is pulled through the other" {
@@ -190,9 +199,9 @@ test "each step of a walk shows its own pieces, and the last shows the machine w
 
 test "a walk goes to the bench for a part of the casing, and comes back to the pump" {
   bench = repairs()[1]
-  expect bench.names(bench.at(each(2, 9)), pose => pose.is_shown)
+  expect bench.names(bench.at(each(2, 11)), pose => pose.is_shown)
     == ["Volute", "Outlet", "Crush washer", "Drain plug"]
-  expect bench.names(bench.at(each(3, 8)), pose => not pose.is_shown)
+  expect bench.names(bench.at(each(4, 9)), pose => not pose.is_shown)
     == List<Text>.filled(6, "Casing bolt") + ["Volute", "Outlet", "Crush washer", "Drain plug"]
 }
 

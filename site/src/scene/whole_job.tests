@@ -77,9 +77,9 @@ test "the rotor's balloon is on its shaft, and the shaft key is lifted clear of 
   job = job_at(machine, read_address("motor/rotor/front-bearing"))
   shot = shoot(machine, job, desktop)
   anchors = step_anchors(machine, shot.pieces, job).filter_map(anchor => anchor?.piece)
-  expect [3, 4, 12].map(step => shot.pieces[anchors[step]].item) == ["impeller", "key", "shaft"]
-  tip = shot.balloons[4].tip
-  expect not shot.outline_of(anchors[3]).has(tip.x, tip.y)
+  expect [4, 5, 13].map(step => shot.pieces[anchors[step]].item) == ["impeller", "key", "shaft"]
+  tip = shot.balloons[5].tip
+  expect not shot.outline_of(anchors[4]).has(tip.x, tip.y)
 }
 
 test "an empty subassembly has a balloon, with nothing to point at" {
@@ -95,7 +95,7 @@ test "balloons shrink to fit a picture that's too small for them, and none is le
   machine = Machine(Sample.pump.design())
   job = job_at(machine, read_address("motor/rotor/front-bearing"))
   balloons = shoot(machine, job, Viewport { ..phone, width: 200, height: 290 }).balloons
-  expect balloons.size == 15
+  expect balloons.size == 16
   for balloon in balloons {
     expect balloons.count(other => other.middle.distance_to(balloon.middle) < 2 * balloon.radius)
       == 1

@@ -44,7 +44,7 @@ fn point_at_step(tab: BrowserTab, number: Int) {
 test "a balloon points at its step's part, and a click there centers that part" {
   set_time_limit(120s)
   tab = open_painted()
-  point_at_step(tab, 12)
+  point_at_step(tab, 13)
   expect tab.texts(css(".name-tag")) == ["Rear shield"]
   tab.pointer_down()
   tab.pointer_up()
@@ -56,7 +56,7 @@ test "a drag turns the machine and chooses nothing, and the view can be reset" {
   set_time_limit(120s)
   tab = open_painted()
   before = tab.bounding_boxes(css(".leader"))
-  point_at_step(tab, 12)
+  point_at_step(tab, 13)
   tab.pointer_down()
   tab.point_at(css("canvas"), 300.0, 300.0)
   tab.pointer_up()
@@ -118,7 +118,7 @@ test "a name that's being typed is kept when a finger chooses another part" {
   tab = open_painted()
   tab.click(role(:tab, "Edit"))
   tab.type("Name in this place", "Noisy bearing")
-  (x, y) = under_balloon(tab, 12)
+  (x, y) = under_balloon(tab, 13)
   tab.finger_down(css("canvas"), x, y)
   tab.finger_up()
   expect chosen(tab) == "Rear shield" and tab.is_visible(role(:treeitem, "Noisy bearing"))
@@ -130,7 +130,7 @@ test "what's being typed is saved, however its field goes away" {
   set_time_limit(240s)
   tab = open_painted()
   tab.click(role(:tab, "Edit"))
-  (x, y) = under_balloon(tab, 12)
+  (x, y) = under_balloon(tab, 13)
   tab.type(each("Name", "Along the axis", "Tools"), "123.75")
   match each(Departure.all) {
     :finger => {
@@ -160,7 +160,7 @@ test "the whole job has every balloon in view, whatever the zoom was, until a pa
   (width, height) = each((1400, 850), (1020, 600), (360, 740))
   tab.resize(width, height)
   tab.click("Show the whole job")
-  expect balloon_numbers(tab) == List.filled_by(16, at => "{at + 1}")
+  expect balloon_numbers(tab) == List.filled_by(17, at => "{at + 1}")
   overlays = tab.bounding_boxes(css(".stage .legend, .floating"))
   for box in tab.bounding_boxes(css(".stage .job-balloons circle")) {
     expect box.overlaps(tab.bounding_box(css("canvas"))) and box.width >= 24.0
@@ -178,7 +178,7 @@ test "what stays on is painted faintly, and a click there still chooses it" {
   tab = open_painted()
   find(tab, "lid")
   tab.click("Show the whole job")
-  expect balloon_numbers(tab) == ["1", "2"]
+  expect balloon_numbers(tab) == ["1", "2", "3"]
   box = tab.bounding_box(css("canvas"))
   column = List.filled_by(20, at => box.height * (0.5 + F64(at) / 50))
   colors = column.map(y => tab.color_at(css("canvas"), box.width / 2, y))
@@ -187,7 +187,7 @@ test "what stays on is painted faintly, and a click there still chooses it" {
   tab.point_at(css("canvas"), box.width / 2, column[faint])
   tab.pointer_down()
   tab.pointer_up()
-  expect chosen(tab) == "Lid gasket" and balloon_numbers(tab) == []
+  expect chosen(tab) == "Box" and balloon_numbers(tab) == []
 }
 
 test "a walk comes back to the whole job, and Escape then leaves that" {
@@ -196,7 +196,7 @@ test "a walk comes back to the whole job, and Escape then leaves that" {
   for button in ["Show the whole job", "Walk me through it"] { tab.click(button) }
   expect balloon_numbers(tab) == []
   tab.press("escape")
-  expect balloon_numbers(tab).size == 15
+  expect balloon_numbers(tab).size == 16
   tab.press("escape")
   expect balloon_numbers(tab) == [] and middle_colors(tab).any(is_orange)
 }

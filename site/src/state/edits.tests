@@ -23,7 +23,7 @@ test "deleting the spacer sleeve warns of the inner bearing's job, until it's un
   wait(61s)
   expect messages(tab) == [sleeve_warning] and instructions(tab).size == 1
   tab.click("Undo")
-  expect messages(tab) == [] and instructions(tab).size == 8
+  expect messages(tab) == [] and instructions(tab).size == 9
 }
 
 test "a warning names what the part blocked or hid" {

@@ -29,7 +29,7 @@ test "both of the pump's bearings are one job, in either order, whatever is chos
   set_time_limit(120s)
   front = instructions(open_tab("/"))
   tab = pump_job(["rear bearing", "front bearing"])
-  expect instructions(tab) == front + ["Remove Rear bearing"] and tools(tab).size == 10
+  expect instructions(tab) == front + ["Remove Rear bearing"] and tools(tab).size == 11
   expect purchases(tab) == [
     "2 × Ball bearing 6203, 17 × 40 × 12 mm",
     "1 × Casing gasket 128 × 146 mm single use",
@@ -49,6 +49,8 @@ test "both of the pump's bearings are one job, in either order, whatever is chos
 
 test "every use of the hub's bearing is one job, which a deleted one leaves" {
   tab = open_tab("/?machine=hub&part=shell/left-bearing")
+  expect instructions(tab)[5..]
+    == ["Lift off Freehub whole", "Remove Freehub seal", "Remove Axle", "Remove Left bearing"]
   tab.click("Add every use")
   expect tab.texts(css(".entries b"))
     == ["Left bearing", "Right bearing", "Inner bearing", "Outer bearing"]
@@ -77,12 +79,13 @@ test "every use of the hub's bearing is one job, which a deleted one leaves" {
 test "a part that's replaced and in the way, or replaced and spoiled, is bought once" {
   tab = pump_job(["impeller", "casing bolt", "casing gasket", "drain plug"])
   expect instructions(tab) == [
-    "Undo 6 × Casing bolt", "Lift out Casing to open", "Undo Drain plug", "Remove Casing gasket",
-    "Undo Impeller locknut", "Remove Impeller",
+    "Undo 6 × Casing bolt", "Lift out Casing to open", "Undo Drain plug", "Remove Crush washer",
+    "Remove Casing gasket", "Undo Impeller locknut", "Remove Impeller",
   ]
+  expect entries(tab).size == 4
   expect tab.texts(css(".steps .notes"))[0]
     == "13 mm wrench Replace just Casing bolt 1. Fastens Casing."
-  expect tab.texts(css(".replaces .balloon")) == ["1", "3", "4", "6", "7", "9", "10", "12"]
+  expect tab.texts(css(".replaces .balloon")) == ["1", "3", "5", "7", "8", "10", "12", "14"]
   expect purchases(tab) == [
     "1 × Casing bolt M8 × 28",
     "1 × Drain plug M10 × 8",
@@ -98,7 +101,7 @@ test "a bearing comes with its rotor, until the rotor is taken out of the list" 
   tab = pump_job(["front bearing", "rotor"])
   expect entries(tab)
     == ["Front bearing Water pump › Motor › Rotor Comes with Rotor", "Rotor Water pump › Motor"]
-  expect instructions(tab) == front[..12] + ["Lift off Rotor whole"]
+  expect instructions(tab) == front[..13] + ["Lift off Rotor whole"]
   expect not tools(tab).has("Bearing puller")
   expect purchases(tab)[0] == "1 × Rotor"
     and not purchases(tab).any(line => line.contains("bearing"))
