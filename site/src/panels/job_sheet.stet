@@ -184,7 +184,10 @@ view StepRow(at: Int, step: Step, children: view()) {
 pub view StepNotes(at: Int, step: Step) {
   <Notes step={step}>
     {purpose(workshop.machine, workshop.job, at)}
-    if step.place.item.is_single_use { <span class="warning">" Don't reuse it."</span> }
+    if step.place.item.is_single_use {
+      what = if step.pieces.size > 1 and not step.spoiled.is_empty() { "them" } else { "it" }
+      <span class="warning">" Don't reuse {what}."</span>
+    }
     for index, seal in spoiled_names(workshop.machine, step) key index {
       <span class="warning">" Spoils {seal}."</span>
     }

@@ -63,6 +63,24 @@ pub fn stages_with_nut() -> Design {
   design
 }
 
+// Three valves sit round the axis. In each, a cap blocks the two O-rings that seal it.
+pub fn manifold() -> Design {
+  Design {
+    items: Map.of_pairs([
+      ("machine", assembly("Manifold", [slot("valve", quantity: 3, radius: 40)])),
+      (
+        "valve",
+        assembly("Valve", [
+          slot("o-ring", quantity: 2, radius: 8, seals: "cap"),
+          slot("cap", 2, blocks: "o-ring"),
+        ]),
+      ),
+      ("cap", part("Cap", :steel, [tube(0, 6, 30)])),
+      ("o-ring", seal("O-ring", "", :rubber, [ring(0, 2, 10)], ["Seal pick"])),
+    ]),
+  }
+}
+
 // The job of replacing the first copy of the part at `address`, or all of them.
 pub fn job_at(machine: Machine, address: Address, scope: Scope = :one_copy) -> Job {
   plan_job(machine, Choice { instance: Instance.first_at(address), scope }.instances(machine))

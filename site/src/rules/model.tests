@@ -183,20 +183,27 @@ fn check_job(machine: Machine, model: Model, target: Piece, scope: Scope) {
     is_over and units.has(piece.path) and not removed.has(piece)
   })
 
-  _ = check_steps(model, job, removed + covers)
+  spoiled = check_steps(model, job, removed + covers)
+    .filter(piece => not removed.has(piece) and not covers.has(piece))
   for at, step in job.steps {
     unit = path_of(step.place)
     position = units.find(unit) else continue
     expect model.in_the_way(unit).all(earlier => units[..position].has(earlier))
-    count = removed.count(piece => piece.path == unit)
-    over = covers.count(piece => piece.path == unit)
+    over = if spoiled.any(piece => piece.path == unit) {
+      0
+    } else {
+      covers.count(piece => piece.path == unit)
+    }
+
+    count = (removed + covers + spoiled).count(piece => piece.path == unit) - over
     expect step.pieces.size == count + over
 
     is_opened = target.path.starts_with(unit) and unit != target.path
     after = if over == 0 { "" } else { ", after the {over} stacked over it" }
     expect instruction(job, step).contains("stacked") == (over > 0)
     expect instruction(job, step).ends_with(after)
-    expect instruction(job, step).ends_with("to open{after}") == is_opened
+    which = if spoiled.any(piece => piece.path == unit) { " 1 of them" } else { "" }
+    expect instruction(job, step).ends_with("to open{which}{after}") == is_opened
     expect instruction(job, step).contains("{count} × ") == (count > 1)
     expect purpose(machine, job, at).contains("at the bench") == is_opened
 
@@ -321,7 +328,8 @@ fn Model.steps_with_seals(self, needed: [List<Piece>]) -> List<List<Piece>> {
   var steps = List<List<Piece>>()
   for at, step in needed {
     spent = @spent_by(needed[..at + 1].flat_map(done => done))
-    steps.push(step)
+    own = spoiled.filter(seal => seal.path == step[0].path)
+    steps.push(step + own.filter(seal => @is_free(seal, steps.flat_map(done => done), spent)))
     loop {
       gone = steps.flat_map(done => done)
       ready = paths.map(path => {
@@ -414,10 +422,12 @@ fn check_repair(design: Design, picks: [u8]) {
     opened = moved.count(piece => goals.any(goal => goal != piece and piece.contains(goal)))
     reason = purpose(machine, job, at)
     expect instruction(job, step).contains("to open") == (opened > 0)
-    expect reason.contains("Open just") == (0 < opened < moved.size and goals.size > 1)
+    has_spoiled = moved.any(piece => not needed.has(piece))
+    expect reason.contains("Open just")
+      == (0 < opened < moved.size and (goals.size > 1 or has_spoiled))
     expect reason.contains("eplace") == moved.any(piece => goals.has(piece))
       and not reason.is_empty()
-    expect reason.contains("spoiled") == moved.any(piece => not needed.has(piece))
+    expect reason.contains("spoiled") == has_spoiled
     expect (which_copies(machine, step) is none) == (moved.size == step.place.count)
     gone.append(moved)
   }

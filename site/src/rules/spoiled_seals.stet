@@ -18,13 +18,19 @@ data Progress { steps: List<Step> = [], off: Set<Instance> = Set(), spent: Set<I
 
 // `pieces` has all of the machine's, and `needed` has the steps that reach the job's parts.
 pub fn with_spoiled_seals(machine: Machine, pieces: [Instance], needed: [Step]) -> List<Step> {
-  var waiting = batches_of(machine, pieces, needed)
-    .filter(batch => not needed.any(step => step.place.address == batch.place.address))
+  batches = batches_of(machine, pieces, needed)
+  var waiting =
+    batches.filter(batch => not needed.any(step => step.place.address == batch.place.address))
   var progress = Progress {}
   for step in needed {
     progress.spent.extend(step.pieces)
     progress.spent.extend(step.breaks)
-    progress.add(step)
+    if batches.first_where(batch => batch.place.address == step.place.address) is some(own) {
+      progress.add(joined(pieces, step, progress.free_in(machine, pieces, own)))
+    } else {
+      progress.add(step)
+    }
+
     while waiting.find_where(batch => progress.is_due(machine, pieces, batch)) is some(at) {
       batch = waiting.remove(at)
       spoiled = progress.free_in(machine, pieces, batch)
@@ -65,6 +71,12 @@ fn leftover(machine: Machine, pieces: [Instance], piece: Instance) -> Leftover {
   })
 
   Leftover { piece, in_the_way, seals }
+}
+
+// A seal that has a step already keeps it, and that takes the `spoiled` copies too.
+fn joined(pieces: [Instance], step: Step, spoiled: List<Instance>) -> Step {
+  all = pieces.filter(piece => step.pieces.has(piece) or spoiled.has(piece))
+  Step { ..step, pieces: all, spoiled }
 }
 
 fn Progress.add(edit self, step: Step) {

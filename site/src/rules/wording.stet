@@ -68,8 +68,10 @@ pub fn left_the_job(names: [Text]) -> Text {
   "{in_words(names)} have left the job, since the machine doesn't have them."
 }
 
-// A job on one copy counts those that are stacked over it apart. Any other just counts them all.
+// A job on one copy counts those that are stacked over it apart. Any other just counts them all,
+// and so does a step that takes spoiled copies.
 fn covers(job: Job, step: Step) -> Int {
+  if not step.spoiled.is_empty() { return 0 }
   [only] = job.replaced else return 0
   if is_within(only.address, step.place.address) { step.pieces.size - 1 } else { 0 }
 }
@@ -129,7 +131,7 @@ pub fn purpose(machine: Machine, job: Job, at: Int) -> Text {
   step = job.steps[at]
   reasons = [
     what_is_replaced(machine, job, step),
-    what_is_spoiled(step),
+    what_is_spoiled(machine, step),
     why_lifted_out(machine, job, step),
     what_it_holds(machine, step, job.steps[at + 1..]),
   ]
@@ -156,9 +158,15 @@ fn what_is_replaced(machine: Machine, job: Job, step: Step) -> Text? {
   if replaced.size == 1 { "Replace it." } else { "Replace them." }
 }
 
-fn what_is_spoiled(step: Step) -> Text? {
+fn what_is_spoiled(machine: Machine, step: Step) -> Text? {
   if step.spoiled.is_empty() { return none }
-  if step.spoiled.size == 1 { "It's spoiled." } else { "They're spoiled." }
+  is_one = step.spoiled.size == 1
+  if not step.is_needed() {
+    return if is_one { "It's spoiled." } else { "They're spoiled." }
+  }
+
+  names = try some_copies(machine, step.spoiled)
+  "This also takes off {names}, which {if is_one { "is" } else { "are" }} spoiled."
 }
 
 fn why_lifted_out(machine: Machine, job: Job, step: Step) -> Text? {

@@ -1,7 +1,7 @@
 import ./address { read_address }
 import ./design { Design }
 import ./drafting { slot }
-import ./fixtures { engine, stages }
+import ./fixtures { engine, manifold, stages }
 import ./job { plan_job }
 import ./refit { put_back }
 
@@ -64,12 +64,37 @@ test "copies are named by the largest units that have them all" {
   ]
 }
 
-test "of two spoiled seals, the one with no step of its own goes in as the joint is closed" {
+test "a seal's step says which copies are replaced, and which only come off as they're spoiled" {
+  expect words_for(manifold(), [("valve/cap", [0, 0]), ("valve/o-ring", [2, 1])])[1]
+    == "Remove 4 × O-ring | Just those in Valve 1 and Valve 3. | Replace just Valve 3 › O-ring 2. "
+      + "This also takes off Valve 1 › O-ring 1, Valve 1 › O-ring 2 and Valve 3 › O-ring 1, which "
+      + "are spoiled."
+}
+
+test "a spoiled copy isn't said to be stacked over the chosen one" {
+  var design = engine()
+  design.items["machine"].slots[2].quantity = 2
+  design.items["machine"].slots[2].seat.pitch = each(0.0, 2.0)
+  expect words_for(design, [("gasket", [0])])[2]
+    == "Remove 2 × Gasket |  | Replace just Gasket 1. This also takes off Gasket 2, which is spoiled."
+}
+
+test "the spoiled copies of a chosen seal go in at its step, and not as the joint is closed" {
   var design = engine()
   design.items["machine"].slots[2].quantity = each(2, 3)
   machine = Machine(design)
   job = plan_job(machine, [Instance { address: ["gasket"], copies: [1] }])
-  seals = if machine.total("gasket") == 2 { "a new Gasket" } else { "2 × new Gasket" }
   expect put_back(job).map(fitting => what_is_new(machine, fitting))
-    == ["It's new.", "It isn't new. Fit {seals} with it.", "None of them is new."]
+    == ["All {machine.total("gasket")} are new.", "It isn't new.", "None of them is new."]
+}
+
+test "a spoiled seal that has no step goes in as its joint is closed" {
+  var design = engine()
+  design.items["machine"].slots[2].quantity = each(1, 2)
+  design.items["machine"].slots.push(slot("stem", fastens: "gasket"))
+  machine = Machine(design)
+  job = plan_job(machine, [Instance.first_at(["cover"])])
+  seals = if machine.total("gasket") == 1 { "a new Gasket" } else { "2 × new Gasket" }
+  expect put_back(job).map(fitting => what_is_new(machine, fitting))
+    == ["It's new. Fit {seals} with it.", "None of them is new."]
 }

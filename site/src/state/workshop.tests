@@ -5,7 +5,7 @@ import ../helpers {
   NoGraphics, add_to_job, chosen, delete, enter, entries, find, instructions, messages, open_text,
   purchases, tools,
 }
-import ../rules/fixtures { stages }
+import ../rules/fixtures { manifold, stages }
 import ../stage/painter { Graphics }
 
 with test_tabs, Graphics = NoGraphics {}
@@ -161,6 +161,25 @@ test "a stage between two that are opened stays whole, and one that has gone lea
   tab.click(role(:tab, "The job"))
   expect instructions(tab) == ["Lift out Stage to open", "Remove Ring", "Remove Disc"]
   expect entries(tab) == ["Disc Booster › Stage 1 of 2"]
+}
+
+test "the O-rings come off in just the valves whose caps do, unless they can be reused" {
+  tab = open_tab("/")
+  open_text(tab, json.encode(manifold()))
+  find(tab, "cap")
+  add_copies(tab, "Which Valve", ["1 of 3", "3 of 3"])
+  expect tab.texts(css(".steps .words")) == [
+    "Remove 2 × Cap Just those in Valve 1 and Valve 3. This is the one to replace. Spoils O-ring.",
+    "Remove 4 × O-ring Just those in Valve 1 and Valve 3. Seal pick They're spoiled. Don't reuse them.",
+  ]
+  expect tools(tab) == ["Seal pick"] and purchases(tab) == ["2 × Cap", "4 × O-ring single use"]
+
+  find(tab, "o-ring")
+  tab.click(role(:tab, "Edit"))
+  tab.click("It can only be used once")
+  tab.click(role(:tab, "The job"))
+  expect instructions(tab) == ["Remove 2 × Cap"] and tools(tab) == []
+  expect purchases(tab) == ["2 × Cap"]
 }
 
 test "a new part that gets a deleted one's address doesn't get its entry" {
