@@ -5,7 +5,7 @@ import ../rules/job { Job, Step }
 import ../rules/refit { Fitting }
 import ../rules/wording {
   comes_with, entry_in_full, entry_name, entry_whereabouts, fitting_instruction, what_is_new,
-  instruction, purpose, shopping_list, spoiled_names, whereabouts, which_copies,
+  instruction, purpose, shopping_list, spoiled_names, what_stays_on, whereabouts, which_copies,
 }
 import ../state/workshop
 import ./icon_button { IconButton }
@@ -190,6 +190,9 @@ pub view StepNotes(at: Int, step: Step) {
     }
     for index, seal in spoiled_names(workshop.machine, step) key index {
       <span class="warning">" Spoils {seal}."</span>
+    }
+    if what_stays_on(workshop.machine, workshop.job, step) is some(words) {
+      <span class="warning">" {words}"</span>
     }
   </Notes>
 }

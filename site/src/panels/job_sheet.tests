@@ -4,7 +4,8 @@ import ../helpers {
   NoGraphics, add_to_job, chosen, find, fittings, instructions, open_text, purchases, tools,
 }
 import ../rules/design { Design }
-import ../rules/fixtures { stages, stages_with_nut }
+import ../rules/drafting { slot }
+import ../rules/fixtures { manifold, stages, stages_with_nut }
 import ../stage/painter { Graphics }
 
 with test_tabs, Graphics = NoGraphics {}
@@ -200,6 +201,20 @@ test "the lid's job ends with its gasket, which isn't marked as the one to repla
   expect tools(tab) == ["PH2 screwdriver"]
   expect tab.texts(css(".replaces .instruction")) == ["Remove Lid", "Fit Lid"]
   expect fittings(tab)[..2] == ["Fit Lid gasket It's new.", "Fit Lid It's new."]
+}
+
+test "a step warns of a spoiled seal that's still held, until that's added to the job" {
+  var design = manifold()
+  design.items["valve"].slots.push(slot("clip", item: "cap", label: "Clip", fastens: "o-ring"))
+  tab = open_job(design, "cap")
+  expect tab.texts(css(".steps .notes")) == [
+    "This is the one to replace. Spoils O-ring. This job can't take off the old O-ring (those in "
+      + "Valve 1). Add them to the job too, to see how.",
+  ]
+  expect fittings(tab)[0].ends_with("It's new. Fit 2 × new O-ring with it.")
+  add_to_job(tab, ["cap", "o-ring"])
+  expect instructions(tab) == ["Remove Cap", "Remove Clip", "Remove 2 × O-ring"]
+  expect not tab.has_text(css(".steps"), "can't take off")
 }
 
 test "a new seal with a step of its own isn't named again when its joint is closed" {

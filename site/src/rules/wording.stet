@@ -192,6 +192,22 @@ pub fn spoiled_names(machine: Machine, step: Step) -> List<Text> {
   Set.of(step.breaks.map(seal => seal.address)).map(address => machine.place(address).name())
 }
 
+// Warns of the seals that a step spoils and that the job can't take off.
+pub fn what_stays_on(machine: Machine, job: Job, step: Step) -> Text? {
+  left = step.breaks.filter(seal => {
+    not job.steps.any(other => other.place.address == seal.address and other.pieces.has(seal))
+  })
+
+  if left.is_empty() { return none }
+  names = left.group_by(seal => seal.address).map((address, copies) => {
+    name = machine.place(address).name()
+    some_copies(machine, copies).map(which => "{name} ({which})") else name
+  })
+
+  them = if left.size == 1 { "it" } else { "them" }
+  "This job can't take off the old {in_words(names)}. Add {them} to the job too, to see how."
+}
+
 pub fn fitting_instruction(job: Job, fitting: Fitting) -> Text {
   over = covers(job, fitting.step)
   words = "Fit {counted(fitting.step.pieces.size - over, fitting.step.place.name())}"
