@@ -3,14 +3,18 @@ import ./address { Address, Id, is_inside, is_within, parent_of }
 import ./design { Name }
 import ./instance { Instance, all_instances, count_of_item, instances_at, is_in, outer_is_in }
 import ./job_spec {
-  are_tools_of, frees_first, is_at_hand, is_replaced, is_single_use, is_spent, is_holding,
-  is_stack_round, is_stacked_over, is_taken_for, is_well_formed, pulls_away, lists_its_breaks,
-  opens_joint, own_job_takes, takes_off, unstacks_first,
+  keeps_to_the_order, route_of, needs_any, are_tools_of, frees_first, is_at_hand, is_replaced,
+  is_single_use, is_spent, is_holding, is_stack_round, is_stacked_over, is_taken_for,
+  is_well_formed, pulls_away, lists_its_breaks, opens_joint, own_job_takes, takes_off,
+  unstacks_first, goes_on_in_time, is_spent_for, is_spoiled, needs_off, none_is_due,
+  takes_free_seals, is_free,
 }
 import ./link { Link }
 import ./machine { Machine }
 import ./places { Place, quantity_in_machine }
-import ./spoiled_seals { with_spoiled_seals }
+import ./spoiled_seals {
+  seals_come_in_time, seals_keep_the_rules, seals_keep_the_stacks, with_spoiled_seals,
+}
 import ./teardown { lifts_before_opening, obstacle_comes_first }
 
 part proofs/job
@@ -26,7 +30,11 @@ pub data Step {
 }
 
 // Whether the job needs this step to reach its parts, and not just to take off a spoiled seal.
-pub fn Step.is_needed(self) -> Bool { @spoiled.size < @pieces.size }
+pub fn Step.is_needed(self) -> Bool {
+  claim result == needs_any(self)
+
+  @pieces.any(piece => not @spoiled.has(piece))
+}
 
 // `replaced` has the copies that the job is for, apart from those that come with another.
 // `purchases` has how many of each item are among the pieces that are `bought`.
@@ -75,26 +83,49 @@ pub fn plan_job(machine: Machine, wanted: [Instance]) -> Job {
   // A part inside a copy that's replaced whole comes with it, and counts for nothing below.
   claim every piece: Instance { result.replaced.has(piece) == is_replaced(wanted, piece) }
 
-  // The job takes off just the pieces that its parts' own jobs would, and each of them once.
+  // The job takes off the pieces that its parts need off, and each of them once. Nothing else comes
+  // off but seals that it spoils.
   claim every piece: Instance {
-    takes_off(result.steps, piece) == is_taken_for(machine, result.replaced, piece)
+    needs_off(result.steps, piece) == is_taken_for(machine, result.replaced, piece)
+  }
+
+  claim every piece: Instance {
+    if takes_off(result.steps, piece) and not is_taken_for(machine, result.replaced, piece) {
+      is_single_use(machine, piece) and is_spoiled(result.steps, piece)
+    }
   }
 
   claim every piece in result.replaced { takes_off(result.steps, piece) }
   claim result.steps.all_distinct(step => step.place.address)
   claim every step in result.steps { is_well_formed(machine, step) }
 
-  // A job on one place follows `steps_to`, so all that it claims is true of the job.
+  // Apart from the seals' steps, a job keeps to the order that the whole machine is stripped in.
+  claim keeps_to_the_order(machine, route_of(result.steps))
+
+  // A job on one place follows `steps_to`, so all that it claims is true of those steps.
   claim every goal in result.replaced {
     if result.replaced.all(other => other.address == goal.address) {
-      result.steps.map(step => step.place.address) == machine.teardown.steps_to(goal.address)
+      route_of(result.steps) == machine.teardown.steps_to(goal.address)
     }
   }
 
-  // No piece comes off while it's blocked or fastened.
+  // No piece comes off while it's blocked or fastened. For a spoiled seal, a subassembly that has
+  // come off a part at a time counts as off.
   claim every at, step in result.steps {
-    every piece in step.pieces { frees_first(machine, result.steps[..at], piece) }
+    every piece in step.pieces {
+      frees_first(machine, result.steps[..at], piece)
+        or (step.spoiled.has(piece) and is_free(machine, result.steps[..at], step.breaks, piece))
+    }
   }
+
+  // A spoiled seal's step comes as soon as it's due, and has each spoiled copy that's free. So has
+  // a step that the seal had already.
+  claim every at, step in result.steps {
+    goes_on_in_time(machine, result.steps, result.steps[..at], step)
+      and takes_free_seals(machine, result.steps, result.steps[..at], step)
+  }
+
+  claim none_is_due(machine, result.steps, result.steps)
 
   // No piece is taken from under others, or out of a copy that others are stacked over.
   claim every at, step in result.steps {
@@ -122,6 +153,12 @@ pub fn plan_job(machine: Machine, wanted: [Instance]) -> Job {
     result.bought.has(piece) == (result.replaced.has(piece) or is_lost)
   }
 
+  // Taking the spoiled seals off adds nothing to that.
+  claim every piece: Instance {
+    is_lost = is_single_use(machine, piece) and is_spent_for(machine, result.replaced, piece)
+    result.bought.has(piece) == (result.replaced.has(piece) or is_lost)
+  }
+
   claim result.bought.all_distinct(piece => piece)
   claim every item: Id {
     (result.purchases.get(item) else 0) == count_of_item(machine, result.bought, item)
@@ -139,14 +176,20 @@ pub fn plan_job(machine: Machine, wanted: [Instance]) -> Job {
   proof takes_what_is_at_hand(machine, replaced, taken)
   single_use = single_use_among(machine, pieces)
   (needed, spent) = steps_for(machine, single_use, units, taken)
-  steps = with_spoiled_seals(machine, pieces, needed)
   bought = pieces_to_buy(machine, pieces, replaced, single_use.filter(piece => spent.has(piece)))
 
   // These carry what's true of each part's own job over to the steps as they were joined.
-  proof keeps_the_order(machine, steps, units)
+  proof keeps_the_order(machine, needed, units)
   proof one_place_follows_its_route(machine, replaced, taken, units)
-  proof frees_each_piece(machine, replaced, steps)
-  proof spends_what_is_at_hand(machine, replaced, steps)
+  proof frees_each_piece(machine, replaced, needed)
+  proof spends_what_is_at_hand(machine, replaced, needed)
+  proof spends_what_own_jobs_do(machine, replaced, needed)
+  steps = with_spoiled_seals(machine, pieces, needed)
+
+  // These carry it over to the steps with the seals among them.
+  proof seals_keep_the_rules(machine, needed, steps)
+  proof seals_come_in_time(machine, needed, steps)
+  proof seals_keep_the_stacks(machine, needed, steps)
   proof spends_each_piece_once(machine, steps)
   Job { tools: tools_for(steps), purchases: tally(machine, bought), replaced, steps, bought }
 }
@@ -244,9 +287,12 @@ fn addresses_of(pieces: Set<Instance>) -> Set<Address> {
   Set.of(pieces.keys().map(piece => piece.address))
 }
 
-fn single_use_among(machine: Machine, pieces: [Instance]) -> List<Instance> {
-  proved require are_all(machine, pieces)
-  claim are_all_single_use(machine, result)
+pub fn single_use_among(machine: Machine, pieces: [Instance]) -> List<Instance> {
+  proved require pieces.all_distinct(piece => piece)
+  proved require every piece in pieces { is_in(machine, piece) }
+  claim result.all_distinct(seal => seal) and every seal: Instance {
+    result.has(seal) == (pieces.has(seal) and is_single_use(machine, seal))
+  }
 
   var found = List<Instance>()
   for at, piece in pieces {
@@ -301,6 +347,7 @@ fn step_for(
   proved require any piece in taken { piece.address == unit and is_in(machine, piece) }
   proved require single_use.all_distinct(seal => seal)
   claim result.place.address == unit and is_well_formed(machine, result)
+  claim result.spoiled.is_empty()
   claim every piece: Instance {
     result.pieces.has(piece)
       == (taken.has(piece) and piece.address == unit and is_in(machine, piece))

@@ -56,6 +56,26 @@ pub spec fn takes_off(steps: [Step], piece: Instance) -> Bool {
   any step in steps { step.pieces.has(piece) }
 }
 
+// Whether these steps take a piece off to reach the job's parts, and not just as it's spoiled.
+pub spec fn needs_off(steps: [Step], piece: Instance) -> Bool {
+  any step in steps { step.pieces.has(piece) and not step.spoiled.has(piece) }
+}
+
+// The places of the steps that a job needs to reach its parts.
+pub spec fn route_of(steps: [Step]) -> [Address] {
+  steps.filter(step => needs_any(step)).map(step => step.place.address)
+}
+
+pub spec fn needs_any(step: Step) -> Bool {
+  any piece in step.pieces { not step.spoiled.has(piece) }
+}
+
+pub spec fn keeps_to_the_order(machine: Machine, route: [Address]) -> Bool {
+  every later in 0..route.size {
+    every earlier in 0..later { machine.teardown.comes_before(route[earlier], route[later]) }
+  }
+}
+
 // Whether `link` has `holder` block or fasten a piece, any part of it, or an assembly round it. A
 // holder only holds what's in its own copy of its assembly.
 pub spec fn is_holding(machine: Machine, link: Link, holder: Instance, piece: Instance) -> Bool {
@@ -120,9 +140,11 @@ pub spec fn pulls_away(machine: Machine, step: Step, seal: Instance) -> Bool {
     and any piece in step.pieces { piece.is_inside(seal.parent()) }
 }
 
-// Whether these steps remove a seal, or open a joint that it seals.
+// Whether these steps need a seal off, or open a joint that it seals.
 pub spec fn is_spent(machine: Machine, steps: [Step], seal: Instance) -> Bool {
-  any step in steps { step.pieces.has(seal) or pulls_away(machine, step, seal) }
+  any step in steps {
+    (step.pieces.has(seal) and not step.spoiled.has(seal)) or pulls_away(machine, step, seal)
+  }
 }
 
 // A step breaks just the single-use seals whose joints it opens, unless they're spent already.
@@ -130,5 +152,120 @@ pub spec fn lists_its_breaks(machine: Machine, step: Step, earlier: [Step]) -> B
   step.breaks.all_distinct(seal => seal) and every seal: Instance {
     is_sound = is_single_use(machine, seal) and not is_spent(machine, earlier, seal)
     step.breaks.has(seal) == (is_sound and pulls_away(machine, step, seal))
+  }
+}
+
+// Whether taking a piece off opens a joint that this copy of a seal seals.
+pub spec fn pulls_from(machine: Machine, piece: Instance, seal: Instance) -> Bool {
+  opens_joint(machine, piece.address, seal.address) and piece.is_inside(seal.parent())
+}
+
+// Whether the own job of one of the `goals` removes a seal, or opens a joint that it seals.
+pub spec fn is_spent_for(machine: Machine, goals: [Instance], seal: Instance) -> Bool {
+  any piece: Instance {
+    is_taken_for(machine, goals, piece) and (piece == seal or pulls_from(machine, piece, seal))
+  }
+}
+
+pub spec fn is_spoiled(steps: [Step], seal: Instance) -> Bool {
+  any step in steps { step.breaks.has(seal) }
+}
+
+// A seal that a job spoils, though it doesn't need it off to reach its parts.
+pub spec fn is_leftover(job: [Step], seal: Instance) -> Bool {
+  is_spoiled(job, seal) and not needs_off(job, seal)
+}
+
+// Whether `unit` holds a piece, or is a subassembly that has to be lifted out for it, because it's
+// stacked or held as a whole, or because the piece is hidden.
+pub spec fn is_in_the_way(machine: Machine, unit: Instance, piece: Instance) -> Bool {
+  opaque
+
+  if not is_in(machine, unit) { return false }
+  if not piece.is_inside(unit) {
+    return any link in machine.teardown.links { is_holding(machine, link, unit, piece) }
+  }
+
+  is_stack(machine.place(unit.address)) or any link in machine.teardown.links {
+    match link.bond {
+      :fastens | :blocks => link.to == unit.address
+      :hides => overlap(piece.address, link.to)
+        and is_within(link.to, unit.address)
+        and unit.address.size == link.from.size
+      :seals => false
+    }
+  }
+}
+
+// Whether these steps take a unit off, either whole or a part at a time. The `seal` itself may be
+// left in it.
+pub spec fn is_cleared(machine: Machine, steps: [Step], unit: Instance, seal: Address) -> Bool {
+  opaque
+
+  takes_off(steps, unit)
+    or (has_members(machine, unit) and every part: Instance {
+      is_part = is_in(machine, part) and part.is_inside(unit) and not has_members(machine, part)
+      if is_part and not is_within(part.address, seal) {
+        any lump: Instance {
+          takes_off(steps, lump) and part.is_within(lump) and lump.is_inside(unit)
+        }
+      }
+    })
+}
+
+spec fn has_members(machine: Machine, unit: Instance) -> Bool {
+  machine.has(unit.address) and not machine.place(unit.address).item.slots.is_empty()
+}
+
+// Whether a seal can come off after the `earlier` steps, with nothing in its way, and without
+// spoiling another. `breaks` has the seals that its step spoils anyway.
+pub spec fn is_free(machine: Machine, earlier: [Step], breaks: [Instance], seal: Instance) -> Bool {
+  opaque
+
+  (every unit: Instance {
+    if is_in_the_way(machine, unit, seal) { is_cleared(machine, earlier, unit, seal.address) }
+  })
+    and every other: Instance {
+      if is_single_use(machine, other) and pulls_from(machine, seal, other) {
+        is_spent(machine, earlier, other) or breaks.has(other)
+      }
+    }
+}
+
+// Besides what it needs off, a step takes just those leftovers of its place that are free.
+pub spec fn takes_free_seals(machine: Machine, job: [Step], earlier: [Step], step: Step) -> Bool {
+  (every seal in step.spoiled { step.pieces.has(seal) }) and every seal: Instance {
+    is_own = seal.address == step.place.address and is_leftover(job, seal)
+    step.spoiled.has(seal) == (is_own and is_free(machine, earlier, step.breaks, seal))
+  }
+}
+
+// Whether it's time for a seal's step. Its place has no other, and hasn't been opened. The last of
+// its leftovers has been spoiled, and one of them is free.
+pub spec fn is_due(machine: Machine, job: [Step], earlier: [Step], address: Address) -> Bool {
+  opaque
+
+  (every piece: Instance {
+    if needs_off(job, piece) { piece.address != address }
+  })
+    and (every step in earlier { not is_within(step.place.address, address) })
+    and (every seal: Instance {
+      if seal.address == address and is_leftover(job, seal) { is_spent(machine, earlier, seal) }
+    })
+    and any seal: Instance {
+      seal.address == address and is_leftover(job, seal) and is_free(machine, earlier, [], seal)
+    }
+}
+
+pub spec fn none_is_due(machine: Machine, job: [Step], earlier: [Step]) -> Bool {
+  every address: Address { not is_due(machine, job, earlier, address) }
+}
+
+// A seal's step doesn't come before it's due, and no other kind of step comes while one is.
+pub spec fn goes_on_in_time(machine: Machine, job: [Step], earlier: [Step], step: Step) -> Bool {
+  if needs_any(step) {
+    none_is_due(machine, job, earlier)
+  } else {
+    is_due(machine, job, earlier, step.place.address)
   }
 }

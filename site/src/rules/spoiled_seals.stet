@@ -1,12 +1,21 @@
 // Takes off the seals that a job spoils, as soon as they're free.
-import ./address { is_inside, is_within }
-import ./instance { Instance }
-import ./job { Step, seals_parted_by }
-import ./link { obstacles }
+import ./address { Address, is_inside, is_within }
+import ./instance { Instance, instances_at, is_in, outer_is_in }
+import ./job { Step, are_all, seals_parted_by, single_use_among, spends_each_piece_once }
+import ./job_spec {
+  frees_first, goes_on_in_time, is_cleared, is_due, is_free, is_in_the_way, is_leftover,
+  is_single_use, is_spent, is_spoiled, is_stack_round, is_stacked_over, is_well_formed,
+  lists_its_breaks, needs_off, none_is_due, needs_any, route_of, pulls_away, pulls_from,
+  takes_free_seals, takes_off, unstacks_first,
+}
+import ./link { obstacles, waits_for }
 import ./machine { Machine }
 import ./places { Place }
+import ./teardown { lifts_before_opening }
 
-// A spoiled seal that none of the `needed` steps takes off. `in_the_way` has what holds it, and the
+part proofs/spoiled_seals
+
+// A spoiled seal that the job doesn't need off. `in_the_way` has what holds it, and the
 // subassemblies that it has to be lifted out in. `seals` has those that taking it off would spoil.
 data Leftover { piece: Instance, in_the_way: List<Instance>, seals: List<Instance> }
 
@@ -18,86 +27,285 @@ data Progress { steps: List<Step> = [], off: Set<Instance> = Set(), spent: Set<I
 
 // `pieces` has all of the machine's, and `needed` has the steps that reach the job's parts.
 pub fn with_spoiled_seals(machine: Machine, pieces: [Instance], needed: [Step]) -> List<Step> {
+  proved require are_all(machine, pieces) and are_needed_steps(machine, needed)
+  claim is_job_so_far(machine, needed, needed.size, result)
+  claim none_is_due(machine, needed, result)
+
   batches = batches_of(machine, pieces, needed)
   var waiting =
     batches.filter(batch => not needed.any(step => step.place.address == batch.place.address))
   var progress = Progress {}
-  for step in needed {
-    progress.spent.extend(step.pieces)
-    progress.spent.extend(step.breaks)
-    if batches.first_where(batch => batch.place.address == step.place.address) is some(own) {
-      progress.add(joined(pieces, step, progress.free_in(machine, pieces, own)))
-    } else {
-      progress.add(step)
-    }
+  proof starts_well(machine, needed, batches, waiting)
+  for at, step in needed {
+    invariant is_job_so_far(machine, needed, at, progress.steps) and progress.is_true(machine)
+    invariant are_waiting(machine, needed, progress.steps, waiting)
+    invariant none_is_due(machine, needed, progress.steps)
 
-    while waiting.find_where(batch => progress.is_due(machine, pieces, batch)) is some(at) {
-      batch = waiting.remove(at)
-      spoiled = progress.free_in(machine, pieces, batch)
-      progress.add(Step { place: batch.place, pieces: spoiled, breaks: [], spoiled })
-    }
+    leftovers = leftovers_at(machine, needed, batches, step.place.address)
+    next = progress.completed(machine, pieces, needed, step, leftovers)
+    proof after_needed_step(machine, needed, at, progress.steps, next)
+    proof still_waiting(machine, needed, progress.steps, next, waiting)
+    progress.add(machine, next)
+    progress.add_those_due(machine, pieces, needed, at + 1, edit waiting)
   }
 
   progress.steps
 }
 
+fn Progress.add_those_due(
+  edit self,
+  machine: Machine,
+  pieces: [Instance],
+  needed: [Step],
+  done: Int,
+  edit waiting: List<Batch>,
+) {
+  proved require are_all(machine, pieces) and are_needed_steps(machine, needed)
+  proved require is_job_so_far(machine, needed, done, @steps) and @is_true(machine)
+  proved require are_waiting(machine, needed, @steps, waiting)
+  claim is_job_so_far(machine, needed, done, @steps) and @is_true(machine)
+  claim are_waiting(machine, needed, @steps, waiting) and none_is_due(machine, needed, @steps)
+
+  while waiting.find_where(batch => @is_ready_for(machine, pieces, needed, batch)) is some(at) {
+    invariant is_job_so_far(machine, needed, done, @steps) and @is_true(machine)
+    invariant are_waiting(machine, needed, @steps, waiting)
+    decreases waiting.size
+
+    spec before = waiting
+    batch = waiting.remove(at)
+    empty = Step { place: batch.place, pieces: [], breaks: [] }
+    next = @completed(machine, pieces, needed, empty, batch.leftovers)
+    proof after_seal_step(machine, needed, done, @steps, empty, next)
+    proof one_less_waiting(machine, needed, @steps, next, before, at, waiting)
+    @add(machine, next)
+  }
+}
+
 // Returns the batches in the order of the parts tree.
 fn batches_of(machine: Machine, pieces: [Instance], needed: [Step]) -> List<Batch> {
-  taken = Set.of(needed.flat_map(step => step.pieces))
-  spoiled = Set.of(needed.flat_map(step => step.breaks))
-  left = pieces.filter(piece => spoiled.has(piece) and not taken.has(piece))
+  proved require are_all(machine, pieces) and are_needed_steps(machine, needed)
+  claim are_batches(machine, needed, result)
+
+  left = pieces_left(pieces, needed)
+  proof spoiled_are_spent(machine, needed)
   var batches = List<Batch>()
-  for place in machine.places {
+  for at, place in machine.places {
+    invariant every batch in batches { is_batch(machine, needed, batch) }
+    invariant every piece in left {
+      if machine.places[..at].any(done => done.address == piece.address) {
+        any batch in batches { batch.place.address == piece.address }
+      }
+    }
+
     here = left.filter(piece => piece.address == place.address)
     if here.is_empty() { continue }
-    batches.push(Batch { place, leftovers: here.map(piece => leftover(machine, pieces, piece)) })
+    batches.push(batch_for(machine, pieces, needed, place, here))
   }
 
   batches
 }
 
+fn pieces_left(pieces: [Instance], needed: [Step]) -> List<Instance> {
+  proved require every step in needed { step.spoiled.is_empty() }
+  claim every piece: Instance {
+    result.has(piece) == (pieces.has(piece) and is_leftover(needed, piece))
+  }
+
+  var taken = Set<Instance>(), spoiled = Set<Instance>()
+  for at, step in needed {
+    invariant every piece: Instance { taken.has(piece) == needs_off(needed[..at], piece) }
+    invariant every piece: Instance { spoiled.has(piece) == is_spoiled(needed[..at], piece) }
+
+    taken.extend(step.pieces)
+    spoiled.extend(step.breaks)
+  }
+
+  pieces.filter(piece => spoiled.has(piece) and not taken.has(piece))
+}
+
+fn batch_for(
+  machine: Machine,
+  pieces: [Instance],
+  needed: [Step],
+  place: Place,
+  left: [Instance],
+) -> Batch {
+  proved require are_all(machine, pieces) and machine.has_place(place)
+  proved require every seal in left { is_single_use(machine, seal) }
+  proved require every seal: Instance {
+    left.has(seal) == (seal.address == place.address and is_leftover(needed, seal))
+  }
+
+  claim result.place.address == place.address and is_batch(machine, needed, result)
+
+  var leftovers = List<Leftover>()
+  for at, piece in left {
+    invariant every done in leftovers {
+      done.is_true(machine) and is_single_use(machine, done.piece)
+    }
+
+    invariant every seal: Instance {
+      (any done in leftovers { done.piece == seal }) == left[..at].has(seal)
+    }
+
+    leftovers.push(leftover(machine, pieces, piece))
+  }
+
+  Batch { place, leftovers }
+}
+
 fn leftover(machine: Machine, pieces: [Instance], piece: Instance) -> Leftover {
+  proved require are_all(machine, pieces) and is_in(machine, piece)
+  claim result.piece == piece and result.is_true(machine)
+
   units = obstacles(machine.teardown.links, machine.teardown.stacks, piece.address)
-  in_the_way = pieces.filter(unit => {
-    units.has(unit.address)
-      and piece.is_inside(if is_inside(piece.address, unit.address) { unit } else { unit.parent() })
-  })
+  prove every unit in pieces {
+    is_in_the_way(machine, unit, piece) == (units.has(unit.address) and is_near(piece, unit))
+  } by {
+    obstacle_is_in_the_way(machine, unit, piece)
+  }
+
+  in_the_way = pieces.filter(unit => units.has(unit.address) and is_near(piece, unit))
+  Leftover { piece, in_the_way, seals: seals_on(machine, pieces, piece) }
+}
+
+fn seals_on(machine: Machine, pieces: [Instance], piece: Instance) -> List<Instance> {
+  proved require are_all(machine, pieces)
+  claim every seal: Instance {
+    result.has(seal) == (is_single_use(machine, seal) and pulls_from(machine, piece, seal))
+  }
 
   parted = seals_parted_by(machine, piece.address).keys()
-  seals = pieces.filter(seal => {
-    parted.has(seal.address)
-      and piece.is_inside(seal.parent())
-      and machine.place(seal.address).item.is_single_use
-  })
-
-  Leftover { piece, in_the_way, seals }
+  near = pieces.filter(seal => parted.has(seal.address) and piece.is_inside(seal.parent()))
+  single_use_among(machine, near)
 }
 
-// A seal that has a step already keeps it, and that takes the `spoiled` copies too.
-fn joined(pieces: [Instance], step: Step, spoiled: List<Instance>) -> Step {
-  all = pieces.filter(piece => step.pieces.has(piece) or spoiled.has(piece))
-  Step { ..step, pieces: all, spoiled }
+// Of an obstacle's copies, only the one round a piece is in its way, or else those beside it.
+fn is_near(piece: Instance, unit: Instance) -> Bool {
+  if is_inside(piece.address, unit.address) { return piece.is_inside(unit) }
+  piece.is_inside(unit.parent())
 }
 
-fn Progress.add(edit self, step: Step) {
+fn leftovers_at(
+  machine: Machine,
+  needed: [Step],
+  batches: [Batch],
+  address: Address,
+) -> List<Leftover> {
+  proved require are_batches(machine, needed, batches)
+  claim are_leftovers_at(machine, needed, address, result)
+
+  batches.first_where(batch => batch.place.address == address)?.leftovers else []
+}
+
+// Returns a step with those of its place's `leftovers` that can come off now.
+fn Progress.completed(
+  self,
+  machine: Machine,
+  pieces: [Instance],
+  needed: [Step],
+  step: Step,
+  leftovers: [Leftover],
+) -> Step {
+  proved require are_all(machine, pieces) and @is_true(machine) and machine.has_place(step.place)
+  proved require are_leftovers_at(machine, needed, step.place.address, leftovers)
+  claim completes(machine, needed, @steps, step, result)
+
+  spoiled = @free_among(machine, pieces, leftovers, step.breaks)
+  prove every seal: Instance {
+    is_own = seal.address == step.place.address and is_leftover(needed, seal)
+    spoiled.has(seal) == (is_own and is_free(machine, @steps, step.breaks, seal))
+  }
+
+  prove every seal in spoiled { seal.address == step.place.address and is_in(machine, seal) }
+  with_spoiled(machine, step, spoiled)
+}
+
+fn with_spoiled(machine: Machine, step: Step, spoiled: List<Instance>) -> Step {
+  proved require machine.has_place(step.place)
+  claim identical(result, Step { ..step, pieces: result.pieces, spoiled })
+  claim result.pieces.size <= step.place.count and result.pieces.all_distinct(piece => piece)
+  claim every piece: Instance {
+    is_copy = piece.address == step.place.address and is_in(machine, piece)
+    result.pieces.has(piece) == (is_copy and (step.pieces.has(piece) or spoiled.has(piece)))
+  }
+
+  copies = instances_at(machine, step.place.address)
+  Step {
+    ..step,
+    pieces: copies.filter(piece => step.pieces.has(piece) or spoiled.has(piece)),
+    spoiled,
+  }
+}
+
+fn Progress.free_among(
+  self,
+  machine: Machine,
+  pieces: [Instance],
+  leftovers: [Leftover],
+  breaks: [Instance],
+) -> List<Instance> {
+  proved require are_all(machine, pieces) and @is_true(machine)
+  proved require every left in leftovers { left.is_true(machine) }
+  claim every seal: Instance {
+    result.has(seal)
+      == (is_free(machine, @steps, breaks, seal) and any left in leftovers { left.piece == seal })
+  }
+
+  var spoiled = List<Instance>()
+  for at, left in leftovers {
+    invariant every seal: Instance {
+      spoiled.has(seal)
+        == (is_free(machine, @steps, breaks, seal)
+          and any done in leftovers[..at] { done.piece == seal })
+    }
+
+    if @frees(machine, pieces, left, breaks) { spoiled.push(copy left.piece) }
+  }
+
+  spoiled
+}
+
+fn Progress.add(edit self, machine: Machine, step: Step) {
+  proved require @is_true(machine) and lists_its_breaks(machine, step, @steps)
+  claim @is_true(machine) and identical(@steps, (old @steps) + [step])
+
   @off.extend(step.pieces)
+  @spent.extend(step.pieces.filter(piece => not step.spoiled.has(piece)))
+  @spent.extend(step.breaks)
   @steps.push(step)
 }
 
 // A place has only one step, so that waits until the last of its copies has been spoiled.
-fn Progress.is_due(self, machine: Machine, pieces: [Instance], batch: Batch) -> Bool {
+fn Progress.is_ready_for(
+  self,
+  machine: Machine,
+  pieces: [Instance],
+  needed: [Step],
+  batch: Batch,
+) -> Bool {
+  proved require are_all(machine, pieces) and @is_true(machine)
+  proved require is_waiting(machine, needed, batch)
+  claim result == is_due(machine, needed, @steps, batch.place.address)
+
   batch.leftovers.all(left => @spent.has(left.piece))
-    and batch.leftovers.any(left => @is_free(machine, pieces, left))
-    and not @steps.any(step => is_inside(step.place.address, batch.place.address))
+    and batch.leftovers.any(left => @frees(machine, pieces, left, []))
+    and not @steps.any(step => is_within(step.place.address, batch.place.address))
 }
 
-fn Progress.free_in(self, machine: Machine, pieces: [Instance], batch: Batch) -> List<Instance> {
-  batch.leftovers.filter(left => @is_free(machine, pieces, left)).map(left => left.piece)
-}
+// `breaks` has the seals that the leftover's step spoils anyway.
+fn Progress.frees(
+  self,
+  machine: Machine,
+  pieces: [Instance],
+  left: Leftover,
+  breaks: [Instance],
+) -> Bool {
+  proved require are_all(machine, pieces) and @is_true(machine) and left.is_true(machine)
+  claim result == is_free(machine, @steps, breaks, left.piece)
 
-fn Progress.is_free(self, machine: Machine, pieces: [Instance], left: Leftover) -> Bool {
-  left.seals.all(seal => @spent.has(seal))
-    and left.in_the_way.all(unit => @has_cleared(machine, pieces, unit, left.piece))
+  left.seals.all(seal => @spent.has(seal) or breaks.has(seal))
+    and left.in_the_way.all(unit => @has_cleared(machine, pieces, unit, left.piece.address))
 }
 
 // A subassembly that has come off a part at a time is out of the way too. If the `seal` is all
@@ -107,22 +315,32 @@ fn Progress.has_cleared(
   machine: Machine,
   pieces: [Instance],
   unit: Instance,
-  seal: Instance,
+  seal: Address,
 ) -> Bool {
+  proved require are_all(machine, pieces) and @is_true(machine) and is_in(machine, unit)
+  claim result == is_cleared(machine, @steps, unit, seal)
+
   if @off.has(unit) { return true }
   if machine.place(unit.address).item.slots.is_empty() { return false }
   pieces.all(part => {
     not part.is_inside(unit)
       or not machine.place(part.address).item.slots.is_empty()
-      or is_within(part.address, seal.address)
-      or @has_taken_from(unit, part)
+      or is_within(part.address, seal)
+      or has_left(@off, part, unit)
   })
 }
 
 // Whether a part has come out of a unit, by itself or in a smaller subassembly.
-fn Progress.has_taken_from(self, unit: Instance, part: Instance) -> Bool {
+fn has_left(off: Set<Instance>, part: Instance, unit: Instance) -> Bool {
+  proved require part.is_inside(unit)
+  claim result == any lump in off { part.is_within(lump) and lump.is_inside(unit) }
+
   for depth in unit.address.size..part.address.size {
-    if @off.has(part.outer(depth + 1)) { return true }
+    invariant every lump in off {
+      not (part.is_within(lump) and unit.address.size < lump.address.size <= depth)
+    }
+
+    if off.has(part.outer(depth + 1)) { return true }
   }
 
   false

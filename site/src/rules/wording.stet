@@ -141,7 +141,7 @@ pub fn purpose(machine: Machine, job: Job, at: Int) -> Text {
 fn what_it_holds(machine: Machine, step: Step, later: [Step]) -> Text? {
   links = machine.teardown.links.filter(link => link.from == step.place.address)
   next = try later.first_where(
-    other => other.is_needed() and links.any(link => link.holds(other.place.address))
+    other => links.any(link => link.holds(other.place.address)) and other.is_needed()
   )
   is_fastened = links.any(link => link.bond == :fastens and link.holds(next.place.address))
   "{if is_fastened { "Fastens" } else { "Blocks" }} {next.place.name()}."

@@ -2,7 +2,7 @@
 // joined.
 part of job
 
-spec fn are_all(machine: Machine, pieces: [Instance]) -> Bool {
+pub spec fn are_all(machine: Machine, pieces: [Instance]) -> Bool {
   pieces.all_distinct(piece => piece)
     and every piece: Instance { pieces.has(piece) == is_in(machine, piece) }
 }
@@ -24,7 +24,7 @@ spec fn are_steps_for(
   taken: Set<Instance>,
 ) -> Bool {
   steps.map(step => step.place.address) == units
-    and (every step in steps { is_well_formed(machine, step) })
+    and (every step in steps { is_well_formed(machine, step) and step.spoiled.is_empty() })
     and (every at, step in steps { lists_its_breaks(machine, step, steps[..at]) })
     and every piece: Instance {
       takes_off(steps, piece) == (taken.has(piece) and units.has(piece.address))
@@ -46,6 +46,7 @@ proof fn one_more_step(
 ) {
   require are_steps_for(machine, steps, units, taken)
   require is_well_formed(machine, step) and lists_its_breaks(machine, step, steps)
+  require step.spoiled.is_empty()
   require every piece: Instance {
     step.pieces.has(piece) == (taken.has(piece) and piece.address == step.place.address)
   }
@@ -298,7 +299,18 @@ proof fn spends_what_is_at_hand(machine: Machine, goals: [Instance], steps: [Ste
   }
 }
 
-proof fn spends_each_piece_once(machine: Machine, steps: [Step]) {
+proof fn spends_what_own_jobs_do(machine: Machine, goals: [Instance], steps: [Step]) {
+  require every step in steps { is_well_formed(machine, step) and step.spoiled.is_empty() }
+  require every piece: Instance {
+    takes_off(steps, piece) == is_taken_for(machine, goals, piece)
+  }
+
+  claim every seal: Instance {
+    is_spent(machine, steps, seal) == is_spent_for(machine, goals, seal)
+  }
+}
+
+pub proof fn spends_each_piece_once(machine: Machine, steps: [Step]) {
   require steps.all_distinct(step => step.place.address)
   require every step in steps { is_well_formed(machine, step) }
   require every at, step in steps { lists_its_breaks(machine, step, steps[..at]) }
