@@ -300,7 +300,6 @@ pub fn single_use_among(machine: Machine, pieces: [Instance]) -> List<Instance> 
       found.has(seal) == (pieces[..at].has(seal) and is_single_use(machine, seal))
     }
 
-    prove is_in(machine, piece)
     if machine.place(piece.address).item.is_single_use { found.push(piece) }
   }
 

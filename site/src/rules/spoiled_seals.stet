@@ -39,12 +39,10 @@ pub fn with_spoiled_seals(machine: Machine, pieces: [Instance], needed: [Step]) 
   for at, step in needed {
     invariant is_job_so_far(machine, needed, at, progress.steps) and progress.is_true(machine)
     invariant are_waiting(machine, needed, progress.steps, waiting)
-    invariant none_is_due(machine, needed, progress.steps)
 
     leftovers = leftovers_at(machine, needed, batches, step.place.address)
     next = progress.completed(machine, pieces, needed, step, leftovers)
     proof after_needed_step(machine, needed, at, progress.steps, next)
-    proof still_waiting(machine, needed, progress.steps, next, waiting)
     progress.add(machine, next)
     progress.add_those_due(machine, pieces, needed, at + 1, edit waiting)
   }
@@ -52,6 +50,7 @@ pub fn with_spoiled_seals(machine: Machine, pieces: [Instance], needed: [Step]) 
   progress.steps
 }
 
+// Adds a step for each seal that's due once `done` of the needed steps are. One may free another.
 fn Progress.add_those_due(
   edit self,
   machine: Machine,
@@ -140,10 +139,6 @@ fn batch_for(
 
   var leftovers = List<Leftover>()
   for at, piece in left {
-    invariant every done in leftovers {
-      done.is_true(machine) and is_single_use(machine, done.piece)
-    }
-
     invariant every seal: Instance {
       (any done in leftovers { done.piece == seal }) == left[..at].has(seal)
     }
@@ -211,14 +206,7 @@ fn Progress.completed(
   proved require are_leftovers_at(machine, needed, step.place.address, leftovers)
   claim completes(machine, needed, @steps, step, result)
 
-  spoiled = @free_among(machine, pieces, leftovers, step.breaks)
-  prove every seal: Instance {
-    is_own = seal.address == step.place.address and is_leftover(needed, seal)
-    spoiled.has(seal) == (is_own and is_free(machine, @steps, step.breaks, seal))
-  }
-
-  prove every seal in spoiled { seal.address == step.place.address and is_in(machine, seal) }
-  with_spoiled(machine, step, spoiled)
+  with_spoiled(machine, step, @free_among(machine, pieces, leftovers, step.breaks))
 }
 
 fn with_spoiled(machine: Machine, step: Step, spoiled: List<Instance>) -> Step {
@@ -253,13 +241,7 @@ fn Progress.free_among(
   }
 
   var spoiled = List<Instance>()
-  for at, left in leftovers {
-    invariant every seal: Instance {
-      spoiled.has(seal)
-        == (is_free(machine, @steps, breaks, seal)
-          and any done in leftovers[..at] { done.piece == seal })
-    }
-
+  for left in leftovers {
     if @frees(machine, pieces, left, breaks) { spoiled.push(copy left.piece) }
   }
 
@@ -336,10 +318,6 @@ fn has_left(off: Set<Instance>, part: Instance, unit: Instance) -> Bool {
   claim result == any lump in off { part.is_within(lump) and lump.is_inside(unit) }
 
   for depth in unit.address.size..part.address.size {
-    invariant every lump in off {
-      not (part.is_within(lump) and unit.address.size < lump.address.size <= depth)
-    }
-
     if off.has(part.outer(depth + 1)) { return true }
   }
 

@@ -213,7 +213,6 @@ proof fn spoils_nothing_more(
     }
   } by {
     if next.pieces.first_where(piece => piece.is_inside(seal.parent())) is some(piece) {
-      prove pulls_from(machine, piece, seal)
       prove bare.pieces.has(piece) or is_free(machine, steps, next.breaks, piece)
     }
   }
@@ -222,10 +221,6 @@ proof fn spoils_nothing_more(
 proof fn opens_nothing_early(machine: Machine, needed: [Step], at: Int, later: Int) {
   require are_needed_steps(machine, needed) and 0 <= at < later < needed.size
   claim not is_within(needed[at].place.address, needed[later].place.address)
-
-  units = needed.map(step => step.place.address)
-  prove units[at] == needed[at].place.address and units[later] == needed[later].place.address
-  prove not is_inside(units[at], units[later]) and units[at] != units[later]
 }
 
 proof fn after_needed_step(machine: Machine, needed: [Step], at: Int, steps: [Step], next: Step) {
@@ -271,7 +266,6 @@ proof fn is_lifted_already(machine: Machine, needed: [Step], done: Int, seal: In
   }
 
   if needed[..done].find_where(step => pulls_away(machine, step, seal)) is some(at) {
-    prove is_inside(needed[at].place.address, seal.parent().address)
     prove every later in done..needed.size {
       not is_inside(needed[at].place.address, needed[later].place.address)
     }
@@ -295,33 +289,17 @@ proof fn after_seal_step(
 
   address = empty.place.address
   spoils_nothing_more(machine, needed, steps, empty, next)
-  spoiled_are_spent(machine, needed)
   prove any seal: Instance { next.spoiled.has(seal) }
   prove next.pieces.size >= 1 and not needs_any(next)
   seal = next.pieces[0]
-  prove next.spoiled.has(seal)
-  prove seal.address == address and is_leftover(needed, seal) and is_spent(machine, steps, seal)
   is_lifted_already(machine, needed, done, seal)
   prove every step in needed { step.place.address != address } by {
     prove needs_off(needed, step.pieces[0])
   }
 
-  prove lists_its_breaks(machine, next, steps)
   prove follows_well(machine, needed, steps, next)
-  all_follow_well(machine, needed, steps, next)
   with_one_more(machine, steps, next)
   prove do_the_same(machine, steps + [next], needed[..done])
-}
-
-proof fn still_waiting(
-  machine: Machine,
-  needed: [Step],
-  steps: [Step],
-  next: Step,
-  waiting: [Batch],
-) {
-  require are_waiting(machine, needed, steps, waiting)
-  claim are_waiting(machine, needed, steps + [next], waiting)
 }
 
 proof fn one_less_waiting(
@@ -371,11 +349,8 @@ pub proof fn seals_come_in_time(machine: Machine, needed: [Step], steps: [Step])
     goes_on_in_time(machine, steps, steps[..at], step)
       and takes_free_seals(machine, steps, steps[..at], step)
   } by {
-    prove follows_well(machine, needed, steps[..at], step)
     same_are_due(machine, needed, steps, steps[..at])
   }
-
-  prove identical(needed[..needed.size], needed)
 
   same_are_due(machine, needed, steps, steps)
 }
@@ -385,8 +360,6 @@ proof fn same_are_due(machine: Machine, needed: [Step], steps: [Step], earlier: 
   claim every address: Address {
     is_due(machine, steps, earlier, address) == is_due(machine, needed, earlier, address)
   }
-
-  prove every seal: Instance { is_leftover(steps, seal) == is_leftover(needed, seal) }
 }
 
 pub proof fn seals_keep_the_stacks(machine: Machine, needed: [Step], steps: [Step]) {
@@ -446,18 +419,13 @@ proof fn seal_is_unstacked(
 
   spoiled_are_spent(machine, needed)
   spends_each_piece_once(machine, needed)
-  prove is_leftover(needed, seal)
-    and is_single_use(machine, seal)
-    and is_spent(machine, needed, seal)
   if needed.first_where(step => pulls_away(machine, step, seal)) is some(spoiler) {
     prove every upper: Instance {
       if is_stacked_over(machine, upper, seal) { takes_off(steps, upper) }
     } by {
       prove is_single_use(machine, upper) and pulls_away(machine, spoiler, upper)
-      prove is_spent(machine, needed, upper)
       prove takes_off(needed, upper) or is_leftover(needed, upper)
       neighbor_is_as_free(machine, steps[..at], steps[at].breaks, seal, upper)
-      prove takes_off(needed, upper) or steps[at].spoiled.has(upper)
     }
 
     if spoiler.pieces.first_where(piece => piece.is_inside(seal.parent())) is some(piece) {
@@ -484,18 +452,7 @@ proof fn neighbor_is_as_free(
   require is_free(machine, earlier, breaks, seal)
   claim is_free(machine, earlier, breaks, other)
 
-  prove every unit: Instance { other.is_inside(unit) == seal.is_inside(unit) } by {
-    inside_by_parent(seal, unit)
-    inside_by_parent(other, unit)
-  }
-
-  prove every unit: Instance {
-    if is_in_the_way(machine, unit, other) { is_in_the_way(machine, unit, seal) }
-  }
-}
-
-proof fn inside_by_parent(piece: Instance, unit: Instance) {
-  claim piece.is_inside(unit) == (not piece.address.is_empty() and piece.parent().is_within(unit))
+  prove every unit: Instance { other.is_inside(unit) == seal.is_inside(unit) }
 }
 
 // A place has one step, and is lifted out before it's opened. So a stack that comes off at all has
@@ -507,12 +464,4 @@ proof fn unstacks_in_time(machine: Machine, steps: [Step], at: Int, piece: Insta
   require every step in steps { is_well_formed(machine, step) }
   require unstacks_first(machine, steps, piece)
   claim unstacks_first(machine, steps[..at + 1], piece)
-
-  prove every unit: Instance {
-    if takes_off(steps, unit) and is_within(piece.address, unit.address) {
-      takes_off(steps[..at + 1], unit)
-    }
-  } by {
-    if steps.find_where(step => step.pieces.has(unit)) is some(own) { prove own <= at }
-  }
 }
