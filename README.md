@@ -58,8 +58,15 @@ being replaced, unless you chose or added it. The new seal goes in at that step'
 
 **A seal that's still held waits, or stays on.** No step removes a part while it's blocked, fastened or
 hidden, and that comes first. So such a seal comes off straight after the step that frees it. If none
-does, it's still bought, and the new one is named in the step that closes its joint. Add the seal to
-the job to get the steps that free it. No job on the page's own machines leaves a spoiled seal on.
+does, the step that spoils it says so. It's still bought, and the new one is named in the step that
+closes its joint. Add the seal to the job too, to get the steps that free it. No part's job on the
+page's own machines leaves a spoiled seal on.
+
+- **A subassembly whose parts are all off holds no seal.** So the Casing gasket follows the Volute.
+- **A hidden seal that's all that's left of its subassembly comes off,** the way that the subassembly
+  would. So the hub's O-ring follows its Cap, though the End cap has no step.
+- **A seal also waits if taking it off would spoil another that's sound,** which would add to the list
+  to buy.
 
 ## Describing a subassembly
 
@@ -112,9 +119,9 @@ that right by hand, and it opens as Your own, like any other file.
 These are proved for every machine that the page accepts. The claims are in site/src/rules, on the
 names in parentheses.
 
-- **Every part gets a job,** and so does any list of them. Planning it can't panic or run forever. A
-  job on one place ends with that part, and its steps are those of the removal order that the next
-  three rules are about. (`plan_job`)
+- **Every part gets a job,** and so does any list of them. Planning it can't panic or run forever. Apart
+  from the spoiled seals' steps, a job on one place ends with that part, and its steps are those of
+  the removal order that the next three rules are about. (`plan_job`)
 - **No step removes a part while something still blocks or fastens it.** That takes in whatever holds
   an assembly round the part, and whatever holds one of a subassembly's parts from outside. (`steps_to`)
 - **A subassembly stays whole unless the chosen part is inside it.** It's lifted out if it's held as a
@@ -128,24 +135,31 @@ names in parentheses.
   the assemblies round it and added over its uses. (`Machine.total`)
 - **A shared fastener is counted once.** What it holds has no bearing on its total, and nothing is in
   a removal order twice. (`Machine.total`, `steps_to`)
-- **A job takes off just the pieces that its parts' own jobs would, each once,** and a place has one
-  step. A copy's own job takes that copy, one of each subassembly round it, and every copy there of
-  whatever else is in the way. A part inside a copy that's replaced whole adds nothing. (`plan_job`)
+- **A job takes off the pieces that its parts need off, and nothing else but single-use seals that it
+  spoils.** No piece comes off twice, and a place has one step. A copy needs itself off, one of each
+  subassembly round it that's lifted out, and every copy there of whatever else is in the way. A part
+  inside a copy that's replaced whole adds nothing. (`plan_job`)
+- **A spoiled seal's step comes once the last of its copies is spoiled and one of them is free,** with
+  only other seals' steps in between. It takes every spoiled copy that's free by then, and so does a
+  step that the seal had already. A single-use subassembly gets none once it's been opened. The other
+  steps keep their order. The order among seals is only tested. (`plan_job`)
 - **The order of adding makes no difference** to the steps, the tools or what's bought.
   (`only_the_copies_matter`)
 - **With several parts too, no piece comes off while any copy of a holder is on** in its own copy of
-  that assembly, and no subassembly comes off after it's been opened. (`plan_job`)
+  that assembly, and no subassembly comes off after it's been opened. For a spoiled seal, a holder
+  whose parts are all off isn't on. Such a seal isn't taken while it's hidden, unless nothing else is
+  left of its subassembly. (`plan_job`)
 - **A copy that comes off a stack takes those numbered before it too,** in the same step. They're
   bought only if they're single-use, or listed themselves. (`plan_job`)
 - **No step takes a part out of a subassembly while other copies are stacked over that one.** An
   earlier step has taken the stack off, from its top down to that copy. (`plan_job`)
 - **A copy with nothing to replace inside stays whole, and nothing inside it is bought.** (`plan_job`)
 - **The tools are just those of the steps' parts,** and each is listed once. (`plan_job`)
-- **A single-use seal is spoiled by the first step that opens its joint,** unless it's off already, and
-  by no other. (`plan_job`)
+- **A single-use seal is spoiled by the first step that opens its joint,** unless the job has needed it
+  off already, and by no other. (`plan_job`)
 - **The list to buy is exact.** It has the copies being replaced and each single-use piece that's
   removed or spoiled, none twice, and nothing else. No count is 0, or more than the machine has.
-  (`plan_job`, `shopping_list`)
+  Taking the spoiled seals off adds nothing to it. (`plan_job`, `shopping_list`)
 - **Putting it back leaves nothing off, and fits each thing bought exactly once.** It's the same steps
   reversed. A new piece goes in at its own step, or else at the one that spoiled it. (`put_back`)
 - **Adding lists just the copies asked for,** and adding a copy again changes nothing. (`JobList.add`)
@@ -165,19 +179,20 @@ only if the machine has that copy, and would write it just so.
 
 These are only tested.
 
-- That on the machines that come with the page, no job takes off or spoils a part that isn't in the
-  way, or takes a part out through one that's still on. Every job is checked against a rough model of
-  the shapes, in which a part is in the way of one that it touches or that would hit it. The few
-  needs that shapes don't show, such as room for pliers, are in samples/against_picture.tests. Each
-  copy of a part is judged by itself, so it would catch a job that undid another foot's screw.
+- That on the machines that come with the page, no job takes off a part that's neither in the way nor
+  spoiled, spoils one that it doesn't touch, or takes a part out through one that's still on. Nor does
+  any part's job leave a spoiled seal on. Every job is checked against a rough model of the shapes, in
+  which a part is in the way of one that it touches or that would hit it. The few needs that shapes
+  don't show, such as room for pliers, are in samples/against_picture.tests. Each copy of a part is
+  judged by itself, so it would catch a job that undid another foot's screw.
 - That the copies numbered before one in a stack are just those in its path in the picture.
 - That those jobs list the tools that they need. No job gets round a subassembly's tools, or starts
   without a tool. Which tool a part takes was judged by hand.
 - That a machine is refused only when it's at fault, as when two parts each wait for the other, and
   the reason that's given. rules/model.tests tries generated machines against a slow model that counts
   every piece, and compares their jobs too, on one part and on several, apart and back together.
-- Each step's words, with the copies that they name, the order of the tools and purchases, the
-  arithmetic beside a total, and the number of parts in an assembly.
+- Each step's words, with the copies that they name and any warning of a seal that stays on, the order
+  of the tools and purchases, the arithmetic beside a total, and the number of parts in an assembly.
 - That stacking a machine's copies never gets it refused. The slow model's machines have stacks too.
 - Which other uses of a part are shown.
 - Writing an address as text, and reading it back.
@@ -219,6 +234,11 @@ These are only tested.
 - An address grows by about 30 to 50 characters an entry, so a web host may refuse one with hundreds.
 - Only a listed subassembly brings its parts with it. If a file makes a subassembly single-use, and
   it's lifted out to be opened, then it's bought as well as the part, as in a one-part job.
+- If several steps spoil a place's seals, their one step follows the last of those. It takes just the
+  copies that are free then.
+- A seal's own step counts the spoiled copies even if it comes before the step that spoils them, which
+  still says so. It names the copies that it gains. If it gains none, its words are as they were.
+- A single-use subassembly that's spoiled comes off whole, unless it has been opened where it is.
 - The steps for putting it back are numbered on from the others, and have no balloons of their own.
 - A step on just some copies names them, in a one-part job too. Copies that are only stacked over
   another are counted apart when one copy is being replaced, and otherwise with the rest.

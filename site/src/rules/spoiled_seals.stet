@@ -1,6 +1,6 @@
 // Takes off the seals that a job spoils, as soon as they're free.
 import ./address { Address, is_inside, is_within }
-import ./instance { Instance, instances_at, is_in, outer_is_in }
+import ./instance { Instance, instances_at, is_in }
 import ./job { Step, are_all, seals_parted_by, single_use_among, spends_each_piece_once }
 import ./job_spec {
   frees_first, goes_on_in_time, is_cleared, is_due, is_free, is_in_the_way, is_leftover,
