@@ -117,60 +117,76 @@ that right by hand, and it opens as Your own, like any other file.
 ## The rules that it keeps
 
 These are proved for every machine that the page accepts. The claims are in site/src/rules, on the
-names in parentheses.
+names in parentheses. A *place* is a row of the parts tree, such as the 6 Casing bolts, and a *piece*
+is one copy there. A part's *holders* are whatever blocks or fastens it.
 
-- **Every part gets a job,** and so does any list of them. Planning it can't panic or run forever. Apart
-  from the spoiled seals' steps, a job on one place ends with that part, and its steps are those of
-  the removal order that the next three rules are about. (`plan_job`)
-- **No step removes a part while something still blocks or fastens it.** That takes in whatever holds
-  an assembly round the part, and whatever holds one of a subassembly's parts from outside. (`steps_to`)
-- **A subassembly stays whole unless the chosen part is inside it.** It's lifted out if it's held as a
-  whole, if its copies are a stack, or if the job takes a hidden part from it, and never after it has
-  been opened. (`steps_to`)
-- **Nothing else comes off.** Every other step fastens or blocks a later one, or is a subassembly that's
-  lifted out for one of those three reasons. (`steps_to`)
-- **The planner goes by your lists.** It has each of their parts once, at the right address, and has
+The proofs start from a machine's lists, and stop before anything is shown. They don't say that the
+lists match the shapes, or that the page asks for the right job and draws it.
+
+**Counting**
+
+- **The planner goes by your lists.** It has each of their parts once, in the right place, and has
   every tie and stack, and no others. (`Machine`, and address.stet for what's inside what)
 - **Quantities multiply exactly.** A part's total is what its quantities come to, multiplied through
   the assemblies round it and added over its uses. (`Machine.total`)
-- **A shared fastener is counted once.** What it holds has no bearing on its total, and nothing is in
-  a removal order twice. (`Machine.total`, `steps_to`)
-- **A job takes off the pieces that its parts need off, and nothing else but single-use seals that it
-  spoils.** No piece comes off twice, and a place has one step. A copy needs itself off, one of each
-  subassembly round it that's lifted out, and every copy there of whatever else is in the way. A part
-  inside a copy that's replaced whole adds nothing. (`plan_job`)
-- **A spoiled seal's step comes once the last of its copies is spoiled and one of them is free,** with
-  only other seals' steps in between. It takes every spoiled copy that's free by then, and so does a
-  step that the seal had already. A single-use subassembly gets none once it's been opened. The other
-  steps keep their order. The order among seals is only tested. (`plan_job`)
+- **A shared fastener is counted once.** What it holds has no bearing on its total, and it comes off
+  only once. (`Machine.total`, `plan_job`)
+
+**Taking it apart** (`plan_job`, and `steps_to` for the way to each part)
+
+- **Every part gets a job,** and so does any list of them. Planning it can't panic or run forever.
+  A job on one place ends with that part, unless spoiled seals follow it.
+- **No step removes a part while something still blocks or fastens it.** All of a holder's copies come
+  off first, in that copy of their assembly. That takes in whatever holds an assembly round the part,
+  and whatever holds one of a subassembly's parts from outside.
+- **A subassembly stays whole unless something inside that copy is being replaced.** Nothing inside
+  one that stays whole is bought.
+- **A subassembly is lifted out before it's opened** if it's held as a whole, if its copies are a
+  stack, or if the job needs a hidden part from it. None comes off after it has been opened.
+- **A stack comes off from the top.** A copy takes those numbered before it too, in the same step, and
+  is only opened after that.
+- **A job takes off just what its parts need off, and single-use seals that it spoils.** What's needed
+  is each part itself, and whatever the rules above put before it. A part inside a copy that's
+  replaced whole adds nothing.
+- **No piece comes off twice,** and a place has one step.
 - **The order of adding makes no difference** to the steps, the tools or what's bought.
   (`only_the_copies_matter`)
-- **With several parts too, no piece comes off while any copy of a holder is on** in its own copy of
-  that assembly, and no subassembly comes off after it's been opened. For a spoiled seal, a holder
-  whose parts are all off isn't on. Such a seal isn't taken while it's hidden, unless nothing else is
-  left of its subassembly. (`plan_job`)
-- **A copy that comes off a stack takes those numbered before it too,** in the same step. They're
-  bought only if they're single-use, or listed themselves. (`plan_job`)
-- **No step takes a part out of a subassembly while other copies are stacked over that one.** An
-  earlier step has taken the stack off, from its top down to that copy. (`plan_job`)
-- **A copy with nothing to replace inside stays whole, and nothing inside it is bought.** (`plan_job`)
+
+**Spoiled seals** (`plan_job`)
+
+- **A single-use seal is spoiled by the first step that opens its joint,** and by no other. It isn't
+  spoiled if the job has needed it off already.
+- **A spoiled seal that isn't in the way only comes off when it's free.** That means that nothing holds
+  or hides it, and that taking it off spoils no sound seal. A subassembly whose parts are all off holds
+  nothing, and a seal that's all that's left of its subassembly isn't hidden.
+- **Its step comes as soon as the job has spoiled the last of its copies, and one of them is free.**
+  Only other seals' steps come in between, and the rest keep their order. A seal that has a step
+  already gets no other, and a single-use subassembly gets none once it's been opened. The order
+  among seals is only tested.
+- **A seal's step takes just those spoiled copies that are free by then.** So it isn't proved that
+  every spoiled seal comes off. A copy that's freed later stays on, as does one that's never freed.
+  It's still bought and fitted, but the tools for getting it off may not be listed.
+
+**Tools, buying and putting it back**
+
 - **The tools are just those of the steps' parts,** and each is listed once. (`plan_job`)
-- **A single-use seal is spoiled by the first step that opens its joint,** unless the job has needed it
-  off already, and by no other. (`plan_job`)
 - **The list to buy is exact.** It has the copies being replaced and each single-use piece that's
   removed or spoiled, none twice, and nothing else. No count is 0, or more than the machine has.
   Taking the spoiled seals off adds nothing to it. (`plan_job`, `shopping_list`)
 - **Putting it back leaves nothing off, and fits each thing bought exactly once.** It's the same steps
   reversed. A new piece goes in at its own step, or else at the one that spoiled it. (`put_back`)
-- **Adding lists just the copies asked for,** and adding a copy again changes nothing. (`JobList.add`)
-- **After an edit, an entry is kept as it is or dropped,** and never moved to another place or copy.
-  Telling that another part now has its place, and the message, are only tested. (`JobList.carried_to`)
-- **Deleting a part forgets no kind of part that wasn't in it.** (`without`)
-- **The parts to warn of are just those that the deleted one fastened, blocked or hid,** once each.
-  Naming them, and showing the warning, are only tested. (`Machine.held_by`)
 
-The proofs start from a machine's lists, and stop at the values that the views are given. They don't
-say that the lists match the shapes, or that the page asks for the right job and draws it.
+**Listing and deleting**
+
+- **Adding lists just the copies asked for,** and adding a copy again changes nothing. (`JobList.add`)
+- **After an edit, an entry keeps its place and copy, or is dropped.** It isn't proved to be the same
+  part still. Noticing that another part has taken its place, and the message, are only tested.
+  (`JobList.carried_to`)
+- **Deleting a part keeps the description of every kind of part that wasn't in it.** That those keep
+  their places and their other ties is only tested. (`without`)
+- **A deletion warns of just the parts that the deleted one fastened, blocked or hid,** once each. If
+  its subassembly has several uses, the part leaves them all, but the warning covers just the use that
+  you chose. Naming the parts, and showing the warning, are only tested. (`Machine.held_by`)
 
 Whether a design makes sense is checked at run time, by `Machine.new`, for every edit, file and saved
 machine. It's proved that one which passes has no jam, no repeated address and no tie to nowhere. The
