@@ -31,3 +31,58 @@ test "a comma, typed or pasted, stays in a tool's name, through a reload and a f
   find(friend, "wheel")
   expect job_tools(friend) == three
 }
+
+type Way = typed | pasted
+
+// Every mark that a keyboard has, and a few that it hasn't.
+fn all_marks() -> List<Text> {
+  ascii = List.filled_by(94, at => Char(u8(33 + at)))
+  marks = ascii.filter(mark => mark is not 'a'..='z' | 'A'..='Z' | '0'..='9')
+  marks.map(mark => "{mark}") + ["×", "½", "，", "、", "،"]
+}
+
+test "whatever marks a name has, and however it's entered, it's one tool of just that name" {
+  set_time_limit(120s)
+  tab = editing_wheel()
+  names = all_marks().chunks(10).map(marks => "{marks.join("a")} key") + [`"Big" saw`, `"File"`]
+  (way, last_key) = (each(Way.all), each("enter", "tab"))
+  for name in names {
+    match way {
+      :typed => tab.type("Tools", name)
+      :pasted => tab.paste("Tools", name)
+    }
+
+    tab.press(last_key)
+  }
+
+  expect job_tools(tab)[1..] == names
+}
+
+test "a pasted list gives a tool for each line or cell" {
+  tab = editing_wheel()
+  tab.paste("Tools", "Saw\r\nFile\tVise\n\n")
+  expect job_tools(tab) == ["24 mm wrench", "Saw", "File", "Vise"]
+}
+
+test "a click on a tool, or Backspace, puts it back in the field to be corrected" {
+  tab = editing_wheel()
+  for name in ["Saw", "File", "Vise"] { enter(tab, "Tools", name) }
+  tab.click(css(".chip > :first-child", text: "Saw"))
+  expect tab.value("Tools") == "Saw"
+  enter(tab, "Tools", "Hacksaw")
+  tab.press("backspace")
+  expect tab.value("Tools") == "Vise"
+  enter(tab, "Tools", "")
+  tab.press("backspace")
+  tab.type("Tools", "Rasp")
+  for key in ["escape", "escape"] { tab.press(key) }
+  expect tab.value("Tools") == ""
+  expect job_tools(tab) == ["24 mm wrench", "Hacksaw", "File"]
+}
+
+test "a tool's × takes it out" {
+  tab = editing_wheel()
+  for name in ["Saw", "File"] { enter(tab, "Tools", name) }
+  tab.click("Remove: Saw")
+  expect job_tools(tab) == ["24 mm wrench", "File"]
+}
