@@ -23,6 +23,8 @@ Chromium. The picture needs WebGL 2, and the lists work without it.
 - **All parts** gives each total, with its arithmetic.
 - **Edit** changes the chosen part's shapes, quantity, position and tools, and what it fastens, blocks,
   seals or hides. Choose an assembly to add to it. Changes are saved in the browser, and can be undone.
+- **A tool's name** ends at Enter, or when you leave the field, so it may have commas and semicolons.
+  A pasted list gives a tool for each line or cell. Click a tool to correct it.
 - **Share it.** Print the job, or All parts if that's open, or send the job's address. An address
   doesn't carry your edits, so for those, download the machine. A file opens as Your own.
 
@@ -282,4 +284,6 @@ and its dialog, toasts, tabs, menus, tooltips, shortcuts and combobox. It leaves
   ties and position are measured within it, so they wouldn't survive a move to another.
 - **data_table** and **sortable** aren't used for the list of what's being replaced. It has no
   columns, and its order doesn't matter.
+- **combobox's MultiSelect** isn't used for tools, since it ends each name at a comma. They have a
+  plain Combobox, with chips beside it.
 - **graphics** needs WebGPU, which a workshop's old laptop may not have.

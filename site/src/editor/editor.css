@@ -13,3 +13,6 @@
 
 .editor :global(.fields :is(input:not([type=checkbox]), select)) { width: 100%; min-width: 0 }
 .editor :global(.double) { grid-column: span 2 }
+
+.editor :global(.picker) { display: grid; grid-template-columns: 3.6rem minmax(0, 1fr); align-items: baseline; column-gap: 0.5rem }
+.editor :global(.picker > span) { font-size: 0.8rem; font-weight: 500 }

@@ -1,15 +1,9 @@
 // What a part is, wherever it's used.
-import widgets/combobox { Option }
-import ../rules/design { Name }
 import ../rules/places { Place }
 import ../rules/shape { Material }
 import ../state/edits { change_item }
 import ../state/workshop
-import ./picker { Picker }
-
-fn as_options(tools: [Name]) -> List<Option> {
-  Set.of(tools).keys().map(tool => Option { value: tool, label: tool })
-}
+import ./tool_field { ToolField }
 
 pub view ItemFields(place: Place) {
   live item = place.item
@@ -46,14 +40,6 @@ pub view ItemFields(place: Place) {
         "It can only be used once"
       </label>
     }
-    if not place.address.is_empty() {
-      <Picker
-        label="Tools"
-        chosen={as_options(@item.tools)}
-        options={as_options(workshop.machine.places.flat_map(other => other.item.tools))}
-        allows_custom={true}
-        on.change={change_item(it => it.tools = value.filter_map(option => Name.of(option.value)))}
-      />
-    }
+    if not place.address.is_empty() { <ToolField tools={@item.tools}/> }
   </section>
 }

@@ -61,7 +61,12 @@ test "whatever marks a name has, and however it's entered, it's one tool of just
 test "a pasted list gives a tool for each line or cell" {
   tab = editing_wheel()
   tab.paste("Tools", "Saw\r\nFile\tVise\n\n")
-  expect job_tools(tab) == ["24 mm wrench", "Saw", "File", "Vise"]
+  tab.type("Tools", "½ in ")
+  tab.paste("Tools", "socket\n")
+  tab.type("Tools", "Dr")
+  tab.press("ctrl+a")
+  tab.paste("Tools", "Drill\n")
+  expect job_tools(tab) == ["24 mm wrench", "Saw", "File", "Vise", "½ in socket", "Drill"]
 }
 
 test "a click on a tool, or Backspace, puts it back in the field to be corrected" {
