@@ -40,3 +40,10 @@ pub fn delete(tab: BrowserTab) {
 }
 
 pub fn fittings(tab: BrowserTab) -> List<Text> { tab.texts(css(".fittings .words")) }
+
+// Each row of All parts, as its name and its total.
+pub fn totals(tab: BrowserTab) -> Map<Text, Text> {
+  tab.click(role(:tab, "All parts"))
+  (names, counts) = (tab.texts(css("td:first-child button")), tab.texts(css("td:nth-child(3) b")))
+  Map.of_pairs(List.filled_by(names.size, at => (names[at], counts[at])))
+}

@@ -1,0 +1,39 @@
+import test_tabs { BrowserTab, css, open_tab, role }
+import ../helpers { NoGraphics, chosen, totals }
+import ../stage/painter { Graphics }
+
+with test_tabs, Graphics = NoGraphics {}
+
+// Tabs to the Base's list of the parts that are already used, and types there.
+fn after_typing(text: Str) -> BrowserTab {
+  tab = open_tab("/?part=base")
+  tab.click(role(:tab, "Edit"))
+  tab.press_in("Add a subassembly", "tab")
+  expect tab.is_focused("Add a part that's already used")
+  for letter in text.chars {
+    tab.press(if letter == ' ' { "space" } else { "{letter}" })
+  }
+
+  tab
+}
+
+test "typing a part's name and Enter adds that part, and changes nothing else" {
+  set_time_limit(120s)
+  (name, total) = each(("Circlip", "3"), ("Hex bolt", "7"), ("Lid", "2"))
+  tab = after_typing(name)
+  tab.press("enter")
+  expect chosen(tab) == name and tab.texts(css(".details nav button")) == ["Water pump", "Base"]
+  var expected = totals(open_tab("/", browser: "friend"))
+  expected[name] = total
+  expect totals(tab) == expected and expected["Volute"] == "1"
+  tab.click("Undo")
+  tab.click("More")
+  expect tab.is_disabled("Undo") and tab.is_disabled("Restore the original")
+}
+
+test "leaving the list of parts without confirming saves nothing" {
+  (text, keys) = each(("", "down down down escape"), ("Circ", "tab"))
+  tab = after_typing(text)
+  for key in keys.words() { tab.press(key) }
+  expect tab.stored(:local, "machines") is none and chosen(tab) == "Base"
+}
