@@ -235,3 +235,43 @@ test "the editor says when a change reaches other copies of a subassembly" {
   tab.click(role(:tab, "Edit"))
   expect tab.is_visible("What it holds and where it sits are the same in every Motor end.")
 }
+
+// Tabs through all of a part's fields, and presses the keys in each list. It returns the name of
+// each list that it met, and whether anything changed there.
+fn browse_lists(part: Str, keys: Str) -> List<(Text, Bool)> {
+  tab = open_tab("/?machine=own&part={part}")
+  tab.click(role(:tab, "Edit"))
+  tab.focus("Name")
+  var met = List<(Text, Bool)>()
+  while tab.count(css(".editor :focus")) == 1 {
+    before = tab.stored(:local, "machines")
+    if tab.count(css(":is(select, [role=combobox], [aria-haspopup]):focus")) == 0 {
+      tab.press("tab")
+      continue
+    }
+
+    name = tab.name_of(css(":focus"))
+    for key in keys.words() { tab.press(key) }
+    met.push((name, tab.stored(:local, "machines") != before))
+  }
+
+  met
+}
+
+test "moving about in any of the editor's lists, and then leaving it, changes nothing" {
+  set_time_limit(240s)
+  keys = each("down down tab", "up escape tab", "r down tab", "w r down down escape tab")
+  met = browse_lists("wheel", keys) + browse_lists("", keys)
+  expect met.filter(((_, has_changed)) => has_changed).map(((name, _)) => name) == []
+  expect met.map(((name, _)) => name) == [
+    "Material",
+    "Tools",
+    "Fastens",
+    "Blocks",
+    "Seals",
+    "Hides",
+    "Faces and comes off",
+    "Form",
+    "Add a part that's already used",
+  ]
+}
