@@ -23,8 +23,11 @@ Chromium. The picture needs WebGL 2, and the lists work without it.
 - **All parts** gives each total, with its arithmetic.
 - **Edit** changes the chosen part's shapes, quantity, position and tools, and what it fastens, blocks,
   seals or hides. Choose an assembly to add to it. Changes are saved in the browser, and can be undone.
+- **The editor's lists change nothing until you confirm** a choice, by Enter or a click. Typing and the
+  arrows only move among the choices. Material, Form and Faces also take Space, once they're open.
 - **A tool's name** ends at Enter, or when you leave the field, so it may have commas and semicolons.
-  A pasted list gives a tool for each line or cell. Click a tool to correct it.
+  Leaving saves nothing if you've just used the arrows to look through the known tools. A pasted list
+  gives a tool for each line or cell. Click a tool to correct it.
 - **Share it.** Print the job, or All parts if that's open, or send the job's address. An address
   doesn't carry your edits, so for those, download the machine. A file opens as Your own.
 

@@ -13,6 +13,11 @@ pub fn enter(tab: BrowserTab, field: Str, text: Str) {
   tab.press("enter")
 }
 
+pub fn pick(tab: BrowserTab, list: Str, option: Str) {
+  tab.click(list)
+  tab.click(role(:option, option))
+}
+
 pub fn find(tab: BrowserTab, name: Str) { enter(tab, "Find a part", name) }
 
 pub fn open_text(tab: BrowserTab, contents: [u8]) {

@@ -11,7 +11,7 @@
   gap: 0.5rem;
 }
 
-.editor :global(.fields :is(input:not([type=checkbox]), select)) { width: 100%; min-width: 0 }
+.editor :global(.fields :is(input:not([type=checkbox]), [role=combobox])) { width: 100%; min-width: 0 }
 .editor :global(.double) { grid-column: span 2 }
 
 .editor :global(.picker) { display: grid; grid-template-columns: 3.6rem minmax(0, 1fr); align-items: baseline; column-gap: 0.5rem }

@@ -1,5 +1,5 @@
 import test_tabs { BrowserTab, css, open_tab, role }
-import ../helpers { NoGraphics, chosen, enter, find, instructions, purchases, tools }
+import ../helpers { NoGraphics, chosen, enter, find, instructions, pick, purchases, tools }
 import ../rules/machine { Machine }
 import ../samples/samples { Sample }
 import ../stage/painter { Graphics }
@@ -180,7 +180,7 @@ test "a machine can be built up from new and reused parts" {
   expect chosen(tab) == "New subassembly" and tab.is_visible("It's empty so far.")
   enter(tab, "Quantity", "3")
   tie(tab, "Blocks", "Nut")
-  tab.type("Add a part that's already used", "Nut M16")
+  enter(tab, "Add a part that's already used", "Nut M16")
   enter(tab, "Quantity", "2")
   tab.click(role(:tab, "The job"))
   expect tab.texts(css(".total")) == ["7 in the machine"]
@@ -223,7 +223,7 @@ test "each of a part's numbers is saved in its own field, and a move closes up t
     "Teeth",
   ]
   for at, name in names { enter(tab, name, "{at + 1}") }
-  tab.type("Faces and comes off", "Outward")
+  pick(tab, "Faces and comes off", "Outward")
   saved = tab.stored(:local, "machines") else ""
   expect saved.contains(`"along":1,"radius":2,"angle":3,"pitch":4,"exit":"outward"`)
   expect saved.contains(`"start":5,"length":6,"width":7,"bore":8,"second":10,"count":9`)
@@ -274,4 +274,14 @@ test "moving about in any of the editor's lists, and then leaving it, changes no
     "Form",
     "Add a part that's already used",
   ]
+}
+
+test "Enter saves just the choice that was typed, as one step for Undo" {
+  tab = open_tab("/?machine=own")
+  tab.click(role(:tab, "Edit"))
+  tab.focus("Material")
+  for key in ["b", "l", "u", "enter"] { tab.press(key) }
+  expect tab.texts(css(".about")) == ["Blue paint"]
+  tab.click("Undo")
+  expect tab.texts(css(".about")) == ["Brass"] and tab.is_disabled("Undo")
 }

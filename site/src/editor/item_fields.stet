@@ -3,6 +3,7 @@ import ../rules/places { Place }
 import ../rules/shape { Material }
 import ../state/edits { change_item }
 import ../state/workshop
+import ./chooser { Chooser }
 import ./tool_field { ToolField }
 
 pub view ItemFields(place: Place) {
@@ -26,9 +27,13 @@ pub view ItemFields(place: Place) {
         </label>
         <label>
           "Material"
-          <select value={@item.material} on.change={change_item(it => it.material = value)}>
-            for material in Material.all { <option value={material.name}>{material.label}</option> }
-          </select>
+          <Chooser
+            chosen={@item.material}
+            choices={Material.all}
+            on.pick={change_item(it => it.material = value)}
+          >
+            view row(material) { {material.label} }
+          </Chooser>
         </label>
       </div>
       <label>

@@ -1,6 +1,8 @@
 // The list of what's in an assembly.
 import icons { Icon }
+import text_search
 import extra/sortable { Sortable }
+import widgets/combobox { Combobox }
 import ../rules/address { Id }
 import ../rules/design { Role }
 import ../rules/places { Place }
@@ -48,20 +50,38 @@ pub view MemberList(assembly: Place) {
 }
 
 view Reuse(assembly: Place) {
+  var query = ""
+
   // An assembly can't hold itself, or one that it's in.
   live outer =
     (workshop.machine.enclosing(assembly.address) + [assembly]).map(place => place.slot.item)
-  live offered = workshop.machine.design.items.filter((id, _) => not @outer.has(id))
 
-  <select
+  // Enter takes the first option, so that has to be what was typed, and not a longer name.
+  fn offered() -> List<(Id, Text)> {
+    (items, typed) = (workshop.machine.design.items, @query.trim())
+    items
+      .map((id, item) => (id, "{item.name} {item.size}"))
+      .filter(((id, label)) => not @outer.has(id) and text_search.contains(label, typed))
+      .sorted_by(
+        ((id, label)) => (
+          not text_search.equals_no_case(items[id].name, typed),
+          not text_search.fold(label).starts_with(text_search.fold(typed)),
+          label,
+        )
+      )
+  }
+
+  <Combobox
     aria-label="Add a part that's already used"
-    value=""
-    on.change={add_member(:another_of(Id.of(value) else return))}
+    placeholder="Add a part that's already used…"
+    mode={:auto_highlight}
+    no_options="No part has that name or size."
+    text={@query}
+    options={offered()}
+    on.input={@query = value}
+    on.pick={add_member(:another_of(value.0))}
+    on.blur={@query = ""}
   >
-    <option value="">"Add a part that's already used…"</option>
-    for (label, id) in @offered.map((id, item) => ("{item.name} {item.size}", "{id}")).sorted()
-        key id {
-      <option value={id}>{label}</option>
-    }
-  </select>
+    view row(option) { {option.1} }
+  </Combobox>
 }

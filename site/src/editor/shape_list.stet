@@ -4,6 +4,7 @@ import ../panels/icon_button { IconButton }
 import ../rules/drafting { tube }
 import ../rules/shape { Form, Offset, Shape }
 import ../state/edits { change_item }
+import ./chooser { Chooser }
 
 pub view ShapeList(shapes: [Shape]) {
   <section tabindex="-1">
@@ -29,14 +30,15 @@ view ShapeFields(at: Int, shape: Shape) {
   fn change(to_shape: fn(edit Shape)) { change_item(item => to_shape(edit item.shapes[at])) }
 
   <div class="shape fields" role="group" aria-label="Shape {at + 1}">
-    <select
+    <Chooser
       class="double"
       aria-label="Form"
-      value={shape.form}
-      on.change={change(it => it.form = value)}
+      chosen={shape.form}
+      choices={Form.all}
+      on.pick={change(it => it.form = value)}
     >
-      for option in Form.all { <option value={option.name}>{option.label}</option> }
-    </select>
+      view row(form) { {form.label} }
+    </Chooser>
     <IconButton
       class="delete"
       label="Delete shape {at + 1}"

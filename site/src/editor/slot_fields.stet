@@ -1,6 +1,7 @@
 import ../rules/design { Exit, Slot }
 import ../state/edits { change_seat, change_slot }
 import ../state/workshop
+import ./chooser { Chooser }
 
 pub view SlotFields(slot: Slot) {
   <section>
@@ -53,9 +54,9 @@ pub view SlotFields(slot: Slot) {
       </label>
       <label class="double">
         "Faces and comes off"
-        <select value={slot.seat.exit} on.change={change_seat(it => it.exit = value)}>
-          for exit in Exit.all { <option value={exit.name}>{exit.label}</option> }
-        </select>
+        <Chooser chosen={slot.seat.exit} choices={Exit.all} on.pick={change_seat(it => it.exit = value)}>
+          view row(exit) { {exit.label} }
+        </Chooser>
       </label>
       <label>
         "Spacing"

@@ -13,6 +13,9 @@ pub view ToolField(tools: [Name]) {
   var corrected: Name? = none
   live chips = Set.of(tools).keys().filter(tool => tool != @corrected)
 
+  // Leaving saves what was typed, unless the arrows have made that a search of the list.
+  var is_searching = false
+
   live known = Set.of(workshop.machine.places.flat_map(place => place.item.tools)).keys()
 
   // Enter takes the first option, so that has to be what was typed, and not a longer name.
@@ -25,7 +28,7 @@ pub view ToolField(tools: [Name]) {
     [first] + matches.filter(tool => tool != first)
   }
 
-  fn clear() { (@text, @corrected) = ("", none) }
+  fn clear() { (@text, @corrected, @is_searching) = ("", none, false) }
 
   fn enter(names: List<Name>) {
     replaced = copy @corrected
@@ -44,8 +47,10 @@ pub view ToolField(tools: [Name]) {
 
   fn enter_typed() { enter(names_in(@text)) }
 
+  fn leave() { if @is_searching { clear() } else { enter_typed() } }
+
   fn correct(take tool: Name) {
-    enter_typed()
+    leave()
     (@text, @corrected) = (tool, tool)
     Window.place_caret("tools", tool)
   }
@@ -95,9 +100,10 @@ pub view ToolField(tools: [Name]) {
         no_options=""
         text={@text}
         options={offered()}
-        on.input={@text = value}
+        on.input={(@text, @is_searching) = (value, false)}
+        on.keydown={if event.key is "ArrowDown" | "ArrowUp" { @is_searching = true }}
         on.pick={enter([value])}
-        on.blur={enter_typed()}
+        on.blur={leave()}
         on.paste={paste(event)}
       >
         view row(tool) { {tool} }

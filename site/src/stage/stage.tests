@@ -1,6 +1,6 @@
 // These tests run in Chromium, and read the canvas's own pixels.
 import test_tabs { BrowserTab, TestColor, css, open_blank_tab, role, wait }
-import ../helpers { add_to_job, chosen, find }
+import ../helpers { add_to_job, chosen, find, pick }
 
 with test_tabs
 
@@ -97,7 +97,7 @@ test "the picture follows a part's list of shapes" {
   for _ in 0..3 { tab.click("Delete shape 1") }
   expect not middle_colors(tab).any(is_orange)
   tab.click("Add a shape")
-  tab.type("Form", "Box")
+  pick(tab, "Form", "Box")
   tab.type("Depth", "30")
   tab.press("enter")
   expect middle_colors(tab).all(is_orange)
