@@ -52,3 +52,7 @@ pub fn totals(tab: BrowserTab) -> Map<Text, Text> {
   (names, counts) = (tab.texts(css("td:first-child button")), tab.texts(css("td:nth-child(3) b")))
   Map.of_pairs(List.filled_by(names.size, at => (names[at], counts[at])))
 }
+
+pub fn restore(tab: BrowserTab) {
+  for button in ["More", "Restore the original", "Restore"] { tab.click(button) }
+}

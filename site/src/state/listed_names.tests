@@ -1,0 +1,74 @@
+// A listed part never becomes one of another name, except by being renamed.
+import test_tabs { BrowserTab, css, open_tab, role }
+import ../helpers { NoGraphics, add_to_job, enter, find, messages, open_text, restore }
+import ../stage/painter { Graphics }
+
+with test_tabs, Graphics = NoGraphics {}
+
+fn rename(tab: BrowserTab, name: Str, field: Str = "Name") {
+  tab.click(role(:tab, "Edit"))
+  enter(tab, field, name)
+  tab.click(role(:tab, "The job"))
+}
+
+fn listed(tab: BrowserTab) -> List<Text> { tab.texts(css(".entries b")) }
+
+fn gone(name: Str) -> Text {
+  "{name} has left the job, since the machine doesn't have it."
+}
+
+test "the Chuck's entry and its address are taken for neither the Wheel nor a Pulley" {
+  set_time_limit(120s)
+  tab = open_tab("/?machine=own")
+  rename(tab, "Chuck")
+  tab.click("Add to job")
+  address = tab.address()
+  tab.reload()
+  expect listed(tab) == ["Chuck"]
+  restore(tab)
+  expect listed(tab) == [] and messages(tab) == [gone("Chuck in My machine")]
+  tab.visit(address)
+  expect listed(tab) == [] and messages(tab) == [gone("Chuck")]
+  rename(tab, "Pulley")
+  for browser in ["tab", "friend"] {
+    other = open_tab(address, browser: browser)
+    expect listed(other) == [] and messages(other) == [gone("Chuck")]
+  }
+}
+
+fn add_part(tab: BrowserTab, name: Str) {
+  tab.click(role(:treeitem, "My machine"))
+  tab.click(role(:tab, "Edit"))
+  tab.click("Add a part")
+  rename(tab, name)
+}
+
+test "undoing the opening of a file doesn't turn its Pulley into the Gear" {
+  set_time_limit(120s)
+  tab = open_tab("/?machine=own")
+  add_part(tab, "Pulley")
+  for button in ["More", "Download this machine"] { tab.click(button) }
+  restore(tab)
+  add_part(tab, "Gear")
+  open_text(tab, tab.downloads()[0].body)
+  tab.click("Replace")
+  add_to_job(tab, ["pulley"])
+  tab.click("Undo")
+  expect listed(tab) == [] and messages(tab) == [gone("Pulley in My machine")]
+}
+
+test "an address that was sent earlier still works, and a renamed part stays listed" {
+  set_time_limit(120s)
+  tab = open_tab("/?machine=pump&part=casing-bolt&copy=all&job=0%2Fimpeller%2F%2Fall%2Fcasing-bolt")
+  expect listed(tab) == ["Impeller", "6 × Casing bolt"]
+  find(tab, "impeller")
+  rename(tab, "Runner")
+  expect listed(tab) == ["Runner", "6 × Casing bolt"]
+  tab.reload()
+  expect listed(tab) == ["Runner", "6 × Casing bolt"]
+  rename(tab, "Vane")
+  tab.click("Undo")
+  expect listed(tab) == ["Runner", "6 × Casing bolt"]
+  tab.click("Redo")
+  expect listed(tab) == ["Vane", "6 × Casing bolt"] and messages(tab) == []
+}
