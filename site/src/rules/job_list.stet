@@ -60,6 +60,12 @@ pub fn JobList.carried_to(self, machine: Machine) -> JobList {
         and is_same_part(@machine.place(address), machine.place(address)))
   }
 
+  // No entry comes to be listed, or bought, under another name.
+  claim every entry in result.entries {
+    (before, after) = (@machine.place(entry.instance.address), machine.place(entry.instance.address))
+    after.name() == before.name() and after.item.name == before.item.name
+  }
+
   entries = @entries.filter(entry => {
     address = entry.instance.address
     entry.instance.exists_in(machine)

@@ -56,3 +56,36 @@ test "any text gives a list" (text: Text) {
   machine = Machine(stages())
   expect read_list(text, machine, machine).0.instances().all(piece => piece.exists_in(machine))
 }
+
+// The Disc, under names that an address could easily mix up.
+fn renamed_discs() -> List<Machine> {
+  names: List<Name> = [
+    "Disc", "disc", "a", "b", "a b", "a/b", "a//b", "a:b", "a~1b", "a~~b", "a (b)",
+  ]
+  names.flat_map(name => ([""] + names.map(label => Text(label))).map(label => {
+    var design = stages()
+    design.items["disc"].name = name
+    design.items["stage"].slots[1].label = label
+    Machine(design)
+  }))
+}
+
+test "an entry is read just where its part is called what it was, both there and in the shop" {
+  set_time_limit(120s)
+  (original, machines) = (Machine(stages()), renamed_discs())
+  entry = Choice { instance: Instance.first_at(["stage", "disc"]) }
+  for sender in machines {
+    var list = JobList(sender)
+    list.add(entry)
+    (text, sent) = (write_list(list, original), sender.place(["stage", "disc"]))
+    for reader in machines {
+      (found, lost) = read_list(text, reader, original)
+      own = reader.place(["stage", "disc"])
+      if (own.name(), own.item.name) == (sent.name(), sent.item.name) {
+        expect found.entries == [entry] and lost == []
+      } else {
+        expect found.entries == [] and lost.size == 1 and lost[0].starts_with(sent.name())
+      }
+    }
+  }
+}

@@ -1,6 +1,8 @@
 // A listed part never becomes one of another name, except by being renamed.
+import json
 import test_tabs { BrowserTab, css, open_tab, role }
 import ../helpers { NoGraphics, add_to_job, enter, find, messages, open_text, restore }
+import ../samples/samples { Sample }
 import ../stage/painter { Graphics }
 
 with test_tabs, Graphics = NoGraphics {}
@@ -71,4 +73,47 @@ test "an address that was sent earlier still works, and a renamed part stays lis
   expect listed(tab) == ["Runner", "6 × Casing bolt"]
   tab.click("Redo")
   expect listed(tab) == ["Vane", "6 × Casing bolt"] and messages(tab) == []
+}
+
+type Change = rename(Text) | undo | redo | restore | file
+
+// Each of these gives the Wheel's place another name. Those marked true are a renaming, or undo
+// one.
+const changes: List<(Change, Bool)> = [
+  (:rename("Chuck"), true), (:undo, true), (:redo, true),
+  (:restore, false), (:undo, false), (:undo, true), (:redo, true), (:redo, false),
+  (:rename("Pulley"), true), (:file, false), (:rename("Cam"), true),
+  (:undo, true), (:undo, false), (:redo, false),
+]
+
+test "of all that can change a listed part's name, in this tab or another, only renaming keeps it" {
+  set_time_limit(240s)
+  tab = open_tab("/?machine=own")
+  (field, is_this_tab) = (each("Name", "Name in this place"), each(true, false))
+  editor = if is_this_tab { tab } else { open_tab("/?machine=own") }
+  for (change, is_renaming) in changes {
+    tab.click(role(:treeitem, tab.texts(role(:treeitem))[2]))
+    tab.press_in("Add to job", "enter")
+    before = listed(tab)
+    match change {
+      :rename(name) => rename(editor, name, field)
+      :undo => editor.click("Undo")
+      :redo => editor.click("Redo")
+      :restore => restore(editor)
+      :file => {
+        open_text(editor, json.encode(Sample.own.design()).replace("Wheel", "Gear"))
+        editor.click("Replace")
+        find(editor, "gear")
+      }
+    }
+
+    name = tab.texts(role(:treeitem))[2]
+    expect before.size == 1 and before != [name]
+    expect listed(tab) == if is_renaming { [name] } else { [] }
+
+    // Opening a file empties its own tab's list without a word.
+    if not is_renaming and not (change == :file and is_this_tab) {
+      expect messages(tab).has(gone("{before[0]} in My machine"))
+    }
+  }
 }
