@@ -43,7 +43,12 @@ has an entry, choosing a part leaves the job alone.
 - **It buys the copies being replaced, and the single-use parts removed or spoiled,** each piece once.
 - **A part inside a copy that's replaced whole comes with it.** It stays listed, and adds nothing.
 - **The address carries the list.** Opening another machine or a file empties it. An entry whose part
-  or copy doesn't exist is dropped with a message, and never turns into another part.
+  or copy doesn't exist is dropped with a message.
+- **A listed part never becomes one of another name, unless you rename it.** An address keeps an entry
+  only if the part in its place has the name that it had when the address was written. The same goes
+  for restoring the original, and for undoing or redoing that or the opening of a file. Renaming a
+  listed part keeps it, and so does undoing that.
+- **Two parts with the same name and place may be taken for each other,** whatever their shapes or sizes.
 
 **Putting it back** is the removal order reversed, for any job. Each step says how many of its pieces
 are new.
@@ -184,9 +189,9 @@ lists match the shapes, or that the page asks for the right job and draws it.
 **Listing and deleting**
 
 - **Adding lists just the copies asked for,** and adding a copy again changes nothing. (`JobList.add`)
-- **After an edit, an entry keeps its place and copy, or is dropped.** It isn't proved to be the same
-  part still. Noticing that another part has taken its place, and the message, are only tested.
-  (`JobList.carried_to`)
+- **After a change, an entry keeps its place and copy, or is dropped.** One that's kept is listed and
+  bought by the names that it had, unless the change was a renaming. Telling which changes are
+  renamings, and the message, are only tested. (`JobList.carried_to`)
 - **Deleting a part keeps the description of every kind of part that wasn't in it.** That those keep
   their places and their other ties is only tested. (`without`)
 - **A deletion warns of just the parts that the deleted one fastened, blocked or hid,** once each. If
@@ -216,7 +221,7 @@ These are only tested.
   of the tools and purchases, the arithmetic beside a total, and the number of parts in an assembly.
 - That stacking a machine's copies never gets it refused. The slow model's machines have stacks too.
 - Which other uses of a part are shown.
-- Writing an address as text, and reading it back.
+- Writing an address as text, and reading it back, and that it never takes a part for one of another name.
 - That the whole job is in view, with a clear balloon for each step. Every part's job on the page's
   machines is tried, at a desktop's size and a phone's.
 - Editing, saving, undo, files, rescues, printing, and all that's drawn. Tests read back the lists and
@@ -248,10 +253,13 @@ These are only tested.
 - An entry for all of a place's copies follows its quantity, and takes over from entries for some of
   them. Add every use makes one such entry for each place.
 - A dropped entry stays out, even if the edit is undone. An entry is dropped too if its place comes to
-  hold another kind of part, or one with both another name and other shapes, as when the opening of a
-  file is undone.
-- In an address, a part that the page's own machine doesn't have there is known by its name as well, so
-  that it isn't taken for someone else's. Rename it, and an older address drops it.
+  hold another kind of part, even one of the same name.
+- A part may have both a Name and a Name in this place, as the Front bearing is a Ball bearing. It's
+  listed by one and bought by the other, so an entry needs both to be as they were.
+- Renaming a listed part in another tab keeps it too. But a tab that was asleep through both a renaming
+  and some other change drops it, with the message.
+- An entry in an address that gives no name is for the part as the page's own machine names it. So
+  rename any part, and an older address drops it.
 - An address grows by about 30 to 50 characters an entry, so a web host may refuse one with hundreds.
 - Only a listed subassembly brings its parts with it. If a file makes a subassembly single-use, and
   it's lifted out to be opened, then it's bought as well as the part, as in a one-part job.

@@ -1,7 +1,7 @@
 // What a part is, wherever it's used.
 import ../rules/places { Place }
 import ../rules/shape { Material }
-import ../state/edits { change_item }
+import ../state/edits { change_item, rename_item }
 import ../state/workshop
 import ./chooser { Chooser }
 import ./tool_field { ToolField }
@@ -18,7 +18,7 @@ pub view ItemFields(place: Place) {
     }
     <label>
       "Name"
-      <input id="item-name" value={@item.name} on.change={change_item(it => it.name = value)}/>
+      <input id="item-name" value={@item.name} on.change={rename_item(value)}/>
     </label>
     if not place.is_assembly() {
       <div class="fields">

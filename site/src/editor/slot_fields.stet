@@ -1,5 +1,5 @@
 import ../rules/design { Exit, Slot }
-import ../state/edits { change_seat, change_slot }
+import ../state/edits { change_seat, change_slot, rename_place }
 import ../state/workshop
 import ./chooser { Chooser }
 
@@ -12,7 +12,7 @@ pub view SlotFields(slot: Slot) {
         <input
           placeholder={workshop.target.item.name}
           value={slot.label}
-          on.change={change_slot(it => it.label = value.trim())}
+          on.change={rename_place(value.trim())}
         />
       </label>
       <label>

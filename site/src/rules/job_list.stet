@@ -47,8 +47,10 @@ pub fn JobList.add(edit self, choice: Choice) {
 
 pub fn JobList.remove(edit self, entry: Choice) { @entries.retain(other => other != entry) }
 
-// The list as it stands once the machine has been changed.
-pub fn JobList.carried_to(self, machine: Machine) -> JobList {
+// The list as it stands once the machine has been changed. `is_renaming` says that the change only
+// renamed parts, or undid that. The machines can't show this, since a file may differ by just a
+// name.
+pub fn JobList.carried_to(self, machine: Machine, is_renaming: Bool = false) -> JobList {
   claim identical(result.machine, machine)
 
   // An entry is kept as it is, or dropped. It's never moved to another place or copy.
@@ -57,29 +59,28 @@ pub fn JobList.carried_to(self, machine: Machine) -> JobList {
     result.entries.has(entry)
       == (@entries.has(entry)
         and entry.instance.exists_in(machine)
-        and is_same_part(@machine.place(address), machine.place(address)))
+        and is_same_part(@machine.place(address), machine.place(address), is_renaming))
   }
 
-  // No entry comes to be listed, or bought, under another name.
-  claim every entry in result.entries {
-    (before, after) = (@machine.place(entry.instance.address), machine.place(entry.instance.address))
+  // No entry comes to be listed, or bought, under another name, except by being renamed.
+  claim is_renaming or every entry in result.entries {
+    before = @machine.place(entry.instance.address)
+    after = machine.place(entry.instance.address)
     after.name() == before.name() and after.item.name == before.item.name
   }
 
   entries = @entries.filter(entry => {
     address = entry.instance.address
     entry.instance.exists_in(machine)
-      and is_same_part(@machine.place(address), machine.place(address))
+      and is_same_part(@machine.place(address), machine.place(address), is_renaming)
   })
 
   JobList { machine, entries }
 }
 
-// Another part may come to have an entry's address, as when the opening of a file is undone. One
-// edit may change a part's name or what it's made up of, but never both.
-fn is_same_part(before: Place, after: Place) -> Bool {
-  is_alike = before.item.shapes == after.item.shapes and before.item.slots == after.item.slots
+// Another part may come to have an entry's address, as when the opening of a file is undone.
+pub fn is_same_part(before: Place, after: Place, is_renaming: Bool = false) -> Bool {
   before.slot.item == after.slot.item
     and before.is_assembly() == after.is_assembly()
-    and (before.name() == after.name() or is_alike)
+    and (is_renaming or (before.name() == after.name() and before.item.name == after.item.name))
 }

@@ -25,10 +25,10 @@ test "an entry for all the copies takes over from one for a copy, whichever was 
   expect list_of([disc(1), Choice { ..disc(2), scope: :all_copies }]).entries == [all_discs]
 }
 
-fn after_edit(choices: [Choice], change: fn(edit Design)) -> JobList {
+fn after_edit(choices: [Choice], change: fn(edit Design), is_renaming: Bool = false) -> JobList {
   var design = stages()
   change(edit design)
-  list_of(choices).carried_to(Machine(design))
+  list_of(choices).carried_to(Machine(design), is_renaming: is_renaming)
 }
 
 test "an entry for a copy that has gone is dropped, and one for all follows the quantity" {
@@ -40,8 +40,10 @@ test "an entry for a copy that has gone is dropped, and one for all follows the 
     == quantity
 }
 
-test "an entry outlasts a new name or a new shape" {
-  expect after_edit([disc(1)], it => it.items["disc"].name = "Plate").entries == [disc(1)]
+test "an entry outlasts a renaming or a new shape, but no other change of name" {
+  expect after_edit([disc(1)], it => it.items["disc"].name = "Plate", is_renaming: true).entries
+    == [disc(1)]
+  expect after_edit([disc(1)], it => it.items["disc"].name = "Plate").entries == []
   expect after_edit([disc(1)], it => it.items["disc"].shapes.clear()).entries == [disc(1)]
 }
 

@@ -2,7 +2,7 @@
 // "0.2.0/stand/foot/pad" or "all/casing-bolt", and "//" goes between two, since no id has a slash.
 import ./address { read_address, write_address }
 import ./instance { Choice, Instance }
-import ./job_list { JobList }
+import ./job_list { JobList, is_same_part }
 import ./machine { Machine }
 import ./places { Place }
 
@@ -14,18 +14,22 @@ pub fn write_copies(choice: Choice) -> Text {
   }
 }
 
-// The editor gives the same few ids to everyone's new parts. So a part that isn't in the `original`
-// machine is known by its name as well, as in "0:Gear/part".
+// Any part can be renamed, and the editor gives the same few ids to everyone's new parts. So unless
+// the `original` machine has this very part there, it's known by its name too, as in "0:Gear/part".
+// If it's bought by another name, that follows "~~".
 fn mark(place: Place, original: Machine) -> Text {
-  if original.has(place.address) {
-    first = original.place(place.address)
-    if first.slot.item == place.slot.item and first.is_assembly() == place.is_assembly() {
-      return ""
-    }
+  if original.has(place.address) and is_same_part(original.place(place.address), place) {
+    return ""
   }
 
-  ":{place.name().replace("/", " ")}"
+  if place.name() == place.item.name { return ":{escape(place.name())}" }
+  ":{escape(place.name())}~~{escape(place.item.name)}"
 }
+
+// A slash would end the name. These are the escapes of a JSON Pointer, so no two names get mixed
+// up.
+fn escape(name: Str) -> Text { name.replace("~", "~0").replace("/", "~1") }
+fn unescape(written: Str) -> Text { written.replace("~1", "/").replace("~0", "~") }
 
 fn write_entry(entry: Choice, machine: Machine, original: Machine) -> Text {
   address = entry.instance.address
@@ -72,9 +76,14 @@ fn read_entry(written: Str, machine: Machine, original: Machine) -> Choice? {
 
 fn name_of_lost(written: Str, machine: Machine, original: Machine) -> Text {
   (head, rest) = written.cut('/')
-  if head.cut(':').1 is some(name) { return name }
-  address = read_address(rest else "")
-  if address.is_empty() or not original.has(address) { return "“{rest else written}”" }
-  name = original.place(address).name()
-  if machine.has(address) { "{name} (the copy in the address)" } else { name }
+  (address, (copies, names)) = (read_address(rest else ""), head.cut(':'))
+  name = match names?.cut_text("~~") {
+    some((listed, some(bought))) => "{unescape(listed)} ({unescape(bought)})"
+    some((only, none)) => unescape(only)
+    none if address.is_empty() or not original.has(address) => return "“{rest else written}”"
+    none => original.place(address).name()
+  }
+
+  has_part = machine.has(address) and head == "{copies}{mark(machine.place(address), original)}"
+  if has_part { "{name} (the copy in the address)" } else { name }
 }

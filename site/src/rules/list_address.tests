@@ -44,12 +44,14 @@ test "an entry that the machine doesn't have is dropped, and isn't taken for its
   expect lost_from(text, stages()) == [name]
 }
 
-test "one of the original's parts is known under a new name, but not as another kind of part" {
+test "one of the original's parts isn't known under a new name, or as another kind of part" {
   var design = stages()
   design.items["disc"].name = "Plate"
-  expect read_list("all/stage/disc", Machine(design), Machine(stages())).0.entries.size == 1
+  expect lost_from("all/stage/disc", design) == ["Disc"]
+  expect lost_from("3.0:Plate/stage/disc", design) == ["Plate (the copy in the address)"]
+  expect lost_from("all:1~12 in~~Shim~0/stage/disc", design) == ["1/2 in (Shim~)"]
   design.items["disc"] = assembly("Disc", [])
-  expect lost_from("all/stage/disc", design).size == 1
+  expect lost_from("all/stage/disc", design) == ["Disc"]
 }
 
 test "any text gives a list" (text: Text) {

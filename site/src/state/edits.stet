@@ -1,7 +1,7 @@
 // Makes changes to the machine that's on the bench, unless they'd leave it making no sense.
 import widgets/toasts
 import ../rules/address { parent_of }
-import ../rules/design { Design, Item, Seat, Slot }
+import ../rules/design { Design, Item, Name, Seat, Slot }
 import ../rules/editing { Addition, with_item, with_member, with_slot, without }
 import ../rules/machine { Machine }
 import ../rules/shape { Offset }
@@ -12,14 +12,14 @@ import ./library
 import ./workshop
 
 // Returns false, and says why, if the design is refused.
-pub fn adopt(design: Design) -> ignorable Bool {
+pub fn adopt(design: Design, is_renaming: Bool = false) -> ignorable Bool {
   machine = Machine(design) catch flaw {
     toasts.show("Nothing was changed. {flaw.explain()}", kind: :error, duration: 12s)
     return false
   }
 
   workshop.end_walk()
-  library.save(workshop.sample, machine)
+  library.save(workshop.sample, machine, is_renaming: is_renaming)
 }
 
 pub fn change_item(change: fn(edit Item)) {
@@ -28,6 +28,15 @@ pub fn change_item(change: fn(edit Item)) {
 
 pub fn change_slot(change: fn(edit Slot)) {
   adopt(with_slot(workshop.machine, workshop.target, change))
+}
+
+// These two are the only changes of name that a listed part outlasts.
+pub fn rename_item(name: Name) {
+  adopt(with_item(workshop.machine, workshop.target, it => it.name = name), is_renaming: true)
+}
+
+pub fn rename_place(label: Str) {
+  adopt(with_slot(workshop.machine, workshop.target, it => it.label = label), is_renaming: true)
 }
 
 // A move only shows in the assembled machine.

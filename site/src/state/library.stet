@@ -10,10 +10,20 @@ import ../samples/samples { Sample }
 // What was saved for a machine that can't be read, as a file. `label` is its tab's.
 pub data Unreadable { label: Text, contents: Text }
 
+// A number that a machine keeps while its parts are only renamed. Any other change draws a new one,
+// and undoing that brings back the old. It's saved so that other tabs can tell a renaming too.
+pub type Edition = Int
+
 // The designs are keyed by their sample's name. One that hasn't been changed is left out.
 // The next save drops those that are `unreadable`, and the slot then keeps the text that had them
 // under "machines.replaced".
-data Saved { designs: Map<Text, Design> = Map(), unreadable: List<Unreadable> = [] }
+// The `editions` are keyed likewise, and are kept for a machine that's been restored too.
+data Saved {
+  designs: Map<Text, Design> = Map(),
+  editions: Map<Text, Edition> = Map(),
+  unreadable: List<Unreadable> = [],
+}
+
 Saved is Json { skip unreadable }
 
 // Each machine is read as if it had been saved alone, so that a fault in one spares the others.
@@ -21,21 +31,24 @@ fn read_saved(text: Str) -> Saved? {
   unread = json.try_decode<Unread>(text)
     else return Saved { unreadable: [Unreadable { label: "all machines", contents: text }] }
 
-  var found = Saved {}
+  var found = Saved { editions: unread.editions }
   for name, written in unread.designs {
     match read_whole(json.encode(Unread { designs: Map.of_pairs([(name, written)]) })) {
       some(alone) => found.designs[name] = alone.designs[name]
-      none => found.unreadable.push(Unreadable {
-        label: Sample.from_name(name)?.label else name,
-        contents: json.pretty(written.text()),
-      })
+      none => {
+        _ = found.editions.swap_remove(name)
+        found.unreadable.push(Unreadable {
+          label: Sample.from_name(name)?.label else name,
+          contents: json.pretty(written.text()),
+        })
+      }
     }
   }
 
   found
 }
 
-data Unread { designs: Map<Text, json.RawJson> = Map() }
+data Unread { designs: Map<Text, json.RawJson> = Map(), editions: Map<Text, Edition> = Map() }
 Unread is Json
 
 fn read_whole(text: Str) -> Saved? {
@@ -47,7 +60,9 @@ fn read_whole(text: Str) -> Saved? {
   found
 }
 
-var histories = Map<Sample, undo.History<Design>>()
+data Version { design: Design, edition: Edition }
+
+var histories = Map<Sample, undo.History<Version>>()
 
 // If another tab has saved, an undo here would erase its work.
 live saved =
@@ -70,41 +85,53 @@ pub fn design_of(sample: Sample) -> Design {
   @saved.value.designs.get(sample.name) else sample.design()
 }
 
+pub fn edition_of(sample: Sample) -> Edition { @saved.value.editions.get(sample.name) else 0 }
+
+// If no edition is saved, as when the storage has been cleared, then anything may have changed.
+pub fn is_only_renamed_since(sample: Sample, edition: Edition) -> Bool {
+  @saved.value.editions.get(sample.name) == edition
+}
+
 pub fn is_edited(sample: Sample) -> Bool { @saved.value.designs.has(sample.name) }
 pub fn can_undo(sample: Sample) -> Bool { @histories.get(sample)?.can_undo() else false }
 pub fn can_redo(sample: Sample) -> Bool { @histories.get(sample)?.can_redo() else false }
 
 // This takes a Machine so that only a design that has been checked can be saved.
-pub fn save(sample: Sample, machine: Machine) -> Bool {
-  with_history(sample, (history, design) => history.change(edit design, it => it = machine.design))
+pub fn save(sample: Sample, machine: Machine, is_renaming: Bool = false) -> Bool {
+  is_new = not is_renaming and machine.design != design_of(sample)
+  edition = if is_new { Random.below(1 << 50) } else { edition_of(sample) }
+  with_history(sample, (history, version) => {
+    history.change(edit version, it => it = Version { design: machine.design, edition })
+  })
 }
 
 pub fn step_back(sample: Sample) {
-  with_history(sample, (history, design) => _ = history.undo(edit design))
+  with_history(sample, (history, version) => _ = history.undo(edit version))
 }
 
 pub fn step_forward(sample: Sample) {
-  with_history(sample, (history, design) => _ = history.redo(edit design))
+  with_history(sample, (history, version) => _ = history.redo(edit version))
 }
 
 // Returns false, and says why, if another tab has changed the machine without this one hearing.
 fn with_history(
   sample: Sample,
-  change: fn(edit undo.History<Design>, edit Design),
+  change: fn(edit undo.History<Version>, edit Version),
 ) -> ignorable Bool {
   shown: Design? = copy @saved.value.designs.get(sample.name)
-  var design = design_of(sample)
-  var history = @histories.swap_remove(sample) else undo.History<Design>.new(max_steps: 100)
-  change(edit history, edit design)
+  var version = Version { design: design_of(sample), edition: edition_of(sample) }
+  var history = @histories.swap_remove(sample) else undo.History<Version>.new(max_steps: 100)
+  change(edit history, edit version)
 
-  is_original = design == sample.design()
+  is_original = version.design == sample.design()
   is_made = @saved.change(it => {
     if it.designs.get(sample.name) != shown { return false }
     it.unreadable.clear()
+    it.editions[sample.name] = version.edition
     if is_original {
       _ = it.designs.swap_remove(sample.name)
     } else {
-      it.designs[sample.name] = copy design
+      it.designs[sample.name] = copy version.design
     }
 
     true

@@ -117,3 +117,12 @@ test "of all that can change a listed part's name, in this tab or another, only 
     }
   }
 }
+
+test "a renamed part leaves the job if the saved machine is wiped or can't be read" {
+  tab = open_tab("/?machine=own")
+  rename(tab, "Chuck")
+  tab.click("Add to job")
+  saved = tab.stored(:local, "machines") else panic("the name wasn't saved")
+  tab.store(:local, "machines", each(Text("\{}"), saved.replace("fastens", "glues")))
+  expect listed(tab) == [] and messages(tab) == [gone("Chuck in My machine")]
+}

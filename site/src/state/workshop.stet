@@ -49,18 +49,28 @@ task report_lost_links {
 
 fn warn(text: Str) { toasts.show(text, kind: :warning, duration: 12s) }
 
-// This is for the machine as it was before any change that `drop_lost_entries` has yet to see.
+// These are for the machine as it was before any change that `drop_lost_entries` has yet to see.
 var kept_list = @linked.0
-pub live list = @kept_list.carried_to(@machine)
+var kept_edition = library.edition_of(@sample)
+
+pub live list = @kept_list.carried_to(
+  @machine,
+  is_renaming: library.is_only_renamed_since(@sample, @kept_edition),
+)
+
 pub live is_listing = not @list.entries.is_empty()
+
+fn keep_list() {
+  (@kept_list, @kept_edition) = (@list, library.edition_of(@sample))
+}
 
 // A dropped entry is forgotten, so that it can't come back as another part with the same address.
 task drop_lost_entries {
-  restart on @machine.design
+  restart on @machine.design, library.edition_of(@sample)
 
   lost = @kept_list.entries.filter(entry => not @list.entries.has(entry))
   if not lost.is_empty() { warn(dropped_entries(@kept_list.machine, lost)) }
-  @kept_list = @list
+  keep_list()
 }
 
 // With an empty list, the job is the chosen part's, and the whole machine's has no steps.
@@ -119,7 +129,7 @@ pub fn open(next: Sample) {
 
 fn change_list(change: fn(edit JobList)) {
   end_walk()
-  @kept_list = @list
+  keep_list()
   change(edit @kept_list)
 }
 
