@@ -26,6 +26,37 @@ test "deleting the spacer sleeve warns of the inner bearing's job, until it's un
   expect messages(tab) == [] and instructions(tab).size == 9
 }
 
+test "deleting the volute warns that the casing has lost its bolts and gasket, until it's undone" {
+  tab = after_deleting("pump", "casing/volute")
+  find(tab, "impeller")
+  tab.click(role(:tab, "The job"))
+  wait(61s)
+  expect messages(tab) == [
+    "Volute was deleted. Casing is no longer fastened by Casing bolt or sealed by Casing gasket. "
+      + "So jobs may now be too short. Undo brings it back.",
+  ]
+  expect instructions(tab) == ["Lift off Casing whole", "Undo Impeller locknut", "Remove Impeller"]
+  tab.click("Undo")
+  expect messages(tab) == [] and instructions(tab).size == 5
+}
+
+test "a warning names just the subassemblies that something outside them has let go of" {
+  (part, words) = each(
+    (
+      "shell/barrel",
+      "Barrel was deleted. Hub shell is no longer fastened by Disc screw or blocked by Brake disc. "
+        + "So jobs may now be too short.",
+    ),
+    (
+      "freehub/pawl-set/pawl",
+      "Pawl was deleted. It was in the way of Pawl spring, whose job may now be too short. "
+        + "Pawl set is no longer fastened by Pawl clip. So jobs may now be too short.",
+    ),
+    ("freehub/pawl-set/spring", "Pawl spring was deleted."),
+  )
+  expect messages(after_deleting("hub", part)) == ["{words} Undo brings it back."]
+}
+
 test "a warning names what the part blocked or hid" {
   (machine, part, words) = each(
     ("pump", "impeller", "of Shaft key and Mechanical seal, whose jobs may now be too short."),
