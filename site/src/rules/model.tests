@@ -3,13 +3,14 @@
 import ./address { read_address }
 import ./design { Bond, Design, Exit, Item, Seat, Tie }
 import ./drafting { assembly, slot }
+import ./editing { without }
 import ./flaw { Flaw }
 import ./instance { Choice, Instance, Scope }
 import ./job { Job, plan_job }
 import ./machine { Machine }
 import ./places { Place }
 import ./refit { put_back }
-import ./wording { arithmetic, instruction, purpose, shopping_list, which_copies }
+import ./wording { arithmetic, deletion_warning, instruction, purpose, shopping_list, which_copies }
 
 // An assembly only holds the kinds that come after it.
 type Kind = machine | outer | inner | bolt | ring
@@ -486,4 +487,58 @@ fn worked_out(sum: Str) -> Int {
     for factor in term.split_text(" × ") { product *= factor.to_int() else panic("not a number") }
     product
   })
+}
+
+const participles: List<(Bond, Text)> = [
+  (:fastens, "fastened"), (:blocks, "blocked"), (:seals, "sealed"),
+]
+
+// Reads a warning's subassemblies, each with a kind of tie and a part that has let go of it.
+fn losses_in(warning: Str) -> Set<(Text, Text, Text)> {
+  var losses = Set<(Text, Text, Text)>()
+  for sentence in warning.split_text(". ") {
+    (subject, some(rest)) = sentence.cut_text(" is no longer ") else continue
+    var how = ""
+    for phrase in rest.split_text(" or ") {
+      (first, holder) = phrase.cut_text(" by ")
+      if holder is not none { how = first }
+      losses.add((own_name(subject), how, own_name(holder else first)))
+    }
+  }
+
+  losses
+}
+
+fn own_name(words: Str) -> Text { words.split_text(" › ").list().last() else words }
+
+test "a deletion warns of just the subassemblies that something outside has stopped holding" (
+  members: List<Member>,
+  knots: List<Knot>,
+) {
+  set_time_limit(120s)
+  machine = Machine(design_from(members, knots, [], false)) catch _ { return }
+  before = model_of(machine.design)
+  for deleted in machine.places[1..] {
+    smaller = Machine(without(machine, deleted))
+    after = model_of(smaller.design)
+    var losses = Set<(Text, Text, Text)>()
+    for unit in smaller.places.filter(place => place.is_assembly()) {
+      for (bond, how) in participles {
+        for holder in smaller.places {
+          (from, path) = (path_of(holder), path_of(unit))
+          is_held = [before, after].map(model => {
+            model.holds.any(
+              hold => hold.from == from and hold.bond == bond and hold.is_pulled_by(path)
+            )
+          })
+
+          if is_held == [true, false] { losses.add((unit.name(), how, holder.name())) }
+        }
+      }
+    }
+
+    warning = deletion_warning(machine, deleted.address) else ""
+    expect losses_in(warning) == losses
+    expect losses.is_empty() or warning.ends_with("jobs may now be too short.")
+  }
 }
