@@ -109,9 +109,15 @@ machines change. Restore the original gives you the page's lists.
 in the way now. Delete the hub's Spacer sleeve, and the Inner bearing's job is one step, with the hub
 still closed, until you say what blocks it.
 
-A warning names the parts and subassemblies that the deleted one fastened, blocked or hid. It doesn't
-name those that waited for them in turn, or the subassembly that it was in, whose jobs may be shorter
-too. It shows whenever that machine is open, until you dismiss it, change that machine again, or reload.
+A warning names the parts and subassemblies that the deleted one fastened, blocked or hid. It also
+names each subassembly round it that something outside has stopped fastening, blocking or sealing, and
+what stopped. So deleting the pump's Volute warns that the Casing has lost its bolts and its gasket. An
+outside part isn't named if it still has that kind of tie to the subassembly, to another of its parts,
+or to the whole of an assembly round it.
+
+The warning doesn't name the parts that waited for those in turn, or a subassembly that has only lost a
+hidden part, whose jobs may be shorter too. It shows whenever that machine is open, until you dismiss
+it, change that machine again, or reload. It isn't printed with a job.
 
 ## Rescuing a machine that can't be read
 
@@ -195,8 +201,11 @@ lists match the shapes, or that the page asks for the right job and draws it.
 - **Deleting a part keeps the description of every kind of part that wasn't in it.** That those keep
   their places and their other ties is only tested. (`without`)
 - **A deletion warns of just the parts that the deleted one fastened, blocked or hid,** once each. If
-  its subassembly has several uses, the part leaves them all, but the warning covers just the use that
-  you chose. Naming the parts, and showing the warning, are only tested. (`Machine.held_by`)
+  its subassembly has several uses, the part leaves them all, but this covers just the use that you
+  chose. (`Machine.held_by`)
+- **It also warns of just the subassemblies that an outside part has stopped fastening, blocking or
+  sealing,** in every use, with each part that stopped. Putting either warning into words, and showing
+  it, are only tested. (`Machine.grips_lost_in`)
 
 Whether a design makes sense is checked at run time, by `Machine.new`, for every edit, file and saved
 machine. It's proved that one which passes has no jam, no repeated address and no tie to nowhere. The

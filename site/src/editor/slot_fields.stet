@@ -54,7 +54,11 @@ pub view SlotFields(slot: Slot) {
       </label>
       <label class="double">
         "Faces and comes off"
-        <Chooser chosen={slot.seat.exit} choices={Exit.all} on.pick={change_seat(it => it.exit = value)}>
+        <Chooser
+          chosen={slot.seat.exit}
+          choices={Exit.all}
+          on.pick={change_seat(it => it.exit = value)}
+        >
           view row(exit) { {exit.label} }
         </Chooser>
       </label>

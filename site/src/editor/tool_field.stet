@@ -47,7 +47,9 @@ pub view ToolField(tools: [Name]) {
 
   fn enter_typed() { enter(names_in(@text)) }
 
-  fn leave() { if @is_searching { clear() } else { enter_typed() } }
+  fn leave() {
+    if @is_searching { clear() } else { enter_typed() }
+  }
 
   fn correct(take tool: Name) {
     leave()
@@ -87,7 +89,9 @@ pub view ToolField(tools: [Name]) {
     <div class="multi-select" on.keydown={press(event)}>
       for tool in @chips {
         <span class="chip" on.mousedown.prevent={}>
-          <button class="plain" aria-label="Correct: {tool}" on.click={correct(tool)}>{tool}</button>
+          <button class="plain" aria-label="Correct: {tool}" on.click={correct(tool)}>
+            {tool}
+          </button>
           <button class="plain chip-remove" aria-label="Remove: {tool}" on.click={remove(tool)}>
             " ×"
           </button>

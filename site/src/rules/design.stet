@@ -66,11 +66,11 @@ pub data Slot {
 // What fastens or blocks a part has to come off before it. A seal doesn't, but it's broken when
 // the two are parted. What hides a part stays on, and the part's subassembly is lifted away from
 // it.
-pub table Bond | label: Str {
-  fastens      | "Fastens"
-  blocks       | "Blocks"
-  seals        | "Seals"
-  hides        | "Hides"
+pub table Bond | label: Str | participle: Str {
+  fastens      | "Fastens"  | "fastened"
+  blocks       | "Blocks"   | "blocked"
+  seals        | "Seals"    | "sealed"
+  hides        | "Hides"    | "hidden"
 }
 
 // `to` starts from the assembly that the slot is in, so it's a neighbor or something inside one.

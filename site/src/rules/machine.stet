@@ -1,6 +1,6 @@
 // A design that has been checked, so that every part of it can be reached.
 import ./address { Address, Id, is_inside, is_within, overlap, parent_of }
-import ./design { Design, Tie, whole_machine }
+import ./design { Bond, Design, Tie, whole_machine }
 import ./flaw { Flaw }
 import ./job_spec { is_stack }
 import ./link { Link }
@@ -156,6 +156,80 @@ pub fn Machine.held_by(self, holder: Address) -> List<Address> {
 
   links = @teardown.links.filter(link => link.from == holder and link.bond != :seals)
   Set.of(links.map(link => link.to)).keys()
+}
+
+// A kind of tie that a part outside a subassembly has to it, or to any of its parts.
+pub data Grip { assembly: Address, bond: Bond, holder: Address }
+
+fn gives(link: Link, grip: Grip) -> Bool {
+  claim result
+    == (link.from == grip.holder
+      and link.bond == grip.bond
+      and overlap(link.to, grip.assembly)
+      and not is_within(grip.holder, grip.assembly))
+
+  link.bond == grip.bond and link.from == grip.holder and link.is_parted_by(grip.assembly)
+}
+
+fn Machine.has_grip(self, grip: Grip) -> Bool { @teardown.links.any(link => gives(link, grip)) }
+
+// What has stopped fastening, blocking or sealing a subassembly, though `after` still has them
+// both.
+pub fn Machine.grips_lost_in(self, after: Machine) -> List<Grip> {
+  claim every grip: Grip {
+    result.has(grip)
+      == (grip.bond is :fastens | :blocks | :seals
+        and after.has(grip.holder)
+        and after.places.any(place => place.address == grip.assembly and place.is_assembly())
+        and @has_grip(grip)
+        and not after.has_grip(grip))
+  }
+
+  // A tie that's still there can't be a loss, and leaving those out keeps this quick.
+  kept = Set.of(after.teardown.links)
+  cut = @teardown.links.filter(link => not kept.has(link))
+  assemblies = after.places.filter(place => place.is_assembly()).map(place => place.address)
+  weakened = grips_of(cut, assemblies).keys()
+  prove every grip in weakened {
+    @has_grip(grip)
+      and after.places.any(place => place.address == grip.assembly and place.is_assembly())
+  }
+
+  prove every grip: Grip {
+    if @has_grip(grip) and not after.has_grip(grip) { cut.any(link => gives(link, grip)) }
+  }
+
+  weakened.filter(
+    grip => grip.bond != :hides and after.has(grip.holder) and not after.has_grip(grip)
+  )
+}
+
+fn grips_of(links: [Link], assemblies: [Address]) -> Set<Grip> {
+  claim every grip: Grip {
+    result.has(grip) == (assemblies.has(grip.assembly) and links.any(link => gives(link, grip)))
+  }
+
+  var grips = Set<Grip>()
+  for at, link in links {
+    invariant every grip: Grip {
+      grips.has(grip)
+        == (assemblies.has(grip.assembly) and links[..at].any(done => gives(done, grip)))
+    }
+
+    spec earlier = grips
+    for seen, assembly in assemblies {
+      invariant every grip: Grip {
+        grips.has(grip)
+          == (earlier.has(grip) or (assemblies[..seen].has(grip.assembly) and gives(link, grip)))
+      }
+
+      if link.is_parted_by(assembly) {
+        grips.add(Grip { assembly, bond: link.bond, holder: copy link.from })
+      }
+    }
+  }
+
+  grips
 }
 
 pub fn Machine.uses_of(self, item: Id) -> List<Place> {

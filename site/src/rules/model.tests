@@ -537,7 +537,7 @@ test "a deletion warns of just the subassemblies that something outside has stop
       }
     }
 
-    warning = deletion_warning(machine, deleted.address) else ""
+    warning = deletion_warning(machine, smaller, deleted.address) else ""
     expect losses_in(warning) == losses
     expect losses.is_empty() or warning.ends_with("jobs may now be too short.")
   }

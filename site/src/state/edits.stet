@@ -61,9 +61,9 @@ data Warning { text: Text, design: Design }
 var warnings = Map<Sample, Warning>()
 
 pub fn delete_chosen() {
-  place = copy workshop.target
-  warning = deletion_warning(workshop.machine, place.address)
-  if not adopt(without(workshop.machine, place)) { return }
+  (before, place) = (copy workshop.machine, copy workshop.target)
+  if not adopt(without(before, place)) { return }
+  warning = deletion_warning(before, workshop.machine, place.address)
   workshop.choose(parent_of(place.address))
   news = "{place.name()} was deleted."
   if warning is some(words) {

@@ -52,7 +52,11 @@ test "a warning names just the subassemblies that something outside them has let
       "Pawl was deleted. It was in the way of Pawl spring, whose job may now be too short. "
         + "Pawl set is no longer fastened by Pawl clip. So jobs may now be too short.",
     ),
-    ("freehub/pawl-set/spring", "Pawl spring was deleted."),
+    (
+      "freehub/body",
+      "Splined body was deleted. Freehub is no longer sealed by Freehub seal or blocked by Cassette "
+        + "or fastened by Right end cap. So jobs may now be too short.",
+    ),
   )
   expect messages(after_deleting("hub", part)) == ["{words} Undo brings it back."]
 }
@@ -66,7 +70,7 @@ test "a warning names what the part blocked or hid" {
 }
 
 test "a part that held nothing, or only sealed, gets a message that goes by itself" {
-  (part, name) = each(("freehub/body", "Splined body"), ("left-cap/o-ring", "O-ring"))
+  (part, name) = each(("freehub/pawl-set/spring", "Pawl spring"), ("left-cap/o-ring", "O-ring"))
   tab = after_deleting("hub", part)
   expect messages(tab) == ["{name} was deleted. Undo brings it back."]
 
