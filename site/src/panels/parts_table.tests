@@ -1,5 +1,8 @@
-import test_tabs { css, open_tab, role }
-import ../helpers { NoGraphics, chosen }
+import json
+import test_tabs { BrowserTab, css, open_tab, role }
+import ../helpers { NoGraphics, chosen, open_text }
+import ../rules/design { Design }
+import ../rules/drafting { assembly, part, slot }
 import ../stage/painter { Graphics }
 
 with test_tabs, Graphics = NoGraphics {}
@@ -31,4 +34,26 @@ test "the fan has 4 rubber feet and 12 pan screws" {
   (names, totals) = (tab.texts(css("td:first-child button")), tab.texts(css("td:nth-child(3) b")))
   expect ["Rubber foot", "Pan screw"].filter_map(name => names.find(name)).map(at => totals[at])
     == ["4", "12"]
+}
+
+fn kinds(count: Int) -> List<Text> { List.filled_by(count, at => "Kind {(at + 1).zero_pad(3)}") }
+
+// All parts, for a machine that has one each of this many kinds.
+fn table_of(count: Int) -> BrowserTab {
+  var design = Design { items: Map.of_pairs([("machine", assembly("Big", []))]) }
+  for name in kinds(count) {
+    design.items["{name}"] = part("{name}", :steel, [])
+    design.items["machine"].slots.push(slot("{name}"))
+  }
+
+  tab = open_tab("/")
+  open_text(tab, json.encode(design))
+  tab.click(role(:tab, "All parts"))
+  tab
+}
+
+// The page can't be redrawn inside its own call to print, so a row that's left until then is lost.
+test "all of 120 rows are drawn, ready for the Print button" {
+  set_time_limit(120s)
+  expect table_of(120).texts(css("tbody tr")) == kinds(120).map(name => "{name} Part 1")
 }
