@@ -10,6 +10,7 @@ Chromium. The picture needs WebGL 2, and the lists work without it.
 
     stet run --watch    # serves the page, with Node 22.15 or later
     stet test           # runs the tests, many of them in Chromium
+    stet test --scripts # also prints long lists to PDF, with Python 3
     stet prove          # proves the claims
     stet release        # writes the site to site/dist
 
@@ -20,7 +21,7 @@ Chromium. The picture needs WebGL 2, and the lists work without it.
 - **Look around.** Drag to turn, scroll or pinch to zoom, slide Spread, or cut the machine in half.
 - **Walk me through it** takes the parts off one at a time, and puts them back. N and P step, and
   Escape leaves.
-- **All parts** gives each total, with its arithmetic.
+- **All parts** gives each total, with its arithmetic. It prints whole, in the order shown.
 - **Edit** changes the chosen part's shapes, quantity, position and tools, and what it fastens, blocks,
   seals or hides. Choose an assembly to add to it. Changes are saved in the browser, and can be undone.
 - **The editor's lists change nothing until you confirm** a choice, by Enter or a click. Typing and the
@@ -234,7 +235,8 @@ These are only tested.
 - That the whole job is in view, with a clear balloon for each step. Every part's job on the page's
   machines is tried, at a desktop's size and a phone's.
 - Editing, saving, undo, files, rescues, printing, and all that's drawn. Tests read back the lists and
-  the canvas's pixels. The legend's card was only checked by eye.
+  the canvas's pixels, and test/printed_lists.py reads back what the Print button puts on paper. The
+  legend's card was only checked by eye.
 
 ## What was decided where the brief is silent
 
@@ -304,6 +306,8 @@ and its dialog, toasts, tabs, menus, tooltips, shortcuts and combobox. It leaves
   ties and position are measured within it, so they wouldn't survive a move to another.
 - **data_table** and **sortable** aren't used for the list of what's being replaced. It has no
   columns, and its order doesn't matter.
+- **data_table's Rows** draws only the rows in view, which is all that the Print button would get. All
+  parts draws every one of its rows, which are 499 at most.
 - **combobox's MultiSelect** isn't used for tools, since it ends each name at a comma. They have a
   plain Combobox, with chips beside it.
 - **graphics** needs WebGPU, which a workshop's old laptop may not have.

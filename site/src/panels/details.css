@@ -11,5 +11,5 @@ h2 { margin: 0; font-size: 1.5rem; letter-spacing: -0.02em }
 @media print {
   .details { display: block; height: auto }
   .tab-row { display: none }
-  .body { overflow: visible }
+  .body { overflow: visible; padding-bottom: 0 }
 }

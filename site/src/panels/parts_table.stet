@@ -38,20 +38,27 @@ pub view PartsTable() {
     cards={false}
     class="parts-table"
   >
-    view cell(row, field) {
-      match field {
-        "name" => {
-          <button class="link" on.click={workshop.choose(read_address(row.first_use))}>
-            {row.name}
-          </button>
-          <small class="muted">{row.size}</small>
-        }
-        "total" => {
-          if row.arithmetic != "{row.total}" { <small class="muted">"{row.arithmetic} = "</small> }
-          <b>"{row.total}"</b>
-        }
-        else => "{row.kind}"
+    // The table's own body leaves out the rows that aren't in view, and so would the Print button.
+    view body() {
+      for index, row in @table.page key row.id {
+        <data_table.TableRow table={@table} index={index} row={row} cell={Cell}/>
       }
     }
   </data_table.Table>
+}
+
+view Cell(row: Row, field: Text) {
+  match field {
+    "name" => {
+      <button class="link" on.click={workshop.choose(read_address(row.first_use))}>
+        {row.name}
+      </button>
+      <small class="muted">{row.size}</small>
+    }
+    "total" => {
+      if row.arithmetic != "{row.total}" { <small class="muted">"{row.arithmetic} = "</small> }
+      <b>"{row.total}"</b>
+    }
+    else => "{row.kind}"
+  }
 }
