@@ -123,11 +123,12 @@ fn with_history(
   var history = @histories.swap_remove(sample) else undo.History<Version>.new(max_steps: 100)
   change(edit history, edit version)
 
+  is_changed = version.design != design_of(sample)
   is_original = version.design == sample.design()
   is_made = @saved.change(it => {
     if it.designs.get(sample.name) != shown { return false }
     it.unreadable.clear()
-    it.editions[sample.name] = version.edition
+    if is_changed { it.editions[sample.name] = version.edition }
     if is_original {
       _ = it.designs.swap_remove(sample.name)
     } else {

@@ -41,6 +41,14 @@ test "edits that didn't fit in the storage are saved with the next one that does
   expect ["Pulley", "80 mm", `"quantity":2`].all(words => has_saved(tab, words))
 }
 
+test "Ctrl+Z with nothing to undo saves nothing, so another tab keeps its Undo" {
+  (idle, busy) = (open_tab("/"), editing_own())
+  enter(busy, "Quantity", "2")
+  before = busy.stored(:local, "machines")
+  idle.press("ctrl+z")
+  expect busy.stored(:local, "machines") == before and busy.is_enabled("Undo")
+}
+
 type Change = deletion | undo | redo | restore | file | undo_after_another_machine
 
 test "no change is saved over work that the tab hasn't shown" {
