@@ -10,6 +10,8 @@ fn editing_wheel() -> BrowserTab {
   tab
 }
 
+fn own_tools(tab: BrowserTab) -> List<Text> { tab.texts(css(".chip:has(~ #tools) > :first-child")) }
+
 fn job_tools(tab: BrowserTab) -> List<Text> {
   tab.click(role(:tab, "The job"))
   tools(tab)
@@ -82,7 +84,22 @@ test "a click on a tool, or Backspace, puts it back in the field to be corrected
   tab.type("Tools", "Rasp")
   for key in ["escape", "escape"] { tab.press(key) }
   expect tab.value("Tools") == ""
+  expect own_tools(tab) == ["Hacksaw", "File"]
   expect job_tools(tab) == ["24 mm wrench", "Hacksaw", "File"]
+}
+
+test "a click on a known tool adds it, and not what was typed to find it" {
+  tab = editing_wheel()
+  tab.type("Tools", "wre")
+  tab.click(role(:option, "24 mm wrench"))
+  expect own_tools(tab) == ["24 mm wrench"] and tab.value("Tools") == ""
+}
+
+test "a second Enter adds no tool" {
+  tab = editing_wheel()
+  enter(tab, "Tools", "Saw")
+  tab.press("enter")
+  expect own_tools(tab) == ["Saw"]
 }
 
 test "a tool's × takes it out" {

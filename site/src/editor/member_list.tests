@@ -37,3 +37,9 @@ test "leaving the list of parts without confirming saves nothing" {
   for key in keys.words() { tab.press(key) }
   expect tab.stored(:local, "machines") is none and chosen(tab) == "Base"
 }
+
+test "a click adds the part that's clicked, and not the first that matches" {
+  tab = after_typing("bolt")
+  tab.click(role(:option, "Tie bolt M5 × 155"))
+  expect chosen(tab) == "Tie bolt" and totals(tab)["Tie bolt"] == "5"
+}

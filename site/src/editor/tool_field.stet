@@ -20,6 +20,8 @@ pub view ToolField(tools: [Name]) {
 
   // Enter takes the first option, so that has to be what was typed, and not a longer name.
   fn offered() -> List<Name> {
+    // A correction that's been emptied takes its tool out.
+    if @typed is none and @corrected is not none { return [] }
     others = @known.filter(tool => not tools.has(tool))
     name = @typed else return others
     if @chips.any(tool => text_search.equals_no_case(tool, name)) { return [] }
