@@ -23,14 +23,17 @@ Chromium. The picture needs WebGL 2, and the lists work without it.
   Escape leaves.
 - **All parts** gives each total, with its arithmetic. It prints whole, in the order shown.
 - **Edit** changes the chosen part's shapes, quantity, position and tools, and what it fastens, blocks,
-  seals or hides. Choose an assembly to add to it. Changes are saved in the browser, and can be undone.
+  seals or hides. Choose an assembly to add to it. Changes are saved in the browser. Each machine's
+  last 100 can be undone, until you reload, or another tab saves a change to any machine.
 - **The editor's lists change nothing until you confirm** a choice, by Enter or a click. Typing and the
   arrows only move among the choices. Material, Form and Faces also take Space, once they're open.
 - **A tool's name** ends at Enter, or when you leave the field, so it may have commas and semicolons.
   Leaving saves nothing if you've just used the arrows to look through the known tools. A pasted list
   gives a tool for each line or cell. Click a tool to correct it.
 - **Share it.** Print the job, or All parts if that's open, or send the job's address. An address
-  doesn't carry your edits, so for those, download the machine. A file opens as Your own.
+  doesn't carry your edits, so for those, download the machine. A file opens as Your own. If the job
+  has no list, its address chooses whatever part is in that place, or else the assembly round it, with
+  no message. To have the part checked, add it to the job first.
 
 ## A repair of several parts
 
@@ -49,7 +52,7 @@ has an entry, choosing a part leaves the job alone.
   only if the part in its place has the name that it had when the address was written. The same goes
   for restoring the original, and for undoing or redoing that or the opening of a file. Renaming a
   listed part keeps it, and so does undoing that.
-- **Two parts with the same name and place may be taken for each other,** whatever their shapes or sizes.
+- **Two parts with the same name and place may be taken for each other,** whatever their shapes.
 
 **Putting it back** is the removal order reversed, for any job. Each step says how many of its pieces
 are new.
@@ -70,9 +73,11 @@ being replaced, unless you chose or added it. The new seal goes in at that step'
 **A seal that's still held waits, or stays on.** No step removes a part while it's blocked, fastened or
 hidden, and that comes first. So such a seal comes off straight after the step that frees it. If none
 does, the step that spoils it says so. It's still bought, and the new one is named in the step that
-closes its joint. Add the seal to the job too, to get the steps that free it. No part's job on the
-page's own machines leaves a spoiled seal on.
+closes its joint. Add the seal to the job too, to get the steps that free it, and add the part itself
+if it was only chosen. No part's job on the page's own machines leaves a spoiled seal on.
 
+- **A spoiled copy that's freed only after its place's step stays on,** since a place has one step. So
+  adding one copy of a seal to a job can leave another on. The step that spoils it says so.
 - **A subassembly whose parts are all off holds no seal.** So the Casing gasket follows the Volute.
 - **A hidden seal that's all that's left of its subassembly comes off,** the way that the subassembly
   would. So the hub's O-ring follows its Cap, though the End cap has no step.
@@ -124,10 +129,14 @@ it, change that machine again, or reload. It isn't printed with a job.
 
 The page shows the original in its place, and keeps the other machines. A warning names its tab, and
 offers its saved lists as a file. Open that file as it is, and the page says what's wrong with it. Put
-that right by hand, and it opens as Your own, like any other file.
+that right by hand, and it opens as Your own, like any other file. Save it as UTF-8, since the page
+can't read another encoding, and calls such a file empty.
 
 - **Your next change ends the warning,** and the download moves to the More menu, if the browser has
-  room to keep it. Only the latest such save is kept, so download it soon.
+  room to keep it. If not, the lists are lost, with no message. Only the latest such save is kept, so
+  download it soon.
+- **The keys for Undo and Redo end the warning too,** even with nothing to undo. More then has no
+  download, but a reload offers the lists again.
 - **If the saved text is too broken to split into machines,** it's offered whole. Each machine's lists
   follow its name there, as in `"own": {"items": …}`, and have to be copied to a file of their own.
 
@@ -231,9 +240,11 @@ These are only tested.
   of the tools and purchases, the arithmetic beside a total, and the number of parts in an assembly.
 - That stacking a machine's copies never gets it refused. The slow model's machines have stacks too.
 - Which other uses of a part are shown.
-- Writing an address as text, and reading it back, and that it never takes a part for one of another name.
+- Writing an address as text, and reading it back, and that it never takes a part for one of another
+  name.
 - That the whole job is in view, with a clear balloon for each step. Every part's job on the page's
   machines is tried, at a desktop's size and a phone's.
+- That the editor's lists change nothing until a choice is confirmed, and that a tool keeps its name.
 - Editing, saving, undo, files, rescues, printing, and all that's drawn. Tests read back the lists and
   the canvas's pixels, and test/printed_lists.py reads back what the Print button puts on paper. The
   legend's card was only checked by eye.
@@ -257,6 +268,8 @@ These are only tested.
   round it is opened, but every copy of whatever holds it there comes off.
 - Two or more copies are a stack if they have a spacing, and don't come off outward. They're numbered
   from the top.
+- The job's Which lists, such as Which Foot, follow the arrows at once. Like the parts tree, they only
+  choose what's shown, and change neither the machine nor the list.
 - An edit or a file that would jam the machine is refused, and the loop is named.
 - A change is refused if another tab has changed that machine, and this one hasn't shown it yet.
 - An edited machine keeps its own lists until it's restored. So in a fan that was edited before its
