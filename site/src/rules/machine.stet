@@ -210,12 +210,7 @@ fn grips_of(links: [Link], assemblies: [Address]) -> Set<Grip> {
   }
 
   var grips = Set<Grip>()
-  for at, link in links {
-    invariant every grip: Grip {
-      grips.has(grip)
-        == (assemblies.has(grip.assembly) and links[..at].any(done => gives(done, grip)))
-    }
-
+  for link in links {
     spec earlier = grips
     for seen, assembly in assemblies {
       invariant every grip: Grip {
