@@ -283,7 +283,8 @@ These are only tested.
 - Renaming a listed part in another tab keeps it too. But a tab that was asleep through both a renaming
   and some other change drops it, with the message.
 - An entry in an address that gives no name is for the part as the page's own machine names it. So
-  rename any part, and an older address drops it.
+  rename any part, and an older address drops it. So does a reload while its new name is still being
+  typed, since the browser reloads the address that it had before the name was saved.
 - An address grows by about 30 to 50 characters an entry, so a web host may refuse one with hundreds.
 - Only a listed subassembly brings its parts with it. If a file makes a subassembly single-use, and
   it's lifted out to be opened, then it's bought as well as the part, as in a one-part job.
