@@ -1,5 +1,5 @@
 import test_tabs { css, open_tab, role }
-import ./helpers { NoGraphics, chosen, find, purchases }
+import ./helpers { NoGraphics, chosen, find, open_editor, purchases }
 import ./stage/painter { Graphics }
 
 with test_tabs, Graphics = NoGraphics {}
@@ -57,7 +57,6 @@ test "a printout has the job, and none of the controls" {
 
 test "clicking and typing at random breaks nothing" {
   set_time_limit(180s)
-  tab = open_tab("/?machine={each("own", "fan")}")
-  tab.click(role(:tab, "Edit"))
+  tab = open_editor("/?machine={each("own", "fan")}")
   tab.run_random_steps(80)
 }

@@ -1,5 +1,5 @@
 import browser
-import test_tabs { BrowserTab, css, role }
+import test_tabs { BrowserTab, TestColor, css, open_blank_tab, open_tab, role }
 import ./stage/painter { Graphics }
 
 pub data NoGraphics {}
@@ -7,6 +7,24 @@ pub data NoGraphics {}
 pub NoGraphics is Graphics {
   fn context(self, _canvas: HTMLCanvasElement) -> WebGL2RenderingContext? { none }
 }
+
+// With no address, it edits the Wheel of Your own.
+pub fn open_editor(address: Str = "/?machine=own") -> BrowserTab {
+  tab = open_tab(address)
+  tab.click(role(:tab, "Edit"))
+  tab
+}
+
+// With reduced motion the picture doesn't glide, so its pixels can be read at once.
+pub fn open_painted(address: Str = "/") -> BrowserTab {
+  tab = open_blank_tab()
+  tab.set_reduced_motion(true)
+  tab.visit(address)
+  tab
+}
+
+// This goes by hue, since a part's edges are drawn in a darker shade of its color.
+pub fn is_orange(color: TestColor) -> Bool { color.r > 2 * color.b and color.r > color.g + 60 }
 
 pub fn enter(tab: BrowserTab, field: Str, text: Str) {
   tab.type(field, text)
@@ -55,4 +73,15 @@ pub fn totals(tab: BrowserTab) -> Map<Text, Text> {
 
 pub fn restore(tab: BrowserTab) {
   for button in ["More", "Restore the original", "Restore"] { tab.click(button) }
+}
+
+// Clicks a button, and returns the file that it gives.
+pub fn download(tab: BrowserTab, button: Str) -> Text {
+  tab.click(button)
+  tab.downloads().last()?.body.utf8_lossy() else panic("nothing was downloaded")
+}
+
+pub fn download_machine(tab: BrowserTab) -> Text {
+  tab.click("More")
+  download(tab, "Download this machine")
 }

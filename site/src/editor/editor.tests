@@ -1,5 +1,7 @@
 import test_tabs { BrowserTab, css, open_tab, role }
-import ../helpers { NoGraphics, chosen, enter, find, instructions, pick, purchases, tools }
+import ../helpers {
+  NoGraphics, chosen, enter, find, instructions, open_editor, pick, purchases, tools,
+}
 import ../rules/machine { Machine }
 import ../samples/samples { Sample }
 import ../stage/painter { Graphics }
@@ -161,8 +163,7 @@ fn short_names() -> List<Text> {
 
 test "wherever a whole name is entered, it isn't taken for a longer one" {
   name = each(short_names())
-  tab = open_tab("/?part=key")
-  tab.click(role(:tab, "Edit"))
+  tab = open_editor("/?part=key")
   for (field, text) in [("Tools", "{name} puller"), ("Tools", name), ("Seals", name)] {
     enter(tab, field, text)
   }
@@ -216,8 +217,7 @@ test "an assembly's members can be put in another order" {
 }
 
 test "each of a part's numbers is saved in its own field, and a move closes up the picture" {
-  tab = open_tab("/?machine=own")
-  tab.click(role(:tab, "Edit"))
+  tab = open_editor()
   names = [
     "Along the axis", "Off the axis", "Angle", "Spacing", "Start", "Length", "Width", "Bore",
     "Teeth",
@@ -231,16 +231,14 @@ test "each of a part's numbers is saved in its own field, and a move closes up t
 }
 
 test "the editor says when a change reaches other copies of a subassembly" {
-  tab = open_tab("/?machine=fan")
-  tab.click(role(:tab, "Edit"))
+  tab = open_editor("/?machine=fan")
   expect tab.is_visible("What it holds and where it sits are the same in every Motor end.")
 }
 
 // Tabs through all of a part's fields, and presses the keys in each list. It returns the name of
 // each list that it met, and whether anything changed there.
 fn browse_lists(part: Str, keys: Str) -> List<(Text, Bool)> {
-  tab = open_tab("/?machine=own&part={part}")
-  tab.click(role(:tab, "Edit"))
+  tab = open_editor("/?machine=own&part={part}")
   tab.focus("Name")
   var met = List<(Text, Bool)>()
   while tab.count(css(".editor :focus")) == 1 {
@@ -277,8 +275,7 @@ test "moving about in any of the editor's lists, and then leaving it, changes no
 }
 
 test "Enter saves just the choice that was typed, as one step for Undo" {
-  tab = open_tab("/?machine=own")
-  tab.click(role(:tab, "Edit"))
+  tab = open_editor()
   tab.focus("Material")
   for key in ["b", "l", "u", "enter"] { tab.press(key) }
   expect tab.texts(css(".about")) == ["Blue paint"]

@@ -1,14 +1,8 @@
 import test_tabs { BrowserTab, css, open_tab, role }
-import ../helpers { NoGraphics, enter, find, open_text, tools }
+import ../helpers { NoGraphics, download_machine, enter, find, open_editor, open_text, tools }
 import ../stage/painter { Graphics }
 
 with test_tabs, Graphics = NoGraphics {}
-
-fn editing_wheel() -> BrowserTab {
-  tab = open_tab("/?machine=own")
-  tab.click(role(:tab, "Edit"))
-  tab
-}
 
 fn own_tools(tab: BrowserTab) -> List<Text> { tab.texts(css(".chip:has(~ #tools) > :first-child")) }
 
@@ -18,7 +12,7 @@ fn job_tools(tab: BrowserTab) -> List<Text> {
 }
 
 test "a comma, typed or pasted, stays in a tool's name, through a reload and a file" {
-  tab = editing_wheel()
+  tab = open_editor()
   enter(tab, "Tools", "2,5 mm hex key")
   tab.paste("Tools", "Hex key, 5 mm")
   tab.press("enter")
@@ -27,9 +21,9 @@ test "a comma, typed or pasted, stays in a tool's name, through a reload and a f
   tab.reload()
   expect job_tools(tab) == three
 
-  for button in ["More", "Download this machine"] { tab.click(button) }
+  file = download_machine(tab)
   friend = open_tab("/", browser: "friend")
-  open_text(friend, tab.downloads()[0].body)
+  open_text(friend, file)
   find(friend, "wheel")
   expect job_tools(friend) == three
 }
@@ -45,7 +39,7 @@ fn all_marks() -> List<Text> {
 
 test "whatever marks a name has, and however it's entered, it's one tool of just that name" {
   set_time_limit(120s)
-  tab = editing_wheel()
+  tab = open_editor()
   names = all_marks().chunks(10).map(marks => "{marks.join("a")} key") + [`"Big" saw`, `"File"`]
   (way, last_key) = (each(Way.all), each("enter", "tab"))
   for name in names {
@@ -61,7 +55,7 @@ test "whatever marks a name has, and however it's entered, it's one tool of just
 }
 
 test "a pasted list gives a tool for each line or cell" {
-  tab = editing_wheel()
+  tab = open_editor()
   tab.paste("Tools", "Saw\r\nFile\tVise\n\n")
   tab.type("Tools", "½ in ")
   tab.paste("Tools", "socket\n")
@@ -72,7 +66,7 @@ test "a pasted list gives a tool for each line or cell" {
 }
 
 test "a click on a tool, or Backspace, puts it back in the field to be corrected" {
-  tab = editing_wheel()
+  tab = open_editor()
   for name in ["Saw", "File", "Vise"] { enter(tab, "Tools", name) }
   tab.click(css(".chip > :first-child", text: "Saw"))
   expect tab.value("Tools") == "Saw"
@@ -89,21 +83,21 @@ test "a click on a tool, or Backspace, puts it back in the field to be corrected
 }
 
 test "a click on a known tool adds it, and not what was typed to find it" {
-  tab = editing_wheel()
+  tab = open_editor()
   tab.type("Tools", "wre")
   tab.click(role(:option, "24 mm wrench"))
   expect own_tools(tab) == ["24 mm wrench"] and tab.value("Tools") == ""
 }
 
 test "a second Enter adds no tool" {
-  tab = editing_wheel()
+  tab = open_editor()
   enter(tab, "Tools", "Saw")
   tab.press("enter")
   expect own_tools(tab) == ["Saw"]
 }
 
 test "a tool's × takes it out" {
-  tab = editing_wheel()
+  tab = open_editor()
   for name in ["Saw", "File"] { enter(tab, "Tools", name) }
   tab.click("Remove: Saw")
   expect job_tools(tab) == ["24 mm wrench", "File"]

@@ -1,13 +1,12 @@
 import test_tabs { BrowserTab, css, open_tab, role }
-import ../helpers { NoGraphics, chosen, totals }
+import ../helpers { NoGraphics, chosen, open_editor, totals }
 import ../stage/painter { Graphics }
 
 with test_tabs, Graphics = NoGraphics {}
 
 // Tabs to the Base's list of the parts that are already used, and types there.
 fn after_typing(text: Str) -> BrowserTab {
-  tab = open_tab("/?part=base")
-  tab.click(role(:tab, "Edit"))
+  tab = open_editor("/?part=base")
   tab.press_in("Add a subassembly", "tab")
   expect tab.is_focused("Add a part that's already used")
   for letter in text.chars {

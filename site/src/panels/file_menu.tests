@@ -1,23 +1,21 @@
-import test_tabs { BrowserTab, css, open_tab, role }
-import ../helpers { NoGraphics, chosen, find, instructions, open_text }
+import test_tabs { css, open_tab }
+import ../helpers {
+  NoGraphics, chosen, download_machine, find, instructions, open_editor, open_text, restore,
+}
 import ../stage/painter { Graphics }
 
 with test_tabs, Graphics = NoGraphics {}
 
-fn downloaded(tab: BrowserTab, machine: Str) -> List<u8> {
-  for button in [machine, "More", "Download this machine"] { tab.click(button) }
-  tab.downloads().last()?.body else []
-}
-
 test "a downloaded machine opens as your own, which isn't replaced without asking" {
   tab = open_tab("/")
   steps = instructions(tab)
-  open_text(tab, downloaded(tab, "Pump"))
+  open_text(tab, download_machine(tab))
   expect tab.attribute("Your own", "aria-pressed") == "true"
   find(tab, "front bearing")
   expect instructions(tab) == steps
 
-  open_text(tab, downloaded(tab, "Fan"))
+  tab.click("Fan")
+  open_text(tab, download_machine(tab))
   (answer, kept) = each(("Cancel", "Water pump"), ("Replace", "Desk fan"))
   tab.click(answer)
   tab.click("Your own")
@@ -32,10 +30,9 @@ test "a file that isn't a machine changes nothing" {
 }
 
 test "the original can be restored" {
-  tab = open_tab("/")
-  tab.click(role(:tab, "Edit"))
+  tab = open_editor("/")
   tab.click("Delete from Rotor")
   expect tab.texts(css(".about")) == ["An assembly of 3 parts"]
-  for button in ["More", "Restore the original", "Restore"] { tab.click(button) }
+  restore(tab)
   expect tab.texts(css(".about")) == ["An assembly of 4 parts"]
 }

@@ -1,6 +1,6 @@
 import json
 import test_tabs { BrowserTab, css, open_tab, role }
-import ../helpers { NoGraphics, chosen, open_text }
+import ../helpers { NoGraphics, chosen, open_text, totals }
 import ../rules/design { Design }
 import ../rules/drafting { assembly, part, slot }
 import ../stage/painter { Graphics }
@@ -29,11 +29,8 @@ test "the table keeps its order when a part is chosen" {
 }
 
 test "the fan has 4 rubber feet and 12 pan screws" {
-  tab = open_tab("/?machine=fan")
-  tab.click(role(:tab, "All parts"))
-  (names, totals) = (tab.texts(css("td:first-child button")), tab.texts(css("td:nth-child(3) b")))
-  expect ["Rubber foot", "Pan screw"].filter_map(name => names.find(name)).map(at => totals[at])
-    == ["4", "12"]
+  counts = totals(open_tab("/?machine=fan"))
+  expect counts["Rubber foot"] == "4" and counts["Pan screw"] == "12"
 }
 
 fn kinds(count: Int) -> List<Text> { List.filled_by(count, at => "Kind {(at + 1).zero_pad(3)}") }

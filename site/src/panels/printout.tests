@@ -1,18 +1,11 @@
 // These tests run in Chromium, with the page's print styles.
-import test_tabs { BrowserTab, css, open_blank_tab, role }
-import ../helpers { entries, fittings, instructions, purchases, tools }
+import test_tabs { BrowserTab, css, role }
+import ../helpers { entries, fittings, instructions, is_orange, open_painted, purchases, tools }
 
 with test_tabs
 
 const bearings =
   "/?part=motor/terminal-box/lid&job=all/motor/rotor/front-bearing//all/motor/rotor/rear-bearing"
-
-fn open_at(address: Str) -> BrowserTab {
-  tab = open_blank_tab()
-  tab.set_reduced_motion(true)
-  tab.visit(address)
-  tab
-}
 
 // Whether the printed picture has solid orange close to the end of a step's line.
 fn points_at_orange(tab: BrowserTab, number: Int) -> Bool {
@@ -20,7 +13,7 @@ fn points_at_orange(tab: BrowserTab, number: Int) -> Bool {
   (x, y) = (tab.attribute(line, "x2")?.to_float(), tab.attribute(line, "y2")?.to_float())
   [-4.0, -2.0, 2.0, 4.0].any(down => {
     color = tab.color_at(css(".printout canvas"), x else 0.0, (y else 0.0) + down)
-    color.a == 255 and color.r > 2 * color.b and color.r > color.g + 60
+    color.a == 255 and is_orange(color)
   })
 }
 
@@ -28,7 +21,7 @@ type Screen = job | editor | walk | zoomed | phone
 
 test "a printed job has the whole job's picture and all the lists, whatever is on the screen" {
   set_time_limit(240s)
-  tab = open_at(bearings)
+  tab = open_painted(bearings)
   match each(Screen.all) {
     :job => {}
     :editor => tab.click(role(:tab, "Edit"))
@@ -54,7 +47,7 @@ test "a printed job has the whole job's picture and all the lists, whatever is o
 
 test "the lid's printed job has a balloon and a step for its gasket" {
   set_time_limit(120s)
-  tab = open_at("/?part=motor/terminal-box/lid")
+  tab = open_painted("/?part=motor/terminal-box/lid")
   tab.set_printing(true)
   expect tab.texts(css(".job-balloons text")) == ["1", "2", "3"]
   expect instructions(tab) == ["Undo 4 × Lid screw", "Remove Lid", "Remove Lid gasket"]
@@ -62,7 +55,7 @@ test "the lid's printed job has a balloon and a step for its gasket" {
 
 test "what's being typed in Edit is in the printed job" {
   set_time_limit(120s)
-  tab = open_at("/?part=impeller")
+  tab = open_painted("/?part=impeller")
   tab.click(role(:tab, "Edit"))
   tab.type("Name", "Wheel")
   tab.set_printing(true)
@@ -71,7 +64,7 @@ test "what's being typed in Edit is in the printed job" {
 
 test "All parts still prints its table" {
   set_time_limit(120s)
-  tab = open_at(bearings)
+  tab = open_painted(bearings)
   tab.click(role(:tab, "All parts"))
   tab.set_printing(true)
   expect tab.is_visible(css("table")) and instructions(tab) == []

@@ -2,7 +2,7 @@
 // for them. People have such files, so these are never brought up to date.
 import json
 import test_tabs { open_tab }
-import ../helpers { NoGraphics, instructions }
+import ../helpers { NoGraphics, instructions, restore }
 import ../rules/address { write_address }
 import ../rules/design { Design }
 import ../rules/fixtures { job_at }
@@ -64,7 +64,7 @@ test "a pump that was saved earlier keeps its jobs until the original is restore
   tab.store(:local, "machines", `{"designs": {"pump": ` + file("pump.json") + "}}")
   tab.reload()
   expect instructions(tab).size == 12
-  for button in ["More", "Restore the original", "Restore"] { tab.click(button) }
+  restore(tab)
   expect instructions(tab) == ["Undo 4 × Lid screw", "Remove Lid", "Remove Lid gasket"]
 }
 

@@ -1,7 +1,7 @@
 import ../rules/address { read_address }
 import ../rules/drafting { assembly, slot }
 import ../rules/fixtures { job_at }
-import ../rules/instance { Instance, Scope }
+import ../rules/instance { Scope }
 import ../rules/job { plan_job }
 import ../samples/samples { Sample }
 import ./picture { picture_of }

@@ -1,15 +1,8 @@
 // These tests run in Chromium, and read the canvas's own pixels.
 import test_tabs { BrowserTab, TestColor, css, open_blank_tab, role, wait }
-import ../helpers { add_to_job, chosen, find, pick }
+import ../helpers { add_to_job, chosen, find, is_orange, open_painted, pick }
 
 with test_tabs
-
-fn open_painted() -> BrowserTab {
-  tab = open_blank_tab()
-  tab.set_reduced_motion(true)
-  tab.visit("/")
-  tab
-}
 
 // The colors along a short line through the middle of the picture.
 fn middle_colors(tab: BrowserTab) -> List<TestColor> {
@@ -18,9 +11,6 @@ fn middle_colors(tab: BrowserTab) -> List<TestColor> {
     right => tab.color_at(css("canvas"), box.width / 2 + right, box.height / 2)
   )
 }
-
-// This goes by hue, since a part's edges are drawn in a darker shade of its color.
-fn is_orange(color: TestColor) -> Bool { color.r > 2 * color.b and color.r > color.g + 60 }
 
 test "the chosen part is painted orange, in the middle of the canvas" {
   set_time_limit(120s)

@@ -1,6 +1,6 @@
 import json
-import test_tabs { css, open_blank_tab, role }
-import ../helpers { entries, fittings, instructions, purchases }
+import test_tabs { css, role }
+import ../helpers { entries, fittings, instructions, open_painted, open_text, purchases }
 import ../rules/design { Design }
 import ../rules/drafting { assembly, box, part, slot }
 import ../rules/places { max_pieces }
@@ -17,11 +17,8 @@ fn tallest_stack() -> Design {
 
 test "the largest machine can be opened, planned and drawn" with test_tabs {
   set_time_limit(300s)
-  tab = open_blank_tab()
-  tab.set_reduced_motion(true)
-  tab.visit("/")
-  tab.add_file("stack.json", "application/json", json.encode(tallest_stack()))
-  tab.type(css("input[type=file]"), "stack.json")
+  tab = open_painted()
+  open_text(tab, json.encode(tallest_stack()))
   tab.click(role(:treeitem, "Shim 0"))
   expect instructions(tab) == List.filled_by(499, at => "Remove Shim {498 - at}")
   expect tab.count(css(".uses li")) == 498 and tab.count(css(".twin-tag")) == 8

@@ -1,6 +1,6 @@
 import json
 import test_tabs { BrowserTab, css, open_tab, role, wait }
-import ../helpers { NoGraphics, delete, enter, find, instructions, messages, open_text }
+import ../helpers { NoGraphics, delete, enter, find, instructions, messages, open_text, restore }
 import ../rules/address { write_address }
 import ../samples/samples { Sample }
 import ../stage/painter { Graphics }
@@ -117,7 +117,7 @@ test "a warning goes for good when it's dismissed, or however the machine is cha
     }
     :undo_and_redo => for button in ["Undo", "Redo"] { tab.click(button) }
     :deletion => tab.press_in("Delete from My machine", "enter")
-    :restore => for button in ["More", "Restore the original", "Restore"] { tab.click(button) }
+    :restore => restore(tab)
     :file => {
       open_text(tab, json.encode(Sample.hub.design()))
       tab.click("Replace")

@@ -1,14 +1,8 @@
 import test_tabs { BrowserTab, css, open_tab, role }
-import ../helpers { NoGraphics, enter, open_text }
+import ../helpers { NoGraphics, download, enter, open_editor, open_text, restore }
 import ../stage/painter { Graphics }
 
 with test_tabs, Graphics = NoGraphics {}
-
-fn editing_own() -> BrowserTab {
-  tab = open_tab("/?machine=own")
-  tab.click(role(:tab, "Edit"))
-  tab
-}
 
 fn own_named(name: Str) -> Text { json.encode(Sample.own.design()).replace("My machine", name) }
 
@@ -22,7 +16,7 @@ fn has_saved(tab: BrowserTab, words: Str) -> Bool {
 }
 
 test "an edit in a tab that was asleep doesn't erase what another tab has built" {
-  tab = editing_own()
+  tab = open_editor()
   save_unheard(tab, "Lathe")
   enter(tab, "Quantity", "2")
   expect has_saved(tab, "Lathe")
@@ -32,7 +26,7 @@ test "an edit in a tab that was asleep doesn't erase what another tab has built"
 }
 
 test "edits that didn't fit in the storage are saved with the next one that does" {
-  tab = editing_own()
+  tab = open_editor()
   tab.set_storage_full(true)
   enter(tab, "Name", "Pulley")
   enter(tab, "Size to buy", "80 mm")
@@ -42,7 +36,7 @@ test "edits that didn't fit in the storage are saved with the next one that does
 }
 
 test "Ctrl+Z with nothing to undo saves nothing, so another tab keeps its Undo" {
-  (idle, busy) = (open_tab("/"), editing_own())
+  (idle, busy) = (open_tab("/"), open_editor())
   enter(busy, "Quantity", "2")
   before = busy.stored(:local, "machines")
   idle.press("ctrl+z")
@@ -53,7 +47,7 @@ type Change = deletion | undo | redo | restore | file | undo_after_another_machi
 
 test "no change is saved over work that the tab hasn't shown" {
   set_time_limit(180s)
-  tab = editing_own()
+  tab = open_editor()
   for quantity in ["2", "3"] { enter(tab, "Quantity", quantity) }
   tab.click("Undo")
   save_unheard(tab, "Lathe")
@@ -61,7 +55,7 @@ test "no change is saved over work that the tab hasn't shown" {
     :deletion => tab.click("Delete from My machine")
     :undo => tab.click("Undo")
     :redo => tab.click("Redo")
-    :restore => for button in ["More", "Restore the original", "Restore"] { tab.click(button) }
+    :restore => restore(tab)
     :file => {
       open_text(tab, own_named("Mill"))
       tab.click("Replace")
@@ -79,7 +73,7 @@ test "no change is saved over work that the tab hasn't shown" {
 }
 
 test "a pump that can't be read doesn't take your own machine with it" {
-  tab = editing_own()
+  tab = open_editor()
   tab.store(
     :local,
     "machines",
@@ -96,7 +90,7 @@ test "whatever is wrong with one saved machine, the others are kept, and its tex
     (`"item":"nut"`, `"item":"bolt"`),
     (`["shaft"]`, `["nut"]`),
   )
-  tab = editing_own()
+  tab = open_editor()
   fan = own_named("Mill").replace(sound, damaged)
   tab.store(
     :local,
@@ -124,11 +118,6 @@ fn saved_as(designs: [(Text, Text)]) -> Text {
 }
 
 fn glued(name: Str) -> Text { own_named(name).replace("fastens", "glues") }
-
-fn download(tab: BrowserTab, button: Str) -> Text {
-  tab.click(button)
-  tab.downloads().last()?.body.utf8_lossy() else panic("nothing was downloaded")
-}
 
 test "a lathe that can't be read is offered as a file, which opens once it's put right" {
   tab = reloaded_with(saved_as([("own", glued("Lathe"))]))

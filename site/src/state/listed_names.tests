@@ -1,7 +1,9 @@
 // A listed part never becomes one of another name, except by being renamed.
 import json
 import test_tabs { BrowserTab, css, open_tab, role }
-import ../helpers { NoGraphics, add_to_job, enter, find, messages, open_text, restore }
+import ../helpers {
+  NoGraphics, add_to_job, download_machine, enter, find, messages, open_text, restore,
+}
 import ../samples/samples { Sample }
 import ../stage/painter { Graphics }
 
@@ -49,10 +51,10 @@ test "undoing the opening of a file doesn't turn its Pulley into the Gear" {
   set_time_limit(120s)
   tab = open_tab("/?machine=own")
   add_part(tab, "Pulley")
-  for button in ["More", "Download this machine"] { tab.click(button) }
+  file = download_machine(tab)
   restore(tab)
   add_part(tab, "Gear")
-  open_text(tab, tab.downloads()[0].body)
+  open_text(tab, file)
   tab.click("Replace")
   add_to_job(tab, ["pulley"])
   tab.click("Undo")
