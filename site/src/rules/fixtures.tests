@@ -1,4 +1,4 @@
-import ./address { Address }
+import ./address { Address, read_address }
 import ./design { Design, Item }
 import ./drafting { assembly, fastener, hex, part, ring, seal, slot, tube }
 import ./instance { Choice, Instance, Scope }
@@ -84,4 +84,19 @@ pub fn manifold() -> Design {
 // The job of replacing the first copy of the part at `address`, or all of them.
 pub fn job_at(machine: Machine, address: Address, scope: Scope = :one_copy) -> Job {
   plan_job(machine, Choice { instance: Instance.first_at(address), scope }.instances(machine))
+}
+
+// A piece is written as its address, with copies numbered as the page shows them. So "valve 3/cap"
+// is the Cap in Valve 3. An id with no number stands for its first copy.
+pub fn piece_at(written: Str) -> Instance {
+  levels = written.split('/').list().map(level => level.cut(' '))
+  Instance {
+    address: read_address(levels.map(((id, _)) => id).join("/")),
+    copies: levels.map(((_, number)) => ((number else "1").to_int() else panic("not a number")) - 1),
+  }
+}
+
+// The job of replacing these pieces, each written as `piece_at` reads it.
+pub fn job_on(machine: Machine, wanted: [Str]) -> Job {
+  plan_job(machine, wanted.map(written => piece_at(written)))
 }

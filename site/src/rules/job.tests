@@ -1,5 +1,5 @@
 import ./address { read_address, write_address }
-import ./fixtures { engine, job_at }
+import ./fixtures { engine, job_at, job_on }
 import ./instance { Scope }
 import ./wording { instruction }
 
@@ -75,8 +75,7 @@ test "a copy that's stacked over the chosen one is bought only if it's single-us
   var design = engine()
   design.items["valve"].slots[0].seat.pitch = 1.0
   design.items["ring"].is_single_use = is_single_use
-  target = read_address("head/valve/ring")
-  job = plan_job(Machine(design), [Instance { address: target, copies: [1, 2, 1] }])
+  job = job_on(Machine(design), ["head 2/valve 3/ring 2"])
   expect job.listed_purchases() == expected
   expect job.steps[5..].map(step => instruction(job, step))
     == ["Lift out Valve to open", "Remove Ring, after the 1 stacked over it"]

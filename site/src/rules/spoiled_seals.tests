@@ -1,8 +1,7 @@
-import ./address { read_address }
 import ./design { Design, Item, Slot }
 import ./drafting { assembly, slot }
-import ./fixtures { manifold }
-import ./job { Job, plan_job }
+import ./fixtures { job_on, manifold }
+import ./job { Job }
 
 // A slot is a plain part, unless it seals something or has `members`, as the one called "box" does.
 fn machine_of(slots: List<Slot>, members: List<Slot> = []) -> Design {
@@ -18,10 +17,6 @@ fn machine_of(slots: List<Slot>, members: List<Slot> = []) -> Design {
   design
 }
 
-fn job_on(design: Design, addresses: [Str]) -> Job {
-  plan_job(Machine(design), addresses.map(address => Instance.first_at(read_address(address))))
-}
-
 fn Job.names(self) -> Text { @steps.map(step => step.place.name()).join(" ") }
 
 fn Job.shopping(self) -> Text { @purchases.map((item, _) => "{item}").join(" ") }
@@ -35,7 +30,7 @@ test "seals that one step spoils follow it in the order of the parts tree" {
     slot("lid", blocks: "gear"),
     slot("gear"),
   ])
-  expect job_on(design, ["gear"]).names() == "lid inner outer gear"
+  expect job_on(Machine(design), ["gear"]).names() == "lid inner outer gear"
 }
 
 test "a spoiled seal that blocks another goes first, whatever the tree says" {
@@ -44,14 +39,14 @@ test "a spoiled seal that blocks another goes first, whatever the tree says" {
     slot("outer", blocks: "inner", seals: "lid"),
     slot("lid"),
   ])
-  expect job_on(design, ["lid"]).names() == "lid outer inner"
+  expect job_on(Machine(design), ["lid"]).names() == "lid outer inner"
 }
 
 test "a seal that's held waits for the step that frees it, and stays on if none does" {
   clip = each(slot("clip", fastens: "ring"), slot("clip", blocks: "ring"))
   design = machine_of([slot("lid"), slot("pin"), clip, slot("gear"), slot("ring", seals: "lid")])
-  expect job_on(design, ["lid", "pin", "clip", "gear"]).names() == "lid pin clip ring gear"
-  job = job_on(design, ["lid"])
+  expect job_on(Machine(design), ["lid", "pin", "clip", "gear"]).names() == "lid pin clip ring gear"
+  job = job_on(Machine(design), ["lid"])
   expect job.names() == "lid" and job.tools == ["lid tool"] and job.shopping() == "lid ring"
 }
 
@@ -60,8 +55,8 @@ test "a subassembly holds a seal until the last of its parts is off" {
     [slot("box", blocks: "ring"), slot("ring", seals: "box/lid")],
     [slot("lid"), slot("tray")],
   )
-  expect job_on(design, ["box/lid"]).names() == "lid"
-  expect job_on(design, ["box/lid", "box/tray"]).names() == "lid tray ring"
+  expect job_on(Machine(design), ["box/lid"]).names() == "lid"
+  expect job_on(Machine(design), ["box/lid", "box/tray"]).names() == "lid tray ring"
 }
 
 test "a hidden seal stays on, unless its subassembly is lifted out or has nothing else left" {
@@ -69,42 +64,35 @@ test "a hidden seal stays on, unless its subassembly is lifted out or has nothin
     [slot("wall", hides: "box/ring box/gear"), slot("box")],
     [slot("lid"), slot("ring", seals: "lid"), slot("gear")],
   )
-  expect job_on(design, ["box/lid"]).names() == "lid"
-  expect job_on(design, ["box/lid", "box/gear"]).names() == "box lid ring gear"
+  expect job_on(Machine(design), ["box/lid"]).names() == "lid"
+  expect job_on(Machine(design), ["box/lid", "box/gear"]).names() == "box lid ring gear"
 
   bare = machine_of(
     [slot("wall", hides: "box/ring"), slot("box")],
     [slot("lid"), slot("ring", seals: "lid")],
   )
-  expect job_on(bare, ["box/lid"]).names() == "lid ring"
+  expect job_on(Machine(bare), ["box/lid"]).names() == "lid ring"
 }
 
 test "a seal stays on if taking it off would spoil another, so that there's no more to buy" {
   design = machine_of([slot("lid"), slot("ring", seals: "lid"), slot("lip", seals: "ring")])
-  job = job_on(design, ["lid"])
+  job = job_on(Machine(design), ["lid"])
   expect job.names() == "lid" and job.shopping() == "lid ring"
 
   both = machine_of([slot("lid"), slot("ring", seals: "lid"), slot("lip", seals: "ring lid")])
-  expect job_on(both, ["lid"]).names() == "lid ring lip"
+  expect job_on(Machine(both), ["lid"]).names() == "lid ring lip"
 }
 
 test "a single-use subassembly that's spoiled comes off whole, but not after it has been opened" {
   var design = machine_of([slot("box", seals: "lid"), slot("lid")], [slot("gear"), slot("pin")])
   design.items["box"].is_single_use = true
-  expect job_on(design, ["lid"]).names() == "lid box"
-  expect job_on(design, ["lid", "box/gear"]).names() == "gear lid"
+  expect job_on(Machine(design), ["lid"]).names() == "lid box"
+  expect job_on(Machine(design), ["lid", "box/gear"]).names() == "gear lid"
 }
 
-fn in_valves(design: Design, wanted: [(Text, Int)]) -> List<Text> {
-  job = plan_job(
-    Machine(design),
-    wanted.map(((id, valve)) => Instance {
-      address: read_address("valve/{id}"),
-      copies: [valve, 0],
-    }),
-  )
-
-  job.steps.map(step => {
+// Each step's part, with the number of the valve that each of its pieces is in.
+fn Job.by_valve(self) -> List<Text> {
+  @steps.map(step => {
     valves = step.pieces.map(piece => "{piece.copies[0] + 1}").join("")
     "{step.place.name()} {valves}{if step.breaks.is_empty() { "" } else { " spoils" }}"
   })
@@ -115,14 +103,15 @@ test "a place has one step, after the last of those that spoil its copies" {
     [slot("valve", item: "box", quantity: 3)],
     [slot("ring", seals: "cap body"), slot("cap"), slot("pin"), slot("body")],
   )
-  expect in_valves(design, [("cap", 0), ("pin", 1), ("body", 2)])
+  expect job_on(Machine(design), ["valve 1/cap", "valve 2/pin", "valve 3/body"]).by_valve()
     == ["cap 1 spoils", "pin 2", "body 3 spoils", "ring 13"]
 }
 
 test "a seal's own step stays where it is, even before the one that spoils its other copies" {
   var design = manifold()
   design.items["valve"].slots[1].ties = []
-  expect in_valves(design, [("cap", 0), ("o-ring", 1)]) == ["O-ring 112", "Cap 1 spoils"]
+  expect job_on(Machine(design), ["valve 1/cap", "valve 2/o-ring"]).by_valve()
+    == ["O-ring 112", "Cap 1 spoils"]
 }
 
 test "a seal's step takes just the copies that are free" {
@@ -130,6 +119,7 @@ test "a seal's step takes just the copies that are free" {
     [slot("valve", item: "box", quantity: 3)],
     [slot("clip", fastens: "ring"), slot("cap"), slot("ring", seals: "cap")],
   )
-  expect in_valves(design, [("cap", 0), ("cap", 2), (each("clip", "ring"), 2)])
+  freeing = each("valve 3/clip", "valve 3/ring")
+  expect job_on(Machine(design), ["valve 1/cap", "valve 3/cap", freeing]).by_valve()
     == ["clip 3", "cap 13 spoils", "ring 3"]
 }

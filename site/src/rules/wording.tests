@@ -2,8 +2,7 @@ import ./address { read_address }
 import ./design { Design }
 import ./drafting { slot }
 import ./editing { without }
-import ./fixtures { engine, manifold, stages, stages_with_nut }
-import ./job { plan_job }
+import ./fixtures { engine, job_on, manifold, stages, stages_with_nut }
 import ./refit { put_back }
 
 fn on_deleting(design: Design, part: Str) -> Text? {
@@ -56,14 +55,10 @@ test "a part leaves every use of its subassembly, so one that wasn't chosen is w
       + "Engine › Valve is no longer sealed by Ring. So jobs may now be too short."
 }
 
-// Each step's words, for the copies that are given by their addresses and numbers.
-fn words_for(design: Design, wanted: [(Text, List<Int>)]) -> List<Text> {
+// Each step's words, in the job on these pieces.
+fn words_for(design: Design, wanted: [Str]) -> List<Text> {
   machine = Machine(design)
-  job = plan_job(machine, wanted.map(((address, copies)) => Instance {
-    address: read_address(address),
-    copies,
-  }))
-
+  job = job_on(machine, wanted)
   List.filled_by(job.steps.size, at => {
     which = which_copies(machine, job.steps[at]) else ""
     "{instruction(job, job.steps[at])} | {which} | {purpose(machine, job, at)}"
@@ -71,7 +66,7 @@ fn words_for(design: Design, wanted: [(Text, List<Int>)]) -> List<Text> {
 }
 
 test "a stack's step says which copies are replaced, which are opened, and that the rest stay whole" {
-  expect words_for(stages(), [("stage/disc", [2, 0]), ("stage", [0])]) == [
+  expect words_for(stages(), ["stage 3/disc", "stage 1"]) == [
     "Lift out 3 × Stage to open 1 of them |  | Replace just Stage 1. It's in a stack, so it can't "
       + "be opened where it is. Open just Stage 3, and keep the rest whole. "
       + "Carry on with it at the bench.",
@@ -81,8 +76,13 @@ test "a stack's step says which copies are replaced, which are opened, and that 
 }
 
 test "copies are named by the largest units that have them all" {
-  valves: List<(Text, List<Int>)> = [0, 1, 2].map(valve => ("head/valve/stem", [1, valve, 0]))
-  expect words_for(engine(), valves + [("head/valve/ring", [0, 2, 1])])[4..] == [
+  wanted = [
+    "head 2/valve 1/stem",
+    "head 2/valve 2/stem",
+    "head 2/valve 3/stem",
+    "head 1/valve 3/ring 2",
+  ]
+  expect words_for(engine(), wanted)[4..] == [
     "Undo 10 × Valve bolt |  | Fastens Valve.",
     "Lift out 4 × Valve to open | Just Head 1 › Valve 3, Head 2 › Valve 1, Head 2 › Valve 2 and "
       + "Head 2 › Valve 3. | Carry on with it at the bench.",
@@ -95,7 +95,7 @@ test "copies are named by the largest units that have them all" {
 }
 
 test "a seal's step says which copies are replaced, and which only come off as they're spoiled" {
-  expect words_for(manifold(), [("valve/cap", [0, 0]), ("valve/o-ring", [2, 1])])[1]
+  expect words_for(manifold(), ["valve 1/cap", "valve 3/o-ring 2"])[1]
     == "Remove 4 × O-ring | Just those in Valve 1 and Valve 3. | Replace just Valve 3 › O-ring 2. "
       + "This also takes off Valve 1 › O-ring 1, Valve 1 › O-ring 2 and Valve 3 › O-ring 1, which "
       + "are spoiled."
@@ -105,7 +105,7 @@ test "a spoiled copy isn't said to be stacked over the chosen one" {
   var design = engine()
   design.items["machine"].slots[2].quantity = 2
   design.items["machine"].slots[2].seat.pitch = each(0.0, 2.0)
-  expect words_for(design, [("gasket", [0])])[2]
+  expect words_for(design, ["gasket 1"])[2]
     == "Remove 2 × Gasket |  | Replace just Gasket 1. This also takes off Gasket 2, which is spoiled."
 }
 
@@ -113,7 +113,7 @@ test "the spoiled copies of a chosen seal go in at its step, and not as the join
   var design = engine()
   design.items["machine"].slots[2].quantity = each(2, 3)
   machine = Machine(design)
-  job = plan_job(machine, [Instance { address: ["gasket"], copies: [1] }])
+  job = job_on(machine, ["gasket 2"])
   expect put_back(job).map(fitting => what_is_new(machine, fitting))
     == ["All {machine.total("gasket")} are new.", "It isn't new.", "None of them is new."]
 }
@@ -123,7 +123,7 @@ test "a spoiled seal that has no step goes in as its joint is closed" {
   design.items["machine"].slots[2].quantity = each(1, 2)
   design.items["machine"].slots.push(slot("stem", fastens: "gasket"))
   machine = Machine(design)
-  job = plan_job(machine, [Instance.first_at(["cover"])])
+  job = job_on(machine, ["cover"])
   seals = if machine.total("gasket") == 1 { "a new Gasket" } else { "2 × new Gasket" }
   expect put_back(job).map(fitting => what_is_new(machine, fitting))
     == ["It's new. Fit {seals} with it.", "None of them is new."]

@@ -1,7 +1,7 @@
 import ../rules/address { parent_of, read_address, write_address }
 import ../rules/design { Design, Exit }
 import ../rules/drafting { assembly, part, slot, tube }
-import ../rules/fixtures { stages }
+import ../rules/fixtures { job_on, piece_at, stages }
 import ../rules/instance { Scope }
 import ../rules/job { plan_job }
 import ../samples/samples { Sample }
@@ -167,11 +167,11 @@ test "a stage that nothing holds moves off whole with those over it, and the one
   expect offsets == List.filled(4, offsets[0]) + List.filled(2, Vector {})
 }
 
-fn repair(sample: Sample, addresses: [Str]) -> Bench {
+// The first of the `wanted` pieces is the chosen one.
+fn repair(sample: Sample, wanted: [Str]) -> Bench {
   machine = Machine(sample.design())
-  wanted = addresses.map(address => Instance.first_at(read_address(address)))
-  choice = Choice { instance: wanted[0] }
-  Bench { pieces: pieces_of(machine), job: plan_job(machine, wanted), machine, choice }
+  choice = Choice { instance: piece_at(wanted[0]) }
+  Bench { pieces: pieces_of(machine), job: job_on(machine, wanted), machine, choice }
 }
 
 fn repairs() -> List<Bench> {
@@ -207,14 +207,14 @@ test "a walk goes to the bench for a part of the casing, and comes back to the p
 
 test "every listed part is marked and its subassemblies opened, while another part is centered" {
   listed = repair(:pump, ["casing/drain-plug", "motor/rotor/front-bearing"])
-  lid = Choice { instance: Instance.first_at(read_address("motor/terminal-box/lid")) }
+  lid = Choice { instance: piece_at("motor/terminal-box/lid") }
   bench = Bench { ..listed, choice: lid }
   scene = bench.exploded()
   expect scene.center == bench.bounds(scene, "motor/terminal-box/lid").center()
   expect bench.names(scene, pose => pose.tone == :replaced) == ["Drain plug", "Front bearing"]
   expect bench.names(scene, pose => pose.tone == :chosen) == ["Lid"]
   expect ["casing", "motor/rotor", "motor/terminal-box", "motor/stator", "base"].map(
-    unit => bench.is_spread(scene, Instance.first_at(read_address(unit)))
+    unit => bench.is_spread(scene, piece_at(unit))
   ) == [true, true, true, false, false]
 }
 
@@ -228,14 +228,8 @@ fn Bench.is_spread(self, scene: Scene, unit: Instance) -> Bool {
 }
 
 test "just the feet that the job opens are drawn open" {
-  fan = repair(:fan, ["stand/column"])
-  feet = List.filled_by(4, number => Instance {
-    address: read_address("stand/foot"),
-    copies: [0, number],
-  })
-
-  wanted = [fan.choice.instance, feet[0].member("pad", 0), feet[2].member("pad", 0)]
-  bench = Bench { ..fan, job: plan_job(fan.machine, wanted) }
+  bench = repair(:fan, ["stand/column", "stand/foot 1/pad", "stand/foot 3/pad"])
+  feet = [1, 2, 3, 4].map(number => piece_at("stand/foot {number}"))
   expect feet.map(foot => bench.is_spread(bench.exploded(), foot)) == [true, false, true, false]
 }
 
@@ -243,8 +237,7 @@ test "the open stages of a stack don't run into their neighbors" {
   var design = stages()
   design.items["machine"].slots[0].seat.exit = each(Exit.left, Exit.right, Exit.backward)
   first = bench_of(design, "stage/disc", [0, 0])
-  third = Instance { address: read_address("stage/disc"), copies: [2, 0] }
-  bench = Bench { ..first, job: plan_job(first.machine, [first.choice.instance, third]) }
+  bench = Bench { ..first, job: job_on(first.machine, ["stage 1/disc", "stage 3/disc"]) }
   scene = bench.exploded()
   boxes = List.filled_by(6, at => bench.pieces[at].bounds.moved(scene.poses[at].offset))
   for box in boxes {
