@@ -125,7 +125,7 @@ test "a stage is lifted out of its stack, with those over it, before it's opened
   expect purchases(tab) == ["1 × Disc", "1 × Ring single use"]
 }
 
-test "every stage is lifted out to replace every disc, in a machine that was saved too" {
+test "every stage is lifted out to replace every disc, even after a reload" {
   tab = open_job(stages(), "disc")
   tab.reload()
   tab.click("Replace all 3")

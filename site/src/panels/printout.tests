@@ -62,7 +62,7 @@ test "what's being typed in Edit is in the printed job" {
   expect tab.texts(css("h2")) == ["Wheel"] and instructions(tab).last() == "Remove Wheel"
 }
 
-test "All parts still prints its table" {
+test "while All parts is open, its table is printed in place of the job" {
   set_time_limit(120s)
   tab = open_painted(bearings)
   tab.click(role(:tab, "All parts"))

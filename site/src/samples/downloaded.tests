@@ -44,12 +44,12 @@ fn totals(machine: Machine) -> List<Text> {
   items.map((id, item) => "{machine.total(id)} {item.name} {item.size}").sorted()
 }
 
-test "a machine that was downloaded earlier keeps every job that it had" {
+test "each machine in downloaded/ has the jobs that are recorded beside it" {
   sample = each(Sample.pump, Sample.hub, Sample.fan)
   expect jobs(downloaded(sample)).join("\n") == file("{sample.name}-jobs.txt").trim()
 }
 
-test "a machine that was downloaded earlier has every seal that it spoils taken off" {
+test "each job on a machine in downloaded/ takes off every seal that it spoils" {
   machine = downloaded(each(Sample.pump, Sample.hub, Sample.fan))
   for place in machine.places[1..] {
     steps = job_at(machine, place.address).steps
@@ -58,7 +58,7 @@ test "a machine that was downloaded earlier has every seal that it spoils taken 
   }
 }
 
-test "a pump that was saved earlier keeps its jobs until the original is restored"
+test "a saved machine keeps its own jobs until the original is restored"
     with test_tabs, Graphics = NoGraphics {} {
   tab = open_tab("/?part=motor/terminal-box/lid")
   tab.store(:local, "machines", `{"designs": {"pump": ` + file("pump.json") + "}}")
@@ -68,7 +68,7 @@ test "a pump that was saved earlier keeps its jobs until the original is restore
   expect instructions(tab) == ["Undo 4 × Lid screw", "Remove Lid", "Remove Lid gasket"]
 }
 
-test "each sample has the parts that it had, and as many of each" {
+test "each sample has the same parts as its file in downloaded/, and as many of each" {
   sample = each(Sample.pump, Sample.hub, Sample.fan)
   expect parts(Machine(sample.design())) == parts(downloaded(sample))
   expect totals(Machine(sample.design())) == totals(downloaded(sample))

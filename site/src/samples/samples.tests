@@ -38,8 +38,8 @@ test "every job on every sample can be carried out" {
   }
 }
 
-test "36 of the 111 jobs gain a step for a seal, straight after the step that spoils it" {
-  var jobs = 0, longer = 0
+test "on the samples, each spoiled seal comes off, and one that isn't in the way does so at once" {
+  var jobs = 0, with_seal_steps = 0
   for sample in [Sample.pump, Sample.hub, Sample.fan] {
     machine = Machine(sample.design())
     for target in machine.places[1..] {
@@ -51,11 +51,12 @@ test "36 of the 111 jobs gain a step for a seal, straight after the step that sp
       }
 
       jobs += 1
-      if steps.any(step => not step.is_needed()) { longer += 1 }
+      if steps.any(step => not step.is_needed()) { with_seal_steps += 1 }
     }
   }
 
-  expect (jobs, longer) == (111, 36)
+  // The counts show that the loops above met some seals.
+  expect (jobs, with_seal_steps) == (111, 36)
 }
 
 test "the pump's casing comes off whole on the way to its front bearing" {

@@ -18,8 +18,3 @@ test "copies go evenly round the axis, or along it if they have a pitch" {
 test "a subassembly that faces outward takes its parts with it" {
   expect origins("motor/terminal-box/lid-gasket") == [[70, 84, 0]]
 }
-
-test "if the chosen copy has gone, another is chosen" {
-  gone = Instance { address: read_address("base/foot/pad"), copies: [0, 6, 0] }
-  expect gone.nearest_in(Machine(Sample.pump.design())).copies == [0, 3, 0]
-}

@@ -21,7 +21,7 @@ fn gone(name: Str) -> Text {
   "{name} has left the job, since the machine doesn't have it."
 }
 
-test "the Chuck's entry and its address are taken for neither the Wheel nor a Pulley" {
+test "neither an entry nor its address is taken for a part of another name in the same place" {
   set_time_limit(120s)
   tab = open_tab("/?machine=own")
   rename(tab, "Chuck")
@@ -47,7 +47,7 @@ fn add_part(tab: BrowserTab, name: Str) {
   rename(tab, name)
 }
 
-test "undoing the opening of a file doesn't turn its Pulley into the Gear" {
+test "undoing the opening of a file drops an entry whose place then has another part" {
   set_time_limit(120s)
   tab = open_tab("/?machine=own")
   add_part(tab, "Pulley")
@@ -61,7 +61,7 @@ test "undoing the opening of a file doesn't turn its Pulley into the Gear" {
   expect listed(tab) == [] and messages(tab) == [gone("Pulley in My machine")]
 }
 
-test "an address that was sent earlier still works, and a renamed part stays listed" {
+test "an address with no names lists the sample's own parts, and a renamed part stays listed" {
   set_time_limit(120s)
   tab = open_tab("/?machine=pump&part=casing-bolt&copy=all&job=0%2Fimpeller%2F%2Fall%2Fcasing-bolt")
   expect listed(tab) == ["Impeller", "6 × Casing bolt"]
