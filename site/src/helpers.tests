@@ -38,6 +38,14 @@ pub fn pick(tab: BrowserTab, list: Str, option: Str) {
 
 pub fn find(tab: BrowserTab, name: Str) { enter(tab, "Find a part", name) }
 
+// What a search field offers for some text. Escape then closes its list, with nothing picked.
+pub fn offers(tab: BrowserTab, field: Str, text: Str) -> List<Text> {
+  tab.type(field, text)
+  options = tab.texts(role(:option))
+  tab.press("escape")
+  options
+}
+
 pub fn open_text(tab: BrowserTab, contents: [u8]) {
   tab.add_file("machine.json", "application/json", contents)
   tab.type(css("input[type=file]"), "machine.json")

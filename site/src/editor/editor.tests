@@ -1,6 +1,6 @@
 import test_tabs { BrowserTab, css, open_tab, role }
 import ../helpers {
-  NoGraphics, chosen, enter, find, instructions, open_editor, pick, purchases, tools,
+  NoGraphics, chosen, enter, find, instructions, offers, open_editor, pick, purchases, tools,
 }
 import ../rules/machine { Machine }
 import ../samples/samples { Sample }
@@ -173,6 +173,14 @@ test "wherever a whole name is entered, it isn't taken for a longer one" {
   expect chosen(tab) == name
 }
 
+test "a tie's search puts the typed name first, and Hides offers just what's inside a neighbor" {
+  tab = open_editor("/?part=bracket")
+  inside = ["Volute", "Outlet", "Crush washer", "Drain plug"].map(name => "Casing › {name}")
+  expect offers(tab, "Blocks", "casing")
+    == ["Casing", "Casing bolt"].map(name => Text(name)) + inside + ["Casing gasket"]
+  expect offers(tab, "Hides", "casing") == inside
+}
+
 test "a machine can be built up from new and reused parts" {
   tab = open_tab("/")
   tab.click("Your own")
@@ -228,6 +236,20 @@ test "each of a part's numbers is saved in its own field, and a move closes up t
   expect saved.contains(`"along":1,"radius":2,"angle":3,"pitch":4,"exit":"outward"`)
   expect saved.contains(`"start":5,"length":6,"width":7,"bore":8,"second":10,"count":9`)
   expect tab.value("Spread") == "0"
+}
+
+test "a number that its field doesn't allow isn't saved, and one at the limit is" {
+  tab = open_editor()
+  refused = [("Along the axis", "2001"), ("Angle", "361"), ("Length", "0"), ("Teeth", "2.5")]
+  for (field, text) in refused { enter(tab, field, text) }
+  expect tab.stored(:local, "machines") is none
+
+  allowed = [("Along the axis", "-12.5"), ("Angle", "-360"), ("Length", "0.1")]
+  for (field, text) in allowed { enter(tab, field, text) }
+  tab.reload()
+  tab.click(role(:tab, "Edit"))
+  for (field, text) in allowed { expect tab.value(field) == text }
+  expect tab.value("Teeth") == "18"
 }
 
 test "the editor says when a change reaches other copies of a subassembly" {

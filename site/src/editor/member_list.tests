@@ -1,5 +1,5 @@
 import test_tabs { BrowserTab, css, open_tab, role }
-import ../helpers { NoGraphics, chosen, open_editor, totals }
+import ../helpers { NoGraphics, chosen, offers, open_editor, totals }
 import ../stage/painter { Graphics }
 
 with test_tabs, Graphics = NoGraphics {}
@@ -41,4 +41,10 @@ test "a click adds the part that's clicked, and not the first that matches" {
   tab = after_typing("bolt")
   tab.click(role(:option, "Tie bolt M5 × 155"))
   expect chosen(tab) == "Tie bolt" and totals(tab)["Tie bolt"] == "5"
+}
+
+test "the parts that start with what's typed come first, and an assembly isn't offered itself" {
+  (tab, field) = (open_editor("/?part=base"), "Add a part that's already used")
+  expect offers(tab, field, "fan") == ["Fan cowl", "Cooling fan"]
+  expect offers(tab, field, "base") == []
 }

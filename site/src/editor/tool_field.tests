@@ -1,5 +1,7 @@
 import test_tabs { BrowserTab, css, open_tab, role }
-import ../helpers { NoGraphics, download_machine, enter, find, open_editor, open_text, tools }
+import ../helpers {
+  NoGraphics, download_machine, enter, find, offers, open_editor, open_text, tools,
+}
 import ../stage/painter { Graphics }
 
 with test_tabs, Graphics = NoGraphics {}
@@ -80,6 +82,20 @@ test "a click on a tool, or Backspace, puts it back in the field to be corrected
   expect tab.value("Tools") == ""
   expect own_tools(tab) == ["Hacksaw", "File"]
   expect job_tools(tab) == ["24 mm wrench", "Hacksaw", "File"]
+}
+
+test "what's typed is offered first, as a known tool if there's one of that name" {
+  tab = open_editor("/?part=impeller")
+  expect offers(tab, "Tools", "pliers") == ["Pliers", "Circlip pliers"]
+  expect offers(tab, "Tools", "wrench")
+    == ["wrench", "13 mm wrench", "Pipe wrench", "17 mm wrench", "8 mm wrench"]
+}
+
+test "of known tools that differ only by case, just one is put first" {
+  tab = open_editor("/?part=impeller")
+  tab.paste("Tools", "Long saw\nSaw\nSAW\n")
+  find(tab, "bracket")
+  expect offers(tab, "Tools", "saw") == ["Saw", "Long saw", "SAW"]
 }
 
 test "a click on a known tool adds it, and not what was typed to find it" {

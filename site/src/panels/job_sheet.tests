@@ -1,7 +1,7 @@
 import json
 import test_tabs { BrowserTab, css, open_tab, role }
 import ../helpers {
-  NoGraphics, add_to_job, chosen, find, fittings, instructions, open_text, purchases, tools,
+  NoGraphics, add_to_job, chosen, find, fittings, instructions, offers, open_text, purchases, tools,
 }
 import ../rules/design { Design }
 import ../rules/drafting { slot }
@@ -76,6 +76,11 @@ test "the tree chooses a subassembly, or the whole machine, which has no job" {
   expect tab.texts(css(".about")) == ["An assembly of 4 parts"]
   tab.click(role(:treeitem, "Water pump"))
   expect instructions(tab).is_empty() and tab.has_text(css(".details"), "Choose a part")
+}
+
+test "a search offers the parts in the order of the tree" {
+  expect offers(open_tab("/"), "Find a part", "fan")
+    == ["Cooling fan", "Fan circlip", "Fan cowl"].map(name => "{name} Water pump › Motor")
 }
 
 test "a search that finds nothing says so, and leaves the choice alone" {

@@ -43,6 +43,16 @@ test "Ctrl+Z with nothing to undo saves nothing, so another tab keeps its Undo" 
   expect busy.stored(:local, "machines") == before and busy.is_enabled("Undo")
 }
 
+test "a machine's last 100 changes can be undone, and no more" {
+  set_time_limit(240s)
+  tab = open_editor()
+  for along in 1..=101 { enter(tab, "Along the axis", "{along}") }
+  for _ in 0..99 { tab.click("Undo") }
+  expect tab.value("Along the axis") == "2"
+  tab.click("Undo")
+  expect tab.value("Along the axis") == "1" and tab.is_disabled("Undo")
+}
+
 type Change = deletion | undo | redo | restore | file | undo_after_another_machine
 
 test "no change is saved over work that the tab hasn't shown" {
@@ -183,4 +193,12 @@ test "saved text that can't be split into machines is offered whole, before and 
   open_text(tab, own_named("Mill"))
   tab.click("More")
   expect download(tab, "Download the unreadable lists for all machines") == text
+}
+
+test "text that the storage has under machines.unread is offered whole" {
+  tab = open_tab("/")
+  tab.store(:local, "machines.unread", "old text")
+  tab.reload()
+  tab.click("More")
+  expect download(tab, "Download the unreadable lists for all machines") == "old text"
 }

@@ -2,7 +2,7 @@
 import json
 import test_tabs { BrowserTab, css, open_tab, role }
 import ../helpers {
-  NoGraphics, add_to_job, download_machine, enter, find, messages, open_text, restore,
+  NoGraphics, add_to_job, download_machine, enter, find, messages, open_text, purchases, restore,
 }
 import ../samples/samples { Sample }
 import ../stage/painter { Graphics }
@@ -75,6 +75,18 @@ test "an address with no names lists the sample's own parts, and a renamed part 
   expect listed(tab) == ["Runner", "6 × Casing bolt"]
   tab.click("Redo")
   expect listed(tab) == ["Vane", "6 × Casing bolt"] and messages(tab) == []
+}
+
+test "an address carries both the name that a part is listed by and the one that it's bought by" {
+  set_time_limit(120s)
+  tab = open_tab("/?machine=own")
+  rename(tab, "Drive wheel", "Name in this place")
+  tab.click("Add to job")
+  rename(tab, "Gear 1/2")
+  expect tab.address().ends_with("job=0%3ADrive%20wheel~~Gear%201~12%2Fwheel")
+  tab.reload()
+  expect listed(tab) == ["Drive wheel"] and purchases(tab) == ["1 × Gear 1/2"]
+  expect messages(open_tab(tab.address(), browser: "friend")) == [gone("Drive wheel (Gear 1/2)")]
 }
 
 type Change = rename(Text) | undo | redo | restore | file

@@ -143,6 +143,19 @@ test "one of four rubber feet comes with a foot that's replaced whole" {
   expect purchases(tab) == ["1 × Foot", "3 × Rubber foot"]
 }
 
+test "two of four rubber feet come with their feet, and the steps say which are left to open" {
+  tab = open_tab("/?machine=fan&part=stand/foot/pad&copy=all")
+  tab.click("Add to job")
+  tab.click(role(:treeitem, "Foot ×4"))
+  add_copies(tab, "Which Foot", ["1 of 4", "3 of 4"])
+  expect tab.texts(css(".entries .carried")) == ["2 come with Foot 1 of 4 and Foot 3 of 4"]
+  expect instructions(tab)
+    == ["Lift off 2 × Foot whole", "Undo 2 × Foot screw", "Remove 2 × Rubber foot"]
+  expect tab.texts(css(".steps .which"))[1..]
+    == List<Text>.filled(2, "Just those in Foot 2 and Foot 4.")
+  expect purchases(tab) == ["2 × Foot", "2 × Rubber foot"]
+}
+
 test "a stage between two that are opened stays whole, and one that has gone leaves the job" {
   tab = open_tab("/")
   open_text(tab, json.encode(stages()))
@@ -180,6 +193,20 @@ test "the O-rings come off in just the valves whose caps do, unless they can be 
   tab.click(role(:tab, "The job"))
   expect instructions(tab) == ["Remove 2 × Cap"] and tools(tab) == []
   expect purchases(tab) == ["2 × Cap"]
+}
+
+test "the entries inside a deleted subassembly leave with one message, and Undo leaves them out" {
+  tab = pump_job(["volute", "drain plug", "impeller"])
+  find(tab, "casing")
+  delete(tab)
+  expect messages(tab).size == 2 and messages(tab).any(text => text.contains("too short"))
+  expect messages(tab).has(
+    "Volute in Water pump › Casing and Drain plug in Water pump › Casing have left the job, since "
+      + "the machine doesn't have them."
+  )
+  tab.click("Undo")
+  tab.click(role(:tab, "The job"))
+  expect entries(tab) == ["Impeller Water pump"]
 }
 
 test "a new part that gets a deleted one's address doesn't get its entry" {
