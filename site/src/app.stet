@@ -12,6 +12,7 @@ import ./stage/painter { BrowserGraphics, Graphics }
 import ./stage/stage { Stage }
 import ./state/keys
 import ./state/printing
+import ./state/walk
 import ./state/workshop
 
 with Graphics = BrowserGraphics {}
@@ -38,9 +39,9 @@ task follow_window {
 
 // On a phone the list is under the picture, so following it would scroll the picture away.
 task reveal_step {
-  restart on workshop.current_step
+  restart on walk.number
 
-  at = workshop.current_step else return
+  at = walk.number else return
   Window.scroll_into_view(if @is_wide { "step-{at}" } else { "picture" })
 }
 

@@ -3,6 +3,7 @@ import icons { Icon }
 import widgets/tabs
 import ../editor/editor { Editor }
 import ../rules/address { write_address }
+import ../state/repair
 import ../state/workshop
 import ./job_sheet { JobSheet }
 import ./parts_table { PartsTable }
@@ -16,7 +17,7 @@ table Tab | label: Str {
 var tab = Tab.job
 
 // All parts prints its table, and the other tabs print the job.
-pub live prints_job = @tab != :parts and workshop.has_job
+pub live prints_job = @tab != :parts and repair.has_job
 
 // A new key clears any half-typed field, and scrolls the panel back to its top. The table of all
 // parts stays as it is when one of them is chosen.
@@ -40,7 +41,7 @@ pub view Details() {
     </tabs.Tabs>
     <tabs.Panel id="details" class="body" key={@panel_key}>
       match @tab {
-        :job => if workshop.has_job { <JobSheet job={workshop.job}/> } else { <Welcome/> }
+        :job => if repair.has_job { <JobSheet job={repair.job}/> } else { <Welcome/> }
         :parts => <PartsTable/>
         :editor => <Editor/>
       }

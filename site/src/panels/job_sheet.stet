@@ -7,6 +7,8 @@ import ../rules/wording {
   comes_with, entry_in_full, entry_name, entry_whereabouts, fitting_instruction, what_is_new,
   instruction, purpose, shopping_list, spoiled_names, what_stays_on, whereabouts, which_copies,
 }
+import ../state/repair
+import ../state/walk
 import ../state/workshop
 import ./icon_button { IconButton }
 
@@ -40,9 +42,9 @@ pub view JobSheet(job: Job) {
       </ol>
     </section>
     <section>
-      <h3>"Putting it back " <span>"{workshop.fittings.size}"</span></h3>
+      <h3>"Putting it back " <span>"{repair.fittings.size}"</span></h3>
       <ol class="fittings">
-        for at, fitting in workshop.fittings key at {
+        for at, fitting in repair.fittings key at {
           <StepRow at={job.steps.size + at} step={fitting.step}>
             <span class="instruction">{fitting_instruction(job, fitting)}</span>
             <FittingNotes fitting={fitting}/>
@@ -110,7 +112,7 @@ view EntryRow(entry: Choice) {
     <span class="entry">
       <b>"{entry_name(workshop.machine, entry)} "</b>
       <small>"{entry_whereabouts(workshop.machine, entry)} "</small>
-      if comes_with(workshop.machine, workshop.job, entry) is some(words) {
+      if comes_with(workshop.machine, repair.job, entry) is some(words) {
         <small class="carried">{words}</small>
       }
     </span>
@@ -171,9 +173,9 @@ view StepRow(at: Int, step: Step, children: view()) {
     <button
       id="step-{at}"
       class="plain step"
-      class.replaces={not workshop.job.replaced_at(step).is_empty()}
-      aria-current={if workshop.current_step == at { "step" }}
-      on.click={workshop.go_to_step(at)}
+      class.replaces={not repair.job.replaced_at(step).is_empty()}
+      aria-current={if walk.number == at { "step" }}
+      on.click={walk.go_to(at)}
     >
       <span class="balloon">"{at + 1}"</span>
       <span class="words">children()</span>
@@ -183,7 +185,7 @@ view StepRow(at: Int, step: Step, children: view()) {
 
 pub view StepNotes(at: Int, step: Step) {
   <Notes step={step}>
-    {purpose(workshop.machine, workshop.job, at)}
+    {purpose(workshop.machine, repair.job, at)}
     if step.place.item.is_single_use {
       what = if step.pieces.size > 1 and not step.spoiled.is_empty() { "them" } else { "it" }
       <span class="warning">" Don't reuse {what}."</span>
@@ -191,7 +193,7 @@ pub view StepNotes(at: Int, step: Step) {
     for index, seal in spoiled_names(workshop.machine, step) key index {
       <span class="warning">" Spoils {seal}."</span>
     }
-    if what_stays_on(workshop.machine, workshop.job, step) is some(words) {
+    if what_stays_on(workshop.machine, repair.job, step) is some(words) {
       <span class="warning">" {words}"</span>
     }
   </Notes>

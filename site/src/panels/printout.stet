@@ -6,6 +6,7 @@ import ../scene/whole_job { Viewport, job_balloons, whole_job }
 import ../stage/balloon_layer { JobBalloons }
 import ../stage/stage { ColorKey }
 import ../stage/viewer
+import ../state/repair
 import ../state/workshop
 import ./details { Heading }
 import ./job_sheet { JobSheet }
@@ -14,17 +15,17 @@ pub view Printout() {
   <article class="printout">
     if workshop.is_listing { <h2>{workshop.machine.place([]).name()}</h2> } else { <Heading/> }
     if viewer.has_graphics { <Figure/> }
-    <JobSheet job={workshop.job}/>
+    <JobSheet job={repair.job}/>
   </article>
 }
 
 // It has a size and a camera of its own, so it's the same whatever is on the screen.
 view Figure() {
   // A long job gets up to a sheet of paper, to make room for its balloons.
-  live height = (2.0 * F64(workshop.steps.size)).clamp(380.0, 860.0)
+  live height = (2.0 * F64(repair.steps.size)).clamp(380.0, 860.0)
   live room = Viewport { width: 700, height: @height, side: 4, end: 4 }
   live picture =
-    picture_of(viewer.pieces, whole_job(workshop.machine, viewer.pieces, workshop.job, 1.0, @room))
+    picture_of(viewer.pieces, whole_job(workshop.machine, viewer.pieces, repair.job, 1.0, @room))
   live camera = Orbit {}.swung(@picture.swing)
     .camera(@picture.center, @picture.radius, @room.width, @room.height)
   live balloons = job_balloons(viewer.pieces, @picture.looks, viewer.anchors, @camera, @room)

@@ -92,7 +92,9 @@ pub fn piece_at(written: Str) -> Instance {
   levels = written.split('/').list().map(level => level.cut(' '))
   Instance {
     address: read_address(levels.map(((id, _)) => id).join("/")),
-    copies: levels.map(((_, number)) => ((number else "1").to_int() else panic("not a number")) - 1),
+    copies: levels.map(
+      ((_, number)) => ((number else "1").to_int() else panic("not a number")) - 1
+    ),
   }
 }
 

@@ -5,6 +5,7 @@ import ../rules/address { Address, is_within }
 import ../rules/instance { Choice, Instance }
 import ../rules/job { Job, Step }
 import ../rules/machine { Machine }
+import ../rules/stop { Stop }
 import ./pieces { Piece }
 import ./spread { Slide, explode, pull }
 
@@ -83,12 +84,10 @@ fn overview_tone(piece: Piece, job: Job, chosen: [Instance], uses: [Address]) ->
   if uses.any(use => is_within(piece.instance.address, use)) { :twin } else { :plain }
 }
 
-// Shows the machine just after a step of the walk, which goes through the job's steps and then
-// back. What earlier steps set aside has gone, and so has whatever a subassembly was lifted out of,
-// until the job comes back to it.
-pub fn at_step(machine: Machine, pieces: [Piece], job: Job, walked: Int) -> Scene {
-  is_refitting = walked >= job.steps.size
-  current = if is_refitting { 2 * job.steps.size - 1 - walked } else { walked }
+// Shows the machine once a stop's step has been done, or reversed. What earlier steps set aside has
+// gone, and so has whatever a subassembly was lifted out of, until the job comes back to it.
+pub fn at_stop(machine: Machine, pieces: [Piece], job: Job, stop: Stop) -> Scene {
+  current = stop.step
   gone = Set.of(job.steps[..current].flat_map(step => step.pieces))
   in_hand = job.steps[current].pieces.map(piece => lump_of(piece, gone))
   var poses = pieces.map(piece => Pose {
@@ -106,7 +105,7 @@ pub fn at_step(machine: Machine, pieces: [Piece], job: Job, walked: Int) -> Scen
     for index, edit pose in poses {
       if not pieces[index].is_in_any(step.pieces) { continue }
       travel = offset_along(pieces[index], leaving.address.size - 1, slide)
-      if at < current or not is_refitting { pose.offset = pose.offset.plus(travel) }
+      if at < current or stop.direction == :taking_off { pose.offset = pose.offset.plus(travel) }
       if travel.x.abs() > 1.0 {
         viewpoint = if travel.x > 0.0 { :right } else { :left }
       }

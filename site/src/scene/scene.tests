@@ -4,6 +4,7 @@ import ../rules/drafting { assembly, part, slot, tube }
 import ../rules/fixtures { job_on, piece_at, stages }
 import ../rules/instance { Scope }
 import ../rules/job { plan_job }
+import ../rules/stop { stop_at }
 import ../samples/samples { Sample }
 import ./pieces { pieces_of }
 
@@ -22,7 +23,9 @@ fn bench_of(design: Design, target: Str, copies: List<Int>, scope: Scope = :one_
 
 fn Bench.exploded(self) -> Scene { overview(@machine, @pieces, @choice, @job, 1.0) }
 
-fn Bench.at(self, step: Int) -> Scene { at_step(@machine, @pieces, @job, step) }
+fn Bench.at(self, number: Int) -> Scene {
+  at_stop(@machine, @pieces, @job, stop_at(@job, number) else panic("the walk is shorter"))
+}
 
 fn Bench.bounds(self, scene: Scene, unit: Str) -> Bounds {
   bounds_where(@pieces, scene.poses, piece => is_within(piece.instance.address, read_address(unit)))

@@ -2,7 +2,10 @@
 import icons { Icon }
 import ../panels/icon_button { IconButton }
 import ../panels/job_sheet { FittingNotes, StepNotes }
+import ../rules/stop { Stop }
 import ../rules/wording { fitting_instruction, instruction }
+import ../state/repair
+import ../state/walk
 import ../state/workshop
 import ./viewer
 
@@ -22,7 +25,7 @@ pub view ViewButtons() {
 
 pub view Dock() {
   <div class="dock floating" tabindex="-1">
-    if workshop.current_step is some(at) { <Walk at={at}/> } else { <Spread/> }
+    if walk.stop is some(stop) { <Walk stop={stop}/> } else { <Spread/> }
   </div>
 }
 
@@ -37,16 +40,16 @@ view Spread() {
       on.input={workshop.set_spread(value)}
     />
   </label>
-  if workshop.has_job and viewer.has_graphics {
+  if repair.has_job and viewer.has_graphics {
     <button on.click={viewer.show_whole_job()}>
       <Icon name={icons.scan}/>"Show the whole job"
     </button>
   }
-  if workshop.has_job {
+  if repair.has_job {
     <button
       class="primary"
       on.click={
-        workshop.go_to_step(0)
+        walk.go_to(0)
         Window.focus("next-step")
       }
     >
@@ -55,18 +58,21 @@ view Spread() {
   }
 }
 
-view Walk(at: Int) {
-  live count = workshop.walk_size
+view Walk(stop: Stop) {
+  live progress = "Step {stop.number + 1} of {walk.size}"
 
   <div class="caption" role="status">
-    if workshop.steps.get(at) is some(step) {
-      <small class="muted">"Step {at + 1} of {@count}"</small>
-      <strong>{instruction(workshop.job, step)}</strong>
-      <StepNotes at={at} step={step}/>
-    } else if workshop.fittings.get(at - workshop.steps.size) is some(fitting) {
-      <small class="muted">"Step {at + 1} of {@count}, putting it back"</small>
-      <strong>{fitting_instruction(workshop.job, fitting)}</strong>
-      <FittingNotes fitting={fitting}/>
+    match stop.direction {
+      :taking_off => if repair.steps.get(stop.step) is some(step) {
+        <small class="muted">{@progress}</small>
+        <strong>{instruction(repair.job, step)}</strong>
+        <StepNotes at={stop.step} step={step}/>
+      }
+      :putting_back => if repair.fitting_of(stop.step) is some(fitting) {
+        <small class="muted">"{@progress}, putting it back"</small>
+        <strong>{fitting_instruction(repair.job, fitting)}</strong>
+        <FittingNotes fitting={fitting}/>
+      }
     }
   </div>
   <div class="walk-buttons">
@@ -74,21 +80,21 @@ view Walk(at: Int) {
       label="Previous step"
       icon={icons.chevron_left}
       data-tip-keys="P"
-      disabled={at == 0}
-      on.click={workshop.step_by(-1)}
+      disabled={stop.number == 0}
+      on.click={walk.move_by(-1)}
     />
     <IconButton
-      label={if workshop.is_playing { "Pause" } else { "Play" }}
-      icon={if workshop.is_playing { icons.pause } else { icons.play }}
-      on.click={workshop.play_or_pause()}
+      label={if walk.is_playing { "Pause" } else { "Play" }}
+      icon={if walk.is_playing { icons.pause } else { icons.play }}
+      on.click={walk.play_or_pause()}
     />
     <button
       id="next-step"
       class="primary"
       data-tip="Next step"
       data-tip-keys="N"
-      disabled={at == @count - 1}
-      on.click={workshop.step_by(1)}
+      disabled={stop.number == walk.size - 1}
+      on.click={walk.move_by(1)}
     >
       "Next"
     </button>
@@ -96,7 +102,7 @@ view Walk(at: Int) {
       label="Back to the exploded view"
       icon={icons.x}
       data-tip-keys="Esc"
-      on.click={workshop.end_walk()}
+      on.click={walk.end()}
     />
   </div>
 }

@@ -3,6 +3,8 @@ import browser
 import icons { Icon }
 import extra/gestures
 import ../editor/typing { finish_typing }
+import ../state/repair
+import ../state/walk
 import ../state/workshop
 import ./balloon_layer { JobBalloons }
 import ./controls { Dock, ViewButtons }
@@ -14,7 +16,7 @@ pub view Stage() {
     if viewer.has_graphics {
       if workshop.shows_whole_job {
         <JobBalloons balloons={viewer.all_balloons} room={viewer.room}/>
-      } else if workshop.current_step is none and workshop.spread > 30 {
+      } else if walk.stop is none and workshop.spread > 30 {
         <Balloons/>
         <TwinTags/>
       }
@@ -80,7 +82,7 @@ view Balloons() {
     for callout in viewer.balloons {
       <div
         class="leader"
-        class.replaces={workshop.is_replaced_at(callout.step)}
+        class.replaces={repair.is_replaced_at(callout.step)}
         style.left="{callout.x}px"
         style.top="{callout.y - callout.rise}px"
         style.height="{callout.rise}px"
@@ -109,14 +111,12 @@ view TwinTags() {
 
 view Legend() {
   <div class="legend">
-    if workshop.has_job { <ColorKey is_whole_job={workshop.shows_whole_job}/> }
+    if repair.has_job { <ColorKey is_whole_job={workshop.shows_whole_job}/> }
     <p>"Click a part to choose it. Drag to turn."</p>
   </div>
 }
 
 pub view ColorKey(is_whole_job: Bool) {
-  live is_refitting = workshop.current_step is some(at) and at >= workshop.steps.size
-
   <ul class="color-key">
     <li class="replaced">
       if workshop.is_listing { "Being replaced" } else { {workshop.target.name()} }
@@ -128,7 +128,7 @@ pub view ColorKey(is_whole_job: Bool) {
       if viewer.shows(:twin) { <li class="twin">"The same part elsewhere"</li> }
       if viewer.shows(:current) {
         <li class="current">
-          if @is_refitting { "Going back now" } else { "Coming off now" }
+          if walk.stop?.direction == :putting_back { "Going back now" } else { "Coming off now" }
         </li>
       }
     }

@@ -10,8 +10,10 @@ import ../scene/picking { first_hit }
 import ../scene/camera { Camera, Orbit }
 import ../scene/picture { Look, Picture, picture_of }
 import ../scene/pieces { pieces_of }
-import ../scene/scene { Tone, at_step, overview }
+import ../scene/scene { Tone, at_stop, overview }
 import ../scene/whole_job { Viewport, job_balloons, step_anchors, whole_job }
+import ../state/repair
+import ../state/walk
 import ../state/workshop
 import ./painter { Graphics, Painter }
 
@@ -39,11 +41,11 @@ pub live room = Viewport {
 
 live spread = F64(workshop.spread) / 100
 
-live scene = match workshop.current_step {
-  some(at) => at_step(workshop.machine, @pieces, workshop.job, at)
+live scene = match walk.stop {
+  some(stop) => at_stop(workshop.machine, @pieces, repair.job, stop)
   none if workshop.shows_whole_job =>
-    whole_job(workshop.machine, @pieces, workshop.job, @spread, @room)
-  none => overview(workshop.machine, @pieces, workshop.choice, workshop.job, @spread)
+    whole_job(workshop.machine, @pieces, repair.job, @spread, @room)
+  none => overview(workshop.machine, @pieces, workshop.choice, repair.job, @spread)
 }
 
 live goal = picture_of(@pieces, @scene)
@@ -57,9 +59,9 @@ pub live picture = if @glided.looks.size == @pieces.size { @glided } else { @goa
 pub live camera =
   @orbit.swung(@picture.swing).camera(@picture.center, @picture.radius, @size.0, @size.1)
 
-live marked = workshop.steps.map(step => marked_pieces(@pieces, workshop.job, step))
+live marked = repair.steps.map(step => marked_pieces(@pieces, repair.job, step))
 pub live balloons = callouts(@pieces, @picture.looks, @marked, @camera)
-pub live anchors = step_anchors(workshop.machine, @pieces, workshop.job)
+pub live anchors = step_anchors(workshop.machine, @pieces, repair.job)
 pub live all_balloons = job_balloons(@pieces, @picture.looks, @anchors, @camera, @room)
 pub live twin_tags = tags(@pieces, @picture.looks, workshop.other_uses, @camera)
 
@@ -88,7 +90,7 @@ task glide {
   if @glided_sample != workshop.sample {
     @glided_sample = workshop.sample
     @glided =
-      picture_of(@pieces, overview(workshop.machine, @pieces, workshop.choice, workshop.job, 0.0))
+      picture_of(@pieces, overview(workshop.machine, @pieces, workshop.choice, repair.job, 0.0))
   }
 
   if @has_graphics and not Window.matches_media("(prefers-reduced-motion: reduce)") {

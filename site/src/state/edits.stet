@@ -9,6 +9,7 @@ import ../rules/wording { deletion_warning }
 import ../samples/samples { Sample }
 import ../scene/pieces { item_bounds }
 import ./library
+import ./walk
 import ./workshop
 
 // Returns false, and says why, if the design is refused.
@@ -18,7 +19,7 @@ pub fn adopt(design: Design, is_renaming: Bool = false) -> ignorable Bool {
     return false
   }
 
-  workshop.end_walk()
+  walk.end()
   library.save(workshop.sample, machine, is_renaming: is_renaming)
 }
 
@@ -95,11 +96,11 @@ task show_warning {
 }
 
 pub fn undo() {
-  workshop.end_walk()
+  walk.end()
   library.step_back(workshop.sample)
 }
 
 pub fn redo() {
-  workshop.end_walk()
+  walk.end()
   library.step_forward(workshop.sample)
 }

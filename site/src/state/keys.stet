@@ -1,6 +1,7 @@
 // The page's keyboard shortcuts.
 import widgets/shortcuts { Command }
 import ./edits
+import ./walk
 import ./workshop
 
 type Action = next_step | previous_step | end_walk | undo | redo
@@ -17,13 +18,9 @@ var listener = shortcuts.Listener()
 
 pub fn press(event: KeyEvent) {
   match @listener.press(event, commands) else return {
-    :next_step => workshop.step_by(1)
-    :previous_step => workshop.step_by(-1)
-    :end_walk => if workshop.shows_whole_job {
-      workshop.center_chosen()
-    } else {
-      workshop.end_walk()
-    }
+    :next_step => walk.move_by(1)
+    :previous_step => walk.move_by(-1)
+    :end_walk => if workshop.shows_whole_job { workshop.center_chosen() } else { walk.end() }
     :undo => edits.undo()
     :redo => edits.redo()
   }

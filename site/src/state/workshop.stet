@@ -3,14 +3,14 @@ import router
 import widgets/toasts
 import ../rules/address { Address, read_address, write_address }
 import ../rules/instance { Choice, Instance, Scope }
-import ../rules/job { plan_job }
 import ../rules/job_list { JobList }
 import ../rules/list_address { read_list, write_copies, write_list }
 import ../rules/machine { Machine }
-import ../rules/refit { put_back }
 import ../rules/wording { dropped_entries, left_the_job }
 import ../samples/samples { Sample }
 import ./library
+import ./repair
+import ./walk
 
 pub var sample = Sample.from_name(router.query("machine") else "") else Sample.pump
 
@@ -19,20 +19,14 @@ var wanted = read_choice(router.query("part") else @sample.first_job, router.que
 // How far apart the picture's parts are, in percent.
 pub var spread = 100
 
-// The step that the picture shows, while someone is walking through the job. Those for putting it
-// back are numbered on from those for taking it apart.
-var wanted_step: Int? = none
-pub var is_playing = false
-
 var wants_whole_job = false
 
 pub live machine = Machine(library.design_of(@sample)) catch _ {
   panic("the library only has designs that were checked")
 }
 
-// An undo or another tab may have taken away the part or the step that was wanted.
+// An undo or another tab may have taken away the part that was wanted.
 pub live choice = Choice { ..@wanted, instance: @wanted.instance.nearest_in(@machine) }
-pub live current_step: Int? = if @wanted_step is some(at) and at < @walk_size { at } else { none }
 
 pub live target = @machine.place(@choice.instance.address)
 
@@ -73,26 +67,7 @@ task drop_lost_entries {
   keep_list()
 }
 
-// With an empty list, the job is the chosen part's, and the whole machine's has no steps.
-live to_replace = if @is_listing {
-  @list.instances()
-} else if @target.address.is_empty() {
-  []
-} else {
-  @choice.instances(@machine)
-}
-
-pub live job = plan_job(@machine, @to_replace)
-pub live steps = @job.steps
-pub live fittings = put_back(@job)
-pub live walk_size = @steps.size + @fittings.size
-pub live has_job = not @steps.is_empty()
-
-pub live shows_whole_job = @wants_whole_job and @has_job and @current_step is none
-
-pub fn is_replaced_at(at: Int) -> Bool {
-  @steps.get(at) is some(step) and not @job.replaced_at(step).is_empty()
-}
+pub live shows_whole_job = @wants_whole_job and repair.has_job and walk.stop is none
 
 live written_list = write_list(@list, @original)
 
@@ -128,7 +103,7 @@ pub fn open(next: Sample) {
 }
 
 fn change_list(change: fn(edit JobList)) {
-  end_walk()
+  walk.end()
   keep_list()
   change(edit @kept_list)
 }
@@ -149,10 +124,10 @@ pub fn clear_list() { change_list(it => it = JobList(@machine)) }
 pub fn choose(address: Address) { choose_copy(Instance.first_at(address)) }
 
 pub fn choose_copy(instance: Instance) {
-  end_walk()
+  walk.end()
   center_chosen()
   @wanted = Choice { instance }
-  @spread = if @has_job { 100 } else { 0 }
+  @spread = if repair.has_job { 100 } else { 0 }
 }
 
 pub fn show_whole_job() { (@wants_whole_job, @spread) = (true, 100) }
@@ -166,30 +141,4 @@ pub fn set_copy(depth: Int, number: Int) {
   center_chosen()
   @wanted = @choice
   @wanted.instance.copies[depth] = number
-}
-
-// This does nothing if the job has no such step.
-pub fn go_to_step(at: Int) {
-  @is_playing = false
-  if 0 <= at < @walk_size { @wanted_step = at }
-}
-
-pub fn step_by(count: Int) { go_to_step((@current_step else -1) + count) }
-
-pub fn end_walk() { (@wanted_step, @is_playing) = (none, false) }
-
-pub fn play_or_pause() {
-  if @current_step is none or @current_step == @walk_size - 1 { go_to_step(0) }
-  @is_playing = not @is_playing and @has_job
-}
-
-task play {
-  run while @is_playing
-
-  loop {
-    await sleep(1.8s)
-    next = (@current_step else return) + 1
-    @wanted_step = next
-    @is_playing = next < @walk_size - 1
-  }
 }
