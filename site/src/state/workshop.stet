@@ -1,20 +1,19 @@
 // Which machine is on the bench, and what's being done to it.
-import router
 import widgets/toasts
-import ../rules/address { Address, read_address, write_address }
+import ../rules/address { Address, read_address }
 import ../rules/instance { Choice, Instance, Scope }
 import ../rules/job_list { JobList }
-import ../rules/list_address { read_list, write_copies, write_list }
 import ../rules/machine { Machine }
 import ../rules/wording { dropped_entries, left_the_job }
 import ../samples/samples { Sample }
+import ./address_bar
 import ./library
 import ./repair
 import ./walk
 
-pub var sample = Sample.from_name(router.query("machine") else "") else Sample.pump
+pub var sample = address_bar.read_sample()
 
-var wanted = read_choice(router.query("part") else @sample.first_job, router.query("copy") else "")
+var wanted = address_bar.read_chosen(@sample)
 
 // How far apart the picture's parts are, in percent.
 pub var spread = 100
@@ -33,8 +32,7 @@ pub live target = @machine.place(@choice.instance.address)
 pub live other_uses =
   @machine.uses_of(@target.slot.item).filter(use => use.address != @target.address)
 
-live original = Machine(@sample.design()) catch _ { panic("the samples are tested") }
-var linked = read_list(router.query("job") else "", @machine, @original)
+var linked = address_bar.read_listed()
 
 task report_lost_links {
   (_, lost) = @linked
@@ -68,32 +66,6 @@ task drop_lost_entries {
 }
 
 pub live shows_whole_job = @wants_whole_job and repair.has_job and walk.stop is none
-
-live written_list = write_list(@list, @original)
-
-// The page's address names the job, for a reload or for a link to a friend.
-task update_address {
-  restart on @sample, @choice, @written_list
-
-  (part, copies) = (write_address(@target.address), write_copies(@choice))
-  if @is_listing {
-    router.replace("?machine={@sample.name}&part={part}&copy={copies}&job={@written_list}")
-  } else {
-    router.replace("?machine={@sample.name}&part={part}&copy={copies}")
-  }
-}
-
-fn read_choice(part: Str, copies: Str) -> Choice {
-  address = read_address(part)
-  numbers = copies.split('.').list().map(number => number.parse_digits(10) else 0)
-  Choice {
-    instance: Instance {
-      address,
-      copies: List.filled_by(address.size, at => numbers.get(at) else 0),
-    },
-    scope: if copies == "all" { :all_copies } else { :one_copy },
-  }
-}
 
 pub fn open(next: Sample) {
   is_another = next != @sample

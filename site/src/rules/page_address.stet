@@ -1,5 +1,6 @@
-// A list of what's being replaced, as the page's address carries it. An entry is written as in
-// "0.2.0/stand/foot/pad" or "all/casing-bolt", and "//" goes between two, since no id has a slash.
+// The chosen part and the list of what's being replaced, as the page's address carries them. An
+// entry is written as in "0.2.0/stand/foot/pad" or "all/casing-bolt", and "//" goes between two,
+// since no id has a slash.
 import ./address { read_address, write_address }
 import ./instance { Choice, Instance }
 import ./job_list { JobList, is_same_part }
@@ -11,6 +12,21 @@ pub fn write_copies(choice: Choice) -> Text {
   match choice.scope {
     :all_copies => "all"
     :one_copy => choice.instance.copies.map(number => "{number}").join(".")
+  }
+}
+
+// This reads what `write_copies` wrote, and takes a missing or garbled number for the first copy.
+// It forgives anything because the page always has a chosen part to show, so one that's near the
+// mark is better than none. The machine may not have it, which is left to `nearest_in`.
+pub fn read_choice(part: Str, copies: Str) -> Choice {
+  address = read_address(part)
+  numbers = copies.split('.').list().map(number => number.parse_digits(10) else 0)
+  Choice {
+    instance: Instance {
+      address,
+      copies: List.filled_by(address.size, at => numbers.get(at) else 0),
+    },
+    scope: if copies == "all" { :all_copies } else { :one_copy },
   }
 }
 
@@ -54,6 +70,8 @@ pub fn read_list(text: Str, machine: Machine, original: Machine) -> (JobList, Li
   (list, lost)
 }
 
+// This refuses what `read_choice` forgives. An entry can be dropped with a message, whereas a guess
+// could send someone to buy the wrong part.
 fn read_entry(written: Str, machine: Machine, original: Machine) -> Choice? {
   // Only what would be written just so is read, so no entry is taken for a nearby part or copy.
   claim if result is some(entry) {
@@ -61,16 +79,8 @@ fn read_entry(written: Str, machine: Machine, original: Machine) -> Choice? {
   }
 
   (head, rest) = written.cut('/')
-  (address, copies) = (read_address(try rest), head.cut(':').0)
-  numbers = copies.split('.').list().filter_map(number => number.parse_digits(10))
-  entry = if copies == "all" {
-    Choice { instance: Instance.first_at(address), scope: :all_copies }
-  } else {
-    if numbers.size != address.size { return none }
-    Choice { instance: Instance { address, copies: numbers } }
-  }
-
-  if address.is_empty() or not entry.instance.exists_in(machine) { return none }
+  entry = read_choice(try rest, head.cut(':').0)
+  if entry.instance.address.is_empty() or not entry.instance.exists_in(machine) { return none }
   if write_entry(entry, machine, original) == written { entry } else { none }
 }
 
