@@ -10,6 +10,7 @@ import ../rules/design { Design }
 import ../rules/machine { Machine }
 import ../state/edits
 import ../state/library { Unreadable }
+import ../state/listing
 import ../state/workshop
 
 pub view FileMenu() {
@@ -65,7 +66,7 @@ action open_file(file: File) {
   question = "Replace your own machine with {machine.place([]).name()}?"
   if library.is_edited(:own) and not await dialog.confirm(question, accept: "Replace") { return }
   _ = library.save(:own, machine)
-  workshop.clear_list()
+  listing.clear()
   workshop.open(:own)
 }
 

@@ -7,6 +7,7 @@ import ../rules/wording {
   comes_with, entry_in_full, entry_name, entry_whereabouts, fitting_instruction, what_is_new,
   instruction, purpose, shopping_list, spoiled_names, what_stays_on, whereabouts, which_copies,
 }
+import ../state/listing
 import ../state/repair
 import ../state/walk
 import ../state/workshop
@@ -15,13 +16,13 @@ import ./icon_button { IconButton }
 pub view JobSheet(job: Job) {
   <div class="sheet">
     if not workshop.target.address.is_empty() {
-      <div class="chosen-part" class.is-aside={workshop.is_listing}>
+      <div class="chosen-part" class.is-aside={listing.has_entries}>
         if workshop.target.count > 1 { <ScopePicker/> }
         <AddButtons/>
         <Uses/>
       </div>
     }
-    if workshop.is_listing { <Entries/> }
+    if listing.has_entries { <Entries/> }
     <section>
       <h3>"Tools " <span>"{job.tools.size}"</span></h3>
       if job.tools.is_empty() { <p class="muted">"It all comes off by hand."</p> }
@@ -90,8 +91,8 @@ view CopyPicker() {
 
 view AddButtons() {
   <div class="row adding">
-    <button on.click={workshop.add_chosen()}><Icon name={icons.plus}/>"Add to job"</button>
-    <button on.click={workshop.add_every_use()}>"Add every use"</button>
+    <button on.click={listing.add_chosen()}><Icon name={icons.plus}/>"Add to job"</button>
+    <button on.click={listing.add_every_use()}>"Add every use"</button>
   </div>
 }
 
@@ -99,10 +100,10 @@ view Entries() {
   <section>
     <header class="row">
       <h3>"Being replaced"</h3>
-      <button class="link end" on.click={workshop.clear_list()}>"Clear the list"</button>
+      <button class="link end" on.click={listing.clear()}>"Clear the list"</button>
     </header>
     <ul class="entries">
-      for entry in workshop.list.entries key entry { <EntryRow entry={entry}/> }
+      for entry in listing.list.entries key entry { <EntryRow entry={entry}/> }
     </ul>
   </section>
 }
@@ -119,7 +120,7 @@ view EntryRow(entry: Choice) {
     <IconButton
       label="Take out {entry_in_full(workshop.machine, entry)}"
       icon={icons.x}
-      on.click={workshop.take_out(entry)}
+      on.click={listing.take_out(entry)}
     />
   </li>
 }

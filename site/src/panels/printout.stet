@@ -6,6 +6,7 @@ import ../scene/whole_job { Viewport, job_balloons, whole_job }
 import ../stage/balloon_layer { JobBalloons }
 import ../stage/stage { ColorKey }
 import ../stage/viewer
+import ../state/listing
 import ../state/repair
 import ../state/workshop
 import ./details { Heading }
@@ -13,7 +14,7 @@ import ./job_sheet { JobSheet }
 
 pub view Printout() {
   <article class="printout">
-    if workshop.is_listing { <h2>{workshop.machine.place([]).name()}</h2> } else { <Heading/> }
+    if listing.has_entries { <h2>{workshop.machine.place([]).name()}</h2> } else { <Heading/> }
     if viewer.has_graphics { <Figure/> }
     <JobSheet job={repair.job}/>
   </article>

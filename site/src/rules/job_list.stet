@@ -1,13 +1,20 @@
 // The list of what's being replaced, when a repair has several parts.
+import ./edition { Edition, first_edition }
 import ./instance { Choice, Instance, first_is_in, is_in }
 import ./machine { Machine }
 import ./places { Place }
 
 // An entry for all of a place's copies has the first of them as its instance.
-pub type JobList { pub readonly machine: Machine, pub readonly entries: List<Choice> }
+pub type JobList {
+  pub readonly machine: Machine,
+  pub readonly edition: Edition,
+  pub readonly entries: List<Choice>,
+}
   claim every entry in @entries { is_in(@machine, entry.instance) }
 
-pub fn JobList.new(take machine: Machine) -> JobList { JobList { machine, entries: [] } }
+pub fn JobList.new(take machine: Machine) -> JobList {
+  JobList { machine, edition: first_edition, entries: [] }
+}
 
 // Every copy that's listed.
 pub fn JobList.instances(self) -> List<Instance> {
@@ -47,11 +54,12 @@ pub fn JobList.add(edit self, choice: Choice) {
 
 pub fn JobList.remove(edit self, entry: Choice) { @entries.retain(other => other != entry) }
 
-// The list as it stands once the machine has been changed. `is_renaming` says that the change only
-// renamed parts, or undid that. The machines can't show this, since a file may differ by just a
-// name.
-pub fn JobList.carried_to(self, machine: Machine, is_renaming: Bool = false) -> JobList {
-  claim identical(result.machine, machine)
+pub fn JobList.clear(edit self) { @entries.clear() }
+
+// The list as it stands once the machine has been changed. `edition` is the one that's saved with
+// it. If none is, as when the storage has been cleared, then anything may have changed.
+pub fn JobList.carried_to(self, machine: Machine, edition: Edition?) -> JobList {
+  claim identical(result.machine, machine) and result.edition == (edition else first_edition)
 
   // An entry is kept as it is, or dropped. It's never moved to another place or copy.
   claim every entry: Choice {
@@ -59,28 +67,38 @@ pub fn JobList.carried_to(self, machine: Machine, is_renaming: Bool = false) -> 
     result.entries.has(entry)
       == (@entries.has(entry)
         and entry.instance.exists_in(machine)
-        and is_same_part(@machine.place(address), machine.place(address), is_renaming))
+        and is_same_kind(@machine.place(address), machine.place(address))
+        and (edition == @edition
+          or has_same_names(@machine.place(address), machine.place(address))))
   }
 
   // No entry comes to be listed, or bought, under another name, except by being renamed.
-  claim is_renaming or every entry in result.entries {
+  claim edition == @edition or every entry in result.entries {
     before = @machine.place(entry.instance.address)
     after = machine.place(entry.instance.address)
     after.name() == before.name() and after.item.name == before.item.name
   }
 
   entries = @entries.filter(entry => {
-    address = entry.instance.address
-    entry.instance.exists_in(machine)
-      and is_same_part(@machine.place(address), machine.place(address), is_renaming)
+    if not entry.instance.exists_in(machine) { return false }
+    before = @machine.place(entry.instance.address)
+    after = machine.place(entry.instance.address)
+    is_same_kind(before, after) and (edition == @edition or has_same_names(before, after))
   })
 
-  JobList { machine, entries }
+  JobList { machine, edition: edition else first_edition, entries }
 }
 
 // Another part may come to have an entry's address, as when the opening of a file is undone.
-pub fn is_same_part(before: Place, after: Place, is_renaming: Bool = false) -> Bool {
-  before.slot.item == after.slot.item
-    and before.is_assembly() == after.is_assembly()
-    and (is_renaming or (before.name() == after.name() and before.item.name == after.item.name))
+pub fn is_same_part(before: Place, after: Place) -> Bool {
+  is_same_kind(before, after) and has_same_names(before, after)
+}
+
+fn is_same_kind(before: Place, after: Place) -> Bool {
+  before.slot.item == after.slot.item and before.is_assembly() == after.is_assembly()
+}
+
+// A part is listed by its place's name, and bought by its item's.
+fn has_same_names(before: Place, after: Place) -> Bool {
+  before.name() == after.name() and before.item.name == after.item.name
 }

@@ -25,10 +25,14 @@ test "an entry for all the copies takes over from one for a copy, whichever was 
   expect list_of([disc(1), Choice { ..disc(2), scope: :all_copies }]).entries == [all_discs]
 }
 
-fn after_edit(choices: [Choice], change: fn(edit Design), is_renaming: Bool = false) -> JobList {
+fn after_edit(
+  choices: [Choice],
+  change: fn(edit Design),
+  edition: Edition? = first_edition + 1,
+) -> JobList {
   var design = stages()
   change(edit design)
-  list_of(choices).carried_to(Machine(design), is_renaming: is_renaming)
+  list_of(choices).carried_to(Machine(design), edition)
 }
 
 test "an entry for a copy that has gone is dropped, and one for all follows the quantity" {
@@ -41,9 +45,13 @@ test "an entry for a copy that has gone is dropped, and one for all follows the 
 }
 
 test "an entry outlasts a renaming or a new shape, but no other change of name" {
-  expect after_edit([disc(1)], it => it.items["disc"].name = "Plate", is_renaming: true).entries
-    == [disc(1)]
+  expect after_edit(
+    [disc(1)],
+    it => it.items["disc"].name = "Plate",
+    edition: first_edition,
+  ).entries == [disc(1)]
   expect after_edit([disc(1)], it => it.items["disc"].name = "Plate").entries == []
+  expect after_edit([disc(1)], it => it.items["disc"].name = "Plate", edition: none).entries == []
   expect after_edit([disc(1)], it => it.items["disc"].shapes.clear()).entries == [disc(1)]
 }
 

@@ -4,9 +4,9 @@ import ../panels/icon_button { IconButton }
 import ../panels/job_sheet { FittingNotes, StepNotes }
 import ../rules/stop { Stop }
 import ../rules/wording { fitting_instruction, instruction }
+import ../state/framing
 import ../state/repair
 import ../state/walk
-import ../state/workshop
 import ./viewer
 
 pub view ViewButtons() {
@@ -36,8 +36,8 @@ view Spread() {
       type="range"
       min="0"
       max="100"
-      value={workshop.spread}
-      on.input={workshop.set_spread(value)}
+      value={framing.spread}
+      on.input={framing.set_spread(value)}
     />
   </label>
   if repair.has_job and viewer.has_graphics {

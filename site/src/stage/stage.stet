@@ -3,6 +3,8 @@ import browser
 import icons { Icon }
 import extra/gestures
 import ../editor/typing { finish_typing }
+import ../state/framing
+import ../state/listing
 import ../state/repair
 import ../state/walk
 import ../state/workshop
@@ -14,9 +16,9 @@ pub view Stage() {
   <section class="stage" aria-label="Exploded view">
     <Drawing/>
     if viewer.has_graphics {
-      if workshop.shows_whole_job {
+      if framing.shows_whole_job {
         <JobBalloons balloons={viewer.all_balloons} room={viewer.room}/>
-      } else if walk.stop is none and workshop.spread > 30 {
+      } else if walk.stop is none and framing.spread > 30 {
         <Balloons/>
         <TwinTags/>
       }
@@ -34,7 +36,7 @@ pub view Stage() {
 view Drawing() {
   var pointers = gestures.Pointers.new()
   var resting_at: (F64, F64)? = none
-  live subject = if workshop.shows_whole_job { "The whole job" } else { workshop.target.name() }
+  live subject = if framing.shows_whole_job { "The whole job" } else { workshop.target.name() }
   live hovered = if @resting_at is some((x, y)) { viewer.part_at(x, y) } else { none }
 
   fn move(event: PointerEvent) {
@@ -111,7 +113,7 @@ view TwinTags() {
 
 view Legend() {
   <div class="legend">
-    if repair.has_job { <ColorKey is_whole_job={workshop.shows_whole_job}/> }
+    if repair.has_job { <ColorKey is_whole_job={framing.shows_whole_job}/> }
     <p>"Click a part to choose it. Drag to turn."</p>
   </div>
 }
@@ -119,7 +121,7 @@ view Legend() {
 pub view ColorKey(is_whole_job: Bool) {
   <ul class="color-key">
     <li class="replaced">
-      if workshop.is_listing { "Being replaced" } else { {workshop.target.name()} }
+      if listing.has_entries { "Being replaced" } else { {workshop.target.name()} }
     </li>
     if is_whole_job {
       <li class="faded">"Stays on"</li>

@@ -12,6 +12,7 @@ import ../scene/picture { Look, Picture, picture_of }
 import ../scene/pieces { pieces_of }
 import ../scene/scene { Tone, at_stop, overview }
 import ../scene/whole_job { Viewport, job_balloons, step_anchors, whole_job }
+import ../state/framing
 import ../state/repair
 import ../state/walk
 import ../state/workshop
@@ -39,11 +40,11 @@ pub live room = Viewport {
   end: min(100.0, @size.1 * 0.3),
 }
 
-live spread = F64(workshop.spread) / 100
+live spread = F64(framing.spread) / 100
 
 live scene = match walk.stop {
   some(stop) => at_stop(workshop.machine, @pieces, repair.job, stop)
-  none if workshop.shows_whole_job =>
+  none if framing.shows_whole_job =>
     whole_job(workshop.machine, @pieces, repair.job, @spread, @room)
   none => overview(workshop.machine, @pieces, workshop.choice, repair.job, @spread)
 }
@@ -75,7 +76,7 @@ pub fn reset_view() { @orbit = Orbit {} }
 // The job is fitted to the view that the camera starts with.
 pub fn show_whole_job() {
   @orbit = Orbit { is_cutaway: @orbit.is_cutaway }
-  workshop.show_whole_job()
+  framing.show_whole_job()
 }
 
 pub fn part_at(x: F64, y: F64) -> Instance? {

@@ -7,11 +7,14 @@ import ../rules/job_list { JobList }
 import ../rules/machine { Machine }
 import ../rules/page_address { read_choice, read_list, write_copies, write_list }
 import ../samples/samples { Sample }
+import ./listing
 import ./workshop
 
 live original = Machine(workshop.sample.design()) catch _ { panic("the samples are tested") }
 
-pub fn read_sample() -> Sample { Sample.from_name(router.query("machine") else "") else Sample.pump }
+pub fn read_sample() -> Sample {
+  Sample.from_name(router.query("machine") else "") else Sample.pump
+}
 
 pub fn read_chosen(sample: Sample) -> Choice {
   read_choice(router.query("part") else sample.first_job, router.query("copy") else "")
@@ -22,14 +25,14 @@ pub fn read_listed() -> (JobList, List<Text>) {
   read_list(router.query("job") else "", workshop.machine, @original)
 }
 
-live written_list = write_list(workshop.list, @original)
+live written_list = write_list(listing.list, @original)
 
 task update_address {
   restart on workshop.sample, workshop.choice, @written_list
 
   (machine, part) = (workshop.sample.name, write_address(workshop.target.address))
   copies = write_copies(workshop.choice)
-  if workshop.is_listing {
+  if listing.has_entries {
     router.replace("?machine={machine}&part={part}&copy={copies}&job={@written_list}")
   } else {
     router.replace("?machine={machine}&part={part}&copy={copies}")

@@ -8,19 +8,29 @@ import ../rules/shape { Offset }
 import ../rules/wording { deletion_warning }
 import ../samples/samples { Sample }
 import ../scene/pieces { item_bounds }
+import ./framing
 import ./library
 import ./walk
 import ./workshop
 
 // Returns false, and says why, if the design is refused.
-pub fn adopt(design: Design, is_renaming: Bool = false) -> ignorable Bool {
-  machine = Machine(design) catch flaw {
-    toasts.show("Nothing was changed. {flaw.explain()}", kind: :error, duration: 12s)
-    return false
-  }
-
+pub fn adopt(design: Design) -> ignorable Bool {
+  machine = checked(design) else return false
   walk.end()
-  library.save(workshop.sample, machine, is_renaming: is_renaming)
+  library.save(workshop.sample, machine)
+}
+
+fn adopt_renaming(design: Design) {
+  machine = checked(design) else return
+  walk.end()
+  library.save_renaming(workshop.sample, machine)
+}
+
+fn checked(design: Design) -> Machine? {
+  Machine(design) catch flaw {
+    toasts.show("Nothing was changed. {flaw.explain()}", kind: :error, duration: 12s)
+    return none
+  }
 }
 
 pub fn change_item(change: fn(edit Item)) {
@@ -33,17 +43,17 @@ pub fn change_slot(change: fn(edit Slot)) {
 
 // These two are the only changes of name that a listed part outlasts.
 pub fn rename_item(name: Name) {
-  adopt(with_item(workshop.machine, workshop.target, it => it.name = name), is_renaming: true)
+  adopt_renaming(with_item(workshop.machine, workshop.target, it => it.name = name))
 }
 
 pub fn rename_place(label: Str) {
-  adopt(with_slot(workshop.machine, workshop.target, it => it.label = label), is_renaming: true)
+  adopt_renaming(with_slot(workshop.machine, workshop.target, it => it.label = label))
 }
 
 // A move only shows in the assembled machine.
 pub fn change_seat(change: fn(edit Seat)) {
   change_slot(slot => change(edit slot.seat))
-  workshop.set_spread(0)
+  framing.set_spread(0)
 }
 
 // The new member goes on the end of the chosen assembly, and is then chosen itself.

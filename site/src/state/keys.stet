@@ -1,8 +1,8 @@
 // The page's keyboard shortcuts.
 import widgets/shortcuts { Command }
 import ./edits
+import ./framing
 import ./walk
-import ./workshop
 
 type Action = next_step | previous_step | end_walk | undo | redo
 
@@ -20,7 +20,7 @@ pub fn press(event: KeyEvent) {
   match @listener.press(event, commands) else return {
     :next_step => walk.move_by(1)
     :previous_step => walk.move_by(-1)
-    :end_walk => if workshop.shows_whole_job { workshop.center_chosen() } else { walk.end() }
+    :end_walk => if framing.shows_whole_job { framing.center_chosen() } else { walk.end() }
     :undo => edits.undo()
     :redo => edits.redo()
   }

@@ -4,15 +4,12 @@ import storage
 import extra/undo
 import widgets/toasts
 import ../rules/design { Design }
+import ../rules/edition { Edition, first_edition }
 import ../rules/machine { Machine }
 import ../samples/samples { Sample }
 
 // What was saved for a machine that can't be read, as a file. `label` is its tab's.
 pub data Unreadable { label: Text, contents: Text }
-
-// A number that a machine keeps while its parts are only renamed. Any other change draws a new one,
-// and undoing that brings back the old. It's saved so that other tabs can tell a renaming too.
-pub type Edition = Int
 
 // The designs are keyed by their sample's name. One that hasn't been changed is left out.
 // The next save drops those that are `unreadable`, and the slot then keeps the text that had them
@@ -85,23 +82,24 @@ pub fn design_of(sample: Sample) -> Design {
   @saved.value.designs.get(sample.name) else sample.design()
 }
 
-pub fn edition_of(sample: Sample) -> Edition { @saved.value.editions.get(sample.name) else 0 }
-
-// If no edition is saved, as when the storage has been cleared, then anything may have changed.
-pub fn is_only_renamed_since(sample: Sample, edition: Edition) -> Bool {
-  @saved.value.editions.get(sample.name) == edition
-}
+pub fn saved_edition(sample: Sample) -> Edition? { @saved.value.editions.get(sample.name) }
 
 pub fn is_edited(sample: Sample) -> Bool { @saved.value.designs.has(sample.name) }
 pub fn can_undo(sample: Sample) -> Bool { @histories.get(sample)?.can_undo() else false }
 pub fn can_redo(sample: Sample) -> Bool { @histories.get(sample)?.can_redo() else false }
 
-// This takes a Machine so that only a design that has been checked can be saved.
-pub fn save(sample: Sample, machine: Machine, is_renaming: Bool = false) -> Bool {
-  is_new = not is_renaming and machine.design != design_of(sample)
-  edition = if is_new { Random.below(1 << 50) } else { edition_of(sample) }
+// These two take a Machine so that only a design that has been checked can be saved.
+// rules/edition.stet says why they differ.
+pub fn save(sample: Sample, machine: Machine) -> Bool {
   with_history(sample, (history, version) => {
+    edition = if machine.design == version.design { version.edition } else { Random.below(1 << 50) }
     history.change(edit version, it => it = Version { design: machine.design, edition })
+  })
+}
+
+pub fn save_renaming(sample: Sample, machine: Machine) {
+  with_history(sample, (history, version) => {
+    history.change(edit version, it => it.design = machine.design)
   })
 }
 
@@ -119,7 +117,11 @@ fn with_history(
   change: fn(edit undo.History<Version>, edit Version),
 ) -> ignorable Bool {
   shown: Design? = copy @saved.value.designs.get(sample.name)
-  var version = Version { design: design_of(sample), edition: edition_of(sample) }
+  var version = Version {
+    design: design_of(sample),
+    edition: saved_edition(sample) else first_edition,
+  }
+
   var history = @histories.swap_remove(sample) else undo.History<Version>.new(max_steps: 100)
   change(edit history, edit version)
 

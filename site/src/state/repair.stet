@@ -1,11 +1,12 @@
 // The job that the page shows.
 import ../rules/job { plan_job }
 import ../rules/refit { Fitting, put_back }
+import ./listing
 import ./workshop
 
 // With an empty list, the job is the chosen part's, and the whole machine's has no steps.
-live to_replace = if workshop.is_listing {
-  workshop.list.instances()
+live to_replace = if listing.has_entries {
+  listing.list.instances()
 } else if workshop.target.address.is_empty() {
   []
 } else {

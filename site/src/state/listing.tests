@@ -6,6 +6,7 @@ import ../helpers {
   purchases, tools,
 }
 import ../rules/fixtures { manifold, stages }
+import ../samples/samples { Sample }
 import ../stage/painter { Graphics }
 
 with test_tabs, Graphics = NoGraphics {}
