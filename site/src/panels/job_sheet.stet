@@ -188,7 +188,7 @@ pub view StepNotes(at: Int, step: Step) {
   <Notes step={step}>
     {purpose(workshop.machine, repair.job, at)}
     if step.place.item.is_single_use {
-      what = if step.pieces.size > 1 and not step.spoiled.is_empty() { "them" } else { "it" }
+      what = if step.pieces.size > 1 and not step.leftovers.is_empty() { "them" } else { "it" }
       <span class="warning">" Don't reuse {what}."</span>
     }
     for index, seal in spoiled_names(workshop.machine, step) key index {

@@ -5,7 +5,7 @@ import ./instance { Instance, all_instances, count_of_item, instances_at, is_in,
 import ./job_spec {
   keeps_to_the_order, route_of, needs_any, are_tools_of, frees_first, is_at_hand, is_replaced,
   is_single_use, is_spent, is_holding, is_stack_round, is_stacked_over, is_taken_for,
-  is_well_formed, pulls_away, lists_its_breaks, opens_joint, own_job_takes, takes_off,
+  is_well_formed, pulls_away, lists_what_it_spoils, opens_joint, own_job_takes, takes_off,
   unstacks_first, goes_on_in_time, is_spent_for, is_spoiled, needs_off, none_is_due,
   takes_free_seals, is_free,
 }
@@ -19,21 +19,21 @@ import ./teardown { lifts_before_opening, obstacle_comes_first }
 
 part proofs/job
 
-// `pieces` has each copy of the place that comes off. `breaks` has the single-use seals that were
-// sound until this step pulled them away. `spoiled` has those of the pieces that only come off
-// because the job spoils them.
+// `pieces` has each copy of the place that comes off. `spoils` has the single-use seals that were
+// sound until this step pulled them away. `leftovers` has those of the `pieces` that aren't in the
+// way, and only come off because the job spoils them.
 pub data Step {
   place: Place,
   pieces: List<Instance>,
-  breaks: List<Instance>,
-  spoiled: List<Instance> = [],
+  spoils: List<Instance>,
+  leftovers: List<Instance> = [],
 }
 
 // Whether the job needs this step to reach its parts, and not just to take off a spoiled seal.
 pub fn Step.is_needed(self) -> Bool {
   claim result == needs_any(self)
 
-  @pieces.any(piece => not @spoiled.has(piece))
+  @pieces.any(piece => not @leftovers.has(piece))
 }
 
 // `replaced` has the copies that the job is for, apart from those that come with another.
@@ -47,22 +47,22 @@ pub type Job {
 }
   // No piece comes off twice, or is spoiled twice.
   claim every step in @steps {
-    step.pieces.all_distinct(piece => piece) and step.breaks.all_distinct(seal => seal)
+    step.pieces.all_distinct(piece => piece) and step.spoils.all_distinct(seal => seal)
   }
   claim every later in 0..@steps.size {
     every earlier in 0..later { have_nothing_in_common(@steps[earlier], @steps[later]) }
   }
   // What's bought has come off or been spoiled, and whatever is spoiled is bought.
   claim every piece in @bought {
-    any step in @steps { step.pieces.has(piece) or step.breaks.has(piece) }
+    any step in @steps { step.pieces.has(piece) or step.spoils.has(piece) }
   }
   claim every step in @steps {
-    every seal in step.breaks { @bought.has(seal) }
+    every seal in step.spoils { @bought.has(seal) }
   }
 
 spec fn have_nothing_in_common(a: Step, b: Step) -> Bool {
   (every piece in a.pieces { not b.pieces.has(piece) })
-    and every seal in a.breaks { not b.breaks.has(seal) }
+    and every seal in a.spoils { not b.spoils.has(seal) }
 }
 
 // The copies in a step that are being replaced.
@@ -114,7 +114,7 @@ pub fn plan_job(machine: Machine, wanted: [Instance]) -> Job {
   claim every at, step in result.steps {
     every piece in step.pieces {
       frees_first(machine, result.steps[..at], piece)
-        or (step.spoiled.has(piece) and is_free(machine, result.steps[..at], step.breaks, piece))
+        or (step.leftovers.has(piece) and is_free(machine, result.steps[..at], step.spoils, piece))
     }
   }
 
@@ -145,7 +145,7 @@ pub fn plan_job(machine: Machine, wanted: [Instance]) -> Job {
   // Each tool that a step needs is listed once, and no other is.
   claim are_tools_of(result.steps, result.tools)
 
-  claim every at, step in result.steps { lists_its_breaks(machine, step, result.steps[..at]) }
+  claim every at, step in result.steps { lists_what_it_spoils(machine, step, result.steps[..at]) }
 
   // The job buys just what's replaced and the single-use pieces that it spends, and none twice.
   claim every piece: Instance {
@@ -329,7 +329,7 @@ fn steps_for(
     step = step_for(machine, unit, taken, single_use, spent)
     proof one_more_step(machine, steps, units[..at], taken, step)
     spent.extend(step.pieces)
-    spent.extend(step.breaks)
+    spent.extend(step.spoils)
     steps.push(step)
   }
 
@@ -346,27 +346,27 @@ fn step_for(
   proved require any piece in taken { piece.address == unit and is_in(machine, piece) }
   proved require single_use.all_distinct(seal => seal)
   claim result.place.address == unit and is_well_formed(machine, result)
-  claim result.spoiled.is_empty()
+  claim result.leftovers.is_empty()
   claim every piece: Instance {
     result.pieces.has(piece)
       == (taken.has(piece) and piece.address == unit and is_in(machine, piece))
   }
 
-  claim result.breaks.all_distinct(seal => seal)
+  claim result.spoils.all_distinct(seal => seal)
   claim every seal: Instance {
-    result.breaks.has(seal)
+    result.spoils.has(seal)
       == (single_use.has(seal) and not spent.has(seal) and pulls_away(machine, result, seal))
   }
 
   pieces = instances_at(machine, unit).filter(piece => taken.has(piece))
   seals = seals_parted_by(machine, unit)
-  breaks = single_use.filter(seal => {
+  spoils = single_use.filter(seal => {
     seals.has(seal.address)
       and not spent.has(seal)
       and pieces.any(piece => piece.is_inside(seal.parent()))
   })
 
-  Step { place: machine.place(unit), pieces, breaks }
+  Step { place: machine.place(unit), pieces, spoils }
 }
 
 pub fn seals_parted_by(machine: Machine, unit: Address) -> Set<Address> {

@@ -56,7 +56,7 @@ test "a seal that can be used again isn't bought" {
 
 test "a seal is spoiled by one step at most, and not after it has been removed" {
   steps = job_for("head/valve/stem", :one_copy).steps
-  expect steps.flat_map(step => step.breaks.map(seal => (step.place.name(), seal.address)))
+  expect steps.flat_map(step => step.spoils.map(seal => (step.place.name(), seal.address)))
     == [("Cover", read_address("gasket"))]
 }
 

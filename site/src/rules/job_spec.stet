@@ -1,5 +1,6 @@
 // What a job should come to, in the terms that plan_job's claims use. These judge the planner, so
-// they must not call its helpers, or Link's methods.
+// they must not call its helpers, or Link's methods. The one exception is `Teardown.steps_to`, and
+// `own_job_takes` says why that's safe.
 import ./address { Address, is_within, overlap }
 import ./design { Name }
 import ./instance { Instance, is_in }
@@ -29,6 +30,10 @@ pub spec fn is_stacked_over(machine: Machine, upper: Instance, lower: Instance) 
 // Whether a job on `goal` alone takes this piece off. That takes just one copy of the goal and of
 // each subassembly round it, with those stacked over them. Whatever else is in the way there has
 // all its copies taken off.
+//
+// The planner calls `steps_to` too, but a slip there can't pass unseen. Its own claims settle which
+// places it returns: the target, all that has to be off before each of them, and nothing else. They
+// are stated from the links' fields and the stacks, and not by the planner's helpers.
 pub spec fn own_job_takes(machine: Machine, goal: Instance, piece: Instance) -> Bool {
   opaque
 
@@ -58,7 +63,7 @@ pub spec fn takes_off(steps: [Step], piece: Instance) -> Bool {
 
 // Whether these steps take a piece off to reach the job's parts, and not just as it's spoiled.
 pub spec fn needs_off(steps: [Step], piece: Instance) -> Bool {
-  any step in steps { step.pieces.has(piece) and not step.spoiled.has(piece) }
+  any step in steps { step.pieces.has(piece) and not step.leftovers.has(piece) }
 }
 
 // The places of the steps that a job needs to reach its parts.
@@ -67,7 +72,7 @@ pub spec fn route_of(steps: [Step]) -> [Address] {
 }
 
 pub spec fn needs_any(step: Step) -> Bool {
-  any piece in step.pieces { not step.spoiled.has(piece) }
+  any piece in step.pieces { not step.leftovers.has(piece) }
 }
 
 pub spec fn keeps_to_the_order(machine: Machine, route: [Address]) -> Bool {
@@ -143,15 +148,15 @@ pub spec fn pulls_away(machine: Machine, step: Step, seal: Instance) -> Bool {
 // Whether these steps need a seal off, or open a joint that it seals.
 pub spec fn is_spent(machine: Machine, steps: [Step], seal: Instance) -> Bool {
   any step in steps {
-    (step.pieces.has(seal) and not step.spoiled.has(seal)) or pulls_away(machine, step, seal)
+    (step.pieces.has(seal) and not step.leftovers.has(seal)) or pulls_away(machine, step, seal)
   }
 }
 
-// A step breaks just the single-use seals whose joints it opens, unless they're spent already.
-pub spec fn lists_its_breaks(machine: Machine, step: Step, earlier: [Step]) -> Bool {
-  step.breaks.all_distinct(seal => seal) and every seal: Instance {
+// A step spoils just the single-use seals whose joints it opens, unless they're spent already.
+pub spec fn lists_what_it_spoils(machine: Machine, step: Step, earlier: [Step]) -> Bool {
+  step.spoils.all_distinct(seal => seal) and every seal: Instance {
     is_sound = is_single_use(machine, seal) and not is_spent(machine, earlier, seal)
-    step.breaks.has(seal) == (is_sound and pulls_away(machine, step, seal))
+    step.spoils.has(seal) == (is_sound and pulls_away(machine, step, seal))
   }
 }
 
@@ -168,7 +173,7 @@ pub spec fn is_spent_for(machine: Machine, goals: [Instance], seal: Instance) ->
 }
 
 pub spec fn is_spoiled(steps: [Step], seal: Instance) -> Bool {
-  any step in steps { step.breaks.has(seal) }
+  any step in steps { step.spoils.has(seal) }
 }
 
 // A seal that a job spoils, though it doesn't need it off to reach its parts.
@@ -218,8 +223,8 @@ spec fn has_members(machine: Machine, unit: Instance) -> Bool {
 }
 
 // Whether a seal can come off after the `earlier` steps, with nothing in its way, and without
-// spoiling another. `breaks` has the seals that its step spoils anyway.
-pub spec fn is_free(machine: Machine, earlier: [Step], breaks: [Instance], seal: Instance) -> Bool {
+// spoiling another. `spoils` has the seals that its step spoils anyway.
+pub spec fn is_free(machine: Machine, earlier: [Step], spoils: [Instance], seal: Instance) -> Bool {
   opaque
 
   (every unit: Instance {
@@ -227,16 +232,16 @@ pub spec fn is_free(machine: Machine, earlier: [Step], breaks: [Instance], seal:
   })
     and every other: Instance {
       if is_single_use(machine, other) and pulls_from(machine, seal, other) {
-        is_spent(machine, earlier, other) or breaks.has(other)
+        is_spent(machine, earlier, other) or spoils.has(other)
       }
     }
 }
 
 // Besides what it needs off, a step takes just those leftovers of its place that are free.
 pub spec fn takes_free_seals(machine: Machine, job: [Step], earlier: [Step], step: Step) -> Bool {
-  (every seal in step.spoiled { step.pieces.has(seal) }) and every seal: Instance {
+  (every seal in step.leftovers { step.pieces.has(seal) }) and every seal: Instance {
     is_own = seal.address == step.place.address and is_leftover(job, seal)
-    step.spoiled.has(seal) == (is_own and is_free(machine, earlier, step.breaks, seal))
+    step.leftovers.has(seal) == (is_own and is_free(machine, earlier, step.spoils, seal))
   }
 }
 

@@ -357,7 +357,7 @@ fn check_steps(model: Model, job: Job, needed: [Piece]) -> List<Piece> {
   for at, step in job.steps {
     moved = expected[at]
     expect are_same(step.pieces, moved)
-    expect are_same(step.spoiled, moved.filter(piece => not needed.has(piece)))
+    expect are_same(step.leftovers, moved.filter(piece => not needed.has(piece)))
     for piece in moved {
       over = model.pieces_in_the_way(piece).filter(other => other.path == piece.path)
       expect over.all(other => moved.has(other))

@@ -45,7 +45,7 @@ pub fn put_back(job: Job) -> List<Fitting> {
   } by {
     if job.steps.find_where(step => step.pieces.has(piece)) is some(at) {
       prove renews(fittings[last - at], piece)
-    } else if job.steps.find_where(step => step.breaks.has(piece)) is some(at) {
+    } else if job.steps.find_where(step => step.spoils.has(piece)) is some(at) {
       prove renews(fittings[last - at], piece)
     }
   }
@@ -58,7 +58,7 @@ spec fn is_fitting(job: Job, fitting: Fitting) -> Bool {
   (fitting.new + fitting.seals).all_distinct(piece => piece) and every piece: Instance {
     fitting.new.has(piece) == (fitting.step.pieces.has(piece) and job.bought.has(piece))
       and fitting.seals.has(piece)
-        == (fitting.step.breaks.has(piece) and not takes_off(job.steps, piece))
+        == (fitting.step.spoils.has(piece) and not takes_off(job.steps, piece))
   }
 }
 
@@ -71,17 +71,17 @@ fn pieces_removed(steps: [Step]) -> Set<Instance> {
 }
 
 fn fitting_for(step: Step, bought: Set<Instance>, removed: Set<Instance>) -> Fitting {
-  proved require step.pieces.all_distinct(piece => piece) and step.breaks.all_distinct(seal => seal)
+  proved require step.pieces.all_distinct(piece => piece) and step.spoils.all_distinct(seal => seal)
   proved require every piece in step.pieces { removed.has(piece) }
   claim identical(result.step, step) and (result.new + result.seals).all_distinct(piece => piece)
   claim every piece: Instance {
     result.new.has(piece) == (step.pieces.has(piece) and bought.has(piece))
-      and result.seals.has(piece) == (step.breaks.has(piece) and not removed.has(piece))
+      and result.seals.has(piece) == (step.spoils.has(piece) and not removed.has(piece))
   }
 
   Fitting {
     step,
     new: step.pieces.filter(piece => bought.has(piece)),
-    seals: step.breaks.filter(seal => not removed.has(seal)),
+    seals: step.spoils.filter(seal => not removed.has(seal)),
   }
 }

@@ -5,7 +5,7 @@ import ./job { Step, are_all, seals_parted_by, single_use_among, spends_each_pie
 import ./job_spec {
   frees_first, goes_on_in_time, is_cleared, is_due, is_free, is_in_the_way, is_leftover,
   is_single_use, is_spent, is_spoiled, is_stack_round, is_stacked_over, is_well_formed,
-  lists_its_breaks, needs_off, none_is_due, needs_any, route_of, pulls_away, pulls_from,
+  lists_what_it_spoils, needs_off, none_is_due, needs_any, route_of, pulls_away, pulls_from,
   takes_free_seals, takes_off, unstacks_first,
 }
 import ./link { obstacles, waits_for }
@@ -37,7 +37,8 @@ pub fn with_spoiled_seals(machine: Machine, pieces: [Instance], needed: [Step]) 
   var progress = Progress {}
   proof starts_well(machine, needed, batches, waiting)
   for at, step in needed {
-    invariant is_job_so_far(machine, needed, at, progress.steps) and progress.is_true(machine)
+    invariant is_job_so_far(machine, needed, at, progress.steps)
+      and progress.matches_its_steps(machine)
     invariant are_waiting(machine, needed, progress.steps, waiting)
 
     leftovers = leftovers_at(machine, needed, batches, step.place.address)
@@ -60,19 +61,19 @@ fn Progress.add_those_due(
   edit waiting: List<Batch>,
 ) {
   proved require are_all(machine, pieces) and are_needed_steps(machine, needed)
-  proved require is_job_so_far(machine, needed, done, @steps) and @is_true(machine)
+  proved require is_job_so_far(machine, needed, done, @steps) and @matches_its_steps(machine)
   proved require are_waiting(machine, needed, @steps, waiting)
-  claim is_job_so_far(machine, needed, done, @steps) and @is_true(machine)
+  claim is_job_so_far(machine, needed, done, @steps) and @matches_its_steps(machine)
   claim are_waiting(machine, needed, @steps, waiting) and none_is_due(machine, needed, @steps)
 
   while waiting.find_where(batch => @is_ready_for(machine, pieces, needed, batch)) is some(at) {
-    invariant is_job_so_far(machine, needed, done, @steps) and @is_true(machine)
+    invariant is_job_so_far(machine, needed, done, @steps) and @matches_its_steps(machine)
     invariant are_waiting(machine, needed, @steps, waiting)
     decreases waiting.size
 
     spec before = waiting
     batch = waiting.remove(at)
-    empty = Step { place: batch.place, pieces: [], breaks: [] }
+    empty = Step { place: batch.place, pieces: [], spoils: [] }
     next = @completed(machine, pieces, needed, empty, batch.leftovers)
     proof after_seal_step(machine, needed, done, @steps, empty, next)
     proof one_less_waiting(machine, needed, @steps, next, before, at, waiting)
@@ -105,7 +106,7 @@ fn batches_of(machine: Machine, pieces: [Instance], needed: [Step]) -> List<Batc
 }
 
 fn pieces_left(pieces: [Instance], needed: [Step]) -> List<Instance> {
-  proved require every step in needed { step.spoiled.is_empty() }
+  proved require every step in needed { step.leftovers.is_empty() }
   claim every piece: Instance {
     result.has(piece) == (pieces.has(piece) and is_leftover(needed, piece))
   }
@@ -116,7 +117,7 @@ fn pieces_left(pieces: [Instance], needed: [Step]) -> List<Instance> {
     invariant every piece: Instance { spoiled.has(piece) == is_spoiled(needed[..at], piece) }
 
     taken.extend(step.pieces)
-    spoiled.extend(step.breaks)
+    spoiled.extend(step.spoils)
   }
 
   pieces.filter(piece => spoiled.has(piece) and not taken.has(piece))
@@ -151,7 +152,7 @@ fn batch_for(
 
 fn leftover(machine: Machine, pieces: [Instance], piece: Instance) -> Leftover {
   proved require are_all(machine, pieces) and is_in(machine, piece)
-  claim result.piece == piece and result.is_true(machine)
+  claim result.piece == piece and result.lists_what_keeps_it_on(machine)
 
   units = obstacles(machine.teardown.links, machine.teardown.stacks, piece.address)
   prove every unit in pieces {
@@ -202,27 +203,29 @@ fn Progress.completed(
   step: Step,
   leftovers: [Leftover],
 ) -> Step {
-  proved require are_all(machine, pieces) and @is_true(machine) and machine.has_place(step.place)
+  proved require are_all(machine, pieces)
+    and @matches_its_steps(machine)
+    and machine.has_place(step.place)
   proved require are_leftovers_at(machine, needed, step.place.address, leftovers)
   claim completes(machine, needed, @steps, step, result)
 
-  with_spoiled(machine, step, @free_among(machine, pieces, leftovers, step.breaks))
+  with_leftovers(machine, step, @free_among(machine, pieces, leftovers, step.spoils))
 }
 
-fn with_spoiled(machine: Machine, step: Step, spoiled: List<Instance>) -> Step {
+fn with_leftovers(machine: Machine, step: Step, leftovers: List<Instance>) -> Step {
   proved require machine.has_place(step.place)
-  claim identical(result, Step { ..step, pieces: result.pieces, spoiled })
+  claim identical(result, Step { ..step, pieces: result.pieces, leftovers })
   claim result.pieces.size <= step.place.count and result.pieces.all_distinct(piece => piece)
   claim every piece: Instance {
     is_copy = piece.address == step.place.address and is_in(machine, piece)
-    result.pieces.has(piece) == (is_copy and (step.pieces.has(piece) or spoiled.has(piece)))
+    result.pieces.has(piece) == (is_copy and (step.pieces.has(piece) or leftovers.has(piece)))
   }
 
   copies = instances_at(machine, step.place.address)
   Step {
     ..step,
-    pieces: copies.filter(piece => step.pieces.has(piece) or spoiled.has(piece)),
-    spoiled,
+    pieces: copies.filter(piece => step.pieces.has(piece) or leftovers.has(piece)),
+    leftovers,
   }
 }
 
@@ -231,30 +234,30 @@ fn Progress.free_among(
   machine: Machine,
   pieces: [Instance],
   leftovers: [Leftover],
-  breaks: [Instance],
+  spoils: [Instance],
 ) -> List<Instance> {
-  proved require are_all(machine, pieces) and @is_true(machine)
-  proved require every left in leftovers { left.is_true(machine) }
+  proved require are_all(machine, pieces) and @matches_its_steps(machine)
+  proved require every left in leftovers { left.lists_what_keeps_it_on(machine) }
   claim every seal: Instance {
     result.has(seal)
-      == (is_free(machine, @steps, breaks, seal) and any left in leftovers { left.piece == seal })
+      == (is_free(machine, @steps, spoils, seal) and any left in leftovers { left.piece == seal })
   }
 
-  var spoiled = List<Instance>()
+  var free = List<Instance>()
   for left in leftovers {
-    if @frees(machine, pieces, left, breaks) { spoiled.push(copy left.piece) }
+    if @frees(machine, pieces, left, spoils) { free.push(copy left.piece) }
   }
 
-  spoiled
+  free
 }
 
 fn Progress.add(edit self, machine: Machine, step: Step) {
-  proved require @is_true(machine) and lists_its_breaks(machine, step, @steps)
-  claim @is_true(machine) and identical(@steps, (old @steps) + [step])
+  proved require @matches_its_steps(machine) and lists_what_it_spoils(machine, step, @steps)
+  claim @matches_its_steps(machine) and identical(@steps, (old @steps) + [step])
 
   @off.extend(step.pieces)
-  @spent.extend(step.pieces.filter(piece => not step.spoiled.has(piece)))
-  @spent.extend(step.breaks)
+  @spent.extend(step.pieces.filter(piece => not step.leftovers.has(piece)))
+  @spent.extend(step.spoils)
   @steps.push(step)
 }
 
@@ -266,7 +269,7 @@ fn Progress.is_ready_for(
   needed: [Step],
   batch: Batch,
 ) -> Bool {
-  proved require are_all(machine, pieces) and @is_true(machine)
+  proved require are_all(machine, pieces) and @matches_its_steps(machine)
   proved require is_waiting(machine, needed, batch)
   claim result == is_due(machine, needed, @steps, batch.place.address)
 
@@ -275,18 +278,20 @@ fn Progress.is_ready_for(
     and not @steps.any(step => is_within(step.place.address, batch.place.address))
 }
 
-// `breaks` has the seals that the leftover's step spoils anyway.
+// `spoils` has the seals that the leftover's step spoils anyway.
 fn Progress.frees(
   self,
   machine: Machine,
   pieces: [Instance],
   left: Leftover,
-  breaks: [Instance],
+  spoils: [Instance],
 ) -> Bool {
-  proved require are_all(machine, pieces) and @is_true(machine) and left.is_true(machine)
-  claim result == is_free(machine, @steps, breaks, left.piece)
+  proved require are_all(machine, pieces)
+    and @matches_its_steps(machine)
+    and left.lists_what_keeps_it_on(machine)
+  claim result == is_free(machine, @steps, spoils, left.piece)
 
-  left.seals.all(seal => @spent.has(seal) or breaks.has(seal))
+  left.seals.all(seal => @spent.has(seal) or spoils.has(seal))
     and left.in_the_way.all(unit => @has_cleared(machine, pieces, unit, left.piece.address))
 }
 
@@ -299,7 +304,7 @@ fn Progress.has_cleared(
   unit: Instance,
   seal: Address,
 ) -> Bool {
-  proved require are_all(machine, pieces) and @is_true(machine) and is_in(machine, unit)
+  proved require are_all(machine, pieces) and @matches_its_steps(machine) and is_in(machine, unit)
   claim result == is_cleared(machine, @steps, unit, seal)
 
   if @off.has(unit) { return true }

@@ -94,7 +94,7 @@ test "a single-use subassembly that's spoiled comes off whole, but not after it 
 fn Job.by_valve(self) -> List<Text> {
   @steps.map(step => {
     valves = step.pieces.map(piece => "{piece.copies[0] + 1}").join("")
-    "{step.place.name()} {valves}{if step.breaks.is_empty() { "" } else { " spoils" }}"
+    "{step.place.name()} {valves}{if step.spoils.is_empty() { "" } else { " spoils" }}"
   })
 }
 

@@ -71,7 +71,7 @@ pub fn left_the_job(names: [Text]) -> Text {
 // A job on one copy counts those that are stacked over it apart. Any other just counts them all,
 // and so does a step that takes spoiled copies.
 fn covers(job: Job, step: Step) -> Int {
-  if not step.spoiled.is_empty() { return 0 }
+  if not step.leftovers.is_empty() { return 0 }
   [only] = job.replaced else return 0
   if is_within(only.address, step.place.address) { step.pieces.size - 1 } else { 0 }
 }
@@ -131,7 +131,7 @@ pub fn purpose(machine: Machine, job: Job, at: Int) -> Text {
   step = job.steps[at]
   reasons = [
     what_is_replaced(machine, job, step),
-    what_is_spoiled(machine, step),
+    why_leftovers_come_off(machine, step),
     why_lifted_out(machine, job, step),
     what_it_holds(machine, step, job.steps[at + 1..]),
   ]
@@ -158,14 +158,14 @@ fn what_is_replaced(machine: Machine, job: Job, step: Step) -> Text? {
   if replaced.size == 1 { "Replace it." } else { "Replace them." }
 }
 
-fn what_is_spoiled(machine: Machine, step: Step) -> Text? {
-  if step.spoiled.is_empty() { return none }
-  is_one = step.spoiled.size == 1
+fn why_leftovers_come_off(machine: Machine, step: Step) -> Text? {
+  if step.leftovers.is_empty() { return none }
+  is_one = step.leftovers.size == 1
   if not step.is_needed() {
     return if is_one { "It's spoiled." } else { "They're spoiled." }
   }
 
-  names = try some_copies(machine, step.spoiled)
+  names = try some_copies(machine, step.leftovers)
   "This also takes off {names}, which {if is_one { "is" } else { "are" }} spoiled."
 }
 
@@ -189,12 +189,12 @@ fn why_lifted_out(machine: Machine, job: Job, step: Step) -> Text? {
 
 // The seals that a step spoils, with one name for all the copies in a place.
 pub fn spoiled_names(machine: Machine, step: Step) -> List<Text> {
-  Set.of(step.breaks.map(seal => seal.address)).map(address => machine.place(address).name())
+  Set.of(step.spoils.map(seal => seal.address)).map(address => machine.place(address).name())
 }
 
 // Warns of the seals that a step spoils and that the job can't take off.
 pub fn what_stays_on(machine: Machine, job: Job, step: Step) -> Text? {
-  left = step.breaks.filter(seal => {
+  left = step.spoils.filter(seal => {
     not job.steps.any(other => other.place.address == seal.address and other.pieces.has(seal))
   })
 
@@ -318,7 +318,7 @@ pub fn shopping_list(machine: Machine, job: Job) -> List<Purchase> {
   })
 
   removed = job.steps.flat_map(step => step.pieces).filter(piece => job.bought.has(piece))
-  in_order = job.replaced + job.steps.flat_map(step => step.breaks) + removed
+  in_order = job.replaced + job.steps.flat_map(step => step.spoils) + removed
   items = in_order.map(piece => Text(machine.place(piece.address).slot.item))
   purchases.sorted_by(purchase => items.find(purchase.item) else items.size)
 }

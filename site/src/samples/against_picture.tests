@@ -92,10 +92,10 @@ fn complaints(sample: Sample, design: Design, check: fn(Walk, Int) -> List<Text>
   found
 }
 
-fn Walk.is_spoiled(self, at: Int) -> Bool { @moves.any(move => move.step.breaks.has(@unit(at))) }
+fn Walk.is_spoiled(self, at: Int) -> Bool { @moves.any(move => move.step.spoils.has(@unit(at))) }
 
 fn Walk.makes_way(self, at: Int, later: Int) -> Bool {
-  if @moves[later].step.spoiled.has(@unit(later)) { return false }
+  if @moves[later].step.leftovers.has(@unit(later)) { return false }
   (unit, next) = (@unit(at), @unit(later))
   for (first, second) in unseen_needs(@sample) {
     if read_address(first) == unit.address and read_address(second) == next.address { return true }
@@ -111,14 +111,14 @@ fn Walk.makes_way(self, at: Int, later: Int) -> Bool {
 fn waste(walk: Walk, at: Int) -> List<Text> {
   (step, chosen) = (walk.moves[at].step, walk.choice.instance)
   var is_needed = walk.unit(at) == chosen
-    or (step.spoiled.has(walk.unit(at)) and walk.is_spoiled(at))
+    or (step.leftovers.has(walk.unit(at)) and walk.is_spoiled(at))
     or (walk.choice.scope == :all_copies and step.place.address == chosen.address)
   for later in at + 1..walk.moves.size { is_needed = is_needed or walk.makes_way(at, later) }
   if not is_needed { return ["isn't in the way"] }
   touching = walk.moves
     .filter(move => move.unit.address == step.place.address)
     .flat_map(move => walk.around[move.unit].touching)
-  step.breaks
+  step.spoils
     .filter(seal => not touching.has(seal))
     .map(seal => "spoils {walk.machine.place(seal.address).name()} without touching it")
 }
@@ -168,7 +168,7 @@ test "no job gets round a subassembly's tools by taking it off in pieces" {
   var missing = List<Text>()
   for target in machine.places[1..] {
     job = job_at(machine, target.address)
-    gone = job.steps.flat_map(step => step.breaks + step.pieces).map(piece => piece.address)
+    gone = job.steps.flat_map(step => step.spoils + step.pieces).map(piece => piece.address)
     for assembly in machine.enclosing(target.address) {
       if not machine.members(assembly.address).all(member => gone.has(member.address)) { continue }
       for tool in assembly.item.tools {

@@ -54,7 +54,7 @@ test "each job on a machine in downloaded/ takes off every seal that it spoils" 
   for place in machine.places[1..] {
     steps = job_at(machine, place.address).steps
     removed = steps.flat_map(step => step.pieces)
-    expect steps.flat_map(step => step.breaks).all(seal => removed.has(seal))
+    expect steps.flat_map(step => step.spoils).all(seal => removed.has(seal))
   }
 }
 

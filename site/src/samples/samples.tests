@@ -45,9 +45,9 @@ test "on the samples, each spoiled seal comes off, and one that isn't in the way
     for target in machine.places[1..] {
       steps = job_at(machine, target.address).steps
       removed = steps.flat_map(step => step.pieces)
-      expect steps.flat_map(step => step.breaks).all(seal => removed.has(seal))
+      expect steps.flat_map(step => step.spoils).all(seal => removed.has(seal))
       for at, step in steps {
-        if not step.is_needed() { expect step.pieces == steps[at - 1].breaks }
+        if not step.is_needed() { expect step.pieces == steps[at - 1].spoils }
       }
 
       jobs += 1

@@ -24,8 +24,8 @@ spec fn are_steps_for(
   taken: Set<Instance>,
 ) -> Bool {
   steps.map(step => step.place.address) == units
-    and (every step in steps { is_well_formed(machine, step) and step.spoiled.is_empty() })
-    and (every at, step in steps { lists_its_breaks(machine, step, steps[..at]) })
+    and (every step in steps { is_well_formed(machine, step) and step.leftovers.is_empty() })
+    and (every at, step in steps { lists_what_it_spoils(machine, step, steps[..at]) })
     and every piece: Instance {
       takes_off(steps, piece) == (taken.has(piece) and units.has(piece.address))
     }
@@ -45,8 +45,8 @@ proof fn one_more_step(
   step: Step,
 ) {
   require are_steps_for(machine, steps, units, taken)
-  require is_well_formed(machine, step) and lists_its_breaks(machine, step, steps)
-  require step.spoiled.is_empty()
+  require is_well_formed(machine, step) and lists_what_it_spoils(machine, step, steps)
+  require step.leftovers.is_empty()
   require every piece: Instance {
     step.pieces.has(piece) == (taken.has(piece) and piece.address == step.place.address)
   }
@@ -300,7 +300,7 @@ proof fn spends_what_is_at_hand(machine: Machine, goals: [Instance], steps: [Ste
 }
 
 proof fn spends_what_own_jobs_do(machine: Machine, goals: [Instance], steps: [Step]) {
-  require every step in steps { is_well_formed(machine, step) and step.spoiled.is_empty() }
+  require every step in steps { is_well_formed(machine, step) and step.leftovers.is_empty() }
   require every piece: Instance {
     takes_off(steps, piece) == is_taken_for(machine, goals, piece)
   }
@@ -313,20 +313,20 @@ proof fn spends_what_own_jobs_do(machine: Machine, goals: [Instance], steps: [St
 pub proof fn spends_each_piece_once(machine: Machine, steps: [Step]) {
   require steps.all_distinct(step => step.place.address)
   require every step in steps { is_well_formed(machine, step) }
-  require every at, step in steps { lists_its_breaks(machine, step, steps[..at]) }
+  require every at, step in steps { lists_what_it_spoils(machine, step, steps[..at]) }
   claim every later in 0..steps.size {
     every earlier in 0..later { have_nothing_in_common(steps[earlier], steps[later]) }
   }
 
   claim every step in steps {
-    step.breaks.all_distinct(seal => seal) and every seal in step.breaks {
+    step.spoils.all_distinct(seal => seal) and every seal in step.spoils {
       is_single_use(machine, seal) and is_spent(machine, steps, seal)
     }
   }
 
   claim every seal: Instance {
     if is_single_use(machine, seal) and is_spent(machine, steps, seal) {
-      any step in steps { step.pieces.has(seal) or step.breaks.has(seal) }
+      any step in steps { step.pieces.has(seal) or step.spoils.has(seal) }
     }
   } by {
     if steps.find_where(step => step.pieces.has(seal) or pulls_away(machine, step, seal))

@@ -5,20 +5,20 @@ part of spoiled_seals
 pub spec fn are_needed_steps(machine: Machine, needed: [Step]) -> Bool {
   needed.all_distinct(step => step.place.address)
     and lifts_before_opening(needed.map(step => step.place.address))
-    and (every step in needed { is_well_formed(machine, step) and step.spoiled.is_empty() })
-    and (every at, step in needed { lists_its_breaks(machine, step, needed[..at]) })
+    and (every step in needed { is_well_formed(machine, step) and step.leftovers.is_empty() })
+    and (every at, step in needed { lists_what_it_spoils(machine, step, needed[..at]) })
     and every at, step in needed {
       every piece in step.pieces { frees_first(machine, needed[..at], piece) }
     }
 }
 
-spec fn Progress.is_true(self, machine: Machine) -> Bool {
+spec fn Progress.matches_its_steps(self, machine: Machine) -> Bool {
   (every piece: Instance { @off.has(piece) == takes_off(@steps, piece) }) and every seal: Instance {
     if is_single_use(machine, seal) { @spent.has(seal) == is_spent(machine, @steps, seal) }
   }
 }
 
-spec fn Leftover.is_true(self, machine: Machine) -> Bool {
+spec fn Leftover.lists_what_keeps_it_on(self, machine: Machine) -> Bool {
   (every unit: Instance {
     @in_the_way.has(unit) == is_in_the_way(machine, unit, @piece)
   })
@@ -33,7 +33,9 @@ spec fn are_leftovers_at(
   address: Address,
   leftovers: [Leftover],
 ) -> Bool {
-  (every left in leftovers { left.is_true(machine) and is_single_use(machine, left.piece) })
+  (every left in leftovers {
+    left.lists_what_keeps_it_on(machine) and is_single_use(machine, left.piece)
+  })
     and every seal: Instance {
       (any left in leftovers { left.piece == seal })
         == (seal.address == address and is_leftover(needed, seal))
@@ -79,7 +81,7 @@ spec fn completes(
   step: Step,
 ) -> Bool {
   identical(step.place, bare.place)
-    and step.breaks == bare.breaks
+    and step.spoils == bare.spoils
     and step.pieces.size <= step.place.count
     and step.pieces.all_distinct(piece => piece)
     and takes_free_seals(machine, needed, earlier, step)
@@ -87,7 +89,7 @@ spec fn completes(
       step.pieces.has(piece)
         == (piece.address == step.place.address
           and is_in(machine, piece)
-          and (bare.pieces.has(piece) or step.spoiled.has(piece)))
+          and (bare.pieces.has(piece) or step.leftovers.has(piece)))
     }
 }
 
@@ -96,11 +98,11 @@ pub spec fn follows_well(machine: Machine, needed: [Step], earlier: [Step], step
   opaque
 
   is_well_formed(machine, step)
-    and lists_its_breaks(machine, step, earlier)
+    and lists_what_it_spoils(machine, step, earlier)
     and takes_free_seals(machine, needed, earlier, step)
     and goes_on_in_time(machine, needed, earlier, step)
     and (every piece in step.pieces {
-      step.spoiled.has(piece) or frees_first(machine, earlier, piece)
+      step.leftovers.has(piece) or frees_first(machine, earlier, piece)
     })
     and every other in earlier { not is_within(other.place.address, step.place.address) }
 }
@@ -138,7 +140,7 @@ proof fn obstacle_is_in_the_way(machine: Machine, unit: Instance, piece: Instanc
 }
 
 proof fn spoiled_are_spent(machine: Machine, steps: [Step]) {
-  require every at, step in steps { lists_its_breaks(machine, step, steps[..at]) }
+  require every at, step in steps { lists_what_it_spoils(machine, step, steps[..at]) }
   claim every seal: Instance {
     if is_spoiled(steps, seal) {
       is_single_use(machine, seal) and is_spent(machine, steps, seal)
@@ -167,9 +169,9 @@ proof fn starts_well(machine: Machine, needed: [Step], batches: [Batch], waiting
 // What one more step adds to those before it.
 proof fn with_one_more(machine: Machine, steps: [Step], next: Step) {
   claim every piece: Instance {
-    is_needed = next.pieces.has(piece) and not next.spoiled.has(piece)
+    is_needed = next.pieces.has(piece) and not next.leftovers.has(piece)
     needs_off(steps + [next], piece) == (needs_off(steps, piece) or is_needed)
-      and is_spoiled(steps + [next], piece) == (is_spoiled(steps, piece) or next.breaks.has(piece))
+      and is_spoiled(steps + [next], piece) == (is_spoiled(steps, piece) or next.spoils.has(piece))
       and is_spent(machine, steps + [next], piece)
         == (is_spent(machine, steps, piece) or is_needed or pulls_away(machine, next, piece))
   }
@@ -200,7 +202,7 @@ proof fn spoils_nothing_more(
   }
 
   claim every piece: Instance {
-    bare.pieces.has(piece) == (next.pieces.has(piece) and not next.spoiled.has(piece))
+    bare.pieces.has(piece) == (next.pieces.has(piece) and not next.leftovers.has(piece))
   }
 
   claim every seal: Instance {
@@ -209,11 +211,11 @@ proof fn spoils_nothing_more(
 
   claim every seal: Instance {
     if is_single_use(machine, seal) and pulls_away(machine, next, seal) {
-      pulls_away(machine, bare, seal) or is_spent(machine, steps, seal) or bare.breaks.has(seal)
+      pulls_away(machine, bare, seal) or is_spent(machine, steps, seal) or bare.spoils.has(seal)
     }
   } by {
     if next.pieces.first_where(piece => piece.is_inside(seal.parent())) is some(piece) {
-      prove bare.pieces.has(piece) or is_free(machine, steps, next.breaks, piece)
+      prove bare.pieces.has(piece) or is_free(machine, steps, next.spoils, piece)
     }
   }
 }
@@ -227,14 +229,14 @@ proof fn after_needed_step(machine: Machine, needed: [Step], at: Int, steps: [St
   require are_needed_steps(machine, needed) and 0 <= at < needed.size
   require is_job_so_far(machine, needed, at, steps) and none_is_due(machine, needed, steps)
   require completes(machine, needed, steps, needed[at], next)
-  claim lists_its_breaks(machine, next, steps)
+  claim lists_what_it_spoils(machine, next, steps)
   claim is_job_so_far(machine, needed, at + 1, steps + [next])
 
   bare = needed[at]
-  prove is_well_formed(machine, bare) and lists_its_breaks(machine, bare, needed[..at])
+  prove is_well_formed(machine, bare) and lists_what_it_spoils(machine, bare, needed[..at])
   spoils_nothing_more(machine, needed, steps, bare, next)
   prove next.pieces.has(bare.pieces[0]) and needs_any(next)
-  prove lists_its_breaks(machine, next, steps)
+  prove lists_what_it_spoils(machine, next, steps)
   prove every piece in bare.pieces { frees_first(machine, steps, piece) } by {
     prove frees_first(machine, needed[..at], piece)
     prove every holder: Instance {
@@ -281,15 +283,15 @@ proof fn after_seal_step(
   next: Step,
 ) {
   require are_needed_steps(machine, needed) and is_job_so_far(machine, needed, done, steps)
-  require machine.has_place(empty.place) and empty.pieces.is_empty() and empty.breaks.is_empty()
+  require machine.has_place(empty.place) and empty.pieces.is_empty() and empty.spoils.is_empty()
   require is_due(machine, needed, steps, empty.place.address)
   require completes(machine, needed, steps, empty, next)
-  claim lists_its_breaks(machine, next, steps)
+  claim lists_what_it_spoils(machine, next, steps)
   claim is_job_so_far(machine, needed, done, steps + [next])
 
   address = empty.place.address
   spoils_nothing_more(machine, needed, steps, empty, next)
-  prove any seal: Instance { next.spoiled.has(seal) }
+  prove any seal: Instance { next.leftovers.has(seal) }
   prove next.pieces.size >= 1 and not needs_any(next)
   seal = next.pieces[0]
   is_lifted_already(machine, needed, done, seal)
@@ -333,11 +335,11 @@ pub proof fn seals_keep_the_rules(machine: Machine, needed: [Step], steps: [Step
   claim steps.all_distinct(step => step.place.address)
   claim lifts_before_opening(steps.map(step => step.place.address))
   claim every step in steps { is_well_formed(machine, step) }
-  claim every at, step in steps { lists_its_breaks(machine, step, steps[..at]) }
+  claim every at, step in steps { lists_what_it_spoils(machine, step, steps[..at]) }
   claim every at, step in steps {
     every piece in step.pieces {
       frees_first(machine, steps[..at], piece)
-        or (step.spoiled.has(piece) and is_free(machine, steps[..at], step.breaks, piece))
+        or (step.leftovers.has(piece) and is_free(machine, steps[..at], step.spoils, piece))
     }
   }
 }
@@ -406,7 +408,8 @@ proof fn seal_is_unstacked(
   seal: Instance,
 ) {
   require are_needed_steps(machine, needed) and 0 <= at < steps.size
-  require takes_free_seals(machine, needed, steps[..at], steps[at]) and steps[at].spoiled.has(seal)
+  require takes_free_seals(machine, needed, steps[..at], steps[at])
+    and steps[at].leftovers.has(seal)
   require every piece: Instance {
     if takes_off(needed, piece) { takes_off(steps, piece) }
   }
@@ -425,7 +428,7 @@ proof fn seal_is_unstacked(
     } by {
       prove is_single_use(machine, upper) and pulls_away(machine, spoiler, upper)
       prove takes_off(needed, upper) or is_leftover(needed, upper)
-      neighbor_is_as_free(machine, steps[..at], steps[at].breaks, seal, upper)
+      neighbor_is_as_free(machine, steps[..at], steps[at].spoils, seal, upper)
     }
 
     if spoiler.pieces.first_where(piece => piece.is_inside(seal.parent())) is some(piece) {
@@ -444,13 +447,13 @@ proof fn seal_is_unstacked(
 proof fn neighbor_is_as_free(
   machine: Machine,
   earlier: [Step],
-  breaks: [Instance],
+  spoils: [Instance],
   seal: Instance,
   other: Instance,
 ) {
   require other.address == seal.address and other.parent() == seal.parent()
-  require is_free(machine, earlier, breaks, seal)
-  claim is_free(machine, earlier, breaks, other)
+  require is_free(machine, earlier, spoils, seal)
+  claim is_free(machine, earlier, spoils, other)
 
   prove every unit: Instance { other.is_inside(unit) == seal.is_inside(unit) }
 }
