@@ -26,10 +26,10 @@ view Figure() {
   live height = (2.0 * F64(repair.steps.size)).clamp(380.0, 860.0)
   live room = Viewport { width: 700, height: @height, side: 4, end: 4 }
   live picture =
-    picture_of(viewer.pieces, whole_job(workshop.machine, viewer.pieces, repair.job, 1.0, @room))
+    picture_of(viewer.parts, whole_job(workshop.machine, viewer.parts, repair.job, 1.0, @room))
   live camera = Orbit {}.swung(@picture.swing)
     .camera(@picture.center, @picture.radius, @room.width, @room.height)
-  live balloons = job_balloons(viewer.pieces, @picture.looks, viewer.anchors, @camera, @room)
+  live balloons = job_balloons(viewer.parts, @picture.looks, viewer.anchors, @camera, @room)
 
   task paint {
     restart on @picture, @camera

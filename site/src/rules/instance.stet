@@ -6,8 +6,9 @@ import ./places { Place, quantity_in_machine, total_of }
 
 part proofs/instance
 
-// One copy of a place's part. For each id in the address, `copies` says which of that slot's
-// copies it's in. Those in a stack are numbered from 0, in the order that they come off.
+// One copy of a place's part or subassembly, which README.md and the code's own names call a piece.
+// For each id in the address, `copies` says which of that slot's copies it's in. Those in a stack
+// are numbered from 0, in the order that they come off.
 pub data Instance { address: Address, copies: List<Int> } where copies.size == address.size
 
 pub fn Instance.first_at(address: Address) -> Instance {

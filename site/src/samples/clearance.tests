@@ -5,7 +5,7 @@ import ../rules/address { is_within }
 import ../rules/instance { Instance }
 import ../rules/machine { Machine }
 import ../rules/shape { Shape }
-import ../scene/pieces { Piece, pieces_of }
+import ../scene/drawn_parts { DrawnPart, drawn_parts_of }
 import ../scene/spread { pull }
 
 // Probes run this many mm under a surface, so that a sliding fit isn't a collision.
@@ -77,28 +77,28 @@ fn Block.face(self) -> List<Vector> {
 
 data Probe { from: Vector, travel: Vector }
 
-// A piece as blocks, with probes that run through each from end to end.
-data Solid { piece: Piece, is_fastener: Bool, blocks: List<Block>, probes: List<Probe> }
+// A part as blocks, with probes that run through each from end to end.
+data Solid { part: DrawnPart, is_fastener: Bool, blocks: List<Block>, probes: List<Probe> }
 
 // How far a bolt or a screw reaches below its head, and so has to move to be free.
 fn Solid.shank(self) -> F64? {
   if @is_fastener and @blocks[0].start < 0.0 { -@blocks[0].start } else { none }
 }
 
-fn solid_of(machine: Machine, piece: Piece) -> Solid {
-  item = machine.design.items[piece.item]
+fn solid_of(machine: Machine, part: DrawnPart) -> Solid {
+  item = machine.design.items[part.item]
   blocks = item.shapes.flat_map(blocks_of)
   probes = blocks.flat_map(block => block.face().map(point => Probe {
-    from: piece.frame.point(point),
-    travel: piece.frame.x.times(block.end - block.start - 2 * skin),
+    from: part.frame.point(point),
+    travel: part.frame.x.times(block.end - block.start - 2 * skin),
   }))
 
-  Solid { piece, is_fastener: item.role == :fastener, blocks, probes }
+  Solid { part, is_fastener: item.role == :fastener, blocks, probes }
 }
 
 fn Solid.is_met_by(self, probe: Probe, margin: F64) -> Bool {
-  from = @piece.frame.local_direction(probe.from.minus(@piece.frame.origin))
-  (heading, length) = (@piece.frame.local_direction(probe.travel.unit()), probe.travel.length())
+  from = @part.frame.local_direction(probe.from.minus(@part.frame.origin))
+  (heading, length) = (@part.frame.local_direction(probe.travel.unit()), probe.travel.length())
   for block in @blocks {
     var gone = 0.0
     loop {
@@ -117,18 +117,18 @@ fn are_apart(a: Bounds, b: Bounds) -> Bool {
 }
 
 fn meet(a: Solid, b: Solid, margin: F64) -> Bool {
-  if are_apart(a.piece.bounds, b.piece.bounds) { return false }
+  if are_apart(a.part.bounds, b.part.bounds) { return false }
   a.probes.any(probe => b.is_met_by(probe, margin))
     or b.probes.any(probe => a.is_met_by(probe, margin))
 }
 
 fn Solid.runs_into(self, other: Solid, travel: Vector) -> Bool {
-  swept = Bounds.of_all([@piece.bounds, @piece.bounds.moved(travel)])
-  if are_apart(swept, other.piece.bounds) { return false }
+  swept = Bounds.of_all([@part.bounds, @part.bounds.moved(travel)])
+  if are_apart(swept, other.part.bounds) { return false }
 
   // A screw can't be undone while its head is buried.
-  is_undone = @shank() is not none and travel.dot(@piece.frame.x) > 0.0
-  head = Probe { from: @piece.frame.point(vector(skin, 0, 0)), travel }
+  is_undone = @shank() is not none and travel.dot(@part.frame.x) > 0.0
+  head = Probe { from: @part.frame.point(vector(skin, 0, 0)), travel }
   if is_undone and other.is_met_by(head, 0) { return true }
 
   // Holes aren't drawn, so a part that's sunk in another slides free, unless it's pinned there.
@@ -142,16 +142,16 @@ pub fn belongs_to(inner: Instance, outer: Instance) -> Bool {
   is_within(inner.address, outer.address) and inner.copies.starts_with(outer.copies)
 }
 
-// The pieces that a unit touches, and those that it would hit on its way off the whole machine.
+// The parts that a unit touches, and those that it would hit on its way off the whole machine.
 pub data Surroundings { touching: List<Instance> = [], in_path: List<Instance> = [] }
 
 // Each copy of a part or a subassembly is a unit of its own.
 pub fn survey(machine: Machine) -> Map<Instance, Surroundings> {
-  solids = pieces_of(machine).map(piece => solid_of(machine, piece))
+  solids = drawn_parts_of(machine).map(part => solid_of(machine, part))
   var around = Map<Instance, Surroundings>()
   for solid in solids {
-    for depth in 1..=solid.piece.rails.size {
-      unit = unit_of(solid.piece, depth)
+    for depth in 1..=solid.part.rails.size {
+      unit = unit_of(solid.part, depth)
       if not around.has(unit) { around[unit] = surroundings(machine, solids, unit) }
     }
   }
@@ -159,9 +159,9 @@ pub fn survey(machine: Machine) -> Map<Instance, Surroundings> {
   around
 }
 
-// The unit that a piece belongs to, `depth` levels down.
-pub fn unit_of(piece: Piece, depth: Int) -> Instance {
-  Instance { address: piece.instance.address[..depth], copies: piece.instance.copies[..depth] }
+// The unit that a part belongs to, `depth` levels down.
+pub fn unit_of(part: DrawnPart, depth: Int) -> Instance {
+  Instance { address: part.instance.address[..depth], copies: part.instance.copies[..depth] }
 }
 
 fn surroundings(machine: Machine, solids: [Solid], unit: Instance) -> Surroundings {
@@ -169,13 +169,13 @@ fn surroundings(machine: Machine, solids: [Solid], unit: Instance) -> Surroundin
   slide = pull(machine, place, Set())
   var found = Surroundings {}
   for own in solids {
-    if not belongs_to(own.piece.instance, unit) { continue }
-    rail = own.piece.rails[unit.address.size - 1]
+    if not belongs_to(own.part.instance, unit) { continue }
+    rail = own.part.rails[unit.address.size - 1]
     reach = if place.is_assembly() { past_the_end } else { own.shank() else past_the_end }
     along = if slide.along == 0.0 { 0.0 } else { reach.copysign(slide.along) }
     travel = rail.along.times(along).plus(rail.outward.times(slide.outward))
     for other in solids {
-      instance = other.piece.instance
+      instance = other.part.instance
       if belongs_to(instance, unit) { continue }
       if meet(own, other, least_stride) { found.touching.push_unique(copy instance) }
       if own.runs_into(other, travel) { found.in_path.push_unique(copy instance) }

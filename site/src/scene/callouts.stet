@@ -4,25 +4,26 @@ import ../rules/address { is_within }
 import ../rules/job { Job, Step }
 import ../rules/places { Place }
 import ./camera { Camera }
+import ./drawn_parts { DrawnPart }
 import ./picture { Look }
-import ./pieces { Piece }
 
 // In pixels, the room that a balloon needs, and the length of its shortest leader.
 pub const spacing = 28.0
 
-// A step's balloon floats `rise` pixels above the point that it marks.
+// A step's balloon in the overview, which floats `rise` pixels above the point that it marks. The
+// picture of the whole job has a kind of its own, in whole_job.stet.
 pub data Callout { key step: Int, x: F64, y: F64, rise: F64 }
 
-// Returns the positions of the pieces that a step's balloon points at, which are those of the first
+// Returns the positions of the parts that a step's balloon points at, which are those of the first
 // copy that it takes off. A subassembly that's spread out has no one place, and so no balloon.
-pub fn marked_pieces(pieces: [Piece], job: Job, step: Step) -> List<Int> {
+pub fn marked_parts(parts: [DrawnPart], job: Job, step: Step) -> List<Int> {
   if not job.opened_at(step).is_empty() { return [] }
-  List.filled_by(pieces.size, at => at).filter(at => pieces[at].instance.is_within(step.pieces[0]))
+  List.filled_by(parts.size, at => at).filter(at => parts[at].instance.is_within(step.pieces[0]))
 }
 
-// `marked` has a list of pieces for each step.
+// `marked` has a list of parts for each step.
 pub fn callouts(
-  pieces: [Piece],
+  parts: [DrawnPart],
   looks: [Look],
   marked: [List<Int>],
   camera: Camera,
@@ -30,7 +31,7 @@ pub fn callouts(
   var placed = List<Callout>()
   for step, positions in marked {
     if positions.is_empty() { continue }
-    bounds = Bounds.of_all(positions.map(at => pieces[at].bounds.moved(looks[at].offset)))
+    bounds = Bounds.of_all(positions.map(at => parts[at].bounds.moved(looks[at].offset)))
     (x, y) =
       camera.project(vector(bounds.center().x, bounds.high.y, bounds.center().z)) else continue
     if not (spacing / 2 < x < camera.width - spacing / 2 and 0.0 < y < camera.height) { continue }
@@ -57,11 +58,11 @@ const max_tags = 8
 // and `heading` is the way to it, in degrees clockwise from the right.
 pub data Tag { use: Place, x: F64, y: F64, heading: F64? }
 
-pub fn tags(pieces: [Piece], looks: [Look], uses: [Place], camera: Camera) -> List<Tag> {
+pub fn tags(parts: [DrawnPart], looks: [Look], uses: [Place], camera: Camera) -> List<Tag> {
   var placed = List<Tag>()
   for use in uses.first_items(max_tags) {
-    at = pieces.find_where(piece => is_within(piece.instance.address, use.address)) else continue
-    bounds = pieces[at].bounds.moved(looks[at].offset)
+    at = parts.find_where(part => is_within(part.instance.address, use.address)) else continue
+    bounds = parts[at].bounds.moved(looks[at].offset)
     (x, y) =
       camera.project(vector(bounds.center().x, bounds.low.y, bounds.center().z)) else continue
     var tag = keep_in_sight(Tag { use, x, y: y + spacing / 2, heading: none }, camera)

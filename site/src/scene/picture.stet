@@ -1,9 +1,9 @@
 // A scene as numbers that can be blended, so that the screen glides from one scene to the next.
 import ../geometry/space { Vector, vector }
-import ./pieces { Piece }
+import ./drawn_parts { DrawnPart }
 import ./scene { Scene, Tone }
 
-// `glow` is how strongly a piece shows through whatever is in front of it.
+// `glow` is how strongly a part shows through whatever is in front of it.
 pub data Look { offset: Vector, color: Vector, opacity: F64, glow: F64 }
 
 // The opacity of what stays on, in the picture of the whole job.
@@ -17,7 +17,7 @@ pub fn Look.cut(self, side: F64) -> F64 {
   if @glow > 0.5 { 0.0 } else { side }
 }
 
-// There's a look for each piece. `swing` is how far the camera has gone round, in radians.
+// There's a look for each part. `swing` is how far the camera has gone round, in radians.
 pub data Picture { looks: List<Look>, center: Vector, radius: F64, swing: F64 = 0.0 }
 
 fn rgb(hex: Int) -> Vector {
@@ -33,12 +33,12 @@ table color_of(tone: Tone, natural: Vector) -> Vector {
   :current  | _ => rgb(0xffd91f)
 }
 
-pub fn picture_of(pieces: [Piece], scene: Scene) -> Picture {
-  looks = List.filled_by(pieces.size, at => {
+pub fn picture_of(parts: [DrawnPart], scene: Scene) -> Picture {
+  looks = List.filled_by(parts.size, at => {
     pose = scene.poses[at]
     Look {
       offset: pose.offset,
-      color: color_of(pose.tone, rgb(pieces[at].material.color)),
+      color: color_of(pose.tone, rgb(parts[at].material.color)),
       opacity: if not pose.is_shown { 0.0 } else if pose.is_faded { faded } else { 1.0 },
       glow: if pose.is_shown and pose.tone != :plain { 1.0 } else { 0.0 },
     }
@@ -49,7 +49,7 @@ pub fn picture_of(pieces: [Piece], scene: Scene) -> Picture {
 
 fn blend(from: F64, to: F64, share: F64) -> F64 { from + (to - from) * share }
 
-// If a piece has been added or removed, the looks no longer pair up, so they change at once.
+// If a part has been added or removed, the looks no longer pair up, so they change at once.
 pub fn Picture.toward(self, goal: Picture, share: F64) -> Picture {
   var looks = goal.looks
   if looks.size == @looks.size {

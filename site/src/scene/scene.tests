@@ -6,9 +6,9 @@ import ../rules/instance { Scope }
 import ../rules/job { plan_job }
 import ../rules/stop { stop_at }
 import ../samples/samples { Sample }
-import ./pieces { pieces_of }
+import ./drawn_parts { drawn_parts_of }
 
-data Bench { machine: Machine, pieces: List<Piece>, choice: Choice, job: Job }
+data Bench { machine: Machine, parts: List<DrawnPart>, choice: Choice, job: Job }
 
 fn pump_bench(target: Str, copies: List<Int>, scope: Scope = :one_copy) -> Bench {
   bench_of(Sample.pump.design(), target, copies, scope)
@@ -18,23 +18,23 @@ fn bench_of(design: Design, target: Str, copies: List<Int>, scope: Scope = :one_
   machine = Machine(design)
   choice = Choice { instance: Instance { address: read_address(target), copies }, scope }
   job = plan_job(machine, choice.instances(machine))
-  Bench { pieces: pieces_of(machine), machine, choice, job }
+  Bench { parts: drawn_parts_of(machine), machine, choice, job }
 }
 
-fn Bench.exploded(self) -> Scene { overview(@machine, @pieces, @choice, @job, 1.0) }
+fn Bench.exploded(self) -> Scene { overview(@machine, @parts, @choice, @job, 1.0) }
 
 fn Bench.at(self, number: Int) -> Scene {
-  at_stop(@machine, @pieces, @job, stop_at(@job, number) else panic("the walk is shorter"))
+  at_stop(@machine, @parts, @job, stop_at(@job, number) else panic("the walk is shorter"))
 }
 
 fn Bench.bounds(self, scene: Scene, unit: Str) -> Bounds {
-  bounds_where(@pieces, scene.poses, piece => is_within(piece.instance.address, read_address(unit)))
+  bounds_where(@parts, scene.poses, part => is_within(part.instance.address, read_address(unit)))
 }
 
 fn Bench.names(self, scene: Scene, is_wanted: fn(Pose) -> Bool) -> List<Text> {
   var names = List<Text>()
-  for at, piece in @pieces {
-    if is_wanted(scene.poses[at]) { names.push(@machine.place(piece.instance.address).name()) }
+  for at, part in @parts {
+    if is_wanted(scene.poses[at]) { names.push(@machine.place(part.instance.address).name()) }
   }
 
   names
@@ -42,10 +42,10 @@ fn Bench.names(self, scene: Scene, is_wanted: fn(Pose) -> Bool) -> List<Text> {
 
 test "as many of each part are drawn as are counted" {
   machine = Machine(each(Sample.all).design())
-  pieces = pieces_of(machine)
+  parts = drawn_parts_of(machine)
   for id, item in machine.design.items {
     if item.role != :assembly {
-      expect pieces.count(piece => piece.item == id) == machine.total(id)
+      expect parts.count(part => part.item == id) == machine.total(id)
     }
   }
 }
@@ -71,9 +71,9 @@ test "a subassembly that the job doesn't open is drawn whole" {
   bench = pump_bench("base/foot/pad", [0, 2, 0])
   scene = bench.exploded()
   var offsets = Map<Text, List<Vector>>()
-  for at, piece in bench.pieces {
+  for at, part in bench.parts {
     copy_of =
-      "{write_address(parent_of(piece.instance.address))} {piece.instance.copies.get(1) else 0}"
+      "{write_address(parent_of(part.instance.address))} {part.instance.copies.get(1) else 0}"
     offsets.get_or_insert(copy_of, []).push_unique(scene.poses[at].offset)
   }
 
@@ -83,7 +83,7 @@ test "a subassembly that the job doesn't open is drawn whole" {
 test "a step moves as many pieces as it says" {
   bench = pump_bench("base/foot/pad", [0, 2, 0], each(Scope.all))
   for step in bench.job.steps.filter(step => not step.place.is_assembly()) {
-    expect bench.pieces.count(piece => piece.is_in_any(step.pieces)) == step.pieces.size
+    expect bench.parts.count(part => part.is_in_any(step.pieces)) == step.pieces.size
   }
 }
 
@@ -122,9 +122,9 @@ test "neither of the hub's loose sprockets is pulled through the other" {
   bench = bench_of(Sample.hub.design(), "cassette/sprocket", [0, each(0, 1)])
   last = bench.at(bench.job.steps.size - 1)
   var moves = List<(F64, F64)>()
-  for at, piece in bench.pieces {
-    start = piece.frame.origin.x
-    if piece.item == "sprocket" { moves.push((start, start + last.poses[at].offset.x)) }
+  for at, part in bench.parts {
+    start = part.frame.origin.x
+    if part.item == "sprocket" { moves.push((start, start + last.poses[at].offset.x)) }
   }
 
   expect (moves[0].0 < moves[1].0) == (moves[0].1 < moves[1].1)
@@ -151,7 +151,7 @@ test "one copy comes off with just the copies that are in its path" {
   scene = bench.at(1)
   heading = scene.poses[wanted].offset.unit()
   for other in 0..3 {
-    toward = bench.pieces[other].frame.origin.minus(bench.pieces[wanted].frame.origin).unit()
+    toward = bench.parts[other].frame.origin.minus(bench.parts[wanted].frame.origin).unit()
     is_moved = scene.poses[other].offset != Vector {}
     expect is_moved == (other == wanted or toward.dot(heading) > 0.999)
   }
@@ -174,7 +174,7 @@ test "a stage that nothing holds moves off whole with those over it, and the one
 fn repair(sample: Sample, wanted: [Str]) -> Bench {
   machine = Machine(sample.design())
   choice = Choice { instance: piece_at(wanted[0]) }
-  Bench { pieces: pieces_of(machine), job: job_on(machine, wanted), machine, choice }
+  Bench { parts: drawn_parts_of(machine), job: job_on(machine, wanted), machine, choice }
 }
 
 fn repairs() -> List<Bench> {
@@ -191,7 +191,7 @@ test "each step of a walk shows its own pieces, and the last shows the machine w
   bench = repairs()[each(0..5)]
   for at, step in bench.job.steps + bench.job.steps.reversed() {
     for index, pose in bench.at(at).poses {
-      is_moved = bench.pieces[index].is_in_any(step.pieces)
+      is_moved = bench.parts[index].is_in_any(step.pieces)
       expect if is_moved { pose.is_shown and pose.tone != :plain } else { pose.tone != :current }
     }
   }
@@ -223,8 +223,8 @@ test "every listed part is marked and its subassemblies opened, while another pa
 
 fn Bench.is_spread(self, scene: Scene, unit: Instance) -> Bool {
   var offsets = List<Vector>()
-  for at, piece in @pieces {
-    if piece.instance.is_within(unit) { offsets.push_unique(scene.poses[at].offset) }
+  for at, part in @parts {
+    if part.instance.is_within(unit) { offsets.push_unique(scene.poses[at].offset) }
   }
 
   offsets.size > 1
@@ -242,7 +242,7 @@ test "the open stages of a stack don't run into their neighbors" {
   first = bench_of(design, "stage/disc", [0, 0])
   bench = Bench { ..first, job: job_on(first.machine, ["stage 1/disc", "stage 3/disc"]) }
   scene = bench.exploded()
-  boxes = List.filled_by(6, at => bench.pieces[at].bounds.moved(scene.poses[at].offset))
+  boxes = List.filled_by(6, at => bench.parts[at].bounds.moved(scene.poses[at].offset))
   for box in boxes {
     expect boxes.count(other => other.low.x < box.high.x and box.low.x < other.high.x) == 1
   }

@@ -3,7 +3,7 @@ import ../geometry/space { Bounds, vector }
 import ../rules/address { Address, is_inside, is_within, parent_of }
 import ../rules/machine { Machine }
 import ../rules/places { Place }
-import ./pieces { all_copies, item_bounds, seen_from, slot_bounds }
+import ./drawn_parts { all_copies, item_bounds, seen_from, slot_bounds }
 
 // Distances along a slot's rail. Each copy goes `apart` further along than the one before it.
 pub data Slide { along: F64 = 0.0, outward: F64 = 0.0, apart: F64 = 0.0 }

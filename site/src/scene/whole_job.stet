@@ -5,8 +5,8 @@ import ../rules/job { Job }
 import ../rules/machine { Machine }
 import ./callouts { spacing }
 import ./camera { Camera, Orbit }
+import ./drawn_parts { DrawnPart }
 import ./picture { Look }
-import ./pieces { Piece }
 import ./scene { Pose, Scene, Tone, Viewpoint, lump_of, offsets_to_show }
 
 // A picture's size in pixels, and the room that's kept clear at each side, and above and below.
@@ -14,25 +14,25 @@ pub data Viewport { width: F64, height: F64, side: F64, end: F64 }
 
 pub fn whole_job(
   machine: Machine,
-  pieces: [Piece],
+  parts: [DrawnPart],
   job: Job,
   spread: F64,
   room: Viewport,
 ) -> Scene {
   offsets = offsets_to_show(
     machine,
-    pieces,
+    parts,
     job.replaced,
     spread,
     bared: job.steps.map(step => step.place.address),
   )
   removed = Set.of(job.steps.flat_map(step => step.pieces))
   var poses = List<Pose>(), boxes = List<Bounds>()
-  for at, piece in pieces {
-    is_faded = not removed.has(lump_of(piece.instance, removed))
-    tone = if piece.is_in_any(job.replaced) { Tone.replaced } else { :plain }
+  for at, part in parts {
+    is_faded = not removed.has(lump_of(part.instance, removed))
+    tone = if part.is_in_any(job.replaced) { Tone.replaced } else { :plain }
     poses.push(Pose { offset: offsets[at], tone, is_faded })
-    if not is_faded { boxes.push(piece.bounds.moved(offsets[at])) }
+    if not is_faded { boxes.push(part.bounds.moved(offsets[at])) }
   }
 
   center = Bounds.of_all(boxes).center()
@@ -52,29 +52,29 @@ pub fn whole_job(
     )
 
   // A job on one small part still shows some of what it's on.
-  context = Bounds.of_all(pieces.map(piece => piece.bounds)).span().length() / 4
+  context = Bounds.of_all(parts.map(part => part.bounds)).span().length() / 4
   radius = max(fits.max_by(fit => fit) else 0.0, context)
   Scene { poses, center, radius, viewpoint: :side }
 }
 
-// What a balloon points at: a piece, by its position, and the box round its widest shape.
-pub data Anchor { piece: Int, bounds: Bounds }
+// What a balloon points at: a part, by its position, and the box round its widest shape.
+pub data Anchor { part: Int, bounds: Bounds }
 
-// Returns an anchor for each step, or none for an empty subassembly. It's on a prominent piece, and
+// Returns an anchor for each step, or none for an empty subassembly. It's on a prominent part, and
 // if possible, not one that a later step takes out.
-pub fn step_anchors(machine: Machine, pieces: [Piece], job: Job) -> List<Anchor?> {
+pub fn step_anchors(machine: Machine, parts: [DrawnPart], job: Job) -> List<Anchor?> {
   removed = Set.of(job.steps.flat_map(step => step.pieces))
   job.steps.map(step => {
-    own = List.filled_by(pieces.size, at => at).filter(at => pieces[at].is_in_any(step.pieces))
+    own = List.filled_by(parts.size, at => at).filter(at => parts[at].is_in_any(step.pieces))
     best = try own.max_by(at => {
-      (piece, lump) = (pieces[at], lump_of(pieces[at].instance, removed))
-      prominence = piece.bounds.high.y + piece.bounds.high.z
+      (part, lump) = (parts[at], lump_of(parts[at].instance, removed))
+      prominence = part.bounds.high.y + part.bounds.high.z
       (step.pieces.has(lump), job.replaced.has(lump), prominence.to_int_clamped())
     })
 
-    shapes = machine.place(pieces[best].instance.address).item.shapes
+    shapes = machine.place(parts[best].instance.address).item.shapes
     widest = shapes.map(shape => bounds_of([shape])).max_by(box => box.high.y.to_int_clamped())
-    Anchor { piece: best, bounds: widest?.carried_by(pieces[best].frame) else pieces[best].bounds }
+    Anchor { part: best, bounds: widest?.carried_by(parts[best].frame) else parts[best].bounds }
   })
 }
 
@@ -100,16 +100,16 @@ data Cell { middle: Spot, covers: Bool }
 // Each balloon takes the best cell that's left of a grid, so no two overlap. One is only left out
 // if its part has been turned or zoomed out of the picture.
 pub fn job_balloons(
-  pieces: [Piece],
+  parts: [DrawnPart],
   looks: [Look],
   anchors: [Anchor?],
   camera: Camera,
   room: Viewport,
 ) -> List<Balloon> {
   outlines = List
-    .filled_by(pieces.size, at => at)
+    .filled_by(parts.size, at => at)
     .filter(at => looks[at].is_solid())
-    .map(at => outline(pieces[at].bounds.moved(looks[at].offset), camera))
+    .map(at => outline(parts[at].bounds.moved(looks[at].offset), camera))
 
   // The balloons only shrink if there are too many for the picture.
   var pitch = spacing
@@ -117,7 +117,7 @@ pub fn job_balloons(
 
   var cells = grid(room, pitch, outlines), balloons = List<Balloon>()
   for step, anchor in anchors {
-    tips = anchor.map(on => tips_of(on.bounds.moved(looks[on.piece].offset), camera)) else []
+    tips = anchor.map(on => tips_of(on.bounds.moved(looks[on.part].offset), camera)) else []
     if anchor is not none and tips.is_empty() { continue }
     choices = best_cells(cells, tips).map(cell => Balloon {
       step,

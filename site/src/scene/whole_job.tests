@@ -4,25 +4,25 @@ import ../rules/fixtures { job_at }
 import ../rules/instance { Scope }
 import ../rules/job { plan_job }
 import ../samples/samples { Sample }
+import ./drawn_parts { drawn_parts_of }
 import ./picture { picture_of }
-import ./pieces { pieces_of }
 
 const desktop = Viewport { width: 740, height: 800, side: 56, end: 100 }
 const phone = Viewport { width: 360, height: 414, side: 56, end: 100 }
 
-data Shot { pieces: List<Piece>, looks: List<Look>, camera: Camera, balloons: List<Balloon> }
+data Shot { parts: List<DrawnPart>, looks: List<Look>, camera: Camera, balloons: List<Balloon> }
 
 fn shoot(machine: Machine, job: Job, room: Viewport) -> Shot {
-  pieces = pieces_of(machine)
-  picture = picture_of(pieces, whole_job(machine, pieces, job, 1.0, room))
+  parts = drawn_parts_of(machine)
+  picture = picture_of(parts, whole_job(machine, parts, job, 1.0, room))
   camera =
     Orbit {}.swung(picture.swing).camera(picture.center, picture.radius, room.width, room.height)
-  balloons = job_balloons(pieces, picture.looks, step_anchors(machine, pieces, job), camera, room)
-  Shot { pieces, looks: picture.looks, camera, balloons }
+  balloons = job_balloons(parts, picture.looks, step_anchors(machine, parts, job), camera, room)
+  Shot { parts, looks: picture.looks, camera, balloons }
 }
 
 fn Shot.outline_of(self, at: Int) -> Bounds {
-  outline(@pieces[at].bounds.moved(@looks[at].offset), @camera)
+  outline(@parts[at].bounds.moved(@looks[at].offset), @camera)
 }
 
 fn Bounds.has(self, x: F64, y: F64) -> Bool {
@@ -36,8 +36,8 @@ fn check_picture(machine: Machine, job: Job, room: Viewport) {
     high: vector(room.width - room.side, room.height - room.end, 0),
   }
 
-  for at, piece in shot.pieces {
-    comes_off = job.steps.any(step => piece.is_in_any(step.pieces))
+  for at, part in shot.parts {
+    comes_off = job.steps.any(step => part.is_in_any(step.pieces))
     expect shot.looks[at].is_solid() == comes_off and not shot.looks[at].is_gone()
     box = shot.outline_of(at)
     if comes_off {
@@ -50,8 +50,8 @@ fn check_picture(machine: Machine, job: Job, room: Viewport) {
     (x, y) = (balloon.middle.x, balloon.middle.y)
     expect clear.has(x - 12, y - 12) and clear.has(x + 12, y + 12)
     expect shot.balloons.count(other => other.middle.distance_to(balloon.middle) < 26.0) == 1
-    expect List.filled_by(shot.pieces.size, at => at).any(at => {
-      shot.pieces[at].is_in_any(job.steps[balloon.step].pieces)
+    expect List.filled_by(shot.parts.size, at => at).any(at => {
+      shot.parts[at].is_in_any(job.steps[balloon.step].pieces)
         and shot.outline_of(at).has(balloon.tip.x, balloon.tip.y)
     })
   }
@@ -68,7 +68,7 @@ test "any part's job is all in view, with the rest faded and a clear balloon on 
 
 test "so is a job on every part of a machine" {
   machine = Machine(each(Sample.all).design())
-  job = plan_job(machine, pieces_of(machine).map(piece => piece.instance))
+  job = plan_job(machine, drawn_parts_of(machine).map(part => part.instance))
   check_picture(machine, job, each(desktop, phone))
 }
 
@@ -76,8 +76,8 @@ test "the rotor's balloon is on its shaft, and the shaft key is lifted clear of 
   machine = Machine(Sample.pump.design())
   job = job_at(machine, read_address("motor/rotor/front-bearing"))
   shot = shoot(machine, job, desktop)
-  anchors = step_anchors(machine, shot.pieces, job).filter_map(anchor => anchor?.piece)
-  expect [4, 5, 13].map(step => shot.pieces[anchors[step]].item) == ["impeller", "key", "shaft"]
+  anchors = step_anchors(machine, shot.parts, job).filter_map(anchor => anchor?.part)
+  expect [4, 5, 13].map(step => shot.parts[anchors[step]].item) == ["impeller", "key", "shaft"]
   tip = shot.balloons[5].tip
   expect not shot.outline_of(anchors[4]).has(tip.x, tip.y)
 }

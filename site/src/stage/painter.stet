@@ -4,8 +4,8 @@ import ../geometry/mesh { Mesh, Vertex }
 import ../geometry/space { Frame, Vector }
 import ../rules/address { Id }
 import ../scene/camera { Camera }
+import ../scene/drawn_parts { DrawnPart }
 import ../scene/picture { Look }
-import ../scene/pieces { Piece }
 
 const vertex_shader: Str = embed "part.vert"
 const fragment_shader: Str = embed "part.frag"
@@ -55,7 +55,7 @@ pub fn Painter.new(gl: WebGL2RenderingContext) -> Painter {
   // Faces are pushed back a little, so that their own creases show.
   gl.polygon_offset(1, 1)
   names: List<Text> = [
-    "piece", "eye", "lens", "eye_distance", "color", "shine", "cut_side", "is_section",
+    "part", "eye", "lens", "eye_distance", "color", "shine", "cut_side", "is_section",
   ]
   Painter { gl, uniforms: Map.of(names, name => (name, gl.get_uniform_location(program, name))) }
 }
@@ -67,8 +67,8 @@ pub fn Painter.load(edit self, meshes: Map<Id, Mesh>) {
     var numbers = List<F32>()
     for vertex in mesh.corners
         + mesh.creases.map(position => Vertex { position, normal: Vector {} }) {
-      for part in [vertex.position, vertex.normal] {
-        numbers.extend([F32(part.x), F32(part.y), F32(part.z)])
+      for triple in [vertex.position, vertex.normal] {
+        numbers.extend([F32(triple.x), F32(triple.y), F32(triple.z)])
       }
     }
 
@@ -80,31 +80,31 @@ pub fn Painter.load(edit self, meshes: Map<Id, Mesh>) {
   }
 }
 
-pub fn Painter.paint(self, pieces: [Piece], looks: [Look], camera: Camera) {
+pub fn Painter.paint(self, parts: [DrawnPart], looks: [Look], camera: Camera) {
   @begin(camera)
 
   for at, look in looks {
-    if look.opacity >= 0.99 and look.glow <= 0.02 { @draw(pieces[at], look, camera.cut_side) }
+    if look.opacity >= 0.99 and look.glow <= 0.02 { @draw(parts[at], look, camera.cut_side) }
   }
 
-  // A highlighted piece is drawn faintly over everything, and then solidly where it's in sight.
+  // A highlighted part is drawn faintly over everything, and then solidly where it's in sight.
   @gl.disable(@gl.depth_test)
   for at, look in looks {
     if look.glow > 0.02 {
-      @draw(pieces[at], Look { ..look, opacity: look.glow * 0.22 }, 0)
+      @draw(parts[at], Look { ..look, opacity: look.glow * 0.22 }, 0)
     }
   }
 
   @gl.enable(@gl.depth_test)
   for at, look in looks {
     if look.opacity >= 0.99 and look.glow > 0.02 {
-      @draw(pieces[at], look, look.cut(camera.cut_side))
+      @draw(parts[at], look, look.cut(camera.cut_side))
     }
   }
 
   // What's fading has to be blended over what's solid.
   for at, look in looks {
-    if 0.02 < look.opacity < 0.99 { @draw(pieces[at], look, look.cut(camera.cut_side)) }
+    if 0.02 < look.opacity < 0.99 { @draw(parts[at], look, look.cut(camera.cut_side)) }
   }
 }
 
@@ -117,20 +117,20 @@ fn Painter.begin(self, camera: Camera) {
   @gl.uniform1f(@uniforms["eye_distance"], camera.distance)
 }
 
-fn Painter.draw(self, piece: Piece, look: Look, cut_side: F64) {
-  model = @models.get(piece.item) else return
+fn Painter.draw(self, part: DrawnPart, look: Look, cut_side: F64) {
+  model = @models.get(part.item) else return
   @gl.bind_buffer(@gl.array_buffer, model.buffer)
   for attribute in 0..2 {
     @gl.vertex_attrib_pointer(attribute, 3, @gl.float, false, 24, attribute * 12)
   }
 
-  @set_frame("piece", piece.frame.moved(look.offset))
+  @set_frame("part", part.frame.moved(look.offset))
   @gl.uniform4f(@uniforms["color"], look.color.x, look.color.y, look.color.z, look.opacity)
-  @gl.uniform1f(@uniforms["shine"], piece.material.shine)
+  @gl.uniform1f(@uniforms["shine"], part.material.shine)
   @gl.uniform1f(@uniforms["cut_side"], cut_side)
   @gl.draw_arrays(@gl.triangles, 0, model.corners)
   @draw_creases(model)
-  bounds = piece.bounds.moved(look.offset)
+  bounds = part.bounds.moved(look.offset)
   if cut_side != 0.0 and bounds.low.z < 0.0 < bounds.high.z { @draw_section(model) }
 }
 
@@ -141,8 +141,8 @@ fn Painter.draw_creases(self, model: Model) {
   @gl.enable(@gl.polygon_offset_fill)
 }
 
-// Fills in the face where a piece was cut. That's wherever more of its back faces are left than its
-// front faces, so the stencil counts those, and then masks a flattened copy of the piece.
+// Fills in the face where a part was cut. That's wherever more of its back faces are left than its
+// front faces, so the stencil counts those, and then masks a flattened copy of the part.
 fn Painter.draw_section(self, model: Model) {
   gl = @gl
   gl.enable(gl.stencil_test)

@@ -17,9 +17,9 @@ pub view Stage() {
     <Drawing/>
     if viewer.has_graphics {
       if framing.shows_whole_job {
-        <JobBalloons balloons={viewer.all_balloons} room={viewer.room}/>
+        <JobBalloons balloons={viewer.whole_job_balloons} room={viewer.room}/>
       } else if walk.stop is none and framing.spread > 30 {
-        <Balloons/>
+        <OverviewCallouts/>
         <TwinTags/>
       }
       <Legend/>
@@ -79,9 +79,9 @@ view Drawing() {
   }
 }
 
-view Balloons() {
+view OverviewCallouts() {
   <div class="balloons" aria-hidden="true">
-    for callout in viewer.balloons {
+    for callout in viewer.overview_callouts {
       <div
         class="leader"
         class.replaces={repair.is_replaced_at(callout.step)}

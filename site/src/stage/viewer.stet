@@ -5,11 +5,11 @@ import ../geometry/solids { mesh_of }
 import ../geometry/space { Vector }
 import ../rules/instance { Instance }
 import ../samples/samples { Sample }
-import ../scene/callouts { callouts, marked_pieces, tags }
+import ../scene/callouts { callouts, marked_parts, tags }
+import ../scene/drawn_parts { drawn_parts_of }
 import ../scene/picking { first_hit }
 import ../scene/camera { Camera, Orbit }
 import ../scene/picture { Look, Picture, picture_of }
-import ../scene/pieces { pieces_of }
 import ../scene/scene { Tone, at_stop, overview }
 import ../scene/whole_job { Viewport, job_balloons, step_anchors, whole_job }
 import ../state/framing
@@ -26,7 +26,7 @@ var size = (800.0, 600.0)
 var painter: Painter? = none
 var screen: HTMLCanvasElement? = none
 
-pub live pieces = pieces_of(workshop.machine)
+pub live parts = drawn_parts_of(workshop.machine)
 
 // The shapes are a value of their own, so that most edits don't rebuild the meshes.
 live shapes = Map.of(workshop.machine.places, place => (place.slot.item, place.item.shapes))
@@ -43,28 +43,27 @@ pub live room = Viewport {
 live spread = F64(framing.spread) / 100
 
 live scene = match walk.stop {
-  some(stop) => at_stop(workshop.machine, @pieces, repair.job, stop)
-  none if framing.shows_whole_job =>
-    whole_job(workshop.machine, @pieces, repair.job, @spread, @room)
-  none => overview(workshop.machine, @pieces, workshop.choice, repair.job, @spread)
+  some(stop) => at_stop(workshop.machine, @parts, repair.job, stop)
+  none if framing.shows_whole_job => whole_job(workshop.machine, @parts, repair.job, @spread, @room)
+  none => overview(workshop.machine, @parts, workshop.choice, repair.job, @spread)
 }
 
-live goal = picture_of(@pieces, @scene)
+live goal = picture_of(@parts, @scene)
 
 var glided = Picture { looks: [], center: Vector {}, radius: 0.0 }
 var glided_sample: Sample? = none
 
-// `glided` is a frame behind a change of machine, and its looks have to match the pieces.
-pub live picture = if @glided.looks.size == @pieces.size { @glided } else { @goal }
+// `glided` is a frame behind a change of machine, and its looks have to match the parts.
+pub live picture = if @glided.looks.size == @parts.size { @glided } else { @goal }
 
 pub live camera =
   @orbit.swung(@picture.swing).camera(@picture.center, @picture.radius, @size.0, @size.1)
 
-live marked = repair.steps.map(step => marked_pieces(@pieces, repair.job, step))
-pub live balloons = callouts(@pieces, @picture.looks, @marked, @camera)
-pub live anchors = step_anchors(workshop.machine, @pieces, repair.job)
-pub live all_balloons = job_balloons(@pieces, @picture.looks, @anchors, @camera, @room)
-pub live twin_tags = tags(@pieces, @picture.looks, workshop.other_uses, @camera)
+live marked = repair.steps.map(step => marked_parts(@parts, repair.job, step))
+pub live overview_callouts = callouts(@parts, @picture.looks, @marked, @camera)
+pub live anchors = step_anchors(workshop.machine, @parts, repair.job)
+pub live whole_job_balloons = job_balloons(@parts, @picture.looks, @anchors, @camera, @room)
+pub live twin_tags = tags(@parts, @picture.looks, workshop.other_uses, @camera)
 
 pub fn shows(tone: Tone) -> Bool { @scene.poses.any(pose => pose.tone == tone) }
 
@@ -81,7 +80,7 @@ pub fn show_whole_job() {
 
 pub fn part_at(x: F64, y: F64) -> Instance? {
   if not @has_graphics { return none }
-  first_hit(@pieces, @picture.looks, @meshes, @camera.ray_through(x, y), @camera.cut_side)
+  first_hit(@parts, @picture.looks, @meshes, @camera.ray_through(x, y), @camera.cut_side)
 }
 
 task glide {
@@ -91,7 +90,7 @@ task glide {
   if @glided_sample != workshop.sample {
     @glided_sample = workshop.sample
     @glided =
-      picture_of(@pieces, overview(workshop.machine, @pieces, workshop.choice, repair.job, 0.0))
+      picture_of(@parts, overview(workshop.machine, @parts, workshop.choice, repair.job, 0.0))
   }
 
   if @has_graphics and not Window.matches_media("(prefers-reduced-motion: reduce)") {
@@ -123,7 +122,7 @@ task repaint {
 }
 
 fn paint() {
-  if @painter is some(painter) { painter.paint(@pieces, @picture.looks, @camera) }
+  if @painter is some(painter) { painter.paint(@parts, @picture.looks, @camera) }
 }
 
 // This borrows the screen's canvas, which has the meshes, and leaves it as it was.
@@ -136,7 +135,7 @@ pub fn paint_on_paper(paper: HTMLCanvasElement, looks: [Look], seen_by: Camera) 
     sheet.height = seen_by.height * 3
   }
 
-  if @painter is some(painter) { painter.paint(@pieces, looks, seen_by) }
+  if @painter is some(painter) { painter.paint(@parts, looks, seen_by) }
   pen.draw_image(canvas, 0, 0)
   canvas.width = width
   canvas.height = height

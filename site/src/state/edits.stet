@@ -7,7 +7,7 @@ import ../rules/machine { Machine }
 import ../rules/shape { Offset }
 import ../rules/wording { deletion_warning }
 import ../samples/samples { Sample }
-import ../scene/pieces { item_bounds }
+import ../scene/drawn_parts { item_bounds }
 import ./framing
 import ./library
 import ./walk

@@ -11,8 +11,9 @@ import ../rules/shape { Material }
 // The two ways that a slot's copy can slide: along its assembly's axis, and away from that axis.
 pub data Rail { along: Vector, outward: Vector }
 
-// A part that's drawn. It has a rail for each id in its address.
-pub data Piece {
+// One copy of a part, as it's drawn. A subassembly has none of its own, and is drawn as its parts.
+// There's a rail for each id in the address.
+pub data DrawnPart {
   instance: Instance,
   item: Id,
   material: Material,
@@ -21,20 +22,25 @@ pub data Piece {
   rails: List<Rail>,
 }
 
-pub fn Piece.is_in_any(self, units: [Instance]) -> Bool {
+pub fn DrawnPart.is_in_any(self, units: [Instance]) -> Bool {
   units.any(unit => @instance.is_within(unit))
 }
 
-pub fn pieces_of(machine: Machine) -> List<Piece> {
-  pieces_in(machine, Instance.first_at([]), Frame {}, [])
+pub fn drawn_parts_of(machine: Machine) -> List<DrawnPart> {
+  drawn_parts_in(machine, Instance.first_at([]), Frame {}, [])
 }
 
-fn pieces_in(machine: Machine, instance: Instance, frame: Frame, rails: [Rail]) -> List<Piece> {
+fn drawn_parts_in(
+  machine: Machine,
+  instance: Instance,
+  frame: Frame,
+  rails: [Rail],
+) -> List<DrawnPart> {
   place = machine.place(instance.address)
   if not place.is_assembly() {
     bounds = bounds_of(place.item.shapes).carried_by(frame)
     return [
-      Piece {
+      DrawnPart {
         instance,
         item: place.slot.item,
         material: place.item.material,
@@ -45,18 +51,18 @@ fn pieces_in(machine: Machine, instance: Instance, frame: Frame, rails: [Rail]) 
     ]
   }
 
-  var pieces = List<Piece>()
+  var parts = List<DrawnPart>()
   for slot in place.item.slots {
     for number in 0..slot.quantity {
       inner = instance.member(slot.id, number)
       rail = Rail { along: frame.x, outward: frame.direction(outward_at(slot, number)) }
-      pieces.append(
-        pieces_in(machine, inner, frame.carry(seat_frame(slot, number)), rails + [rail])
+      parts.append(
+        drawn_parts_in(machine, inner, frame.carry(seat_frame(slot, number)), rails + [rail])
       )
     }
   }
 
-  pieces
+  parts
 }
 
 fn outward_at(slot: Slot, number: Int) -> Vector {

@@ -2,10 +2,10 @@ import ../rules/address { read_address }
 import ../samples/samples { Sample }
 
 fn origins(address: Str) -> List<List<Int>> {
-  pieces = pieces_of(Machine(Sample.pump.design()))
-  points = pieces
-    .filter(piece => piece.instance.address == read_address(address))
-    .map(piece => piece.frame.origin)
+  parts = drawn_parts_of(Machine(Sample.pump.design()))
+  points = parts
+    .filter(part => part.instance.address == read_address(address))
+    .map(part => part.frame.origin)
   points.map(point => [point.x, point.y, point.z].map(length => length.round().to_int_clamped()))
 }
 
