@@ -3,7 +3,6 @@ import widgets/combobox { Option }
 import ../rules/address { Address, is_inside, overlap, parent_of, read_address, write_address }
 import ../rules/design { Bond, Tie }
 import ../rules/places { Place }
-import ../rules/wording { caution }
 import ../state/edits { change_slot }
 import ../state/workshop
 import ./picker { Picker }
@@ -52,6 +51,18 @@ pub view TieFields(place: Place) {
     </small>
     <Holders address={place.address}/>
   </section>
+}
+
+// Says what a tie to a whole subassembly does to the jobs inside it, and how to avoid that.
+fn caution(bond: Bond, assembly: Str) -> Text {
+  effect = match bond {
+    :fastens | :blocks => "this comes off and {assembly} is lifted out to reach any part inside"
+    :seals => "taking off any part inside breaks this seal"
+    :hides => "every part inside is hidden"
+  }
+
+  "This {bond.name} the whole of {assembly}, so {effect}; if some can be reached without lifting "
+    + "it out, choose just the parts that this {bond.name} instead, listed as “{assembly} › …”."
 }
 
 fn set_ties(bond: Bond, chosen: [Option]) {

@@ -3,14 +3,14 @@ import icons { Icon }
 import ../rules/instance { Choice }
 import ../rules/job { Job, Step }
 import ../rules/refit { Fitting }
-import ../rules/wording {
-  comes_with, entry_in_full, entry_name, entry_whereabouts, fitting_instruction, what_is_new,
-  instruction, purpose, shopping_list, spoiled_names, what_stays_on, whereabouts, which_copies,
-}
+import ../rules/shopping { shopping_list }
 import ../state/listing
 import ../state/repair
 import ../state/walk
 import ../state/workshop
+import ../words/entries { comes_with, entry_in_full, entry_name, entry_whereabouts }
+import ../words/phrases { whereabouts }
+import ../words/steps { fitting_instruction, instruction, purpose, spoiled_names, what_is_new, what_stays_on, which_copies }
 import ./icon_button { IconButton }
 
 pub view JobSheet(job: Job) {

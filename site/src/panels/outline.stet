@@ -5,8 +5,8 @@ import widgets/combobox
 import ../rules/address { read_address, write_address }
 import ../rules/machine { Machine }
 import ../rules/places { Place }
-import ../rules/wording { whereabouts }
 import ../state/workshop
+import ../words/phrases { whereabouts }
 
 // The slash keeps the whole machine's id from being empty.
 fn row_id(place: Place) -> Text { "/{write_address(place.address)}" }

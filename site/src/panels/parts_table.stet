@@ -3,8 +3,8 @@ import fields
 import extra/data_table
 import ../rules/address { read_address, write_address }
 import ../rules/machine { Machine }
-import ../rules/wording { arithmetic }
 import ../state/workshop
+import ../words/totals { arithmetic }
 
 data Row { name: Text, size: Text, kind: Text, total: Int, arithmetic: Text, first_use: Text }
 pub Row is fields.Fields

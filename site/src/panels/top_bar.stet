@@ -1,10 +1,10 @@
 import icons { Icon }
-import ../rules/wording { in_words }
 import ../samples/samples { Sample }
 import ../state/edits
 import ../state/library
 import ../state/printing
 import ../state/workshop
+import ../words/phrases { in_words }
 import ./file_menu { FileMenu, rescue }
 import ./icon_button { IconButton }
 

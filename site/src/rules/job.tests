@@ -1,7 +1,7 @@
+import ../words/steps { instruction }
 import ./address { read_address, write_address }
 import ./fixtures { engine, job_at, job_on }
 import ./instance { Scope }
-import ./wording { instruction }
 
 fn job_for(target: Str, scope: Scope) -> Job {
   job_at(Machine(engine()), read_address(target), scope)

@@ -1,5 +1,8 @@
 // Compares generated machines with a slow model, which lays out every physical piece and counts
 // them. It's written from README.md, and shares nothing with the planner or its claims.
+import ../words/deletion { deletion_warning }
+import ../words/steps { instruction, purpose, which_copies }
+import ../words/totals { arithmetic }
 import ./address { read_address }
 import ./design { Bond, Design, Exit, Item, Seat, Tie }
 import ./drafting { assembly, slot }
@@ -10,7 +13,7 @@ import ./job { Job, plan_job }
 import ./machine { Machine }
 import ./places { Place }
 import ./refit { put_back }
-import ./wording { arithmetic, deletion_warning, instruction, purpose, shopping_list, which_copies }
+import ./shopping { shopping_list }
 
 // An assembly only holds the kinds that come after it.
 type Kind = machine | outer | inner | bolt | ring

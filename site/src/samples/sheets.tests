@@ -2,7 +2,7 @@ import ../rules/address { read_address }
 import ../rules/fixtures { job_at }
 import ../rules/job { Job, Step }
 import ../rules/machine { Machine }
-import ../rules/wording { shopping_list }
+import ../rules/shopping { shopping_list }
 
 pub data Sheet { steps: Text, tools: Text, buy: Text }
 

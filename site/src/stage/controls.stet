@@ -3,10 +3,10 @@ import icons { Icon }
 import ../panels/icon_button { IconButton }
 import ../panels/job_sheet { FittingNotes, StepNotes }
 import ../rules/stop { Stop }
-import ../rules/wording { fitting_instruction, instruction }
 import ../state/framing
 import ../state/repair
 import ../state/walk
+import ../words/steps { fitting_instruction, instruction }
 import ./viewer
 
 pub view ViewButtons() {

@@ -5,9 +5,9 @@ import ../rules/design { Design, Item, Name, Seat, Slot }
 import ../rules/editing { Addition, with_item, with_member, with_slot, without }
 import ../rules/machine { Machine }
 import ../rules/shape { Offset }
-import ../rules/wording { deletion_warning }
 import ../samples/samples { Sample }
 import ../scene/drawn_parts { item_bounds }
+import ../words/deletion { deletion_warning }
 import ./framing
 import ./library
 import ./walk

@@ -2,7 +2,7 @@
 import widgets/toasts
 import ../rules/instance { Choice, Instance }
 import ../rules/job_list { JobList }
-import ../rules/wording { dropped_entries, left_the_job }
+import ../words/entries { dropped_entries, left_the_job }
 import ./address_bar
 import ./library
 import ./walk
