@@ -10,7 +10,9 @@ import ../state/walk
 import ../state/workshop
 import ../words/entries { comes_with, entry_in_full, entry_name, entry_whereabouts }
 import ../words/phrases { whereabouts }
-import ../words/steps { fitting_instruction, instruction, purpose, spoiled_names, what_is_new, what_stays_on, which_copies }
+import ../words/steps {
+  fitting_instruction, instruction, purpose, removal_warnings, what_is_new, which_copies,
+}
 import ./icon_button { IconButton }
 
 pub view JobSheet(job: Job) {
@@ -187,15 +189,10 @@ view StepRow(at: Int, step: Step, children: view()) {
 pub view StepNotes(at: Int, step: Step) {
   <Notes step={step}>
     {purpose(workshop.machine, repair.job, at)}
-    if step.place.item.is_single_use {
-      what = if step.pieces.size > 1 and not step.leftovers.is_empty() { "them" } else { "it" }
-      <span class="warning">" Don't reuse {what}."</span>
-    }
-    for index, seal in spoiled_names(workshop.machine, step) key index {
-      <span class="warning">" Spoils {seal}."</span>
-    }
-    if what_stays_on(workshop.machine, repair.job, step) is some(words) {
-      <span class="warning">" {words}"</span>
+    if repair.fitting_of(at) is some(fitting) {
+      for index, words in removal_warnings(workshop.machine, fitting) key index {
+        <span class="warning">" {words}"</span>
+      }
     }
   </Notes>
 }

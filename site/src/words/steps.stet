@@ -6,16 +6,16 @@ import ../rules/machine { Machine }
 import ../rules/refit { Fitting }
 import ./phrases { counted, in_words }
 
-// A job on one copy counts those that are stacked over it apart. Any other just counts them all,
-// and so does a step that takes spoiled copies.
-fn covers(job: Job, step: Step) -> Int {
+// How many of a step's copies are counted apart, as only being stacked over the one to replace.
+// That's none in a job on several copies, and in a step that takes off leftovers.
+fn count_stacked_over(job: Job, step: Step) -> Int {
   if not step.leftovers.is_empty() { return 0 }
   [only] = job.replaced else return 0
   if is_within(only.address, step.place.address) { step.pieces.size - 1 } else { 0 }
 }
 
 pub fn instruction(job: Job, step: Step) -> Text {
-  over = covers(job, step)
+  over = count_stacked_over(job, step)
   what = counted(step.pieces.size - over, step.place.name())
   opened = job.opened_at(step).size
   words = match step.place.item.role {
@@ -84,7 +84,7 @@ fn what_it_holds(machine: Machine, step: Step, later: [Step]) -> Text? {
 fn what_is_replaced(machine: Machine, job: Job, step: Step) -> Text? {
   replaced = job.replaced_at(step)
   if replaced.is_empty() { return none }
-  if replaced.size + covers(job, step) < step.pieces.size {
+  if replaced.size + count_stacked_over(job, step) < step.pieces.size {
     return "Replace just {try some_copies(machine, replaced)}."
   }
 
@@ -111,7 +111,7 @@ fn why_lifted_out(machine: Machine, job: Job, step: Step) -> Text? {
     words.add("It's in a stack, so it can't be opened where it is. ")
   }
 
-  over = covers(job, step)
+  over = count_stacked_over(job, step)
   if over > 0 {
     words.add("Keep the {over} over it whole. ")
   } else if opened.size < step.pieces.size and some_copies(machine, opened) is some(names) {
@@ -121,17 +121,25 @@ fn why_lifted_out(machine: Machine, job: Job, step: Step) -> Text? {
   words + "Carry on with it at the bench."
 }
 
-// The seals that a step spoils, with one name for all the copies in a place.
-pub fn spoiled_names(machine: Machine, step: Step) -> List<Text> {
-  Set.of(step.spoils.map(seal => seal.address)).map(address => machine.place(address).name())
+// The warnings for taking off a fitting's step. The fitting knows which spoiled seals stay on,
+// since those are the ones that it renews.
+pub fn removal_warnings(machine: Machine, fitting: Fitting) -> List<Text> {
+  step = fitting.step
+  var warnings = List<Text>()
+  if step.place.item.is_single_use {
+    them = if step.pieces.size > 1 and not step.leftovers.is_empty() { "them" } else { "it" }
+    warnings.push("Don't reuse {them}.")
+  }
+
+  for address in Set.of(step.spoils.map(seal => seal.address)) {
+    warnings.push("Spoils {machine.place(address).name()}.")
+  }
+
+  if what_stays_on(machine, fitting.seals) is some(words) { warnings.push(words) }
+  warnings
 }
 
-// Warns of the seals that a step spoils and that the job can't take off.
-pub fn what_stays_on(machine: Machine, job: Job, step: Step) -> Text? {
-  left = step.spoils.filter(seal => {
-    not job.steps.any(other => other.place.address == seal.address and other.pieces.has(seal))
-  })
-
+fn what_stays_on(machine: Machine, left: [Instance]) -> Text? {
   if left.is_empty() { return none }
   names = left.group_by(seal => seal.address).map((address, copies) => {
     name = machine.place(address).name()
@@ -143,7 +151,7 @@ pub fn what_stays_on(machine: Machine, job: Job, step: Step) -> Text? {
 }
 
 pub fn fitting_instruction(job: Job, fitting: Fitting) -> Text {
-  over = covers(job, fitting.step)
+  over = count_stacked_over(job, fitting.step)
   words = "Fit {counted(fitting.step.pieces.size - over, fitting.step.place.name())}"
   if over > 0 { "{words}, then the {over} stacked over it" } else { words }
 }

@@ -76,3 +76,18 @@ test "a spoiled seal that has no step goes in as its joint is closed" {
   expect put_back(job).map(fitting => what_is_new(machine, fitting))
     == ["It's new. Fit {seals} with it.", "None of them is new."]
 }
+
+test "a step warns against reusing its part, and of each seal that it spoils or leaves on" {
+  var design = engine()
+  design.items["cover"].is_single_use = true
+  design.items["machine"].slots.push(slot("ring", quantity: 2, seals: "cover"))
+  design.items["machine"].slots.push(slot("stem", fastens: "gasket"))
+  machine = Machine(design)
+  fittings = put_back(job_on(machine, ["cover"]))
+  expect fittings.reversed().map(fitting => removal_warnings(machine, fitting).join(" ")) == [
+    "",
+    "Don't reuse it. Spoils Gasket. Spoils Ring. This job can't take off the old Gasket. "
+      + "Add it to the job too, to see how.",
+    "Don't reuse them.",
+  ]
+}
