@@ -1,5 +1,7 @@
 import browser
+import json
 import test_tabs { BrowserTab, TestColor, css, open_blank_tab, open_tab, role }
+import ./samples/samples { Sample }
 import ./stage/painter { Graphics }
 
 pub data NoGraphics {}
@@ -93,3 +95,6 @@ pub fn download_machine(tab: BrowserTab) -> Text {
   tab.click("More")
   download(tab, "Download this machine")
 }
+
+// The lists for Your own, as JSON, with another name for the machine.
+pub fn own_named(name: Str) -> Text { json.encode(Sample.own.design()).replace("My machine", name) }

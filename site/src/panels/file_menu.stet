@@ -9,8 +9,10 @@ import widgets/toasts
 import ../rules/design { Design }
 import ../rules/machine { Machine }
 import ../state/edits
-import ../state/library { Unreadable }
+import ../state/history
+import ../state/library
 import ../state/listing
+import ../state/rescue
 import ../state/workshop
 
 pub view FileMenu() {
@@ -30,16 +32,12 @@ pub view FileMenu() {
     <menus.MenuItem disabled={not library.is_edited(workshop.sample)} on.click={restore()}>
       "Restore the original"
     </menus.MenuItem>
-    for at, lists in library.set_aside key at {
-      <menus.MenuItem on.click={rescue(lists)}>
-        "Download the unreadable lists for {lists.label}"
+    for at, file in rescue.backed_up key at {
+      <menus.MenuItem on.click={rescue.download_file(file)}>
+        "Download the unreadable lists for {file.label}"
       </menus.MenuItem>
     }
   </menus.Menu>
-}
-
-pub fn rescue(lists: Unreadable) {
-  Files.download(File([lists.contents], "Saved lists for {lists.label}.json"))
 }
 
 fn download() {
@@ -65,7 +63,7 @@ action open_file(file: File) {
   machine = read_machine(await Files.read_text(file) else "") else return
   question = "Replace your own machine with {machine.place([]).name()}?"
   if library.is_edited(:own) and not await dialog.confirm(question, accept: "Replace") { return }
-  _ = library.save(:own, machine)
+  _ = history.save_change(:own, machine)
   listing.clear()
   workshop.open(:own)
 }

@@ -1,11 +1,13 @@
 import icons { Icon }
 import ../samples/samples { Sample }
 import ../state/edits
+import ../state/history
 import ../state/library
 import ../state/printing
+import ../state/rescue
 import ../state/workshop
 import ../words/phrases { in_words }
-import ./file_menu { FileMenu, rescue }
+import ./file_menu { FileMenu }
 import ./icon_button { IconButton }
 
 pub view TopBar() {
@@ -22,13 +24,13 @@ pub view TopBar() {
       <IconButton
         label="Undo"
         icon={icons.undo_2}
-        disabled={not library.can_undo(workshop.sample)}
+        disabled={not history.can_undo(workshop.sample)}
         on.click={edits.undo()}
       />
       <IconButton
         label="Redo"
         icon={icons.redo_2}
-        disabled={not library.can_redo(workshop.sample)}
+        disabled={not history.can_redo(workshop.sample)}
         on.click={edits.redo()}
       />
       <IconButton label="Print" icon={icons.printer} on.click={printing.print()}/>
@@ -39,7 +41,7 @@ pub view TopBar() {
 }
 
 view UnreadableWarning() {
-  live labels = in_words(library.unreadable.map(lists => lists.label))
+  live labels = in_words(library.unreadable.map(file => file.label))
 
   <div class="alert warning" role="alert">
     <p>
@@ -48,9 +50,9 @@ view UnreadableWarning() {
       "Open it unchanged to see the fault. After your next change, the download moves to More."
     </p>
     <div class="row">
-      for at, lists in library.unreadable key at {
-        <button class="small" on.click={rescue(lists)}>
-          <Icon name={icons.download}/>"Download the saved lists for {lists.label}"
+      for at, file in library.unreadable key at {
+        <button class="small" on.click={rescue.download_file(file)}>
+          <Icon name={icons.download}/>"Download the saved lists for {file.label}"
         </button>
       }
     </div>

@@ -9,7 +9,7 @@ import ../samples/samples { Sample }
 import ../scene/drawn_parts { item_bounds }
 import ../words/deletion { deletion_warning }
 import ./framing
-import ./library
+import ./history
 import ./walk
 import ./workshop
 
@@ -17,13 +17,13 @@ import ./workshop
 pub fn adopt(design: Design) -> ignorable Bool {
   machine = checked(design) else return false
   walk.end()
-  library.save(workshop.sample, machine)
+  history.save_change(workshop.sample, machine)
 }
 
 fn adopt_renaming(design: Design) {
   machine = checked(design) else return
   walk.end()
-  library.save_renaming(workshop.sample, machine)
+  history.save_renaming(workshop.sample, machine)
 }
 
 fn checked(design: Design) -> Machine? {
@@ -85,12 +85,12 @@ pub fn delete_chosen() {
 }
 
 fn offering_undo(text: Str) -> Text {
-  if library.can_undo(workshop.sample) { "{text} Undo brings it back." } else { text }
+  if history.can_undo(workshop.sample) { "{text} Undo brings it back." } else { text }
 }
 
 // Only a toast with a button can be taken back, which a restart does.
 task show_warning {
-  restart on workshop.sample, workshop.machine.design, library.can_undo(workshop.sample)
+  restart on workshop.sample, workshop.machine.design, history.can_undo(workshop.sample)
 
   warning = @warnings.get(workshop.sample) else return
   if warning.design == workshop.machine.design {
@@ -107,10 +107,10 @@ task show_warning {
 
 pub fn undo() {
   walk.end()
-  library.step_back(workshop.sample)
+  history.step_back(workshop.sample)
 }
 
 pub fn redo() {
   walk.end()
-  library.step_forward(workshop.sample)
+  history.step_forward(workshop.sample)
 }
