@@ -8,6 +8,7 @@ import ../rules/design { Role }
 import ../rules/places { Place }
 import ../state/edits { add_member, change_item }
 import ../state/workshop
+import ../words/search { matching, typed_first }
 
 pub view MemberList(assembly: Place) {
   live members = workshop.machine.members(assembly.address)
@@ -56,19 +57,17 @@ view Reuse(assembly: Place) {
   live outer =
     (workshop.machine.enclosing(assembly.address) + [assembly]).map(place => place.slot.item)
 
-  // Enter takes the first option, so that has to be what was typed, and not a longer name.
+  // These have no order of their own. So after the typed name come those that start with it, and
+  // then the rest, each from A to Z.
   fn offered() -> List<(Id, Text)> {
     (items, typed) = (workshop.machine.design.items, @query.trim())
-    items
+    usable = items
       .map((id, item) => (id, "{item.name} {item.size}"))
-      .filter(((id, label)) => not @outer.has(id) and text_search.contains(label, typed))
-      .sorted_by(
-        ((id, label)) => (
-          not text_search.equals_no_case(items[id].name, typed),
-          not text_search.fold(label).starts_with(text_search.fold(typed)),
-          label,
-        )
-      )
+      .filter(((id, _)) => not @outer.has(id))
+    found = matching(usable, typed, ((_, label)) => label).sorted_by(
+      ((_, label)) => (not text_search.fold(label).starts_with(text_search.fold(typed)), label)
+    )
+    typed_first(found, typed, ((id, _)) => items[id].name)
   }
 
   <Combobox

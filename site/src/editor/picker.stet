@@ -1,23 +1,18 @@
-import text_search
 import widgets/combobox { MultiSelect, Option }
+import ../words/search { matching, typed_first }
 
 // A labeled field for choosing several things by typing.
 pub view Picker(label: Str, chosen: [Option], options: [Option], on.change: List<Option>) {
   var query = ""
   live typed = Text(@query.trim())
-
-  // Enter takes the first option, so that has to be what was typed, and not a longer name.
-  fn offered() -> List<Option> {
-    matches = options.filter(option => text_search.contains(option.label, @typed))
-    matches.sorted_by(option => not text_search.equals_no_case(option.label, @typed))
-  }
+  live found = matching(options, @typed, option => option.label)
 
   <div class="picker">
     <span aria-hidden="true">{label}</span>
     <MultiSelect
       aria-label={label}
       chosen={chosen}
-      options={offered()}
+      options={typed_first(@found, @typed, option => option.label)}
       on.search={@query = value}
       on.change={on.change(value)}
     />

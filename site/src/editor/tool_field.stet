@@ -1,9 +1,9 @@
 // The tools that a part takes. A MultiSelect would end a name at each comma or semicolon.
-import text_search
 import widgets/combobox { Combobox }
 import ../rules/design { Name }
 import ../state/edits { change_item }
 import ../state/workshop
+import ../words/search { is_typed, matching, typed_or_new_first }
 
 pub view ToolField(tools: [Name]) {
   var text = ""
@@ -18,16 +18,13 @@ pub view ToolField(tools: [Name]) {
 
   live known = Set.of(workshop.machine.places.flat_map(place => place.item.tools)).keys()
 
-  // Enter takes the first option, so that has to be what was typed, and not a longer name.
   fn offered() -> List<Name> {
     // A correction that's been emptied takes its tool out.
     if @typed is none and @corrected is not none { return [] }
     others = @known.filter(tool => not tools.has(tool))
     name = @typed else return others
-    if @chips.any(tool => text_search.equals_no_case(tool, name)) { return [] }
-    matches = others.filter(tool => text_search.contains(tool, name))
-    first = matches.first_where(tool => text_search.equals_no_case(tool, name)) else name
-    [first] + matches.filter(tool => tool != first)
+    if @chips.any(tool => is_typed(tool, name)) { return [] }
+    typed_or_new_first(matching(others, name, tool => tool), name)
   }
 
   fn clear() { (@text, @corrected, @is_searching) = ("", none, false) }

@@ -1,5 +1,4 @@
 // The machine's parts as a tree, and a search of them.
-import text_search
 import extra/tree_view
 import widgets/combobox
 import ../rules/address { read_address, write_address }
@@ -7,6 +6,7 @@ import ../rules/machine { Machine }
 import ../rules/places { Place }
 import ../state/workshop
 import ../words/phrases { whereabouts }
+import ../words/search { matching, typed_first }
 
 // The slash keeps the whole machine's id from being empty.
 fn row_id(place: Place) -> Text { "/{write_address(place.address)}" }
@@ -41,14 +41,10 @@ pub view Outline() {
 
 view Finder() {
   var query = ""
-  live matches = workshop.machine.places
-    .filter(
-      place => text_search.contains(
-        "{place.slot.label} {place.item.name} {place.item.size}",
-        @query.trim(),
-      )
-    )
-    .sorted_by(place => not text_search.equals_no_case(place.name(), @query.trim()))
+  live typed = Text(@query.trim())
+  live found = matching(workshop.machine.places, @typed, place => {
+    "{place.slot.label} {place.item.name} {place.item.size}"
+  })
 
   <combobox.Combobox
     aria-label="Find a part"
@@ -56,7 +52,7 @@ view Finder() {
     mode={:auto_highlight}
     no_options="No part has that name or size."
     text={@query}
-    options={@matches}
+    options={typed_first(@found, @typed, place => place.name())}
     on.input={@query = value}
     on.pick={
       workshop.choose(value.address)
