@@ -5,6 +5,7 @@ import ../rules/drafting { tube }
 import ../rules/shape { Form, Offset, Shape }
 import ../state/edits { change_item }
 import ./chooser { Chooser }
+import ./number_field { NumberField }
 
 pub view ShapeList(shapes: [Shape]) {
   <section tabindex="-1">
@@ -45,58 +46,22 @@ view ShapeFields(at: Int, shape: Shape) {
       icon={icons.trash_2}
       on.click={change_item(item => _ = item.shapes.remove(at))}
     />
-    <label>
-      "Start"
-      <input
-        type="number"
-        step="any"
-        value={shape.start}
-        on.change={change(it => it.start = value)}
-      />
-    </label>
-    <label>
-      "Length"
-      <input
-        type="number"
-        step="any"
-        value={shape.length}
-        on.change={change(it => it.length = value)}
-      />
-    </label>
-    <label>
-      "Width"
-      <input
-        type="number"
-        step="any"
-        value={shape.width}
-        on.change={change(it => it.width = value)}
-      />
-    </label>
+    <NumberField label="Start" value={shape.start} on.change={change(it => it.start = value)}/>
+    <NumberField label="Length" value={shape.length} on.change={change(it => it.length = value)}/>
+    <NumberField label="Width" value={shape.width} on.change={change(it => it.width = value)}/>
     if shape.form.has_bore {
-      <label>
-        "Bore"
-        <input
-          type="number"
-          step="any"
-          value={shape.bore}
-          on.change={change(it => it.bore = value)}
-        />
-      </label>
+      <NumberField label="Bore" value={shape.bore} on.change={change(it => it.bore = value)}/>
     }
     if shape.form.second is some(name) {
-      <label>
-        {name} <input
-          type="number"
-          step="any"
-          value={shape.second}
-          on.change={change(it => it.second = value)}
-        />
-      </label>
+      <NumberField label={name} value={shape.second} on.change={change(it => it.second = value)}/>
     }
     if shape.form.count is some(name) {
-      <label>
-        {name} <input type="number" value={shape.count} on.change={change(it => it.count = value)}/>
-      </label>
+      <NumberField
+        label={name}
+        value={shape.count}
+        is_whole={true}
+        on.change={change(it => it.count = value)}
+      />
     }
   </div>
 }

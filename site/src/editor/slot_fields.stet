@@ -2,6 +2,7 @@ import ../rules/design { Exit, Slot }
 import ../state/edits { change_seat, change_slot, rename_place }
 import ../state/workshop
 import ./chooser { Chooser }
+import ./number_field { NumberField }
 
 pub view SlotFields(slot: Slot) {
   <section>
@@ -15,43 +16,29 @@ pub view SlotFields(slot: Slot) {
           on.change={rename_place(value.trim())}
         />
       </label>
-      <label>
-        "Quantity"
-        <input
-          type="number"
-          min="1"
-          max="99"
-          value={slot.quantity}
-          on.change={change_slot(it => it.quantity = value)}
-        />
-      </label>
-      <label>
-        "Along the axis"
-        <input
-          type="number"
-          step="any"
-          value={slot.seat.along}
-          on.change={change_seat(it => it.along = value)}
-        />
-      </label>
-      <label>
-        "Off the axis"
-        <input
-          type="number"
-          step="any"
-          value={slot.seat.radius}
-          on.change={change_seat(it => it.radius = value)}
-        />
-      </label>
-      <label>
-        "Angle"
-        <input
-          type="number"
-          step="any"
-          value={slot.seat.angle}
-          on.change={change_seat(it => it.angle = value)}
-        />
-      </label>
+      <NumberField
+        label="Quantity"
+        value={slot.quantity}
+        is_whole={true}
+        min="1"
+        max="99"
+        on.change={change_slot(it => it.quantity = value)}
+      />
+      <NumberField
+        label="Along the axis"
+        value={slot.seat.along}
+        on.change={change_seat(it => it.along = value)}
+      />
+      <NumberField
+        label="Off the axis"
+        value={slot.seat.radius}
+        on.change={change_seat(it => it.radius = value)}
+      />
+      <NumberField
+        label="Angle"
+        value={slot.seat.angle}
+        on.change={change_seat(it => it.angle = value)}
+      />
       <label class="double">
         "Faces and comes off"
         <Chooser
@@ -62,15 +49,11 @@ pub view SlotFields(slot: Slot) {
           view row(exit) { {exit.label} }
         </Chooser>
       </label>
-      <label>
-        "Spacing"
-        <input
-          type="number"
-          step="any"
-          value={slot.seat.pitch}
-          on.change={change_seat(it => it.pitch = value)}
-        />
-      </label>
+      <NumberField
+        label="Spacing"
+        value={slot.seat.pitch}
+        on.change={change_seat(it => it.pitch = value)}
+      />
     </div>
     <small class="muted">
       "Lengths are in mm. Copies go round the axis, or along it if they have a spacing."
