@@ -3,7 +3,6 @@ import extra/panes { Pane, Panes }
 import widgets/dialog
 import widgets/toasts
 import widgets/tooltips
-import ./editor/typing { finish_typing }
 import ./panels/details { Details }
 import ./panels/outline { Outline }
 import ./panels/printout { Printout }
@@ -12,6 +11,7 @@ import ./stage/painter { BrowserGraphics, Graphics }
 import ./stage/stage { Stage }
 import ./state/keys
 import ./state/printing
+import ./state/typing { finish_typing }
 import ./state/walk
 import ./state/workshop
 

@@ -1,4 +1,6 @@
-// The fields that change the chosen part. Each is saved as soon as it's left.
+// The fields that change the chosen part. A name, a size or a number is saved at Enter, or when its
+// field is left. A list only saves a choice that's confirmed, and tool_field.stet does some of
+// each.
 import ../rules/address { parent_of }
 import ../state/edits
 import ../state/workshop

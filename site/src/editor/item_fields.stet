@@ -3,7 +3,7 @@ import ../rules/places { Place }
 import ../rules/shape { Material }
 import ../state/edits { change_item, rename_item }
 import ../state/workshop
-import ./chooser { Chooser }
+import ./dropdown { Dropdown }
 import ./tool_field { ToolField }
 
 pub view ItemFields(place: Place) {
@@ -27,13 +27,13 @@ pub view ItemFields(place: Place) {
         </label>
         <label>
           "Material"
-          <Chooser
+          <Dropdown
             chosen={@item.material}
             choices={Material.all}
             on.pick={change_item(it => it.material = value)}
           >
             view row(material) { {material.label} }
-          </Chooser>
+          </Dropdown>
         </label>
       </div>
       <label>

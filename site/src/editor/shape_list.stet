@@ -4,7 +4,7 @@ import ../panels/icon_button { IconButton }
 import ../rules/drafting { tube }
 import ../rules/shape { Form, Offset, Shape }
 import ../state/edits { change_item }
-import ./chooser { Chooser }
+import ./dropdown { Dropdown }
 import ./number_field { NumberField }
 
 pub view ShapeList(shapes: [Shape]) {
@@ -31,7 +31,7 @@ view ShapeFields(at: Int, shape: Shape) {
   fn change(to_shape: fn(edit Shape)) { change_item(item => to_shape(edit item.shapes[at])) }
 
   <div class="shape fields" role="group" aria-label="Shape {at + 1}">
-    <Chooser
+    <Dropdown
       class="double"
       aria-label="Form"
       chosen={shape.form}
@@ -39,7 +39,7 @@ view ShapeFields(at: Int, shape: Shape) {
       on.pick={change(it => it.form = value)}
     >
       view row(form) { {form.label} }
-    </Chooser>
+    </Dropdown>
     <IconButton
       class="delete"
       label="Delete shape {at + 1}"

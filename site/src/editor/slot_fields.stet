@@ -1,7 +1,7 @@
 import ../rules/design { Exit, Slot }
 import ../state/edits { change_seat, change_slot, rename_place }
 import ../state/workshop
-import ./chooser { Chooser }
+import ./dropdown { Dropdown }
 import ./number_field { NumberField }
 
 pub view SlotFields(slot: Slot) {
@@ -41,13 +41,13 @@ pub view SlotFields(slot: Slot) {
       />
       <label class="double">
         "Faces and comes off"
-        <Chooser
+        <Dropdown
           chosen={slot.seat.exit}
           choices={Exit.all}
           on.pick={change_seat(it => it.exit = value)}
         >
           view row(exit) { {exit.label} }
-        </Chooser>
+        </Dropdown>
       </label>
       <NumberField
         label="Spacing"

@@ -5,7 +5,7 @@ import ../rules/design { Bond, Tie }
 import ../rules/places { Place }
 import ../state/edits { change_slot }
 import ../state/workshop
-import ./picker { Picker }
+import ./multi_picker { MultiPicker }
 
 pub view TieFields(place: Place) {
   live parent = parent_of(place.address)
@@ -31,7 +31,7 @@ pub view TieFields(place: Place) {
   <section>
     <h3>"What it holds"</h3>
     for bond in Bond.all {
-      <Picker
+      <MultiPicker
         label={bond.label}
         chosen={place.slot.ties
           .filter(tie => tie.bond == bond)

@@ -2,10 +2,10 @@
 import browser
 import icons { Icon }
 import extra/gestures
-import ../editor/typing { finish_typing }
 import ../state/framing
 import ../state/listing
 import ../state/repair
+import ../state/typing { finish_typing }
 import ../state/walk
 import ../state/workshop
 import ./balloon_layer { JobBalloons }

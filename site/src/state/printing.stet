@@ -1,7 +1,7 @@
 // Whether the page is being printed. The printed job is only drawn then, since it's a second
 // picture and a second copy of the lists.
 import browser
-import ../editor/typing { finish_typing }
+import ./typing { finish_typing }
 
 var is_asked_to_print = false
 var has_print_styles = false

@@ -1,7 +1,8 @@
 import widgets/menus
 
-// Takes the place of a <select>, which would save each option that the keys pass through.
-pub view Chooser<T: Copy + Equal + Owned>(
+// A button that opens a short list, for choosing one thing. It takes the place of a <select>, which
+// would save each option that the keys pass through.
+pub view Dropdown<T: Copy + Equal + Owned>(
   chosen: T,
   choices: [T],
   on.pick: T,

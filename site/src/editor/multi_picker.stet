@@ -2,7 +2,7 @@ import widgets/combobox { MultiSelect, Option }
 import ../words/search { matching, typed_first }
 
 // A labeled field for choosing several things by typing.
-pub view Picker(label: Str, chosen: [Option], options: [Option], on.change: List<Option>) {
+pub view MultiPicker(label: Str, chosen: [Option], options: [Option], on.change: List<Option>) {
   var query = ""
   live typed = Text(@query.trim())
   live found = matching(options, @typed, option => option.label)
