@@ -175,8 +175,9 @@ test "each of the fan's feet takes just its own screw" {
   expect instructions(tab) == ["Undo 4 × Foot screw", "Remove 4 × Rubber foot"]
 }
 
+// This is the worked example in README.md.
 test "the impeller goes back new, and so does the gasket that its casing spoiled" {
-  tab = open_tab("/?part=impeller")
+  tab = open_tab("/?machine=pump&part=impeller")
   expect instructions(tab) == [
     "Undo 6 × Casing bolt", "Lift off Casing whole", "Remove Casing gasket",
     "Undo Impeller locknut", "Remove Impeller",
