@@ -190,3 +190,12 @@ test "a walk comes back to the whole job, and Escape then leaves that" {
   tab.press("escape")
   expect balloon_numbers(tab) == [] and middle_colors(tab).any(is_orange)
 }
+
+test "the color key says whether a step's part is coming off or going back" {
+  set_time_limit(120s)
+  tab = open_painted("/?part=impeller")
+  tab.click(css("#step-3"))
+  expect tab.texts(css(".stage .legend li")) == ["Impeller", "Coming off now"]
+  tab.click(css("#step-6"))
+  expect tab.texts(css(".stage .legend li")) == ["Impeller", "Going back now"]
+}
