@@ -1,6 +1,5 @@
 // The fields that change the chosen part. A name, a size or a number is saved at Enter, or when its
-// field is left. A list only saves a choice that's confirmed, and tool_field.stet does some of
-// each.
+// field is left. A list only saves a choice that's confirmed. Tools is both a name and a list.
 import ../rules/address { parent_of }
 import ../state/edits
 import ../state/workshop

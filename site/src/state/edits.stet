@@ -20,6 +20,7 @@ pub fn adopt(design: Design) -> ignorable Bool {
   history.save_change(workshop.sample, machine)
 }
 
+// This keeps the machine's edition, so a listed part stays listed under its new name.
 fn adopt_renaming(design: Design) {
   machine = checked(design) else return
   walk.end()

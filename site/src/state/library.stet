@@ -20,6 +20,7 @@ data Saved {
 
 Saved is Json { skip unreadable }
 
+// Decoding the text as a Saved also has the compiler check that type against saved/.
 fn read_saved(text: Str) -> Saved? {
   whole = json.try_decode<Saved>(text) else return salvage(text)
   if whole.designs.all((_, design) => is_sound(design)) { whole } else { salvage(text) }
@@ -76,7 +77,7 @@ pub fn version_of(sample: Sample) -> Version {
 }
 
 // Returns false, and says why, if another tab has changed the machine without this one hearing.
-// Make changes through history.stet, so that they can be undone.
+// Only history.stet should call this, since it sees that a design is checked and can be undone.
 pub fn save(sample: Sample, version: Version) -> Bool {
   shown: Design? = copy @saved.value.designs.get(sample.name)
   is_changed = version.design != design_of(sample)

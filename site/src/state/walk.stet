@@ -15,7 +15,7 @@ pub live stop: Stop? = if @wanted_number is some(wanted) {
 pub live number = @stop?.number
 pub live size = stop_count(repair.job)
 
-// This only pauses if the walk has no such stop.
+// This pauses the walk, and stays where it is if there's no such stop.
 pub fn go_to(wanted: Int) {
   @is_playing = false
   if 0 <= wanted < @size { @wanted_number = wanted }
